@@ -1,0 +1,142 @@
+// Splits a phrase into words, numbers and marks.
+
+import text_search
+import unicode
+import ./spans { Span }
+
+pub type Kind =
+  | word
+  | number
+  | mark
+  // Text in quotation marks, which can only be a name.
+  | quoted
+  // Text in square brackets, which is shown to the user and never read.
+  | aside
+
+// `key` is what the token is looked up by. A word's has no capitals, accents or apostrophes, a
+// number's has no commas, and that of a quotation or an aside is exactly the text inside it.
+pub data Token { kind: Kind, key: Text, span: Span }
+
+// Returns tokens that cover all of the phrase but its spaces and the hyphens that join words.
+pub fn tokenize(phrase: Str) -> List<Token> {
+  var tokens = List<Token>(), at: Size = 0
+  while char_at(phrase, at) is some(first) {
+    if first.is_space() or is_joining_hyphen(phrase, at) {
+      at += first.utf8_size()
+      continue
+    }
+
+    token = read_token(phrase, at, first)
+    at = token.span.end
+    tokens.push(token)
+  }
+
+  tokens
+}
+
+// Returns text that's read as one quoted token, whose key is `name`.
+pub fn quote(name: Str) -> Text { `"` + name.replace(`"`, `""`) + `"` }
+
+// Returns text that's read as one aside, whose key is `words`.
+pub fn set_aside(words: Str) -> Text { "[" + words.replace("]", "]]") + "]" }
+
+fn read_token(phrase: Str, start: Size, first: Char) -> Token {
+  if starts_number(phrase, start) { return read_number(phrase, start) }
+  if is_word_char(first) { return read_word(phrase, start) }
+
+  span = Span { start, end: start + first.utf8_size() }
+  enclosed = match first {
+    '"' => read_enclosed(phrase, span, '"', :quoted)
+    '“' => read_enclosed(phrase, span, '”', :quoted)
+    '[' => read_enclosed(phrase, span, ']', :aside)
+    else => none
+  }
+
+  enclosed else Token { kind: :mark, key: mark_key(first), span }
+}
+
+fn mark_key(mark: Char) -> Text {
+  if is_dash(mark) { "-" } else if mark == '&' { "and" } else { "{mark}" }
+}
+
+// A point starts a number in ".5 miles", but not in "garden.5 beds".
+fn starts_number(phrase: Str, at: Size) -> Bool {
+  is_digit_at(phrase, at)
+    or (phrase[at] == '.' and is_digit_at(phrase, at + 1) and not follows_word(phrase, at))
+}
+
+fn read_number(phrase: Str, start: Size) -> Token {
+  var end = skip_digits(phrase, start)
+
+  // A comma separates thousands in "450,000", and choices in "1,2 or 3".
+  while phrase.get(end) == ',' and skip_digits(phrase, end + 1) == end + 4 { end += 4 }
+  if phrase.get(end) == '.' and is_digit_at(phrase, end + 1) { end = skip_digits(phrase, end + 1) }
+
+  Token { kind: :number, key: phrase[start..end].replace(",", ""), span: Span { start, end } }
+}
+
+fn read_word(phrase: Str, start: Size) -> Token {
+  var letters = "", end = start
+  while char_at(phrase, end) is some(next) and (is_word_char(next) or is_apostrophe(next)) {
+    if not is_apostrophe(next) { letters.push_char(next) }
+    end += next.utf8_size()
+  }
+
+  Token { kind: :word, key: text_search.fold(letters), span: Span { start, end } }
+}
+
+// Reads up to the closing mark, which stands for itself if it's doubled. Returns none if there's no
+// closing mark.
+fn read_enclosed(phrase: Str, opening: Span, closing: Char, kind: Kind) -> Token? {
+  var key = "", end = opening.end
+  while char_at(phrase, end) is some(next) {
+    end += next.utf8_size()
+    if next == closing {
+      if char_at(phrase, end) != closing {
+        return Token { kind, key, span: Span { start: opening.start, end } }
+      }
+
+      end += closing.utf8_size()
+    }
+
+    key.push_char(next)
+  }
+
+  none
+}
+
+// The hyphens in "2-bed" and "Stoke-on-Trent" count as spaces. The one in "2-3" doesn't.
+fn is_joining_hyphen(phrase: Str, at: Size) -> Bool {
+  char_at(phrase, at) is some(dash)
+    and is_dash(dash)
+    and follows_word(phrase, at)
+    and char_at(phrase, at + dash.utf8_size()) is some(next)
+    and unicode.is_letter(next)
+}
+
+fn follows_word(phrase: Str, at: Size) -> Bool {
+  var before = phrase[..at]
+  before.next_back() is some(last) and is_word_char(last)
+}
+
+fn char_at(phrase: Str, at: Size) -> Char? {
+  var rest = phrase[at..]
+  rest.next_char()
+}
+
+fn is_digit_at(phrase: Str, at: Int) -> Bool { phrase.get(at) is some(byte) and byte.is_digit() }
+
+fn skip_digits(phrase: Str, from: Size) -> Size {
+  var end = from
+  while is_digit_at(phrase, end) { end += 1 }
+  end
+}
+
+fn is_word_char(c: Char) -> Bool {
+  unicode.is_letter(c)
+    or unicode.category(c) is :decimal_number | :other_number | :nonspacing_mark | :spacing_mark
+}
+
+fn is_apostrophe(c: Char) -> Bool { c is '\'' | '’' }
+
+fn is_dash(c: Char) -> Bool { unicode.category(c) is :dash_punctuation }
