@@ -82,7 +82,11 @@ fn read_word(phrase: Str, start: Size) -> Token {
     end += next.utf8_size()
   }
 
-  Token { kind: :word, key: text_search.fold(letters), span: Span { start, end } }
+  key = text_search.fold(letters)
+
+  // The point in "St. Ives" doesn't end a sentence.
+  if phrase.get(end) == '.' and key is "st" | "mt" | "sq" | "min" | "max" { end += 1 }
+  Token { kind: :word, key, span: Span { start, end } }
 }
 
 // Reads up to the closing mark, which stands for itself if it's doubled. Returns none if there's no

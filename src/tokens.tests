@@ -9,6 +9,7 @@ test keys {
   "King’s Cross\u{a0}& CAFÉ"      => "kings|cross|and|cafe"
   "Cafe\u{301} 80m²"              => "cafe|80|m²"
   `in "St. Ives" “Or” [so so]`    => "in|St. Ives|Or|so so"
+  "St. Ives. Max. 80 sq. m"       => "st|ives|.|max|80|sq|m"
   `6" [garden`                    => `6|"|[|garden`
 }
 

@@ -1,0 +1,50 @@
+// Looks up expressions of one or more tokens, such as "no more than" or "Garden Square".
+
+import ./tokens { Token, tokenize }
+
+// The key is the tokens' keys with spaces between. Each expression's beginnings are there too, with
+// no meanings, so that a search knows when to stop.
+pub type Lexicon<Meaning: Owned + Copy + Equal> { meanings: Map<Text, List<Meaning>> }
+
+// A meaning of the tokens from where the search began up to `end`.
+pub data Match<Meaning: Owned + Copy + Equal> { meaning: Meaning, end: Size }
+
+pub fn Lexicon.new() -> Lexicon<Meaning> { Lexicon { meanings: Map() } }
+
+// Each row has a meaning, and its spellings with | between them.
+pub fn Lexicon.of(rows: [(Meaning, Str)]) -> Lexicon<Meaning> {
+  var lexicon = Lexicon<Meaning>.new()
+  for (meaning, spellings) in rows {
+    for spelling in spellings.split('|') { lexicon.add(tokenize(spelling), meaning) }
+  }
+
+  lexicon
+}
+
+pub fn Lexicon.add(edit self, tokens: [Token], meaning: Meaning) {
+  var key = ""
+  for at, token in tokens {
+    key.add(token.key + " ")
+    edit meanings = @meanings.get_or_insert(key, [])
+    if at == tokens.size - 1 { meanings.push_unique(meaning) }
+  }
+}
+
+// Returns the meanings of every expression that begins at `start`, the longest first.
+pub fn Lexicon.matches(self, tokens: [Token], start: Size) -> List<Match<Meaning>> {
+  var found = List<Match<Meaning>>(), key = "", end = start
+  while tokens.get(end) is some(token) and token.kind is not :quoted | :aside {
+    key.add(token.key)
+    key.push(' ')
+    meanings = @meanings.get(key) else break
+    end += 1
+    for meaning in meanings { found.push(Match { meaning, end }) }
+  }
+
+  found.sort_by(each => -each.end)
+  found
+}
+
+pub fn Lexicon.longest(self, tokens: [Token], start: Size) -> Match<Meaning>? {
+  copy @matches(tokens, start).first()
+}
