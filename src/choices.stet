@@ -1,0 +1,35 @@
+// The parser makes one reading at a time, and asks a Choices wherever a phrase is ambiguous.
+// Running it again with other answers makes the competing readings.
+
+// The answer to the `question`th question of a run.
+data Answer { question: Size, option: Size }
+
+// Every question gets option 0, the likeliest, apart from those in `answers`.
+pub type Choices { answers: List<Answer> = [], option_counts: List<Size> = [] }
+
+pub fn Choices.likeliest() -> Choices { Choices {} }
+
+// Returns which of `count` options to take.
+pub fn Choices.pick(edit self, count: Size) -> Size {
+  require count > 0
+
+  if count == 1 { return 0 }
+  question = @option_counts.size
+  @option_counts.push(count)
+  @answers.first_where(answer => answer.question == question)?.option else 0
+}
+
+// After a run, returns up to `limit` runs that differ from it in one more answer. That answer comes
+// after the others, so no run can be reached in two ways.
+pub fn Choices.variations(self, limit: Int) -> List<Choices> {
+  first = if @answers.last() is some(answer) { answer.question + 1 } else { 0 }
+  var runs = List<Choices>()
+  for question in first..@option_counts.size {
+    for option in 1..@option_counts[question] {
+      if runs.size >= limit { return runs }
+      runs.push(Choices { answers: @answers + [Answer { question, option }] })
+    }
+  }
+
+  runs
+}

@@ -1,0 +1,79 @@
+// Reads the names of features, and those of places along with the words that lead up to them.
+
+import ./filters { Condition, Distance }
+import ./keywords { keywords }
+import ./pieces { Step }
+import ./tokens { Token }
+import ./vocabulary { Vocabulary }
+
+pub fn feature_steps(vocabulary: Vocabulary, tokens: [Token], at: Size) -> List<Step> {
+  if is_only_a_place(vocabulary, tokens, at) { return [] }
+
+  vocabulary.features.matches(tokens, at).map(found => {
+    Step { meaning: :condition(Condition { quality: :feature(found.meaning) }), end: found.end }
+  })
+}
+
+// Reads a place that has no word such as "in" before it.
+pub fn bare_place_steps(vocabulary: Vocabulary, tokens: [Token], at: Size) -> List<Step> {
+  if vocabulary.features.quoted_by(tokens[at]) is not none { return [] }
+  place_steps(vocabulary, tokens, at, :inside)
+}
+
+// Reads what follows a word such as "in" or "near", which ends at `at`. If it isn't a listed place,
+// it's taken for an unlisted one, so that "near Garden Lane" doesn't ask for a garden.
+pub fn steps_after_preposition(
+  vocabulary: Vocabulary,
+  tokens: [Token],
+  at: Size,
+  distance: Distance,
+) -> List<Step> {
+  start = if tokens.get(at) is some(next) and next.key == "the" { at + 1 } else { at }
+  var places = place_steps(vocabulary, tokens, at, distance)
+  if start > at {
+    places.append(place_steps(vocabulary, tokens, start, distance))
+  }
+
+  if not places.is_empty() { return places }
+
+  end = end_of_unlisted_place(vocabulary, tokens, start)
+  leads_to_feature = feature_steps(vocabulary, tokens, start).any(step => step.end >= end)
+
+  // "In good condition" asks for a feature, but "near parking" doesn't ask for parking.
+  if distance is :inside and leads_to_feature {
+    [Step { meaning: :keyword(:filler), end: start }]
+  } else {
+    [Step { meaning: :unknown, end }]
+  }
+}
+
+fn place_steps(
+  vocabulary: Vocabulary,
+  tokens: [Token],
+  at: Size,
+  distance: Distance,
+) -> List<Step> {
+  vocabulary.places.matches(tokens, at).map(found => {
+    quality = Condition { quality: :place(found.meaning, distance) }
+    Step { meaning: :condition(quality), end: found.end }
+  })
+}
+
+fn end_of_unlisted_place(vocabulary: Vocabulary, tokens: [Token], start: Size) -> Size {
+  var end = start
+  while tokens.get(end) is some(token)
+      and token.kind is :word
+      and keywords.longest(tokens, end) is none
+      and vocabulary.places.matches(tokens, end).is_empty() {
+    end += 1
+  }
+
+  end
+}
+
+// Says whether the token quotes the exact name of a place, and not that of a feature.
+fn is_only_a_place(vocabulary: Vocabulary, tokens: [Token], at: Size) -> Bool {
+  tokens.get(at) is some(token)
+    and vocabulary.places.quoted_by(token) is not none
+    and vocabulary.features.quoted_by(token) is none
+}

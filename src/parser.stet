@@ -1,0 +1,32 @@
+// Turns a phrase into its competing readings.
+
+import ./choices { Choices }
+import ./lattice { Lattice }
+import ./readings { Reading }
+import ./tokens { tokenize }
+import ./vocabulary { Vocabulary }
+
+pub type ReadingCount = Int where it >= 1
+
+pub data Parsed {
+  // At least one reading, with the likeliest first. No two have the same filters.
+  readings: List<Reading>,
+  // Whether `max_readings` cut the search for readings short.
+  may_have_more: Bool,
+}
+
+// Tries the readings in order of how many unlikely choices each takes.
+pub fn parse(vocabulary: Vocabulary, phrase: Str, max_readings: ReadingCount) -> Parsed {
+  lattice = Lattice.new(vocabulary, tokenize(phrase))
+  var readings = List<Reading>(), waiting = Deque<Choices>()
+  waiting.push_back(Choices.likeliest())
+  for _ in 0..max_readings {
+    var choices = waiting.pop_front() else break
+    reading = Reading.of(phrase, lattice.walk(edit choices))
+    filters = reading.filters()
+    if readings.all(earlier => earlier.filters() != filters) { readings.push(reading) }
+    for run in choices.variations(max_readings - waiting.size) { waiting.push_back(run) }
+  }
+
+  Parsed { readings, may_have_more: not waiting.is_empty() }
+}

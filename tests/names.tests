@@ -1,0 +1,54 @@
+import ./portal { book, reading_of, readings }
+
+fn names(phrase: Str) -> Text { readings(phrase) }
+
+test names {
+  ""                                  => ""
+  "I'm looking for an Apartment with a garden, please!" => "flat garden"
+  "flat in Camden near Kew"           => "flat in:Camden near:Kew"
+
+  // A place keeps its words.
+  "near Garden Square"                => "near:GardenSquare"
+  "garden square"                     => "in:GardenSquare"
+  "garden near the Garden Square"     => "garden near:GardenSquare"
+  "in Pool with a lift"               => "in:Pool lift"
+  "no mans land"                      => "in:NoMansLand"
+  "Elephant & Castle"                 => "in:Elephant"
+  "Newcastle under Lyme"              => "in:Newcastle"
+
+  // So does a place that isn't listed.
+  "flat near Garden Lane with a lift" => "flat lift ?<near Garden Lane>"
+  "in Pool Street"                    => "in:Pool ?<Street>"
+  "in Terrace Road"                   => "?<in Terrace Road>"
+  "near parking"                      => "?<near parking>"
+  "in good condition"                 => "sound"
+
+  // Readings compete.
+  "pool"                              => "pool / in:Pool"
+  "garden park view"                  => "in:GardenPark view / garden parkview"
+  "near Garden Park view"             => "near:GardenPark view"
+  "in Richmond"                       => "in:RichmondL / in:RichmondY"
+  "in Richmond, Yorkshire"            => "in:RichmondY"
+
+  // Quotation marks settle it.
+  `"pool" "Pool"`                     => "pool in:Pool"
+  `"garden" "park view"`              => "garden parkview"
+
+  "really cosy flat 🏠, near"         => "flat ?<really cosy> ?<🏠> ?<near>"
+  `"cosy flat"`                       => `?<"cosy flat">`
+}
+
+test "each filter has the span of its words" {
+  phrase = "café flat near Garden Square"
+  expect reading_of(phrase).wishes.map(wish => "{wish.span.text_in(phrase)}")
+    == ["flat", "near Garden Square"]
+}
+
+test "the caller is told when there may be more readings" {
+  expect book().parse("pool pool pool", 8).readings.size == 8
+  expect not book().parse("pool pool pool", 8).may_have_more
+  for limit in 1..8 {
+    parsed = book().parse("pool pool pool", limit)
+    expect parsed.readings.size == limit and parsed.may_have_more
+  }
+}

@@ -1,0 +1,77 @@
+// A small portal with awkward names, and a short notation for what it makes of a phrase.
+
+import /homesearch { Phrasebook }
+import /src/filters { Condition, Filter }
+import /src/readings { Problem, Reading }
+import /src/vocabulary { Feature, Place }
+
+pub const places: List<Place> = [
+  Place { id: "Camden", name: "Camden" },
+  Place { id: "Hackney", name: "Hackney" },
+  Place { id: "Kew", name: "Kew" },
+  Place { id: "Bath", name: "Bath" },
+  Place { id: "Pool", name: "Pool" },
+  Place { id: "GardenSquare", name: "Garden Square" },
+  Place { id: "GardenPark", name: "Garden Park" },
+  Place { id: "NoMansLand", name: "No Man's Land" },
+  Place { id: "SevenSisters", name: "Seven Sisters" },
+  Place { id: "Elephant", name: "Elephant and Castle" },
+  Place { id: "Newcastle", name: "Newcastle-under-Lyme" },
+  Place { id: "RichmondL", name: "Richmond, London", aliases: ["Richmond"] },
+  Place { id: "RichmondY", name: "Richmond, Yorkshire", aliases: ["Richmond"] },
+]
+
+pub const features: List<Feature> = [
+  Feature { id: "flat", name: "flat", aliases: ["flats", "apartment"], group: "type" },
+  Feature { id: "house", name: "house", group: "type" },
+  Feature { id: "bungalow", name: "bungalow", group: "type" },
+  Feature { id: "garden", name: "garden", group: "outside" },
+  Feature { id: "balcony", name: "balcony", group: "outside" },
+  Feature { id: "terrace", name: "terrace", group: "outside" },
+  Feature { id: "parking", name: "parking" },
+  Feature { id: "pool", name: "pool" },
+  Feature { id: "lift", name: "lift" },
+  Feature { id: "view", name: "view" },
+  Feature { id: "parkview", name: "park view" },
+  Feature { id: "chainfree", name: "no chain" },
+  Feature { id: "sound", name: "good condition" },
+]
+
+pub fn book() -> Phrasebook {
+  Phrasebook.new(places, features) catch e { panic("{e}") }
+}
+
+pub fn reading_of(phrase: Str) -> Reading { book().parse(phrase, 1).readings[0] }
+
+// Shows the likeliest reading.
+pub fn best(phrase: Str) -> Text { show(reading_of(phrase)) }
+
+// Shows every reading, with / between them.
+pub fn readings(phrase: Str) -> Text { book().parse(phrase, 100).readings.map(show).join(" / ") }
+
+// Shows the filters and then the problems, with spaces between them.
+pub fn show(reading: Reading) -> Text {
+  (reading.filters().map(show_filter) + reading.problems.map(show_problem)).join(" ")
+}
+
+fn show_filter(filter: Filter) -> Text {
+  match filter {
+    :one(condition) => show_condition(condition)
+  }
+}
+
+fn show_condition(condition: Condition) -> Text {
+  quality = match condition.quality {
+    :feature(id) => id
+    :place(id, :inside) => "in:{id}"
+    :place(id, :near) => "near:{id}"
+  }
+
+  if condition.is_negated { "-{quality}" } else { quality }
+}
+
+fn show_problem(problem: Problem) -> Text {
+  match problem {
+    :unrecognized(words, _) => "?<{words}>"
+  }
+}
