@@ -1,0 +1,98 @@
+//! A toy property portal. It keeps the listings and does the search, and leaves phrases to the
+//! library.
+
+use stet_homesearch::{
+    stet, BadList, Condition, Distance, Feature, Filter, Phrasebook, Place, Quality,
+};
+
+/// How far this portal takes "near" to be.
+const NEAR_METRES: i64 = 1500;
+
+pub struct Listing {
+    pub address: &'static str,
+    pub features: &'static [&'static str],
+    /// The distance to each place in the same city, which is 0 for one that the home is in.
+    pub metres_to: &'static [(&'static str, i64)],
+}
+
+pub const LISTINGS: &[Listing] = &[
+    Listing {
+        address: "4 Mill Row",
+        features: &["flat", "garden"],
+        metres_to: &[("camden", 0), ("garden-square", 300), ("hackney", 6000)],
+    },
+    Listing {
+        address: "18 Canal Court",
+        features: &["flat", "balcony"],
+        metres_to: &[("camden", 0), ("garden-square", 900), ("hackney", 5000)],
+    },
+    Listing {
+        address: "7 Elm Road",
+        features: &["house", "garden", "parking"],
+        metres_to: &[("camden", 5500), ("garden-square", 6200), ("hackney", 0)],
+    },
+    Listing {
+        address: "2 Chapel Lane",
+        features: &["house", "parking"],
+        metres_to: &[("pool", 0)],
+    },
+];
+
+pub fn phrasebook() -> Result<Phrasebook, stet::Error<BadList>> {
+    let place = |id: &str, name: &str| Place::with_defaults(id.into(), name.into());
+    let feature = |id: &str, aliases: &[&str], group: Option<&str>| Feature {
+        id: id.into(),
+        name: id.into(),
+        aliases: aliases.iter().map(|alias| alias.to_string()).collect(),
+        group: group.map(String::from),
+    };
+    Phrasebook::new(
+        &[
+            place("camden", "Camden"),
+            place("hackney", "Hackney"),
+            place("garden-square", "Garden Square"),
+            place("pool", "Pool"),
+        ],
+        &[
+            feature("flat", &["flats", "apartment"], Some("type")),
+            feature("house", &["houses"], Some("type")),
+            feature("garden", &["yard"], Some("outside")),
+            feature("balcony", &[], Some("outside")),
+            feature("parking", &["driveway"], None),
+            feature("pool", &["swimming pool"], None),
+        ],
+    )
+}
+
+/// Returns the addresses of the listings that pass every filter.
+pub fn search(filters: &[Filter]) -> Vec<&'static str> {
+    LISTINGS
+        .iter()
+        .filter(|listing| filters.iter().all(|filter| listing.passes(filter)))
+        .map(|listing| listing.address)
+        .collect()
+}
+
+impl Listing {
+    fn passes(&self, filter: &Filter) -> bool {
+        match filter {
+            Filter::One(condition) => self.meets(condition),
+        }
+    }
+
+    fn meets(&self, condition: &Condition) -> bool {
+        let has_quality = match &condition.quality {
+            Quality::Feature(id) => self.features.contains(&id.as_str()),
+            Quality::Place(id, distance) => {
+                let limit = match distance {
+                    Distance::Inside => 0,
+                    Distance::Near => NEAR_METRES,
+                };
+                self.metres_to
+                    .iter()
+                    .any(|&(place, metres)| place == id && metres <= limit)
+            }
+        };
+        has_quality != condition.is_negated
+    }
+}

@@ -1,0 +1,54 @@
+use portal::{phrasebook, search};
+use stet_homesearch::{stet, BadList, Filter, Phrasebook, Place, Problem, Reading};
+
+fn reading(phrase: &str) -> Reading {
+    phrasebook()
+        .unwrap()
+        .parse(phrase, 1)
+        .unwrap()
+        .readings
+        .remove(0)
+}
+
+fn filters(phrase: &str) -> Vec<Filter> {
+    reading(phrase)
+        .wishes
+        .into_iter()
+        .map(|wish| wish.filter)
+        .collect()
+}
+
+fn homes(phrase: &str) -> Vec<&'static str> {
+    search(&filters(phrase))
+}
+
+#[test]
+fn garden_square_does_not_ask_for_a_garden() {
+    assert_eq!(
+        homes("near Garden Square"),
+        ["4 Mill Row", "18 Canal Court"]
+    );
+    assert_eq!(homes("garden near Garden Square"), ["4 Mill Row"]);
+}
+
+#[test]
+fn spans_slice_a_rust_string() {
+    let phrase = "très chic flat";
+    let reading = reading(phrase);
+    let wish = &reading.wishes[0].span;
+    assert_eq!(&phrase[wish.start..wish.end], "flat");
+    let [Problem::Unrecognized { words, span }] = &reading.problems[..] else {
+        panic!("{:?}", reading.problems)
+    };
+    assert_eq!(
+        (words.as_str(), &phrase[span.start..span.end]),
+        ("très chic", "très chic")
+    );
+}
+
+#[test]
+fn a_bad_list_is_an_error() {
+    let kew = Place::with_defaults("kew".into(), "Kew".into());
+    let refused = Phrasebook::new(&[kew.clone(), kew], &[]);
+    assert!(matches!(refused, Err(stet::Error::Failed(BadList::DuplicateId(id))) if id == "kew"));
+}
