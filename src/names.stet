@@ -3,7 +3,7 @@
 import ./filters { Condition, Distance }
 import ./keywords { keywords }
 import ./pieces { Step }
-import ./tokens { Token }
+import ./tokens { Token, key_at }
 import ./vocabulary { Vocabulary }
 
 pub fn feature_steps(vocabulary: Vocabulary, tokens: [Token], at: Size) -> List<Step> {
@@ -28,7 +28,7 @@ pub fn steps_after_preposition(
   at: Size,
   distance: Distance,
 ) -> List<Step> {
-  start = if tokens.get(at) is some(next) and next.key == "the" { at + 1 } else { at }
+  start = if key_at(tokens, at) == "the" { at + 1 } else { at }
   var places = place_steps(vocabulary, tokens, at, distance)
   if start > at {
     places.append(place_steps(vocabulary, tokens, start, distance))

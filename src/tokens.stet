@@ -34,6 +34,13 @@ pub fn tokenize(phrase: Str) -> List<Token> {
   tokens
 }
 
+// Returns the key of the token at `at`, or "" if there's none there that could be grammar.
+pub fn key_at(tokens: [Token], at: Int) -> Str {
+  if tokens.get(at) is some(token) and token.kind is not :quoted | :aside { token.key } else { "" }
+}
+
+pub fn Token.touches(self, next: Token) -> Bool { @span.end == next.span.start }
+
 // Returns text that's read as one quoted token, whose key is `name`.
 pub fn quote(name: Str) -> Text { `"` + name.replace(`"`, `""`) + `"` }
 
