@@ -1,5 +1,6 @@
 // Parses a home seeker's typed wishes into search filters, and writes filters back as a phrase.
 
+import ./src/market { Market }
 import ./src/parser { Parsed, ReadingCount }
 import ./src/vocabulary { BadList, Feature, Place, Vocabulary }
 
@@ -7,8 +8,9 @@ import ./src/vocabulary { BadList, Feature, Place, Vocabulary }
 // threads.
 pub type Phrasebook { vocabulary: Vocabulary }
 
-export fn Phrasebook.new(places: [Place], features: [Feature]) -> Phrasebook fails BadList {
-  Phrasebook { vocabulary: Vocabulary.new(places, features) }
+export fn Phrasebook.new(places: [Place], features: [Feature], market: Market) -> Phrasebook
+    fails BadList {
+  Phrasebook { vocabulary: Vocabulary.new(places, features, market) }
 }
 
 // Returns the readings of a phrase. Each ambiguity can double their number, so it tries no more

@@ -5,7 +5,7 @@ import ./market { AreaUnit, Currency }
 import ./tokens { Token, key_at }
 
 pub type Unit =
-  | money(Currency?)
+  | money(Currency)
   | bedrooms
   | bathrooms
   | floor
@@ -53,7 +53,7 @@ const units: Lexicon<Unit> = Lexicon<Unit>.of([
 pub fn read_number(tokens: [Token], start: Size) -> Figure? {
   currency = currency_at(tokens, start)
   var figure = try read_numeral(tokens, if currency is none { start } else { start + 1 })
-  if currency is not none { figure.unit = :money(currency) }
+  if currency is some(sign) { figure.unit = :money(sign) }
   if scale_after(tokens, figure) is some(scale) {
     figure.scale = scale
     figure.end += 1

@@ -1,10 +1,24 @@
 // What a search asks for. A home has to pass every filter.
 
+pub type Amount = Int where it >= 0
+
+// Prices and areas are in the Market's units, and the ground floor is floor 0.
+pub table Quantity | is_count: Bool {
+  price            | false
+  bedrooms         | true
+  bathrooms        | true
+  area             | false
+  floor            | true
+}
+
+// The whole numbers from `low` to `high`, including both. It has none if `low` is the greater.
+pub data Range { low: Amount = 0, high: Amount? = none }
+
 // How close to a place a home has to be. The server decides how far "near" is.
 pub type Distance = inside | near
 
 // Something that's true or false of a home. The ids are those of the supplied lists.
-pub type Quality = place(Text, Distance) | feature(Text)
+pub type Quality = place(Text, Distance) | feature(Text) | limit(Quantity, Range)
 
 // A quality that a home has to have, or has to lack.
 pub data Condition { quality: Quality, is_negated: Bool = false }

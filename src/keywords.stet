@@ -14,11 +14,11 @@ pub type Keyword =
 
 pub const keywords: Lexicon<Keyword> = Lexicon<Keyword>.of([
   (:filler, "a|an|the|any|i|i'm|i'd|we|we're|we'd|please|want|need|like|would like|looking for"),
-  (:filler, "show me|find|find me|home|homes|property|properties|somewhere|something|that|is"),
-  (:comma, ","),
+  (:filler, "show me|find|find me|for|home|homes|property|properties|somewhere|something|that|is"),
+  (:comma, ",|-|:"),
   (:stop, ".|;|!|?"),
   (:conjunction, "and|plus|+"),
   (:having, "with|w/|has|have|having|must have"),
-  (:inside, "in|inside|within|at"),
+  (:inside, "in|inside|within|at|on"),
   (:near, "near|near to|close to|next to|around|by"),
 ])

@@ -2,6 +2,7 @@
 
 import ./choices { Choices }
 import ./keywords { keywords }
+import ./limits { labelling_at, limit_steps }
 import ./names
 import ./pieces { Piece, Step }
 import ./tokens { Token }
@@ -48,27 +49,50 @@ fn unexplained(step: Step, start: Size) -> Int {
 fn steps_at(vocabulary: Vocabulary, tokens: [Token], at: Size) -> List<Step> {
   features = names.feature_steps(vocabulary, tokens, at)
   places = names.bare_place_steps(vocabulary, tokens, at)
+  named = longest_first(features + places)
+  skip = Step { meaning: :unknown, end: at + 1 }
+
+  limits = limit_steps(vocabulary.market, tokens, at)
+  if not limits.is_empty() {
+    return match labelling_at(tokens, at) {
+      :with_colon => limits + named
+      // It may not be a label at all, as in "Bath 2 bed" and "top floor 2 bed".
+      :without_colon => named + [skip] + limits
+      :unlabelled => unless_listed(limits, features) + named
+    }
+  }
+
   grammar = grammar_steps(vocabulary, tokens, at)
-  if grammar.is_empty() {
-    return longest_first(features + places) + [Step { meaning: :unknown, end: at + 1 }]
+  match grammar {
+    [] => named + [skip]
+    [Step { meaning: :keyword(:filler), .. }] =>
+      longest_first(features + unless_listed(grammar, features) + places)
+    else => grammar + named
   }
+}
 
-  if grammar is [Step { meaning: :keyword(:filler), end }] {
-    // A listed feature is never passed over as filler.
-    is_feature = features.any(step => step.end == end)
-    return longest_first(if is_feature { features + places } else { features + grammar + places })
-  }
-
-  grammar + longest_first(features + places)
+// A portal that lists "ground floor" or "home" as a feature gets that feature.
+fn unless_listed(steps: [Step], features: [Step]) -> List<Step> {
+  steps.filter(step => features.all(feature => feature.end != step.end))
 }
 
 fn grammar_steps(vocabulary: Vocabulary, tokens: [Token], at: Size) -> List<Step> {
   found = keywords.longest(tokens, at) else return []
+  if is_minus_sign(tokens, at) { return [] }
+
   match found.meaning {
     :inside => names.steps_after_preposition(vocabulary, tokens, found.end, :inside)
     :near => names.steps_after_preposition(vocabulary, tokens, found.end, :near)
     else => [Step { meaning: :keyword(found.meaning), end: found.end }]
   }
+}
+
+// The dash in "-garden" or "-1 floor" means something, so it isn't passed over as punctuation.
+fn is_minus_sign(tokens: [Token], at: Size) -> Bool {
+  tokens[at].key == "-"
+    and tokens.get(at + 1) is some(next)
+    and tokens[at].touches(next)
+    and (at == 0 or not tokens[at - 1].touches(tokens[at]))
 }
 
 fn longest_first(steps: [Step]) -> List<Step> { steps.sorted_by(step => -step.end) }

@@ -2,6 +2,7 @@
 
 import ./filters { Condition, Distance }
 import ./keywords { keywords }
+import ./limits { limit_steps }
 import ./pieces { Step }
 import ./tokens { Token, key_at }
 import ./vocabulary { Vocabulary }
@@ -28,7 +29,7 @@ pub fn steps_after_preposition(
   at: Size,
   distance: Distance,
 ) -> List<Step> {
-  start = if key_at(tokens, at) == "the" { at + 1 } else { at }
+  start = if key_at(tokens, at) is "the" | "a" | "an" { at + 1 } else { at }
   var places = place_steps(vocabulary, tokens, at, distance)
   if start > at {
     places.append(place_steps(vocabulary, tokens, start, distance))
@@ -37,10 +38,11 @@ pub fn steps_after_preposition(
   if not places.is_empty() { return places }
 
   end = end_of_unlisted_place(vocabulary, tokens, start)
-  leads_to_feature = feature_steps(vocabulary, tokens, start).any(step => step.end >= end)
+  leads_to_wish = starts_limit(vocabulary, tokens, start)
+    or feature_steps(vocabulary, tokens, start).any(step => step.end >= end)
 
   // "In good condition" asks for a feature, but "near parking" doesn't ask for parking.
-  if distance is :inside and leads_to_feature {
+  if distance is :inside and leads_to_wish {
     [Step { meaning: :keyword(:filler), end: start }]
   } else {
     [Step { meaning: :unknown, end }]
@@ -64,11 +66,16 @@ fn end_of_unlisted_place(vocabulary: Vocabulary, tokens: [Token], start: Size) -
   while tokens.get(end) is some(token)
       and token.kind is :word
       and keywords.longest(tokens, end) is none
+      and not starts_limit(vocabulary, tokens, end)
       and vocabulary.places.matches(tokens, end).is_empty() {
     end += 1
   }
 
   end
+}
+
+fn starts_limit(vocabulary: Vocabulary, tokens: [Token], at: Size) -> Bool {
+  limit_steps(vocabulary.market, tokens, at).any(step => step.meaning is :condition(_))
 }
 
 // Says whether the token quotes the exact name of a place, and not that of a feature.

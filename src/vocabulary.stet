@@ -1,6 +1,7 @@
 // The places and features that the portal supplies, and how their names are found in a phrase.
 
 import ./lexicon { Lexicon, Match }
+import ./market { Market }
 import ./tokens { Token, tokenize }
 
 // A place that people can search in or near.
@@ -50,11 +51,22 @@ pub type Names {
 pub type Vocabulary {
   pub readonly places: Names,
   pub readonly features: Names,
+  pub readonly market: Market,
   group_by_feature: Map<Text, Text>,
 }
 
-pub fn Vocabulary.new(places: [Place], features: [Feature]) -> Vocabulary fails BadList {
-  var vocabulary = Vocabulary { places: Names {}, features: Names {}, group_by_feature: Map() }
+pub fn Vocabulary.new(
+  places: [Place],
+  features: [Feature],
+  market: Market = Market {},
+) -> Vocabulary fails BadList {
+  var vocabulary = Vocabulary {
+    places: Names {},
+    features: Names {},
+    market,
+    group_by_feature: Map(),
+  }
+
   for place in places { vocabulary.places.add(place.id, place.name, place.aliases) }
   for feature in features {
     vocabulary.features.add(feature.id, feature.name, feature.aliases)

@@ -2,6 +2,7 @@
 
 import /homesearch { Phrasebook }
 import /src/filters { Condition, Filter }
+import /src/market { Market }
 import /src/readings { Problem, Reading }
 import /src/vocabulary { Feature, Place }
 
@@ -37,8 +38,8 @@ pub const features: List<Feature> = [
   Feature { id: "sound", name: "good condition" },
 ]
 
-pub fn book() -> Phrasebook {
-  Phrasebook.new(places, features) catch e { panic("{e}") }
+pub fn book(market: Market = Market {}) -> Phrasebook {
+  Phrasebook.new(places, features, market) catch e { panic("{e}") }
 }
 
 pub fn reading_of(phrase: Str) -> Reading { book().parse(phrase, 1).readings[0] }
@@ -65,6 +66,12 @@ fn show_condition(condition: Condition) -> Text {
     :feature(id) => id
     :place(id, :inside) => "in:{id}"
     :place(id, :near) => "near:{id}"
+    :limit(quantity, range) => match range.high {
+      none => "{quantity.name}>={range.low}"
+      some(high) if high == range.low => "{quantity.name}={high}"
+      some(high) if range.low == 0 => "{quantity.name}<={high}"
+      some(high) => "{quantity.name}={range.low}..{high}"
+    }
   }
 
   if condition.is_negated { "-{quality}" } else { quality }

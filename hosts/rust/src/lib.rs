@@ -2,7 +2,8 @@
 //! library.
 
 use stet_homesearch::{
-    stet, BadList, Condition, Distance, Feature, Filter, Phrasebook, Place, Quality,
+    stet, BadList, Condition, Distance, Feature, Filter, Market, Phrasebook, Place, Quality,
+    Quantity,
 };
 
 /// How far this portal takes "near" to be.
@@ -10,6 +11,11 @@ const NEAR_METRES: i64 = 1500;
 
 pub struct Listing {
     pub address: &'static str,
+    pub price: i64,
+    pub bedrooms: i64,
+    pub bathrooms: i64,
+    pub square_feet: i64,
+    pub floor: i64,
     pub features: &'static [&'static str],
     /// The distance to each place in the same city, which is 0 for one that the home is in.
     pub metres_to: &'static [(&'static str, i64)],
@@ -18,21 +24,41 @@ pub struct Listing {
 pub const LISTINGS: &[Listing] = &[
     Listing {
         address: "4 Mill Row",
+        price: 420_000,
+        bedrooms: 2,
+        bathrooms: 1,
+        square_feet: 700,
+        floor: 0,
         features: &["flat", "garden"],
         metres_to: &[("camden", 0), ("garden-square", 300), ("hackney", 6000)],
     },
     Listing {
         address: "18 Canal Court",
+        price: 445_000,
+        bedrooms: 3,
+        bathrooms: 2,
+        square_feet: 880,
+        floor: 3,
         features: &["flat", "balcony"],
         metres_to: &[("camden", 0), ("garden-square", 900), ("hackney", 5000)],
     },
     Listing {
         address: "7 Elm Road",
+        price: 780_000,
+        bedrooms: 3,
+        bathrooms: 2,
+        square_feet: 1250,
+        floor: 0,
         features: &["house", "garden", "parking"],
         metres_to: &[("camden", 5500), ("garden-square", 6200), ("hackney", 0)],
     },
     Listing {
         address: "2 Chapel Lane",
+        price: 240_000,
+        bedrooms: 4,
+        bathrooms: 1,
+        square_feet: 1400,
+        floor: 0,
         features: &["house", "parking"],
         metres_to: &[("pool", 0)],
     },
@@ -61,6 +87,7 @@ pub fn phrasebook() -> Result<Phrasebook, stet::Error<BadList>> {
             feature("parking", &["driveway"], None),
             feature("pool", &["swimming pool"], None),
         ],
+        &Market::with_defaults(),
     )
 }
 
@@ -83,6 +110,16 @@ impl Listing {
     fn meets(&self, condition: &Condition) -> bool {
         let has_quality = match &condition.quality {
             Quality::Feature(id) => self.features.contains(&id.as_str()),
+            Quality::Limit(quantity, range) => {
+                let amount = match quantity {
+                    Quantity::Price => self.price,
+                    Quantity::Bedrooms => self.bedrooms,
+                    Quantity::Bathrooms => self.bathrooms,
+                    Quantity::Area => self.square_feet,
+                    Quantity::Floor => self.floor,
+                };
+                amount >= range.low && range.high.is_none_or(|high| amount <= high)
+            }
             Quality::Place(id, distance) => {
                 let limit = match distance {
                     Distance::Inside => 0,

@@ -1,5 +1,5 @@
 use portal::{phrasebook, search};
-use stet_homesearch::{stet, BadList, Filter, Phrasebook, Place, Problem, Reading};
+use stet_homesearch::{stet, BadList, Filter, Market, Phrasebook, Place, Problem, Reading};
 
 fn reading(phrase: &str) -> Reading {
     phrasebook()
@@ -32,6 +32,15 @@ fn garden_square_does_not_ask_for_a_garden() {
 }
 
 #[test]
+fn limits_narrow_the_search() {
+    assert_eq!(
+        homes("3+ bed under 450k"),
+        ["18 Canal Court", "2 Chapel Lane"]
+    );
+    assert_eq!(homes("3 bed under 445k"), [""; 0]);
+}
+
+#[test]
 fn spans_slice_a_rust_string() {
     let phrase = "très chic flat";
     let reading = reading(phrase);
@@ -49,6 +58,6 @@ fn spans_slice_a_rust_string() {
 #[test]
 fn a_bad_list_is_an_error() {
     let kew = Place::with_defaults("kew".into(), "Kew".into());
-    let refused = Phrasebook::new(&[kew.clone(), kew], &[]);
+    let refused = Phrasebook::new(&[kew.clone(), kew], &[], &Market::with_defaults());
     assert!(matches!(refused, Err(stet::Error::Failed(BadList::DuplicateId(id))) if id == "kew"));
 }

@@ -1,0 +1,242 @@
+// Reads a limit on a quantity, such as "2-3 bed", "under 450k" or "beds: 2+".
+
+import ./figures { Figure, Scale, Unit, read_number }
+import ./filters { Amount, Condition, Quantity, Range }
+import ./lexicon { Lexicon, Match }
+import ./market { AreaUnit, Market }
+import ./pieces { Meaning, Step }
+import ./tokens { Token, key_at }
+
+type Comparison = under | at_most | exactly | at_least | over
+
+// A limit as it was typed. It's a range if it has a `last` figure.
+data Limit { label: Quantity?, comparison: Comparison?, first: Figure, last: Figure?, end: Size }
+
+const prefixes: Lexicon<Comparison> = Lexicon<Comparison>.of([
+  (:under, "under|below|less than|fewer than|lower than|cheaper than|smaller than|<"),
+  (:at_most, "up to|upto|max|maximum|at most|<=|≤|no more than|not more than"),
+  (:at_most, "no higher than|no bigger than|not over|not above|nothing over|nothing above"),
+  (:exactly, "exactly|="),
+  (:at_least, "from|min|minimum|at least|>=|≥|no less than|not less than|no fewer than"),
+  (:at_least, "no lower than|no smaller than|not under|not below|nothing under|nothing below"),
+  (:over, "over|above|more than|greater than|higher than|bigger than|larger than|>"),
+])
+
+const suffixes: Lexicon<Comparison> = Lexicon<Comparison>.of([
+  (:at_most, "max|maximum|at most|tops|or less|or fewer|or lower|or smaller"),
+  (:at_most, "or under|or below|and under|and below"),
+  (:at_least, "+|plus|min|minimum|at least|or more|or higher|or bigger|or larger"),
+  (:at_least, "or over|or above|and over|and above|and up|upwards"),
+])
+
+const labels: Lexicon<Quantity> = Lexicon<Quantity>.of([
+  (:price, "price|priced|budget|cost|costing"),
+  (:bedrooms, "bed|beds|bedroom|bedrooms"),
+  (:bathrooms, "bath|baths|bathroom|bathrooms"),
+  (:area, "area|size|floor area"),
+  (:floor, "floor|floors"),
+])
+
+// Returns the ways to read a limit that begins at `start`, with the likeliest first.
+pub fn limit_steps(market: Market, tokens: [Token], start: Size) -> List<Step> {
+  limit = read_limit(tokens, start) else return []
+  plain = step_for(market, limit)
+  if limit.comparison is not none or limit.last is not none { return [plain] }
+
+  suffix = suffix_at(tokens, limit.end) else return [plain]
+  suffixed = step_for(market, Limit { ..limit, comparison: suffix.meaning, end: suffix.end })
+  if read_limit(tokens, limit.end) is none { return [suffixed] }
+
+  // The "max" in "450k max 2 bed" could go either way, and is likelier to go with the price.
+  if quantity_of(market, limit) == :price { [suffixed, plain] } else { [plain, suffixed] }
+}
+
+// Says how the limit at `start` is introduced: as in "beds: 2", as in "beds 2", or by no label.
+pub type Labelling = with_colon | without_colon | unlabelled
+
+pub fn labelling_at(tokens: [Token], start: Size) -> Labelling {
+  label = labels.longest(tokens, start) else return :unlabelled
+  if key_at(tokens, label.end) == ":" { :with_colon } else { :without_colon }
+}
+
+fn read_limit(tokens: [Token], start: Size) -> Limit? {
+  var at = start
+  var comparison = take_prefix(tokens, edit at)
+  label = take_label(tokens, edit at)
+  if comparison is none { comparison = take_prefix(tokens, edit at) }
+
+  is_between = comparison is none and key_at(tokens, at) == "between"
+  may_be_range = comparison is none or key_at(tokens, at - 1) == "from"
+  if is_between { at += 1 }
+  if at > start and key_at(tokens, at) == "the" { at += 1 }
+
+  has_colon = labelling_at(tokens, start) is :with_colon
+  var first = try read_figure(tokens, at, label, has_colon)
+  is_joined =
+    key_at(tokens, first.end) is "-" | "to" or (is_between and key_at(tokens, first.end) == "and")
+
+  if may_be_range
+      and is_joined
+      and read_figure(tokens, first.end + 1, label, has_colon) is some(last)
+      and make_a_range(first, last) {
+    return Limit { label, comparison: none, first: scaled_like(first, last), last, end: last.end }
+  }
+
+  if is_between { return none }
+
+  // The comparison can come before the unit, as in "2+ bed" and "2 or more beds".
+  if comparison is none
+      and label is none
+      and suffixes.longest(tokens, first.end) is some(infix)
+      and first.with_unit_at(tokens, infix.end) is some(whole) {
+    (comparison, first) = (infix.meaning, whole)
+  }
+
+  Limit { label, comparison, first, last: none, end: first.end }
+}
+
+fn take_prefix(tokens: [Token], edit at: Size) -> Comparison? {
+  found = try prefixes.longest(tokens, at)
+  at = if key_at(tokens, found.end) == "of" { found.end + 1 } else { found.end }
+  found.meaning
+}
+
+fn take_label(tokens: [Token], edit at: Size) -> Quantity? {
+  found = try labels.longest(tokens, at)
+  at = if key_at(tokens, found.end) is ":" | "of" | "is" { found.end + 1 } else { found.end }
+  found.meaning
+}
+
+// After a label, another quantity's unit is left for the next limit, as in "beds 2 baths 1".
+fn read_figure(tokens: [Token], at: Size, label: Quantity?, has_colon: Bool) -> Figure? {
+  number = try read_number(tokens, at)
+  with_unit = number.with_unit_at(tokens, number.end)
+  quantity = label else return (with_unit else number)
+  if with_unit?.unit is some(unit) and measured_by(unit) == quantity { return with_unit }
+
+  suits = if quantity.is_count {
+    number.unit is none and (has_colon or number.could_be_count())
+  } else {
+    not number.is_ordinal and (number.unit is none or quantity is :price)
+  }
+
+  if suits { number } else { none }
+}
+
+fn suffix_at(tokens: [Token], at: Size) -> Match<Comparison>? {
+  suffix = try suffixes.longest(tokens, at)
+  next = tokens.get(at + 1) else return suffix
+  ends_wish = next.kind is :mark and read_number(tokens, at + 1) is none
+  is_suffix = match key_at(tokens, at) {
+    // These begin another wish in "2 bed and under 450k" and "2 bed + garden".
+    "or" | "and" => read_limit(tokens, at + 1) is none
+    "+" => ends_wish or (tokens[at - 1].touches(tokens[at]) and not tokens[at].touches(next))
+    "plus" => ends_wish
+    else => true
+  }
+
+  if is_suffix { suffix } else { none }
+}
+
+// Says whether two figures measure the same thing, as those in "2 bed - 450k" don't.
+fn make_a_range(first: Figure, last: Figure) -> Bool {
+  match (first.unit, last.unit) {
+    (some(unit), some(other)) => unit == other
+    (none, none) => true
+    (none, some(:bedrooms | :bathrooms | :floor)) => first.could_be_count()
+    (some(:bedrooms | :bathrooms | :floor), none) => last.could_be_count()
+    (none, some(:money(_))) | (some(:money(_)), none) =>
+      not first.is_ordinal and not last.is_ordinal
+    (none, some(:area(_) | :length(_))) => first.scale is :ones or first.scale == last.scale
+    (some(:area(_) | :length(_)), none) => false
+  }
+}
+
+// The first figure is in thousands in both "400-450k" and "900-1.2m".
+fn scaled_like(first: Figure, last: Figure) -> Figure {
+  if first.scale is not :ones or not first.is_below(1000) { return first }
+
+  is_in_thousands = last.scale is :millions and not first.is_below(100) and last.is_below(100)
+  scale: Scale = if is_in_thousands { :thousands } else { last.scale }
+  if last.unit is some(:area(_)) and not first.is_below(100) {
+    first
+  } else {
+    Figure { ..first, scale }
+  }
+}
+
+fn step_for(market: Market, limit: Limit) -> Step {
+  Step { meaning: meaning_of(market, limit) else :unknown, end: limit.end }
+}
+
+fn meaning_of(market: Market, limit: Limit) -> Meaning? {
+  quantity = try quantity_of(market, limit)
+  :condition(Condition { quality: :limit(quantity, try range_of(market, limit, quantity)) })
+}
+
+fn Limit.unit(self) -> Unit? { @first.unit else @last?.unit }
+
+fn quantity_of(market: Market, limit: Limit) -> Quantity? {
+  if limit.unit() is some(unit) {
+    is_foreign = unit is :money(currency) and currency != market.currency
+    return if is_foreign { none } else { measured_by(unit) }
+  }
+
+  largest = limit.last else limit.first
+  is_price = not largest.is_ordinal
+    and (largest.scale is not :ones or not largest.is_below(market.least_bare_price))
+
+  if limit.label is none and is_price { :price } else { limit.label }
+}
+
+table measured_by(unit: Unit) -> Quantity? {
+  :money(_)  => :price
+  :bedrooms  => :bedrooms
+  :bathrooms => :bathrooms
+  :floor     => :floor
+  :area(_)   => :area
+  :length(_) => none
+}
+
+// What a number means with no comparison: "450k" is a budget, and "80 sqm" is the least that will
+// do.
+table usual_comparison(quantity: Quantity) -> Comparison {
+  :price                            => :at_most
+  :area                             => :at_least
+  :bedrooms or :bathrooms or :floor => :exactly
+}
+
+fn range_of(market: Market, limit: Limit, quantity: Quantity) -> Range? {
+  amount = try amount_of(market, limit.first, limit.unit())
+  if limit.last is some(last) {
+    return Range { low: amount, high: try amount_of(market, last, limit.unit()) }
+  }
+
+  compared(limit.comparison else usual_comparison(quantity), amount)
+}
+
+fn compared(comparison: Comparison, amount: Amount) -> Range? {
+  match comparison {
+    :under => Range { high: try Amount.of(amount - 1) }
+    :at_most => Range { high: amount }
+    :exactly => Range { low: amount, high: amount }
+    :at_least => Range { low: amount }
+    :over => Range { low: try amount.checked_add(1) }
+  }
+}
+
+fn amount_of(market: Market, figure: Figure, unit: Unit?) -> Amount? {
+  amount = if unit is some(:area(typed)) and typed != market.area_unit {
+    figure.converted(relative_size(typed), relative_size(market.area_unit))
+  } else {
+    figure.whole()
+  }
+
+  Amount.of(try amount)
+}
+
+// A square foot is exactly 0.09290304 square metres.
+table relative_size(unit: AreaUnit) -> u32 {
+  :square_feet   => 9_290_304
+  :square_metres => 100_000_000
+}

@@ -1,0 +1,71 @@
+import /homesearch { Phrasebook }
+import /src/market { Market }
+import /src/vocabulary { Feature }
+import ./portal { book, readings, show }
+
+fn limits(phrase: Str) -> Text { readings(phrase) }
+
+test limits {
+  "2-3 bed near Garden Square under 450k" => "bedrooms=2..3 near:GardenSquare price<=449999"
+  "two-bed 1 bath 450k 800 sq ft"         => "bedrooms=2 bathrooms=1 price<=450000 area>=800"
+  "2-bed-2-bath"                          => "bedrooms=2 bathrooms=2"
+  "over 80m2"                             => "area>=862"
+  "on the ground floor"                   => "floor=0"
+  "above the 2nd floor"                   => "floor>=3"
+
+  "near work max 450k"                    => "price<=450000 ?<near work>"
+
+  // Comparisons
+  "more than 2 beds, no more than £1.2m"  => "bedrooms>=3 price<=1200000"
+  "2+ bed 2 or more baths 300k+"          => "bedrooms>=2 bathrooms>=2 price>=300000"
+  "3 bed or fewer, 3rd floor and up"      => "bedrooms<=3 floor>=3"
+  "from 300k up to 450k"                  => "price>=300000 price<=450000"
+  "2 bed and up to 450k"                  => "bedrooms=2 price<=450000"
+  "2 bed + garden"                        => "bedrooms=2 garden"
+  "2 bed + £450k"                         => "bedrooms=2 price<=450000"
+  "2 bed+ garden"                         => "bedrooms>=2 garden"
+  "2 bed max 450k"                        => "bedrooms=2 price<=450000 / bedrooms<=2 price<=450000"
+  "450k max 2 bed"                        => "price<=450000 bedrooms=2 / price<=450000 bedrooms<=2"
+
+  // Ranges
+  "between 2 and 4 bedrooms"              => "bedrooms=2..4"
+  "from £400 to 450k"                     => "price=400000..450000"
+  "900-1.2m"                              => "price=900000..1200000"
+  "800-1.2k sq ft"                        => "area=800..1200"
+  "1st-3rd floor"                         => "floor=1..3"
+  "2 bed - 450k"                          => "bedrooms=2 price<=450000"
+  "450k - 800 sq ft - 2 bed"              => "price<=450000 area>=800 bedrooms=2"
+
+  // Labels
+  "beds 2 baths 1"                        => "bedrooms=2 bathrooms=1"
+  "beds: 2-3, max budget of 900"          => "bedrooms=2..3 price<=900"
+  "bathrooms: 100"                        => "bathrooms=100"
+  "top floor 2 bed"                       => "bedrooms=2 ?<top floor> / floor=2 ?<top> ?<bed>"
+
+  // Numbers in names
+  "2 bath in Bath"                        => "bathrooms=2 in:Bath"
+  "Bath 2 bed"                            => "in:Bath bedrooms=2"
+  "under 300000 Bath"                     => "price<=299999 in:Bath"
+  "Seven Sisters seven bed"               => "in:SevenSisters bedrooms=7"
+  "Newcastle under Lyme under 200k"       => "in:Newcastle price<=199999"
+
+  // What can't be a limit is shown whole.
+  "flat under 900"                        => "flat ?<under 900>"
+  "under $450k"                           => "?<under $450k>"
+  "1.5 bath"                              => "?<1.5 bath>"
+  "under 0 beds"                          => "?<under 0 beds>"
+  "over £9223372036854775807"             => "?<over £9223372036854775807>"
+  "£99999999999999999999"                 => "?<£99999999999999999999>"
+  "-1 bed"                                => "bedrooms=1 ?<->"
+}
+
+test "a market sets the units" {
+  rentals = book(Market { currency: :euro, area_unit: :square_metres, least_bare_price: 100 })
+  expect show(rentals.parse("up to 900, 861 sq ft, 500€+, £5", 1).readings[0])
+    == "price<=900 area>=80 price>=500 ?<£5>"
+}
+
+test "a listed feature takes the place of a limit with the same words" {
+  listed = Phrasebook.new([], [Feature { id: "low", name: "ground floor" }], Market {})
+  expect listed.parse("ground floor, 1st floor", 9).readings.map(show) == ["low floor=1"]
+}
