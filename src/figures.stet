@@ -1,5 +1,6 @@
 // Reads one number along with its unit, such as "£1.2m", "two bed", "3rd floor" or "80 sqm".
 
+import ./filters { Amount }
 import ./lexicon { Lexicon }
 import ./market { AreaUnit, Currency }
 import ./tokens { Token, key_at }
@@ -11,7 +12,7 @@ pub type Unit =
   | floor
   | area(AreaUnit)
   // It holds the millimetres in one unit.
-  | length(Int)
+  | length(u32)
 
 pub data Figure {
   // The number before any "k" or "m", or none if it has too many digits for an Int.
@@ -89,24 +90,25 @@ pub fn Figure.is_below(self, limit: Int) -> Bool {
 }
 
 // Returns the figure's value if it's a whole number that fits in an Int.
-pub fn Figure.whole(self) -> Int? {
+pub fn Figure.whole(self) -> Amount? {
   number = try @number
 
   // Whoever types "£450.000" doesn't mean £450.
   if @scale is :ones and number.denominator == 1000 { return none }
 
   scaled = i128(number.numerator) * @scale.factor
-  if scaled % number.denominator == 0 { Int.of(scaled / number.denominator) } else { none }
+  if scaled % number.denominator != 0 { return none }
+  Amount.of(try Int.of(scaled / number.denominator))
 }
 
 // Converts between two units, given their sizes in any third one, to the nearest whole number.
-pub fn Figure.converted(self, from_size: u32, to_size: u32) -> Int? {
+pub fn Figure.converted(self, from_size: u32, to_size: u32) -> Amount? {
   require to_size > 0
 
   number = try @number
   numerator = i128(number.numerator) * @scale.factor * from_size
   denominator = i128(number.denominator) * to_size
-  Int.of((2 * numerator + denominator) / (2 * denominator))
+  Amount.of(try Int.of((2 * numerator + denominator) / (2 * denominator)))
 }
 
 fn read_numeral(tokens: [Token], at: Size) -> Figure? {

@@ -15,7 +15,7 @@ pub table Quantity | is_count: Bool {
 pub data Range { low: Amount = 0, high: Amount? = none }
 
 // How close to a place a home has to be. The server decides how far "near" is.
-pub type Distance = inside | near
+pub type Distance = inside | near | within_metres(Amount)
 
 // Something that's true or false of a home. The ids are those of the supplied lists.
 pub type Quality = place(Text, Distance) | feature(Text) | limit(Quantity, Range)

@@ -2,7 +2,7 @@
 
 import ./choices { Choices }
 import ./keywords { keywords }
-import ./limits { labelling_at, limit_steps }
+import ./limits { labelling_at, limit_steps, read_radius }
 import ./names
 import ./pieces { Piece, Step }
 import ./tokens { Token }
@@ -51,6 +51,10 @@ fn steps_at(vocabulary: Vocabulary, tokens: [Token], at: Size) -> List<Step> {
   places = names.bare_place_steps(vocabulary, tokens, at)
   named = longest_first(features + places)
   skip = Step { meaning: :unknown, end: at + 1 }
+
+  if read_radius(tokens, at) is some(radius) {
+    return names.steps_after_radius(vocabulary, tokens, radius) + named
+  }
 
   limits = limit_steps(vocabulary.market, tokens, at)
   if not limits.is_empty() {

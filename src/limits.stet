@@ -51,6 +51,22 @@ pub fn limit_steps(market: Market, tokens: [Token], start: Size) -> List<Step> {
   if quantity_of(market, limit) == :price { [suffixed, plain] } else { [plain, suffixed] }
 }
 
+// A distance such as "within 2 miles of", whose place should begin at `end`. `metres` is none if it
+// can't be used, as a range can't.
+pub data Radius { metres: Amount?, is_outside: Bool, end: Size }
+
+pub fn read_radius(tokens: [Token], start: Size) -> Radius? {
+  limit = try read_limit(tokens, if key_at(tokens, start) == "within" { start + 1 } else { start })
+  some(:length(millimetres)) = limit.unit() else return none
+
+  link = if key_at(tokens, limit.end) == "away" { limit.end + 1 } else { limit.end }
+  if key_at(tokens, link) is not "of" | "from" | "to" { return none }
+
+  is_usable = limit.last is none and limit.comparison != :exactly
+  metres = if is_usable { limit.first.converted(millimetres, 1000) } else { none }
+  Radius { metres, is_outside: limit.comparison is some(:at_least | :over), end: link + 1 }
+}
+
 // Says how the limit at `start` is introduced: as in "beds: 2", as in "beds 2", or by no label.
 pub type Labelling = with_colon | without_colon | unlabelled
 
@@ -226,13 +242,11 @@ fn compared(comparison: Comparison, amount: Amount) -> Range? {
 }
 
 fn amount_of(market: Market, figure: Figure, unit: Unit?) -> Amount? {
-  amount = if unit is some(:area(typed)) and typed != market.area_unit {
+  if unit is some(:area(typed)) and typed != market.area_unit {
     figure.converted(relative_size(typed), relative_size(market.area_unit))
   } else {
     figure.whole()
   }
-
-  Amount.of(try amount)
 }
 
 // A square foot is exactly 0.09290304 square metres.

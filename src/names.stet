@@ -2,7 +2,7 @@
 
 import ./filters { Condition, Distance }
 import ./keywords { keywords }
-import ./limits { limit_steps }
+import ./limits { Radius, limit_steps, read_radius }
 import ./pieces { Step }
 import ./tokens { Token, key_at }
 import ./vocabulary { Vocabulary }
@@ -49,6 +49,23 @@ pub fn steps_after_preposition(
   }
 }
 
+// Reads the place that follows a distance, as in "within 2 miles of Kew".
+pub fn steps_after_radius(vocabulary: Vocabulary, tokens: [Token], radius: Radius) -> List<Step> {
+  steps_after_preposition(vocabulary, tokens, radius.end, :near).map(step => {
+    if step.meaning is :condition(Condition { quality: :place(id, _), .. })
+        and radius.metres is some(metres) {
+      condition = Condition {
+        quality: :place(id, :within_metres(metres)),
+        is_negated: radius.is_outside,
+      }
+
+      Step { meaning: :condition(condition), end: step.end }
+    } else {
+      Step { meaning: :unknown, end: step.end }
+    }
+  })
+}
+
 fn place_steps(
   vocabulary: Vocabulary,
   tokens: [Token],
@@ -75,7 +92,8 @@ fn end_of_unlisted_place(vocabulary: Vocabulary, tokens: [Token], start: Size) -
 }
 
 fn starts_limit(vocabulary: Vocabulary, tokens: [Token], at: Size) -> Bool {
-  limit_steps(vocabulary.market, tokens, at).any(step => step.meaning is :condition(_))
+  read_radius(tokens, at) is not none
+    or limit_steps(vocabulary.market, tokens, at).any(step => step.meaning is :condition(_))
 }
 
 // Says whether the token quotes the exact name of a place, and not that of a feature.

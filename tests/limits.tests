@@ -59,6 +59,20 @@ test limits {
   "-1 bed"                                => "bedrooms=1 ?<->"
 }
 
+fn distances(phrase: Str) -> Text { readings(phrase) }
+
+test distances {
+  "within 2 miles of Kew"                   => "3219m:Kew"
+  "under 1.2m within 500m of Garden Square" => "price<=1199999 500m:GardenSquare"
+  "2 bed 50m from Kew"                      => "bedrooms=2 50m:Kew"
+  ".5 km away from the Pool"                => "500m:Pool"
+  "more than 1km from Camden"               => "-1000m:Camden"
+  "within Seven Sisters"                    => "in:SevenSisters"
+  "within 500m of Garden Lane"              => "?<within 500m of Garden Lane>"
+  "1-2 miles from Kew"                      => "?<1-2 miles from Kew>"
+  "under 500m"                              => "?<under 500m>"
+}
+
 test "a market sets the units" {
   rentals = book(Market { currency: :euro, area_unit: :square_metres, least_bare_price: 100 })
   expect show(rentals.parse("up to 900, 861 sq ft, 500€+, £5", 1).readings[0])

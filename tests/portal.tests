@@ -66,6 +66,7 @@ fn show_condition(condition: Condition) -> Text {
     :feature(id) => id
     :place(id, :inside) => "in:{id}"
     :place(id, :near) => "near:{id}"
+    :place(id, :within_metres(metres)) => "{metres}m:{id}"
     :limit(quantity, range) => match range.high {
       none => "{quantity.name}>={range.low}"
       some(high) if high == range.low => "{quantity.name}={high}"

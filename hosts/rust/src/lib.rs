@@ -124,6 +124,7 @@ impl Listing {
                 let limit = match distance {
                     Distance::Inside => 0,
                     Distance::Near => NEAR_METRES,
+                    Distance::WithinMetres(metres) => *metres,
                 };
                 self.metres_to
                     .iter()

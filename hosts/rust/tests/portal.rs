@@ -38,6 +38,7 @@ fn limits_narrow_the_search() {
         ["18 Canal Court", "2 Chapel Lane"]
     );
     assert_eq!(homes("3 bed under 445k"), [""; 0]);
+    assert_eq!(homes("within 500m of Garden Square"), ["4 Mill Row"]);
 }
 
 #[test]
