@@ -19,6 +19,9 @@ pub fn Choices.pick(edit self, count: Size) -> Size {
   @answers.first_where(answer => answer.question == question)?.option else 0
 }
 
+// Answers a question of yes or no.
+pub fn Choices.decide(edit self, likely: Bool) -> Bool { likely == (@pick(2) == 0) }
+
 // After a run, returns up to `limit` runs that differ from it in one more answer. That answer comes
 // after the others, so no run can be reached in two ways.
 pub fn Choices.variations(self, limit: Int) -> List<Choices> {

@@ -2,23 +2,33 @@
 
 import ./lexicon { Lexicon }
 
-pub type Keyword =
-  // It can be left out without changing the search.
-  | filler
-  | comma
-  | stop
-  | conjunction
-  | having
-  | inside
-  | near
+// A keyword that `needs_a_wish` is reported if there's none for it to act on.
+pub table Keyword | needs_a_wish: Bool {
+  filler          | false
+  comma           | false
+  stop            | false
+  conjunction     | false
+  having          | false
+  inside          | true
+  near            | true
+  negation        | true
+  nor             | true
+  disjunction     | true
+  indifference    | true
+}
 
 pub const keywords: Lexicon<Keyword> = Lexicon<Keyword>.of([
   (:filler, "a|an|the|any|i|i'm|i'd|we|we're|we'd|please|want|need|like|would like|looking for"),
   (:filler, "show me|find|find me|for|home|homes|property|properties|somewhere|something|that|is"),
   (:comma, ",|-|:"),
-  (:stop, ".|;|!|?"),
+  (:stop, ".|;|!|?|but"),
   (:conjunction, "and|plus|+"),
   (:having, "with|w/|has|have|having|must have"),
   (:inside, "in|inside|within|at|on"),
   (:near, "near|near to|close to|next to|around|by"),
+  (:negation, "no|not|non|without|w/o|neither|except|excluding|avoid|other than"),
+  (:negation, "don't want|do not want|anything but|anywhere but"),
+  (:nor, "nor"),
+  (:disjunction, "or|/|and/or"),
+  (:indifference, "with or without|don't need|do not need|no need for|don't mind"),
 ])

@@ -18,7 +18,8 @@ pub fn feature_steps(vocabulary: Vocabulary, tokens: [Token], at: Size) -> List<
 // Reads a place that has no word such as "in" before it.
 pub fn bare_place_steps(vocabulary: Vocabulary, tokens: [Token], at: Size) -> List<Step> {
   if vocabulary.features.quoted_by(tokens[at]) is not none { return [] }
-  place_steps(vocabulary, tokens, at, :inside)
+  vocabulary.places.matches(tokens, at)
+    .map(found => Step { meaning: :bare_place(found.meaning), end: found.end })
 }
 
 // Reads what follows a word such as "in" or "near", which ends at `at`. If it isn't a listed place,
@@ -29,7 +30,7 @@ pub fn steps_after_preposition(
   at: Size,
   distance: Distance,
 ) -> List<Step> {
-  start = if key_at(tokens, at) is "the" | "a" | "an" { at + 1 } else { at }
+  start = after_article(tokens, at)
   var places = place_steps(vocabulary, tokens, at, distance)
   if start > at {
     places.append(place_steps(vocabulary, tokens, start, distance))
@@ -64,6 +65,17 @@ pub fn steps_after_radius(vocabulary: Vocabulary, tokens: [Token], radius: Radiu
       Step { meaning: :unknown, end: step.end }
     }
   })
+}
+
+// Takes "don't need", which ends at `at`, along with its feature. That's neither wanted nor
+// refused.
+pub fn step_after_indifference(vocabulary: Vocabulary, tokens: [Token], at: Size) -> Step {
+  features = feature_steps(vocabulary, tokens, after_article(tokens, at))
+  Step { meaning: :unknown, end: features.first()?.end else at }
+}
+
+fn after_article(tokens: [Token], at: Size) -> Size {
+  if key_at(tokens, at) is "the" | "a" | "an" { at + 1 } else { at }
 }
 
 fn place_steps(

@@ -2,6 +2,7 @@
 
 import ./choices { Choices }
 import ./lattice { Lattice }
+import ./reach { rulings_for }
 import ./readings { Reading }
 import ./tokens { tokenize }
 import ./vocabulary { Vocabulary }
@@ -22,7 +23,8 @@ pub fn parse(vocabulary: Vocabulary, phrase: Str, max_readings: ReadingCount) ->
   waiting.push_back(Choices.likeliest())
   for _ in 0..max_readings {
     var choices = waiting.pop_front() else break
-    reading = Reading.of(phrase, lattice.walk(edit choices))
+    pieces = lattice.walk(edit choices)
+    reading = Reading.of(phrase, rulings_for(vocabulary, pieces, edit choices))
     filters = reading.filters()
     if readings.all(earlier => earlier.filters() != filters) { readings.push(reading) }
     for run in choices.variations(max_readings - waiting.size) { waiting.push_back(run) }

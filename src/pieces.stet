@@ -4,7 +4,20 @@ import ./filters { Condition }
 import ./keywords { Keyword }
 import ./spans { Span }
 
-pub type Meaning = condition(Condition) | keyword(Keyword) | unknown
+pub type Meaning =
+  | condition(Condition)
+  // The id of a place with no word such as "in" before it.
+  | bare_place(Text)
+  | keyword(Keyword)
+  | unknown
+
+pub fn Meaning.as_condition(self) -> Condition? {
+  match self {
+    :condition(condition) => condition
+    :bare_place(id) => Condition { quality: :place(id, :inside) }
+    :keyword(_) | :unknown => none
+  }
+}
 
 // One way to read the tokens from some position up to `end`.
 pub data Step { meaning: Meaning, end: Size }

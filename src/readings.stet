@@ -1,7 +1,6 @@
 // What the parser makes of a phrase.
 
 import ./filters { Condition, Filter }
-import ./pieces { Piece }
 import ./spans { Span }
 
 // One way to understand a phrase.
@@ -30,27 +29,20 @@ pub type Problem =
   // These words had no part in any filter.
   | unrecognized(words: Text, span: Span)
 
-pub fn Reading.of(phrase: Str, pieces: [Piece]) -> Reading {
-  terms = pieces.map(term_for)
-  Reading { wishes: wishes_in(terms), problems: unrecognized_in(phrase, terms), terms }
+// What was decided about one term. If it's a condition, `extent` takes in its "no" too.
+pub data Ruling { term: Term, extent: Span }
+
+pub fn Reading.of(phrase: Str, rulings: [Ruling]) -> Reading {
+  terms = rulings.map(ruling => ruling.term)
+  Reading { wishes: wishes_in(rulings), problems: unrecognized_in(phrase, terms), terms }
 }
 
 pub fn Reading.filters(self) -> List<Filter> { @wishes.map(wish => wish.filter) }
 
-fn term_for(piece: Piece) -> Term {
-  role: Role = match piece.meaning {
-    :condition(condition) => :condition(condition)
-    :keyword(_) => :grammar
-    :unknown => :unrecognized
-  }
-
-  Term { role, span: piece.span }
-}
-
-fn wishes_in(terms: [Term]) -> List<Wish> {
-  terms.filter_map(term => {
-    :condition(condition) = term.role else return none
-    Wish { filter: :one(condition), span: term.span }
+fn wishes_in(rulings: [Ruling]) -> List<Wish> {
+  rulings.filter_map(ruling => {
+    :condition(condition) = ruling.term.role else return none
+    Wish { filter: :one(condition), span: ruling.extent }
   })
 }
 

@@ -1,0 +1,96 @@
+// Lines up the things that a phrase mentions, each with the small words that lead up to it. The
+// reach of "no" and "or" is worked out on these.
+
+import ./filters { Condition }
+import ./keywords { Keyword }
+import ./pieces { Piece }
+import ./spans { Span }
+
+// What stands between an item and the one before it. Where there are several, the later case
+// counts.
+pub type Link = adjacent | conjunction | comma | barrier | disjunction
+
+pub data Item {
+  // Its position among the pieces.
+  piece: Size,
+  // Unrecognized words have none. They're still an item, which takes the "no" in "no pets, garden".
+  condition: Condition?,
+  link: Link,
+  // Whether a "no" reaches it.
+  has_no: Bool,
+  // Whether it leaves words to a neighbour, as Kew does in "near Bow or Kew".
+  is_elliptic: Bool,
+  // The pieces before it that negate it, and those that say "or".
+  no_pieces: List<Size>,
+  or_pieces: List<Size>,
+  // Its own words, along with its "no".
+  extent: Span,
+}
+
+// The small words since the last item.
+data Lead {
+  link: Link = :adjacent,
+  no_pieces: List<Size> = [],
+  or_pieces: List<Size> = [],
+  start: Size? = none,
+}
+
+pub fn items_in(pieces: [Piece]) -> List<Item> {
+  var items = List<Item>(), lead = Lead {}
+  for at, piece in pieces {
+    if piece.meaning is :keyword(keyword) {
+      lead.add(keyword, at, piece.span)
+      continue
+    }
+
+    items.push(Item {
+      piece: at,
+      condition: piece.meaning.as_condition(),
+      link: lead.link,
+      has_no: lead.no_pieces.size % 2 == 1,
+      is_elliptic: piece.meaning is :bare_place(_),
+      no_pieces: lead.no_pieces,
+      or_pieces: lead.or_pieces,
+      extent: Span { start: lead.start else piece.span.start, end: piece.span.end },
+    })
+
+    lead = Lead {}
+  }
+
+  items
+}
+
+pub fn stronger(link: Link, other: Link) -> Link {
+  if Int(other) > Int(link) { other } else { link }
+}
+
+fn Lead.add(edit self, keyword: Keyword, at: Size, span: Span) {
+  match keyword {
+    :filler | :inside | :near | :indifference => {}
+    :having => @link = stronger(@link, :conjunction)
+    :conjunction => @separate(:conjunction)
+    :comma => @separate(:comma)
+    :stop => self = Lead { link: :barrier }
+    :disjunction => {
+      @separate(:disjunction)
+      @or_pieces.push(at)
+    }
+    :negation => @negate(at, span)
+    :nor => {
+      @separate(:conjunction)
+      @negate(at, span)
+    }
+  }
+}
+
+// A "no" that's cut off from what follows, as in "garden: no, lift", is left without an item.
+fn Lead.separate(edit self, link: Link) {
+  @link = stronger(@link, link)
+  @no_pieces.clear()
+  @start = none
+}
+
+fn Lead.negate(edit self, at: Size, span: Span) {
+  @no_pieces.push(at)
+  if @start is none { @start = span.start }
+}

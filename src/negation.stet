@@ -1,0 +1,57 @@
+// Works out how far "no" reaches.
+
+import ./choices { Choices }
+import ./items { Item }
+import ./likeness { likeness, list_commas }
+import ./vocabulary { Vocabulary }
+
+type Reach = stops | probably_stops | probably_continues
+
+// Carries each "no" on to the items that share it. "No garden or lift" becomes "no garden and no
+// lift".
+pub fn extend_negations(vocabulary: Vocabulary, edit items: [Item], edit choices: Choices) {
+  is_listed = list_commas(vocabulary, items)
+  var is_continuing = false
+  for at in 1..items.size {
+    is_continuing = match reach_to(vocabulary, items[at - 1], items[at], is_listed[at]) {
+      :stops => false
+      // One answer does for a whole list.
+      _
+        if is_continuing
+          and likeness(vocabulary, items[at - 1], items[at]) is not :unlike
+          and (is_listed[at] or items[at].link is :disjunction or items[at].is_elliptic) => true
+      :probably_stops => choices.decide(likely: false)
+      :probably_continues => choices.decide(likely: true)
+    }
+
+    if is_continuing {
+      items[at].has_no = true
+      items[at].link = :conjunction
+      items[at].no_pieces.append(replace(edit items[at].or_pieces, []))
+    }
+  }
+}
+
+fn reach_to(vocabulary: Vocabulary, previous: Item, item: Item, is_listed: Bool) -> Reach {
+  if not previous.has_no or item.has_no { return :stops }
+
+  similarity = likeness(vocabulary, previous, item)
+  shares_words = item.is_elliptic and similarity is :alike
+  match item.link {
+    :adjacent | :barrier => :stops
+    _ if shares_words => :probably_continues
+    :conjunction => if similarity is :unlike { :stops } else { :probably_stops }
+    :comma if not is_listed => :stops
+    :comma => if similarity is :alike { :probably_continues } else { :probably_stops }
+    // "No ground floor or basement" rules out both, and "no lift or under 300k" is a choice.
+    :disjunction => if similarity is not :unlike or reads_well_after_no(item) {
+      :probably_continues
+    } else {
+      :probably_stops
+    }
+  }
+}
+
+fn reads_well_after_no(item: Item) -> Bool {
+  item.condition?.quality is some(:feature(_) | :limit(:floor, _))
+}
