@@ -23,6 +23,14 @@ pub type Quality = place(Text, Distance) | feature(Text) | limit(Quantity, Range
 // A quality that a home has to have, or has to lack.
 pub data Condition { quality: Quality, is_negated: Bool = false }
 
+// Conditions that all have to hold.
+pub type Alternative = List<Condition> where it.size >= 1
+
+// With fewer than two, there would be a second way to say the same filters.
+pub type Alternatives = List<Alternative> where it.size >= 2
+
 pub type Filter =
   // The condition has to hold.
   | one(Condition)
+  // At least one of the options has to hold.
+  | any_of(Alternatives)

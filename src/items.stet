@@ -4,6 +4,7 @@
 import ./filters { Condition }
 import ./keywords { Keyword }
 import ./pieces { Piece }
+import ./readings { Join }
 import ./spans { Span }
 
 // What stands between an item and the one before it. Where there are several, the later case
@@ -16,6 +17,7 @@ pub data Item {
   // Unrecognized words have none. They're still an item, which takes the "no" in "no pets, garden".
   condition: Condition?,
   link: Link,
+  join: Join = :new_filter,
   // Whether a "no" reaches it.
   has_no: Bool,
   // Whether it leaves words to a neighbour, as Kew does in "near Bow or Kew".
@@ -23,7 +25,7 @@ pub data Item {
   // The pieces before it that negate it, and those that say "or".
   no_pieces: List<Size>,
   or_pieces: List<Size>,
-  // Its own words, along with its "no".
+  // Its own words, along with its "no" or "either".
   extent: Span,
 }
 
@@ -74,6 +76,10 @@ fn Lead.add(edit self, keyword: Keyword, at: Size, span: Span) {
     :disjunction => {
       @separate(:disjunction)
       @or_pieces.push(at)
+    }
+    :either => {
+      @link = stronger(@link, :barrier)
+      if @start is none { @start = span.start }
     }
     :negation => @negate(at, span)
     :nor => {

@@ -14,6 +14,7 @@ pub table Keyword | needs_a_wish: Bool {
   negation        | true
   nor             | true
   disjunction     | true
+  either          | false
   indifference    | true
 }
 
@@ -28,6 +29,7 @@ pub const keywords: Lexicon<Keyword> = Lexicon<Keyword>.of([
   (:near, "near|near to|close to|next to|around|by"),
   (:negation, "no|not|non|without|w/o|neither|except|excluding|avoid|other than"),
   (:negation, "don't want|do not want|anything but|anywhere but"),
+  (:either, "either"),
   (:nor, "nor"),
   (:disjunction, "or|/|and/or"),
   (:indifference, "with or without|don't need|do not need|no need for|don't mind"),

@@ -1,29 +1,40 @@
 // Gives each piece of a phrase its role, once the words around it have had their say.
 
+import ./alternatives { group_options }
 import ./choices { Choices }
 import ./filters { Condition }
 import ./items { Item, items_in }
 import ./negation { extend_negations }
 import ./pieces { Piece }
-import ./readings { Role, Ruling, Term }
+import ./readings { Join, Role, Ruling, Term }
 import ./unknowns { without_bystanders }
 import ./vocabulary { Vocabulary }
 
 pub fn rulings_for(vocabulary: Vocabulary, pieces: [Piece], edit choices: Choices) -> List<Ruling> {
   var items = without_bystanders(vocabulary, items_in(pieces), edit choices)
   extend_negations(vocabulary, edit items, edit choices)
+  group_options(vocabulary, edit items, edit choices)
 
   var rulings = pieces.map(piece => Ruling {
     term: Term { role: role_alone(piece), span: piece.span },
     extent: piece.span,
   })
 
+  // An unrecognized item hands its join on, so "gazebo or garden" has just one option.
+  var join = Join.new_filter
   for item in items {
+    if Int(item.join) < Int(join) { join = item.join }
     condition = item.condition else continue
     is_negated = condition.is_negated != item.has_no
     rulings[item.piece].term.role = :condition(Condition { ..condition, is_negated })
     rulings[item.piece].extent = item.extent
+    rulings[item.piece].join = join
     for at in item.no_pieces { rulings[at].term.role = :grammar }
+    if join is :new_option {
+      for at in item.or_pieces { rulings[at].term.role = :grammar }
+    }
+
+    join = :same_option
   }
 
   rulings

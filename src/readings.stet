@@ -29,8 +29,11 @@ pub type Problem =
   // These words had no part in any filter.
   | unrecognized(words: Text, span: Span)
 
+// How a condition joins the one before it.
+pub type Join = new_filter | new_option | same_option
+
 // What was decided about one term. If it's a condition, `extent` takes in its "no" too.
-pub data Ruling { term: Term, extent: Span }
+pub data Ruling { term: Term, extent: Span, join: Join = :new_filter }
 
 pub fn Reading.of(phrase: Str, rulings: [Ruling]) -> Reading {
   terms = rulings.map(ruling => ruling.term)
@@ -39,11 +42,31 @@ pub fn Reading.of(phrase: Str, rulings: [Ruling]) -> Reading {
 
 pub fn Reading.filters(self) -> List<Filter> { @wishes.map(wish => wish.filter) }
 
+// The conditions of one filter, if it turns out to have several options.
+type Group = List<List<Mention>>
+
+data Mention { condition: Condition, extent: Span }
+
 fn wishes_in(rulings: [Ruling]) -> List<Wish> {
-  rulings.filter_map(ruling => {
-    :condition(condition) = ruling.term.role else return none
-    Wish { filter: :one(condition), span: ruling.extent }
-  })
+  var wishes = List<Wish>(), group: Group = []
+  for ruling in rulings {
+    :condition(condition) = ruling.term.role else continue
+    if ruling.join is :new_filter { wishes.append(wishes_for(replace(edit group, []))) }
+    if group.is_empty() or ruling.join is :new_option { group.push([]) }
+    group[group.size - 1].push(Mention { condition, extent: ruling.extent })
+  }
+
+  wishes + wishes_for(group)
+}
+
+fn wishes_for(group: Group) -> List<Wish> {
+  mentions = group.flat_map(option => option)
+  if group.size < 2 {
+    return mentions.map(mention => Wish { filter: :one(mention.condition), span: mention.extent })
+  }
+
+  filter = Filter.any_of(group.map(option => option.map(mention => mention.condition)))
+  [Wish { filter, span: mentions[0].extent.through(mentions[mentions.size - 1].extent) }]
 }
 
 // Unrecognized terms that stand side by side make one problem.

@@ -58,6 +58,8 @@ pub fn show(reading: Reading) -> Text {
 fn show_filter(filter: Filter) -> Text {
   match filter {
     :one(condition) => show_condition(condition)
+    :any_of(options) =>
+      "(" + options.map(option => option.map(show_condition).join(" ")).join("|") + ")"
   }
 }
 

@@ -17,6 +17,14 @@ test negations {
   "no garden and under 300k"                               => "-garden price<=299999"
 
   // Where it may go on
+  "no garden or lift"                                      => "-garden -lift / (-garden|lift)"
+  "no ground floor or view or lift"                        => "-floor=0 -view -lift / (-floor=0|view|lift)"
+  "no lift or under 300k"                                  => "(-lift|price<=299999) / -lift -price<=299999"
+  "no garden or no lift"                                   => "(-garden|-lift)"
+  "no garden, balcony or terrace"                          => "-garden -balcony -terrace / -garden (balcony|terrace)"
+  "no lift, garden or balcony"                             => "-lift (garden|balcony) / -lift -garden -balcony"
+  "no garden, either balcony or terrace"                   => "-garden (balcony|terrace)"
+  "no pets or garden"                                      => "-garden ?<no pets> / garden ?<no pets or>"
   "no garden and lift"                                     => "-garden lift / -garden -lift"
   "not in Camden, Hackney and Kew"                         => "-in:Camden -in:Hackney -in:Kew / -in:Camden in:Hackney in:Kew"
 
@@ -27,6 +35,34 @@ test negations {
   "not near work, flat"                                    => "flat ?<not near work>"
   "garden: no, lift not"                                   => "garden lift ?<no> ?<not>"
   "flat, don't need a garden"                              => "flat ?<don't need a garden>"
+}
+
+fn options(phrase: Str) -> Text { readings(phrase) }
+
+test options {
+  "garden or balcony or terrace"                => "(garden|balcony|terrace)"
+  "flat/house, garden and/or lift"              => "(flat|house) (garden|lift)"
+  "2 bed flat or house"                         => "bedrooms=2 (flat|house) / (bedrooms=2 flat|house)"
+  "garden or balcony and lift"                  => "(garden|balcony) lift / (garden|balcony lift)"
+  "flat with garden or house"                   => "(flat garden|house)"
+  "2 bed flat or 3 bed house or 4 bed bungalow" => "(bedrooms=2 flat|bedrooms=3 house|bedrooms=4 bungalow)"
+  "2 bed flat or 3 bed house in Kew"            => "(bedrooms=2 flat|bedrooms=3 house) in:Kew / (bedrooms=2 flat|bedrooms=3 house in:Kew)"
+
+  // Lists
+  "garden, balcony, or terrace"                 => "(garden|balcony|terrace) / garden (balcony|terrace)"
+  "flat, garden or balcony"                     => "flat (garden|balcony) / (flat|garden|balcony)"
+  "lift, garden, balcony or terrace"            => "lift (garden|balcony|terrace) / lift garden (balcony|terrace)"
+  "2 bed, garden or balcony"                    => "bedrooms=2 (garden|balcony)"
+  "flat or house, garden or balcony"            => "(flat|house) (garden|balcony)"
+  "flat; garden or balcony"                     => "flat (garden|balcony)"
+
+  // Words that aren't known
+  "garden or big balcony"                       => "(garden|balcony) ?<big> / garden balcony ?<or big>"
+  "garden space or balcony"                     => "(garden|balcony) ?<space>"
+  "garden or gazebo"                            => "garden ?<or gazebo>"
+  "gazebo or garden"                            => "garden ?<gazebo or>"
+  "garden or gazebo or balcony"                 => "(garden|balcony) ?<or gazebo>"
+  "or garden or"                                => "garden ?<or> ?<or>"
 }
 
 test "a filter's span takes in its no" {

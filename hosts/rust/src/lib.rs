@@ -104,6 +104,9 @@ impl Listing {
     fn passes(&self, filter: &Filter) -> bool {
         match filter {
             Filter::One(condition) => self.meets(condition),
+            Filter::AnyOf(options) => options
+                .iter()
+                .any(|option| option.iter().all(|condition| self.meets(condition))),
         }
     }
 

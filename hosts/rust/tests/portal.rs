@@ -42,6 +42,19 @@ fn limits_narrow_the_search() {
 }
 
 #[test]
+fn no_and_or_reach_as_far_as_they_should() {
+    assert_eq!(
+        homes("2-3 bed near Garden Square under 450k, no ground floor"),
+        ["18 Canal Court"]
+    );
+    assert_eq!(homes("no garden or balcony"), ["2 Chapel Lane"]);
+    assert_eq!(
+        homes("2 bed flat or 3 bed house"),
+        ["4 Mill Row", "7 Elm Road"]
+    );
+}
+
+#[test]
 fn spans_slice_a_rust_string() {
     let phrase = "très chic flat";
     let reading = reading(phrase);

@@ -1,0 +1,85 @@
+// Works out how far "or" reaches on each side.
+
+import ./choices { Choices }
+import ./items { Item }
+import ./likeness { likeness, list_commas }
+import ./vocabulary { Vocabulary }
+
+// The items from `first` to `last`, including both, that one "or" chooses among.
+data Stretch { first: Size, last: Size }
+
+// Sets how each item joins the one before it.
+pub fn group_options(vocabulary: Vocabulary, edit items: [Item], edit choices: Choices) {
+  is_listed = list_commas(vocabulary, items)
+  for at in 1..items.size {
+    if items[at].link is not :disjunction { continue }
+
+    stretches = stretches_around(vocabulary, items, at)
+    stretch = stretches[choices.pick(stretches.size)]
+    for inner in stretch.first + 1..=stretch.last { items[inner].join = :same_option }
+    items[at].join = :new_option
+    if stretch.first == at - 1 {
+      take_list(vocabulary, edit items, is_listed, at, edit choices)
+    }
+  }
+}
+
+// Returns what the "or" before `at` may reach, with the likeliest first. That's as far as makes the
+// two sides match, as in "2 bed flat or 3 bed house in Kew". The other is from comma to comma.
+fn stretches_around(vocabulary: Vocabulary, items: [Item], at: Size) -> List<Stretch> {
+  left: Size = at - 1
+  var widest = Stretch { first: left, last: at }
+  while widest.first > 0 and runs_on(items[widest.first]) { widest.first -= 1 }
+  while items.get(widest.last + 1) is some(next) and runs_on(next) { widest.last += 1 }
+
+  var matching = Stretch { first: left, last: at }
+  matching.first -= distance_to_likest(vocabulary, items[at], items[widest.first..at].reversed())
+  if matching.first < left {
+    matching.last += distance_to_likest(vocabulary, items[left], items[at..widest.last + 1])
+  }
+
+  shares_words = items[at].is_elliptic and likeness(vocabulary, items[left], items[at]) is :alike
+  if shares_words or whole_units(items, matching) == widest {
+    [matching]
+  } else {
+    [matching, widest]
+  }
+}
+
+fn runs_on(item: Item) -> Bool { item.link is :adjacent | :conjunction }
+
+// Returns the position of the first of `others` that's most like `item`.
+fn distance_to_likest(vocabulary: Vocabulary, item: Item, others: [Item]) -> Size {
+  others.find_max_by(other => Int(likeness(vocabulary, item, other)))
+    else panic("an or has two sides")
+}
+
+// Widens a stretch to take in the items that are already tied to its ends.
+fn whole_units(items: [Item], stretch: Stretch) -> Stretch {
+  var whole = stretch
+  while whole.first > 0 and items[whole.first].join is :same_option { whole.first -= 1 }
+  while items.get(whole.last + 1)?.join == :same_option { whole.last += 1 }
+  whole
+}
+
+// Decides whether the commas in "garden, balcony or terrace" mean "or" too.
+fn take_list(
+  vocabulary: Vocabulary,
+  edit items: [Item],
+  is_listed: [Bool],
+  at: Size,
+  edit choices: Choices,
+) {
+  var first = at - 1, is_likely = true
+  while is_listed[first] and items[first].join is :new_filter and may_lead_list(items[first - 1]) {
+    is_alike = likeness(vocabulary, items[first - 1], items[at]) is :alike
+    if first == at - 1 { is_likely = is_alike } else if is_likely and not is_alike { break }
+    first -= 1
+  }
+
+  if first < at - 1 and choices.decide(likely: is_likely) {
+    for listed in first + 1..at { items[listed].join = :new_option }
+  }
+}
+
+fn may_lead_list(item: Item) -> Bool { item.join is :new_filter and not item.has_no }
