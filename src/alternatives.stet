@@ -38,12 +38,18 @@ fn stretches_around(vocabulary: Vocabulary, items: [Item], at: Size) -> List<Str
     matching.last += distance_to_likest(vocabulary, items[left], items[at..widest.last + 1])
   }
 
-  shares_words = items[at].is_elliptic and likeness(vocabulary, items[left], items[at]) is :alike
-  if shares_words or whole_units(items, matching) == widest {
-    [matching]
-  } else {
-    [matching, widest]
-  }
+  // Items that share words stay a choice of their own, as in "flat in Camden or Kew".
+  is_pinned =
+    [widest.first, at, widest.last + 1].any(index => shares_words(vocabulary, items, index))
+  if is_pinned or whole_units(items, matching) == widest { [matching] } else { [matching, widest] }
+}
+
+// Says whether there's an "or" before `at` with words that are said once for both sides.
+fn shares_words(vocabulary: Vocabulary, items: [Item], at: Size) -> Bool {
+  0 < at < items.size
+    and items[at].link is :disjunction
+    and (items[at - 1].is_elliptic or items[at].is_elliptic)
+    and likeness(vocabulary, items[at - 1], items[at]) is :alike
 }
 
 fn runs_on(item: Item) -> Bool { item.link is :adjacent | :conjunction }

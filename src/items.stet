@@ -62,6 +62,14 @@ pub fn items_in(pieces: [Piece]) -> List<Item> {
   items
 }
 
+// Makes it hold along with the item before, because they share a "no". An "or" between them then
+// belongs to that "no".
+pub fn Item.tie_to_previous(edit self) {
+  @link = :conjunction
+  @join = :same_option
+  @no_pieces.append(replace(edit @or_pieces, []))
+}
+
 pub fn stronger(link: Link, other: Link) -> Link {
   if Int(other) > Int(link) { other } else { link }
 }

@@ -41,7 +41,7 @@ pub fn Lattice.walk(self, edit choices: Choices) -> List<Piece> {
 }
 
 fn unexplained(step: Step, start: Size) -> Int {
-  if step.meaning is :unknown { step.end - start } else { 0 }
+  if step.meaning is :unknown | :bare_count(_, _) { step.end - start } else { 0 }
 }
 
 // Grammar comes before names, so that the writer can rely on it whatever the lists hold. A name

@@ -186,8 +186,14 @@ fn step_for(market: Market, limit: Limit) -> Step {
 }
 
 fn meaning_of(market: Market, limit: Limit) -> Meaning? {
-  quantity = try quantity_of(market, limit)
-  :condition(Condition { quality: :limit(quantity, try range_of(market, limit, quantity)) })
+  quantity = quantity_of(market, limit) else return as_bare_count(market, limit)
+  range = try range_of(market, limit, usually: usual_comparison(quantity))
+  :condition(Condition { quality: :limit(quantity, range) })
+}
+
+fn as_bare_count(market: Market, limit: Limit) -> Meaning? {
+  if limit.unit() is not none or not (limit.last else limit.first).could_be_count() { return none }
+  :bare_count(try range_of(market, limit, usually: :exactly), limit.first.is_ordinal)
 }
 
 fn Limit.unit(self) -> Unit? { @first.unit else @last?.unit }
@@ -222,13 +228,13 @@ table usual_comparison(quantity: Quantity) -> Comparison {
   :bedrooms or :bathrooms or :floor => :exactly
 }
 
-fn range_of(market: Market, limit: Limit, quantity: Quantity) -> Range? {
+fn range_of(market: Market, limit: Limit, usually: Comparison) -> Range? {
   amount = try amount_of(market, limit.first, limit.unit())
   if limit.last is some(last) {
     return Range { low: amount, high: try amount_of(market, last, limit.unit()) }
   }
 
-  compared(limit.comparison else usual_comparison(quantity), amount)
+  compared(limit.comparison else usually, amount)
 }
 
 fn compared(comparison: Comparison, amount: Amount) -> Range? {

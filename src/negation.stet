@@ -26,9 +26,7 @@ pub fn extend_negations(vocabulary: Vocabulary, edit items: [Item], edit choices
 
     if is_continuing {
       items[at].has_no = true
-      items[at].link = :conjunction
-      items[at].join = :same_option
-      items[at].no_pieces.append(replace(edit items[at].or_pieces, []))
+      items[at].tie_to_previous()
     }
   }
 }

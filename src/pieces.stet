@@ -1,6 +1,6 @@
 // What a run of tokens can mean by itself, before the words around it have had their say.
 
-import ./filters { Condition }
+import ./filters { Condition, Range }
 import ./keywords { Keyword }
 import ./spans { Span }
 
@@ -8,6 +8,8 @@ pub type Meaning =
   | condition(Condition)
   // The id of a place with no word such as "in" before it.
   | bare_place(Text)
+  // A small number with no unit, as in "2 or 3 bed".
+  | bare_count(range: Range, is_ordinal: Bool)
   | keyword(Keyword)
   | unknown
 
@@ -15,7 +17,7 @@ pub fn Meaning.as_condition(self) -> Condition? {
   match self {
     :condition(condition) => condition
     :bare_place(id) => Condition { quality: :place(id, :inside) }
-    :keyword(_) | :unknown => none
+    :bare_count(_, _) | :keyword(_) | :unknown => none
   }
 }
 

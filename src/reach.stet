@@ -2,6 +2,7 @@
 
 import ./alternatives { group_options }
 import ./choices { Choices }
+import ./ellipsis { choose_among_places, share_distances, share_quantities }
 import ./filters { Condition }
 import ./items { Item, items_in }
 import ./negation { extend_negations }
@@ -11,8 +12,12 @@ import ./unknowns { without_bystanders }
 import ./vocabulary { Vocabulary }
 
 pub fn rulings_for(vocabulary: Vocabulary, pieces: [Piece], edit choices: Choices) -> List<Ruling> {
-  var items = without_bystanders(vocabulary, items_in(pieces), edit choices)
+  var items = items_in(pieces)
+  share_quantities(pieces, edit items)
+  items = without_bystanders(vocabulary, items, edit choices)
+  share_distances(vocabulary, edit items)
   extend_negations(vocabulary, edit items, edit choices)
+  choose_among_places(edit items, edit choices)
   group_options(vocabulary, edit items, edit choices)
 
   var rulings = pieces.map(piece => Ruling {

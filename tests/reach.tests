@@ -13,6 +13,7 @@ test negations {
   // Where it stops
   "no garden 2 bed"                                        => "-garden bedrooms=2"
   "no garden, balcony"                                     => "-garden balcony"
+  "not Camden, near Kew"                                   => "-in:Camden near:Kew"
   "no garden but balcony"                                  => "-garden balcony"
   "no garden and under 300k"                               => "-garden price<=299999"
 
@@ -26,7 +27,7 @@ test negations {
   "no garden, either balcony or terrace"                   => "-garden (balcony|terrace)"
   "no pets or garden"                                      => "-garden ?<no pets> / garden ?<no pets or>"
   "no garden and lift"                                     => "-garden lift / -garden -lift"
-  "not in Camden, Hackney and Kew"                         => "-in:Camden -in:Hackney -in:Kew / -in:Camden in:Hackney in:Kew"
+  "not in Camden, Hackney and Kew"                         => "-in:Camden -in:Hackney -in:Kew / -in:Camden (in:Hackney|in:Kew) / -in:Camden in:Hackney in:Kew"
 
   // Over words that aren't known
   "no pets, garden"                                        => "garden ?<no pets>"
@@ -63,6 +64,26 @@ test options {
   "gazebo or garden"                            => "garden ?<gazebo or>"
   "garden or gazebo or balcony"                 => "(garden|balcony) ?<or gazebo>"
   "or garden or"                                => "garden ?<or> ?<or>"
+}
+
+fn shared_words(phrase: Str) -> Text { readings(phrase) }
+
+test shared_words {
+  "2 or 3 bed flat"                              => "(bedrooms=2|bedrooms=3) flat"
+  "2/3 bed, 1 bath or 2"                         => "(bedrooms=2|bedrooms=3) (bathrooms=1|bathrooms=2)"
+  "1, 2 or 4+ beds"                              => "(bedrooms=1|bedrooms=2|bedrooms>=4) / bedrooms=1 (bedrooms=2|bedrooms>=4)"
+  "not ground or first floor"                    => "-floor=0 -floor=1 / (-floor=0|floor=1)"
+  "ground or 2 bed"                              => "bedrooms=2 ?<ground or>"
+  "for 2, 3 bed"                                 => "bedrooms=3 ?<2>"
+  "2 or 450k"                                    => "price<=450000 ?<2 or>"
+  "flat near Camden or Kew"                      => "flat (near:Camden|near:Kew)"
+  "near Camden and Kew"                          => "near:Camden near:Kew"
+  "near Garden Square, Camden"                   => "near:GardenSquare in:Camden"
+  "near Bath, Camden or Kew"                     => "(near:Bath|near:Camden|near:Kew) / near:Bath (near:Camden|near:Kew)"
+  "over 1km from Camden or Kew"                  => "-1000m:Camden -1000m:Kew"
+  "in Camden, Hackney and Kew"                   => "(in:Camden|in:Hackney|in:Kew) / in:Camden in:Hackney in:Kew"
+  "in Camden, in Kew"                            => "in:Camden in:Kew"
+  "flat in Camden or Kew with garden or balcony" => "flat (in:Camden|in:Kew) (garden|balcony)"
 }
 
 test "a filter's span takes in its no" {
