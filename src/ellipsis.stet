@@ -51,6 +51,7 @@ pub fn choose_among_places(edit items: [Item], edit choices: Choices) {
   for at in 1..items.size {
     is_next_place = items[at].link is :conjunction | :comma
       and items[at].is_elliptic
+      and not items[at].is_enclosed
       and is_inside_place(items[at])
       and is_inside_place(items[at - 1])
 

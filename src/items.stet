@@ -22,6 +22,9 @@ pub data Item {
   has_no: Bool,
   // Whether it leaves words to a neighbour, as Kew does in "near Bow or Kew".
   is_elliptic: Bool,
+  // Whether it's in parentheses, which the first item in them keeps the pieces of.
+  is_enclosed: Bool = false,
+  bracket_pieces: List<Size> = [],
   // The pieces before it that negate it, and those that say "or".
   no_pieces: List<Size>,
   or_pieces: List<Size>,
@@ -76,7 +79,8 @@ pub fn stronger(link: Link, other: Link) -> Link {
 
 fn Lead.add(edit self, keyword: Keyword, at: Size, span: Span) {
   match keyword {
-    :filler | :inside | :near | :indifference => {}
+    :filler | :inside | :near | :indifference | :open => {}
+    :close => @separate(:adjacent)
     :having => @link = stronger(@link, :conjunction)
     :conjunction => @separate(:conjunction)
     :comma => @separate(:comma)

@@ -15,6 +15,8 @@ pub table Keyword | needs_a_wish: Bool {
   nor             | true
   disjunction     | true
   either          | false
+  open            | true
+  close           | true
   indifference    | true
 }
 
@@ -30,6 +32,8 @@ pub const keywords: Lexicon<Keyword> = Lexicon<Keyword>.of([
   (:negation, "no|not|non|without|w/o|neither|except|excluding|avoid|other than"),
   (:negation, "don't want|do not want|anything but|anywhere but"),
   (:either, "either"),
+  (:open, "("),
+  (:close, ")"),
   (:nor, "nor"),
   (:disjunction, "or|/|and/or"),
   (:indifference, "with or without|don't need|do not need|no need for|don't mind"),

@@ -32,7 +32,9 @@ pub fn extend_negations(vocabulary: Vocabulary, edit items: [Item], edit choices
 }
 
 fn reach_to(vocabulary: Vocabulary, previous: Item, item: Item, is_listed: Bool) -> Reach {
-  if not previous.has_no or item.has_no { return :stops }
+  if not previous.has_no or item.has_no or previous.is_enclosed or item.is_enclosed {
+    return :stops
+  }
 
   similarity = likeness(vocabulary, previous, item)
   shares_words = item.is_elliptic and similarity is :alike

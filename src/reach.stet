@@ -4,6 +4,7 @@ import ./alternatives { group_options }
 import ./choices { Choices }
 import ./ellipsis { choose_among_places, share_distances, share_quantities }
 import ./filters { Condition }
+import ./groups { tie_groups }
 import ./items { Item, items_in }
 import ./negation { extend_negations }
 import ./pieces { Piece }
@@ -13,6 +14,7 @@ import ./vocabulary { Vocabulary }
 
 pub fn rulings_for(vocabulary: Vocabulary, pieces: [Piece], edit choices: Choices) -> List<Ruling> {
   var items = items_in(pieces)
+  tie_groups(pieces, edit items)
   share_quantities(pieces, edit items)
   items = without_bystanders(vocabulary, items, edit choices)
   share_distances(vocabulary, edit items)
@@ -34,7 +36,7 @@ pub fn rulings_for(vocabulary: Vocabulary, pieces: [Piece], edit choices: Choice
     rulings[item.piece].term.role = :condition(Condition { ..condition, is_negated })
     rulings[item.piece].extent = item.extent
     rulings[item.piece].join = join
-    for at in item.no_pieces { rulings[at].term.role = :grammar }
+    for at in item.no_pieces + item.bracket_pieces { rulings[at].term.role = :grammar }
     if join is :new_option {
       for at in item.or_pieces { rulings[at].term.role = :grammar }
     }

@@ -37,7 +37,9 @@ pub fn without_bystanders(
   kept
 }
 
-fn follows_directly(item: Item) -> Bool { item.link is :adjacent and item.no_pieces.is_empty() }
+fn follows_directly(item: Item) -> Bool {
+  item.link is :adjacent and item.no_pieces.is_empty() and not item.is_enclosed
+}
 
 fn has_operator(item: Item) -> Bool { item.has_no or item.link is :disjunction }
 

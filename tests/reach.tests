@@ -49,6 +49,13 @@ test options {
   "2 bed flat or 3 bed house or 4 bed bungalow" => "(bedrooms=2 flat|bedrooms=3 house|bedrooms=4 bungalow)"
   "2 bed flat or 3 bed house in Kew"            => "(bedrooms=2 flat|bedrooms=3 house) in:Kew / (bedrooms=2 flat|bedrooms=3 house in:Kew)"
 
+  // Parentheses
+  "(2 bed flat) or (house with a garden)"       => "(bedrooms=2 flat|house garden)"
+  "(no garden) or lift"                         => "(-garden|lift)"
+  "garden or (balcony and no lift)"             => "(garden|balcony -lift)"
+  "flat (2 bed, lift"                           => "flat bedrooms=2 lift ?<(>"
+  "no (garden or lift)"                         => "-garden -lift ?<(> ?<)> / (-garden|lift) ?<(> ?<)>"
+
   // Lists
   "garden, balcony, or terrace"                 => "(garden|balcony|terrace) / garden (balcony|terrace)"
   "flat, garden or balcony"                     => "flat (garden|balcony) / (flat|garden|balcony)"

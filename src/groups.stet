@@ -1,0 +1,42 @@
+// Parentheses tie conditions together, as in "(2 bed and flat) or house". The writer relies on them
+// to leave no doubt about the reach of "no" and "or".
+
+import ./items { Item }
+import ./pieces { Piece }
+
+// Ties the items in each pair of parentheses. A pair that does anything else, such as hold an "or"
+// or follow a "no", is left to be reported.
+pub fn tie_groups(pieces: [Piece], edit items: [Item]) {
+  var first: Size = 0
+  for open, piece in pieces {
+    if piece.meaning is not :keyword(:open) { continue }
+
+    close = closing_of(pieces, open) else continue
+    while first < items.size and items[first].piece < open { first += 1 }
+    var end = first
+    while end < items.size and items[end].piece < close { end += 1 }
+    if end == first or items[first].no_pieces.any(at => at < open) { continue }
+
+    for at in first..end {
+      items[at].is_enclosed = true
+      if at > first { items[at].join = :same_option }
+    }
+
+    items[first].bracket_pieces = [open, close]
+    items[first].extent.start = min(items[first].extent.start, piece.span.start)
+    items[end - 1].extent.end = pieces[close].span.end
+  }
+}
+
+// Returns where a parenthesis closes, if all that it holds are conditions that go together.
+fn closing_of(pieces: [Piece], open: Size) -> Size? {
+  for at in open + 1..pieces.size {
+    match pieces[at].meaning {
+      :keyword(:close) => return at
+      :condition(_) | :bare_place(_) | :keyword(:filler | :conjunction | :having | :negation) => {}
+      else => return none
+    }
+  }
+
+  none
+}
