@@ -14,6 +14,10 @@ pub table Quantity | is_count: Bool {
 // The whole numbers from `low` to `high`, including both. It has none if `low` is the greater.
 pub data Range { low: Amount = 0, high: Amount? = none }
 
+pub fn Range.has(self, value: Int) -> Bool { @low <= value and value <= (@high else value) }
+
+pub fn Range.is_empty(self) -> Bool { not @has(@low) }
+
 // How close to a place a home has to be. The server decides how far "near" is.
 pub type Distance = inside | near | within_metres(Amount)
 
@@ -34,3 +38,10 @@ pub type Filter =
   | one(Condition)
   // At least one of the options has to hold.
   | any_of(Alternatives)
+
+pub fn Filter.conditions(self) -> List<Condition> {
+  match self {
+    :one(condition) => [condition]
+    :any_of(options) => options.flat_map(option => option)
+  }
+}

@@ -1,5 +1,6 @@
 // What the parser makes of a phrase.
 
+import ./conflicts { conflicts_in }
 import ./filters { Condition, Filter }
 import ./spans { Span }
 
@@ -28,6 +29,11 @@ pub type Role =
 pub type Problem =
   // These words had no part in any filter.
   | unrecognized(words: Text, span: Span)
+  // No home can satisfy all of the wishes at these spans.
+  | contradiction(spans: List<Span>)
+  // Part of a wish describes no home, as "garden" does in "garden or lift, no garden". The search
+  // may still find some.
+  | impossible_part(spans: List<Span>)
 
 // How a condition joins the one before it.
 pub type Join = new_filter | new_option | same_option
@@ -37,7 +43,8 @@ pub data Ruling { term: Term, extent: Span, join: Join = :new_filter }
 
 pub fn Reading.of(phrase: Str, rulings: [Ruling]) -> Reading {
   terms = rulings.map(ruling => ruling.term)
-  Reading { wishes: wishes_in(rulings), problems: unrecognized_in(phrase, terms), terms }
+  wishes = wishes_in(rulings)
+  Reading { wishes, problems: unrecognized_in(phrase, terms) + conflicts_in(wishes), terms }
 }
 
 pub fn Reading.filters(self) -> List<Filter> { @wishes.map(wish => wish.filter) }

@@ -83,5 +83,7 @@ fn show_condition(condition: Condition) -> Text {
 fn show_problem(problem: Problem) -> Text {
   match problem {
     :unrecognized(words, _) => "?<{words}>"
+    :contradiction(_) => "!contradiction"
+    :impossible_part(_) => "!impossible"
   }
 }

@@ -78,7 +78,7 @@ fn shared_words(phrase: Str) -> Text { readings(phrase) }
 test shared_words {
   "2 or 3 bed flat"                              => "(bedrooms=2|bedrooms=3) flat"
   "2/3 bed, 1 bath or 2"                         => "(bedrooms=2|bedrooms=3) (bathrooms=1|bathrooms=2)"
-  "1, 2 or 4+ beds"                              => "(bedrooms=1|bedrooms=2|bedrooms>=4) / bedrooms=1 (bedrooms=2|bedrooms>=4)"
+  "1, 2 or 4+ beds"                              => "(bedrooms=1|bedrooms=2|bedrooms>=4) / bedrooms=1 (bedrooms=2|bedrooms>=4) !contradiction"
   "not ground or first floor"                    => "-floor=0 -floor=1 / (-floor=0|floor=1)"
   "ground or 2 bed"                              => "bedrooms=2 ?<ground or>"
   "for 2, 3 bed"                                 => "bedrooms=3 ?<2>"

@@ -1,0 +1,80 @@
+// Finds wishes that contradict each other. It only reports them, and leaves the filters alone.
+
+import ./filters { Amount, Condition, Filter }
+import ./readings { Problem, Wish }
+import ./spans { Span }
+import ./subjects { Subject, all_allow, allowed_values, is_about, range_of, subject_of }
+
+// What the whole phrase leaves possible for one subject, and the wishes that narrowed it.
+data Leeway { values: List<Amount>, spans: List<Span> }
+
+pub fn conflicts_in(wishes: [Wish]) -> List<Problem> {
+  var leeways = Map<Subject, Leeway>(), problems = List<Problem>()
+  for condition in wishes.flat_map(wish => wish.filter.conditions()) {
+    subject = subject_of(condition.quality)
+    if leeways.has(subject) { continue }
+
+    leeway = leeway_for(wishes, subject)
+    if leeway.values.is_empty() { problems.push(:contradiction(leeway.spans)) }
+    leeways[subject] = leeway
+  }
+
+  problems + wishes.filter_map(wish => problem_within(wish, leeways))
+}
+
+fn leeway_for(wishes: [Wish], subject: Subject) -> Leeway {
+  relevant = wishes.filter(wish => mentions(wish.filter, subject))
+  Leeway {
+    values: allowed_values(relevant.map(wish => wish.filter), subject),
+    spans: relevant.filter(wish => narrows(wish.filter, subject)).map(wish => wish.span),
+  }
+}
+
+fn mentions(filter: Filter, subject: Subject) -> Bool {
+  match filter {
+    :one(condition) => is_about(condition, subject)
+    :any_of(options) => options.any(option => any_is_about(option, subject))
+  }
+}
+
+fn narrows(filter: Filter, subject: Subject) -> Bool {
+  match filter {
+    :one(condition) => is_about(condition, subject)
+    :any_of(options) => options.all(option => any_is_about(option, subject))
+  }
+}
+
+fn any_is_about(conditions: [Condition], subject: Subject) -> Bool {
+  conditions.any(condition => is_about(condition, subject))
+}
+
+// Finds options that can't hold, and ranges that exclude nothing because they run backwards.
+fn problem_within(wish: Wish, leeways: Map<Subject, Leeway>) -> Problem? {
+  var spans = Set.of([wish.span])
+  var has_futile_part = wish.filter.conditions().any(condition => {
+    condition.is_negated and range_of(condition.quality).is_empty()
+  })
+
+  if wish.filter is :any_of(options) {
+    obstacles = options.filter_map(option => subject_that_rules_out(option, leeways))
+    for subject in Set.of(obstacles) { spans.extend(leeways[subject].spans) }
+    if obstacles.size == options.size { return :contradiction(in_order(spans)) }
+    has_futile_part = has_futile_part or not obstacles.is_empty()
+  }
+
+  if has_futile_part { :impossible_part(in_order(spans)) } else { none }
+}
+
+// A subject that has no values left has been reported already.
+fn subject_that_rules_out(option: [Condition], leeways: Map<Subject, Leeway>) -> Subject? {
+  for subject in Set.of(option.map(condition => subject_of(condition.quality))) {
+    values = leeways[subject].values
+    if not values.is_empty() and not values.any(value => all_allow(option, subject, value)) {
+      return subject
+    }
+  }
+
+  none
+}
+
+fn in_order(spans: Set<Span>) -> List<Span> { spans.keys().sorted_by(span => span.start) }
