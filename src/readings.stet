@@ -49,6 +49,10 @@ pub fn Reading.of(phrase: Str, rulings: [Ruling]) -> Reading {
 
 pub fn Reading.filters(self) -> List<Filter> { @wishes.map(wish => wish.filter) }
 
+pub fn Reading.unrecognized_words(self) -> List<Text> {
+  @problems.filter_map(problem => if problem is :unrecognized(words, _) { words } else { none })
+}
+
 // The conditions of one filter, if it turns out to have several options.
 type Group = List<List<Mention>>
 

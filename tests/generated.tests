@@ -1,0 +1,68 @@
+// Makes filters and lists from generated values.
+
+import /homesearch { Phrasebook }
+import /src/filters { Amount, Condition, Distance, Filter, Quantity, Range }
+import /src/market { Market }
+import /src/vocabulary { Feature, Place }
+
+// Stands for a condition, with positions in the lists where that has ids.
+pub data Sketch { shape: Shape, is_negated: Bool }
+
+pub type Shape = place(u8, Distance) | feature(u8) | limit(Quantity, Round, Round?)
+
+// Round numbers and their neighbours each have a wording of their own.
+pub type Round = any(Amount) | small(u8) | thousands(u16) | just_under(u16) | just_over(u16)
+
+pub type FilterSketch = one(Sketch) | any_of(OptionSketches)
+pub type OptionSketch = List<Sketch> where 1 <= it.size <= 3
+pub type OptionSketches = List<OptionSketch> where 2 <= it.size <= 3
+pub type FilterSketches = List<FilterSketch> where it.size <= 5
+
+pub data Lists { places: List<Place>, features: List<Feature> }
+
+pub fn Lists.book(self, market: Market) -> Phrasebook {
+  Phrasebook.new(@places, @features, market) catch e { panic("{e}") }
+}
+
+pub fn Lists.filter_for(self, sketch: FilterSketch) -> Filter {
+  match sketch {
+    :one(only) => :one(@condition_for(only))
+    :any_of(options) => :any_of(options.map(option => option.map(each => @condition_for(each))))
+  }
+}
+
+fn Lists.condition_for(self, sketch: Sketch) -> Condition {
+  Condition {
+    quality: match sketch.shape {
+      :place(index, distance) => :place(@places[index % @places.size].id, distance)
+      :feature(index) => :feature(@features[index % @features.size].id)
+      :limit(quantity, low, high) =>
+        :limit(quantity, Range { low: amount(low), high: high.map(amount) })
+    },
+    is_negated: sketch.is_negated,
+  }
+}
+
+fn amount(round: Round) -> Amount {
+  match round {
+    :any(number) => number
+    :small(number) => number % 6
+    :thousands(count) => Int(count) * 1000
+    :just_under(count) => Int(count) * 1000 + 999
+    :just_over(count) => Int(count) * 1000 + 1
+  }
+}
+
+// Every name is both a place and a feature, and most are grammar too.
+pub fn hostile_lists(more_names: [Text] = []) -> Lists {
+  var names = Set.of(
+    "no|not|or|and|either|in|near|the|2 bed|ground floor|up to|price|bedrooms: 2|at least|no no|or no|a, b|a|b|A|b or a|(a|\"a\"|[a]|a\"|1|within|km of|, either".split(
+      '|'
+    ).map(name => "{name}")
+  )
+  names.extend(more_names.map(name => name + "x"))
+  Lists {
+    places: names.map(name => Place { id: "place {name}", name, aliases: ["a"] }),
+    features: names.map(name => Feature { id: "feature {name}", name, aliases: ["b"] }),
+  }
+}

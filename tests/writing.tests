@@ -1,0 +1,53 @@
+import /src/filters { Condition, Filter }
+import /src/market { Market }
+import ./generated { FilterSketches, Lists, hostile_lists }
+import ./portal { book, features, places, reading_of }
+
+fn tidied(phrase: Str) -> Text { book().write(reading_of(phrase).filters()) }
+
+test tidied {
+  ""                                    => ""
+  "2-3 bed near Garden Square under 450k, no ground floor" => "2-3 bed, near Garden Square, under £450k, no ground floor"
+  "3+ beds max 2 baths 11th-22nd floor" => "at least 3 bed, up to 2 bath, 11th-22nd floor"
+  "900-1.25m, over 2 million, exactly 123456" => "£900k-£1.25m, over £2m, exactly £123,456"
+  "£500 to £400000"                     => "£500-£400,000"
+  "over 1200 sq ft, not over 200 sqm"   => "over 1,200 sq ft, up to 2,153 sq ft"
+  "2 miles from Kew, 2km from Bath, 500m from Camden" => "within 2 miles of Kew, within 2 km of Bath, within 500 metres of Camden"
+  "2 or 3 bed, garden or balcony"       => "2 bed or 3 bed, either garden or balcony"
+  "2 bed flat or 3 bed house"           => "(2 bed and flat) or (3 bed and house)"
+  "no garden or no lift"                => "(no garden) or (no lift)"
+  "in Richmond"                         => "in Richmond, London"
+  "baths: 100"                          => "bathrooms: 100"
+
+  // Only a name that would be misread is quoted.
+  "pool in Pool"                        => `"pool", in Pool`
+  `no "no chain", lift`                 => "no no chain, lift"
+}
+
+test "an id that isn't listed is refused" {
+  expect book().write([:one(Condition { quality: :feature("Kew") })]) fails :feature("Kew")
+  expect book().write([:one(Condition { quality: :place("lift", :near) })]) fails :place("lift")
+}
+
+test "what's written has one reading, with the same filters" (
+  sketches: FilterSketches,
+  market: Market,
+) {
+  lists = Lists { places, features }
+  filters = sketches.map(sketch => lists.filter_for(sketch))
+  phrasebook = lists.book(market)
+  expect phrasebook.parse(phrasebook.write(filters), 9).readings.map(reading => reading.filters())
+    == [filters]
+}
+
+test "what's written reads back whatever the lists hold" (
+  sketches: FilterSketches,
+  names: [Text],
+  market: Market,
+) {
+  lists = hostile_lists(names)
+  filters = sketches.map(sketch => lists.filter_for(sketch))
+  phrasebook = lists.book(market)
+  reading = phrasebook.parse(phrasebook.write(filters), 1).readings[0]
+  expect reading.filters() == filters and reading.unrecognized_words().is_empty()
+}
