@@ -1,8 +1,8 @@
 // Parses a home seeker's typed wishes into search filters, and writes filters back as a phrase.
 
 import ./src/filters { Filter }
-import ./src/market { Market }
-import ./src/parser { Parsed, ReadingCount }
+import ./src/settings { Settings }
+import ./src/parser { Parsed }
 import ./src/vocabulary { BadList, Feature, Place, Vocabulary }
 import ./src/wording { UnknownId }
 import ./src/writer
@@ -11,15 +11,14 @@ import ./src/writer
 // threads.
 pub type Phrasebook { vocabulary: Vocabulary }
 
-export fn Phrasebook.new(places: [Place], features: [Feature], market: Market) -> Phrasebook
+export fn Phrasebook.new(places: [Place], features: [Feature], settings: Settings) -> Phrasebook
     fails BadList {
-  Phrasebook { vocabulary: Vocabulary.new(places, features, market) }
+  Phrasebook { vocabulary: Vocabulary.new(places, features, settings) }
 }
 
-// Returns the readings of a phrase. Each ambiguity can double their number, so it tries no more
-// than `max_readings`.
-export fn Phrasebook.parse(self, phrase: Str, max_readings: ReadingCount) -> Parsed {
-  parser.parse(@vocabulary, phrase, max_readings)
+// Returns the competing readings of a phrase.
+export fn Phrasebook.parse(self, phrase: Str) -> Parsed {
+  parser.parse(@vocabulary, phrase, @vocabulary.settings.max_readings)
 }
 
 // Returns a phrase whose first reading has exactly these filters, in this order.

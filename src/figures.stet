@@ -2,7 +2,7 @@
 
 import ./filters { Amount }
 import ./lexicon { Lexicon }
-import ./market { AreaUnit, Currency }
+import ./settings { AreaUnit, Currency }
 import ./tokens { Token, key_at }
 
 pub type Unit =

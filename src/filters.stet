@@ -2,7 +2,7 @@
 
 pub type Amount = Int where it >= 0
 
-// Prices and areas are in the Market's units, and the ground floor is floor 0.
+// Prices and areas are in the units of the Settings, and the ground floor is floor 0.
 pub table Quantity | is_count: Bool {
   price            | false
   bedrooms         | true

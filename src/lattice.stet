@@ -56,7 +56,7 @@ fn steps_at(vocabulary: Vocabulary, tokens: [Token], at: Size) -> List<Step> {
     return names.steps_after_radius(vocabulary, tokens, radius) + named
   }
 
-  limits = limit_steps(vocabulary.market, tokens, at)
+  limits = limit_steps(vocabulary.settings, tokens, at)
   if not limits.is_empty() {
     return match labelling_at(tokens, at) {
       :with_colon => limits + named

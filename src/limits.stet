@@ -3,7 +3,7 @@
 import ./figures { Figure, Scale, Unit, read_number }
 import ./filters { Amount, Condition, Quantity, Range }
 import ./lexicon { Lexicon, Match }
-import ./market { AreaUnit, Market }
+import ./settings { AreaUnit, Settings }
 import ./pieces { Meaning, Step }
 import ./tokens { Token, key_at }
 
@@ -38,17 +38,17 @@ const labels: Lexicon<Quantity> = Lexicon<Quantity>.of([
 ])
 
 // Returns the ways to read a limit that begins at `start`, with the likeliest first.
-pub fn limit_steps(market: Market, tokens: [Token], start: Size) -> List<Step> {
+pub fn limit_steps(settings: Settings, tokens: [Token], start: Size) -> List<Step> {
   limit = read_limit(tokens, start) else return []
-  plain = step_for(market, limit)
+  plain = step_for(settings, limit)
   if limit.comparison is not none or limit.last is not none { return [plain] }
 
   suffix = suffix_at(tokens, limit.end) else return [plain]
-  suffixed = step_for(market, Limit { ..limit, comparison: suffix.meaning, end: suffix.end })
+  suffixed = step_for(settings, Limit { ..limit, comparison: suffix.meaning, end: suffix.end })
   if read_limit(tokens, limit.end) is none { return [suffixed] }
 
   // The "max" in "450k max 2 bed" could go either way, and is likelier to go with the price.
-  if quantity_of(market, limit) == :price { [suffixed, plain] } else { [plain, suffixed] }
+  if quantity_of(settings, limit) == :price { [suffixed, plain] } else { [plain, suffixed] }
 }
 
 // A distance such as "within 2 miles of", whose place should begin at `end`. `metres` is none if it
@@ -181,32 +181,32 @@ fn scaled_like(first: Figure, last: Figure) -> Figure {
   }
 }
 
-fn step_for(market: Market, limit: Limit) -> Step {
-  Step { meaning: meaning_of(market, limit) else :unknown, end: limit.end }
+fn step_for(settings: Settings, limit: Limit) -> Step {
+  Step { meaning: meaning_of(settings, limit) else :unknown, end: limit.end }
 }
 
-fn meaning_of(market: Market, limit: Limit) -> Meaning? {
-  quantity = quantity_of(market, limit) else return as_bare_count(market, limit)
-  range = try range_of(market, limit, usually: usual_comparison(quantity))
+fn meaning_of(settings: Settings, limit: Limit) -> Meaning? {
+  quantity = quantity_of(settings, limit) else return as_bare_count(settings, limit)
+  range = try range_of(settings, limit, usually: usual_comparison(quantity))
   :condition(Condition { quality: :limit(quantity, range) })
 }
 
-fn as_bare_count(market: Market, limit: Limit) -> Meaning? {
+fn as_bare_count(settings: Settings, limit: Limit) -> Meaning? {
   if limit.unit() is not none or not (limit.last else limit.first).could_be_count() { return none }
-  :bare_count(try range_of(market, limit, usually: :exactly), limit.first.is_ordinal)
+  :bare_count(try range_of(settings, limit, usually: :exactly), limit.first.is_ordinal)
 }
 
 fn Limit.unit(self) -> Unit? { @first.unit else @last?.unit }
 
-fn quantity_of(market: Market, limit: Limit) -> Quantity? {
+fn quantity_of(settings: Settings, limit: Limit) -> Quantity? {
   if limit.unit() is some(unit) {
-    is_foreign = unit is :money(currency) and currency != market.currency
+    is_foreign = unit is :money(currency) and currency != settings.currency
     return if is_foreign { none } else { measured_by(unit) }
   }
 
   largest = limit.last else limit.first
   is_price = not largest.is_ordinal
-    and (largest.scale is not :ones or not largest.is_below(market.least_bare_price))
+    and (largest.scale is not :ones or not largest.is_below(settings.least_bare_price))
 
   if limit.label is none and is_price { :price } else { limit.label }
 }
@@ -228,10 +228,10 @@ table usual_comparison(quantity: Quantity) -> Comparison {
   :bedrooms or :bathrooms or :floor => :exactly
 }
 
-fn range_of(market: Market, limit: Limit, usually: Comparison) -> Range? {
-  amount = try amount_of(market, limit.first, limit.unit())
+fn range_of(settings: Settings, limit: Limit, usually: Comparison) -> Range? {
+  amount = try amount_of(settings, limit.first, limit.unit())
   if limit.last is some(last) {
-    return Range { low: amount, high: try amount_of(market, last, limit.unit()) }
+    return Range { low: amount, high: try amount_of(settings, last, limit.unit()) }
   }
 
   compared(limit.comparison else usually, amount)
@@ -247,9 +247,9 @@ fn compared(comparison: Comparison, amount: Amount) -> Range? {
   }
 }
 
-fn amount_of(market: Market, figure: Figure, unit: Unit?) -> Amount? {
-  if unit is some(:area(typed)) and typed != market.area_unit {
-    figure.converted(relative_size(typed), relative_size(market.area_unit))
+fn amount_of(settings: Settings, figure: Figure, unit: Unit?) -> Amount? {
+  if unit is some(:area(typed)) and typed != settings.area_unit {
+    figure.converted(relative_size(typed), relative_size(settings.area_unit))
   } else {
     figure.whole()
   }

@@ -105,7 +105,7 @@ fn end_of_unlisted_place(vocabulary: Vocabulary, tokens: [Token], start: Size) -
 
 fn starts_limit(vocabulary: Vocabulary, tokens: [Token], at: Size) -> Bool {
   read_radius(tokens, at) is not none
-    or limit_steps(vocabulary.market, tokens, at).any(step => step.meaning is :condition(_))
+    or limit_steps(vocabulary.settings, tokens, at).any(step => step.meaning is :condition(_))
 }
 
 // Says whether the token quotes the exact name of a place, and not that of a feature.

@@ -4,10 +4,9 @@ import ./choices { Choices }
 import ./lattice { Lattice }
 import ./reach { rulings_for }
 import ./readings { Reading }
+import ./settings { ReadingCount }
 import ./tokens { tokenize }
 import ./vocabulary { Vocabulary }
-
-pub type ReadingCount = Int where it >= 1
 
 pub data Parsed {
   // At least one reading, with the likeliest first. No two have the same filters.

@@ -1,7 +1,7 @@
 // The places and features that the portal supplies, and how their names are found in a phrase.
 
 import ./lexicon { Lexicon, Match }
-import ./market { Market }
+import ./settings { Settings }
 import ./tokens { Token, tokenize }
 
 // A place that people can search in or near.
@@ -51,19 +51,19 @@ pub type Names {
 pub type Vocabulary {
   pub readonly places: Names,
   pub readonly features: Names,
-  pub readonly market: Market,
+  pub readonly settings: Settings,
   group_by_feature: Map<Text, Text>,
 }
 
 pub fn Vocabulary.new(
   places: [Place],
   features: [Feature],
-  market: Market = Market {},
+  settings: Settings = Settings {},
 ) -> Vocabulary fails BadList {
   var vocabulary = Vocabulary {
     places: Names {},
     features: Names {},
-    market,
+    settings,
     group_by_feature: Map(),
   }
 

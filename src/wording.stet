@@ -2,7 +2,7 @@
 
 import ./figures { max_likely_count, millimetres_per_mile }
 import ./filters { Amount, Condition, Distance, Quantity, Range }
-import ./market { Market }
+import ./settings { Settings }
 import ./tokens { quote }
 import ./vocabulary { Vocabulary }
 
@@ -23,7 +23,7 @@ pub fn plain_words(vocabulary: Vocabulary, condition: Condition) -> Text fails U
   words = match condition.quality {
     :feature(id) => feature_name(vocabulary, id)
     :place(id, distance) => "{plain_distance(distance)} {place_name(vocabulary, id)}"
-    :limit(quantity, range) => plain_limit(vocabulary.market, quantity, range)
+    :limit(quantity, range) => plain_limit(vocabulary.settings, quantity, range)
   }
 
   with_negation(condition, words)
@@ -77,18 +77,18 @@ fn labelled_limit(quantity: Quantity, range: Range) -> Text {
   "{quantity.name}: {range_words(range, says_exactly: not quantity.is_count, amount => "{amount}")}"
 }
 
-fn plain_limit(market: Market, quantity: Quantity, range: Range) -> Text {
+fn plain_limit(settings: Settings, quantity: Quantity, range: Range) -> Text {
   if quantity.is_count and max(range.low, range.high else 0) > max_likely_count {
     return labelled_limit(quantity, range)
   }
 
   match quantity {
-    :price => price_words(market.currency.sign, range)
+    :price => price_words(settings.currency.sign, range)
     :bedrooms => range_words(range, says_exactly: false, amount => "{amount}") + " bed"
     :bathrooms => range_words(range, says_exactly: false, amount => "{amount}") + " bath"
     :floor => range_words(range, says_exactly: false, ordinal) + " floor"
     :area => {
-      unit = if market.area_unit is :square_feet { "sq ft" } else { "sqm" }
+      unit = if settings.area_unit is :square_feet { "sq ft" } else { "sqm" }
       strict_words(range, 10, amount => amount.with_commas()) + " " + unit
     }
   }

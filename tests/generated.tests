@@ -2,7 +2,7 @@
 
 import /homesearch { Phrasebook }
 import /src/filters { Amount, Condition, Distance, Filter, Quantity, Range }
-import /src/market { Market }
+import /src/settings { Settings }
 import /src/vocabulary { Feature, Place }
 
 // Stands for a condition, with positions in the lists where that has ids.
@@ -20,8 +20,10 @@ pub type FilterSketches = List<FilterSketch> where it.size <= 5
 
 pub data Lists { places: List<Place>, features: List<Feature> }
 
-pub fn Lists.book(self, market: Market) -> Phrasebook {
-  Phrasebook.new(@places, @features, market) catch e { panic("{e}") }
+pub fn Lists.book(self, settings: Settings) -> Phrasebook {
+  Phrasebook.new(@places, @features, Settings { ..settings, max_readings: 16 }) catch e {
+    panic("{e}")
+  }
 }
 
 pub fn Lists.filter_for(self, sketch: FilterSketch) -> Filter {

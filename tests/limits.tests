@@ -1,5 +1,5 @@
 import /homesearch { Phrasebook }
-import /src/market { Market }
+import /src/settings { Settings }
 import /src/vocabulary { Feature }
 import ./portal { book, readings, show }
 
@@ -73,13 +73,13 @@ test distances {
   "under 500m"                              => "?<under 500m>"
 }
 
-test "a market sets the units" {
-  rentals = book(Market { currency: :euro, area_unit: :square_metres, least_bare_price: 100 })
-  expect show(rentals.parse("up to 900, 861 sq ft, 500€+, £5", 1).readings[0])
+test "the settings give the units" {
+  rentals = book(Settings { currency: :euro, area_unit: :square_metres, least_bare_price: 100 })
+  expect show(rentals.parse("up to 900, 861 sq ft, 500€+, £5").readings[0])
     == "price<=900 area>=80 price>=500 ?<£5>"
 }
 
 test "a listed feature takes the place of a limit with the same words" {
-  listed = Phrasebook.new([], [Feature { id: "low", name: "ground floor" }], Market {})
-  expect listed.parse("ground floor, 1st floor", 9).readings.map(show) == ["low floor=1"]
+  listed = Phrasebook.new([], [Feature { id: "low", name: "ground floor" }], Settings {})
+  expect listed.parse("ground floor, 1st floor").readings.map(show) == ["low floor=1"]
 }

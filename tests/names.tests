@@ -1,3 +1,4 @@
+import /src/settings { Settings }
 import ./portal { book, reading_of, readings }
 
 fn names(phrase: Str) -> Text { readings(phrase) }
@@ -45,10 +46,8 @@ test "each filter has the span of its words" {
 }
 
 test "the caller is told when there may be more readings" {
-  expect book().parse("pool pool pool", 8).readings.size == 8
-  expect not book().parse("pool pool pool", 8).may_have_more
-  for limit in 1..8 {
-    parsed = book().parse("pool pool pool", limit)
-    expect parsed.readings.size == limit and parsed.may_have_more
+  for limit in 1..=9 {
+    parsed = book(Settings { max_readings: limit }).parse("pool pool pool")
+    expect parsed.readings.size == min(limit, 8) and parsed.may_have_more == (limit < 8)
   }
 }

@@ -2,7 +2,7 @@
 
 import /homesearch { Phrasebook }
 import /src/filters { Condition, Filter }
-import /src/market { Market }
+import /src/settings { Settings }
 import /src/readings { Problem, Reading }
 import /src/vocabulary { Feature, Place }
 
@@ -38,17 +38,17 @@ pub const features: List<Feature> = [
   Feature { id: "sound", name: "good condition" },
 ]
 
-pub fn book(market: Market = Market {}) -> Phrasebook {
-  Phrasebook.new(places, features, market) catch e { panic("{e}") }
+pub fn book(settings: Settings = Settings {}) -> Phrasebook {
+  Phrasebook.new(places, features, settings) catch e { panic("{e}") }
 }
 
-pub fn reading_of(phrase: Str) -> Reading { book().parse(phrase, 1).readings[0] }
+pub fn reading_of(phrase: Str) -> Reading { book().parse(phrase).readings[0] }
 
 // Shows the likeliest reading.
 pub fn best(phrase: Str) -> Text { show(reading_of(phrase)) }
 
 // Shows every reading, with / between them.
-pub fn readings(phrase: Str) -> Text { book().parse(phrase, 100).readings.map(show).join(" / ") }
+pub fn readings(phrase: Str) -> Text { book().parse(phrase).readings.map(show).join(" / ") }
 
 // Shows the filters and then the problems, with spaces between them.
 pub fn show(reading: Reading) -> Text {

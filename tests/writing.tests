@@ -1,5 +1,5 @@
 import /src/filters { Condition, Filter }
-import /src/market { Market }
+import /src/settings { Settings }
 import ./generated { FilterSketches, Lists, hostile_lists }
 import ./portal { book, features, places, reading_of }
 
@@ -31,23 +31,23 @@ test "an id that isn't listed is refused" {
 
 test "what's written has one reading, with the same filters" (
   sketches: FilterSketches,
-  market: Market,
+  settings: Settings,
 ) {
   lists = Lists { places, features }
   filters = sketches.map(sketch => lists.filter_for(sketch))
-  phrasebook = lists.book(market)
-  expect phrasebook.parse(phrasebook.write(filters), 9).readings.map(reading => reading.filters())
+  phrasebook = lists.book(settings)
+  expect phrasebook.parse(phrasebook.write(filters)).readings.map(reading => reading.filters())
     == [filters]
 }
 
 test "what's written reads back whatever the lists hold" (
   sketches: FilterSketches,
   names: [Text],
-  market: Market,
+  settings: Settings,
 ) {
   lists = hostile_lists(names)
   filters = sketches.map(sketch => lists.filter_for(sketch))
-  phrasebook = lists.book(market)
-  reading = phrasebook.parse(phrasebook.write(filters), 1).readings[0]
+  phrasebook = lists.book(settings)
+  reading = phrasebook.parse(phrasebook.write(filters)).readings[0]
   expect reading.filters() == filters and reading.unrecognized_words().is_empty()
 }

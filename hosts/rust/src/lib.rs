@@ -2,8 +2,8 @@
 //! library.
 
 use stet_homesearch::{
-    stet, BadList, Condition, Distance, Feature, Filter, Market, Phrasebook, Place, Quality,
-    Quantity,
+    stet, BadList, Condition, Distance, Feature, Filter, Phrasebook, Place, Quality, Quantity,
+    Settings,
 };
 
 /// How far this portal takes "near" to be.
@@ -87,7 +87,7 @@ pub fn phrasebook() -> Result<Phrasebook, stet::Error<BadList>> {
             feature("parking", &["driveway"], None),
             feature("pool", &["swimming pool"], None),
         ],
-        &Market::with_defaults(),
+        &Settings::with_defaults(),
     )
 }
 

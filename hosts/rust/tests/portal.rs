@@ -1,10 +1,10 @@
 use portal::{phrasebook, search};
-use stet_homesearch::{stet, BadList, Filter, Market, Phrasebook, Place, Problem, Reading};
+use stet_homesearch::{stet, BadList, Filter, Phrasebook, Place, Problem, Reading, Settings};
 
 fn reading(phrase: &str) -> Reading {
     phrasebook()
         .unwrap()
-        .parse(phrase, 1)
+        .parse(phrase)
         .unwrap()
         .readings
         .remove(0)
@@ -72,6 +72,6 @@ fn spans_slice_a_rust_string() {
 #[test]
 fn a_bad_list_is_an_error() {
     let kew = Place::with_defaults("kew".into(), "Kew".into());
-    let refused = Phrasebook::new(&[kew.clone(), kew], &[], &Market::with_defaults());
+    let refused = Phrasebook::new(&[kew.clone(), kew], &[], &Settings::with_defaults());
     assert!(matches!(refused, Err(stet::Error::Failed(BadList::DuplicateId(id))) if id == "kew"));
 }
