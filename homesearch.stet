@@ -1,6 +1,7 @@
 // Parses a home seeker's typed wishes into search filters, and writes filters back as a phrase.
 
 import ./src/filters { Filter }
+import ./src/rewriter { Change, NotFound }
 import ./src/settings { Settings }
 import ./src/parser { Parsed }
 import ./src/vocabulary { BadList, Feature, Place, Vocabulary }
@@ -24,4 +25,11 @@ export fn Phrasebook.parse(self, phrase: Str) -> Parsed {
 // Returns a phrase whose first reading has exactly these filters, in this order.
 export fn Phrasebook.write(self, filters: [Filter]) -> Text fails UnknownId {
   writer.write(@vocabulary, filters)
+}
+
+// Makes a change to the reading at `position` among those that `parse` gives. The first reading of
+// the new phrase has the changed filters, and the same unrecognized words as before.
+export fn Phrasebook.rewrite(self, phrase: Str, position: Size, change: Change) -> Text
+    fails NotFound | UnknownId {
+  rewriter.rewrite(@vocabulary, phrase, position, change)
 }

@@ -3,6 +3,7 @@
 import ./conflicts { conflicts_in }
 import ./filters { Condition, Filter }
 import ./spans { Span }
+import ./tokens { without_brackets }
 
 // One way to understand a phrase.
 pub data Reading {
@@ -27,7 +28,8 @@ pub type Role =
   | unrecognized
 
 pub type Problem =
-  // These words had no part in any filter.
+  // These words had no part in any filter. If they were set aside in square brackets, `words` is
+  // what was inside.
   | unrecognized(words: Text, span: Span)
   // No home can satisfy all of the wishes at these spans.
   | contradiction(spans: List<Span>)
@@ -92,5 +94,5 @@ fn unrecognized_in(phrase: Str, terms: [Term]) -> List<Problem> {
     }
   }
 
-  spans.map(span => Problem.unrecognized(span.text_in(phrase), span))
+  spans.map(span => Problem.unrecognized(without_brackets(span.text_in(phrase)), span))
 }

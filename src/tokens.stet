@@ -47,6 +47,11 @@ pub fn quote(name: Str) -> Text { `"` + name.replace(`"`, `""`) + `"` }
 // Returns text that's read as one aside, whose key is `words`.
 pub fn set_aside(words: Str) -> Text { "[" + words.replace("]", "]]") + "]" }
 
+// Undoes `set_aside`, and leaves any other text as it is.
+pub fn without_brackets(text: Str) -> Text {
+  if tokenize(text) is [only] and only.kind is :aside { only.key } else { text }
+}
+
 fn read_token(phrase: Str, start: Size, first: Char) -> Token {
   if starts_number(phrase, start) { return read_number(phrase, start) }
   if is_word_char(first) { return read_word(phrase, start) }

@@ -64,6 +64,6 @@ fn with_lead_of(unknown: Item, item: Item) -> Item {
     piece: item.piece,
     condition: item.condition,
     is_elliptic: item.is_elliptic,
-    extent: unknown.extent.through(item.extent),
+    extent: if unknown.has_no { unknown.extent.through(item.extent) } else { item.extent },
   }
 }

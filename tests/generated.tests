@@ -1,5 +1,6 @@
-// Makes filters and lists from generated values.
+// Makes filters, lists and phrases from generated values.
 
+import random
 import /homesearch { Phrasebook }
 import /src/filters { Amount, Condition, Distance, Filter, Quantity, Range }
 import /src/settings { Settings }
@@ -67,4 +68,26 @@ pub fn hostile_lists(more_names: [Text] = []) -> Lists {
     places: names.map(name => Place { id: "place {name}", name, aliases: ["a"] }),
     features: names.map(name => Feature { id: "feature {name}", name, aliases: ["b"] }),
   }
+}
+
+// Bits of phrases, which mostly make sense to the portal in tests/portal.tests.
+const fragments: List<Text> = """
+  no|no|not|or|or|or|and|with|but|either|nor|,|,|,|.|(|)|-|+|in|near|the|a|b|"|[|]|“|”|"pool"|[so]
+  flat|house|garden|balcony|lift|pool|park view|no chain|Camden|Kew|Bath|Richmond|Garden Square|Garden Park
+  2|3|seven|2 bed|3 bed|2-3|bed|bath|floor|ground|1st|450k|£300k|1.5|m|sq ft|price|:|within|1km|of|from
+  under|over|max|up to|at least|more|between|to|cosy|Square|don't need
+  """.replace("\n", "|")
+  .split('|')
+  .map(fragment => "{fragment}")
+
+pub type Jumble = List<u16> where it.size <= 14
+
+pub fn phrase_for(jumble: Jumble, seed: u64) -> Text {
+  var rng = random.new(seed), phrase = ""
+  for pick in jumble {
+    phrase.add(fragments[(pick + rng.below(fragments.size)) % fragments.size])
+    if rng.below(12) > 0 { phrase.push(' ') }
+  }
+
+  phrase
 }
