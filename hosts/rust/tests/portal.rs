@@ -1,5 +1,7 @@
 use portal::{phrasebook, search};
-use stet_homesearch::{stet, BadList, Filter, Phrasebook, Place, Problem, Reading, Settings};
+use stet_homesearch::{
+    stet, BadList, Change, Filter, Phrasebook, Place, Problem, Reading, Settings,
+};
 
 fn reading(phrase: &str) -> Reading {
     phrasebook()
@@ -74,4 +76,31 @@ fn a_bad_list_is_an_error() {
     let kew = Place::with_defaults("kew".into(), "Kew".into());
     let refused = Phrasebook::new(&[kew.clone(), kew], &[], &Settings::with_defaults());
     assert!(matches!(refused, Err(stet::Error::Failed(BadList::DuplicateId(id))) if id == "kew"));
+}
+
+#[test]
+fn a_choice_with_one_option_is_rejected() {
+    let Filter::One(garden) = filters("garden").remove(0) else {
+        panic!()
+    };
+    let refused = phrasebook()
+        .unwrap()
+        .write(&[Filter::AnyOf(vec![vec![garden]])]);
+    assert!(matches!(refused, Err(stet::Error::Call(_))));
+}
+
+#[test]
+fn threads_can_share_a_phrasebook() {
+    let book = &phrasebook().unwrap();
+    std::thread::scope(|scope| {
+        for beds in 1..=4 {
+            scope.spawn(move || {
+                for _ in 0..200 {
+                    let phrase = format!("{beds} bed with garden");
+                    let rewritten = book.rewrite(&phrase, 0, &Change::Remove(1)).unwrap();
+                    assert_eq!(rewritten, format!("{beds} bed"));
+                }
+            });
+        }
+    });
 }
