@@ -31,6 +31,7 @@ pub fn share_distances(vocabulary: Vocabulary, edit items: [Item]) {
     // After any other comma it may be an address, as in "near Garden Square, Camden".
     shares = items[at].link is :conjunction | :disjunction or is_listed[at]
     if shares
+        and not items[at].has_no
         and items[at].is_elliptic
         and items[at].condition?.quality is some(:place(id, _))
         and items[at - 1].condition
@@ -38,9 +39,7 @@ pub fn share_distances(vocabulary: Vocabulary, edit items: [Item]) {
       items[at].condition = Condition { quality: :place(id, distance), is_negated }
 
       // "Over a mile from Bow or Kew" means both.
-      if is_negated and not items[at - 1].has_no and not items[at].has_no {
-        items[at].tie_to_previous()
-      }
+      if is_negated { items[at].tie_to_previous() }
     }
   }
 }

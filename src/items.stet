@@ -48,7 +48,7 @@ pub fn items_in(pieces: [Piece]) -> List<Item> {
       continue
     }
 
-    items.push(Item {
+    var item = Item {
       piece: at,
       condition: piece.meaning.as_condition(),
       link: lead.link,
@@ -57,7 +57,15 @@ pub fn items_in(pieces: [Piece]) -> List<Item> {
       no_pieces: lead.no_pieces,
       or_pieces: lead.or_pieces,
       extent: Span { start: lead.start else piece.span.start, end: piece.span.end },
-    })
+    }
+
+    // "Not far from" means near, and leaves no "no" to reach anything else.
+    if item.has_no and edit item.condition is some(condition) and condition.is_negated {
+      condition.is_negated = false
+      item.has_no = false
+    }
+
+    items.push(item)
 
     lead = Lead {}
   }
@@ -79,7 +87,7 @@ pub fn stronger(link: Link, other: Link) -> Link {
 
 fn Lead.add(edit self, keyword: Keyword, at: Size, span: Span) {
   match keyword {
-    :filler | :inside | :near | :indifference | :open => {}
+    :filler | :inside | :near | :outside | :far | :indifference | :open => {}
     :close => @separate(:adjacent)
     :having => @link = stronger(@link, :conjunction)
     :conjunction => @separate(:conjunction)

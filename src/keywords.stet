@@ -11,6 +11,8 @@ pub table Keyword | needs_a_wish: Bool {
   having          | false
   inside          | true
   near            | true
+  outside         | true
+  far             | true
   negation        | true
   nor             | true
   disjunction     | true
@@ -29,7 +31,9 @@ pub const keywords: Lexicon<Keyword> = Lexicon<Keyword>.of([
   (:having, "with|w/|has|have|having|must have"),
   (:inside, "in|inside|within|at|on"),
   (:near, "near|near to|close to|next to|around|by"),
-  (:negation, "no|not|non|without|w/o|neither|except|excluding|avoid|other than"),
+  (:outside, "outside|outside of"),
+  (:far, "far from|far away from"),
+  (:negation, "no|not|non|nothing|nowhere|without|w/o|neither|except|excluding|avoid|other than"),
   (:negation, "don't want|do not want|anything but|anywhere but"),
   (:either, "either"),
   (:open, "("),

@@ -87,6 +87,8 @@ fn grammar_steps(vocabulary: Vocabulary, tokens: [Token], at: Size) -> List<Step
   match found.meaning {
     :inside => names.steps_after_preposition(vocabulary, tokens, found.end, :inside)
     :near => names.steps_after_preposition(vocabulary, tokens, found.end, :near)
+    :outside => names.steps_away_from(vocabulary, tokens, found.end, :inside)
+    :far => names.steps_away_from(vocabulary, tokens, found.end, :near)
     :indifference => [names.step_after_indifference(vocabulary, tokens, found.end)]
     else => [Step { meaning: :keyword(found.meaning), end: found.end }]
   }

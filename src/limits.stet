@@ -14,11 +14,11 @@ data Limit { label: Quantity?, comparison: Comparison?, first: Figure, last: Fig
 
 const prefixes: Lexicon<Comparison> = Lexicon<Comparison>.of([
   (:under, "under|below|less than|fewer than|lower than|cheaper than|smaller than|<"),
-  (:at_most, "up to|upto|max|maximum|at most|<=|≤|no more than|not more than"),
-  (:at_most, "no higher than|no bigger than|not over|not above|nothing over|nothing above"),
+  (:at_most, "up to|upto|max|maximum|at most|<=|≤"),
+  (:at_most, "no more than|no higher than|no bigger than"),
   (:exactly, "exactly|="),
-  (:at_least, "from|min|minimum|at least|>=|≥|no less than|not less than|no fewer than"),
-  (:at_least, "no lower than|no smaller than|not under|not below|nothing under|nothing below"),
+  (:at_least, "from|min|minimum|at least|>=|≥"),
+  (:at_least, "no less than|no fewer than|no lower than|no smaller than"),
   (:over, "over|above|more than|greater than|higher than|bigger than|larger than|>"),
 ])
 

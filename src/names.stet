@@ -50,21 +50,31 @@ pub fn steps_after_preposition(
   }
 }
 
+// Reads the place that follows words such as "outside" or "far from", which end at `at`.
+pub fn steps_away_from(
+  vocabulary: Vocabulary,
+  tokens: [Token],
+  at: Size,
+  distance: Distance,
+) -> List<Step> {
+  steps_after_preposition(vocabulary, tokens, at, distance).map(step => {
+    :condition(condition) = step.meaning else return Step { ..step, meaning: :unknown }
+    Step { ..step, meaning: :condition(Condition { ..condition, is_negated: true }) }
+  })
+}
+
 // Reads the place that follows a distance, as in "within 2 miles of Kew".
 pub fn steps_after_radius(vocabulary: Vocabulary, tokens: [Token], radius: Radius) -> List<Step> {
-  steps_after_preposition(vocabulary, tokens, radius.end, :near).map(step => {
-    if step.meaning is :condition(Condition { quality: :place(id, _), .. })
-        and radius.metres is some(metres) {
-      condition = Condition {
-        quality: :place(id, :within_metres(metres)),
-        is_negated: radius.is_outside,
-      }
+  metres = radius.metres else {
+    steps = steps_after_preposition(vocabulary, tokens, radius.end, :near)
+    return steps.map(step => Step { ..step, meaning: :unknown })
+  }
 
-      Step { meaning: :condition(condition), end: step.end }
-    } else {
-      Step { meaning: :unknown, end: step.end }
-    }
-  })
+  if radius.is_outside {
+    steps_away_from(vocabulary, tokens, radius.end, :within_metres(metres))
+  } else {
+    steps_after_preposition(vocabulary, tokens, radius.end, :within_metres(metres))
+  }
 }
 
 // Takes "don't need", which ends at `at`, along with its feature. That's neither wanted nor

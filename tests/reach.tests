@@ -8,6 +8,10 @@ test negations {
   "not without a garden"                                   => "garden"
   "no chain, not in No Man's Land"                         => "chainfree -in:NoMansLand"
   "not more than 1km from Kew"                             => "1000m:Kew"
+  "nothing on the ground floor"                            => "-floor=0"
+  "outside Camden, far from Kew"                           => "-in:Camden -near:Kew"
+  "not far from Camden or Kew"                             => "(near:Camden|near:Kew)"
+  "outside parking"                                        => "parking ?<outside>"
   "neither garden nor lift"                                => "-garden -lift"
 
   // Where it stops
@@ -21,6 +25,7 @@ test negations {
   "no garden or lift"                                      => "-garden -lift / (-garden|lift)"
   "no ground floor or view or lift"                        => "-floor=0 -view -lift / (-floor=0|view|lift)"
   "no lift or under 300k"                                  => "(-lift|price<=299999) / -lift -price<=299999"
+  "not under 300k or over 500k"                            => "-price<=299999 -price>=500001 / (-price<=299999|price>=500001)"
   "no garden or no lift"                                   => "(-garden|-lift)"
   "no garden, balcony or terrace"                          => "-garden -balcony -terrace / -garden (balcony|terrace)"
   "no lift, garden or balcony"                             => "-lift (garden|balcony) / -lift -garden -balcony"
@@ -89,6 +94,9 @@ test shared_words {
   "near Bath, Camden or Kew"                     => "(near:Bath|near:Camden|near:Kew) / near:Bath (near:Camden|near:Kew)"
   "over 1km from Camden or Kew"                  => "-1000m:Camden -1000m:Kew"
   "in Camden, Hackney and Kew"                   => "(in:Camden|in:Hackney|in:Kew) / in:Camden in:Hackney in:Kew"
+  "far from Camden, Bath or Kew"                 => "-near:Camden -near:Bath -near:Kew"
+  "far from Camden but not Kew"                  => "-near:Camden -in:Kew"
+  "far from Camden and not Kew"                  => "-near:Camden -in:Kew"
   "in Camden, in Kew"                            => "in:Camden in:Kew"
   "flat in Camden or Kew with garden or balcony" => "flat (in:Camden|in:Kew) (garden|balcony)"
 }

@@ -6,22 +6,22 @@ import ./portal { book, features, places, reading_of }
 fn tidied(phrase: Str) -> Text { book().write(reading_of(phrase).filters()) }
 
 test tidied {
-  ""                                    => ""
+  ""                                      => ""
   "2-3 bed near Garden Square under 450k, no ground floor" => "2-3 bed, near Garden Square, under £450k, no ground floor"
-  "3+ beds max 2 baths 11th-22nd floor" => "at least 3 bed, up to 2 bath, 11th-22nd floor"
+  "3+ beds max 2 baths 11th-22nd floor"   => "at least 3 bed, up to 2 bath, 11th-22nd floor"
   "900-1.25m, over 2 million, exactly 123456" => "£900k-£1.25m, over £2m, exactly £123,456"
-  "£500 to £400000"                     => "£500-£400,000"
-  "over 1200 sq ft, not over 200 sqm"   => "over 1,200 sq ft, up to 2,153 sq ft"
+  "£500 to £400000"                       => "£500-£400,000"
+  "over 1200 sq ft, no more than 200 sqm" => "over 1,200 sq ft, up to 2,153 sq ft"
   "2 miles from Kew, 2km from Bath, 500m from Camden" => "within 2 miles of Kew, within 2 km of Bath, within 500 metres of Camden"
-  "2 or 3 bed, garden or balcony"       => "2 bed or 3 bed, either garden or balcony"
-  "2 bed flat or 3 bed house"           => "(2 bed and flat) or (3 bed and house)"
-  "no garden or no lift"                => "(no garden) or (no lift)"
-  "in Richmond"                         => "in Richmond, London"
-  "baths: 100"                          => "bathrooms: 100"
+  "2 or 3 bed, garden or balcony"         => "2 bed or 3 bed, either garden or balcony"
+  "2 bed flat or 3 bed house"             => "(2 bed and flat) or (3 bed and house)"
+  "no garden or no lift"                  => "(no garden) or (no lift)"
+  "in Richmond"                           => "in Richmond, London"
+  "baths: 100"                            => "bathrooms: 100"
 
   // Only a name that would be misread is quoted.
-  "pool in Pool"                        => `"pool", in Pool`
-  `no "no chain", lift`                 => "no no chain, lift"
+  "pool in Pool"                          => `"pool", in Pool`
+  `no "no chain", lift`                   => "no no chain, lift"
 }
 
 test "an id that isn't listed is refused" {
