@@ -5,13 +5,16 @@ import ./keywords { keywords }
 import ./limits { labelling_at, limit_steps, read_radius }
 import ./names
 import ./pieces { Piece, Step }
+import ./spans { are_apart }
 import ./tokens { Token }
 import ./vocabulary { Vocabulary }
 
 // For each token, the best steps that begin there, with the likeliest first.
-pub type Lattice { tokens: List<Token>, steps: List<List<Step>> }
+pub type Lattice { pub readonly tokens: List<Token>, steps: List<List<Step>> }
 
 pub fn Lattice.new(vocabulary: Vocabulary, take tokens: List<Token>) -> Lattice {
+  claim result.tokens == old tokens
+
   var steps = List.filled(tokens.size, List<Step>())
   var unexplained_from = List.filled(tokens.size + 1, 0)
   for at in reverse 0..tokens.size {
@@ -29,9 +32,23 @@ pub fn Lattice.new(vocabulary: Vocabulary, take tokens: List<Token>) -> Lattice 
 
 // Returns one way through the phrase, in which each token belongs to exactly one piece.
 pub fn Lattice.walk(self, edit choices: Choices) -> List<Piece> {
+  proved require are_apart(@tokens.map(token => token.span))
+  claim are_apart(result.map(piece => piece.span))
+  claim every token in @tokens {
+    any piece in result { piece.span.covers(token.span) }
+  }
+
   var pieces = List<Piece>(), at: Size = 0
   while at < @tokens.size {
+    invariant at <= @tokens.size and are_apart(pieces.map(piece => piece.span))
+    invariant every piece in pieces { at > 0 and piece.span.end <= @tokens[at - 1].span.end }
+    invariant every token in @tokens[..at] {
+      any piece in pieces { piece.span.covers(token.span) }
+    }
+
     step = @steps[at][choices.pick(@steps[at].size)]
+    if step.end <= at { panic("a step takes at least one token") }
+
     span = @tokens[at].span.through(@tokens[step.end - 1].span)
     pieces.push(Piece { meaning: step.meaning, span })
     at = step.end

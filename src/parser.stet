@@ -4,7 +4,9 @@ import ./choices { Choices }
 import ./lattice { Lattice }
 import ./reach { rulings_for }
 import ./readings { Reading }
+import ./rules { is_sound }
 import ./settings { ReadingCount }
+import ./spans { are_apart }
 import ./tokens { tokenize }
 import ./vocabulary { Vocabulary }
 
@@ -17,17 +19,35 @@ pub data Parsed {
 
 // Tries the readings in order of how many unlikely choices each takes.
 pub fn parse(vocabulary: Vocabulary, phrase: Str, max_readings: ReadingCount) -> Parsed {
+  claim result.readings.size >= 1
+  claim every reading in result.readings { is_sound(reading, tokenize(phrase)) }
+
   lattice = Lattice.new(vocabulary, tokenize(phrase))
   var readings = List<Reading>(), waiting = Deque<Choices>()
   waiting.push_back(Choices.likeliest())
-  for _ in 0..max_readings {
+  for attempt in 0..max_readings {
+    invariant readings.size >= 1 or (attempt == 0 and waiting.size >= 1)
+    invariant every found in readings { is_sound(found, lattice.tokens) }
+
     var choices = waiting.pop_front() else break
-    pieces = lattice.walk(edit choices)
-    reading = Reading.of(phrase, rulings_for(vocabulary, pieces, edit choices))
+    reading = one_reading(vocabulary, phrase, lattice, edit choices)
     filters = reading.filters()
     if readings.all(earlier => earlier.filters() != filters) { readings.push(reading) }
     for run in choices.variations(max_readings - waiting.size) { waiting.push_back(run) }
   }
 
   Parsed { readings, may_have_more: not waiting.is_empty() }
+}
+
+fn one_reading(
+  vocabulary: Vocabulary,
+  phrase: Str,
+  lattice: Lattice,
+  edit choices: Choices,
+) -> Reading {
+  proved require are_apart(lattice.tokens.map(token => token.span))
+  claim is_sound(result, lattice.tokens)
+
+  pieces = lattice.walk(edit choices)
+  Reading.of(phrase, rulings_for(vocabulary, pieces, edit choices))
 }

@@ -13,6 +13,8 @@ import ./unknowns { without_bystanders }
 import ./vocabulary { Vocabulary }
 
 pub fn rulings_for(vocabulary: Vocabulary, pieces: [Piece], edit choices: Choices) -> List<Ruling> {
+  claim result.map(ruling => ruling.term.span) == pieces.map(piece => piece.span)
+
   var items = items_in(pieces)
   tie_groups(pieces, edit items)
   share_quantities(pieces, edit items)

@@ -1,8 +1,11 @@
 // What the parser makes of a phrase.
 
 import ./conflicts { conflicts_in }
-import ./filters { Condition, Filter }
-import ./spans { Span }
+import ./filters { Alternative, Condition, Filter }
+import ./rules {
+  conditions_of_terms, conditions_of_wishes, keeps_each_condition, shows_unrecognized,
+}
+import ./spans { Span, are_apart }
 import ./tokens { without_brackets }
 
 // One way to understand a phrase.
@@ -44,6 +47,11 @@ pub type Join = new_filter | new_option | same_option
 pub data Ruling { term: Term, extent: Span, join: Join = :new_filter }
 
 pub fn Reading.of(phrase: Str, rulings: [Ruling]) -> Reading {
+  proved require are_apart(rulings.map(ruling => ruling.term.span))
+  claim result.terms == rulings.map(ruling => ruling.term)
+  claim keeps_each_condition(result.wishes, result.terms)
+  claim shows_unrecognized(result.problems, result.terms)
+
   terms = rulings.map(ruling => ruling.term)
   wishes = wishes_in(rulings)
   Reading { wishes, problems: unrecognized_in(phrase, terms) + conflicts_in(wishes), terms }
@@ -55,37 +63,70 @@ pub fn Reading.unrecognized_words(self) -> List<Text> {
   @problems.filter_map(problem => if problem is :unrecognized(words, _) { words } else { none })
 }
 
-// The conditions of one filter, if it turns out to have several options.
-type Group = List<List<Mention>>
-
-data Mention { condition: Condition, extent: Span }
+// The conditions since the last new filter, which make one filter if there are several options.
+data Group { options: List<Alternative> = [], extents: List<Span> = [] }
 
 fn wishes_in(rulings: [Ruling]) -> List<Wish> {
-  var wishes = List<Wish>(), group: Group = []
-  for ruling in rulings {
+  claim keeps_each_condition(result, rulings.map(ruling => ruling.term))
+
+  var wishes = List<Wish>(), group = Group {}
+  for at, ruling in rulings {
+    invariant conditions_of_wishes(wishes) + group.conditions()
+      == conditions_of_terms(rulings[..at].map(done => done.term))
+
     :condition(condition) = ruling.term.role else continue
-    if ruling.join is :new_filter { wishes.append(wishes_for(replace(edit group, []))) }
-    if group.is_empty() or ruling.join is :new_option { group.push([]) }
-    group[group.size - 1].push(Mention { condition, extent: ruling.extent })
+    if ruling.join is :new_filter {
+      wishes.append(group.wishes())
+      group = Group {}
+    }
+
+    group.add(condition, ruling)
   }
 
-  wishes + wishes_for(group)
+  wishes + group.wishes()
 }
 
-fn wishes_for(group: Group) -> List<Wish> {
-  mentions = group.flat_map(option => option)
-  if group.size < 2 {
-    return mentions.map(mention => Wish { filter: :one(mention.condition), span: mention.extent })
+spec fn Group.conditions(self) -> [Condition] { @options.flat_map(option => option) }
+
+fn Group.add(edit self, condition: Condition, ruling: Ruling) {
+  claim @conditions() == (old self).conditions() + [condition]
+
+  if ruling.join is not :new_option and @options.pop() is some(option) {
+    @options.push(option + [condition])
+  } else {
+    @options.push([condition])
   }
 
-  filter = Filter.any_of(group.map(option => option.map(mention => mention.condition)))
-  [Wish { filter, span: mentions[0].extent.through(mentions[mentions.size - 1].extent) }]
+  @extents.push(ruling.extent)
+}
+
+fn Group.wishes(self) -> List<Wish> {
+  claim conditions_of_wishes(result) == @conditions()
+
+  if @options.size >= 2 {
+    return [
+      Wish { filter: :any_of(@options), span: @extents[0].through(@extents[@extents.size - 1]) },
+    ]
+  }
+
+  conditions = @options.flat_map(option => option)
+  List.filled_by(conditions.size, at => Wish { filter: :one(conditions[at]), span: @extents[at] })
 }
 
 // Unrecognized terms that stand side by side make one problem.
 fn unrecognized_in(phrase: Str, terms: [Term]) -> List<Problem> {
+  proved require are_apart(terms.map(term => term.span))
+  claim shows_unrecognized(result, terms)
+
   var spans = List<Span>()
   for at, term in terms {
+    invariant every span in spans { at > 0 and span.start < span.end <= terms[at - 1].span.end }
+    invariant every done in terms[..at] {
+      if done.role is :unrecognized {
+        any span in spans { span.covers(done.span) }
+      }
+    }
+
     if term.role is not :unrecognized { continue }
     if at > 0 and terms[at - 1].role is :unrecognized {
       spans[spans.size - 1].end = term.span.end

@@ -10,4 +10,11 @@ pub fn Span.text_in(self, phrase: Str) -> Str {
 // Returns the span from the start of this one to the end of a later one.
 pub fn Span.through(self, last: Span) -> Span { Span { start: @start, end: last.end } }
 
+// Says that each span has something in it, and ends before any later one starts.
+pub spec fn are_apart(spans: [Span]) -> Bool {
+  (every span in spans { span.start < span.end }) and every i in 0..spans.size {
+    every j in i + 1..spans.size { spans[i].end <= spans[j].start }
+  }
+}
+
 pub fn Span.covers(self, other: Span) -> Bool { @start <= other.start and other.end <= @end }

@@ -2,7 +2,7 @@
 
 import text_search
 import unicode
-import ./spans { Span }
+import ./spans { Span, are_apart }
 
 pub type Kind =
   | word
@@ -19,8 +19,13 @@ pub data Token { kind: Kind, key: Text, span: Span }
 
 // Returns tokens that cover all of the phrase but its spaces and the hyphens that join words.
 pub fn tokenize(phrase: Str) -> List<Token> {
+  claim are_apart(result.map(token => token.span))
+
   var tokens = List<Token>(), at: Size = 0
   while char_at(phrase, at) is some(first) {
+    invariant are_apart(tokens.map(token => token.span))
+    invariant every token in tokens { token.span.end <= at }
+
     if first.is_space() or is_joining_hyphen(phrase, at) {
       at += first.utf8_size()
       continue
@@ -53,6 +58,9 @@ pub fn without_brackets(text: Str) -> Text {
 }
 
 fn read_token(phrase: Str, start: Size, first: Char) -> Token {
+  proved require char_at(phrase, start) == first
+  claim result.span.start == start and result.span.end > start
+
   if starts_number(phrase, start) { return read_number(phrase, start) }
   if is_word_char(first) { return read_word(phrase, start) }
 
