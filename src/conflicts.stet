@@ -2,32 +2,60 @@
 
 import ./filters { Amount, Condition, Filter }
 import ./readings { Problem, Wish }
+import ./rules { is_impossible, names_each_limit, reports_contradictions, reports_subject }
 import ./spans { Span }
-import ./subjects { Subject, all_allow, allowed_values, is_about, range_of, subject_of }
+import ./subjects { Subject, all_allow, allowed_values, allows, is_about, range_of, subject_of }
 
 // What the whole phrase leaves possible for one subject, and the wishes that narrowed it.
 data Leeway { values: List<Amount>, spans: List<Span> }
 
 pub fn conflicts_in(wishes: [Wish]) -> List<Problem> {
+  claim reports_contradictions(result, wishes)
+
   var leeways = Map<Subject, Leeway>(), problems = List<Problem>()
-  for condition in wishes.flat_map(wish => wish.filter.conditions()) {
-    subject = subject_of(condition.quality)
-    if leeways.has(subject) { continue }
+  subjects = subjects_in(wishes)
+  for at, subject in subjects {
+    invariant every done in subjects[..at] {
+      if is_impossible(wishes, done) { reports_subject(problems, wishes, done) }
+    }
 
     leeway = leeway_for(wishes, subject)
     if leeway.values.is_empty() { problems.push(:contradiction(leeway.spans)) }
     leeways[subject] = leeway
   }
 
+  prove every subject: Subject { subjects.has(subject) or not is_impossible(wishes, subject) } by {
+    prove subjects.has(subject) or every wish in wishes { allows(wish.filter, subject, 0) }
+  }
+
   problems + wishes.filter_map(wish => problem_within(wish, leeways))
 }
 
-fn leeway_for(wishes: [Wish], subject: Subject) -> Leeway {
-  relevant = wishes.filter(wish => mentions(wish.filter, subject))
-  Leeway {
-    values: allowed_values(relevant.map(wish => wish.filter), subject),
-    spans: relevant.filter(wish => narrows(wish.filter, subject)).map(wish => wish.span),
+fn subjects_in(wishes: [Wish]) -> List<Subject> {
+  claim every wish in wishes {
+    every subject: Subject {
+      if mentions(wish.filter, subject) { result.has(subject) }
+    }
   }
+
+  conditions = wishes.flat_map(wish => wish.filter.conditions())
+  Set.of(conditions.map(condition => subject_of(condition.quality))).keys()
+}
+
+fn leeway_for(wishes: [Wish], subject: Subject) -> Leeway {
+  claim result.values.is_empty() == is_impossible(wishes, subject)
+  claim names_each_limit(result.spans, wishes, subject)
+
+  relevant = wishes.filter(wish => mentions(wish.filter, subject))
+  values = allowed_values(relevant.map(wish => wish.filter), subject)
+  prove every value in values {
+    every wish in wishes { allows(wish.filter, subject, value) }
+  }
+
+  prove values.is_empty() or every wish in wishes { allows(wish.filter, subject, values[0]) }
+
+  narrowing = relevant.filter(wish => narrows(wish.filter, subject))
+  Leeway { values, spans: narrowing.map(wish => wish.span) }
 }
 
 fn mentions(filter: Filter, subject: Subject) -> Bool {

@@ -3,7 +3,8 @@
 import ./conflicts { conflicts_in }
 import ./filters { Alternative, Condition, Filter }
 import ./rules {
-  conditions_of_terms, conditions_of_wishes, keeps_each_condition, shows_unrecognized,
+  conditions_of_terms, conditions_of_wishes, keeps_each_condition, reports_contradictions,
+  shows_unrecognized,
 }
 import ./spans { Span, are_apart }
 import ./tokens { without_brackets }
@@ -51,6 +52,7 @@ pub fn Reading.of(phrase: Str, rulings: [Ruling]) -> Reading {
   claim result.terms == rulings.map(ruling => ruling.term)
   claim keeps_each_condition(result.wishes, result.terms)
   claim shows_unrecognized(result.problems, result.terms)
+  claim reports_contradictions(result.problems, result.wishes)
 
   terms = rulings.map(ruling => ruling.term)
   wishes = wishes_in(rulings)

@@ -1,14 +1,16 @@
 // What's proved of every reading, in terms that only claims use.
 
-import ./filters { Condition, Filter }
+import ./filters { Amount, Condition, Filter, Quantity, Range }
 import ./readings { Problem, Reading, Term, Wish }
-import ./spans { are_apart }
+import ./spans { Span, are_apart }
+import ./subjects { Subject, allows, is_about }
 import ./tokens { Token }
 
 pub spec fn is_sound(reading: Reading, tokens: [Token]) -> Bool {
   gives_each_word_one_role(reading, tokens)
     and keeps_each_condition(reading.wishes, reading.terms)
     and shows_unrecognized(reading.problems, reading.terms)
+    and reports_contradictions(reading.problems, reading.wishes)
 }
 
 // Each token is in a term, and no two terms share any text.
@@ -28,6 +30,59 @@ pub spec fn shows_unrecognized(problems: [Problem], terms: [Term]) -> Bool {
     if term.role is :unrecognized {
       any problem in problems { problem is :unrecognized(_, span) and span.covers(term.span) }
     }
+  }
+}
+
+// If no value of some subject passes all of the wishes, a contradiction points to them.
+pub spec fn reports_contradictions(problems: [Problem], wishes: [Wish]) -> Bool {
+  every subject: Subject {
+    if is_impossible(wishes, subject) { reports_subject(problems, wishes, subject) }
+  }
+}
+
+pub spec fn reports_subject(problems: [Problem], wishes: [Wish], subject: Subject) -> Bool {
+  any problem in problems {
+    problem is :contradiction(spans) and names_each_limit(spans, wishes, subject)
+  }
+}
+
+pub spec fn names_each_limit(spans: [Span], wishes: [Wish], subject: Subject) -> Bool {
+  every wish in wishes {
+    if wish.filter is :one(condition) and is_about(condition, subject) { spans.has(wish.span) }
+  }
+}
+
+// The same from the user's side, with none of the code's own tests: if one limit ends below where
+// another begins, they're shown together.
+pub proof fn crossed_limits_are_shown(
+  reading: Reading,
+  tokens: [Token],
+  quantity: Quantity,
+  upper: Wish,
+  lower: Wish,
+) {
+  require is_sound(reading, tokens), reading.wishes.has(upper), reading.wishes.has(lower)
+  require limit_on(quantity, upper) is some(below)
+    and limit_on(quantity, lower) is some(above)
+    and below.high is some(high)
+    and high < above.low
+
+  claim any problem in reading.problems {
+    problem is :contradiction(spans) and spans.has(upper.span) and spans.has(lower.span)
+  }
+
+  prove is_impossible(reading.wishes, :quantity(quantity))
+}
+
+spec fn limit_on(quantity: Quantity, wish: Wish) -> Range? {
+  :one(Condition { quality: :limit(limited, range), is_negated: false }) =
+    wish.filter else return none
+  if limited == quantity { range } else { none }
+}
+
+pub spec fn is_impossible(wishes: [Wish], subject: Subject) -> Bool {
+  every value: Amount {
+    any wish in wishes { not allows(wish.filter, subject, value) }
   }
 }
 

@@ -44,18 +44,95 @@ pub fn allows(filter: Filter, subject: Subject, value: Amount) -> Bool {
   }
 }
 
-// Returns values that pass all of the filters. The answer can only change where a range begins or
-// ends, so those are the values that it tries.
+pub spec fn all_pass(filters: [Filter], subject: Subject, value: Amount) -> Bool {
+  every filter in filters { allows(filter, subject, value) }
+}
+
+// Returns some values that pass all of the filters, if there are any.
 pub fn allowed_values(filters: [Filter], subject: Subject) -> List<Amount> {
-  var values = Set<Amount>()
-  values.add(0)
-  for condition in filters.flat_map(filter => filter.conditions()) {
+  claim every value in result { all_pass(filters, subject, value) }
+  claim every value: Amount {
+    if all_pass(filters, subject, value) { not result.is_empty() }
+  }
+
+  points = turning_points(filters, subject)
+  prove every value: Amount {
+    if all_pass(filters, subject, value) {
+      any point in points { all_pass(filters, subject, point) }
+    }
+  } by {
+    some_point_passes(filters, subject, points, value)
+  }
+
+  points.filter(point => filters.all(filter => allows(filter, subject, point)))
+}
+
+// Returns 0 and each value where a range begins or has just ended. No filter's answer changes
+// anywhere else.
+fn turning_points(filters: [Filter], subject: Subject) -> List<Amount> {
+  claim result.has(0) and every filter in filters { turns_only_at(filter, subject, result) }
+
+  var points: List<Amount> = [0]
+  for at, filter in filters {
+    invariant points.has(0) and every done in filters[..at] { turns_only_at(done, subject, points) }
+
+    match filter {
+      :one(condition) => add_ends(edit points, [condition], subject)
+      :any_of(options) => for index, option in options {
+        invariant points.has(0)
+          and every done in filters[..at] { turns_only_at(done, subject, points) }
+        invariant every done in options[..index] { has_ends(points, done, subject) }
+
+        add_ends(edit points, option, subject)
+      }
+    }
+  }
+
+  points
+}
+
+fn add_ends(edit points: List<Amount>, conditions: [Condition], subject: Subject) {
+  claim has_ends(points, conditions, subject)
+  claim every point in old points { points.has(point) }
+
+  for condition in conditions {
     if not is_about(condition, subject) { continue }
 
     range = range_of(condition.quality)
-    values.add(range.low)
-    if range.high is some(high) and high < Int.max_value() { values.add(high + 1) }
+    points.push_unique(range.low)
+    if range.high is some(high) and high < Int.max_value() { points.push_unique(high + 1) }
+  }
+}
+
+spec fn has_ends(points: [Amount], conditions: [Condition], subject: Subject) -> Bool {
+  every condition in conditions {
+    if is_about(condition, subject) {
+      points.has(range_of(condition.quality).low)
+        and if range_of(condition.quality).high is some(high) and high < Int.max_value() {
+          points.has(high + 1)
+        } else {
+          true
+        }
+    }
+  }
+}
+
+spec fn turns_only_at(filter: Filter, subject: Subject, points: [Amount]) -> Bool {
+  match filter {
+    :one(condition) => has_ends(points, [condition], subject)
+    :any_of(options) => every option in options { has_ends(points, option, subject) }
+  }
+}
+
+// A value that passes can be lowered until it reaches a turning point.
+proof fn some_point_passes(filters: [Filter], subject: Subject, points: [Amount], value: Amount) {
+  require points.has(0), every filter in filters { turns_only_at(filter, subject, points) }
+  claim if all_pass(filters, subject, value) {
+    any point in points { all_pass(filters, subject, point) }
   }
 
-  values.keys().filter(value => filters.all(filter => allows(filter, subject, value)))
+  if not points.has(value) {
+    prove if all_pass(filters, subject, value) { all_pass(filters, subject, value - 1) }
+    some_point_passes(filters, subject, points, value - 1)
+  }
 }

@@ -40,3 +40,65 @@ test conflicts {
 test "contradictory limits are both kept" {
   expect best("over 500k under 400k") == "price>=500001 price<=399999 !contradiction"
 }
+
+// A world that's small enough to try every home in.
+type Beds = Int where 0 <= it <= 3
+type Ask = beds(Beds, Beds?) | garden | lift
+data Want { ask: Ask, is_negated: Bool }
+type Wants = List<Want> where 1 <= it.size <= 2
+type Demand = just(Want) | either(Wants, Wants)
+type Demands = List<Demand> where it.size <= 4
+data Home { beds: Int, has_garden: Bool, has_lift: Bool }
+
+fn Home.has(self, want: Want) -> Bool {
+  want.is_negated != match want.ask {
+    :beds(low, none) => @beds >= low
+    :beds(low, some(high)) => low <= @beds <= high
+    :garden => @has_garden
+    :lift => @has_lift
+  }
+}
+
+fn Home.meets(self, demand: Demand) -> Bool {
+  match demand {
+    :just(want) => @has(want)
+    :either(first, second) => first.all(want => @has(want)) or second.all(want => @has(want))
+  }
+}
+
+fn some_home_meets(demands: [Demand]) -> Bool {
+  homes =
+    List.filled_by(20, n => Home { beds: n / 4, has_garden: n % 2 == 1, has_lift: n % 4 >= 2 })
+  homes.any(home => demands.all(demand => home.meets(demand)))
+}
+
+fn want_words(want: Want) -> Text {
+  words = match want.ask {
+    :beds(low, none) => "{low}+ bed"
+    :beds(low, some(high)) => "{low}-{high} bed"
+    :garden => "garden"
+    :lift => "lift"
+  }
+
+  if want.is_negated { "not {words}" } else { words }
+}
+
+fn demand_words(demand: Demand) -> Text {
+  match demand {
+    :just(want) => want_words(want)
+    :either(first, second) =>
+      "({first.map(want_words).join(" and ")}) or ({second.map(want_words).join(" and ")})"
+  }
+}
+
+test "contradictions agree with trying every home" (demands: Demands) {
+  reading = reading_of(demands.map(demand_words).join("; "))
+  expect reading.wishes.size == demands.size
+
+  is_reported = reading.problems.any(problem => problem is :contradiction(_))
+  if demands.count(demand => demand is :either(_, _)) <= 1 {
+    expect is_reported == not some_home_meets(demands)
+  } else if is_reported {
+    expect not some_home_meets(demands)
+  }
+}
