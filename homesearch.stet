@@ -1,9 +1,11 @@
 // Parses a home seeker's typed wishes into search filters, and writes filters back as a phrase.
 
 import ./src/filters { Filter }
-import ./src/rewriter { Change, NotFound }
+import ./src/rewriter { Change, NotFound, is_changed }
+import ./src/rules { is_sound }
 import ./src/settings { Settings }
 import ./src/parser { Parsed }
+import ./src/tokens { tokenize }
 import ./src/vocabulary { BadList, Feature, Place, Vocabulary }
 import ./src/wording { UnknownId }
 import ./src/writer
@@ -19,11 +21,16 @@ export fn Phrasebook.new(places: [Place], features: [Feature], settings: Setting
 
 // Returns the competing readings of a phrase.
 export fn Phrasebook.parse(self, phrase: Str) -> Parsed {
-  parser.parse(@vocabulary, phrase, @vocabulary.settings.max_readings)
+  claim result.readings.size >= 1
+  claim every reading in result.readings { is_sound(reading, tokenize(phrase)) }
+
+  parser.parse(@vocabulary, phrase)
 }
 
 // Returns a phrase whose first reading has exactly these filters, in this order.
 export fn Phrasebook.write(self, filters: [Filter]) -> Text fails UnknownId {
+  claim if succeeds { @parse(result).readings[0].filters() == filters }
+
   writer.write(@vocabulary, filters)
 }
 
@@ -31,5 +38,9 @@ export fn Phrasebook.write(self, filters: [Filter]) -> Text fails UnknownId {
 // the new phrase has the changed filters, and the same unrecognized words as before.
 export fn Phrasebook.rewrite(self, phrase: Str, position: Size, change: Change) -> Text
     fails NotFound | UnknownId {
+  claim if succeeds {
+    is_changed(@parse(phrase).readings[position], change, @parse(result).readings[0])
+  }
+
   rewriter.rewrite(@vocabulary, phrase, position, change)
 }

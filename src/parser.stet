@@ -5,7 +5,6 @@ import ./lattice { Lattice }
 import ./reach { rulings_for }
 import ./readings { Reading }
 import ./rules { is_sound }
-import ./settings { ReadingCount }
 import ./spans { are_apart }
 import ./tokens { tokenize }
 import ./vocabulary { Vocabulary }
@@ -18,10 +17,11 @@ pub data Parsed {
 }
 
 // Tries the readings in order of how many unlikely choices each takes.
-pub fn parse(vocabulary: Vocabulary, phrase: Str, max_readings: ReadingCount) -> Parsed {
+pub fn parse(vocabulary: Vocabulary, phrase: Str) -> Parsed {
   claim result.readings.size >= 1
   claim every reading in result.readings { is_sound(reading, tokenize(phrase)) }
 
+  max_readings = vocabulary.settings.max_readings
   lattice = Lattice.new(vocabulary, tokenize(phrase))
   var readings = List<Reading>(), waiting = Deque<Choices>()
   waiting.push_back(Choices.likeliest())

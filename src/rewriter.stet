@@ -34,15 +34,23 @@ data Edit { first: Size, end: Size, filters: List<Filter> }
 
 pub fn rewrite(vocabulary: Vocabulary, phrase: Str, position: Size, change: Change) -> Text
     fails NotFound | UnknownId {
-  max_readings = vocabulary.settings.max_readings
-  original = parse(vocabulary, phrase, max_readings)
+  claim if succeeds {
+    position < parse(vocabulary, phrase).readings.size
+      and is_changed(
+        parse(vocabulary, phrase).readings[position],
+        change,
+        parse(vocabulary, result).readings[0],
+      )
+  }
+
+  original = parse(vocabulary, phrase)
   reading = original.readings.get(position) else fail NotFound.reading(position)
   filters = reading.filters()
   smallest = edit_for(change, filters.size)
   wanted = filters[..smallest.first] + smallest.filters + filters[smallest.end..]
 
   for draft in drafts(vocabulary, phrase, reading, smallest) {
-    parsed = parse(vocabulary, draft, max_readings)
+    parsed = parse(vocabulary, draft)
     adds_doubt = parsed.readings.size > original.readings.size
     if is_faithful(parsed, wanted, reading) and not adds_doubt { return draft }
   }
@@ -50,10 +58,22 @@ pub fn rewrite(vocabulary: Vocabulary, phrase: Str, position: Size, change: Chan
   asides = reading.unrecognized_words().map(words => set_aside(words))
   for style in Style.all {
     whole = (clauses(vocabulary, wanted, style, is_first: true) + copy asides).join(", ")
-    if is_faithful(parse(vocabulary, whole, max_readings), wanted, reading) { return whole }
+    if is_faithful(parse(vocabulary, whole), wanted, reading) { return whole }
   }
 
   panic("a phrase in the exact style didn't read back")
+}
+
+// Says that `after` differs from `before` by just the change, and has the same unrecognized words.
+pub spec fn is_changed(before: Reading, change: Change, after: Reading) -> Bool {
+  was = before.filters()
+  now = after.filters()
+  after.unrecognized_words() == before.unrecognized_words() and match change {
+    :add(filter) => now == was + [filter]
+    :replace(at, filter) => at < was.size and now == was[..at] + [filter] + was[at + 1..]
+    :remove(at) => at < was.size and now == was[..at] + was[at + 1..]
+    :confirm => now == was
+  }
 }
 
 fn edit_for(change: Change, count: Size) -> Edit fails NotFound {

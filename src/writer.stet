@@ -11,15 +11,14 @@ pub type Style =
   | natural
   | exact
 
-// Two are enough to tell whether a phrase is ambiguous.
-const readings_to_try = 2
-
 pub fn write(vocabulary: Vocabulary, filters: [Filter]) -> Text fails UnknownId {
+  claim if succeeds { parse(vocabulary, result).readings[0].filters() == filters }
+
   natural = clauses(vocabulary, filters, :natural, is_first: true).join(", ")
-  if means_only(parse(vocabulary, natural, readings_to_try), filters) { return natural }
+  if means_only(parse(vocabulary, natural), filters) { return natural }
 
   exact = clauses(vocabulary, filters, :exact, is_first: true).join(", ")
-  if not means(parse(vocabulary, exact, readings_to_try), filters) {
+  if not means(parse(vocabulary, exact), filters) {
     panic("a phrase in the exact style didn't read back")
   }
 
@@ -61,7 +60,7 @@ fn condition_words(vocabulary: Vocabulary, condition: Condition, style: Style) -
     fails UnknownId {
   if style is :natural {
     plain = plain_words(vocabulary, condition)
-    if means_only(parse(vocabulary, plain, readings_to_try), [:one(condition)]) { return plain }
+    if means_only(parse(vocabulary, plain), [:one(condition)]) { return plain }
   }
 
   exact_words(vocabulary, condition)
@@ -72,5 +71,5 @@ fn means(parsed: Parsed, filters: [Filter]) -> Bool {
 }
 
 fn means_only(parsed: Parsed, filters: [Filter]) -> Bool {
-  parsed.readings.size == 1 and means(parsed, filters)
+  parsed.readings.size == 1 and not parsed.may_have_more and means(parsed, filters)
 }
