@@ -23,7 +23,9 @@ pub fn Lattice.new(vocabulary: Vocabulary, take tokens: List<Token>) -> Lattice 
     least = costs.min() else panic("every token has a step")
     unexplained_from[at] = least
     for index, step in possible {
-      if costs[index] == least { steps[at].push_unique(step) }
+      // One more than can be tried is enough to tell the caller that there are more.
+      has_room = steps[at].size <= vocabulary.settings.max_readings
+      if costs[index] == least and has_room { steps[at].push(step) }
     }
   }
 

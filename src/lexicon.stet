@@ -21,12 +21,13 @@ pub fn Lexicon.of(rows: [(Meaning, Str)]) -> Lexicon<Meaning> {
   lexicon
 }
 
+// Add all of a meaning's spellings together, so that a repeat is noticed.
 pub fn Lexicon.add(edit self, tokens: [Token], meaning: Meaning) {
   var key = ""
   for at, token in tokens {
     key.add(token.key + " ")
     edit meanings = @meanings.get_or_insert(key, [])
-    if at == tokens.size - 1 { meanings.push_unique(meaning) }
+    if at == tokens.size - 1 and meanings.last() != meaning { meanings.push(meaning) }
   }
 }
 

@@ -21,6 +21,9 @@ pub data Token { kind: Kind, key: Text, span: Span }
 pub fn tokenize(phrase: Str) -> List<Token> {
   claim are_apart(result.map(token => token.span))
 
+  // If one bracket is never closed then nor are the later ones, and looking would take quadratic
+  // time.
+  var unclosed = List<Char>()
   var tokens = List<Token>(), at: Size = 0
   while char_at(phrase, at) is some(first) {
     invariant are_apart(tokens.map(token => token.span))
@@ -31,7 +34,8 @@ pub fn tokenize(phrase: Str) -> List<Token> {
       continue
     }
 
-    token = read_token(phrase, at, first)
+    token = if unclosed.has(first) { read_mark(at, first) } else { read_token(phrase, at, first) }
+    if token.kind is :mark and first is '[' | '“' { unclosed.push_unique(first) }
     at = token.span.end
     tokens.push(token)
   }
@@ -64,19 +68,20 @@ fn read_token(phrase: Str, start: Size, first: Char) -> Token {
   if starts_number(phrase, start) { return read_number(phrase, start) }
   if is_word_char(first) { return read_word(phrase, start) }
 
-  span = Span { start, end: start + first.utf8_size() }
+  mark = read_mark(start, first)
   enclosed = match first {
-    '"' => read_enclosed(phrase, span, '"', :quoted)
-    '“' => read_enclosed(phrase, span, '”', :quoted)
-    '[' => read_enclosed(phrase, span, ']', :aside)
+    '"' => read_enclosed(phrase, mark.span, '"', :quoted)
+    '“' => read_enclosed(phrase, mark.span, '”', :quoted)
+    '[' => read_enclosed(phrase, mark.span, ']', :aside)
     else => none
   }
 
-  enclosed else Token { kind: :mark, key: mark_key(first), span }
+  enclosed else mark
 }
 
-fn mark_key(mark: Char) -> Text {
-  if is_dash(mark) { "-" } else if mark == '&' { "and" } else { "{mark}" }
+fn read_mark(start: Size, mark: Char) -> Token {
+  key = if is_dash(mark) { "-" } else if mark == '&' { "and" } else { "{mark}" }
+  Token { kind: :mark, key, span: Span { start, end: start + mark.utf8_size() } }
 }
 
 // A point starts a number in ".5 miles", but not in "garden.5 beds".

@@ -1,0 +1,81 @@
+//! Runs large lists and long, awkward phrases through the built library. `--nocapture` shows times.
+
+use std::time::Instant;
+
+use stet_homesearch::{Change, Feature, Phrasebook, Place, Settings};
+
+fn national_phrasebook() -> Phrasebook {
+    let places: Vec<_> = (0..200_000)
+        .map(|n| Place {
+            id: n.to_string(),
+            name: format!("Garden Square, Town{n}"),
+            aliases: if n < 2000 {
+                vec!["High Street".into()]
+            } else {
+                vec![]
+            },
+        })
+        .collect();
+    let features = ["garden", "lift"].map(|id| Feature::with_defaults(id.into(), id.into()));
+    Phrasebook::new(&places, &features, &Settings::with_defaults()).unwrap()
+}
+
+fn timed<T>(what: &str, work: impl FnOnce() -> T) -> T {
+    let start = Instant::now();
+    let result = work();
+    println!("{what}: {:?}", start.elapsed());
+    result
+}
+
+#[test]
+fn a_national_list_of_places() {
+    let book = timed("200,000 places", national_phrasebook);
+    let phrase = "2-3 bed near Garden Square Town123456 under 450k, no ground floor";
+    timed("1,000 parses", || {
+        for _ in 0..1000 {
+            assert_eq!(book.parse(phrase).unwrap().readings[0].wishes.len(), 4);
+        }
+    });
+
+    let shared = timed("a shared alias", || book.parse("in High Street").unwrap());
+    assert!(shared.readings.len() == 16 && shared.may_have_more);
+}
+
+#[test]
+fn long_phrases() {
+    let book = national_phrasebook();
+    let shapes = [
+        "[",
+        "“",
+        "(",
+        "no ",
+        "cosy ",
+        "in High Street ",
+        "near cosy ",
+        "garden or ",
+        "no garden and lift, ",
+        "not £#, ",
+        "£# or lift; ",
+        "over £# or under £#; ",
+        "near Garden Square Town# ",
+    ];
+    for shape in shapes {
+        let mut phrase = String::from("2 bed; ");
+        for n in 0.. {
+            if phrase.len() >= 10_000 {
+                break;
+            }
+            phrase += &shape.replace('#', &n.to_string());
+        }
+
+        let before = timed(&format!("parse {shape}"), || book.parse(&phrase).unwrap());
+        let rewritten = timed(&format!("rewrite {shape}"), || {
+            book.rewrite(&phrase, before.readings.len() - 1, &Change::Remove(0))
+                .unwrap()
+        });
+        assert_eq!(
+            book.parse(&rewritten).unwrap().readings[0].wishes.len(),
+            before.readings.last().unwrap().wishes.len() - 1
+        );
+    }
+}
