@@ -13,3 +13,39 @@
 3. A word that wasn't understood is shown to me, and is still there after I change a filter.
 4. If my limits contradict each other, I'm told which, and none of them is dropped.
 5. Changing one filter changes no other.
+
+## Other rules
+Numbers
+- With no comparison, a price is the most, an area is the least, and rooms and floors are exact.
+- A number with no unit is a price if it has a "k" or an "m", or is at least `least_bare_price`.
+- Prices, rooms and floors are whole numbers. "1.5 bath", "under 0 beds" and a price in another
+  currency are unrecognized.
+- 100 or more rooms or floors needs a label with a colon, as in "beds: 100".
+- "m" is metres from 100 up or before "of", "from" or "to" and a name. Otherwise it's millions.
+- The ground floor is floor 0, and the first floor is floor 1.
+- Distances are rounded to whole metres, and "under 1km from" is the same as "within 1km of".
+- A backwards range, such as "500-400k", is kept and reported. It isn't swapped.
+
+Names
+- Case, accents, apostrophes and hyphens don't matter. A name's other punctuation may all be left out.
+- Two places, or two features, can't have exactly the same name. They can share an alias.
+- Only the readings that explain the most words are offered. Among them a longer name comes first,
+  and a feature comes before a place that has no "in" or "near".
+- A listed feature, such as "ground floor", takes the place of a limit with the same words.
+- Words after "in" or "near" that aren't a listed place are unrecognized, so "near Garden Lane" asks
+  for no garden. "In" may also lead to a feature or a limit, as in "in good condition".
+- Text in square brackets is always unrecognized. A rewrite puts unrecognized words there if they
+  would otherwise change their meaning.
+
+No and or
+- "No" first reaches across "or", and across the commas of a list of like things that ends in "or".
+  It first stops at "and", except before a bare place. The other way is a competing reading.
+- "Or" first reaches as far as makes its two sides match. From comma to comma is a competing reading.
+- "In Camden and Hackney" and "in Camden, Hackney" first mean either. With "in" twice they mean both.
+- A "no" or an "or" with nothing known to act on is unrecognized, and so is "don't need a garden".
+- Parentheses only tie conditions that go together. Any others are reported, and the rest is read.
+
+Contradictions
+- The library knows no geography, so "in Camden, in Hackney" isn't a contradiction.
+- One that takes two or more choices, and more than one thing, to see may be missed or be reported
+  only as impossible parts.
