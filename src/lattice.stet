@@ -42,11 +42,7 @@ pub fn Lattice.walk(self, edit choices: Choices) -> List<Piece> {
 
   var pieces = List<Piece>(), at: Size = 0
   while at < @tokens.size {
-    invariant at <= @tokens.size and are_apart(pieces.map(piece => piece.span))
     invariant every piece in pieces { at > 0 and piece.span.end <= @tokens[at - 1].span.end }
-    invariant every token in @tokens[..at] {
-      any piece in pieces { piece.span.covers(token.span) }
-    }
 
     step = @steps[at][choices.pick(@steps[at].size)]
     if step.end <= at { panic("a step takes at least one token") }

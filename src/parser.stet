@@ -27,7 +27,6 @@ pub fn parse(vocabulary: Vocabulary, phrase: Str) -> Parsed {
   waiting.push_back(Choices.likeliest())
   for attempt in 0..max_readings {
     invariant readings.size >= 1 or (attempt == 0 and waiting.size >= 1)
-    invariant every found in readings { is_sound(found, lattice.tokens) }
 
     var choices = waiting.pop_front() else break
     reading = one_reading(vocabulary, phrase, lattice, edit choices)

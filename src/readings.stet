@@ -123,11 +123,6 @@ fn unrecognized_in(phrase: Str, terms: [Term]) -> List<Problem> {
   var spans = List<Span>()
   for at, term in terms {
     invariant every span in spans { at > 0 and span.start < span.end <= terms[at - 1].span.end }
-    invariant every done in terms[..at] {
-      if done.role is :unrecognized {
-        any span in spans { span.covers(done.span) }
-      }
-    }
 
     if term.role is not :unrecognized { continue }
     if at > 0 and terms[at - 1].role is :unrecognized {

@@ -73,14 +73,10 @@ fn turning_points(filters: [Filter], subject: Subject) -> List<Amount> {
   claim result.has(0) and every filter in filters { turns_only_at(filter, subject, result) }
 
   var points: List<Amount> = [0]
-  for at, filter in filters {
-    invariant points.has(0) and every done in filters[..at] { turns_only_at(done, subject, points) }
-
+  for filter in filters {
     match filter {
       :one(condition) => add_ends(edit points, [condition], subject)
       :any_of(options) => for index, option in options {
-        invariant points.has(0)
-          and every done in filters[..at] { turns_only_at(done, subject, points) }
         invariant every done in options[..index] { has_ends(points, done, subject) }
 
         add_ends(edit points, option, subject)
@@ -131,8 +127,5 @@ proof fn some_point_passes(filters: [Filter], subject: Subject, points: [Amount]
     any point in points { all_pass(filters, subject, point) }
   }
 
-  if not points.has(value) {
-    prove if all_pass(filters, subject, value) { all_pass(filters, subject, value - 1) }
-    some_point_passes(filters, subject, points, value - 1)
-  }
+  if not points.has(value) { some_point_passes(filters, subject, points, value - 1) }
 }

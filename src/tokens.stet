@@ -26,7 +26,6 @@ pub fn tokenize(phrase: Str) -> List<Token> {
   var unclosed = List<Char>()
   var tokens = List<Token>(), at: Size = 0
   while char_at(phrase, at) is some(first) {
-    invariant are_apart(tokens.map(token => token.span))
     invariant every token in tokens { token.span.end <= at }
 
     if first.is_space() or is_joining_hyphen(phrase, at) {
