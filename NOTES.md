@@ -34,6 +34,8 @@ Names
 - A listed feature, such as "ground floor", takes the place of a limit with the same words.
 - Words after "in" or "near" that aren't a listed place are unrecognized, so "near Garden Lane" asks
   for no garden. "In" may also lead to a feature or a limit, as in "in good condition".
+- Punctuation and a fixed list of small words, such as "a", "home" and "looking for", are passed over
+  without being reported.
 - Text in square brackets is always unrecognized. A rewrite puts unrecognized words there if they
   would otherwise change their meaning.
 
