@@ -1,21 +1,19 @@
 # Notes
 
 ## Open questions
-- **Does "under 450k" include 450,000?** Here it doesn't: "under" and "over" are strict, and "up
-  to", "max" and "at least" aren't. Some portals treat them all as inclusive.
-- **May a place's words be a feature in a competing reading?** Here they may, if that reading
-  explains just as many words. Otherwise a village called Pool would stop anyone asking for a pool.
-  Within one reading they never are.
+None.
 
 ## Rules that must always hold
 1. A phrase that the library writes for me reads back as the same filters.
-2. A word that's part of a place's name isn't also taken as a feature that I asked for.
+2. A word that's part of a place's name isn't also taken as a feature in the same reading.
 3. A word that wasn't understood is shown to me, and is still there after I change a filter.
 4. If my limits contradict each other, I'm told which, and none of them is dropped.
 5. Changing one filter changes no other.
 
 ## Other rules
 Numbers
+- "Under" and "over" are strict, so "under 450k" leaves out 450,000. "Up to", "max" and "at least"
+  aren't.
 - With no comparison, a price is the most, an area is the least, and rooms and floors are exact.
 - A number with no unit is a price if it has a "k" or an "m", or is at least `least_bare_price`.
 - Prices, rooms and floors are whole numbers. "1.5 bath", "under 0 beds" and a price in another
@@ -31,6 +29,8 @@ Names
 - Two places, or two features, can't have exactly the same name. They can share an alias.
 - Only the readings that explain the most words are offered. Among them a longer name comes first,
   and a feature comes before a place that has no "in" or "near".
+- A place's words may be a feature in a competing reading, so a village called Pool doesn't stop
+  anyone asking for a pool.
 - A listed feature, such as "ground floor", takes the place of a limit with the same words.
 - Words after "in" or "near" that aren't a listed place are unrecognized, so "near Garden Lane" asks
   for no garden. "In" may also lead to a feature or a limit, as in "in good condition".
