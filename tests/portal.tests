@@ -32,6 +32,8 @@ pub const features: List<Feature> = [
   Feature { id: "parking", name: "parking" },
   Feature { id: "pool", name: "pool" },
   Feature { id: "lift", name: "lift" },
+  Feature { id: "basement", name: "basement" },
+  Feature { id: "leasehold", name: "leasehold" },
   Feature { id: "view", name: "view" },
   Feature { id: "parkview", name: "park view" },
   Feature { id: "chainfree", name: "no chain" },
