@@ -40,6 +40,8 @@ Names
   would otherwise change their meaning.
 
 No and or
+- "Must not", "mustn't", "should not", "shouldn't", "cannot" and "can't", followed by "be" or "have",
+  mean just what "not" means.
 - "No" first reaches across "or", and across the commas of a list of like things that ends in "or".
   It first stops at "and", except before a bare place. The other way is a competing reading.
 - "Or" first reaches as far as makes its two sides match. From comma to comma is a competing reading.

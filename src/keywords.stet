@@ -35,6 +35,8 @@ pub const keywords: Lexicon<Keyword> = Lexicon<Keyword>.of([
   (:far, "far from|far away from"),
   (:negation, "no|not|non|nothing|nowhere|without|w/o|neither|except|excluding|avoid|other than"),
   (:negation, "don't want|do not want|anything but|anywhere but"),
+  (:negation, "must not be|mustn't be|should not be|shouldn't be|cannot be|can't be"),
+  (:negation, "must not have|mustn't have|should not have|shouldn't have|cannot have|can't have"),
   (:either, "either"),
   (:open, "("),
   (:close, ")"),
