@@ -18,3 +18,47 @@ test floors {
   "ground floor or on Second Avenue"          => "floor=0 ?<or on Second Avenue>"
   "in Seven Sisters or ground floor"          => "(in:SevenSisters|floor=0)"
 }
+
+type Floor = Int where 0 <= it <= 3
+type Joiner = disjunction | slash | comma | comma_or | conjunction | nor
+data Listed { floor: Floor, is_in_digits: Bool, has_unit: Bool, joiner: Joiner }
+type FloorList = List<Listed> where 1 <= it.size <= 4
+
+table joiner_words(joiner: Joiner) -> Str {
+  :disjunction => " or "
+  :slash       => "/"
+  :comma       => ", "
+  :comma_or    => ", or "
+  :conjunction => " and "
+  :nor         => " nor "
+}
+
+fn list_words(list: FloorList) -> Text {
+  var words = ""
+  for at, listed in list {
+    if at > 0 { words.add(joiner_words(listed.joiner)) }
+    ordinals = if listed.is_in_digits {
+      ["0th", "1st", "2nd", "3rd"]
+    } else {
+      ["ground", "first", "second", "third"]
+    }
+
+    words.add(ordinals[listed.floor])
+    if listed.has_unit or at == list.size - 1 { words.add(" floor") }
+  }
+
+  words
+}
+
+// Leaves out where one run of unrecognized words ends and the next begins.
+fn meanings(phrase: Str) -> Text { readings(phrase).replace("> ?<", " ") }
+
+test "floors mean the same after on as without it" (list: FloorList) {
+  before = each("", "flat ", "not ", "2 bed, nothing ", "garden or ", "near work, ")
+  for words in [list_words(list), "either {list_words(list)}"] {
+    bare = meanings("{before}{words} with a lift")
+    for preposition in ["on", "on the", "at", "in the"] {
+      expect meanings("{before}{preposition} {words} with a lift") == bare
+    }
+  }
+}
