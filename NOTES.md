@@ -21,6 +21,8 @@ Numbers
 - 100 or more rooms or floors needs a label with a colon, as in "beds: 100".
 - "m" is metres from 100 up or before "of", "from" or "to" and a name. Otherwise it's millions.
 - The ground floor is floor 0, and the first floor is floor 1.
+- A choice or list of floors means the same after "on", "at" or "in", with or without "the", as it
+  does alone. Those words aren't reported.
 - Distances are rounded to whole metres, and "under 1km from" is the same as "within 1km of".
 - A backwards range, such as "500-400k", is kept and reported. It isn't swapped.
 

@@ -17,8 +17,9 @@ pub fn Lattice.new(vocabulary: Vocabulary, take tokens: List<Token>) -> Lattice 
 
   var steps = List.filled(tokens.size, List<Step>())
   var unexplained_from = List.filled(tokens.size + 1, 0)
+  var starts_floors = List.filled(tokens.size + 1, false)
   for at in reverse 0..tokens.size {
-    possible = steps_at(vocabulary, tokens, at)
+    possible = steps_at(vocabulary, tokens, at, starts_floors)
     costs = possible.map(step => unexplained(step, at) + unexplained_from[step.end])
     least = costs.min() else panic("every token has a step")
     unexplained_from[at] = least
@@ -27,6 +28,8 @@ pub fn Lattice.new(vocabulary: Vocabulary, take tokens: List<Token>) -> Lattice 
       has_room = steps[at].size <= vocabulary.settings.max_readings
       if costs[index] == least and has_room { steps[at].push(step) }
     }
+
+    starts_floors[at] = is_start_of_floors(steps, at, starts_floors)
   }
 
   Lattice { tokens, steps }
@@ -59,9 +62,32 @@ fn unexplained(step: Step, start: Size) -> Int {
   if step.meaning is :unknown | :bare_count(_, _) { step.end - start } else { 0 }
 }
 
+// Says whether a floor begins at `at`, or a choice or list that ends in one, as "ground or first
+// floor" does. `starts_floors` has the answers for the later tokens.
+fn is_start_of_floors(steps: [List<Step>], at: Size, starts_floors: [Bool]) -> Bool {
+  first = steps[at][0]
+  if first.meaning is not :bare_count(_, _) | :keyword(:either) {
+    return first.meaning.as_condition()?.quality is some(:limit(:floor, _))
+  }
+
+  var next = first.end
+  while next < steps.size
+      and steps[next][0].meaning
+        is :keyword(:filler | :comma | :conjunction | :disjunction | :nor) {
+    next = steps[next][0].end
+  }
+
+  starts_floors[next]
+}
+
 // Grammar comes before names, so that the writer can rely on it whatever the lists hold. A name
 // still wins if it explains more, as No Man's Land does.
-fn steps_at(vocabulary: Vocabulary, tokens: [Token], at: Size) -> List<Step> {
+fn steps_at(
+  vocabulary: Vocabulary,
+  tokens: [Token],
+  at: Size,
+  starts_floors: [Bool],
+) -> List<Step> {
   features = names.feature_steps(vocabulary, tokens, at)
   places = names.bare_place_steps(vocabulary, tokens, at)
   named = longest_first(features + places)
@@ -81,7 +107,7 @@ fn steps_at(vocabulary: Vocabulary, tokens: [Token], at: Size) -> List<Step> {
     }
   }
 
-  grammar = grammar_steps(vocabulary, tokens, at)
+  grammar = grammar_steps(vocabulary, tokens, at, starts_floors)
   match grammar {
     [] => named + [skip]
     [Step { meaning: :keyword(:filler), .. }] =>
@@ -95,12 +121,17 @@ fn unless_listed(steps: [Step], features: [Step]) -> List<Step> {
   steps.filter(step => features.all(feature => feature.end != step.end))
 }
 
-fn grammar_steps(vocabulary: Vocabulary, tokens: [Token], at: Size) -> List<Step> {
+fn grammar_steps(
+  vocabulary: Vocabulary,
+  tokens: [Token],
+  at: Size,
+  starts_floors: [Bool],
+) -> List<Step> {
   found = keywords.longest(tokens, at) else return []
   if is_minus_sign(tokens, at) { return [] }
 
   match found.meaning {
-    :inside => names.steps_after_preposition(vocabulary, tokens, found.end, :inside)
+    :inside => names.steps_after_inside(vocabulary, tokens, found.end, starts_floors)
     :near => names.steps_after_preposition(vocabulary, tokens, found.end, :near)
     :outside => names.steps_away_from(vocabulary, tokens, found.end, :inside)
     :far => names.steps_away_from(vocabulary, tokens, found.end, :near)

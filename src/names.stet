@@ -50,6 +50,25 @@ pub fn steps_after_preposition(
   }
 }
 
+// Reads what follows a word such as "in" or "on", which ends at `at`. A number with no unit isn't
+// an unlisted place if it's one of a choice of floors. `starts_floors` says where those begin.
+pub fn steps_after_inside(
+  vocabulary: Vocabulary,
+  tokens: [Token],
+  at: Size,
+  starts_floors: [Bool],
+) -> List<Step> {
+  steps = steps_after_preposition(vocabulary, tokens, at, :inside)
+  start = after_article(tokens, at)
+  follows_floor = key_at(tokens, at - 3) == "floor" and key_at(tokens, at - 2) == "or"
+  is_floor = starts_floors[start] or (follows_floor and is_lone_ordinal(vocabulary, tokens, start))
+  if is_floor and steps[0].meaning is :unknown {
+    [Step { meaning: :keyword(:filler), end: start }]
+  } else {
+    steps
+  }
+}
+
 // Reads the place that follows words such as "outside" or "far from", which end at `at`.
 pub fn steps_away_from(
   vocabulary: Vocabulary,
@@ -116,6 +135,14 @@ fn end_of_unlisted_place(vocabulary: Vocabulary, tokens: [Token], start: Size) -
 fn starts_limit(vocabulary: Vocabulary, tokens: [Token], at: Size) -> Bool {
   read_radius(tokens, at) is not none
     or limit_steps(vocabulary.settings, tokens, at).any(step => step.meaning is :condition(_))
+}
+
+// It is in "1st floor or on the 2nd", but not in "1st floor or on Second Avenue".
+fn is_lone_ordinal(vocabulary: Vocabulary, tokens: [Token], at: Size) -> Bool {
+  limit_steps(vocabulary.settings, tokens, at).any(step => {
+    step.meaning is :bare_count(_, true)
+      and end_of_unlisted_place(vocabulary, tokens, step.end) == step.end
+  })
 }
 
 // Says whether the token quotes the exact name of a place, and not that of a feature.
