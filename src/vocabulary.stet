@@ -1,5 +1,6 @@
 // The places and features that the portal supplies, and how their names are found in a phrase.
 
+import ./filters { Quality }
 import ./lexicon { Lexicon, Match }
 import ./settings { Settings }
 import ./tokens { Token, tokenize }
@@ -25,6 +26,9 @@ pub data Feature {
   // Features that people choose between, such as flat and house, should share a group. That helps
   // to find the reach of "or".
   group: Text? = none,
+  // Whether it's a kind of home, as flat and house are. People can then refuse just some of them,
+  // as in "no ground floor flats".
+  is_kind: Bool = false,
 }
 
 // Why a list of places or features was refused.
@@ -53,6 +57,7 @@ pub type Vocabulary {
   pub readonly features: Names,
   pub readonly settings: Settings,
   group_by_feature: Map<Text, Text>,
+  kinds: Set<Text>,
 }
 
 pub fn Vocabulary.new(
@@ -65,12 +70,14 @@ pub fn Vocabulary.new(
     features: Names {},
     settings,
     group_by_feature: Map(),
+    kinds: Set(),
   }
 
   for place in places { vocabulary.places.add(place.id, place.name, place.aliases) }
   for feature in features {
     vocabulary.features.add(feature.id, feature.name, feature.aliases)
     if feature.group is some(group) { vocabulary.group_by_feature[feature.id] = group }
+    if feature.is_kind { vocabulary.kinds.add(feature.id) }
   }
 
   vocabulary
@@ -78,6 +85,10 @@ pub fn Vocabulary.new(
 
 pub fn Vocabulary.are_in_one_group(self, feature: Str, other: Str) -> Bool {
   @group_by_feature.get(feature) is some(group) and @group_by_feature.get(other) == group
+}
+
+pub fn Vocabulary.is_kind(self, quality: Quality) -> Bool {
+  quality is :feature(id) and @kinds.has(id)
 }
 
 pub fn Names.name_of(self, id: Str) -> Text? { copy @name_by_id.get(id) }

@@ -44,3 +44,13 @@ test "a place and a feature may share a name and an id" {
     [Feature { id: "a", name: "Pool" }],
   ) succeeds
 }
+
+test "only a feature that the portal calls a kind of home is one" {
+  vocabulary = Vocabulary.new(
+    [Place { id: "flat", name: "Flat" }],
+    [Feature { id: "flat", name: "flat", is_kind: true }, Feature { id: "lift", name: "lift" }],
+  )
+  expect vocabulary.is_kind(:feature("flat"))
+  expect not vocabulary.is_kind(:feature("lift"))
+    and not vocabulary.is_kind(:place("flat", :inside))
+}

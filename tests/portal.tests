@@ -23,9 +23,15 @@ pub const places: List<Place> = [
 ]
 
 pub const features: List<Feature> = [
-  Feature { id: "flat", name: "flat", aliases: ["flats", "apartment"], group: "type" },
-  Feature { id: "house", name: "house", group: "type" },
-  Feature { id: "bungalow", name: "bungalow", group: "type" },
+  Feature {
+    id: "flat",
+    name: "flat",
+    aliases: ["flats", "apartment"],
+    group: "type",
+    is_kind: true,
+  },
+  Feature { id: "house", name: "house", group: "type", is_kind: true },
+  Feature { id: "bungalow", name: "bungalow", group: "type", is_kind: true },
   Feature { id: "garden", name: "garden", group: "outside" },
   Feature { id: "balcony", name: "balcony", group: "outside" },
   Feature { id: "terrace", name: "terrace", group: "outside" },

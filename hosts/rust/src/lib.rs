@@ -71,6 +71,7 @@ pub fn phrasebook() -> Result<Phrasebook, stet::Error<BadList>> {
         name: id.into(),
         aliases: aliases.iter().map(|alias| alias.to_string()).collect(),
         group: group.map(String::from),
+        is_kind: group == Some("type"),
     };
     Phrasebook::new(
         &[
