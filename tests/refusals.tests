@@ -1,7 +1,9 @@
 // Refusing some homes of a kind, as in "no ground floor flats".
 
 import /homesearch { Phrasebook }
+import /src/filters { Condition, Filter }
 import /src/settings { Settings }
+import /src/spans { Span }
 import /src/vocabulary { Feature, Place }
 import ./portal { show }
 
@@ -90,4 +92,121 @@ test "a refusal is one filter to change" {
   expect book().rewrite(phrase, 0, :remove(2)) == "3 bed in Camden"
   expect book().rewrite(phrase, 0, :replace(0, two_beds))
     == "2 bed in Camden, no ground floor flats"
+}
+
+// A world that's small enough to try every home in.
+data Home { kind: Text, floor: Int, beds: Int, has_garden: Bool, has_lift: Bool }
+
+const homes: List<Home> = List.filled_by(96, n => Home {
+  kind: ["flat", "house", "boat"][n % 3],
+  floor: n / 3 % 4,
+  beds: 1 + n / 12 % 2,
+  has_garden: n / 24 % 2 == 1,
+  has_lift: n / 48 == 1,
+})
+
+fn Home.meets(self, condition: Condition) -> Bool {
+  condition.is_negated != match condition.quality {
+    :feature(id) => id == @kind or (id == "garden" and @has_garden) or (id == "lift" and @has_lift)
+    :limit(:floor, range) => range.has(@floor)
+    :limit(:bedrooms, range) => range.has(@beds)
+    else => panic("no refusal here is about that")
+  }
+}
+
+fn Home.passes(self, filter: Filter) -> Bool {
+  match filter {
+    :one(condition) => @meets(condition)
+    :any_of(options) => options.any(option => option.all(condition => @meets(condition)))
+  }
+}
+
+// How each part of a description is typed before a kind and after one, if it can be.
+table Detail     | before: Str?          | after: Str? {
+  ground         | "ground floor"        | "on the ground floor"
+  low            | "ground or 1st floor" | "on the ground or 1st floor"
+  high           | "above the 2nd floor" | "above the 2nd floor"
+  two_beds       | "2 bed"               | none
+  garden         | "garden"              | "with a garden"
+  garden_or_lift | "garden or a lift"    | "with a garden or lift"
+  no_garden      | none                  | "without garden"
+  no_lift        | none                  | "without a lift"
+}
+
+fn Home.fits(self, detail: Detail) -> Bool {
+  match detail {
+    :ground => @floor == 0
+    :low => @floor <= 1
+    :high => @floor > 2
+    :two_beds => @beds == 2
+    :garden => @has_garden
+    :garden_or_lift => @has_garden or @has_lift
+    :no_garden => not @has_garden
+    :no_lift => not @has_lift
+  }
+}
+
+type Details = List<Detail> where 1 <= it.size <= 3
+
+data Refusal { no: u8, is_of_flats: Bool, details: Details, is_kind_first: Bool }
+  where details.all(
+    detail => (if is_kind_first { detail.after } else { detail.before }) is not none
+  )
+
+const noes: List<Text> = [
+  "no", "not a", "without", "avoid", "don't want any", "anything but a", "mustn't be a",
+]
+
+fn Refusal.kind(self) -> Text {
+  if @is_of_flats { "flat" } else { "house" }
+}
+
+fn Refusal.words(self) -> Text {
+  no = noes[@no % noes.size]
+  if @is_kind_first {
+    "{no} {@kind()} {@details.filter_map(detail => detail.after).join(" or ")}"
+  } else {
+    "{no} {@details.filter_map(detail => detail.before).join(" or ")} {@kind()}"
+  }
+}
+
+fn Refusal.is_of(self, home: Home) -> Bool {
+  home.kind == @kind() and @details.any(detail => home.fits(detail))
+}
+
+const openings: List<Text> = [
+  "",
+  "3 bed ",
+  "flat or house with ",
+  "garden, ",
+  "no garden and ",
+  "cosy ",
+  "in Kew (",
+]
+
+const endings: List<Text> = [
+  "",
+  " in Camden or Kew",
+  " and lift",
+  ", garden or lift",
+  " no basement",
+  " please)",
+  ", no leasehold houses",
+]
+
+test "a refusal turns away the homes that are both, and no others" (
+  refusal: Refusal,
+  opening: u8,
+  ending: u8,
+) {
+  before = openings[opening % openings.size]
+  phrase = before + refusal.words() + endings[ending % endings.size]
+  readings = book().parse(phrase).readings
+
+  span = Span { start: before.size, end: before.size + refusal.words().size }
+  expect readings[0].wishes.any(wish => {
+    wish.span == span and homes.all(home => home.passes(wish.filter) != refusal.is_of(home))
+  })
+
+  expect readings[1] == book(names_kinds: false).parse(phrase).readings[0]
 }
