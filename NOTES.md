@@ -1,7 +1,10 @@
 # Notes
 
 ## Open questions
-None.
+- **Should "no flats on the ground, first or second floor" be one refusal?** Here it isn't, since a
+  description can't hold punctuation. It refuses all flats, and asks for one of those floors.
+- **How far does a description reach in "no basement flats or houses"?** Here it's only about flats,
+  and all houses are refused.
 
 ## Rules that must always hold
 1. A phrase that the library writes for me reads back as the same filters.
@@ -9,6 +12,8 @@ None.
 3. A word that wasn't understood is shown to me, and is still there after I change a filter.
 4. If my limits contradict each other, I'm told which, and none of them is dropped.
 5. Changing one filter changes no other.
+6. When I refuse a kind of home with a description, that filter turns away the homes that are both,
+   and no others.
 
 ## Other rules
 Numbers
@@ -50,6 +55,20 @@ No and or
 - "In Camden and Hackney" and "in Camden, Hackney" first mean either. With "in" twice they mean both.
 - A "no" or an "or" with nothing known to act on is unrecognized, and so is "don't need a garden".
 - Parentheses only tie conditions that go together. Any others are reported, and the rest is read.
+
+Refusing some homes of a kind (README.md has the main rule)
+- Any word that means "no" begins a refusal, including "non", "nor" and "must not be".
+- "/", "w/" and "w/o" count as "or", "with" and "without". "That have" and "with no" lead to no
+  description.
+- An unrecognized word ends a description. One before a kind that's described after it, as in "no big
+  flats without a lift", is only reported.
+- "No flats without a lift or garden" refuses those with neither. If the description has more parts
+  than that, it refuses those that lack either one.
+- A "no" first reaches across an "or" that follows a refusal, unless a place, a price, an area or a
+  count of rooms comes next and describes no kind. It may begin another refusal there.
+- A refusal that's one side of an "or" adds its options to that choice. In parentheses that are one
+  side of an "or" and hold another wish too, it isn't read as a refusal.
+- The second reading has none of the phrase's refusals. No reading has some without the others.
 
 Contradictions
 - The library knows no geography, so "in Camden, in Hackney" isn't a contradiction.

@@ -5,8 +5,8 @@ import ./items { Item }
 import ./likeness { likeness, list_commas }
 import ./vocabulary { Vocabulary }
 
-// The items from `first` to `last`, including both, that one "or" chooses among.
-data Stretch { first: Size, last: Size }
+// The items from `first` to `last`, including both, such as those that one "or" chooses among.
+pub data Stretch { first: Size, last: Size }
 
 // Sets how each item joins the one before it.
 pub fn group_options(vocabulary: Vocabulary, edit items: [Item], edit choices: Choices) {
@@ -61,7 +61,7 @@ fn distance_to_likest(vocabulary: Vocabulary, item: Item, others: [Item]) -> Siz
 }
 
 // Widens a stretch to take in the items that are already tied to its ends.
-fn whole_units(items: [Item], stretch: Stretch) -> Stretch {
+pub fn whole_units(items: [Item], stretch: Stretch) -> Stretch {
   var whole = stretch
   while whole.first > 0 and items[whole.first].join is :same_option { whole.first -= 1 }
   while items.get(whole.last + 1)?.join == :same_option { whole.last += 1 }

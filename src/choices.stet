@@ -5,7 +5,11 @@
 data Answer { question: Size, option: Size }
 
 // Every question gets option 0, the likeliest, apart from those in `answers`.
-pub type Choices { answers: List<Answer> = [], option_counts: List<Size> = [] }
+pub type Choices {
+  answers: List<Answer> = [],
+  option_counts: List<Size> = [],
+  foremost: Size? = none,
+}
 
 pub fn Choices.likeliest() -> Choices { Choices {} }
 
@@ -22,12 +26,20 @@ pub fn Choices.pick(edit self, count: Size) -> Size {
 // Answers a question of yes or no.
 pub fn Choices.decide(edit self, likely: Bool) -> Bool { likely == (@pick(2) == 0) }
 
+// Answers a question whose likely answer is yes. The run that says no is the first variation, so
+// it's tried however many questions came before.
+pub fn Choices.decide_foremost(edit self) -> Bool {
+  @foremost = @option_counts.size
+  @decide(likely: true)
+}
+
 // After a run, returns up to `limit` runs that differ from it in one more answer. That answer comes
 // after the others, so no run can be reached in two ways.
 pub fn Choices.variations(self, limit: Int) -> List<Choices> {
   first = if @answers.last() is some(answer) { answer.question + 1 } else { 0 }
+  questions = List.filled_by(@option_counts.size - first, n => first + n)
   var runs = List<Choices>()
-  for question in first..@option_counts.size {
+  for question in questions.sorted_by(each => each != @foremost) {
     for option in 1..@option_counts[question] {
       if runs.size >= limit { return runs }
       runs.push(Choices { answers: @answers + [Answer { question, option }] })

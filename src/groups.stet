@@ -33,7 +33,8 @@ fn closing_of(pieces: [Piece], open: Size) -> Size? {
   for at in open + 1..pieces.size {
     match pieces[at].meaning {
       :keyword(:close) => return at
-      :condition(_) | :bare_place(_) | :keyword(:filler | :conjunction | :having | :negation) => {}
+      :condition(_) | :bare_place(_) | :keyword(:filler | :conjunction) => {}
+      :keyword(:having | :including | :negation | :lacking) => {}
       else => return none
     }
   }

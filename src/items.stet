@@ -22,8 +22,9 @@ pub data Item {
   has_no: Bool,
   // Whether it leaves words to a neighbour, as Kew does in "near Bow or Kew".
   is_elliptic: Bool,
-  // Whether it's in parentheses, which the first item in them keeps the pieces of.
+  // Whether it's in parentheses or in a refusal, so that no "no" reaches in or out.
   is_enclosed: Bool = false,
+  // The first item in parentheses keeps their pieces.
   bracket_pieces: List<Size> = [],
   // The pieces before it that negate it, and those that say "or".
   no_pieces: List<Size>,
@@ -81,6 +82,12 @@ pub fn Item.tie_to_previous(edit self) {
   @no_pieces.append(replace(edit @or_pieces, []))
 }
 
+// Makes it begin a filter, which no "or" on either side can join to the item before.
+pub fn Item.start_filter(edit self) {
+  @link = :barrier
+  @join = :new_filter
+}
+
 pub fn stronger(link: Link, other: Link) -> Link {
   if Int(other) > Int(link) { other } else { link }
 }
@@ -89,7 +96,7 @@ fn Lead.add(edit self, keyword: Keyword, at: Size, span: Span) {
   match keyword {
     :filler | :inside | :near | :outside | :far | :indifference | :open => {}
     :close => @separate(:adjacent)
-    :having => @link = stronger(@link, :conjunction)
+    :having | :including => @link = stronger(@link, :conjunction)
     :conjunction => @separate(:conjunction)
     :comma => @separate(:comma)
     :stop => self = Lead { link: :barrier }
@@ -101,7 +108,7 @@ fn Lead.add(edit self, keyword: Keyword, at: Size, span: Span) {
       @link = stronger(@link, :barrier)
       if @start is none { @start = span.start }
     }
-    :negation => @negate(at, span)
+    :negation | :lacking => @negate(at, span)
     :nor => {
       @separate(:conjunction)
       @negate(at, span)

@@ -9,11 +9,13 @@ pub table Keyword | needs_a_wish: Bool {
   stop            | false
   conjunction     | false
   having          | false
+  including       | false
   inside          | true
   near            | true
   outside         | true
   far             | true
   negation        | true
+  lacking         | true
   nor             | true
   disjunction     | true
   either          | false
@@ -28,15 +30,17 @@ pub const keywords: Lexicon<Keyword> = Lexicon<Keyword>.of([
   (:comma, ",|-|:"),
   (:stop, ".|;|!|?|but"),
   (:conjunction, "and|plus|+"),
-  (:having, "with|w/|has|have|having|must have"),
+  (:having, "has|have|having|must have"),
+  (:including, "with|w/"),
   (:inside, "in|inside|within|at|on"),
   (:near, "near|near to|close to|next to|around|by"),
   (:outside, "outside|outside of"),
   (:far, "far from|far away from"),
-  (:negation, "no|not|non|nothing|nowhere|without|w/o|neither|except|excluding|avoid|other than"),
+  (:negation, "no|not|non|nothing|nowhere|neither|except|excluding|avoid|other than"),
   (:negation, "don't want|do not want|anything but|anywhere but"),
   (:negation, "must not be|mustn't be|should not be|shouldn't be|cannot be|can't be"),
   (:negation, "must not have|mustn't have|should not have|shouldn't have|cannot have|can't have"),
+  (:lacking, "without|w/o"),
   (:either, "either"),
   (:open, "("),
   (:close, ")"),

@@ -53,6 +53,6 @@ fn reach_to(vocabulary: Vocabulary, previous: Item, item: Item, is_listed: Bool)
   }
 }
 
-fn reads_well_after_no(item: Item) -> Bool {
+pub fn reads_well_after_no(item: Item) -> Bool {
   item.condition?.quality is some(:feature(_) | :limit(:floor, _))
 }

@@ -9,6 +9,7 @@ import ./items { Item, items_in }
 import ./negation { extend_negations }
 import ./pieces { Piece }
 import ./readings { Join, Role, Ruling, Term }
+import ./refusals { join_refusals }
 import ./unknowns { without_bystanders }
 import ./vocabulary { Vocabulary }
 
@@ -20,6 +21,7 @@ pub fn rulings_for(vocabulary: Vocabulary, pieces: [Piece], edit choices: Choice
   share_quantities(pieces, edit items)
   items = without_bystanders(vocabulary, items, edit choices)
   share_distances(vocabulary, edit items)
+  join_refusals(vocabulary, pieces, edit items, edit choices)
   extend_negations(vocabulary, edit items, edit choices)
   choose_among_places(edit items, edit choices)
   group_options(vocabulary, edit items, edit choices)

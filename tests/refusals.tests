@@ -44,6 +44,21 @@ test best {
   "no basement flats with a garden"                          => "(-basement|-flat) garden"
 }
 
+test "a refusal and an or" {
+  expect best("no basement flats or houses") == "(-basement|-flat) -house"
+  expect best("no basement flats or 2 bed houses") == "(-basement|-flat) (-bedrooms=2|-house)"
+  expect best("no basement flats or flats without a lift") == "(-basement|-flat) (-flat|lift)"
+  expect best("no basement flats or maisonettes") == "(-basement|-flat) ?<or maisonettes>"
+  expect best("no basement flats or under 300k") == "(-basement|-flat|price<=299999)"
+  expect best("garden or no basement flats in Kew") == "(garden|-basement|-flat) in:Kew"
+  expect best("(no basement flats) or garden") == "(-basement|-flat|garden)"
+}
+
+test "the reading with no refusals is second, however many others there are" {
+  phrase = "no cosy garden, ".repeat(20) + "no basement flats, no houses with a lift"
+  expect book().parse(phrase).readings[1] == book(names_kinds: false).parse(phrase).readings[0]
+}
+
 test "any other wording is read as if there were no kinds" {
   expect refusals("no flats under 400k") == "-flat price<=399999"
   expect refusals("no garden 2 bed flat") == "-garden bedrooms=2 flat"
@@ -74,6 +89,7 @@ test "any other wording is read as if there were no kinds" {
     "no flats or houses without a lift",
     "no flats on the ground, first or second floor",
     "flat without a lift",
+    "(2 bed and no basement flats) or house",
     "no garden without a lift",
   ] {
     expect book().parse(phrase) == book(names_kinds: false).parse(phrase)

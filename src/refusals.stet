@@ -1,0 +1,199 @@
+// Finds where a "no" refuses just some homes of a kind, as in "no ground floor flats". That's a
+// choice between not fitting the description and not being of the kind.
+
+import ./alternatives { Stretch, whole_units }
+import ./choices { Choices }
+import ./items { Item }
+import ./negation { reads_well_after_no }
+import ./pieces { Meaning, Piece }
+import ./vocabulary { Vocabulary }
+
+// Joins the items of each refusal, and leaves them for no other "no" or "or" to reach into.
+pub fn join_refusals(
+  vocabulary: Vocabulary,
+  pieces: [Piece],
+  edit items: [Item],
+  edit choices: Choices,
+) {
+  var is_first = true, at: Size = 0
+  while at < items.size {
+    refusal = refusal_at(vocabulary, pieces, items, at) else {
+      at += 1
+      continue
+    }
+
+    // One answer does for the whole phrase, so the next reading is the one with no refusals.
+    if is_first and not choices.decide_foremost() { return }
+
+    is_first = false
+    at = refusal.last + 1
+    if at < items.size {
+      set_apart_next(vocabulary, pieces, edit items, at, edit choices)
+    }
+
+    join_items(vocabulary, pieces, edit items, refusal)
+  }
+}
+
+fn refusal_at(vocabulary: Vocabulary, pieces: [Piece], items: [Item], first: Size) -> Stretch? {
+  item = items[first]
+  if not item.has_no { return none }
+
+  after_no = words_between(pieces, item.no_pieces[item.no_pieces.size - 1], item.piece)
+  last = try if is_kind(vocabulary, item) and after_no.all(word => word is not :keyword(_)) {
+    last_of_description(vocabulary, pieces, items, first)
+  } else if after_no.is_empty() {
+    described_kind(vocabulary, pieces, items, first)
+  } else {
+    none
+  }
+
+  refusal = Stretch { first, last }
+  if is_part_of_an_option(items, refusal) { none } else { refusal }
+}
+
+// Returns where the kind is, if a description begins at `first` and leads straight up to one.
+fn described_kind(vocabulary: Vocabulary, pieces: [Piece], items: [Item], first: Size) -> Size? {
+  for at in first + 1..items.size {
+    previous = items[at - 1]
+    is_limit = previous.condition?.quality is some(:limit(_, _))
+    if not is_limit and not is_other_feature(vocabulary, previous) { return none }
+
+    match words_before(pieces, items, at) {
+      [] if is_kind(vocabulary, items[at]) => return at
+      [:keyword(:disjunction)] => {}
+      else => return none
+    }
+  }
+
+  none
+}
+
+// Returns the last item of the description that follows a kind, if there is one.
+fn last_of_description(
+  vocabulary: Vocabulary,
+  pieces: [Piece],
+  items: [Item],
+  kind: Size,
+) -> Size? {
+  var last: Size = kind + 1
+  if last == items.size
+      or not can_follow_kind(vocabulary, words_before(pieces, items, last), items[last]) {
+    return none
+  }
+
+  while items.get(last + 1) is some(next) {
+    words = words_before(pieces, items, last + 1)
+    is_next_part =
+      words is [:keyword(:disjunction), ..] and can_follow_kind(vocabulary, words[1..], next)
+    if is_next_part or shares_with(vocabulary, pieces, items, last + 1) {
+      last += 1
+    } else if items[last].is_elliptic and is_floor(next) {
+      // Half of "ground, first or second floor" isn't what was meant.
+      return none
+    } else {
+      break
+    }
+  }
+
+  last
+}
+
+fn can_follow_kind(vocabulary: Vocabulary, words: [Meaning], item: Item) -> Bool {
+  match words {
+    [] | [:keyword(:either)] => is_floor(item)
+    [:keyword(:including | :lacking)] => is_other_feature(vocabulary, item)
+    else => false
+  }
+}
+
+// Says whether a feature goes with the "with" or "without" of the one before, as in "with a garden
+// or lift".
+fn shares_with(vocabulary: Vocabulary, pieces: [Piece], items: [Item], at: Size) -> Bool {
+  words_before(pieces, items, at) is [:keyword(:disjunction)]
+    and is_other_feature(vocabulary, items[at - 1])
+    and is_other_feature(vocabulary, items[at])
+}
+
+// A filter can't have a choice within an option, as "(2 bed and no basement flats) or house" would.
+fn is_part_of_an_option(items: [Item], refusal: Stretch) -> Bool {
+  whole = whole_units(items, refusal)
+  whole != refusal and [whole.first, whole.last + 1].any(at => items.get(at)?.link == :disjunction)
+}
+
+fn join_items(vocabulary: Vocabulary, pieces: [Piece], edit items: [Item], refusal: Stretch) {
+  Stretch { first, last } = refusal
+  second_option = if is_kind(vocabulary, items[first]) { first + 1 } else { last }
+
+  // "Without a lift or garden" means with neither, so having either one will do.
+  var has_neither = items[second_option].has_no, is_lacking = false
+  for at in first + 1..=last {
+    if not shares_with(vocabulary, pieces, items, at) {
+      is_lacking = items[at].has_no
+      if at > second_option { has_neither = false }
+    }
+
+    items[at].has_no = not is_lacking
+  }
+
+  for at in first + 1..=last {
+    if at == second_option or has_neither {
+      items[at].join = :new_option
+    } else {
+      items[at].tie_to_previous()
+    }
+
+    items[at].link = :barrier
+  }
+
+  if items[first].link is not :disjunction { items[first].start_filter() }
+  for edit item in items[first..last + 1] { item.is_enclosed = true }
+
+  no = pieces[items[first].no_pieces[0]]
+  if no.meaning is not :keyword(:disjunction) { items[first].extent.start = no.span.start }
+  items[last].extent.end = pieces[items[last].piece].span.end
+}
+
+// The item after a refusal starts a filter, unless an "or" makes it one more option. It's likelier
+// that the "no" reaches across that, as in "no basement flats or ground floor houses".
+fn set_apart_next(
+  vocabulary: Vocabulary,
+  pieces: [Piece],
+  edit items: [Item],
+  at: Size,
+  edit choices: Choices,
+) {
+  next = items[at]
+  if next.link is :disjunction {
+    if not next.no_pieces.is_empty() or next.is_enclosed or items[at - 1].is_enclosed { return }
+
+    is_likely = next.condition is none
+      or reads_well_after_no(next)
+      or described_kind(vocabulary, pieces, items, at) is not none
+    if not choices.decide(likely: is_likely) { return }
+
+    items[at].has_no = true
+    items[at].tie_to_previous()
+  }
+
+  items[at].start_filter()
+}
+
+fn words_before(pieces: [Piece], items: [Item], at: Size) -> List<Meaning> {
+  words_between(pieces, items[at - 1].piece, items[at].piece)
+}
+
+// Returns what stands between two pieces, apart from small words such as "a" and "on the".
+fn words_between(pieces: [Piece], left: Size, right: Size) -> List<Meaning> {
+  pieces[left + 1..right].map(piece => piece.meaning).filter(word => word is not :keyword(:filler))
+}
+
+fn is_kind(vocabulary: Vocabulary, item: Item) -> Bool {
+  item.condition is some(condition) and vocabulary.is_kind(condition.quality)
+}
+
+fn is_other_feature(vocabulary: Vocabulary, item: Item) -> Bool {
+  item.condition?.quality is some(:feature(_)) and not is_kind(vocabulary, item)
+}
+
+fn is_floor(item: Item) -> Bool { item.condition?.quality is some(:limit(:floor, _)) }
