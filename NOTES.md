@@ -71,6 +71,9 @@ Refusing some homes of a kind (README.md has the main rule)
 - The second reading has none of the phrase's refusals. No reading has some without the others.
 
 Contradictions
+- Asking for flats and refusing some of them is no problem, and nor is asking for the ground floor and
+  refusing the flats there. Asking for just the homes that are refused is a contradiction. Both hold
+  too for a refusal that's spelled out, as in "(no ground floor) or (no flat)".
 - The library knows no geography, so "in Camden, in Hackney" isn't a contradiction.
 - One that takes two or more choices, and more than one thing, to see may be missed or be reported
   only as impossible parts.

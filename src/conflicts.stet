@@ -2,14 +2,16 @@
 
 import ./filters { Amount, Condition, Filter }
 import ./readings { Problem, Wish }
+import ./refusals { is_refusal }
 import ./rules { is_impossible, names_each_limit, reports_contradictions, reports_subject }
 import ./spans { Span }
 import ./subjects { Subject, all_allow, allowed_values, allows, is_about, range_of, subject_of }
+import ./vocabulary { Vocabulary }
 
 // What the whole phrase leaves possible for one subject, and the wishes that narrowed it.
 data Leeway { values: List<Amount>, spans: List<Span> }
 
-pub fn conflicts_in(wishes: [Wish]) -> List<Problem> {
+pub fn conflicts_in(vocabulary: Vocabulary, wishes: [Wish]) -> List<Problem> {
   claim reports_contradictions(result, wishes)
 
   var leeways = Map<Subject, Leeway>(), problems = List<Problem>()
@@ -28,7 +30,10 @@ pub fn conflicts_in(wishes: [Wish]) -> List<Problem> {
     prove subjects.has(subject) or every wish in wishes { allows(wish.filter, subject, 0) }
   }
 
-  problems + wishes.filter_map(wish => problem_within(wish, leeways))
+  found = problems + wishes.filter_map(wish => problem_within(vocabulary, wish, leeways))
+  if found.any(problem => problem is :contradiction(_)) { return found }
+
+  found + contradictions_through_refusals(vocabulary, wishes, leeways)
 }
 
 fn subjects_in(wishes: [Wish]) -> List<Subject> {
@@ -77,7 +82,7 @@ fn any_is_about(conditions: [Condition], subject: Subject) -> Bool {
 }
 
 // Finds options that can't hold, and ranges that exclude nothing because they run backwards.
-fn problem_within(wish: Wish, leeways: Map<Subject, Leeway>) -> Problem? {
+fn problem_within(vocabulary: Vocabulary, wish: Wish, leeways: Map<Subject, Leeway>) -> Problem? {
   var spans = Set.of([wish.span])
   var has_futile_part = wish.filter.conditions().any(condition => {
     condition.is_negated and range_of(condition.quality).is_empty()
@@ -87,10 +92,44 @@ fn problem_within(wish: Wish, leeways: Map<Subject, Leeway>) -> Problem? {
     obstacles = options.filter_map(option => subject_that_rules_out(option, leeways))
     for subject in Set.of(obstacles) { spans.extend(leeways[subject].spans) }
     if obstacles.size == options.size { return :contradiction(in_order(spans)) }
-    has_futile_part = has_futile_part or not obstacles.is_empty()
+
+    // Whoever asks for flats and refuses some of them never meant "not a flat" as an option.
+    if not obstacles.is_empty() and not is_refusal(vocabulary, wish.filter) {
+      has_futile_part = true
+    }
   }
 
   if has_futile_part { :impossible_part(in_order(spans)) } else { none }
+}
+
+// Once a flat is asked for, "no ground floor flats" just means "no ground floor". This looks again
+// with each such refusal put that way.
+fn contradictions_through_refusals(
+  vocabulary: Vocabulary,
+  wishes: [Wish],
+  leeways: Map<Subject, Leeway>,
+) -> List<Problem> {
+  var plainer = List<Wish>(), obstacles_by_refusal = Map<Span, List<Subject>>()
+  for wish in wishes {
+    if is_refusal(vocabulary, wish.filter)
+        and wish.filter is :any_of(options)
+        and options.filter(option => subject_that_rules_out(option, leeways) is none) is [only] {
+      plainer.append(only.map(condition => Wish { filter: :one(condition), span: wish.span }))
+      obstacles_by_refusal[wish.span] =
+        options.filter_map(option => subject_that_rules_out(option, leeways))
+    } else {
+      plainer.push(wish)
+    }
+  }
+
+  if obstacles_by_refusal.is_empty() { return [] }
+
+  conflicts_in(vocabulary, plainer).filter_map(problem => {
+    :contradiction(spans) = problem else return none
+    obstacles = spans.flat_map(span => obstacles_by_refusal.get(span) else [])
+    reasons = Set.of(obstacles).keys().flat_map(subject => leeways[subject].spans)
+    Problem.contradiction(in_order(Set.of(spans + reasons)))
+  })
 }
 
 // A subject that has no values left has been reported already.

@@ -48,5 +48,5 @@ fn one_reading(
   claim is_sound(result, lattice.tokens)
 
   pieces = lattice.walk(edit choices)
-  Reading.of(phrase, rulings_for(vocabulary, pieces, edit choices))
+  Reading.of(vocabulary, phrase, rulings_for(vocabulary, pieces, edit choices))
 }

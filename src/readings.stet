@@ -8,6 +8,7 @@ import ./rules {
 }
 import ./spans { Span, are_apart }
 import ./tokens { without_brackets }
+import ./vocabulary { Vocabulary }
 
 // One way to understand a phrase.
 pub data Reading {
@@ -47,7 +48,7 @@ pub type Join = new_filter | new_option | same_option
 // What was decided about one term. If it's a condition, `extent` takes in its "no" too.
 pub data Ruling { term: Term, extent: Span, join: Join = :new_filter }
 
-pub fn Reading.of(phrase: Str, rulings: [Ruling]) -> Reading {
+pub fn Reading.of(vocabulary: Vocabulary, phrase: Str, rulings: [Ruling]) -> Reading {
   proved require are_apart(rulings.map(ruling => ruling.term.span))
   claim result.terms == rulings.map(ruling => ruling.term)
   claim keeps_each_condition(result.wishes, result.terms)
@@ -56,7 +57,11 @@ pub fn Reading.of(phrase: Str, rulings: [Ruling]) -> Reading {
 
   terms = rulings.map(ruling => ruling.term)
   wishes = wishes_in(rulings)
-  Reading { wishes, problems: unrecognized_in(phrase, terms) + conflicts_in(wishes), terms }
+  Reading {
+    wishes,
+    problems: unrecognized_in(phrase, terms) + conflicts_in(vocabulary, wishes),
+    terms,
+  }
 }
 
 pub fn Reading.filters(self) -> List<Filter> { @wishes.map(wish => wish.filter) }

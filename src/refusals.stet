@@ -3,6 +3,7 @@
 
 import ./alternatives { Stretch, whole_units }
 import ./choices { Choices }
+import ./filters { Condition, Filter }
 import ./items { Item }
 import ./negation { reads_well_after_no }
 import ./pieces { Meaning, Piece }
@@ -33,6 +34,30 @@ pub fn join_refusals(
 
     join_items(vocabulary, pieces, edit items, refusal)
   }
+}
+
+// Says whether a filter is one that a refusal could make. It goes by the filter and not by its
+// words, since the writer spells a refusal out as a choice.
+pub fn is_refusal(vocabulary: Vocabulary, filter: Filter) -> Bool {
+  :any_of(options) = filter else return false
+  if options is [description, last] and rules_out_a_kind(vocabulary, last) {
+    return description.all(condition => {
+      condition.is_negated
+        and condition.quality is not :place(_, _)
+        and not vocabulary.is_kind(condition.quality)
+    })
+  }
+
+  rules_out_a_kind(vocabulary, options[0])
+    and filter.conditions()[1..].all(condition => match condition.quality {
+      :feature(_) => not vocabulary.is_kind(condition.quality)
+      :limit(quantity, _) => quantity is :floor and condition.is_negated
+      :place(_, _) => false
+    })
+}
+
+fn rules_out_a_kind(vocabulary: Vocabulary, option: [Condition]) -> Bool {
+  option is [only] and only.is_negated and vocabulary.is_kind(only.quality)
 }
 
 fn refusal_at(vocabulary: Vocabulary, pieces: [Piece], items: [Item], first: Size) -> Stretch? {

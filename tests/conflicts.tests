@@ -12,7 +12,7 @@ fn conflicts(phrase: Str) -> Text {
   shown.join("; ")
 }
 
-fn words_at(spans: [Span], phrase: Str) -> Text {
+pub fn words_at(spans: [Span], phrase: Str) -> Text {
   spans.map(span => span.text_in(phrase)).join(" + ")
 }
 

@@ -5,6 +5,7 @@ import /src/filters { Condition, Filter }
 import /src/settings { Settings }
 import /src/spans { Span }
 import /src/vocabulary { Feature, Place }
+import ./conflicts { words_at }
 import ./portal { show }
 
 fn book(names_kinds: Bool = true) -> Phrasebook {
@@ -225,4 +226,50 @@ test "a refusal turns away the homes that are both, and no others" (
   })
 
   expect readings[1] == book(names_kinds: false).parse(phrase).readings[0]
+}
+
+// Shows each problem with the words that it points to.
+fn problems(phrase: Str) -> Text {
+  shown = book().parse(phrase).readings[0].problems.map(problem => match problem {
+    :contradiction(spans) => "none: {words_at(spans, phrase)}"
+    :impossible_part(spans) => "part: {words_at(spans, phrase)}"
+    :unrecognized(words, _) => "unknown: {words}"
+  })
+
+  shown.join("; ")
+}
+
+test problems {
+  "flat, no ground floor flats"                  => ""
+  "flat, no flats without a lift or garden"      => ""
+  "ground floor, no ground floor flats"          => ""
+  "flat, either (no ground floor) or (no flat)"  => ""
+  "ground floor flat, no ground floor flats"     => "none: ground floor + flat + no ground floor flats"
+  "flat without a lift, no flats without a lift" => "none: flat + without a lift + no flats without a lift"
+  "ground floor or basement flat, no ground floor or basement flats" => "none: ground floor or basement + flat + no ground floor or basement flats"
+  "flat, up to 1st floor, no ground floor flats, no 1st floor flats" => "none: flat + up to 1st floor + no ground floor flats + no 1st floor flats"
+  "no 5-3 bed flats"                             => "part: no 5-3 bed flats"
+
+  // Other choices still show the part that can't hold.
+  "flat; garden or no flat"                      => "part: flat + garden or no flat"
+  "flat; (no flat) or in Kew"                    => "part: flat + (no flat) or in Kew"
+}
+
+test "asking for flats and refusing some of them keeps each filter" {
+  expect best("flat, no ground floor flats") == "flat (-floor=0|-flat)"
+  expect best("ground floor flat, no ground floor flats")
+    == "floor=0 flat (-floor=0|-flat) !contradiction"
+}
+
+test "a contradiction is shown just if every home that's asked for is refused" (
+  refusal: Refusal,
+  wanted: Details,
+) {
+  wishes = wanted.map(detail => detail.after else detail.before else "").join(" or ")
+  for asked in ["flat", "flat; {wishes}"] {
+    reading = book().parse("{asked}; {refusal.words()}").readings[0]
+    is_possible = homes.any(home => reading.wishes.all(wish => home.passes(wish.filter)))
+    expect reading.problems.any(problem => problem is :contradiction(_)) == not is_possible
+    if is_possible and asked == "flat" { expect reading.problems.is_empty() }
+  }
 }
