@@ -56,7 +56,7 @@ fn amount(round: Round) -> Amount {
   }
 }
 
-// Every name is both a place and a feature, and most are grammar too.
+// Every name is both a place and a feature, and most are grammar too. Some are kinds of home.
 pub fn hostile_lists(more_names: [Text] = []) -> Lists {
   var names = Set.of(
     "no|not|or|and|either|in|near|the|2 bed|ground floor|up to|price|bedrooms: 2|at least|no no|or no|a, b|a|b|A|b or a|(a|\"a\"|[a]|a\"|1|within|km of|, either".split(
@@ -66,7 +66,12 @@ pub fn hostile_lists(more_names: [Text] = []) -> Lists {
   names.extend(more_names.map(name => name + "x"))
   Lists {
     places: names.map(name => Place { id: "place {name}", name, aliases: ["a"] }),
-    features: names.map(name => Feature { id: "feature {name}", name, aliases: ["b"] }),
+    features: names.map(name => Feature {
+      id: "feature {name}",
+      name,
+      aliases: ["b"],
+      is_kind: name.size % 2 == 0,
+    }),
   }
 }
 
@@ -76,6 +81,7 @@ const fragments: List<Text> = """
   flat|house|garden|balcony|lift|pool|park view|no chain|Camden|Kew|Bath|Richmond|Garden Square|Garden Park
   2|3|seven|2 bed|3 bed|2-3|bed|bath|floor|ground|1st|450k|£300k|1.5|m|sq ft|price|:|within|1km|of|from
   under|over|max|up to|at least|more|between|to|cosy|Square|don't need
+  on|on the|first|without|can't be|no flats|no garden|basement flats
   """.replace("\n", "|")
   .split('|')
   .map(fragment => "{fragment}")

@@ -2,6 +2,7 @@
 
 import /homesearch { Phrasebook }
 import /src/filters { Condition, Filter }
+import /src/rewriter { Change }
 import /src/settings { Settings }
 import /src/spans { Span }
 import /src/vocabulary { Feature, Place }
@@ -226,6 +227,35 @@ test "a refusal turns away the homes that are both, and no others" (
   })
 
   expect readings[1] == book(names_kinds: false).parse(phrase).readings[0]
+}
+
+test "a phrase with a refusal reads back after any change" (
+  refusal: Refusal,
+  other: Refusal,
+  opening: u8,
+  ending: u8,
+  position: u8,
+) {
+  phrasebook = book()
+  phrase = openings[opening % openings.size] + refusal.words() + endings[ending % endings.size]
+  readings = phrasebook.parse(phrase).readings
+  before = readings[position % readings.size]
+  filters = before.filters()
+  expect phrasebook.parse(phrasebook.write(filters)).readings.map(reading => reading.filters())
+    == [filters]
+
+  new = phrasebook.parse(other.words()).readings[0].wishes[0].filter
+  var changes: List<(Change, List<Filter>)> = [(:confirm, filters), (:add(new), filters + [new])]
+  for at in 0..filters.size {
+    changes.push((:remove(at), filters[..at] + filters[at + 1..]))
+    changes.push((:replace(at, new), filters[..at] + [new] + filters[at + 1..]))
+  }
+
+  for (change, wanted) in changes {
+    rewritten = phrasebook.rewrite(phrase, position % readings.size, change)
+    after = phrasebook.parse(rewritten).readings[0]
+    expect after.filters() == wanted and after.unrecognized_words() == before.unrecognized_words()
+  }
 }
 
 // Shows each problem with the words that it points to.

@@ -57,6 +57,15 @@ fn no_and_or_reach_as_far_as_they_should() {
 }
 
 #[test]
+fn refusing_some_flats_keeps_the_houses_and_the_other_flats() {
+    let all_but_mill_row = ["18 Canal Court", "7 Elm Road", "2 Chapel Lane"];
+    assert_eq!(homes("no ground floor flats"), all_but_mill_row);
+    assert_eq!(homes("no flats without a balcony"), all_but_mill_row);
+    assert_eq!(homes("flat, no ground floor flats"), ["18 Canal Court"]);
+    assert!(reading("flat, no ground floor flats").problems.is_empty());
+}
+
+#[test]
 fn spans_slice_a_rust_string() {
     let phrase = "très chic flat";
     let reading = reading(phrase);

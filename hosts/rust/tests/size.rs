@@ -16,7 +16,10 @@ fn national_phrasebook() -> Phrasebook {
             },
         })
         .collect();
-    let features = ["garden", "lift"].map(|id| Feature::with_defaults(id.into(), id.into()));
+    let features = ["garden", "lift", "flat"].map(|id| Feature {
+        is_kind: id == "flat",
+        ..Feature::with_defaults(id.into(), id.into())
+    });
     Phrasebook::new(&places, &features, &Settings::with_defaults()).unwrap()
 }
 
@@ -58,6 +61,12 @@ fn long_phrases() {
         "£# or lift; ",
         "over £# or under £#; ",
         "near Garden Square Town# ",
+        "on 1st or ",
+        "on 1st/2nd floor ",
+        "can't be ",
+        "no garden flat or ",
+        "no flat with lift or garden ",
+        "flat, no £# flat, ",
     ];
     for shape in shapes {
         let mut phrase = String::from("2 bed; ");
