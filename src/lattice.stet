@@ -70,14 +70,18 @@ fn is_start_of_floors(steps: [List<Step>], at: Size, starts_floors: [Bool]) -> B
     return first.meaning.as_condition()?.quality is some(:limit(:floor, _))
   }
 
-  var next = first.end
-  while next < steps.size
-      and steps[next][0].meaning
-        is :keyword(:filler | :comma | :conjunction | :disjunction | :nor) {
+  var next = first.end, is_joined = first.meaning is :keyword(:either)
+  while next < steps.size {
+    match steps[next][0].meaning {
+      :keyword(:comma | :conjunction | :disjunction | :nor) => is_joined = true
+      :keyword(:filler) => {}
+      else => break
+    }
+
     next = steps[next][0].end
   }
 
-  starts_floors[next]
+  is_joined and starts_floors[next]
 }
 
 // Grammar comes before names, so that the writer can rely on it whatever the lists hold. A name

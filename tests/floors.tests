@@ -13,6 +13,7 @@ test floors {
 
   // These aren't floors.
   "flat on the first"                         => "flat ?<on the first>"
+  "on the first ground floor flat"            => "floor=0 flat ?<on the first>"
   "on the first or second"                    => "?<on the first or second>"
   "on First Terrace or ground floor"          => "floor=0 ?<on First Terrace or>"
   "ground floor or on Second Avenue"          => "floor=0 ?<or on Second Avenue>"
