@@ -60,15 +60,15 @@ Refusing some homes of a kind (README.md has the main rule)
 - Any word that means "no" begins a refusal, including "non", "nor" and "must not be".
 - "/", "w/" and "w/o" count as "or", "with" and "without". "That have" and "with no" lead to no
   description.
-- An unrecognized word ends a description. One before a kind that's described after it, as in "no big
-  flats without a lift", is only reported.
+- A description can't hold an unrecognized word, so "no cosy basement flats" is no refusal. One before
+  a kind that's described after it, as in "no big flats without a lift", is only reported.
 - "No flats without a lift or garden" refuses those with neither. If the description has more parts
   than that, it refuses those that lack either one.
 - A "no" first reaches across an "or" that follows a refusal, unless a place, a price, an area or a
   count of rooms comes next and describes no kind. It may begin another refusal there.
 - A refusal that's one side of an "or" adds its options to that choice. In parentheses that are one
   side of an "or" and hold another wish too, it isn't read as a refusal.
-- The second reading has none of the phrase's refusals. No reading has some without the others.
+- The second reading takes all of the phrase's refusals a word at a time, and not just one of them.
 
 Contradictions
 - Asking for flats and refusing some of them is no problem, and nor is asking for the ground floor and
