@@ -46,6 +46,15 @@ test best {
   "no basement flats with a garden"                          => "(-basement|-flat) garden"
 }
 
+test "a list of floors is one description" {
+  expect refusals("no flats on the ground, first or second floor")
+    .starts_with("(-flat|-floor=0 -floor=1 -floor=2) / -flat (floor=0|floor=1|floor=2)")
+  expect refusals("no ground, first or second floor flats")
+    .starts_with("(-floor=0 -floor=1 -floor=2|-flat) / -floor=0 -floor=1 -floor=2 flat")
+  expect best("no ground, first and second floor flats") == "(-floor=0 -floor=1 -floor=2|-flat)"
+  expect best("avoid flats on the ground and first floor") == "(-flat|-floor=0 -floor=1)"
+}
+
 test "a refusal and an or" {
   expect best("no basement flats or houses") == "(-basement|-flat) -house"
   expect best("no basement flats or 2 bed houses") == "(-basement|-flat) (-bedrooms=2|-house)"
@@ -75,7 +84,6 @@ test "any other wording is read as if there were no kinds" {
     "no ground floor cosy flats",
     "not in Kew flat",
     "no flat house",
-    "no ground, first or second floor flats",
     "no ground floor, or basement flats",
     "not no garden flat",
     "no flats, ground floor",
@@ -89,7 +97,6 @@ test "any other wording is read as if there were no kinds" {
     "no flats and ground floor",
     "no flats in Kew",
     "no flats or houses without a lift",
-    "no flats on the ground, first or second floor",
     "flat without a lift",
     "(2 bed and no basement flats) or house",
     "no garden without a lift",
