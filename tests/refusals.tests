@@ -236,6 +236,42 @@ test "a refusal turns away the homes that are both, and no others" (
   expect readings[1] == book(names_kinds: false).parse(phrase).readings[0]
 }
 
+data ListedFloor { floor: u8, has_unit: Bool, has_article: Bool }
+type ListedFloors = List<ListedFloor> where 3 <= it.size <= 5
+
+const ordinals: List<Text> = ["ground", "first", "2nd", "third"]
+
+test "refusing flats on a list of floors turns away those flats, and no others" (
+  listed: ListedFloors,
+  no: u8,
+  opening: u8,
+  ending: u8,
+) {
+  var floors = ""
+  for at, one in listed {
+    is_last = at == listed.size - 1
+    if at > 0 {
+      floors.add(if is_last { each(" or ", ", or ", " and ", ", and ") } else { ", " })
+    }
+
+    if one.has_article { floors.add("the ") }
+    floors.add(ordinals[one.floor % 4])
+    if one.has_unit or is_last { floors.add(" floor") }
+  }
+
+  before = openings[opening % openings.size]
+  words = "{noes[no % noes.size]} {each("flat on {floors}", "{floors} flat")}"
+  reading = book().parse(before + words + endings[ending % endings.size]).readings[0]
+
+  span = Span { start: before.size, end: before.size + words.size }
+  wish = reading.wishes.first_where(wish => wish.span == span) else panic("no filter has the span")
+  expect reading.terms.all(term => term.role is not :unrecognized or not span.covers(term.span))
+  for home in homes {
+    is_refused = home.kind == "flat" and listed.any(one => one.floor % 4 == home.floor)
+    expect home.passes(wish.filter) != is_refused
+  }
+}
+
 test "a phrase with a refusal reads back after any change" (
   refusal: Refusal,
   other: Refusal,
