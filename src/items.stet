@@ -97,8 +97,8 @@ fn Lead.add(edit self, keyword: Keyword, at: Size, span: Span) {
     :filler | :inside | :near | :outside | :far | :indifference | :open => {}
     :close => @separate(:adjacent)
     :having | :including => @link = stronger(@link, :conjunction)
-    :conjunction => @separate(:conjunction)
-    :comma => @separate(:comma)
+    :conjunction | :addition => @separate(:conjunction)
+    :comma | :dash => @separate(:comma)
     :stop => self = Lead { link: :barrier }
     :disjunction => {
       @separate(:disjunction)
@@ -108,7 +108,7 @@ fn Lead.add(edit self, keyword: Keyword, at: Size, span: Span) {
       @link = stronger(@link, :barrier)
       if @start is none { @start = span.start }
     }
-    :negation | :lacking => @negate(at, span)
+    :negation | :exclusion | :lacking => @negate(at, span)
     :nor => {
       @separate(:conjunction)
       @negate(at, span)

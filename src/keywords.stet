@@ -6,8 +6,10 @@ import ./lexicon { Lexicon }
 pub table Keyword | needs_a_wish: Bool {
   filler          | false
   comma           | false
+  dash            | false
   stop            | false
   conjunction     | false
+  addition        | false
   having          | false
   including       | false
   inside          | true
@@ -15,6 +17,7 @@ pub table Keyword | needs_a_wish: Bool {
   outside         | true
   far             | true
   negation        | true
+  exclusion       | true
   lacking         | true
   nor             | true
   disjunction     | true
@@ -27,19 +30,22 @@ pub table Keyword | needs_a_wish: Bool {
 pub const keywords: Lexicon<Keyword> = Lexicon<Keyword>.of([
   (:filler, "a|an|the|any|i|i'm|i'd|we|we're|we'd|please|want|need|like|would like|looking for"),
   (:filler, "show me|find|find me|for|home|homes|property|properties|somewhere|something|that|is"),
-  (:comma, ",|-|:"),
+  (:comma, ","),
+  (:dash, "-|:"),
   (:stop, ".|;|!|?|but"),
-  (:conjunction, "and|plus|+"),
+  (:conjunction, "and"),
+  (:addition, "plus|+"),
   (:having, "has|have|having|must have"),
   (:including, "with|w/"),
   (:inside, "in|inside|within|at|on"),
   (:near, "near|near to|close to|next to|around|by"),
   (:outside, "outside|outside of"),
   (:far, "far from|far away from"),
-  (:negation, "no|not|non|nothing|nowhere|neither|except|excluding|avoid|other than"),
+  (:negation, "no|not|non|nothing|nowhere|neither|other than"),
   (:negation, "don't want|do not want|anything but|anywhere but"),
   (:negation, "must not be|mustn't be|should not be|shouldn't be|cannot be|can't be"),
   (:negation, "must not have|mustn't have|should not have|shouldn't have|cannot have|can't have"),
+  (:exclusion, "except|excluding|avoid"),
   (:lacking, "without|w/o"),
   (:either, "either"),
   (:open, "("),

@@ -73,7 +73,7 @@ fn is_start_of_floors(steps: [List<Step>], at: Size, starts_floors: [Bool]) -> B
   var next = first.end, is_joined = first.meaning is :keyword(:either)
   while next < steps.size {
     match steps[next][0].meaning {
-      :keyword(:comma | :conjunction | :disjunction | :nor) => is_joined = true
+      :keyword(:comma | :dash | :conjunction | :addition | :disjunction | :nor) => is_joined = true
       :keyword(:filler) => {}
       else => break
     }
