@@ -1,8 +1,7 @@
 # Notes
 
 ## Open questions
-- **Should "no flats on the ground, first or second floor" be one refusal?** Here it isn't, since a
-  description can't hold punctuation. It refuses all flats, and asks for one of those floors.
+None.
 
 ## Rules that must always hold
 1. A phrase that the library writes for me reads back as the same filters.
@@ -62,6 +61,8 @@ Refusing some homes of a kind (README.md has the main rule)
   a kind that's described after it, as in "no big flats without a lift", is only reported.
 - "No flats without a lift or garden" refuses those with neither. If the description has more parts
   than that, it refuses those that lack either one.
+- A list of floors has three or more, with commas between them and "or" or "and" before the last.
+  After "excluding", "except" or "avoid", two that are joined by "and" will do.
 - A description is only about its own kind, so "no basement flats or houses" refuses all houses.
 - A "no" first reaches across an "or" that follows a refusal, unless a place, a price, an area or a
   count of rooms comes next and describes no kind. It may begin another refusal there.

@@ -24,6 +24,14 @@ pub fn share_quantities(pieces: [Piece], edit items: [Item]) {
   }
 }
 
+// Gives each number that has no unit the quantity of the item after it, whatever joins them. That's
+// only for items that are known to be a list, as in "no ground, first and second floor flats".
+pub fn share_along_list(pieces: [Piece], edit items: [Item]) {
+  for at in reverse 1..items.size {
+    lend_quantity(pieces, items[at].condition, edit items[at - 1])
+  }
+}
+
 // Puts a bare place at the same distance as the place that it's listed after.
 pub fn share_distances(vocabulary: Vocabulary, edit items: [Item]) {
   is_listed = list_commas(vocabulary, items)

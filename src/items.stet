@@ -20,6 +20,8 @@ pub data Item {
   join: Join = :new_filter,
   // Whether a "no" reaches it.
   has_no: Bool,
+  // Whether the latest "no" before it was "excluding", "except" or "avoid".
+  follows_exclusion: Bool,
   // Whether it leaves words to a neighbour, as Kew does in "near Bow or Kew".
   is_elliptic: Bool,
   // Whether it's in parentheses or in a refusal, so that no "no" reaches in or out.
@@ -42,11 +44,15 @@ data Lead {
 }
 
 pub fn items_in(pieces: [Piece]) -> List<Item> {
-  var items = List<Item>(), lead = Lead {}
+  var items = List<Item>(), lead = Lead {}, follows_exclusion = false
   for at, piece in pieces {
     if piece.meaning is :keyword(keyword) {
       lead.add(keyword, at, piece.span)
       continue
+    }
+
+    if lead.no_pieces.last() is some(no) {
+      follows_exclusion = pieces[no].meaning is :keyword(:exclusion)
     }
 
     var item = Item {
@@ -54,6 +60,7 @@ pub fn items_in(pieces: [Piece]) -> List<Item> {
       condition: piece.meaning.as_condition(),
       link: lead.link,
       has_no: lead.no_pieces.size % 2 == 1,
+      follows_exclusion,
       is_elliptic: piece.meaning is :bare_place(_),
       no_pieces: lead.no_pieces,
       or_pieces: lead.or_pieces,
@@ -73,6 +80,8 @@ pub fn items_in(pieces: [Piece]) -> List<Item> {
 
   items
 }
+
+pub fn Item.is_floor(self) -> Bool { @condition?.quality is some(:limit(:floor, _)) }
 
 // Makes it hold along with the item before, because they share a "no". An "or" between them then
 // belongs to that "no".

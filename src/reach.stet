@@ -9,7 +9,7 @@ import ./items { Item, items_in }
 import ./negation { extend_negations }
 import ./pieces { Piece }
 import ./readings { Join, Role, Ruling, Term }
-import ./refusals { join_refusals }
+import ./refusals { join_refusals, share_refused_floors }
 import ./unknowns { without_bystanders }
 import ./vocabulary { Vocabulary }
 
@@ -19,6 +19,7 @@ pub fn rulings_for(vocabulary: Vocabulary, pieces: [Piece], edit choices: Choice
   var items = items_in(pieces)
   tie_groups(pieces, edit items)
   share_quantities(pieces, edit items)
+  share_refused_floors(vocabulary, pieces, edit items)
   items = without_bystanders(vocabulary, items, edit choices)
   share_distances(vocabulary, edit items)
   join_refusals(vocabulary, pieces, edit items, edit choices)

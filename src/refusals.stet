@@ -3,11 +3,22 @@
 
 import ./alternatives { Stretch, whole_units }
 import ./choices { Choices }
+import ./ellipsis { share_along_list }
 import ./filters { Condition, Filter }
 import ./items { Item }
+import ./lists { last_of_floors, words_before, words_between }
 import ./negation { reads_well_after_no }
 import ./pieces { Meaning, Piece }
 import ./vocabulary { Vocabulary }
+
+// Makes a floor of each ordinal in a refusal's list of floors, before it's taken for an
+// unrecognized word.
+pub fn share_refused_floors(vocabulary: Vocabulary, pieces: [Piece], edit items: [Item]) {
+  for first in 0..items.size {
+    refusal = refusal_at(vocabulary, pieces, items, first) else continue
+    share_along_list(pieces, edit items[first..refusal.last + 1])
+  }
+}
 
 // Joins the items of each refusal, and leaves them for no other "no" or "or" to reach into.
 pub fn join_refusals(
@@ -79,19 +90,20 @@ fn refusal_at(vocabulary: Vocabulary, pieces: [Piece], items: [Item], first: Siz
 
 // Returns where the kind is, if a description begins at `first` and leads straight up to one.
 fn described_kind(vocabulary: Vocabulary, pieces: [Piece], items: [Item], first: Size) -> Size? {
-  for at in first + 1..items.size {
-    previous = items[at - 1]
-    is_limit = previous.condition?.quality is some(:limit(_, _))
-    if not is_limit and not is_other_feature(vocabulary, previous) { return none }
+  var at = first
+  loop {
+    last = last_of_floors(pieces, items, at) else at
+    is_limit = items[last].condition?.quality is some(:limit(_, _))
+    if not is_limit and not is_other_feature(vocabulary, items[last]) { return none }
 
+    at = last + 1
+    next = try items.get(at)
     match words_before(pieces, items, at) {
-      [] if is_kind(vocabulary, items[at]) => return at
+      [] if is_kind(vocabulary, next) => return at
       [:keyword(:disjunction)] => {}
       else => return none
     }
   }
-
-  none
 }
 
 // Returns the last item of the description that follows a kind, if there is one.
@@ -101,20 +113,19 @@ fn last_of_description(
   items: [Item],
   kind: Size,
 ) -> Size? {
-  var last: Size = kind + 1
-  if last == items.size
-      or not can_follow_kind(vocabulary, words_before(pieces, items, last), items[last]) {
-    return none
-  }
+  first: Size = kind + 1
+  if first == items.size { return none }
 
+  var last = try last_of_part(vocabulary, pieces, items, first, words_before(pieces, items, first))
   while items.get(last + 1) is some(next) {
     words = words_before(pieces, items, last + 1)
-    is_next_part =
-      words is [:keyword(:disjunction), ..] and can_follow_kind(vocabulary, words[1..], next)
-    if is_next_part or shares_with(vocabulary, pieces, items, last + 1) {
+    if words is [:keyword(:disjunction), ..]
+        and last_of_part(vocabulary, pieces, items, last + 1, words[1..]) is some(end) {
+      last = end
+    } else if shares_with(vocabulary, pieces, items, last + 1) {
       last += 1
-    } else if items[last].is_elliptic and is_floor(next) {
-      // Half of "ground, first or second floor" isn't what was meant.
+    } else if items[last].is_elliptic and next.is_floor() {
+      // Half of "ground or first, second or third floor" isn't what was meant.
       return none
     } else {
       break
@@ -124,11 +135,21 @@ fn last_of_description(
   last
 }
 
-fn can_follow_kind(vocabulary: Vocabulary, words: [Meaning], item: Item) -> Bool {
+// Returns the last item of a part of such a description, if `words` lead to one at `first`.
+fn last_of_part(
+  vocabulary: Vocabulary,
+  pieces: [Piece],
+  items: [Item],
+  first: Size,
+  words: [Meaning],
+) -> Size? {
   match words {
-    [] | [:keyword(:either)] => is_floor(item)
-    [:keyword(:including | :lacking)] => is_other_feature(vocabulary, item)
-    else => false
+    [] | [:keyword(:either)] => {
+      last = last_of_floors(pieces, items, first) else first
+      if items[last].is_floor() { last } else { none }
+    }
+    [:keyword(:including | :lacking)] if is_other_feature(vocabulary, items[first]) => first
+    else => none
   }
 }
 
@@ -204,15 +225,6 @@ fn set_apart_next(
   items[at].start_filter()
 }
 
-fn words_before(pieces: [Piece], items: [Item], at: Size) -> List<Meaning> {
-  words_between(pieces, items[at - 1].piece, items[at].piece)
-}
-
-// Returns what stands between two pieces, apart from small words such as "a" and "on the".
-fn words_between(pieces: [Piece], left: Size, right: Size) -> List<Meaning> {
-  pieces[left + 1..right].map(piece => piece.meaning).filter(word => word is not :keyword(:filler))
-}
-
 fn is_kind(vocabulary: Vocabulary, item: Item) -> Bool {
   item.condition is some(condition) and vocabulary.is_kind(condition.quality)
 }
@@ -220,5 +232,3 @@ fn is_kind(vocabulary: Vocabulary, item: Item) -> Bool {
 fn is_other_feature(vocabulary: Vocabulary, item: Item) -> Bool {
   item.condition?.quality is some(:feature(_)) and not is_kind(vocabulary, item)
 }
-
-fn is_floor(item: Item) -> Bool { item.condition?.quality is some(:limit(:floor, _)) }

@@ -95,6 +95,11 @@ test "any other wording is read as if there were no kinds" {
     "no flats must have lift",
     "no flats with 2 beds",
     "no flats and ground floor",
+    "no flats on the ground and first floor",
+    "no flats on the ground or first, second or third floor",
+    "no ground floor, first floor flats",
+    "not above the 5th floor - first floor or second floor flats",
+    "no ground floor, first floor plus second floor flats",
     "no flats in Kew",
     "no flats or houses without a lift",
     "flat without a lift",

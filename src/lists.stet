@@ -1,0 +1,64 @@
+// The shape of a list such as "garden, lift or parking", which goes by the words between its items.
+
+import ./items { Item }
+import ./pieces { Meaning, Piece }
+
+// What a list may have between two entries. A comma may come before an "or" or an "and" too.
+pub type Separator = comma | disjunction | conjunction
+
+pub fn separator_before(pieces: [Piece], items: [Item], at: Size) -> Separator? {
+  if at == 0 or at == items.size { return none }
+
+  match words_before(pieces, items, at) {
+    [:keyword(:comma)] => :comma
+    [:keyword(:disjunction)] | [:keyword(:comma), :keyword(:disjunction)] => :disjunction
+    [:keyword(:conjunction)] | [:keyword(:comma), :keyword(:conjunction)] => :conjunction
+    else => none
+  }
+}
+
+// Says whether `count` entries make a list, if `ending` is before the last and commas are between
+// the others.
+pub fn make_a_list(count: Size, ending: Separator, follows_exclusion: Bool) -> Bool {
+  match ending {
+    :comma => false
+    :disjunction => count >= 3
+    :conjunction => count >= (if follows_exclusion { 2 } else { 3 })
+  }
+}
+
+// Returns the last item of the list of floors that begins at `first`, if there is one.
+pub fn last_of_floors(pieces: [Piece], items: [Item], first: Size) -> Size? {
+  if not may_be_floor(pieces, items[first]) { return none }
+
+  // Half of a list isn't one.
+  if separator_before(pieces, items, first) is not none and may_be_floor(pieces, items[first - 1]) {
+    return none
+  }
+
+  for at in first + 1..items.size {
+    if not may_be_floor(pieces, items[at]) { return none }
+
+    separator = try separator_before(pieces, items, at)
+    if separator is :comma { continue }
+
+    is_list = make_a_list(at - first + 1, separator, items[first].follows_exclusion)
+    return if is_list and items[at].is_floor() { at } else { none }
+  }
+
+  none
+}
+
+// An ordinal with no unit may take one from the end of its list, as in "first and second floor".
+pub fn may_be_floor(pieces: [Piece], item: Item) -> Bool {
+  item.is_floor() or pieces[item.piece].meaning is :bare_count(_, true)
+}
+
+pub fn words_before(pieces: [Piece], items: [Item], at: Size) -> List<Meaning> {
+  words_between(pieces, items[at - 1].piece, items[at].piece)
+}
+
+// Returns what stands between two pieces, apart from small words such as "a" and "on the".
+pub fn words_between(pieces: [Piece], left: Size, right: Size) -> List<Meaning> {
+  pieces[left + 1..right].map(piece => piece.meaning).filter(word => word is not :keyword(:filler))
+}
