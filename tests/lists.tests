@@ -1,7 +1,10 @@
 // Lists of things to rule out, as in "no new builds, retirement homes or shared ownership".
 
 import /homesearch { Phrasebook }
+import /src/filters { Condition, Filter }
+import /src/readings { Reading }
 import /src/settings { Settings }
+import /src/spans { Span }
 import /src/vocabulary { Feature, Place }
 import ./portal { show }
 
@@ -55,4 +58,165 @@ test "a change to one entry leaves the others refused" {
     == "bedrooms=3 in:Leeds -retirement -sharedownership"
   expect best(book().rewrite(phrase, 0, :replace(3, garden)))
     == "bedrooms=3 in:Leeds -newbuild garden -sharedownership"
+}
+
+// A world that's small enough to try every home in. `features` includes the kind.
+data Home { floor: Int, features: List<Text> }
+
+const homes: List<Home> = List.filled_by(144, n => Home {
+  floor: n % 3,
+  features: [["flat", "house", "boat"][n / 3 % 3]]
+    + [("garden", 1), ("balcony", 2), ("auction", 4), ("leasehold", 8)].filter_map(((id, bit)) => {
+      if (n / 9) & bit != 0 { "{id}" } else { none }
+    }),
+})
+
+fn Home.meets(self, condition: Condition) -> Bool {
+  condition.is_negated != match condition.quality {
+    :feature(id) => @features.has(id)
+    :limit(:floor, range) => range.has(@floor)
+    else => panic("no list here is about that")
+  }
+}
+
+fn Home.passes(self, filter: Filter) -> Bool {
+  match filter {
+    :one(condition) => @meets(condition)
+    :any_of(options) => options.any(option => option.all(condition => @meets(condition)))
+  }
+}
+
+table Entry         | words: Str            | group: Str? {
+  garden            | "a garden"            | "outside"
+  balcony           | "balcony"             | "outside"
+  flat              | "flats"               | "type"
+  house             | "any houses"          | "type"
+  auction           | "auctions"            | none
+  leasehold         | "leasehold homes"     | none
+  ground            | "on the ground floor" | "floor"
+  high              | "above the 1st floor" | "floor"
+  garden_flat       | "a garden flat"       | none
+  first_floor_house | "1st floor houses"    | none
+}
+
+fn Home.fits(self, entry: Entry) -> Bool {
+  match entry {
+    :garden | :balcony | :flat | :house | :auction | :leasehold => @features.has(entry.name)
+    :ground => @floor == 0
+    :high => @floor > 1
+    :garden_flat => @features.has("garden") and @features.has("flat")
+    :first_floor_house => @floor == 1 and @features.has("house")
+  }
+}
+
+table No       | words: Str        | is_exclusion: Bool {
+  no           | "no"              | false
+  not_wanted   | "not looking for" | false
+  without      | "without"         | false
+  must_not     | "mustn't be"      | false
+  anything_but | "anything but"    | false
+  excluding    | "excluding"       | true
+  except       | "except for"      | true
+  avoid        | "Avoid"           | true
+}
+
+type Entries = List<Entry> where 2 <= it.size <= 5
+
+data Listing { no: No, entries: Entries, ends_in_or: Bool, has_last_comma: Bool }
+  where entries.size >= 3 or (no.is_exclusion and not ends_in_or)
+
+// Floors that lead up to a kind may be one description, which tests/refusals.tests tries.
+type DrawnList = Listing
+  where it.entries.last() != :first_floor_house or it.entries[it.entries.size - 2].group != "floor"
+
+fn Listing.words(self) -> Text {
+  words = @entries.map(entry => "{entry.words}")
+  ending = "{if @has_last_comma { "," } else { "" }} {if @ends_in_or { "or" } else { "and" }} "
+  "{@no.words} {words[..words.size - 1].join(", ")}{ending}{words[words.size - 1]}"
+}
+
+fn Listing.is_refused_first(self) -> Bool {
+  group = @entries[@entries.size - 1].group
+  ends_in_other_group =
+    group is not none and @entries[@entries.size - 2].group == group and @entries[0].group != group
+
+  @no.is_exclusion or (@ends_in_or and not ends_in_other_group)
+}
+
+// Says whether the filters within `span` turn away each home that fits an entry, and no others, and
+// none of its words is reported.
+fn Listing.is_refused_by(self, reading: Reading, span: Span) -> Bool {
+  wishes = reading.wishes.filter(wish => span.covers(wish.span))
+  reading.terms.all(term => term.role is not :unrecognized or not span.covers(term.span))
+    and homes.all(home => {
+      wishes.all(wish => home.passes(wish.filter)) != @entries.any(entry => home.fits(entry))
+    })
+}
+
+// Returns the filters that a phrase would have first if there were no lists. Two commas read as one
+// does and "avoid" reads as "no" does, but they make no list.
+fn filters_without_lists(phrase: Str) -> List<Filter> {
+  var plain = phrase.replace(",", ",,")
+  for word in ["excluding", "except", "Avoid"] { plain = plain.replace(word, "no") }
+  book().parse(plain).readings[0].filters()
+}
+
+const openings: List<Text> = ["", "3 bed in Leeds, ", "lift or parking and ", "cosy ", "no lift, "]
+
+const endings: List<Text> = [
+  "",
+  " in Leeds or Kew",
+  ", under 400k",
+  ", with a lift",
+  "; lift or parking",
+  " please, cosy",
+  ", no basement flats",
+]
+
+test "a list has a reading that turns away the homes that fit any entry, and no others" (
+  list: DrawnList,
+  opening: u8,
+  ending: u8,
+) {
+  before = openings[opening % openings.size]
+  phrase = before + list.words() + endings[ending % endings.size]
+  span = Span { start: before.size, end: before.size + list.words().size }
+  readings = book(Settings { max_readings: 2 }).parse(phrase).readings
+
+  expect list.is_refused_by(readings[if list.is_refused_first() { 0 } else { 1 }], span)
+  others = if list.is_refused_first() { readings[..] } else { readings[..1] }
+  expect others.any(reading => reading.filters() == filters_without_lists(phrase))
+}
+
+test "both readings are offered, however many lists and other doubts there are" (
+  list: DrawnList,
+  other: DrawnList,
+) {
+  var phrase = "no cosy garden; no basement flats; ".repeat(10)
+  var spans = List<(Listing, Span)>()
+  for one in [list, other, list, other, list, other] {
+    spans.push((one, Span { start: phrase.size, end: phrase.size + one.words().size }))
+    phrase.add("{one.words()}; ")
+  }
+
+  readings = book(Settings { max_readings: 3 }).parse(phrase).readings
+  expect readings.any(reading => spans.all(((one, span)) => one.is_refused_by(reading, span)))
+  expect readings.any(reading => reading.filters() == filters_without_lists(phrase))
+}
+
+test "removing or replacing one entry leaves the rest refused" (list: DrawnList, at: u8) {
+  phrasebook = book()
+  position = if list.is_refused_first() { 0 } else { 1 }
+  changed = at % list.entries.size
+  rest = list.entries[..changed] + list.entries[changed + 1..]
+  garden = phrasebook.parse("garden").readings[0].wishes[0].filter
+
+  removed = phrasebook.parse(phrasebook.rewrite(list.words(), position, :remove(changed)))
+  replaced = phrasebook.parse(phrasebook.rewrite(list.words(), position, :replace(changed, garden)))
+  for home in homes {
+    fits_none = not rest.any(entry => home.fits(entry))
+    expect removed.readings[0].filters().all(filter => home.passes(filter)) == fits_none
+    expect replaced.readings[0].filters().all(filter => home.passes(filter))
+      == (fits_none and home.features.has("garden"))
+  }
 }
