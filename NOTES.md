@@ -1,7 +1,10 @@
 # Notes
 
 ## Open questions
-None.
+- **Is "no auctions, ground or first floor flats" a list?** Here it is, though its floors are one
+  description and that leaves two entries. It refuses auctions, and the flats on those two floors.
+- **Does "with" end the last entry of "no auctions, leasehold or flats with a garden"?** Here it ends
+  the list, but still describes the flats, as it would after a "no" of their own (rule 6).
 
 ## Rules that must always hold
 1. A phrase that the library writes for me reads back as the same filters.
@@ -11,6 +14,9 @@ None.
 5. Changing one filter changes no other.
 6. When I refuse a kind of home with a description, that filter turns away the homes that are both,
    and no others.
+7. When I list things after "no", I'm offered a reading that turns away every home that fits any of
+   them, and no others.
+8. When I remove or replace one thing in such a list, the rest are still refused.
 
 ## Other rules
 Numbers
@@ -62,13 +68,26 @@ Refusing some homes of a kind (README.md has the main rule)
 - "No flats without a lift or garden" refuses those with neither. If the description has more parts
   than that, it refuses those that lack either one.
 - A list of floors has three or more, with commas between them and "or" or "and" before the last.
-  After "excluding", "except" or "avoid", two that are joined by "and" will do.
+  Two will do if they share their unit across an "or", or are joined by "and" after "excluding",
+  "except" or "avoid".
 - A description is only about its own kind, so "no basement flats or houses" refuses all houses.
 - A "no" first reaches across an "or" that follows a refusal, unless a place, a price, an area or a
   count of rooms comes next and describes no kind. It may begin another refusal there.
 - A refusal that's one side of an "or" adds its options to that choice. In parentheses that are one
   side of an "or" and hold another wish too, it isn't read as a refusal.
 - The second reading takes all of the phrase's refusals a word at a time, and not just one of them.
+  If the phrase has a list to rule out, that list's other reading goes ahead of it.
+
+Ruling out a list (README.md has the main rule)
+- "/" and "&" count as "or" and "and". A dash or a colon isn't a comma, and "plus" isn't "and".
+- An ordinal with no unit is a floor if the next entry begins with one, as in "avoid ground and first
+  floor".
+- The "without" in "no flats without a lift, garden or parking" describes the flats, and begins no
+  list.
+- A later entry's span has just its own words.
+- A phrase's lists are taken together. It has a reading that refuses every entry of them all, and one
+  that takes none as a list, but not one for each mixture. It takes a `max_readings` of 2 to offer
+  both, or 3 if only some of the lists are refused first.
 
 Contradictions
 - Asking for flats and refusing some of them is no problem, and nor is asking for the ground floor and

@@ -8,7 +8,7 @@ data Answer { question: Size, option: Size }
 pub type Choices {
   answers: List<Answer> = [],
   option_counts: List<Size> = [],
-  foremost: Size? = none,
+  foremost: List<Int> = [],
 }
 
 pub fn Choices.likeliest() -> Choices { Choices {} }
@@ -26,11 +26,11 @@ pub fn Choices.pick(edit self, count: Size) -> Size {
 // Answers a question of yes or no.
 pub fn Choices.decide(edit self, likely: Bool) -> Bool { likely == (@pick(2) == 0) }
 
-// Answers a question whose likely answer is yes. The run that says no is the first variation, so
-// it's tried however many questions came before.
-pub fn Choices.decide_foremost(edit self) -> Bool {
-  @foremost = @option_counts.size
-  @decide(likely: true)
+// Answers a question of yes or no. The runs that differ on such questions are the first variations,
+// so they're tried however many other questions came before.
+pub fn Choices.decide_foremost(edit self, likely: Bool) -> Bool {
+  @foremost.push(@option_counts.size)
+  @decide(likely)
 }
 
 // After a run, returns up to `limit` runs that differ from it in one more answer. That answer comes
@@ -39,7 +39,7 @@ pub fn Choices.variations(self, limit: Int) -> List<Choices> {
   first = if @answers.last() is some(answer) { answer.question + 1 } else { 0 }
   questions = List.filled_by(@option_counts.size - first, n => first + n)
   var runs = List<Choices>()
-  for question in questions.sorted_by(each => each != @foremost) {
+  for question in questions.sorted_by(each => not @foremost.has(each)) {
     for option in 1..@option_counts[question] {
       if runs.size >= limit { return runs }
       runs.push(Choices { answers: @answers + [Answer { question, option }] })

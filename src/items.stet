@@ -22,6 +22,8 @@ pub data Item {
   has_no: Bool,
   // Whether the latest "no" before it was "excluding", "except" or "avoid".
   follows_exclusion: Bool,
+  // Whether it has its "no" from the first entry of a list.
+  is_later_entry: Bool = false,
   // Whether it leaves words to a neighbour, as Kew does in "near Bow or Kew".
   is_elliptic: Bool,
   // Whether it's in parentheses or in a refusal, so that no "no" reaches in or out.
@@ -89,6 +91,22 @@ pub fn Item.tie_to_previous(edit self) {
   @link = :conjunction
   @join = :same_option
   @no_pieces.append(replace(edit @or_pieces, []))
+}
+
+// Gives it the "no" of a list. The pieces since the entry before, from `start` on, stand for that.
+pub fn Item.join_list(edit self, start: Size) {
+  @is_later_entry = true
+  @has_no = true
+  @no_pieces = List.filled_by(@piece - start, n => start + n)
+  if @link is :disjunction { @link = :comma }
+}
+
+// Undoes `join_list`.
+pub fn Item.leave_list(edit self) {
+  @is_later_entry = false
+  @has_no = false
+  @no_pieces.clear()
+  if not @or_pieces.is_empty() { @link = :disjunction }
 }
 
 // Makes it begin a filter, which no "or" on either side can join to the item before.

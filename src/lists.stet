@@ -42,7 +42,10 @@ pub fn last_of_floors(pieces: [Piece], items: [Item], first: Size) -> Size? {
     separator = try separator_before(pieces, items, at)
     if separator is :comma { continue }
 
+    // Two floors will do if they share their unit, as in "ground or first floor".
     is_list = make_a_list(at - first + 1, separator, items[first].follows_exclusion)
+      or (separator is :disjunction and items[first].is_elliptic)
+
     return if is_list and items[at].is_floor() { at } else { none }
   }
 

@@ -10,6 +10,7 @@ import ./negation { extend_negations }
 import ./pieces { Piece }
 import ./readings { Join, Role, Ruling, Term }
 import ./refusals { join_refusals, share_refused_floors }
+import ./refused_lists { refuse_lists }
 import ./unknowns { without_bystanders }
 import ./vocabulary { Vocabulary }
 
@@ -19,6 +20,7 @@ pub fn rulings_for(vocabulary: Vocabulary, pieces: [Piece], edit choices: Choice
   var items = items_in(pieces)
   tie_groups(pieces, edit items)
   share_quantities(pieces, edit items)
+  refuse_lists(vocabulary, pieces, edit items, edit choices)
   share_refused_floors(vocabulary, pieces, edit items)
   items = without_bystanders(vocabulary, items, edit choices)
   share_distances(vocabulary, edit items)

@@ -34,11 +34,12 @@ pub fn join_refusals(
       continue
     }
 
-    // One answer does for the whole phrase, so the next reading is the one with no refusals.
-    if is_first and not choices.decide_foremost() { return }
+    // One answer does for the whole phrase, so the reading with no refusals is an early one.
+    if is_first and not choices.decide_foremost(likely: true) { return }
 
     is_first = false
     at = refusal.last + 1
+    if items[refusal.last].has_no { drop_list(edit items[at..]) }
     if at < items.size {
       set_apart_next(vocabulary, pieces, edit items, at, edit choices)
     }
@@ -89,7 +90,12 @@ fn refusal_at(vocabulary: Vocabulary, pieces: [Piece], items: [Item], first: Siz
 }
 
 // Returns where the kind is, if a description begins at `first` and leads straight up to one.
-fn described_kind(vocabulary: Vocabulary, pieces: [Piece], items: [Item], first: Size) -> Size? {
+pub fn described_kind(
+  vocabulary: Vocabulary,
+  pieces: [Piece],
+  items: [Item],
+  first: Size,
+) -> Size? {
   var at = first
   loop {
     last = last_of_floors(pieces, items, at) else at
@@ -100,7 +106,7 @@ fn described_kind(vocabulary: Vocabulary, pieces: [Piece], items: [Item], first:
     next = try items.get(at)
     match words_before(pieces, items, at) {
       [] if is_kind(vocabulary, next) => return at
-      [:keyword(:disjunction)] => {}
+      [:keyword(:disjunction)] if not next.is_later_entry => {}
       else => return none
     }
   }
@@ -195,9 +201,21 @@ fn join_items(vocabulary: Vocabulary, pieces: [Piece], edit items: [Item], refus
   if items[first].link is not :disjunction { items[first].start_filter() }
   for edit item in items[first..last + 1] { item.is_enclosed = true }
 
+  // An "or" or a comma that only passes a "no" on isn't one of the refusal's own words.
   no = pieces[items[first].no_pieces[0]]
-  if no.meaning is not :keyword(:disjunction) { items[first].extent.start = no.span.start }
+  if no.meaning is :keyword(:negation | :exclusion | :lacking | :nor) {
+    items[first].extent.start = no.span.start
+  }
+
   items[last].extent.end = pieces[items[last].piece].span.end
+}
+
+// The "without" in "no flats without a lift, garden or parking" refuses nothing, so the entries
+// that follow don't share it. Any list that a later "no" begins is left alone.
+fn drop_list(edit items: [Item]) {
+  for edit item in items {
+    if item.is_later_entry { item.leave_list() } else if item.has_no { return }
+  }
 }
 
 // The item after a refusal starts a filter, unless an "or" makes it one more option. It's likelier

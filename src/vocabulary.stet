@@ -24,7 +24,8 @@ pub data Feature {
   // What else people type for it, including its plural.
   aliases: List<Text> = [],
   // Features that people choose between, such as flat and house, should share a group. That helps
-  // to find the reach of "or".
+  // to find the reach of "or" and "no", and lets "no lift, garden or balcony" ask for outside
+  // space.
   group: Text? = none,
   // Whether it's a kind of home, as flat and house are. People can then refuse just some of them,
   // as in "no ground floor flats".

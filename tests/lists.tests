@@ -33,6 +33,42 @@ test best {
   "no auctions, leasehold or ground floor flats"                    => "-auction -leasehold (-floor=0|-flat)"
 }
 
+test "floors that describe a kind are one entry" {
+  low_flats = "(-floor=0 -floor=1|-flat)"
+  expect best("no ground or first floor flats, auctions or leasehold")
+    == "{low_flats} -auction -leasehold"
+  expect best("no auctions, leasehold or ground or first floor flats")
+    == "-auction -leasehold {low_flats}"
+  expect best("no auctions, ground or first floor flats, garden") == "-auction {low_flats} garden"
+  expect best("excluding auctions, ground and first floor flats") == "-auction {low_flats}"
+  expect best("no auctions, ground, first or second floor flats or leasehold")
+    == "-auction (-floor=0 -floor=1 -floor=2|-flat) -leasehold"
+
+  // With no comma before them, they end no list.
+  expect best("no garden or ground or first floor flats") == "(-garden -floor=0 -floor=1|-flat)"
+
+  // Two floors that don't share their unit are two entries.
+  expect best("no auctions, ground floor or first floor flats")
+    == "-auction -floor=0 (-floor=1|-flat)"
+}
+
+test "each entry is read as if it had a no of its own" {
+  expect best("avoid ground and first floor") == "-floor=0 -floor=1"
+  expect best("no auctions, leasehold or flats without a lift")
+    == "-auction -leasehold (-flat|lift)"
+  expect best("no auctions, leasehold or basement or retirement villages")
+    == "-auction -leasehold -basement -retirement ?<villages>"
+  expect best("(avoid auctions and leasehold) or garden") == "(-auction -leasehold|garden)"
+  expect best("auction, no leasehold, auctions or basement")
+    == "auction -leasehold -auction -basement !contradiction"
+}
+
+test "an entry's span has just its own words" {
+  phrase = "no auctions, a basement flat, or leasehold homes"
+  expect book().parse(phrase).readings[0].wishes.map(wish => "{wish.span.text_in(phrase)}")
+    == ["no auctions", "basement flat", "leasehold"]
+}
+
 fn first_two(phrase: Str) -> Text {
   book().parse(phrase).readings.first_items(2).map(show).join(" / ")
 }
@@ -41,6 +77,7 @@ test first_two {
   "3 bed in Leeds, no new builds, retirement homes or shared ownership" => "bedrooms=3 in:Leeds -newbuild -retirement -sharedownership / bedrooms=3 in:Leeds -newbuild (retirement|sharedownership)"
   "no ground floor, garden or balcony"                                  => "-floor=0 (garden|balcony) / -floor=0 -garden -balcony"
   "no new builds, ground or first floor"                                => "-newbuild (floor=0|floor=1) / -newbuild -floor=0 -floor=1"
+  "no flats, houses, garden or balcony"                                 => "-flat -house -garden -balcony / -flat house (garden|balcony)"
   "no ground floor, garden and parking"                                 => "-floor=0 garden parking / -floor=0 -garden -parking"
 }
 
@@ -49,6 +86,28 @@ test "other wordings are no list" {
   expect best("no new builds, with lift or parking") == "-newbuild (lift|parking)"
   expect best("no new builds; lift or parking") == "-newbuild (lift|parking)"
   expect best("no basement flats or houses") == "(-basement|-flat) -house"
+
+  for phrase in [
+    "no auctions, either lift or parking",
+    "no auctions - lift or parking",
+    "no auctions: lift or parking",
+    "no auctions, cosy, lift or parking",
+    "no auctions, leasehold, no lift, parking",
+    "no auctions and lift",
+    "no auctions, lift, parking",
+    "no auctions, in Leeds, lift or parking",
+    "no 2 bed flats, lift or parking",
+    "no flats with a garden, lift or parking",
+    "no flats without a garden, lift or parking",
+    "no big flats without a garden, lift or parking",
+    "not without a garden, lift or parking",
+    "no cosy garden, lift or parking",
+    "no auctions, first, lift or parking",
+    "avoid auctions, lift",
+    "avoid auctions plus lift",
+  ] {
+    expect book().parse(phrase).readings[0].filters() == filters_without_lists(phrase)
+  }
 }
 
 test "a change to one entry leaves the others refused" {
@@ -157,7 +216,7 @@ fn Listing.is_refused_by(self, reading: Reading, span: Span) -> Bool {
 // does and "avoid" reads as "no" does, but they make no list.
 fn filters_without_lists(phrase: Str) -> List<Filter> {
   var plain = phrase.replace(",", ",,")
-  for word in ["excluding", "except", "Avoid"] { plain = plain.replace(word, "no") }
+  for word in ["excluding", "except", "avoid", "Avoid"] { plain = plain.replace(word, "no") }
   book().parse(plain).readings[0].filters()
 }
 
@@ -183,9 +242,11 @@ test "a list has a reading that turns away the homes that fit any entry, and no 
   span = Span { start: before.size, end: before.size + list.words().size }
   readings = book(Settings { max_readings: 2 }).parse(phrase).readings
 
-  expect list.is_refused_by(readings[if list.is_refused_first() { 0 } else { 1 }], span)
-  others = if list.is_refused_first() { readings[..] } else { readings[..1] }
-  expect others.any(reading => reading.filters() == filters_without_lists(phrase))
+  // The two are one reading where the "no" would have reached every entry anyway.
+  refusing = readings.find_where(reading => list.is_refused_by(reading, span))
+  other = readings.find_where(reading => reading.filters() == filters_without_lists(phrase))
+  expect refusing is not none and other is not none
+  expect (if list.is_refused_first() { refusing } else { other }) == 0
 }
 
 test "both readings are offered, however many lists and other doubts there are" (
@@ -206,7 +267,11 @@ test "both readings are offered, however many lists and other doubts there are" 
 
 test "removing or replacing one entry leaves the rest refused" (list: DrawnList, at: u8) {
   phrasebook = book()
-  position = if list.is_refused_first() { 0 } else { 1 }
+  whole = Span { start: 0, end: list.words().size }
+  position = phrasebook.parse(list.words()).readings
+      .find_where(reading => list.is_refused_by(reading, whole))
+    else panic("no reading refuses the list")
+
   changed = at % list.entries.size
   rest = list.entries[..changed] + list.entries[changed + 1..]
   garden = phrasebook.parse("garden").readings[0].wishes[0].filter

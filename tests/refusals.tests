@@ -204,6 +204,12 @@ fn Refusal.is_of(self, home: Home) -> Bool {
   home.kind == @kind() and @details.any(detail => home.fits(detail))
 }
 
+fn Refusal.begins_list(self, ending: Str) -> Bool {
+  not @is_kind_first
+    and @details is [:ground | :high | :garden] | [:low, ..]
+    and (ending == ", garden or lift" or (ending == " and lift" and @words().starts_with("avoid")))
+}
+
 const openings: List<Text> = [
   "",
   "3 bed ",
@@ -238,7 +244,15 @@ test "a refusal turns away the homes that are both, and no others" (
     wish.span == span and homes.all(home => home.passes(wish.filter) != refusal.is_of(home))
   })
 
-  expect readings[1] == book(names_kinds: false).parse(phrase).readings[0]
+  word_at_a_time = book(names_kinds: false).parse(phrase).readings[0]
+  if refusal.begins_list(endings[ending % endings.size]) {
+    // The list's other reading comes second. Two commas make no list, and nor does "no" with "and".
+    no_list = phrase.replace(",", ",,").replace("avoid", "no")
+    expect readings[1].filters() == book().parse(no_list).readings[0].filters()
+    expect readings[2..].has(word_at_a_time)
+  } else {
+    expect readings[1] == word_at_a_time
+  }
 }
 
 data ListedFloor { floor: u8, has_unit: Bool, has_article: Bool }
