@@ -5,6 +5,9 @@
   description and that leaves two entries. It refuses auctions, and the flats on those two floors.
 - **Does "with" end the last entry of "no auctions, leasehold or flats with a garden"?** Here it ends
   the list, but still describes the flats, as it would after a "no" of their own (rule 6).
+- **Are "want", "need" and "looking for" small words in a list?** They are elsewhere, but here any
+  word that asks for something ends it. Otherwise "no auctions, need a lift or parking" would refuse
+  lifts.
 
 ## Rules that must always hold
 1. A phrase that the library writes for me reads back as the same filters.

@@ -33,7 +33,7 @@ fn closing_of(pieces: [Piece], open: Size) -> Size? {
   for at in open + 1..pieces.size {
     match pieces[at].meaning {
       :keyword(:close) => return at
-      :condition(_) | :bare_place(_) | :keyword(:filler | :conjunction | :addition) => {}
+      :condition(_) | :bare_place(_) | :keyword(:filler | :wanting | :conjunction | :addition) => {}
       :keyword(:having | :including | :negation | :exclusion | :lacking) => {}
       else => return none
     }

@@ -121,7 +121,7 @@ pub fn stronger(link: Link, other: Link) -> Link {
 
 fn Lead.add(edit self, keyword: Keyword, at: Size, span: Span) {
   match keyword {
-    :filler | :inside | :near | :outside | :far | :indifference | :open => {}
+    :filler | :wanting | :inside | :near | :outside | :far | :indifference | :open => {}
     :close => @separate(:adjacent)
     :having | :including => @link = stronger(@link, :conjunction)
     :conjunction | :addition => @separate(:conjunction)

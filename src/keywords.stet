@@ -5,6 +5,7 @@ import ./lexicon { Lexicon }
 // A keyword that `needs_a_wish` is reported if there's none for it to act on.
 pub table Keyword | needs_a_wish: Bool {
   filler          | false
+  wanting         | false
   comma           | false
   dash            | false
   stop            | false
@@ -28,8 +29,9 @@ pub table Keyword | needs_a_wish: Bool {
 }
 
 pub const keywords: Lexicon<Keyword> = Lexicon<Keyword>.of([
-  (:filler, "a|an|the|any|i|i'm|i'd|we|we're|we'd|please|want|need|like|would like|looking for"),
-  (:filler, "show me|find|find me|for|home|homes|property|properties|somewhere|something|that|is"),
+  (:filler, "a|an|the|any|i|i'm|i'd|we|we're|we'd|please"),
+  (:filler, "for|home|homes|property|properties|somewhere|something|that|is"),
+  (:wanting, "want|need|like|would like|looking for|show me|find|find me"),
   (:comma, ","),
   (:dash, "-|:"),
   (:stop, ".|;|!|?|but"),

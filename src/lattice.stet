@@ -74,7 +74,7 @@ fn is_start_of_floors(steps: [List<Step>], at: Size, starts_floors: [Bool]) -> B
   while next < steps.size {
     match steps[next][0].meaning {
       :keyword(:comma | :dash | :conjunction | :addition | :disjunction | :nor) => is_joined = true
-      :keyword(:filler) => {}
+      :keyword(:filler | :wanting) => {}
       else => break
     }
 
@@ -114,7 +114,7 @@ fn steps_at(
   grammar = grammar_steps(vocabulary, tokens, at, starts_floors)
   match grammar {
     [] => named + [skip]
-    [Step { meaning: :keyword(:filler), .. }] =>
+    [Step { meaning: :keyword(:filler | :wanting), .. }] =>
       longest_first(features + unless_listed(grammar, features) + places)
     else => grammar + named
   }

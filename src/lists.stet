@@ -9,6 +9,10 @@ pub type Separator = comma | disjunction | conjunction
 pub fn separator_before(pieces: [Piece], items: [Item], at: Size) -> Separator? {
   if at == 0 or at == items.size { return none }
 
+  // "No auctions, need a lift or parking" has turned from refusing to asking.
+  between = pieces[items[at - 1].piece + 1..items[at].piece]
+  if between.any(piece => piece.meaning is :keyword(:wanting)) { return none }
+
   match words_before(pieces, items, at) {
     [:keyword(:comma)] => :comma
     [:keyword(:disjunction)] | [:keyword(:comma), :keyword(:disjunction)] => :disjunction
@@ -63,5 +67,7 @@ pub fn words_before(pieces: [Piece], items: [Item], at: Size) -> List<Meaning> {
 
 // Returns what stands between two pieces, apart from small words such as "a" and "on the".
 pub fn words_between(pieces: [Piece], left: Size, right: Size) -> List<Meaning> {
-  pieces[left + 1..right].map(piece => piece.meaning).filter(word => word is not :keyword(:filler))
+  pieces[left + 1..right]
+    .map(piece => piece.meaning)
+    .filter(word => word is not :keyword(:filler | :wanting))
 }

@@ -110,6 +110,14 @@ test "other wordings are no list" {
   }
 }
 
+test "a word that asks for something ends a list" {
+  asks = each("need", "I want", "we'd like", "would like", "looking for", "show me", "find")
+  expect best("no auctions, {asks} a lift or parking") == "-auction (lift|parking)"
+  expect best("avoid auctions and {asks} a lift") == "-auction lift"
+  expect best("no flats on the ground floor, {asks} first or second floor")
+    == "(-flat|-floor=0) (floor=1|floor=2)"
+}
+
 test "a change to one entry leaves the others refused" {
   phrase = "3 bed in Leeds, no new builds, retirement homes or shared ownership"
   garden = book().parse("garden").readings[0].wishes[0].filter
