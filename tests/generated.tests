@@ -82,6 +82,7 @@ const fragments: List<Text> = """
   2|3|seven|2 bed|3 bed|2-3|bed|bath|floor|ground|1st|450k|£300k|1.5|m|sq ft|price|:|within|1km|of|from
   under|over|max|up to|at least|more|between|to|cosy|Square|don't need
   on|on the|first|without|can't be|no flats|no garden|basement flats
+  avoid|need|plus|no lift,|garden,|ground,|or 2nd floor|or flats
   """.replace("\n", "|")
   .split('|')
   .map(fragment => "{fragment}")

@@ -66,6 +66,19 @@ fn refusing_some_flats_keeps_the_houses_and_the_other_flats() {
 }
 
 #[test]
+fn a_list_rules_out_each_thing_in_it() {
+    assert_eq!(
+        homes("no pool, garden flats or parking"),
+        ["18 Canal Court"]
+    );
+    assert_eq!(homes("avoid flats and garden"), ["2 Chapel Lane"]);
+    assert_eq!(
+        homes("no flats on the ground, first or second floor"),
+        ["18 Canal Court", "7 Elm Road", "2 Chapel Lane"]
+    );
+}
+
+#[test]
 fn spans_slice_a_rust_string() {
     let phrase = "très chic flat";
     let reading = reading(phrase);

@@ -67,15 +67,27 @@ fn long_phrases() {
         "no garden flat or ",
         "no flat with lift or garden ",
         "flat, no £# flat, ",
+        "no garden, lift or flat, ",
+        "avoid garden flat and lift; no lift, flat and garden; ",
+        "no flat on ground, 1st and 2nd floor ",
+        "no flat without lift, garden or flat ",
     ];
-    for shape in shapes {
-        let mut phrase = String::from("2 bed; ");
+    let lists = [
+        ("no ", "garden flat, ", "or lift"),
+        ("no ", "1st, ", "and 2nd floor"),
+        ("no ", "1st floor, ", "or 2nd floor flat"),
+        ("no lift, ", "1st or 2nd floor flat, ", ""),
+    ];
+    let repeats = shapes.map(|shape| ("", shape, ""));
+    for (opening, shape, ending) in repeats.into_iter().chain(lists) {
+        let mut phrase = format!("2 bed; {opening}");
         for n in 0.. {
             if phrase.len() >= 10_000 {
                 break;
             }
             phrase += &shape.replace('#', &n.to_string());
         }
+        phrase += ending;
 
         let before = timed(&format!("parse {shape}"), || book.parse(&phrase).unwrap());
         let rewritten = timed(&format!("rewrite {shape}"), || {
