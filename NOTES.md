@@ -56,7 +56,8 @@ No and or
 - "Must not", "mustn't", "should not", "shouldn't", "cannot" and "can't", followed by "be" or "have",
   mean just what "not" means.
 - "No" first reaches across "or", and across the commas of a list of like things that ends in "or".
-  It first stops at "and", except before a bare place. The other way is a competing reading.
+  It first stops at "and", except before a bare place. The other way is a competing reading. The rule
+  for ruling out a list goes ahead of this one.
 - "Or" first reaches as far as makes its two sides match. From comma to comma is a competing reading.
 - "In Camden and Hackney" and "in Camden, Hackney" first mean either. With "in" twice they mean both.
 - A "no" or an "or" with nothing known to act on is unrecognized, and so is "don't need a garden".
