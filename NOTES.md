@@ -8,6 +8,10 @@
 - **Are "want", "need" and "looking for" small words in a list?** They are elsewhere, but here any
   word that asks for something ends it. Otherwise "no auctions, need a lift or parking" would refuse
   lifts.
+- **Does rule 7 hold for a list that's directly beside an "or"?** Not always, since the user has
+  offered a choice. "Garden or no auctions, leasehold or basement" first means a garden or no auction,
+  and refuses the other two. A later reading is a garden or none of the three. No reading drops the
+  "or", so none turns away an auction that has a garden.
 
 ## Rules that must always hold
 1. A phrase that the library writes for me reads back as the same filters.
@@ -89,6 +93,9 @@ Ruling out a list (README.md has the main rule)
 - The "without" in "no flats without a lift, garden or parking" describes the flats, and begins no
   list.
 - A later entry's span has just its own words.
+- An "or" that isn't directly beside an entry first stops short of the list. So "no auctions,
+  leasehold or garden with lift or balcony" refuses three things and asks for a lift or a balcony.
+  Reaching into the list is a competing reading.
 - A phrase's lists are taken together. It has a reading that refuses every entry of them all, and one
   that takes none as a list, but not one for each mixture. It takes a `max_readings` of 2 to offer
   both, or 3 if only some of the lists are refused first.

@@ -25,23 +25,48 @@ pub fn group_options(vocabulary: Vocabulary, edit items: [Item], edit choices: C
 }
 
 // Returns what the "or" before `at` may reach, with the likeliest first. That's as far as makes the
-// two sides match, as in "2 bed flat or 3 bed house in Kew". The other is from comma to comma.
+// two sides match, and first without reaching into a list. The last is from comma to comma.
 fn stretches_around(vocabulary: Vocabulary, items: [Item], at: Size) -> List<Stretch> {
-  left: Size = at - 1
-  var widest = Stretch { first: left, last: at }
-  while widest.first > 0 and runs_on(items[widest.first]) { widest.first -= 1 }
-  while items.get(widest.last + 1) is some(next) and runs_on(next) { widest.last += 1 }
-
-  var matching = Stretch { first: left, last: at }
-  matching.first -= distance_to_likest(vocabulary, items[at], items[widest.first..at].reversed())
-  if matching.first < left {
-    matching.last += distance_to_likest(vocabulary, items[left], items[at..widest.last + 1])
-  }
+  widest = run_around(items, at, may_enter_lists: true)
+  matching = matching_sides(vocabulary, items, at, widest)
+  likeliest = matching_sides(vocabulary, items, at, run_around(items, at, may_enter_lists: false))
 
   // Items that share words stay a choice of their own, as in "flat in Camden or Kew".
   is_pinned =
     [widest.first, at, widest.last + 1].any(index => shares_words(vocabulary, items, index))
-  if is_pinned or whole_units(items, matching) == widest { [matching] } else { [matching, widest] }
+
+  var stretches: List<Stretch> = [likeliest]
+  if whole_units(items, matching) != whole_units(items, likeliest) { stretches.push(matching) }
+  if not is_pinned and whole_units(items, matching) != widest { stretches.push(widest) }
+  stretches
+}
+
+// Returns the items that run on from each side of the "or" before `at`, up to a comma or the like.
+fn run_around(items: [Item], at: Size, may_enter_lists: Bool) -> Stretch {
+  var run = Stretch { first: at - 1, last: at }
+  while runs_on(items, run.first, may_enter_lists) { run.first -= 1 }
+  while runs_on(items, run.last + 1, may_enter_lists) { run.last += 1 }
+  run
+}
+
+// Says whether the item at `at` runs on from the one before it.
+fn runs_on(items: [Item], at: Size, may_enter_lists: Bool) -> Bool {
+  0 < at < items.size
+    and items[at].link is :adjacent | :conjunction
+    and (may_enter_lists or not (items[at - 1].is_in_list or items[at].is_in_list))
+}
+
+// Returns as much of `run` as makes the two sides of the "or" before `at` match. That leaves out
+// the place in "2 bed flat or 3 bed house in Kew".
+fn matching_sides(vocabulary: Vocabulary, items: [Item], at: Size, run: Stretch) -> Stretch {
+  left: Size = at - 1
+  var matching = Stretch { first: left, last: at }
+  matching.first -= distance_to_likest(vocabulary, items[at], items[run.first..at].reversed())
+  if matching.first < left {
+    matching.last += distance_to_likest(vocabulary, items[left], items[at..run.last + 1])
+  }
+
+  matching
 }
 
 // Says whether there's an "or" before `at` with words that are said once for both sides.
@@ -51,8 +76,6 @@ fn shares_words(vocabulary: Vocabulary, items: [Item], at: Size) -> Bool {
     and (items[at - 1].is_elliptic or items[at].is_elliptic)
     and likeness(vocabulary, items[at - 1], items[at]) is :alike
 }
-
-fn runs_on(item: Item) -> Bool { item.link is :adjacent | :conjunction }
 
 // Returns the position of the first of `others` that's most like `item`.
 fn distance_to_likest(vocabulary: Vocabulary, item: Item, others: [Item]) -> Size {

@@ -22,6 +22,8 @@ pub data Item {
   has_no: Bool,
   // Whether the latest "no" before it was "excluding", "except" or "avoid".
   follows_exclusion: Bool,
+  // Whether it's an entry of a list that's refused, or shares the "no" of one.
+  is_in_list: Bool = false,
   // Whether it has its "no" from the first entry of a list.
   is_later_entry: Bool = false,
   // Whether it leaves words to a neighbour, as Kew does in "near Bow or Kew".
@@ -103,6 +105,7 @@ pub fn Item.join_list(edit self, start: Size) {
 
 // Undoes `join_list`.
 pub fn Item.leave_list(edit self) {
+  @is_in_list = false
   @is_later_entry = false
   @has_no = false
   @no_pieces.clear()

@@ -26,6 +26,7 @@ pub fn extend_negations(vocabulary: Vocabulary, edit items: [Item], edit choices
 
     if is_continuing {
       items[at].has_no = true
+      items[at].is_in_list = items[at - 1].is_in_list
       items[at].tie_to_previous()
     }
   }

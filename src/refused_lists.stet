@@ -126,6 +126,7 @@ fn are_in_one_group(
 
 fn refuse_entries(pieces: [Piece], edit items: [Item], entries: [Stretch]) {
   share_along_list(pieces, edit items[entries[0].first..entries[entries.size - 1].last + 1])
+  for entry in entries { items[entry.first].is_in_list = true }
   for entry in entries[1..] {
     start = items[entry.first - 1].piece + 1
     items[entry.first].join_list(start)

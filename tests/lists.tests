@@ -118,6 +118,28 @@ test "a word that asks for something ends a list" {
     == "(-flat|-floor=0) (floor=1|floor=2)"
 }
 
+test "a choice beside a list takes none of its entries" {
+  expect best("No auctions, leasehold or garden with lift or balcony")
+    == "-auction -leasehold -garden (lift|balcony)"
+  expect best("avoid garden and leasehold with lift or balcony")
+    == "-garden -leasehold (lift|balcony)"
+  expect best("no auctions, leasehold or garden or basement with lift or balcony")
+    == "-auction -leasehold -garden -basement (lift|balcony)"
+  expect best("flat with garden or house with no balcony, leasehold or auctions")
+    == "(flat garden|house) -balcony -leasehold -auction"
+}
+
+test "a list may still be part of an option" {
+  expect book()
+    .parse("flat or house excluding auctions and leasehold").readings
+    .map(show)
+    .has("(flat|house -auction -leasehold)")
+  expect best("garden or no auctions, leasehold or basement")
+    == "(garden|-auction) -leasehold -basement"
+  expect best("no auctions, leasehold or garden or no lift")
+    == "-auction -leasehold (-garden|-lift)"
+}
+
 test "a change to one entry leaves the others refused" {
   phrase = "3 bed in Leeds, no new builds, retirement homes or shared ownership"
   garden = book().parse("garden").readings[0].wishes[0].filter
@@ -255,6 +277,57 @@ test "a list has a reading that turns away the homes that fit any entry, and no 
   other = readings.find_where(reading => reading.filters() == filters_without_lists(phrase))
   expect refusing is not none and other is not none
   expect (if list.is_refused_first() { refusing } else { other }) == 0
+}
+
+// Says whether the reading finds each home that fits no entry and one of the options, and no
+// others.
+fn Listing.is_read_with_choice(self, reading: Reading, options: [List<Entry>]) -> Bool {
+  filters = reading.filters()
+  reading.unrecognized_words().is_empty() and homes.all(home => {
+    is_wanted = options.any(option => option.all(entry => home.fits(entry)))
+      and not @entries.any(entry => home.fits(entry))
+
+    filters.all(filter => home.passes(filter)) == is_wanted
+  })
+}
+
+// A kind with a description is two wishes unless it's refused.
+type Wanted = Entry where it is not :garden_flat | :first_floor_house
+
+test "a list is refused whole when a choice follows it" (
+  list: DrawnList,
+  first: Wanted,
+  second: Wanted,
+) {
+  phrasebook = book()
+  ends_in_kind = list.entries.last()?.group == "type"
+  for link in [" with ", " and ", " plus ", " must have ", ", with ", " but ", " "] {
+    // These make the choice a part of the last entry, as its kind or its description.
+    if link == " " and (if ends_in_kind { "floor" } else { "type" }) == first.group { continue }
+    if link == " with " and ends_in_kind and first.group is not some("type" | "floor") { continue }
+
+    phrase = "{list.words()}{link}{first.words} or {second.words}"
+    readings = phrasebook.parse(phrase).readings
+    expect readings.any(reading => list.is_read_with_choice(reading, [[first], [second]]))
+  }
+}
+
+test "a list is refused whole when a choice comes before it" (
+  list: DrawnList,
+  first: Wanted,
+  second: Wanted,
+) {
+  phrasebook = book()
+  for link in [" with ", " and ", ", ", " but ", " "] {
+    expect phrasebook.parse("{first.words} or {second.words}{link}{list.words()}").readings
+      .any(reading => list.is_read_with_choice(reading, [[first], [second]]))
+
+    // A second kind would be the whole of the left side, since it matches "houses".
+    if first.group == "type" { continue }
+
+    expect phrasebook.parse("flats with {first.words} or houses{link}{list.words()}").readings
+      .any(reading => list.is_read_with_choice(reading, [[:flat, first], [:house]]))
+  }
 }
 
 test "both readings are offered, however many lists and other doubts there are" (
