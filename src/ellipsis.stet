@@ -35,21 +35,45 @@ pub fn share_along_list(pieces: [Piece], edit items: [Item]) {
 // Puts a bare place at the same distance as the place that it's listed after.
 pub fn share_distances(vocabulary: Vocabulary, edit items: [Item]) {
   is_listed = list_commas(vocabulary, items)
+  leads_to_and = commas_before_and(items)
+  var last_to_share_no: Size? = none
   for at in 1..items.size {
+    some(Condition { quality: :place(_, distance), is_negated }) =
+      items[at - 1].condition else continue
+    is_ruled_out = is_negated or items[at - 1].has_no or last_to_share_no == at - 1
+
     // After any other comma it may be an address, as in "near Garden Square, Camden".
-    shares = items[at].link is :conjunction | :disjunction or is_listed[at]
-    if shares
-        and not items[at].has_no
-        and items[at].is_elliptic
-        and items[at].condition?.quality is some(:place(id, _))
-        and items[at - 1].condition
-          is some(Condition { quality: :place(_, distance), is_negated }) {
+    shares = items[at].link is :conjunction | :disjunction
+      or is_listed[at]
+      or (is_ruled_out and leads_to_and[at])
+
+    if shares and bare_place(items[at]) is some(id) {
       items[at].condition = Condition { quality: :place(id, distance), is_negated }
+      if is_ruled_out { last_to_share_no = at }
 
       // "Over a mile from Bow or Kew" means both.
       if is_negated { items[at].tie_to_previous() }
     }
   }
+}
+
+// Says for each item whether the comma before it leads on to "and" through bare places, as Bow's
+// does in "outside Kew, Bow and Camden".
+fn commas_before_and(items: [Item]) -> List<Bool> {
+  var leads_to_and = List.filled(items.size, false)
+  for at in reverse 1..items.size - 1 {
+    leads_to_and[at] = items[at].link is :comma
+      and (items[at + 1].link is :conjunction or leads_to_and[at + 1])
+      and bare_place(items[at + 1]) is not none
+  }
+
+  leads_to_and
+}
+
+// Returns the id of a place that has no "in", "near" or "no" of its own.
+fn bare_place(item: Item) -> Text? {
+  some(:place(id, _)) = item.condition?.quality else return none
+  if item.is_elliptic and not item.has_no { id } else { none }
 }
 
 // "In Camden and Hackney" most likely means either one, though "in Camden, London" means both.
@@ -79,5 +103,6 @@ fn lend_quantity(pieces: [Piece], lender: Condition?, edit item: Item) {
 }
 
 fn is_inside_place(item: Item) -> Bool {
-  not item.has_no and item.condition?.quality is some(:place(_, :inside))
+  not item.has_no
+    and item.condition is some(Condition { quality: :place(_, :inside), is_negated: false })
 }

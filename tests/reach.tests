@@ -95,6 +95,9 @@ test shared_words {
   "over 1km from Camden or Kew"                  => "-1000m:Camden -1000m:Kew"
   "in Camden, Hackney and Kew"                   => "(in:Camden|in:Hackney|in:Kew) / in:Camden in:Hackney in:Kew"
   "far from Camden, Bath or Kew"                 => "-near:Camden -near:Bath -near:Kew"
+  "outside Camden or Kew"                        => "-in:Camden -in:Kew"
+  "outside Camden, Bath and Kew"                 => "-in:Camden -in:Bath -in:Kew"
+  "outside Camden, Kew"                          => "-in:Camden in:Kew"
   "far from Camden but not Kew"                  => "-near:Camden -in:Kew"
   "far from Camden and not Kew"                  => "-near:Camden -in:Kew"
   "in Camden, in Kew"                            => "in:Camden in:Kew"

@@ -1,0 +1,169 @@
+// Draws phrases whose "no" and "or" NOTES.md gives a meaning to, along with that meaning. It's in
+// the notation of portal.tests.
+
+import ./portal { book, show }
+
+// Things with the same `family` are alike. None is a kind of home, which refusals.tests tries.
+table Thing | words: Str            | shown: Str               | family: Str {
+  garden    | "a garden"            | "garden"                 | "outside space"
+  balcony   | "balcony"             | "balcony"                | "outside space"
+  terrace   | "any terrace"         | "terrace"                | "outside space"
+  lift      | "lift"                | "lift"                   | "lift"
+  parking   | "parking"             | "parking"                | "parking"
+  ground    | "on the ground floor" | "floor=0"                | "floor"
+  high      | "above the 3rd floor" | "floor>=4"               | "floor"
+  two_beds  | "2 bed"               | "bedrooms=2"             | "bedrooms"
+  more_beds | "3-4 bedrooms"        | "bedrooms=3..4"          | "bedrooms"
+  cheap     | "up to 300k"          | "price<=300000"          | "price"
+  dear      | "£1m-£2m"             | "price=1000000..2000000" | "price"
+  in_kew    | "in Kew"              | "in:Kew"                 | "place"
+  near_bath | "near Bath"           | "near:Bath"              | "place"
+}
+
+fn Thing.is_feature(self) -> Bool { @family is "outside space" | "lift" | "parking" }
+
+// Any two features may be meant as a pair, even if they're in no group.
+fn Thing.may_pair_with(self, other: Thing) -> Bool {
+  @family == other.family or (@is_feature() and other.is_feature())
+}
+
+table Preposition | words: Str      | shown: Str | is_away: Bool {
+  inside          | "in"            | "in"       | false
+  near            | "close to"      | "near"     | false
+  radius          | "within 2km of" | "2000m"    | false
+  outside         | "outside"       | "in"       | true
+  far             | "far from"      | "near"     | true
+  beyond          | "over 1km from" | "1000m"    | true
+}
+
+const noes: List<Text> = """
+  no|not|non|nothing|nowhere|other than|don't want|do not want|anything but|anywhere but|without|w/o
+  except|excluding|avoid|must not be|shouldn't have|can't be
+  """.replace("\n", "|")
+  .split('|')
+  .map(no => "{no}")
+
+const ors: List<Text> = [" or ", " / ", " and/or "]
+
+type Things = List<Thing> where 2 <= it.size <= 4
+type Count = Int where 2 <= it <= 3
+
+type Clause =
+  | just(Thing)
+  | no(Thing)
+  | no_no(Thing)
+  | neither(Things)
+  | choice(Things)
+  | choice_of_noes(Thing, Thing)
+  | no_or(Thing, Thing)
+  | no_and(Thing, Thing)
+  | no_comma(Thing, Thing)
+  | matching_sides(Thing, Thing)
+  | parentheses(Thing, Thing, Thing)
+  | counts(Count, is_refused: Bool)
+  | places(Preposition, Count)
+  | no_places(Preposition, Count, ends_in_and: Bool)
+
+// What a clause first means, and any other meaning that has to be offered.
+data Example { words: Text, first: Text, later: Text? = none }
+
+fn one_of(options: [Text]) -> Text { "({options.join("|")})" }
+
+fn none_of(conditions: [Text]) -> Text { conditions.map(condition => "-{condition}").join(" ") }
+
+fn listed(words: [Text], ending: Str) -> Text {
+  "{words[..words.size - 1].join(", ")}{ending}{words[words.size - 1]}"
+}
+
+fn example(clause: Clause, no: Str, or_word: Str) -> Example {
+  match clause {
+    :just(a) => Example { words: a.words, first: a.shown }
+    :no(a) => Example { words: "{no} {a.words}", first: "-{a.shown}" }
+    :no_no(a) => Example { words: "not {no} {a.words}", first: a.shown }
+    :neither(things) => Example {
+      words: "neither {things.map(thing => thing.words).join(" nor ")}",
+      first: none_of(things.map(thing => "{thing.shown}")),
+    }
+    :choice(things) => Example {
+      words: things.map(thing => thing.words).join(or_word),
+      first: one_of(things.map(thing => "{thing.shown}")),
+    }
+    :choice_of_noes(a, b) => Example {
+      words: "{no} {a.words}{or_word}{no} {b.words}",
+      first: "(-{a.shown}|-{b.shown})",
+    }
+    :no_or(a, b) => {
+      words = "{no} {a.words}{or_word}{b.words}"
+      (both, choice) = ("-{a.shown} -{b.shown}", "(-{a.shown}|{b.shown})")
+      if a.family == b.family or b.is_feature() or b.family == "floor" {
+        Example { words, first: both, later: choice }
+      } else {
+        Example { words, first: choice, later: both }
+      }
+    }
+    :no_and(a, b) => Example {
+      words: "no {a.words} and {b.words}",
+      first: "-{a.shown} {b.shown}",
+      later: if a.may_pair_with(b) { "-{a.shown} -{b.shown}" } else { none },
+    }
+    :no_comma(a, b) => Example { words: "{no} {a.words}, {b.words}", first: "-{a.shown} {b.shown}" }
+    :matching_sides(a, b) => Example {
+      words: "{a.words}, 1 bath flat{or_word}2 bath house with {b.words}",
+      first: "{a.shown} (bathrooms=1 flat|bathrooms=2 house) {b.shown}",
+      later: "{a.shown} (bathrooms=1 flat|bathrooms=2 house {b.shown})",
+    }
+    :parentheses(a, b, c) => Example {
+      words: "({a.words} and {no} {b.words}){or_word}{c.words}",
+      first: "({a.shown} -{b.shown}|{c.shown})",
+    }
+    :counts(count, is_refused) => {
+      numbers = ["1", "3", "5"][..count]
+      words = "{listed(numbers.map(number => "{number}"), or_word)} bath"
+      shown = numbers.map(number => "bathrooms={number}")
+      if is_refused {
+        Example { words: "{no} {words}", first: none_of(shown) }
+      } else {
+        Example { words, first: one_of(shown) }
+      }
+    }
+    :places(preposition, count) => {
+      words = "{preposition.words} {listed(towns[..count], or_word)}"
+      shown = towns[..count].map(town => "{preposition.shown}:{town}")
+      Example { words, first: if preposition.is_away { none_of(shown) } else { one_of(shown) } }
+    }
+    :no_places(preposition, count, ends_in_and) => {
+      lead = if preposition.is_away { "" } else { "{no} " }
+      ending = if ends_in_and { " and " } else { or_word }
+      Example {
+        words: "{lead}{preposition.words} {listed(towns[..count], ending)}",
+        first: none_of(towns[..count].map(town => "{preposition.shown}:{town}")),
+      }
+    }
+  }
+}
+
+const towns: List<Text> = ["Camden", "Kew", "Hackney"]
+
+// Shows each reading, apart from its contradictions, which drawn things often have.
+fn meanings(phrase: Str) -> List<Text> {
+  book()
+    .parse(phrase).readings
+    .map(reading => show(reading).replace(" !contradiction", "").replace(" !impossible", ""))
+}
+
+test "no and or reach as far as the notes say" (clause: Clause, no: u8, or_word: u8) {
+  drawn = example(clause, noes[no % noes.size], ors[or_word % ors.size])
+  offered = meanings(drawn.words)
+  expect offered[0] == drawn.first
+  if drawn.later is some(later) { expect offered[1..].has(later) }
+}
+
+type Clauses = List<(Clause, u8)> where 2 <= it.size <= 4
+
+test "no and or never reach past the end of a sentence" (clauses: Clauses) {
+  drawn = clauses.map(((clause, n)) => example(clause, noes[n % noes.size], ors[n % ors.size]))
+  for stop in ["; ", ". ", "! ", " but "] {
+    expect meanings(drawn.map(one => one.words).join(stop))[0]
+      == drawn.map(one => one.first).join(" ")
+  }
+}
