@@ -40,6 +40,8 @@ Numbers
   does alone. Those words aren't reported.
 - Distances are rounded to whole metres, and "under 1km from" is the same as "within 1km of".
 - A backwards range, such as "500-400k", is kept and reported. It isn't swapped.
+- A hyphen that touches a word counts as a space, so "two-three bed" is no range, and "two" is reported.
+- "Plus" before another wish means "and", and so does a "+" with a space before it.
 
 Names
 - Case, accents, apostrophes and hyphens don't matter. A name's other punctuation may all be left out.

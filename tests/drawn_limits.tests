@@ -1,0 +1,225 @@
+// Draws a limit or a distance, types it in one of the ways that people do, and checks the values
+// that pass. The wordings are written out here, so a slip in the library's own lists shows.
+
+import /src/filters { Condition, Filter, Quantity }
+import /src/settings { Settings }
+import ./portal { book }
+
+table Comparison | prefixes: Str | suffixes: Str {
+  under          | "under|below|less than|fewer than|lower than|cheaper than|smaller than|<" | ""
+  at_most        | "up to|upto|max|maximum|at most|<=|≤|no more than|no higher than|no bigger than" | "max|maximum|at most|tops|or less|or fewer|or lower|or smaller|or under|or below|and under|and below"
+  exactly        | "exactly|="   | ""
+  at_least       | "from|min|minimum|at least|>=|≥|no less than|no fewer than|no lower than|no smaller than" | "+|plus|min|minimum|at least|or more|or higher|or bigger|or larger|or over|or above|and over|and above|and up|upwards"
+  over           | "over|above|more than|greater than|higher than|bigger than|larger than|>" | ""
+}
+
+fn Comparison.holds(self, value: Int, amount: Int) -> Bool {
+  match self {
+    :under => value < amount
+    :at_most => value <= amount
+    :exactly => value == amount
+    :at_least => value >= amount
+    :over => value > amount
+  }
+}
+
+// The # stands for the number.
+table units(quantity: Quantity) -> Str {
+  :price     => "£#|# pounds|# GBP|#£"
+  :bedrooms  => "# bed|#-bed|# beds|# bedroom|# bedrooms|# bedroomed|# br|# bd"
+  :bathrooms => "# bath|# baths|# bathroom|# bathrooms|# ba"
+  :area      => "# sq ft|# sqft|# ft2|# ft²|# square feet|# square foot"
+  :floor     => "# floor|# floors"
+}
+
+table labels(quantity: Quantity) -> Str {
+  :price     => "price|priced|budget|cost|costing"
+  :bedrooms  => "bed|beds|bedroom|bedrooms"
+  :bathrooms => "bath|baths|bathroom|bathrooms"
+  :area      => "area|size|floor area"
+  :floor     => "floor|floors"
+}
+
+// What a number means with no comparison.
+table usual(quantity: Quantity) -> Comparison {
+  :price                            => :at_most
+  :area                             => :at_least
+  :bedrooms or :bathrooms or :floor => :exactly
+}
+
+// Takes the spellings in turn as `n` goes up.
+fn one_of(spellings: Str, n: Int) -> Text {
+  all = spellings.split('|').list()
+  all[n % all.size]
+}
+
+type Multiple = Int where 1 <= it <= 999
+
+// `style` picks among the ways to type it.
+data Number { quantity: Quantity, size: Multiple, style: u8 }
+
+fn Number.amount(self) -> Int {
+  match @quantity {
+    :price => @size * [1000, 10_000, 12_345][@style % 3]
+    :area => @size * 7
+    :bedrooms | :bathrooms | :floor => 1 + @size % if @style % 2 == 0 { 10 } else { 99 }
+  }
+}
+
+fn Number.digits(self) -> Text {
+  amount = @amount()
+  match @quantity {
+    :price if @style % 3 == 0 => "{@size}{one_of("k|K| k| thousand| grand", @style / 3)}"
+    :price if @style % 3 == 1 =>
+      "{@size / 100}.{(@size % 100).zero_pad(2)}{one_of("m| million| mil|mn", @style / 3)}"
+    :price | :area => if @style / 3 % 2 == 0 { amount.with_commas() } else { "{amount}" }
+    :floor if @style % 4 == 0 =>
+      one_of("ground|first|second|third|fourth|fifth|sixth|seventh|eighth|ninth|tenth", amount)
+    :floor => "{amount}{if amount / 10 == 1 { "th" } else { one_of("th|st|nd|rd|th|th|th|th|th|th", amount) }}"
+    _ if @style % 4 == 0 => one_of("zero|one|two|three|four|five|six|seven|eight|nine|ten", amount)
+    else => "{amount}"
+  }
+}
+
+// A price needs no unit, since each that's drawn has a "k" or an "m" or is large enough.
+fn Number.with_unit(self, digits: Str, n: u8) -> Text {
+  one_of(if @quantity is :price { "#|{units(:price)}" } else { units(@quantity) }, n)
+    .replace("#", digits)
+}
+
+type Wording = bare | prefix(Comparison) | suffix(Suffixed) | labelled(Comparison?)
+type Suffixed = Comparison where it is :at_most | :at_least
+
+data Limit { number: Number, wording: Wording, unit: u8, spelling: u8 }
+
+fn Limit.words(self) -> Text {
+  figure = @number.with_unit(@number.digits(), @unit)
+  match @wording {
+    :bare => figure
+    :prefix(comparison) => "{one_of(comparison.prefixes, @spelling)} {figure}"
+    :suffix(comparison) => "{figure} {one_of(comparison.suffixes, @spelling)}".replace(" +", "+")
+    :labelled(comparison) => {
+      prefix = if comparison is some(typed) { one_of(typed.prefixes, @spelling) } else { "" }
+      "{one_of(labels(@number.quantity), @unit)}: {prefix} {@number.digits()}"
+    }
+  }
+}
+
+fn Limit.comparison(self) -> Comparison {
+  match @wording {
+    :bare | :labelled(none) => usual(@number.quantity)
+    :prefix(comparison) | :labelled(some(comparison)) => comparison
+    :suffix(comparison) => comparison
+  }
+}
+
+// Says whether a home whose `quantity` has this value passes a filter, which has to be on that.
+fn passes(filter: Filter, quantity: Quantity, value: Int) -> Bool {
+  :one(Condition { quality: :limit(limited, range), is_negated }) =
+    filter else panic("it isn't one limit")
+  if limited != quantity { panic("it limits the {limited.name}") }
+
+  is_negated != (range.low <= value and (range.high is none or value <= (range.high else 0)))
+}
+
+fn values_around(amount: Int) -> List<Int> { [0, amount - 1, amount, amount + 1, Int.max_value()] }
+
+fn Limit.is_read_as(self, filter: Filter, is_negated: Bool = false) -> Bool {
+  values_around(@number.amount()).all(value => {
+    is_wanted = @comparison().holds(value, @number.amount()) != is_negated
+    passes(filter, @number.quantity, value) == is_wanted
+  })
+}
+
+// Returns the filters of the first reading, in which every word has to be understood.
+fn filters_of(phrase: Str, settings: Settings = Settings {}) -> List<Filter> {
+  reading = book(settings).parse(phrase).readings[0]
+  if not reading.unrecognized_words().is_empty() { panic("some of '{phrase}' wasn't understood") }
+  reading.filters()
+}
+
+test "a limit passes just the values that its words say" (limit: Limit) {
+  expect filters_of(limit.words()) is [only] and limit.is_read_as(only)
+  expect filters_of("not {limit.words()}") is [only] and limit.is_read_as(only, is_negated: true)
+}
+
+test "every spelling of a comparison, a unit and a label has its meaning" {
+  number = Number { quantity: each(Quantity.all), size: 5, style: 0 }
+  for comparison in Comparison.all {
+    var wordings: List<Wording> = [:bare, :prefix(comparison), :labelled(comparison)]
+    if comparison is :at_most | :at_least { wordings.push(:suffix(comparison)) }
+    for wording in wordings {
+      for n in 0..15 {
+        limit = Limit { number, wording, unit: u8(n), spelling: u8(n) }
+        expect filters_of(limit.words()) is [only] and limit.is_read_as(only)
+      }
+    }
+  }
+}
+
+type Limits = List<Limit> where 2 <= it.size <= 4
+
+test "each number goes with its own quantity and comparison" (limits: Limits) {
+  for separator in [", ", "; ", " with ", " flat "] {
+    // Before a word, "plus" means "and".
+    phrase = limits.map(limit => limit.words()).join(separator).replace(" plus ", " plus, ")
+    filters =
+      filters_of(phrase).filter(filter => filter != :one(Condition { quality: :feature("flat") }))
+
+    expect filters.size == limits.size
+    for at, limit in limits { expect limit.is_read_as(filters[at]) }
+  }
+}
+
+test "a range passes its ends and the values between, and isn't swapped" (
+  first: Number,
+  size: Multiple,
+  unit: u8,
+) {
+  last = Number { ..first, size }
+
+  // A hyphen that touches a word counts as a space.
+  dashed = if last.digits()[0].is_letter() { "< - >" } else { "<->" }
+  for shape in [dashed, "< to >", "from < to >", "between < and >"] {
+    for opening in [first.digits(), first.with_unit(first.digits(), unit)] {
+      phrase = shape.replace("<", opening).replace(">", last.with_unit(last.digits(), unit))
+      [only] = filters_of(phrase) else panic("'{phrase}' isn't one filter")
+      for value in values_around(first.amount()) + values_around(last.amount()) {
+        expect passes(only, first.quantity, value) == (first.amount() <= value <= last.amount())
+      }
+    }
+  }
+}
+
+test "a range's first figure takes the thousands of its last" (low: Multiple, high: Multiple) {
+  expect filters_of("{low}-{high}k") == filters_of("{low}000 pounds to {high}000 pounds")
+}
+
+test "an area in the other unit is the nearest whole number" (size: u16) {
+  unit = each("sqm", "sq m", "m2", "m²", "square metres", "square meters")
+  square_feet = (F64(size) / (0.3048 * 0.3048)).round()
+  expect filters_of("{size} {unit}") == filters_of("{square_feet} sq ft")
+
+  metric = Settings { area_unit: :square_metres }
+  square_metres = (F64(size) * 0.3048 * 0.3048).round()
+  expect filters_of("{size} sq ft", metric) == filters_of("{square_metres} {unit}", metric)
+}
+
+table Length | units: Str                                         | millimetres: Int {
+  metre      | "metre|metres|meter|meters|m"                      | 1000
+  kilometre  | "km|kms|kilometre|kilometres|kilometer|kilometers" | 1_000_000
+  mile       | "mi|mile|miles"                                    | 1_609_344
+}
+
+test "a distance is the nearest whole number of metres" (tenths: u16, length: Length, n: u8) {
+  figure = "{tenths / 10}.{tenths % 10} {one_of(length.units, n)}"
+  metres = (tenths * length.millimetres + 5000) / 10_000
+  within = Condition { quality: :place("Kew", :within_metres(metres)) }
+  for phrase in ["within {figure} of Kew", "{figure} from Kew", "under {figure} away from Kew"] {
+    expect filters_of(phrase) == [:one(within)]
+  }
+
+  for phrase in ["over {figure} from Kew", "at least {figure} from Kew"] {
+    expect filters_of(phrase) == [:one(Condition { ..within, is_negated: true })]
+  }
+}
