@@ -56,7 +56,7 @@ test limits {
   "under 0 beds"                          => "?<under 0 beds>"
   "over £9223372036854775807"             => "?<over £9223372036854775807>"
   "£99999999999999999999"                 => "?<£99999999999999999999>"
-  "two-three bed" => "bedrooms=3 ?<two>"
+  "two-three bed"                         => "bedrooms=3 ?<two>"
   "-1 bed"                                => "bedrooms=1 ?<->"
 }
 
