@@ -1,8 +1,8 @@
 // Parses a home seeker's typed wishes into search filters, and writes filters back as a phrase.
 
 import ./src/filters { Filter }
-import ./src/rewriter { Change, NotFound, is_changed }
-import ./src/rules { is_sound }
+import ./src/rewriter { Change, NotFound, is_changed, is_there }
+import ./src/rules { has_unknown_id, is_sound, says_just }
 import ./src/settings { Settings }
 import ./src/parser { Parsed }
 import ./src/tokens { tokenize }
@@ -27,9 +27,11 @@ export fn Phrasebook.parse(self, phrase: Str) -> Parsed {
   parser.parse(@vocabulary, phrase)
 }
 
-// Returns a phrase whose first reading has exactly these filters, in this order.
+// Returns a phrase whose first reading has exactly these filters, in this order, and no
+// unrecognized words.
 export fn Phrasebook.write(self, filters: [Filter]) -> Text fails UnknownId {
-  claim if succeeds { @parse(result).readings[0].filters() == filters }
+  claim if succeeds { says_just(@parse(result).readings[0], filters) }
+  claim fails == any filter in filters { has_unknown_id(@vocabulary, filter) }
 
   writer.write(@vocabulary, filters)
 }
@@ -41,6 +43,8 @@ export fn Phrasebook.rewrite(self, phrase: Str, position: Size, change: Change) 
   claim if succeeds {
     is_changed(@parse(phrase).readings[position], change, @parse(result).readings[0])
   }
+
+  claim (fails NotFound) == not is_there(@parse(phrase), position, change)
 
   rewriter.rewrite(@vocabulary, phrase, position, change)
 }

@@ -3,6 +3,7 @@
 import ./filters { Filter }
 import ./parser { Parsed, parse }
 import ./readings { Reading }
+import ./rules { filters_of, unrecognized_of }
 import ./spans { Span }
 import ./tokens { set_aside }
 import ./vocabulary { Vocabulary }
@@ -43,6 +44,8 @@ pub fn rewrite(vocabulary: Vocabulary, phrase: Str, position: Size, change: Chan
       )
   }
 
+  claim (fails NotFound) == not is_there(parse(vocabulary, phrase), position, change)
+
   original = parse(vocabulary, phrase)
   reading = original.readings.get(position) else fail NotFound.reading(position)
   filters = reading.filters()
@@ -66,13 +69,22 @@ pub fn rewrite(vocabulary: Vocabulary, phrase: Str, position: Size, change: Chan
 
 // Says that `after` differs from `before` by just the change, and has the same unrecognized words.
 pub spec fn is_changed(before: Reading, change: Change, after: Reading) -> Bool {
-  was = before.filters()
-  now = after.filters()
-  after.unrecognized_words() == before.unrecognized_words() and match change {
+  was = filters_of(before)
+  now = filters_of(after)
+  unrecognized_of(after) == unrecognized_of(before) and match change {
     :add(filter) => now == was + [filter]
     :replace(at, filter) => at < was.size and now == was[..at] + [filter] + was[at + 1..]
     :remove(at) => at < was.size and now == was[..at] + was[at + 1..]
     :confirm => now == was
+  }
+}
+
+// Says that there's a reading at `position`, and that it has the wish that's to be changed.
+pub spec fn is_there(parsed: Parsed, position: Size, change: Change) -> Bool {
+  reading = parsed.readings.get(position) else return false
+  match change {
+    :replace(at, _) | :remove(at) => at < reading.wishes.size
+    :add(_) | :confirm => true
   }
 }
 

@@ -5,6 +5,7 @@ import ./readings { Problem, Reading, Term, Wish }
 import ./spans { Span, are_apart }
 import ./subjects { Subject, allows, is_about }
 import ./tokens { Token }
+import ./vocabulary { Vocabulary }
 
 pub spec fn is_sound(reading: Reading, tokens: [Token]) -> Bool {
   gives_each_word_one_role(reading, tokens)
@@ -83,6 +84,39 @@ spec fn limit_on(quantity: Quantity, wish: Wish) -> Range? {
 pub spec fn is_impossible(wishes: [Wish], subject: Subject) -> Bool {
   every value: Amount {
     any wish in wishes { not allows(wish.filter, subject, value) }
+  }
+}
+
+// The reading has just these filters, and nothing in it is reported as unrecognized.
+pub spec fn says_just(reading: Reading, filters: [Filter]) -> Bool {
+  filters_of(reading) == filters
+    and every problem in reading.problems { problem is not :unrecognized(_, _) }
+}
+
+pub spec fn filters_of(reading: Reading) -> [Filter] { reading.wishes.map(wish => wish.filter) }
+
+pub spec fn unrecognized_of(reading: Reading) -> [Text] {
+  reading.problems.filter_map(problem => if problem is :unrecognized(words, _) {
+    words
+  } else {
+    none
+  })
+}
+
+pub spec fn has_unknown_id(vocabulary: Vocabulary, filter: Filter) -> Bool {
+  match filter {
+    :one(condition) => is_unlisted(vocabulary, condition)
+    :any_of(options) => any option in options {
+      any condition in option { is_unlisted(vocabulary, condition) }
+    }
+  }
+}
+
+pub spec fn is_unlisted(vocabulary: Vocabulary, condition: Condition) -> Bool {
+  match condition.quality {
+    :place(id, _) => vocabulary.places.name_of(id) is none
+    :feature(id) => vocabulary.features.name_of(id) is none
+    :limit(_, _) => false
   }
 }
 

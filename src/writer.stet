@@ -3,6 +3,7 @@
 
 import ./filters { Condition, Filter }
 import ./parser { Parsed, parse }
+import ./rules { has_unknown_id, is_unlisted, says_just }
 import ./vocabulary { Vocabulary }
 import ./wording { UnknownId, exact_words, plain_words }
 
@@ -12,7 +13,8 @@ pub type Style =
   | exact
 
 pub fn write(vocabulary: Vocabulary, filters: [Filter]) -> Text fails UnknownId {
-  claim if succeeds { parse(vocabulary, result).readings[0].filters() == filters }
+  claim if succeeds { says_just(parse(vocabulary, result).readings[0], filters) }
+  claim fails == any filter in filters { has_unknown_id(vocabulary, filter) }
 
   natural = clauses(vocabulary, filters, :natural, is_first: true).join(", ")
   if means_only(parse(vocabulary, natural), filters) { return natural }
@@ -32,6 +34,8 @@ pub fn clauses(
   style: Style,
   is_first: Bool,
 ) -> List<Text> fails UnknownId {
+  claim fails == any filter in filters { has_unknown_id(vocabulary, filter) }
+
   var written = List<Text>()
   for at, filter in filters {
     words = filter_words(vocabulary, filter, style)
@@ -45,6 +49,8 @@ pub fn clauses(
 }
 
 fn filter_words(vocabulary: Vocabulary, filter: Filter, style: Style) -> Text fails UnknownId {
+  claim fails == has_unknown_id(vocabulary, filter)
+
   match filter {
     :one(condition) => condition_words(vocabulary, condition, style)
     :any_of(options) => options.map(option => option_words(vocabulary, option, style)).join(" or ")
@@ -52,12 +58,16 @@ fn filter_words(vocabulary: Vocabulary, filter: Filter, style: Style) -> Text fa
 }
 
 fn option_words(vocabulary: Vocabulary, option: [Condition], style: Style) -> Text fails UnknownId {
+  claim fails == any condition in option { is_unlisted(vocabulary, condition) }
+
   words = option.map(condition => condition_words(vocabulary, condition, style)).join(" and ")
   if option is [only] and not only.is_negated { words } else { "({words})" }
 }
 
 fn condition_words(vocabulary: Vocabulary, condition: Condition, style: Style) -> Text
     fails UnknownId {
+  claim fails == is_unlisted(vocabulary, condition)
+
   if style is :natural {
     plain = plain_words(vocabulary, condition)
     if means_only(parse(vocabulary, plain), [:one(condition)]) { return plain }
