@@ -1,9 +1,10 @@
 // What's proved of every reading, in terms that only claims use.
 
 import ./filters { Amount, Condition, Filter, Quantity, Range }
+import ./meanings { concerns, could_pass }
 import ./readings { Problem, Reading, Term, Wish }
 import ./spans { Span, are_apart }
-import ./subjects { Subject, allows, is_about }
+import ./subjects { Subject }
 import ./tokens { Token }
 import ./vocabulary { Vocabulary }
 
@@ -49,12 +50,12 @@ pub spec fn reports_subject(problems: [Problem], wishes: [Wish], subject: Subjec
 
 pub spec fn names_each_limit(spans: [Span], wishes: [Wish], subject: Subject) -> Bool {
   every wish in wishes {
-    if wish.filter is :one(condition) and is_about(condition, subject) { spans.has(wish.span) }
+    if wish.filter is :one(condition) and concerns(condition, subject) { spans.has(wish.span) }
   }
 }
 
-// The same from the user's side, with none of the code's own tests: if one limit ends below where
-// another begins, they're shown together.
+// The commonest case, from the user's side: if one limit ends below where another begins, they're
+// shown together.
 pub proof fn crossed_limits_are_shown(
   reading: Reading,
   tokens: [Token],
@@ -83,7 +84,7 @@ spec fn limit_on(quantity: Quantity, wish: Wish) -> Range? {
 
 pub spec fn is_impossible(wishes: [Wish], subject: Subject) -> Bool {
   every value: Amount {
-    any wish in wishes { not allows(wish.filter, subject, value) }
+    any wish in wishes { not could_pass(wish.filter, subject, value) }
   }
 }
 

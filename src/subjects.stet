@@ -2,6 +2,7 @@
 // other in one way.
 
 import ./filters { Amount, Condition, Filter, Quality, Quantity, Range }
+import ./meanings { concerns, could_meet_all, could_pass }
 
 // A feature and nearness are 0 for a home that lacks them. A distance is in metres, and is 0 inside
 // the place.
@@ -26,11 +27,15 @@ pub fn range_of(quality: Quality) -> Range {
 }
 
 pub fn is_about(condition: Condition, subject: Subject) -> Bool {
+  claim result == concerns(condition, subject)
+
   subject_of(condition.quality) == subject
 }
 
 // Says whether a home with this value could meet the conditions, if all else about it suited.
 pub fn all_allow(conditions: [Condition], subject: Subject, value: Amount) -> Bool {
+  claim result == could_meet_all(conditions, subject, value)
+
   conditions.all(condition => {
     not is_about(condition, subject)
       or range_of(condition.quality).has(value) != condition.is_negated
@@ -38,6 +43,8 @@ pub fn all_allow(conditions: [Condition], subject: Subject, value: Amount) -> Bo
 }
 
 pub fn allows(filter: Filter, subject: Subject, value: Amount) -> Bool {
+  claim result == could_pass(filter, subject, value)
+
   match filter {
     :one(condition) => all_allow([condition], subject, value)
     :any_of(options) => options.any(option => all_allow(option, subject, value))
