@@ -1,11 +1,17 @@
 // Finds wishes that contradict each other. It only reports them, and leaves the filters alone.
 
 import ./filters { Amount, Condition, Filter }
+import ./meanings { Home, meets_all, value_of }
 import ./readings { Problem, Wish }
 import ./refusals { is_refusal }
-import ./rules { is_impossible, names_each_limit, reports_contradictions, reports_subject }
+import ./rules {
+  is_impossible, names_each_limit, reports_contradictions, reports_no_false_contradiction,
+  reports_subject, suits,
+}
 import ./spans { Span }
-import ./subjects { Subject, all_allow, allowed_values, allows, is_about, range_of, subject_of }
+import ./subjects {
+  Subject, all_allow, all_pass, allowed_values, allows, is_about, options_of, range_of, subject_of,
+}
 import ./vocabulary { Vocabulary }
 
 // What the whole phrase leaves possible for one subject, and the wishes that narrowed it.
@@ -13,6 +19,7 @@ data Leeway { values: List<Amount>, spans: List<Span> }
 
 pub fn conflicts_in(vocabulary: Vocabulary, wishes: [Wish]) -> List<Problem> {
   claim reports_contradictions(result, wishes)
+  claim reports_no_false_contradiction(result, wishes)
 
   var leeways = Map<Subject, Leeway>(), problems = List<Problem>()
   subjects = subjects_in(wishes)
@@ -20,6 +27,9 @@ pub fn conflicts_in(vocabulary: Vocabulary, wishes: [Wish]) -> List<Problem> {
     invariant every done in subjects[..at] {
       if is_impossible(wishes, done) { reports_subject(problems, wishes, done) }
     }
+
+    invariant are_fair(leeways, wishes)
+    invariant problems.is_empty() or every home: Home { not suits(home, wishes) }
 
     leeway = leeway_for(wishes, subject)
     if leeway.values.is_empty() { problems.push(:contradiction(leeway.spans)) }
@@ -31,6 +41,17 @@ pub fn conflicts_in(vocabulary: Vocabulary, wishes: [Wish]) -> List<Problem> {
   }
 
   found = problems + wishes.filter_map(wish => problem_within(vocabulary, wish, leeways))
+  prove every home: Home {
+    every wish in wishes {
+      if suits(home, wishes) {
+        problem_within(vocabulary, wish, leeways) is not some(:contradiction(_))
+      }
+    }
+  } by {
+    some_option_is_left(home, wishes, wish, leeways)
+  }
+
+  prove reports_no_false_contradiction(found, wishes)
   if found.any(problem => problem is :contradiction(_)) { return found }
 
   found + contradictions_through_refusals(vocabulary, wishes, leeways)
@@ -50,6 +71,10 @@ fn subjects_in(wishes: [Wish]) -> List<Subject> {
 fn leeway_for(wishes: [Wish], subject: Subject) -> Leeway {
   claim result.values.is_empty() == is_impossible(wishes, subject)
   claim names_each_limit(result.spans, wishes, subject)
+  claim is_fair(result, wishes, subject)
+  claim every home: Home {
+    if suits(home, wishes) { not result.values.is_empty() }
+  }
 
   relevant = wishes.filter(wish => mentions(wish.filter, subject))
   values = allowed_values(relevant.map(wish => wish.filter), subject)
@@ -59,8 +84,73 @@ fn leeway_for(wishes: [Wish], subject: Subject) -> Leeway {
 
   prove values.is_empty() or every wish in wishes { allows(wish.filter, subject, values[0]) }
 
+  spec filters = relevant.map(wish => wish.filter)
+  prove every home: Home {
+    if suits(home, wishes) { all_pass(filters, subject, value_of(home, subject)) }
+  }
+
+  prove every home: Home {
+    if suits(home, wishes) { not values.is_empty() }
+  }
+
+  prove every home: Home {
+    every wish in wishes {
+      every option in options_of(wish.filter) {
+        if suits(home, wishes) and meets_all(home, option) {
+          any value in values { all_allow(option, subject, value) }
+        }
+      }
+    }
+  } by {
+    prove all_allow(option, subject, value_of(home, subject))
+    if mentions(wish.filter, subject) {
+      prove relevant.has(wish)
+      prove filters.has(wish.filter)
+    } else {
+      prove all_allow(option, subject, values[0])
+    }
+  }
+
   narrowing = relevant.filter(wish => narrows(wish.filter, subject))
   Leeway { values, spans: narrowing.map(wish => wish.span) }
+}
+
+// The values stand for every home that suits the wishes: if it meets an option, so does one of
+// them.
+spec fn is_fair(leeway: Leeway, wishes: [Wish], subject: Subject) -> Bool {
+  every home: Home {
+    every wish in wishes {
+      every option in options_of(wish.filter) {
+        if suits(home, wishes) and meets_all(home, option) {
+          any value in leeway.values { all_allow(option, subject, value) }
+        }
+      }
+    }
+  }
+}
+
+spec fn are_fair(leeways: Map<Subject, Leeway>, wishes: [Wish]) -> Bool {
+  every subject, leeway in leeways { is_fair(leeway, wishes, subject) }
+}
+
+spec fn is_ruled_out(option: [Condition], leeways: Map<Subject, Leeway>) -> Bool {
+  any subject, leeway in leeways {
+    every value in leeway.values { not all_allow(option, subject, value) }
+  }
+}
+
+proof fn some_option_is_left(
+  home: Home,
+  wishes: [Wish],
+  wish: Wish,
+  leeways: Map<Subject, Leeway>,
+) {
+  require are_fair(leeways, wishes), wishes.has(wish)
+  claim if suits(home, wishes) and wish.filter is :any_of(options) {
+    any option in options {
+      meets_all(home, option) and not is_ruled_out(option, leeways)
+    }
+  }
 }
 
 fn mentions(filter: Filter, subject: Subject) -> Bool {
@@ -83,6 +173,10 @@ fn any_is_about(conditions: [Condition], subject: Subject) -> Bool {
 
 // Finds options that can't hold, and ranges that exclude nothing because they run backwards.
 fn problem_within(vocabulary: Vocabulary, wish: Wish, leeways: Map<Subject, Leeway>) -> Problem? {
+  claim if result is some(:contradiction(_)) {
+    wish.filter is :any_of(options) and every option in options { is_ruled_out(option, leeways) }
+  }
+
   var spans = Set.of([wish.span])
   var has_futile_part = wish.filter.conditions().any(condition => {
     condition.is_negated and range_of(condition.quality).is_empty()
@@ -109,11 +203,25 @@ fn contradictions_through_refusals(
   wishes: [Wish],
   leeways: Map<Subject, Leeway>,
 ) -> List<Problem> {
+  proved require are_fair(leeways, wishes)
+  claim reports_no_false_contradiction(result, wishes)
+
   var plainer = List<Wish>(), obstacles_by_refusal = Map<Span, List<Subject>>()
   for wish in wishes {
+    invariant every home: Home {
+      if suits(home, wishes) { suits(home, plainer) }
+    }
+
     if is_refusal(vocabulary, wish.filter)
         and wish.filter is :any_of(options)
         and options.filter(option => subject_that_rules_out(option, leeways) is none) is [only] {
+      prove every option in options { is_ruled_out(option, leeways) or option == only }
+      prove every home: Home {
+        if suits(home, wishes) { meets_all(home, only) }
+      } by {
+        some_option_is_left(home, wishes, wish, leeways)
+      }
+
       plainer.append(only.map(condition => Wish { filter: :one(condition), span: wish.span }))
       obstacles_by_refusal[wish.span] =
         options.filter_map(option => subject_that_rules_out(option, leeways))
@@ -134,6 +242,8 @@ fn contradictions_through_refusals(
 
 // A subject that has no values left has been reported already.
 fn subject_that_rules_out(option: [Condition], leeways: Map<Subject, Leeway>) -> Subject? {
+  claim if result is not none { is_ruled_out(option, leeways) }
+
   for subject in Set.of(option.map(condition => subject_of(condition.quality))) {
     values = leeways[subject].values
     if not values.is_empty() and not values.any(value => all_allow(option, subject, value)) {

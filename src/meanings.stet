@@ -4,6 +4,46 @@
 import ./filters { Amount, Condition, Filter, Range }
 import ./subjects { Subject }
 
+// All that a filter can ask about a home. It's 0 metres from a place that it's in.
+pub data Home {
+  price: Amount,
+  bedrooms: Amount,
+  bathrooms: Amount,
+  area: Amount,
+  floor: Amount,
+  features: Set<Text>,
+  places_near: Set<Text>,
+  metres_to: Map<Text, Amount>,
+}
+
+pub spec fn passes(home: Home, filter: Filter) -> Bool {
+  match filter {
+    :one(condition) => meets(home, condition)
+    :any_of(options) => any option in options { meets_all(home, option) }
+  }
+}
+
+pub spec fn meets_all(home: Home, conditions: [Condition]) -> Bool {
+  every condition in conditions { meets(home, condition) }
+}
+
+pub spec fn meets(home: Home, condition: Condition) -> Bool {
+  every subject: Subject { could_meet(condition, subject, value_of(home, subject)) }
+}
+
+pub spec fn value_of(home: Home, subject: Subject) -> Amount {
+  match subject {
+    :quantity(:price) => home.price
+    :quantity(:bedrooms) => home.bedrooms
+    :quantity(:bathrooms) => home.bathrooms
+    :quantity(:area) => home.area
+    :quantity(:floor) => home.floor
+    :feature(id) => if home.features.has(id) { 1 } else { 0 }
+    :nearness(id) => if home.places_near.has(id) { 1 } else { 0 }
+    :distance(id) => home.metres_to.get(id) else Int.max_value()
+  }
+}
+
 // Says whether a home with this value could pass the filter, if all else about it suited.
 pub spec fn could_pass(filter: Filter, subject: Subject, value: Amount) -> Bool {
   match filter {

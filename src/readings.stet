@@ -4,7 +4,7 @@ import ./conflicts { conflicts_in }
 import ./filters { Alternative, Condition, Filter }
 import ./rules {
   conditions_of_terms, conditions_of_wishes, keeps_each_condition, reports_contradictions,
-  shows_unrecognized,
+  reports_no_false_contradiction, shows_unrecognized,
 }
 import ./spans { Span, are_apart }
 import ./tokens { without_brackets }
@@ -54,6 +54,7 @@ pub fn Reading.of(vocabulary: Vocabulary, phrase: Str, rulings: [Ruling]) -> Rea
   claim keeps_each_condition(result.wishes, result.terms)
   claim shows_unrecognized(result.problems, result.terms)
   claim reports_contradictions(result.problems, result.wishes)
+  claim reports_no_false_contradiction(result.problems, result.wishes)
 
   terms = rulings.map(ruling => ruling.term)
   wishes = wishes_in(rulings)
@@ -124,6 +125,7 @@ fn Group.wishes(self) -> List<Wish> {
 fn unrecognized_in(phrase: Str, terms: [Term]) -> List<Problem> {
   proved require are_apart(terms.map(term => term.span))
   claim shows_unrecognized(result, terms)
+  claim every problem in result { problem is :unrecognized(_, _) }
 
   var spans = List<Span>()
   for at, term in terms {

@@ -1,7 +1,7 @@
 // What's proved of every reading, in terms that only claims use.
 
 import ./filters { Amount, Condition, Filter, Quantity, Range }
-import ./meanings { concerns, could_pass }
+import ./meanings { Home, concerns, could_pass, passes }
 import ./readings { Problem, Reading, Term, Wish }
 import ./spans { Span, are_apart }
 import ./subjects { Subject }
@@ -13,6 +13,7 @@ pub spec fn is_sound(reading: Reading, tokens: [Token]) -> Bool {
     and keeps_each_condition(reading.wishes, reading.terms)
     and shows_unrecognized(reading.problems, reading.terms)
     and reports_contradictions(reading.problems, reading.wishes)
+    and reports_no_false_contradiction(reading.problems, reading.wishes)
 }
 
 // Each token is in a term, and no two terms share any text.
@@ -40,6 +41,19 @@ pub spec fn reports_contradictions(problems: [Problem], wishes: [Wish]) -> Bool 
   every subject: Subject {
     if is_impossible(wishes, subject) { reports_subject(problems, wishes, subject) }
   }
+}
+
+// A contradiction is only reported if no home could pass all of the wishes.
+pub spec fn reports_no_false_contradiction(problems: [Problem], wishes: [Wish]) -> Bool {
+  every home: Home {
+    if suits(home, wishes) {
+      every problem in problems { problem is not :contradiction(_) }
+    }
+  }
+}
+
+pub spec fn suits(home: Home, wishes: [Wish]) -> Bool {
+  every wish in wishes { passes(home, wish.filter) }
 }
 
 pub spec fn reports_subject(problems: [Problem], wishes: [Wish], subject: Subject) -> Bool {

@@ -1,7 +1,7 @@
 // Sees every condition as a range of values of one subject, so that they can be tested against each
 // other in one way.
 
-import ./filters { Amount, Condition, Filter, Quality, Quantity, Range }
+import ./filters { Alternative, Amount, Condition, Filter, Quality, Quantity, Range }
 import ./meanings { concerns, could_meet_all, could_pass }
 
 // A feature and nearness are 0 for a home that lacks them. A distance is in metres, and is 0 inside
@@ -55,11 +55,26 @@ pub spec fn all_pass(filters: [Filter], subject: Subject, value: Amount) -> Bool
   every filter in filters { allows(filter, subject, value) }
 }
 
-// Returns some values that pass all of the filters, if there are any.
+pub spec fn options_of(filter: Filter) -> [Alternative] {
+  if filter is :any_of(options) { options } else { [] }
+}
+
+// Returns some values that pass all of the filters, if there are any. If one that passes would meet
+// an option, so does one of these.
 pub fn allowed_values(filters: [Filter], subject: Subject) -> List<Amount> {
   claim every value in result { all_pass(filters, subject, value) }
   claim every value: Amount {
     if all_pass(filters, subject, value) { not result.is_empty() }
+  }
+
+  claim every filter in filters {
+    every option in options_of(filter) {
+      every value: Amount {
+        if all_pass(filters, subject, value) and all_allow(option, subject, value) {
+          any point in result { all_allow(option, subject, point) }
+        }
+      }
+    }
   }
 
   points = turning_points(filters, subject)
@@ -68,7 +83,21 @@ pub fn allowed_values(filters: [Filter], subject: Subject) -> List<Amount> {
       any point in points { all_pass(filters, subject, point) }
     }
   } by {
-    some_point_passes(filters, subject, points, value)
+    some_point_passes(filters, [], subject, points, value)
+  }
+
+  prove every filter in filters {
+    every option in options_of(filter) {
+      every value: Amount {
+        if all_pass(filters, subject, value) and all_allow(option, subject, value) {
+          any point in points {
+            all_pass(filters, subject, point) and all_allow(option, subject, point)
+          }
+        }
+      }
+    }
+  } by {
+    some_point_passes(filters, option, subject, points, value)
   }
 
   points.filter(point => filters.all(filter => allows(filter, subject, point)))
@@ -128,11 +157,22 @@ spec fn turns_only_at(filter: Filter, subject: Subject, points: [Amount]) -> Boo
 }
 
 // A value that passes can be lowered until it reaches a turning point.
-proof fn some_point_passes(filters: [Filter], subject: Subject, points: [Amount], value: Amount) {
+proof fn some_point_passes(
+  filters: [Filter],
+  option: [Condition],
+  subject: Subject,
+  points: [Amount],
+  value: Amount,
+) {
   require points.has(0), every filter in filters { turns_only_at(filter, subject, points) }
-  claim if all_pass(filters, subject, value) {
-    any point in points { all_pass(filters, subject, point) }
+  require has_ends(points, option, subject)
+  claim if all_pass(filters, subject, value) and all_allow(option, subject, value) {
+    any point in points {
+      all_pass(filters, subject, point) and all_allow(option, subject, point)
+    }
   }
 
-  if not points.has(value) { some_point_passes(filters, subject, points, value - 1) }
+  if not points.has(value) {
+    some_point_passes(filters, option, subject, points, value - 1)
+  }
 }
