@@ -22,7 +22,7 @@ export fn Phrasebook.new(places: [Place], features: [Feature], settings: Setting
 // Returns the competing readings of a phrase.
 export fn Phrasebook.parse(self, phrase: Str) -> Parsed {
   claim result.readings.size >= 1
-  claim every reading in result.readings { is_sound(reading, tokenize(phrase)) }
+  claim every reading in result.readings { is_sound(reading, @vocabulary, tokenize(phrase)) }
 
   parser.parse(@vocabulary, phrase)
 }

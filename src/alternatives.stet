@@ -1,8 +1,9 @@
 // Works out how far "or" reaches on each side.
 
 import ./choices { Choices }
-import ./items { Item }
+import ./items { Item, are_true_to }
 import ./likeness { likeness, list_commas }
+import ./pieces { Piece }
 import ./vocabulary { Vocabulary }
 
 // The items from `first` to `last`, including both, such as those that one "or" chooses among.
@@ -10,6 +11,10 @@ pub data Stretch { first: Size, last: Size }
 
 // Sets how each item joins the one before it.
 pub fn group_options(vocabulary: Vocabulary, edit items: [Item], edit choices: Choices) {
+  claim every pieces: List<Piece> {
+    if are_true_to(old items, pieces) { are_true_to(items, pieces) }
+  }
+
   is_listed = list_commas(vocabulary, items)
   for at in 1..items.size {
     if items[at].link is not :disjunction { continue }

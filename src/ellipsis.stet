@@ -2,13 +2,16 @@
 
 import ./choices { Choices }
 import ./filters { Condition }
-import ./items { Item }
+import ./items { Item, are_true_to, leave_no_gaps }
 import ./likeness { list_commas }
 import ./pieces { Piece }
 import ./vocabulary { Vocabulary }
 
 // Gives each number that has no unit the quantity of the one across an "or" from it.
 pub fn share_quantities(pieces: [Piece], edit items: [Item]) {
+  claim if are_true_to(old items, pieces) { are_true_to(items, pieces) }
+  claim if leave_no_gaps(old items, pieces) { leave_no_gaps(items, pieces) }
+
   for at in reverse 1..items.size {
     // A comma only counts in a list that ends in "or", as in "1, 2 or 3 bed".
     is_listed = items[at].link is :comma and items[at].is_elliptic
@@ -27,6 +30,9 @@ pub fn share_quantities(pieces: [Piece], edit items: [Item]) {
 // Gives each number that has no unit the quantity of the item after it, whatever joins them. That's
 // only for items that are known to be a list, as in "no ground, first and second floor flats".
 pub fn share_along_list(pieces: [Piece], edit items: [Item]) {
+  claim if are_true_to(old items, pieces) { are_true_to(items, pieces) }
+  claim every at, item in items { item.piece == (old items)[at].piece }
+
   for at in reverse 1..items.size {
     lend_quantity(pieces, items[at].condition, edit items[at - 1])
   }
@@ -34,6 +40,10 @@ pub fn share_along_list(pieces: [Piece], edit items: [Item]) {
 
 // Puts a bare place at the same distance as the place that it's listed after.
 pub fn share_distances(vocabulary: Vocabulary, edit items: [Item]) {
+  claim every pieces: List<Piece> {
+    if are_true_to(old items, pieces) { are_true_to(items, pieces) }
+  }
+
   is_listed = list_commas(vocabulary, items)
   leads_to_and = commas_before_and(items)
   var last_to_share_no: Size? = none
@@ -78,6 +88,10 @@ fn bare_place(item: Item) -> Text? {
 
 // "In Camden and Hackney" most likely means either one, though "in Camden, London" means both.
 pub fn choose_among_places(edit items: [Item], edit choices: Choices) {
+  claim every pieces: List<Piece> {
+    if are_true_to(old items, pieces) { are_true_to(items, pieces) }
+  }
+
   var is_choice: Bool? = none
   for at in 1..items.size {
     is_next_place = items[at].link is :conjunction | :comma

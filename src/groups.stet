@@ -1,12 +1,15 @@
 // Parentheses tie conditions together, as in "(2 bed and flat) or house". The writer relies on them
 // to leave no doubt about the reach of "no" and "or".
 
-import ./items { Item }
+import ./items { Item, are_true_to, leave_no_gaps }
 import ./pieces { Piece }
 
 // Ties the items in each pair of parentheses. A pair that does anything else, such as hold an "or"
 // or follow a "no", is left to be reported.
 pub fn tie_groups(pieces: [Piece], edit items: [Item]) {
+  claim if are_true_to(old items, pieces) { are_true_to(items, pieces) }
+  claim if leave_no_gaps(old items, pieces) { leave_no_gaps(items, pieces) }
+
   var first: Size = 0
   for open, piece in pieces {
     if piece.meaning is not :keyword(:open) { continue }

@@ -6,6 +6,7 @@ import ./keywords { Keyword }
 import ./pieces { Piece }
 import ./readings { Join }
 import ./spans { Span }
+import ./spellings { name_in, name_meant }
 
 // What stands between an item and the one before it. Where there are several, the later case
 // counts.
@@ -39,6 +40,35 @@ pub data Item {
   extent: Span,
 }
 
+// Each item names what its piece does, and the only other pieces that it takes are keywords. Every
+// pass has to keep this true.
+pub spec fn are_true_to(items: [Item], pieces: [Piece]) -> Bool {
+  every item in items { item.is_true_to(pieces) }
+}
+
+pub spec fn Item.is_true_to(self, pieces: [Piece]) -> Bool {
+  @piece < pieces.size
+    and name_in(@condition) == name_meant(pieces[@piece].meaning)
+    and are_keywords(pieces, @no_pieces)
+    and are_keywords(pieces, @or_pieces)
+    and are_keywords(pieces, @bracket_pieces)
+}
+
+pub spec fn are_keywords(pieces: [Piece], positions: [Size]) -> Bool {
+  every at in positions { is_keyword(pieces, at) }
+}
+
+pub spec fn is_keyword(pieces: [Piece], at: Int) -> Bool {
+  0 <= at < pieces.size and pieces[at].meaning is :keyword(_)
+}
+
+// There's nothing but keywords between one item and the next, until bystanders are removed.
+pub spec fn leave_no_gaps(items: [Item], pieces: [Piece]) -> Bool {
+  every next in 1..items.size {
+    every at in items[next - 1].piece + 1..items[next].piece { is_keyword(pieces, at) }
+  }
+}
+
 // The small words since the last item.
 data Lead {
   link: Link = :adjacent,
@@ -48,8 +78,14 @@ data Lead {
 }
 
 pub fn items_in(pieces: [Piece]) -> List<Item> {
+  claim are_true_to(result, pieces) and leave_no_gaps(result, pieces)
+
   var items = List<Item>(), lead = Lead {}, follows_exclusion = false
   for at, piece in pieces {
+    invariant are_keywords(pieces, lead.no_pieces) and are_keywords(pieces, lead.or_pieces)
+    invariant items.is_empty()
+      or every since in items[items.size - 1].piece + 1..at { is_keyword(pieces, since) }
+
     if piece.meaning is :keyword(keyword) {
       lead.add(keyword, at, piece.span)
       continue

@@ -1,5 +1,6 @@
 // The small words and marks that hold a phrase together.
 
+import ./grammar { OnlyGrammar }
 import ./lexicon { Lexicon }
 
 // A keyword that `needs_a_wish` is reported if there's none for it to act on.
@@ -28,7 +29,8 @@ pub table Keyword | needs_a_wish: Bool {
   indifference    | true
 }
 
-pub const keywords: Lexicon<Keyword> = Lexicon<Keyword>.of([
+// A word that may be passed over has to be listed in grammar.stet too.
+pub const keywords: OnlyGrammar = Lexicon<Keyword>.of([
   (:filler, "a|an|the|any|i|i'm|i'd|we|we're|we'd|please"),
   (:filler, "for|home|homes|property|properties|somewhere|something|that|is"),
   (:wanting, "want|need|like|would like|looking for|show me|find|find me"),

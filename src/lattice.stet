@@ -1,11 +1,13 @@
 // Finds the ways to cut a phrase into pieces that leave the fewest tokens unexplained.
 
 import ./choices { Choices }
+import ./grammar { keywords_are_grammar }
 import ./keywords { keywords }
 import ./limits { labelling_at, limit_steps, read_radius }
 import ./names
 import ./pieces { Piece, Step }
 import ./spans { are_apart }
+import ./spellings { are_spelled, is_piece_spelled }
 import ./tokens { Token }
 import ./vocabulary { Vocabulary }
 
@@ -14,6 +16,7 @@ pub type Lattice { pub readonly tokens: List<Token>, steps: List<List<Step>> }
 
 pub fn Lattice.new(vocabulary: Vocabulary, take tokens: List<Token>) -> Lattice {
   claim result.tokens == old tokens
+  claim result.is_spelled_by(vocabulary)
 
   var steps = List.filled(tokens.size, List<Step>())
   var unexplained_from = List.filled(tokens.size + 1, 0)
@@ -35,12 +38,22 @@ pub fn Lattice.new(vocabulary: Vocabulary, take tokens: List<Token>) -> Lattice 
   Lattice { tokens, steps }
 }
 
+pub spec fn Lattice.is_spelled_by(self, vocabulary: Vocabulary) -> Bool {
+  every at, steps in @steps { are_spelled(vocabulary, @tokens, at, steps) }
+}
+
 // Returns one way through the phrase, in which each token belongs to exactly one piece.
 pub fn Lattice.walk(self, edit choices: Choices) -> List<Piece> {
   proved require are_apart(@tokens.map(token => token.span))
   claim are_apart(result.map(piece => piece.span))
   claim every token in @tokens {
     any piece in result { piece.span.covers(token.span) }
+  }
+
+  claim every vocabulary: Vocabulary {
+    if @is_spelled_by(vocabulary) {
+      every piece in result { is_piece_spelled(vocabulary, @tokens, piece) }
+    }
   }
 
   var pieces = List<Piece>(), at: Size = 0
@@ -92,6 +105,8 @@ fn steps_at(
   at: Size,
   starts_floors: [Bool],
 ) -> List<Step> {
+  claim are_spelled(vocabulary, tokens, at, result)
+
   features = names.feature_steps(vocabulary, tokens, at)
   places = names.bare_place_steps(vocabulary, tokens, at)
   named = longest_first(features + places)
@@ -131,7 +146,10 @@ fn grammar_steps(
   at: Size,
   starts_floors: [Bool],
 ) -> List<Step> {
+  claim are_spelled(vocabulary, tokens, at, result)
+
   found = keywords.longest(tokens, at) else return []
+  proof keywords_are_grammar(tokens[at..found.end], found.meaning)
   if is_minus_sign(tokens, at) { return [] }
 
   match found.meaning {

@@ -31,10 +31,37 @@ pub fn Lexicon.add(edit self, tokens: [Token], meaning: Meaning) {
   }
 }
 
+pub spec fn spelling_of(words: [Token]) -> [u8] { words.flat_map(word => word.key.bytes + [' ']) }
+
+// Says that these words, and no fewer or more, are an expression with this meaning.
+pub spec fn Lexicon.means(self, words: [Token], meaning: Meaning) -> Bool {
+  (every word in words { word.kind is not :quoted | :aside })
+    and any key, meanings in @meanings { key.bytes == spelling_of(words) and meanings.has(meaning) }
+}
+
+// Says whether every expression is one of `keys`, apart from those whose meanings are exempt.
+pub fn Lexicon.is_within(self, keys: Set<Text>, is_exempt: pure fn(Meaning) -> Bool) -> Bool {
+  claim if result {
+    every key, meanings in @meanings {
+      keys.has(key) or every meaning in meanings { is_exempt(meaning) }
+    }
+  }
+
+  @meanings.all((key, meanings) => keys.has(key) or meanings.all(is_exempt))
+}
+
 // Returns the meanings of every expression that begins at `start`, the longest first.
 pub fn Lexicon.matches(self, tokens: [Token], start: Size) -> List<Match<Meaning>> {
+  claim every each in result {
+    start < each.end <= tokens.size and @means(tokens[start..each.end], each.meaning)
+  }
+
   var found = List<Match<Meaning>>(), key = "", end = start
   while tokens.get(end) is some(token) and token.kind is not :quoted | :aside {
+    invariant start <= end
+      and (start > tokens.size
+        or (end <= tokens.size and key.bytes == spelling_of(tokens[start..end])))
+
     key.add(token.key)
     key.push(' ')
     meanings = @meanings.get(key) else break

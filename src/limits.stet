@@ -5,6 +5,7 @@ import ./filters { Amount, Condition, Quantity, Range }
 import ./lexicon { Lexicon, Match }
 import ./settings { AreaUnit, Settings }
 import ./pieces { Meaning, Step }
+import ./spellings { name_meant }
 import ./tokens { Token, key_at }
 
 type Comparison = under | at_most | exactly | at_least | over
@@ -39,6 +40,10 @@ const labels: Lexicon<Quantity> = Lexicon<Quantity>.of([
 
 // Returns the ways to read a limit that begins at `start`, with the likeliest first.
 pub fn limit_steps(settings: Settings, tokens: [Token], start: Size) -> List<Step> {
+  claim every step in result {
+    step.meaning is not :keyword(_) and name_meant(step.meaning) is none
+  }
+
   limit = read_limit(tokens, start) else return []
   plain = step_for(settings, limit)
   if limit.comparison is not none or limit.last is not none { return [plain] }
@@ -56,6 +61,8 @@ pub fn limit_steps(settings: Settings, tokens: [Token], start: Size) -> List<Ste
 pub data Radius { metres: Amount?, is_outside: Bool, end: Size }
 
 pub fn read_radius(tokens: [Token], start: Size) -> Radius? {
+  claim if result is some(radius) { start <= radius.end }
+
   limit = try read_limit(tokens, if key_at(tokens, start) == "within" { start + 1 } else { start })
   some(:length(millimetres)) = limit.unit() else return none
 

@@ -4,10 +4,13 @@ import ./filters { Condition, Distance }
 import ./keywords { keywords }
 import ./limits { Radius, limit_steps, read_radius }
 import ./pieces { Step }
+import ./spellings { are_spelled, follow_preposition }
 import ./tokens { Token, key_at }
 import ./vocabulary { Vocabulary }
 
 pub fn feature_steps(vocabulary: Vocabulary, tokens: [Token], at: Size) -> List<Step> {
+  claim are_spelled(vocabulary, tokens, at, result)
+
   if is_only_a_place(vocabulary, tokens, at) { return [] }
 
   vocabulary.features.matches(tokens, at).map(found => {
@@ -17,6 +20,8 @@ pub fn feature_steps(vocabulary: Vocabulary, tokens: [Token], at: Size) -> List<
 
 // Reads a place that has no word such as "in" before it.
 pub fn bare_place_steps(vocabulary: Vocabulary, tokens: [Token], at: Size) -> List<Step> {
+  claim are_spelled(vocabulary, tokens, at, result)
+
   if vocabulary.features.quoted_by(tokens[at]) is not none { return [] }
   vocabulary.places.matches(tokens, at)
     .map(found => Step { meaning: :bare_place(found.meaning), end: found.end })
@@ -30,6 +35,9 @@ pub fn steps_after_preposition(
   at: Size,
   distance: Distance,
 ) -> List<Step> {
+  claim follow_preposition(vocabulary, tokens, at, result)
+  claim distance is :inside or every step in result { step.meaning is not :keyword(_) }
+
   start = after_article(tokens, at)
   var places = place_steps(vocabulary, tokens, at, distance)
   if start > at {
@@ -58,6 +66,8 @@ pub fn steps_after_inside(
   at: Size,
   starts_floors: [Bool],
 ) -> List<Step> {
+  claim follow_preposition(vocabulary, tokens, at, result)
+
   steps = steps_after_preposition(vocabulary, tokens, at, :inside)
   start = after_article(tokens, at)
   follows_floor = key_at(tokens, at - 3) == "floor" and key_at(tokens, at - 2) == "or"
@@ -76,6 +86,9 @@ pub fn steps_away_from(
   at: Size,
   distance: Distance,
 ) -> List<Step> {
+  claim follow_preposition(vocabulary, tokens, at, result)
+  claim every step in result { step.meaning is not :keyword(_) }
+
   steps_after_preposition(vocabulary, tokens, at, distance).map(step => {
     :condition(condition) = step.meaning else return Step { ..step, meaning: :unknown }
     Step { ..step, meaning: :condition(Condition { ..condition, is_negated: true }) }
@@ -84,6 +97,9 @@ pub fn steps_away_from(
 
 // Reads the place that follows a distance, as in "within 2 miles of Kew".
 pub fn steps_after_radius(vocabulary: Vocabulary, tokens: [Token], radius: Radius) -> List<Step> {
+  claim follow_preposition(vocabulary, tokens, radius.end, result)
+  claim every step in result { step.meaning is not :keyword(_) }
+
   metres = radius.metres else {
     steps = steps_after_preposition(vocabulary, tokens, radius.end, :near)
     return steps.map(step => Step { ..step, meaning: :unknown })

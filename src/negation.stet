@@ -1,8 +1,9 @@
 // Works out how far "no" reaches.
 
 import ./choices { Choices }
-import ./items { Item }
+import ./items { Item, are_true_to }
 import ./likeness { likeness, list_commas }
+import ./pieces { Piece }
 import ./vocabulary { Vocabulary }
 
 type Reach = stops | probably_stops | probably_continues
@@ -10,6 +11,10 @@ type Reach = stops | probably_stops | probably_continues
 // Carries each "no" on to the items that share it. "No garden or lift" becomes "no garden and no
 // lift".
 pub fn extend_negations(vocabulary: Vocabulary, edit items: [Item], edit choices: Choices) {
+  claim every pieces: List<Piece> {
+    if are_true_to(old items, pieces) { are_true_to(items, pieces) }
+  }
+
   is_listed = list_commas(vocabulary, items)
   var is_continuing = false
   for at in 1..items.size {

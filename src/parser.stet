@@ -19,7 +19,7 @@ pub data Parsed {
 // Tries the readings in order of how many unlikely choices each takes.
 pub fn parse(vocabulary: Vocabulary, phrase: Str) -> Parsed {
   claim result.readings.size >= 1
-  claim every reading in result.readings { is_sound(reading, tokenize(phrase)) }
+  claim every reading in result.readings { is_sound(reading, vocabulary, tokenize(phrase)) }
 
   max_readings = vocabulary.settings.max_readings
   lattice = Lattice.new(vocabulary, tokenize(phrase))
@@ -45,7 +45,8 @@ fn one_reading(
   edit choices: Choices,
 ) -> Reading {
   proved require are_apart(lattice.tokens.map(token => token.span))
-  claim is_sound(result, lattice.tokens)
+  proved require lattice.is_spelled_by(vocabulary)
+  claim is_sound(result, vocabulary, lattice.tokens)
 
   pieces = lattice.walk(edit choices)
   Reading.of(vocabulary, phrase, rulings_for(vocabulary, pieces, edit choices))

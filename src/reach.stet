@@ -5,17 +5,19 @@ import ./choices { Choices }
 import ./ellipsis { choose_among_places, share_distances, share_quantities }
 import ./filters { Condition }
 import ./groups { tie_groups }
-import ./items { Item, items_in }
+import ./items { Item, are_true_to, items_in }
 import ./negation { extend_negations }
 import ./pieces { Piece }
 import ./readings { Join, Role, Ruling, Term }
 import ./refusals { join_refusals, share_refused_floors }
 import ./refused_lists { refuse_lists }
+import ./spellings { may_become }
 import ./unknowns { without_bystanders }
 import ./vocabulary { Vocabulary }
 
 pub fn rulings_for(vocabulary: Vocabulary, pieces: [Piece], edit choices: Choices) -> List<Ruling> {
   claim result.map(ruling => ruling.term.span) == pieces.map(piece => piece.span)
+  claim every at, ruling in result { may_become(pieces[at].meaning, ruling.term.role) }
 
   var items = items_in(pieces)
   tie_groups(pieces, edit items)
@@ -29,6 +31,7 @@ pub fn rulings_for(vocabulary: Vocabulary, pieces: [Piece], edit choices: Choice
   choose_among_places(edit items, edit choices)
   group_options(vocabulary, edit items, edit choices)
 
+  prove are_true_to(items, pieces)
   var rulings = pieces.map(piece => Ruling {
     term: Term { role: role_alone(piece), span: piece.span },
     extent: piece.span,
@@ -37,6 +40,8 @@ pub fn rulings_for(vocabulary: Vocabulary, pieces: [Piece], edit choices: Choice
   // An unrecognized item hands its join on, so "gazebo or garden" has just one option.
   var join = Join.new_filter
   for item in items {
+    invariant every at, ruling in rulings { may_become(pieces[at].meaning, ruling.term.role) }
+
     if Int(item.join) < Int(join) { join = item.join }
     condition = item.condition else continue
     is_negated = condition.is_negated != item.has_no

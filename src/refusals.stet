@@ -5,7 +5,7 @@ import ./alternatives { Stretch, whole_units }
 import ./choices { Choices }
 import ./ellipsis { share_along_list }
 import ./filters { Condition, Filter }
-import ./items { Item }
+import ./items { Item, are_true_to }
 import ./lists { last_of_floors, words_before, words_between }
 import ./negation { reads_well_after_no }
 import ./pieces { Meaning, Piece }
@@ -14,6 +14,8 @@ import ./vocabulary { Vocabulary }
 // Makes a floor of each ordinal in a refusal's list of floors, before it's taken for an
 // unrecognized word.
 pub fn share_refused_floors(vocabulary: Vocabulary, pieces: [Piece], edit items: [Item]) {
+  claim if are_true_to(old items, pieces) { are_true_to(items, pieces) }
+
   for first in 0..items.size {
     refusal = refusal_at(vocabulary, pieces, items, first) else continue
     share_along_list(pieces, edit items[first..refusal.last + 1])
@@ -27,6 +29,8 @@ pub fn join_refusals(
   edit items: [Item],
   edit choices: Choices,
 ) {
+  claim if are_true_to(old items, pieces) { are_true_to(items, pieces) }
+
   var is_first = true, at: Size = 0
   while at < items.size {
     refusal = refusal_at(vocabulary, pieces, items, at) else {
@@ -174,6 +178,8 @@ fn is_part_of_an_option(items: [Item], refusal: Stretch) -> Bool {
 }
 
 fn join_items(vocabulary: Vocabulary, pieces: [Piece], edit items: [Item], refusal: Stretch) {
+  claim if are_true_to(old items, pieces) { are_true_to(items, pieces) }
+
   Stretch { first, last } = refusal
   second_option = if is_kind(vocabulary, items[first]) { first + 1 } else { last }
 
@@ -213,6 +219,10 @@ fn join_items(vocabulary: Vocabulary, pieces: [Piece], edit items: [Item], refus
 // The "without" in "no flats without a lift, garden or parking" refuses nothing, so the entries
 // that follow don't share it. Any list that a later "no" begins is left alone.
 fn drop_list(edit items: [Item]) {
+  claim every pieces: List<Piece> {
+    if are_true_to(old items, pieces) { are_true_to(items, pieces) }
+  }
+
   for edit item in items {
     if item.is_later_entry { item.leave_list() } else if item.has_no { return }
   }
@@ -227,6 +237,8 @@ fn set_apart_next(
   at: Size,
   edit choices: Choices,
 ) {
+  claim if are_true_to(old items, pieces) { are_true_to(items, pieces) }
+
   next = items[at]
   if next.link is :disjunction {
     if not next.no_pieces.is_empty() or next.is_enclosed or items[at - 1].is_enclosed { return }

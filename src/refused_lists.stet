@@ -3,7 +3,7 @@
 import ./alternatives { Stretch }
 import ./choices { Choices }
 import ./ellipsis { share_along_list }
-import ./items { Item }
+import ./items { Item, are_true_to, leave_no_gaps }
 import ./likeness { likeness }
 import ./lists {
   Separator, last_of_floors, make_a_list, may_be_floor, separator_before, words_between,
@@ -22,6 +22,9 @@ pub fn refuse_lists(
   edit items: [Item],
   edit choices: Choices,
 ) {
+  proved require leave_no_gaps(items, pieces)
+  claim if are_true_to(old items, pieces) { are_true_to(items, pieces) }
+
   var lists = List<RefusedList>()
   for first in 0..items.size {
     if list_at(vocabulary, pieces, items, first) is some(list) { lists.push(list) }
@@ -125,6 +128,10 @@ fn are_in_one_group(
 }
 
 fn refuse_entries(pieces: [Piece], edit items: [Item], entries: [Stretch]) {
+  proved require leave_no_gaps(items, pieces)
+  claim leave_no_gaps(items, pieces)
+  claim if are_true_to(old items, pieces) { are_true_to(items, pieces) }
+
   share_along_list(pieces, edit items[entries[0].first..entries[entries.size - 1].last + 1])
   for entry in entries { items[entry.first].is_in_list = true }
   for entry in entries[1..] {

@@ -4,12 +4,14 @@ import ./filters { Amount, Condition, Filter, Quantity, Range }
 import ./meanings { Home, concerns, could_pass, passes }
 import ./readings { Problem, Reading, Term, Wish }
 import ./spans { Span, are_apart }
+import ./spellings { is_term_spelled }
 import ./subjects { Subject }
 import ./tokens { Token }
 import ./vocabulary { Vocabulary }
 
-pub spec fn is_sound(reading: Reading, tokens: [Token]) -> Bool {
+pub spec fn is_sound(reading: Reading, vocabulary: Vocabulary, tokens: [Token]) -> Bool {
   gives_each_word_one_role(reading, tokens)
+    and (every term in reading.terms { is_term_spelled(vocabulary, tokens, term) })
     and keeps_each_condition(reading.wishes, reading.terms)
     and shows_unrecognized(reading.problems, reading.terms)
     and reports_contradictions(reading.problems, reading.wishes)
@@ -72,12 +74,15 @@ pub spec fn names_each_limit(spans: [Span], wishes: [Wish], subject: Subject) ->
 // shown together.
 pub proof fn crossed_limits_are_shown(
   reading: Reading,
+  vocabulary: Vocabulary,
   tokens: [Token],
   quantity: Quantity,
   upper: Wish,
   lower: Wish,
 ) {
-  require is_sound(reading, tokens), reading.wishes.has(upper), reading.wishes.has(lower)
+  require is_sound(reading, vocabulary, tokens),
+    reading.wishes.has(upper),
+    reading.wishes.has(lower)
   require limit_on(quantity, upper) is some(below)
     and limit_on(quantity, lower) is some(above)
     and below.high is some(high)

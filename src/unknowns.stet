@@ -1,8 +1,9 @@
 // Decides what unrecognized words do to the "no" and "or" around them.
 
 import ./choices { Choices }
-import ./items { Item, stronger }
+import ./items { Item, are_true_to, stronger }
 import ./likeness { likeness }
+import ./pieces { Piece }
 import ./vocabulary { Vocabulary }
 
 // Removes the unrecognized items that only describe a neighbour or stand alone, and keeps those
@@ -12,6 +13,10 @@ pub fn without_bystanders(
   items: [Item],
   edit choices: Choices,
 ) -> List<Item> {
+  claim every pieces: List<Piece> {
+    if are_true_to(items, pieces) { are_true_to(result, pieces) }
+  }
+
   var kept = List<Item>()
   for next in items {
     var item = next

@@ -99,8 +99,17 @@ pub fn Names.quoted_by(self, token: Token) -> Text? {
   if token.kind is :quoted { copy @id_by_name.get(token.key) } else { none }
 }
 
+// Says that the words are the whole of a name or an alias of `id`, or else one quotation.
+pub spec fn Names.spells(self, words: [Token], id: Text) -> Bool {
+  (words is [only] and only.kind is :quoted) or @spellings.means(words, id)
+}
+
 // Returns the id of each name or alias that begins at `start`, the longest first.
 pub fn Names.matches(self, tokens: [Token], start: Size) -> List<Match<Text>> {
+  claim every found in result {
+    start < found.end <= tokens.size and @spells(tokens[start..found.end], found.meaning)
+  }
+
   token = tokens.get(start) else return []
   if token.kind is not :quoted { return @spellings.matches(tokens, start) }
   if @quoted_by(token) is some(id) { return [Match { meaning: id, end: start + 1 }] }
