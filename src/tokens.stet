@@ -20,6 +20,7 @@ pub data Token { kind: Kind, key: Text, span: Span }
 // Returns tokens that cover all of the phrase but its spaces and the hyphens that join words.
 pub fn tokenize(phrase: Str) -> List<Token> {
   claim are_apart(result.map(token => token.span))
+  claim cover_up_to(result, phrase, phrase.size)
 
   // If one bracket is never closed then nor are the later ones, and looking would take quadratic
   // time.
@@ -27,8 +28,10 @@ pub fn tokenize(phrase: Str) -> List<Token> {
   var tokens = List<Token>(), at: Size = 0
   while char_at(phrase, at) is some(first) {
     invariant every token in tokens { token.span.end <= at }
+    invariant cover_up_to(tokens, phrase, at)
 
     if first.is_space() or is_joining_hyphen(phrase, at) {
+      prove every byte in at..at + first.utf8_size() { is_in_gap(phrase, at, byte) }
       at += first.utf8_size()
       continue
     }
@@ -40,6 +43,20 @@ pub fn tokenize(phrase: Str) -> List<Token> {
   }
 
   tokens
+}
+
+// Each byte before `end` is in a token, or else is part of a space or a dash.
+spec fn cover_up_to(tokens: [Token], phrase: Str, end: Int) -> Bool {
+  every at in 0..end {
+    (any token in tokens { token.span.start <= at < token.span.end })
+      or any start in 0..=at { is_in_gap(phrase, start, at) }
+  }
+}
+
+spec fn is_in_gap(phrase: Str, start: Int, at: Int) -> Bool {
+  phrase.bytes.decode_char(start) is some((c, size))
+    and at < start + size
+    and (c.is_space() or unicode.category(c) is :dash_punctuation)
 }
 
 // Returns the key of the token at `at`, or "" if there's none there that could be grammar.
@@ -148,6 +165,9 @@ fn follows_word(phrase: Str, at: Size) -> Bool {
 }
 
 fn char_at(phrase: Str, at: Size) -> Char? {
+  claim if result is some(c) { phrase.bytes.decode_char(at) == (c, c.utf8_size()) }
+  claim if result is none { at == phrase.size }
+
   var rest = phrase[at..]
   rest.next_char()
 }
