@@ -1,7 +1,7 @@
 // Works out how far "or" reaches on each side.
 
 import ./choices { Choices }
-import ./items { Item, are_true_to }
+import ./items { Item, are_true_to, respects_barriers }
 import ./likeness { likeness, list_commas }
 import ./pieces { Piece }
 import ./vocabulary { Vocabulary }
@@ -11,12 +11,26 @@ pub data Stretch { first: Size, last: Size }
 
 // Sets how each item joins the one before it.
 pub fn group_options(vocabulary: Vocabulary, edit items: [Item], edit choices: Choices) {
+  claim if (old choices).is_spent() {
+    every at in 1..items.size {
+      if borders_entry(old items, at) { items[at].join == (old items)[at].join }
+    }
+  }
+
+  claim respects_barriers(old items, items)
   claim every pieces: List<Piece> {
     if are_true_to(old items, pieces) { are_true_to(items, pieces) }
   }
 
   is_listed = list_commas(vocabulary, items)
   for at in 1..items.size {
+    invariant respects_barriers(old items, items)
+    invariant if (old choices).is_spent() {
+      choices.is_spent() and every index in 1..items.size {
+        if borders_entry(old items, index) { items[index].join == (old items)[index].join }
+      }
+    }
+
     if items[at].link is not :disjunction { continue }
 
     stretches = stretches_around(vocabulary, items, at)
@@ -29,9 +43,20 @@ pub fn group_options(vocabulary: Vocabulary, edit items: [Item], edit choices: C
   }
 }
 
+// Says that a refused entry of a list is at `at` or just before it, with no "or" between the two.
+spec fn borders_entry(items: [Item], at: Int) -> Bool {
+  0 < at < items.size
+    and items[at].link is not :disjunction
+    and ((items[at - 1].is_in_list and items[at - 1].has_no)
+      or (items[at].is_in_list and items[at].has_no))
+}
+
 // Returns what the "or" before `at` may reach, with the likeliest first. That's as far as makes the
 // two sides match, and first without reaching into a list. The last is from comma to comma.
 fn stretches_around(vocabulary: Vocabulary, items: [Item], at: Size) -> List<Stretch> {
+  claim every stretch in result { runs_through(items, at, stretch, may_enter_lists: true) }
+  claim result.size >= 1 and runs_through(items, at, result[0], may_enter_lists: false)
+
   widest = run_around(items, at, may_enter_lists: true)
   matching = matching_sides(vocabulary, items, at, widest)
   likeliest = matching_sides(vocabulary, items, at, run_around(items, at, may_enter_lists: false))
@@ -46,8 +71,16 @@ fn stretches_around(vocabulary: Vocabulary, items: [Item], at: Size) -> List<Str
   stretches
 }
 
+spec fn runs_through(items: [Item], at: Size, stretch: Stretch, may_enter_lists: Bool) -> Bool {
+  stretch.first < at <= stretch.last and every inner in stretch.first + 1..=stretch.last {
+    inner == at or runs_on(items, inner, may_enter_lists)
+  }
+}
+
 // Returns the items that run on from each side of the "or" before `at`, up to a comma or the like.
 fn run_around(items: [Item], at: Size, may_enter_lists: Bool) -> Stretch {
+  claim runs_through(items, at, result, may_enter_lists)
+
   var run = Stretch { first: at - 1, last: at }
   while runs_on(items, run.first, may_enter_lists) { run.first -= 1 }
   while runs_on(items, run.last + 1, may_enter_lists) { run.last += 1 }
@@ -64,6 +97,9 @@ fn runs_on(items: [Item], at: Size, may_enter_lists: Bool) -> Bool {
 // Returns as much of `run` as makes the two sides of the "or" before `at` match. That leaves out
 // the place in "2 bed flat or 3 bed house in Kew".
 fn matching_sides(vocabulary: Vocabulary, items: [Item], at: Size, run: Stretch) -> Stretch {
+  proved require run.first < at <= run.last
+  claim run.first <= result.first < at <= result.last <= run.last
+
   left: Size = at - 1
   var matching = Stretch { first: left, last: at }
   matching.first -= distance_to_likest(vocabulary, items[at], items[run.first..at].reversed())
@@ -104,6 +140,16 @@ fn take_list(
   at: Size,
   edit choices: Choices,
 ) {
+  claim every index, item in old items {
+    items[index].join == item.join
+      or (index > 0
+        and index < is_listed.size
+        and is_listed[index]
+        and not (old items)[index - 1].has_no)
+  }
+
+  claim if (old choices).is_spent() { choices.is_spent() }
+
   var first = at - 1, is_likely = true
   while is_listed[first] and items[first].join is :new_filter and may_lead_list(items[first - 1]) {
     is_alike = likeness(vocabulary, items[first - 1], items[at]) is :alike

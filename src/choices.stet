@@ -13,9 +13,15 @@ pub type Choices {
 
 pub fn Choices.likeliest() -> Choices { Choices {} }
 
+// Says that every question from here on gets its likeliest answer.
+pub spec fn Choices.is_spent(self) -> Bool {
+  every answer in @answers { answer.question < @option_counts.size }
+}
+
 // Returns which of `count` options to take.
 pub fn Choices.pick(edit self, count: Size) -> Size {
   require count > 0
+  claim if (old self).is_spent() { result == 0 and @is_spent() }
 
   if count == 1 { return 0 }
   question = @option_counts.size

@@ -2,7 +2,7 @@
 
 import ./choices { Choices }
 import ./filters { Condition }
-import ./items { Item, are_true_to, leave_no_gaps }
+import ./items { Item, are_true_to, leave_no_gaps, respects_barriers }
 import ./likeness { list_commas }
 import ./pieces { Piece }
 import ./vocabulary { Vocabulary }
@@ -88,6 +88,7 @@ fn bare_place(item: Item) -> Text? {
 
 // "In Camden and Hackney" most likely means either one, though "in Camden, London" means both.
 pub fn choose_among_places(edit items: [Item], edit choices: Choices) {
+  claim respects_barriers(old items, items)
   claim every pieces: List<Piece> {
     if are_true_to(old items, pieces) { are_true_to(items, pieces) }
   }

@@ -69,6 +69,13 @@ pub spec fn leave_no_gaps(items: [Item], pieces: [Piece]) -> Bool {
   }
 }
 
+// An item that follows a barrier is read just as it was. A refusal relies on that.
+pub spec fn respects_barriers(before: [Item], after: [Item]) -> Bool {
+  after.size == before.size and every at, item in before {
+    if item.link is :barrier { after[at] == item }
+  }
+}
+
 // The small words since the last item.
 data Lead {
   link: Link = :adjacent,

@@ -23,6 +23,12 @@ pub fn likeness(vocabulary: Vocabulary, item: Item, other: Item) -> Likeness {
 // Says for each item whether the comma before it may be part of a list that ends in "or", as
 // balcony's is in "garden, balcony or terrace".
 pub fn list_commas(vocabulary: Vocabulary, items: [Item]) -> List<Bool> {
+  claim every at, is_listed in result {
+    if is_listed {
+      at < items.size and items[at].link is :comma and not items[at].has_no
+    }
+  }
+
   var is_listed = List.filled(items.size, false)
   for at in reverse 1..items.size - 1 {
     is_listed[at] = items[at].link is :comma

@@ -1,7 +1,7 @@
 // Works out how far "no" reaches.
 
 import ./choices { Choices }
-import ./items { Item, are_true_to }
+import ./items { Item, are_true_to, respects_barriers }
 import ./likeness { likeness, list_commas }
 import ./pieces { Piece }
 import ./vocabulary { Vocabulary }
@@ -11,6 +11,7 @@ type Reach = stops | probably_stops | probably_continues
 // Carries each "no" on to the items that share it. "No garden or lift" becomes "no garden and no
 // lift".
 pub fn extend_negations(vocabulary: Vocabulary, edit items: [Item], edit choices: Choices) {
+  claim respects_barriers(old items, items)
   claim every pieces: List<Piece> {
     if are_true_to(old items, pieces) { are_true_to(items, pieces) }
   }

@@ -128,6 +128,11 @@ fn are_in_one_group(
 }
 
 fn refuse_entries(pieces: [Piece], edit items: [Item], entries: [Stretch]) {
+  claim every entry in entries { entry.first < items.size and items[entry.first].is_in_list }
+  claim every entry in entries[1..] {
+    items[entry.first].has_no and items[entry.first].link is not :disjunction
+  }
+
   proved require leave_no_gaps(items, pieces)
   claim leave_no_gaps(items, pieces)
   claim if are_true_to(old items, pieces) { are_true_to(items, pieces) }
