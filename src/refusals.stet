@@ -7,8 +7,13 @@ import ./ellipsis { share_along_list }
 import ./filters { Condition, Filter }
 import ./items { Item, are_true_to }
 import ./lists { last_of_floors, words_before, words_between }
+import ./meanings { Home }
 import ./negation { reads_well_after_no }
 import ./pieces { Meaning, Piece }
+import ./readings { Join }
+import ./refusal_rule {
+  all_hold, has, has_no_without, is_well_formed, meets_an_option, refuses_rightly, two_options,
+}
 import ./vocabulary { Vocabulary }
 
 // Makes a floor of each ordinal in a refusal's list of floors, before it's taken for an
@@ -178,6 +183,12 @@ fn is_part_of_an_option(items: [Item], refusal: Stretch) -> Bool {
 }
 
 fn join_items(vocabulary: Vocabulary, pieces: [Piece], edit items: [Item], refusal: Stretch) {
+  claim every at in refusal.first + 1..=refusal.last { items[at].link is :barrier }
+  claim items[refusal.first].link is :barrier | :disjunction
+  claim if is_well_formed(vocabulary, old items, refusal) {
+    every home: Home { refuses_rightly(vocabulary, old items, items, refusal, home) }
+  }
+
   claim if are_true_to(old items, pieces) { are_true_to(items, pieces) }
 
   Stretch { first, last } = refusal
@@ -186,6 +197,19 @@ fn join_items(vocabulary: Vocabulary, pieces: [Piece], edit items: [Item], refus
   // "Without a lift or garden" means with neither, so having either one will do.
   var has_neither = items[second_option].has_no, is_lacking = false
   for at in first + 1..=last {
+    invariant every index, item in items { item.condition == (old items)[index].condition }
+    invariant every index, item in items {
+      first < index < at or item.has_no == (old items)[index].has_no
+    }
+
+    invariant if first < last and has_no_without(old items, refusal) {
+      not has_neither and not is_lacking and every done in first + 1..at { items[done].has_no }
+    }
+
+    invariant if at > first + 1 and is_kind(vocabulary, (old items)[first]) {
+      items[first + 1].has_no != (old items)[first + 1].has_no
+    }
+
     if not shares_with(vocabulary, pieces, items, at) {
       is_lacking = items[at].has_no
       if at > second_option { has_neither = false }
@@ -195,6 +219,11 @@ fn join_items(vocabulary: Vocabulary, pieces: [Piece], edit items: [Item], refus
   }
 
   for at in first + 1..=last {
+    invariant every done in first + 1..at {
+      items[done].join
+        == if done == second_option or has_neither { Join.new_option } else { Join.same_option }
+    }
+
     if at == second_option or has_neither {
       items[at].join = :new_option
     } else {
@@ -214,6 +243,21 @@ fn join_items(vocabulary: Vocabulary, pieces: [Piece], edit items: [Item], refus
   }
 
   items[last].extent.end = pieces[items[last].piece].span.end
+  prove if is_well_formed(vocabulary, old items, refusal) and not has_neither {
+    every home: Home {
+      meets_an_option(home, items, refusal)
+        == (all_hold(home, items, first, second_option - 1)
+          or all_hold(home, items, second_option, last))
+    }
+  } by {
+    two_options(items, refusal, second_option)
+  }
+
+  prove if is_well_formed(vocabulary, old items, refusal) and second_option == first + 1 {
+    every home: Home {
+      has(home, items[first]) or meets_an_option(home, items, refusal)
+    }
+  }
 }
 
 // The "without" in "no flats without a lift, garden or parking" refuses nothing, so the entries
