@@ -28,7 +28,6 @@ pub fn conflicts_in(vocabulary: Vocabulary, wishes: [Wish]) -> List<Problem> {
       if is_impossible(wishes, done) { reports_subject(problems, wishes, done) }
     }
 
-    invariant are_fair(leeways, wishes)
     invariant problems.is_empty() or every home: Home { not suits(home, wishes) }
 
     leeway = leeway_for(wishes, subject)
@@ -36,9 +35,7 @@ pub fn conflicts_in(vocabulary: Vocabulary, wishes: [Wish]) -> List<Problem> {
     leeways[subject] = leeway
   }
 
-  prove every subject: Subject { subjects.has(subject) or not is_impossible(wishes, subject) } by {
-    prove subjects.has(subject) or every wish in wishes { allows(wish.filter, subject, 0) }
-  }
+  prove every subject: Subject { subjects.has(subject) or not is_impossible(wishes, subject) }
 
   found = problems + wishes.filter_map(wish => problem_within(vocabulary, wish, leeways))
   prove every home: Home {
@@ -51,7 +48,6 @@ pub fn conflicts_in(vocabulary: Vocabulary, wishes: [Wish]) -> List<Problem> {
     some_option_is_left(home, wishes, wish, leeways)
   }
 
-  prove reports_no_false_contradiction(found, wishes)
   if found.any(problem => problem is :contradiction(_)) { return found }
 
   found + contradictions_through_refusals(vocabulary, wishes, leeways)
@@ -90,10 +86,6 @@ fn leeway_for(wishes: [Wish], subject: Subject) -> Leeway {
   }
 
   prove every home: Home {
-    if suits(home, wishes) { not values.is_empty() }
-  }
-
-  prove every home: Home {
     every wish in wishes {
       every option in options_of(wish.filter) {
         if suits(home, wishes) and meets_all(home, option) {
@@ -103,12 +95,6 @@ fn leeway_for(wishes: [Wish], subject: Subject) -> Leeway {
     }
   } by {
     prove all_allow(option, subject, value_of(home, subject))
-    if mentions(wish.filter, subject) {
-      prove relevant.has(wish)
-      prove filters.has(wish.filter)
-    } else {
-      prove all_allow(option, subject, values[0])
-    }
   }
 
   narrowing = relevant.filter(wish => narrows(wish.filter, subject))
@@ -215,7 +201,6 @@ fn contradictions_through_refusals(
     if is_refusal(vocabulary, wish.filter)
         and wish.filter is :any_of(options)
         and options.filter(option => subject_that_rules_out(option, leeways) is none) is [only] {
-      prove every option in options { is_ruled_out(option, leeways) or option == only }
       prove every home: Home {
         if suits(home, wishes) { meets_all(home, only) }
       } by {

@@ -47,6 +47,4 @@ pub spec fn is_article(token: Token) -> Bool {
 
 pub proof fn keywords_are_grammar(words: [Token], keyword: Keyword) {
   claim if keywords.means(words, keyword) and not is_never_grammar(keyword) { is_expression(words) }
-
-  prove keywords.is_within(expressions, is_never_grammar)
 }

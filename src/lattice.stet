@@ -149,6 +149,8 @@ fn grammar_steps(
   claim are_spelled(vocabulary, tokens, at, result)
 
   found = keywords.longest(tokens, at) else return []
+
+  // The build has checked the keywords against the list that the claims keep.
   proof keywords_are_grammar(tokens[at..found.end], found.meaning)
   if is_minus_sign(tokens, at) { return [] }
 

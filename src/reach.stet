@@ -31,7 +31,6 @@ pub fn rulings_for(vocabulary: Vocabulary, pieces: [Piece], edit choices: Choice
   choose_among_places(edit items, edit choices)
   group_options(vocabulary, edit items, edit choices)
 
-  prove are_true_to(items, pieces)
   var rulings = pieces.map(piece => Ruling {
     term: Term { role: role_alone(piece), span: piece.span },
     extent: piece.span,

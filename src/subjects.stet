@@ -86,6 +86,7 @@ pub fn allowed_values(filters: [Filter], subject: Subject) -> List<Amount> {
     some_point_passes(filters, [], subject, points, value)
   }
 
+  // An option is one more thing that the lowered value still meets.
   prove every filter in filters {
     every option in options_of(filter) {
       every value: Amount {

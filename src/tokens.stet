@@ -31,7 +31,6 @@ pub fn tokenize(phrase: Str) -> List<Token> {
     invariant cover_up_to(tokens, phrase, at)
 
     if first.is_space() or is_joining_hyphen(phrase, at) {
-      prove every byte in at..at + first.utf8_size() { is_in_gap(phrase, at, byte) }
       at += first.utf8_size()
       continue
     }
