@@ -1,6 +1,7 @@
 // Tries the rules on jumbled phrases, where the claims stop short of them.
 
 import /homesearch { Phrasebook }
+import /src/filters { Condition }
 import /src/readings { Reading }
 import /src/settings { Settings }
 import /src/spans { Span }
@@ -84,6 +85,33 @@ test "a word that isn't grammar by itself is shown wherever it stands" {
         expect shows(reading, word, at)
       }
     }
+  }
+}
+
+// The claims let "no" and "or" be grammar, and don't say that they then do anything.
+test "a no or an or that isn't shown acts on the next condition" (jumble: Jumble, seed: u64) {
+  phrase = phrase_for(jumble, seed)
+  for reading in book().parse(phrase).readings {
+    var lead = List<Text>()
+    for term in reading.terms {
+      words = term.span.text_in(phrase)
+      if term.role is :grammar { lead.push(words) }
+      :condition(condition) = term.role else continue
+
+      // Two noes cancel out, as they do in "not over 1km from Kew" and "no flats without a lift".
+      noes = lead.count(word => word is "no" | "not" | "nor" | "avoid" | "without" | "can't be")
+      is_radius = condition.quality is :place(_, :within_metres(_))
+      if noes == 1 and not lead.has("without") and not is_radius { expect condition.is_negated }
+
+      // An "or" may just pass a "no" on.
+      if lead.has("or") and noes == 0 and not is_radius and not condition.is_negated {
+        expect reading.wishes.any(wish => wish.span.covers(term.span) and wish.filter is :any_of(_))
+      }
+
+      lead.clear()
+    }
+
+    expect not lead.any(word => word is "no" | "not" | "or")
   }
 }
 
