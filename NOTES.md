@@ -55,6 +55,7 @@ Names
   for no garden. "In" may also lead to a feature or a limit, as in "in good condition".
 - Punctuation and a fixed list of small words, such as "a", "home" and "looking for", are passed over
   without being reported.
+- If the feature after "don't need" begins a place's name, the whole name is unrecognized with it.
 - Text in square brackets is always unrecognized. A rewrite puts unrecognized words there if they
   would otherwise change their meaning.
 
