@@ -68,7 +68,8 @@ No and or
 - "Or" first reaches as far as makes its two sides match. From comma to comma is a competing reading.
 - "In Camden and Hackney" and "in Camden, Hackney" first mean either. With "in" twice they mean both.
 - "Outside", "far from" and "not near" rule out each place of a list that ends in "or" or "and", at
-  the same distance. After any other comma a place is an address, so "outside Kew, London" is in London.
+  the same distance. After any other comma a place is an address, so "outside Kew, London" is in
+  London.
 - A "no" or an "or" with nothing known to act on is unrecognized, and so is "don't need a garden".
 - Parentheses only tie conditions that go together. Any others are reported, and the rest is read.
 

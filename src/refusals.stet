@@ -281,6 +281,7 @@ fn set_apart_next(
   at: Size,
   edit choices: Choices,
 ) {
+  claim items[at].link is :barrier or (old items)[at].link is :disjunction
   claim if are_true_to(old items, pieces) { are_true_to(items, pieces) }
 
   next = items[at]
