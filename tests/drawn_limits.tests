@@ -223,3 +223,73 @@ test "a distance is the nearest whole number of metres" (tenths: u16, length: Le
     expect filters_of(phrase) == [:one(Condition { ..within, is_negated: true })]
   }
 }
+
+// A wish that begins with a number, which may be some way from its unit.
+type Numbered =
+  | limit(Limit)
+  | range(Number, last_size: Multiple, unit: u8)
+  | choice(Number, last_size: Multiple, unit: u8)
+  | at_least(Number, unit: u8)
+  | distance(Multiple)
+
+fn Numbered.number(self) -> Number? {
+  match self {
+    :limit(limit) => limit.number
+    :range(number, _, _) | :choice(number, _, _) | :at_least(number, _) => number
+    :distance(_) => none
+  }
+}
+
+fn Numbered.words(self) -> Text {
+  match self {
+    :limit(limit) => limit.words()
+    :range(first, size, unit) => {
+      last = Number { ..first, size }
+      joint = if last.digits()[0].is_letter() or unit % 2 == 0 { " to " } else { "-" }
+      first.digits() + joint + last.with_unit(last.digits(), unit)
+    }
+    :choice(first, size, unit) => {
+      last = Number { ..first, size }
+      opening = if first.quantity.is_count {
+        "{first.digits()}, ".repeat(unit % 2) + first.digits()
+      } else {
+        first.with_unit(first.digits(), unit)
+      }
+
+      "{opening} or {last.with_unit(last.digits(), unit)}"
+    }
+    :at_least(number, unit) => if number.quantity is :price {
+      number.with_unit(number.digits(), unit) + "+"
+    } else {
+      number.with_unit("{number.digits()}+", unit).replace("+-", "+ ")
+    }
+    :distance(size) => "{size} miles from Kew"
+  }
+}
+
+// It's drawn from 100,000 up, since "area: 800 - 20,000" may well be a range.
+fn Numbered.with_likely_price(self) -> Numbered {
+  match self {
+    :limit(limit) => :limit(Limit { ..limit, number: limit.number.with_likely_price() })
+    :range(first, size, unit) => :range(first.with_likely_price(), size, unit)
+    :choice(first, size, unit) => :choice(first.with_likely_price(), size, unit)
+    :at_least(number, unit) => :at_least(number.with_likely_price(), unit)
+    :distance(_) => self
+  }
+}
+
+fn Number.with_likely_price(self) -> Number {
+  if @quantity is :price { Number { ..self, size: max(@size, 100) } } else { self }
+}
+
+test "a dash parts wishes about two things just as a semicolon does" (
+  first: Numbered,
+  second: Numbered,
+) {
+  if first.number()?.quantity == second.number()?.quantity { return }
+
+  (left, right) = (first.with_likely_price().words(), second.with_likely_price().words())
+  for dash in [" - ", " – "] {
+    expect filters_of("{left}{dash}{right}") == filters_of("{left}; {right}")
+  }
+}
