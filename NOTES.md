@@ -40,7 +40,10 @@ Numbers
   does alone. Those words aren't reported.
 - Distances are rounded to whole metres, and "under 1km from" is the same as "within 1km of".
 - A backwards range, such as "500-400k", is kept and reported. It isn't swapped.
-- A hyphen that touches a word counts as a space, so "two-three bed" is no range, and "two" is reported.
+- A hyphen between a word or number and a letter counts as a space, so "two-three bed" is no range, and
+  "two" is reported. One before a digit is a dash, so "Zone-2" isn't Zone 2.
+- A dash makes no range if the number after it is of something else, as in "2 bed - 80-100 sqm" and
+  "£450k - 10 minutes away". After a labelled area, only 100,000 or more is taken for a price.
 - "Plus" before another wish means "and", and so does a "+" with a space before it.
 
 Names

@@ -1,10 +1,11 @@
 // Reads a limit on a quantity, such as "2-3 bed", "under 450k" or "beds: 2+".
 
-import ./figures { Figure, Scale, Unit, read_number }
+import ./figures { Figure, Unit, read_number }
 import ./filters { Amount, Condition, Quantity, Range }
 import ./lexicon { Lexicon, Match }
 import ./settings { AreaUnit, Settings }
 import ./pieces { Meaning, Step }
+import ./ranges { are_two_wishes, make_a_range, scaled_like }
 import ./spellings { name_meant }
 import ./tokens { Token, key_at }
 
@@ -101,8 +102,15 @@ fn read_limit(tokens: [Token], start: Size) -> Limit? {
   if may_be_range
       and is_joined
       and read_figure(tokens, first.end + 1, label, has_colon) is some(last)
-      and make_a_range(first, last) {
-    return Limit { label, comparison: none, first: scaled_like(first, last), last, end: last.end }
+      and make_a_range(first, last)
+      and not are_two_wishes(tokens, label, first, last) {
+    return Limit {
+      label,
+      comparison: none,
+      first: scaled_like(first, last, label),
+      last,
+      end: last.end,
+    }
   }
 
   if is_between { return none }
@@ -146,6 +154,11 @@ fn read_figure(tokens: [Token], at: Size, label: Quantity?, has_colon: Bool) -> 
   if suits { number } else { none }
 }
 
+// Returns the number with its unit, which may follow a comparison, as in "2+ bed".
+pub fn with_later_unit(tokens: [Token], number: Figure) -> Figure? {
+  number.with_unit_at(tokens, suffixes.longest(tokens, number.end)?.end else number.end)
+}
+
 fn suffix_at(tokens: [Token], at: Size) -> Match<Comparison>? {
   suffix = try suffixes.longest(tokens, at)
   next = tokens.get(at + 1) else return suffix
@@ -159,33 +172,6 @@ fn suffix_at(tokens: [Token], at: Size) -> Match<Comparison>? {
   }
 
   if is_suffix { suffix } else { none }
-}
-
-// Says whether two figures measure the same thing, as those in "2 bed - 450k" don't.
-fn make_a_range(first: Figure, last: Figure) -> Bool {
-  match (first.unit, last.unit) {
-    (some(unit), some(other)) => unit == other
-    (none, none) => true
-    (none, some(:bedrooms | :bathrooms | :floor)) => first.could_be_count()
-    (some(:bedrooms | :bathrooms | :floor), none) => last.could_be_count()
-    (none, some(:money(_))) | (some(:money(_)), none) =>
-      not first.is_ordinal and not last.is_ordinal
-    (none, some(:area(_) | :length(_))) => first.scale is :ones or first.scale == last.scale
-    (some(:area(_) | :length(_)), none) => false
-  }
-}
-
-// The first figure is in thousands in both "400-450k" and "900-1.2m".
-fn scaled_like(first: Figure, last: Figure) -> Figure {
-  if first.scale is not :ones or not first.is_below(1000) { return first }
-
-  is_in_thousands = last.scale is :millions and not first.is_below(100) and last.is_below(100)
-  scale: Scale = if is_in_thousands { :thousands } else { last.scale }
-  if last.unit is some(:area(_)) and not first.is_below(100) {
-    first
-  } else {
-    Figure { ..first, scale }
-  }
 }
 
 fn step_for(settings: Settings, limit: Limit) -> Step {
@@ -218,7 +204,7 @@ fn quantity_of(settings: Settings, limit: Limit) -> Quantity? {
   if limit.label is none and is_price { :price } else { limit.label }
 }
 
-table measured_by(unit: Unit) -> Quantity? {
+pub table measured_by(unit: Unit) -> Quantity? {
   :money(_)  => :price
   :bedrooms  => :bedrooms
   :bathrooms => :bathrooms

@@ -9,6 +9,7 @@ test dashes {
   "2 bed - ground or first floor" => "bedrooms=2 (floor=0|floor=1)"
   "£450k - 2 or 3 bed"            => "price<=450000 (bedrooms=2|bedrooms=3)"
   "450000 - 800 sq ft"            => "price<=450000 area>=800"
+  "95000 - 2 or 3 bed"            => "price<=95000 (bedrooms=2|bedrooms=3)"
   "bedrooms: 3 - 450k"            => "bedrooms=3 price<=450000"
   "price: 450k - 2 bed"           => "price<=450000 bedrooms=2"
   "2 bed - 10 minutes away"       => "bedrooms=2 ?<10 minutes away>"
