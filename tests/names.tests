@@ -1,5 +1,7 @@
+import /homesearch { Phrasebook }
 import /src/settings { Settings }
-import ./portal { book, reading_of, readings }
+import /src/vocabulary { Place }
+import ./portal { book, reading_of, readings, show }
 
 fn names(phrase: Str) -> Text { readings(phrase) }
 
@@ -50,4 +52,13 @@ test "the caller is told when there may be more readings" {
     parsed = book(Settings { max_readings: limit }).parse("pool pool pool")
     expect parsed.readings.size == min(limit, 8) and parsed.may_have_more == (limit < 8)
   }
+}
+
+test "a limit leaves a place the first word of its name" {
+  places = ["Mile End", "Grand Avenue", "Nine Elms"].map(name => Place { id: name, name })
+  london = Phrasebook.new(places, [], Settings {})
+  expect london.parse("under 450k Mile End").readings.map(show) == ["price<=449999 in:Mile End"]
+  expect london.parse("£450,000 Grand Avenue").readings.map(show)
+    == ["price<=450000 in:Grand Avenue"]
+  expect london.parse("beds: 2 - Nine Elms").readings.map(show) == ["bedrooms=2 in:Nine Elms"]
 }
