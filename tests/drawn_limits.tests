@@ -1,8 +1,10 @@
 // Draws a limit or a distance, types it in one of the ways that people do, and checks the values
 // that pass. The wordings are written out here, so a slip in the library's own lists shows.
 
+import /homesearch { Phrasebook }
 import /src/filters { Condition, Filter, Quantity }
 import /src/settings { Settings }
+import /src/vocabulary { Place }
 import ./portal { book }
 
 table Comparison | prefixes: Str | suffixes: Str {
@@ -292,4 +294,21 @@ test "a dash parts wishes about two things just as a semicolon does" (
   for dash in [" - ", " – "] {
     expect filters_of("{left}{dash}{right}") == filters_of("{left}; {right}")
   }
+}
+
+// Each could go on from the limit before it.
+const first_words =
+  "Mile|Metre|Grand|Million|K|Euro|Square Foot|Bath|Floor|Max|Tops|Plus|Or More|To Nine"
+
+test "a limit and a place mean the same with no comma between them" (limit: Limit, n: u8) {
+  // Before a word, "plus" means "and", and "and up" may begin another limit.
+  if limit.words().ends_with("plus") or limit.words().ends_with("and up") { return }
+
+  name = "{one_of(first_words, n)} End"
+  phrasebook = Phrasebook.new([Place { id: "End", name }], [], Settings {})
+  apart = phrasebook.parse("{limit.words()}, {name}").readings[0]
+  expect apart.wishes.size == 2 and apart.problems.is_empty()
+  expect phrasebook.parse("{limit.words()} {name}").readings.any(reading => {
+    reading.filters() == apart.filters() and reading.problems.is_empty()
+  })
 }
