@@ -34,7 +34,8 @@ Numbers
 - Prices, rooms and floors are whole numbers. "1.5 bath", "under 0 beds" and a price in another
   currency are unrecognized.
 - 100 or more rooms or floors needs a label with a colon, as in "beds: 100".
-- "m" is metres from 100 up or before "of", "from" or "to" and a name. Otherwise it's millions.
+- "m" is metres from 100 up or before "of", "from" or "to" and a name. Otherwise it's millions, as
+  it always is after a currency sign or a label such as "budget".
 - The ground floor is floor 0, and the first floor is floor 1.
 - A choice or list of floors means the same after "on", "at" or "in", with or without "the", as it
   does alone. Those words aren't reported.
@@ -53,6 +54,7 @@ Names
   and a feature comes before a place that has no "in" or "near".
 - A place's words may be a feature in a competing reading, so a village called Pool doesn't stop
   anyone asking for a pool.
+- A name may begin with a word that could end a limit, as in "under 450k Mile End".
 - A listed feature, such as "ground floor", takes the place of a limit with the same words.
 - Words after "in" or "near" that aren't a listed place are unrecognized, so "near Garden Lane" asks
   for no garden. "In" may also lead to a feature or a limit, as in "in good condition".

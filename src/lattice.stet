@@ -3,7 +3,7 @@
 import ./choices { Choices }
 import ./grammar { keywords_are_grammar }
 import ./keywords { keywords }
-import ./limits { labelling_at, limit_steps, read_radius }
+import ./limits { labelling_at, read_radius }
 import ./names
 import ./pieces { Piece, Step }
 import ./spans { are_apart }
@@ -112,11 +112,12 @@ fn steps_at(
   named = longest_first(features + places)
   skip = Step { meaning: :unknown, end: at + 1 }
 
+  limits = names.limit_steps_among_names(vocabulary, tokens, at)
   if read_radius(tokens, at) is some(radius) {
-    return names.steps_after_radius(vocabulary, tokens, radius) + named
+    usable = limits.filter(step => step.meaning is :condition(_))
+    return names.steps_after_radius(vocabulary, tokens, radius) + usable + named
   }
 
-  limits = limit_steps(vocabulary.settings, tokens, at)
   if not limits.is_empty() {
     return match labelling_at(tokens, at) {
       :with_colon => limits + named

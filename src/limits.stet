@@ -145,6 +145,11 @@ fn read_figure(tokens: [Token], at: Size, label: Quantity?, has_colon: Bool) -> 
   quantity = label else return (with_unit else number)
   if with_unit?.unit is some(unit) and measured_by(unit) == quantity { return with_unit }
 
+  // After "budget", the "m" in "2m to spend" isn't metres.
+  if quantity is :price and number.scale is :ones and key_at(tokens, number.end) == "m" {
+    return Figure { ..number, scale: :millions, end: number.end + 1 }
+  }
+
   suits = if quantity.is_count {
     number.unit is none and (has_colon or number.could_be_count())
   } else {

@@ -27,6 +27,25 @@ pub fn bare_place_steps(vocabulary: Vocabulary, tokens: [Token], at: Size) -> Li
     .map(found => Step { meaning: :bare_place(found.meaning), end: found.end })
 }
 
+// Reads the limit at `at`, and then as much of it as comes before a name that needs its last words.
+// So "under 450k Mile End" can be a price and a place.
+pub fn limit_steps_among_names(vocabulary: Vocabulary, tokens: [Token], at: Size) -> List<Step> {
+  claim are_spelled(vocabulary, tokens, at, result)
+
+  var steps = limit_steps(vocabulary.settings, tokens, at)
+  end = steps.map(step => step.end).max() else return []
+  for cut in reverse at + 1..min(end + 1, tokens.size) {
+    named = feature_steps(vocabulary, tokens, cut) + bare_place_steps(vocabulary, tokens, cut)
+    if named.all(name => name.end < end) { continue }
+
+    for step in limit_steps(vocabulary.settings, tokens[..cut], at) {
+      if step.meaning is :condition(_) { steps.push_unique(step) }
+    }
+  }
+
+  steps
+}
+
 // Reads what follows a word such as "in" or "near", which ends at `at`. If it isn't a listed place,
 // it's taken for an unlisted one, so that "near Garden Lane" doesn't ask for a garden.
 pub fn steps_after_preposition(

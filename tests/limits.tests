@@ -39,6 +39,7 @@ test limits {
   // Labels
   "beds 2 baths 1"                        => "bedrooms=2 bathrooms=1"
   "beds: 2-3, max budget of 900"          => "bedrooms=2..3 price<=900"
+  "budget: 2m to spend"                   => "price<=2000000 ?<to spend>"
   "bathrooms: 100"                        => "bathrooms=100"
   "top floor 2 bed"                       => "bedrooms=2 ?<top floor> / floor=2 ?<top> ?<bed>"
 

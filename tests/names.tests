@@ -55,10 +55,12 @@ test "the caller is told when there may be more readings" {
 }
 
 test "a limit leaves a place the first word of its name" {
-  places = ["Mile End", "Grand Avenue", "Nine Elms"].map(name => Place { id: name, name })
+  places =
+    ["Mile End", "Grand Avenue", "Nine Elms", "To Kwa Wan"].map(name => Place { id: name, name })
   london = Phrasebook.new(places, [], Settings {})
   expect london.parse("under 450k Mile End").readings.map(show) == ["price<=449999 in:Mile End"]
   expect london.parse("£450,000 Grand Avenue").readings.map(show)
     == ["price<=450000 in:Grand Avenue"]
   expect london.parse("beds: 2 - Nine Elms").readings.map(show) == ["bedrooms=2 in:Nine Elms"]
+  expect london.parse("1.2m To Kwa Wan").readings.map(show) == ["price<=1200000 in:To Kwa Wan"]
 }
