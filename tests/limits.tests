@@ -85,3 +85,18 @@ test "a listed feature takes the place of a limit with the same words" {
   listed = Phrasebook.new([], [Feature { id: "low", name: "ground floor" }], Settings {})
   expect listed.parse("ground floor, 1st floor").readings.map(show) == ["low floor=1"]
 }
+
+fn trailing_comparisons(phrase: Str) -> Text { readings(phrase) }
+
+test trailing_comparisons {
+  "£300k plus in Kew"         => "price>=300000 in:Kew / price<=300000 in:Kew"
+  "3 bed plus or house"       => "(bedrooms>=3|house) / (bedrooms=3|house)"
+  "3 bed plus house"          => "bedrooms=3 house / bedrooms>=3 house"
+  "2-3 bed+"                  => "bedrooms>=2"
+  "£400-450k or more"         => "price>=400000"
+  "450k or under 2 bed"       => "price<=450000 bedrooms=2 / (price<=450000|bedrooms<=1)"
+  "2nd floor and above 2 bed" => "floor=2 bedrooms>=3 / floor>=2 bedrooms=2"
+
+  "2 bed and under 450k"      => "bedrooms=2 price<=449999"
+  "300k or over 500k"         => "(price<=300000|price>=500001)"
+}
