@@ -301,9 +301,6 @@ const first_words =
   "Mile|Metre|Grand|Million|K|Euro|Square Foot|Bath|Floor|Max|Tops|Plus|Or More|To Nine"
 
 test "a limit and a place mean the same with no comma between them" (limit: Limit, n: u8) {
-  // Before a word, "plus" means "and", and "and up" may begin another limit.
-  if limit.words().ends_with("plus") or limit.words().ends_with("and up") { return }
-
   name = "{one_of(first_words, n)} End"
   phrasebook = Phrasebook.new([Place { id: "End", name }], [], Settings {})
   apart = phrasebook.parse("{limit.words()}, {name}").readings[0]
@@ -311,4 +308,29 @@ test "a limit and a place mean the same with no comma between them" (limit: Limi
   expect phrasebook.parse("{limit.words()} {name}").readings.any(reading => {
     reading.filters() == apart.filters() and reading.problems.is_empty()
   })
+}
+
+const sequels =
+  "in Kew|near Kew|with a lift|house|a garden|no lift|Camden|2 bath|2-3 bath|under 2 bath"
+
+test "a comparison after a limit is offered whatever follows it" (
+  number: Number,
+  comparison: Suffixed,
+  spelling: u8,
+  n: u8,
+) {
+  words = Limit { number, wording: :suffix(comparison), unit: 0, spelling }.words()
+  sequel =
+    one_of(sequels, n).replace("bath", if number.quantity is :bathrooms { "bed" } else { "bath" })
+  apart = filters_of("{words}; {sequel}")
+  expect book().parse("{words} {sequel}").readings.any(reading => reading.filters() == apart)
+}
+
+test "a range that's followed by or more has no top" (first: Number, size: Multiple, spelling: u8) {
+  range = Numbered.range(first, size, 0).words()
+  suffix = one_of(Comparison.at_least.suffixes, spelling)
+  [only] = filters_of("{range} {suffix}") else panic("it isn't one filter")
+  for value in values_around(first.amount()) {
+    expect passes(only, first.quantity, value) == (value >= first.amount())
+  }
 }
