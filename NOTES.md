@@ -45,7 +45,11 @@ Numbers
   "two" is reported. One before a digit is a dash, so "Zone-2" isn't Zone 2.
 - A dash makes no range if the number after it is of something else, as in "2 bed - 80-100 sqm" and
   "£450k - 10 minutes away". After a labelled area, only 100,000 or more is taken for a price.
-- "Plus" before another wish means "and", and so does a "+" with a space before it.
+- "Plus" between a limit and another wish first means "and", and so does a "+" with a space before it.
+  "At least" is a competing reading, which comes first for "plus" before "in", "near", "with" or "or".
+- A "+" or an "or more" after a range takes away its top, so "2-3 bed+" is two or more.
+- "Or under" and the like, between limits on two things, have a reading for each. But "under" or
+  "over" between a count and a price or an area, as in "2 bed or under 450k", only goes with the second.
 
 Names
 - Case, accents, apostrophes and hyphens don't matter. A name's other punctuation may all be left out.

@@ -2,7 +2,8 @@
 
 import ./figures { Figure, Unit, read_number }
 import ./filters { Amount, Condition, Quantity, Range }
-import ./lexicon { Lexicon, Match }
+import ./keywords { keywords }
+import ./lexicon { Lexicon }
 import ./settings { AreaUnit, Settings }
 import ./pieces { Meaning, Step }
 import ./ranges { are_two_wishes, make_a_range, scaled_like }
@@ -10,8 +11,10 @@ import ./spellings { name_meant }
 import ./tokens { Token, key_at }
 
 type Comparison = under | at_most | exactly | at_least | over
+type Chance = nil | unlikely | likely | certain
 
-// A limit as it was typed. It's a range if it has a `last` figure.
+// A limit as it was typed. It's a range if it has a `last` figure, and a comparison then opens its
+// top, as in "2-3 bed+".
 data Limit { label: Quantity?, comparison: Comparison?, first: Figure, last: Figure?, end: Size }
 
 const prefixes: Lexicon<Comparison> = Lexicon<Comparison>.of([
@@ -47,14 +50,18 @@ pub fn limit_steps(settings: Settings, tokens: [Token], start: Size) -> List<Ste
 
   limit = read_limit(tokens, start) else return []
   plain = step_for(settings, limit)
-  if limit.comparison is not none or limit.last is not none { return [plain] }
+  suffix = suffixes.longest(tokens, limit.end) else return [plain]
+  if limit.comparison is not none or (limit.last is not none and suffix.meaning is not :at_least) {
+    return [plain]
+  }
 
-  suffix = suffix_at(tokens, limit.end) else return [plain]
   suffixed = step_for(settings, Limit { ..limit, comparison: suffix.meaning, end: suffix.end })
-  if read_limit(tokens, limit.end) is none { return [suffixed] }
-
-  // The "max" in "450k max 2 bed" could go either way, and is likelier to go with the price.
-  if quantity_of(settings, limit) == :price { [suffixed, plain] } else { [plain, suffixed] }
+  match chance_of_suffix(settings, tokens, limit, suffix.meaning) {
+    :certain => [suffixed]
+    :likely => [suffixed, plain]
+    :unlikely => [plain, suffixed]
+    :nil => [plain]
+  }
 }
 
 // A distance such as "within 2 miles of", whose place should begin at `end`. `metres` is none if it
@@ -161,22 +168,79 @@ fn read_figure(tokens: [Token], at: Size, label: Quantity?, has_colon: Bool) -> 
 
 // Returns the number with its unit, which may follow a comparison, as in "2+ bed".
 pub fn with_later_unit(tokens: [Token], number: Figure) -> Figure? {
-  number.with_unit_at(tokens, suffixes.longest(tokens, number.end)?.end else number.end)
+  number.with_unit_at(tokens, after_suffix(tokens, number.end))
 }
 
-fn suffix_at(tokens: [Token], at: Size) -> Match<Comparison>? {
-  suffix = try suffixes.longest(tokens, at)
-  next = tokens.get(at + 1) else return suffix
-  ends_wish = next.kind is :mark and read_number(tokens, at + 1) is none
-  is_suffix = match key_at(tokens, at) {
-    // These begin another wish in "2 bed and under 450k" and "2 bed + garden".
-    "or" | "and" => read_limit(tokens, at + 1) is none
-    "+" => ends_wish or (tokens[at - 1].touches(tokens[at]) and not tokens[at].touches(next))
-    "plus" => ends_wish
-    else => true
+// Passes over any words at `at` such as "max" or "or more".
+pub fn after_suffix(tokens: [Token], at: Size) -> Size { suffixes.longest(tokens, at)?.end else at }
+
+// Says whether the comparison after a limit is its own. It may begin the next limit, as in "2 bed
+// and under 450k", or just join two wishes, as in "2 bed + garden".
+fn chance_of_suffix(
+  settings: Settings,
+  tokens: [Token],
+  limit: Limit,
+  suffix: Comparison,
+) -> Chance {
+  match key_at(tokens, limit.end) {
+    "+" | "plus" => chance_of_plus(tokens, limit.end)
+    "or" | "and" => chance_after_joint(settings, tokens, limit, suffix)
+    _ if read_limit(tokens, limit.end) is none => :certain
+    // The "max" in "450k max 2 bed" could go either way, and is likelier to go with the price.
+    _ if quantity_of(settings, limit) == :price and limit.last is none => :likely
+    else => :unlikely
+  }
+}
+
+fn chance_after_joint(
+  settings: Settings,
+  tokens: [Token],
+  limit: Limit,
+  suffix: Comparison,
+) -> Chance {
+  with_comparison = read_limit(tokens, limit.end + 1) else return :certain
+
+  // The next limit may be longer without the comparison, as in "450k or under 2-3 bed".
+  rest = read_limit(tokens, after_suffix(tokens, limit.end))
+  next = if rest is some(range) and range.end > with_comparison.end {
+    range
+  } else {
+    with_comparison
   }
 
-  if is_suffix { suffix } else { none }
+  quantity = quantity_of(settings, limit) else return :nil
+  other = quantity_of(settings, next) else return :nil
+
+  // The writer relies on "2 bed or under £450k" having one reading.
+  is_as_written =
+    quantity.is_count and not other.is_count and key_at(tokens, limit.end + 1) is "under" | "over"
+
+  if other == quantity or is_as_written { return :nil }
+
+  // The "or under" in "450k or under 2 bed" only says what a price means anyway.
+  if key_at(tokens, limit.end) == "or" and suffix == usual_comparison(quantity) {
+    :likely
+  } else {
+    :unlikely
+  }
+}
+
+fn chance_of_plus(tokens: [Token], at: Size) -> Chance {
+  next = tokens.get(at + 1) else return :certain
+  if next.kind is :mark and read_number(tokens, at + 1) is none { return :certain }
+
+  if tokens[at].kind is :mark {
+    return if tokens[at - 1].touches(tokens[at]) and not tokens[at].touches(next) {
+      :certain
+    } else {
+      :unlikely
+    }
+  }
+
+  match keywords.longest(tokens, at + 1)?.meaning {
+    some(:inside | :near | :including | :conjunction | :disjunction | :stop) => :likely
+    else => :unlikely
+  }
 }
 
 fn step_for(settings: Settings, limit: Limit) -> Step {
@@ -228,7 +292,7 @@ table usual_comparison(quantity: Quantity) -> Comparison {
 
 fn range_of(settings: Settings, limit: Limit, usually: Comparison) -> Range? {
   amount = try amount_of(settings, limit.first, limit.unit())
-  if limit.last is some(last) {
+  if limit.last is some(last) and limit.comparison is none {
     return Range { low: amount, high: try amount_of(settings, last, limit.unit()) }
   }
 

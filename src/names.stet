@@ -2,7 +2,7 @@
 
 import ./filters { Condition, Distance }
 import ./keywords { keywords }
-import ./limits { Radius, limit_steps, read_radius }
+import ./limits { Radius, after_suffix, limit_steps, read_radius }
 import ./pieces { Step }
 import ./spellings { are_spelled, follow_preposition }
 import ./tokens { Token, key_at }
@@ -27,14 +27,14 @@ pub fn bare_place_steps(vocabulary: Vocabulary, tokens: [Token], at: Size) -> Li
     .map(found => Step { meaning: :bare_place(found.meaning), end: found.end })
 }
 
-// Reads the limit at `at`, and then as much of it as comes before a name that needs its last words.
-// So "under 450k Mile End" can be a price and a place.
+// Reads the limit at `at`, and reads it again as if the phrase ended before each name that's in or
+// just after it. So "450k Mile End" and "450k or under Seven Sisters" can be a price and a place.
 pub fn limit_steps_among_names(vocabulary: Vocabulary, tokens: [Token], at: Size) -> List<Step> {
   claim are_spelled(vocabulary, tokens, at, result)
 
   var steps = limit_steps(vocabulary.settings, tokens, at)
   end = steps.map(step => step.end).max() else return []
-  for cut in reverse at + 1..min(end + 1, tokens.size) {
+  for cut in reverse at + 1..min(after_suffix(tokens, end) + 1, tokens.size) {
     named = feature_steps(vocabulary, tokens, cut) + bare_place_steps(vocabulary, tokens, cut)
     if named.all(name => name.end < end) { continue }
 

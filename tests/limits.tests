@@ -21,8 +21,8 @@ test limits {
   "3 bed or fewer, 3rd floor and up"      => "bedrooms<=3 floor>=3"
   "from 300k up to 450k"                  => "price>=300000 price<=450000"
   "2 bed and up to 450k"                  => "bedrooms=2 price<=450000"
-  "2 bed + garden"                        => "bedrooms=2 garden"
-  "2 bed + £450k"                         => "bedrooms=2 price<=450000"
+  "2 bed + garden"                        => "bedrooms=2 garden / bedrooms>=2 garden"
+  "2 bed + £450k"                         => "bedrooms=2 price<=450000 / bedrooms>=2 price<=450000"
   "2 bed+ garden"                         => "bedrooms>=2 garden"
   "2 bed max 450k"                        => "bedrooms=2 price<=450000 / bedrooms<=2 price<=450000"
   "450k max 2 bed"                        => "price<=450000 bedrooms=2 / price<=450000 bedrooms<=2"
@@ -89,14 +89,18 @@ test "a listed feature takes the place of a limit with the same words" {
 fn trailing_comparisons(phrase: Str) -> Text { readings(phrase) }
 
 test trailing_comparisons {
-  "£300k plus in Kew"         => "price>=300000 in:Kew / price<=300000 in:Kew"
-  "3 bed plus or house"       => "(bedrooms>=3|house) / (bedrooms=3|house)"
-  "3 bed plus house"          => "bedrooms=3 house / bedrooms>=3 house"
-  "2-3 bed+"                  => "bedrooms>=2"
-  "£400-450k or more"         => "price>=400000"
-  "450k or under 2 bed"       => "price<=450000 bedrooms=2 / (price<=450000|bedrooms<=1)"
-  "2nd floor and above 2 bed" => "floor=2 bedrooms>=3 / floor>=2 bedrooms=2"
+  "£300k plus in Kew"           => "price>=300000 in:Kew / price<=300000 in:Kew"
+  "3 bed plus or house"         => "(bedrooms>=3|house) / (bedrooms=3|house)"
+  "3 bed plus house"            => "bedrooms=3 house / bedrooms>=3 house"
+  "2-3 bed+"                    => "bedrooms>=2"
+  "£400-450k or more"           => "price>=400000"
+  "450k or under 2 bed"         => "price<=450000 bedrooms=2 / (price<=450000|bedrooms<=1)"
+  "450k or under 2-3 bed"       => "price<=450000 bedrooms=2..3"
+  "2nd floor and above 2 bed"   => "floor=2 bedrooms>=3 / floor>=2 bedrooms=2"
 
-  "2 bed and under 450k"      => "bedrooms=2 price<=449999"
-  "300k or over 500k"         => "(price<=300000|price>=500001)"
+  "2 bed and under 450k"        => "bedrooms=2 price<=449999"
+  "2 bed and under 900"         => "bedrooms=2 ?<under 900>"
+  "1st floor or above the 3rd"  => "(floor=1|floor>=4)"
+  "450k or under Seven Sisters" => "price<=450000 in:SevenSisters"
+  "300k or over 500k"           => "(price<=300000|price>=500001)"
 }
