@@ -104,3 +104,24 @@ test trailing_comparisons {
   "450k or under Seven Sisters" => "price<=450000 in:SevenSisters"
   "300k or over 500k"           => "(price<=300000|price>=500001)"
 }
+
+fn odd_numbers(phrase: Str) -> Text { readings(phrase) }
+
+test odd_numbers {
+  "under £1,25m"              => "?<under £1,25m>"
+  "under £450 000"            => "?<under £450 000>"
+  "under 4,50,000"            => "?<under 4,50,000>"
+  "within 1/2 mile of Kew"    => "?<within 1/2 mile of Kew>"
+  "within 1,5 km of Kew"      => "?<within 1,5 km of Kew>"
+  "2 1/2 bath"                => "?<2 1/2 bath>"
+  "2½ bath"                   => "?<2½ bath>"
+  "on the twenty-first floor" => "?<on the twenty-first floor>"
+  "twenty five thousand"      => "?<twenty five thousand>"
+
+  // These are two numbers each.
+  "1,2 or 3 bed"              => "(bedrooms=1|bedrooms=2|bedrooms=3) / bedrooms=1 (bedrooms=2|bedrooms=3) !contradiction"
+  "1/2 bed"                   => "(bedrooms=1|bedrooms=2)"
+  "£950,2 bed"                => "price<=950 bedrooms=2"
+  "£950 600 sq ft"            => "price<=950 area>=600"
+  "beds 2 450k"               => "bedrooms=2 price<=450000"
+}
