@@ -334,3 +334,40 @@ test "a range that's followed by or more has no top" (first: Number, size: Multi
     expect passes(only, first.quantity, value) == (value >= first.amount())
   }
 }
+
+type Digit = Int where 1 <= it <= 9
+
+// Ways of writing a number that the library doesn't read.
+type OddNumber =
+  | spaced(thousands: Multiple, rest: Multiple)
+  | decimal_comma(Digit, tenths: Digit)
+  | fraction(Digit, Digit)
+  | half(Digit)
+  | in_words(tens: Digit, ones: Digit)
+
+fn OddNumber.phrases(self) -> List<Text> {
+  (number, shapes) = match self {
+    :spaced(thousands, rest) =>
+      ("{thousands} {(rest - 1).zero_pad(3)}", "£#|under £#|£#-£900k|£100k-£#|£# 000|from £# to 2m")
+    :decimal_comma(ones, tenths) =>
+      ("{ones},{tenths}", "£#m|under #m|#5 million|within # km of Kew|9# sqm|1-#m")
+    :fraction(top, bottom) => ("{top}/{bottom}", "# mile from Kew|within 1 # miles of Kew|£#m")
+    :half(ones) => ("{ones}", "#½ bath|# 1/2 baths|£#½m|within #¼ miles of Kew")
+    :in_words(tens, ones) => (
+      one_of("two hundred and|twenty|thirty|forty|fifty|sixty|seventy|eighty|ninety", tens - 1)
+        + one_of("-| ", ones)
+        + one_of("one|two|three|four|five|six|seven|eight|nine", ones - 1),
+      "# thousand|under # grand|# bed|within # miles of Kew|# sqm",
+    )
+  }
+
+  shapes.split('|').map(shape => shape.replace("#", number))
+}
+
+test "no filter is made of part of a number" (number: OddNumber) {
+  for phrase in number.phrases() {
+    for reading in book().parse("flat, {phrase}, garden").readings {
+      expect reading.wishes.size == 2 and not reading.unrecognized_words().is_empty()
+    }
+  }
+}
