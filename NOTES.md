@@ -33,6 +33,8 @@ Numbers
 - A number with no unit is a price if it has a "k" or an "m", or is at least `least_bare_price`.
 - Prices, rooms and floors are whole numbers. "1.5 bath", "under 0 beds" and a price in another
   currency are unrecognized.
+- A number such as "450 000", "1,5", "1/2", "2½" or "twenty-one" is unrecognized as a whole. "1/2 bed"
+  and "1,2 or 3 bed" are choices.
 - 100 or more rooms or floors needs a label with a colon, as in "beds: 100".
 - "m" is metres from 100 up or before "of", "from" or "to" and a name. Otherwise it's millions, as
   it always is after a currency sign or a label such as "budget".

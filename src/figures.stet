@@ -2,6 +2,7 @@
 
 import ./filters { Amount }
 import ./lexicon { Lexicon }
+import ./odd_numbers { end_of_odd_number }
 import ./settings { AreaUnit, Currency }
 import ./tokens { Token, key_at }
 
@@ -15,7 +16,8 @@ pub type Unit =
   | length(u32)
 
 pub data Figure {
-  // The number before any "k" or "m", or none if it has too many digits for an Int.
+  // The number before any "k" or "m", or none if it has too many digits for an Int or is written in
+  // a way that isn't read.
   number: Fraction?,
   scale: Scale = :ones,
   unit: Unit? = none,
@@ -71,7 +73,7 @@ pub fn Figure.with_unit_at(self, tokens: [Token], at: Size) -> Figure? {
   suits = match found.meaning {
     // "2 floors" isn't the second floor.
     :floor => @is_ordinal
-    :bedrooms | :bathrooms => @could_be_count() and not @is_ordinal
+    :bedrooms | :bathrooms => (@could_be_count() or @number is none) and not @is_ordinal
     :money(_) | :area(_) | :length(_) => not @is_ordinal
   }
 
@@ -114,6 +116,8 @@ pub fn Figure.converted(self, from_size: u32, to_size: u32) -> Amount? {
 fn read_numeral(tokens: [Token], at: Size) -> Figure? {
   token = try tokens.get(at)
   if token.kind is :number {
+    if end_of_odd_number(tokens, at) is some(end) { return Figure { number: none, end } }
+
     is_ordinal =
       key_at(tokens, at + 1) is "st" | "nd" | "rd" | "th" and token.touches(tokens[at + 1])
     end = if is_ordinal { at + 2 } else { at + 1 }
@@ -124,7 +128,11 @@ fn read_numeral(tokens: [Token], at: Size) -> Figure? {
   ordinal = position_in(ordinals, key)
   numerator = try (ordinal else position_in(cardinals, key))
   Figure {
-    number: Fraction { numerator, denominator: 1 },
+    number: if end_of_odd_number(tokens, at) is none {
+      Fraction { numerator, denominator: 1 }
+    } else {
+      none
+    },
     is_ordinal: ordinal is not none,
     end: at + 1,
   }
@@ -147,7 +155,9 @@ fn parse_decimal(digits: Str) -> Fraction? {
   }
 }
 
-fn currency_at(tokens: [Token], at: Size) -> Currency? {
+pub fn unit_at(tokens: [Token], at: Size) -> Unit? { units.longest(tokens, at)?.meaning }
+
+pub fn currency_at(tokens: [Token], at: Size) -> Currency? {
   copy Currency.all.first_where(currency => currency.sign == key_at(tokens, at))
 }
 
@@ -158,15 +168,18 @@ fn is_sign_of_next_number(tokens: [Token], figure: Figure, at: Size) -> Bool {
     and not tokens[figure.end - 1].touches(tokens[at])
 }
 
-fn scale_after(tokens: [Token], figure: Figure) -> Scale? {
-  if figure.is_ordinal { return none }
-
-  match key_at(tokens, figure.end) {
+pub fn scale_at(tokens: [Token], at: Size) -> Scale? {
+  match key_at(tokens, at) {
     "k" | "thousand" | "grand" => :thousands
-    "million" | "mil" | "mn" => :millions
-    "m" if figure.unit is not none or not means_metres(tokens, figure) => :millions
+    "m" | "million" | "mil" | "mn" => :millions
     else => none
   }
+}
+
+fn scale_after(tokens: [Token], figure: Figure) -> Scale? {
+  is_length =
+    key_at(tokens, figure.end) == "m" and figure.unit is none and means_metres(tokens, figure)
+  if figure.is_ordinal or is_length { none } else { scale_at(tokens, figure.end) }
 }
 
 // An "m" is metres in "500m" and "50m from Kew", and millions in "1.2m".
