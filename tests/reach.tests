@@ -108,3 +108,15 @@ test "a filter's span takes in its no" {
   phrase = "flat but without a garden"
   expect reading_of(phrase).wishes[1].span.text_in(phrase) == "without a garden"
 }
+
+fn signs(phrase: Str) -> Text { readings(phrase) }
+
+test signs {
+  "flat !leasehold"       => "flat leasehold ?<!>"
+  "floor != ground floor" => "floor=0 ?<floor !>"
+  "flat, +450k"           => "flat price<=450000 ?<+>"
+
+  // These are punctuation.
+  "flat! garden!lift !"   => "flat garden lift"
+  "flat +2 bed"           => "flat bedrooms=2"
+}
