@@ -88,6 +88,23 @@ test "a word that isn't grammar by itself is shown wherever it stands" {
   }
 }
 
+// An "=" says nothing new of a count, so it isn't among the marks.
+test "a mark that's fixed to the front of a wish is shown or changes it" {
+  phrasebook = book()
+  for mark in `! " # $ % * + - / < > @ [ \ ] ^ _ { | } ~ – ¬ ≠`.words() {
+    for before in ["", "lift, ", "lift; "] {
+      for wish in ["450k", "£450k", "2 bed", "garden", "Kew", "=2 bed"] {
+        // Before a name, "+" asks for it.
+        if mark == "+" and wish is "garden" | "Kew" { continue }
+
+        marked = phrasebook.parse("{before}{mark}{wish}").readings[0]
+        plain = phrasebook.parse("{before}{wish}").readings[0]
+        expect marked.filters() != plain.filters() or not marked.unrecognized_words().is_empty()
+      }
+    }
+  }
+}
+
 // The claims let "no" and "or" be grammar, and don't say that they then do anything.
 test "a no or an or that isn't shown acts on the next condition" (jumble: Jumble, seed: u64) {
   phrase = phrase_for(jumble, seed)
