@@ -65,7 +65,7 @@ Names
 - Words after "in" or "near" that aren't a listed place are unrecognized, so "near Garden Lane" asks
   for no garden. "In" may also lead to a feature or a limit, as in "in good condition".
 - Punctuation and a fixed list of small words, such as "a", "home" and "looking for", are passed over
-  without being reported.
+  without being reported. A sign, as in "-garden", "!leasehold" or "+450k", is reported and not read.
 - If the feature after "don't need" begins a place's name, the whole name is unrecognized with it.
 - Text in square brackets is always unrecognized. A rewrite puts unrecognized words there if they
   would otherwise change their meaning.

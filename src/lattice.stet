@@ -8,7 +8,7 @@ import ./names
 import ./pieces { Piece, Step }
 import ./spans { are_apart }
 import ./spellings { are_spelled, is_piece_spelled }
-import ./tokens { Token }
+import ./tokens { Token, key_at }
 import ./vocabulary { Vocabulary }
 
 // For each token, the best steps that begin there, with the likeliest first.
@@ -153,7 +153,7 @@ fn grammar_steps(
 
   // The build has checked the keywords against the list that the claims keep.
   proof keywords_are_grammar(tokens[at..found.end], found.meaning)
-  if is_minus_sign(tokens, at) { return [] }
+  if is_sign(tokens, at) { return [] }
 
   match found.meaning {
     :inside => names.steps_after_inside(vocabulary, tokens, found.end, starts_floors)
@@ -165,12 +165,20 @@ fn grammar_steps(
   }
 }
 
-// The dash in "-garden" or "-1 floor" means something, so it isn't passed over as punctuation.
-fn is_minus_sign(tokens: [Token], at: Size) -> Bool {
-  tokens[at].key == "-"
-    and tokens.get(at + 1) is some(next)
-    and tokens[at].touches(next)
-    and (at == 0 or not tokens[at - 1].touches(tokens[at]))
+// The marks in "-garden", "!leasehold" and "+450k" mean something, so they aren't passed over as
+// punctuation.
+fn is_sign(tokens: [Token], at: Size) -> Bool {
+  next = tokens.get(at + 1) else return false
+  is_joined_on = at > 0 and tokens[at - 1].touches(tokens[at])
+  tokens[at].touches(next) and match tokens[at].key {
+    "-" => not is_joined_on
+    "!" => key_at(tokens, at + 1) == "="
+      or (not is_joined_on and key_at(tokens, at + 1) is not "!" | "?")
+    // After a wish it means "and".
+    "+" => next.kind is not :word
+      and (at == 0 or key_at(tokens, at - 1) is "," | ";" | "." | ":" | "(")
+    else => false
+  }
 }
 
 fn longest_first(steps: [Step]) -> List<Step> { steps.sorted_by(step => -step.end) }
