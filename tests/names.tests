@@ -64,3 +64,10 @@ test "a limit leaves a place the first word of its name" {
   expect london.parse("beds: 2 - Nine Elms").readings.map(show) == ["bedrooms=2 in:Nine Elms"]
   expect london.parse("1.2m To Kwa Wan").readings.map(show) == ["price<=1200000 in:To Kwa Wan"]
 }
+
+test "any apostrophe will do, in a phrase or in a list" {
+  (typed, listed) = (each("", "'", "’", "‘", "ʼ", "´", "`"), each("'", "’", "‘", "ʼ", "´", "`"))
+  kings = Phrasebook.new([Place { id: "KX", name: "King{listed}s Cross" }], [], Settings {})
+  expect kings.parse("near King{typed}s Cross").readings.map(show) == ["near:KX"]
+  expect readings("don{typed}t want a flat, can{typed}t be in Kew") == "-flat -in:Kew"
+}
