@@ -184,6 +184,7 @@ fn is_word_char(c: Char) -> Bool {
     or unicode.category(c) is :decimal_number | :other_number | :nonspacing_mark | :spacing_mark
 }
 
-fn is_apostrophe(c: Char) -> Bool { c is '\'' | '’' }
+// Some keyboards and lists have one of the later four in place of a true one.
+fn is_apostrophe(c: Char) -> Bool { c is '\'' | '’' | '‘' | 'ʼ' | '´' | '`' }
 
 fn is_dash(c: Char) -> Bool { unicode.category(c) is :dash_punctuation }
