@@ -1,0 +1,18 @@
+import ./portal { best, readings }
+
+// Ely isn't listed.
+fn unlisted_places(phrase: Str) -> Text { best(phrase) }
+
+test unlisted_places {
+  "outside Ely or Kew"            => "-in:Kew ?<outside Ely or>"
+  "near Ely or Kew"               => "near:Kew ?<near Ely or>"
+  "not in Camden, Ely or Kew"     => "-in:Camden -in:Kew ?<Ely>"
+  "outside Camden, Ely and Kew"   => "-in:Camden -in:Kew ?<Ely>"
+  "outside Camden, Kew and Ely"   => "-in:Camden -in:Kew ?<Ely>"
+  "far from Camden or Ely or Kew" => "-near:Camden -near:Kew ?<or Ely>"
+}
+
+test "words that may be no place don't first lead a list across a comma" {
+  expect readings("outside space, Camden or Kew")
+    == "(in:Camden|in:Kew) ?<outside space> / -in:Camden -in:Kew ?<outside space>"
+}
