@@ -167,3 +167,42 @@ test "no and or never reach past the end of a sentence" (clauses: Clauses) {
       == drawn.map(one => one.first).join(" ")
   }
 }
+
+// Says for each entry whether the portal lists it.
+type Entries = List<Bool> where 2 <= it.size <= 5
+
+test "places that aren't listed change nothing for the rest of their list" (
+  preposition: Preposition,
+  are_listed: Entries,
+  is_refused: Bool,
+  ends_in_and: Bool,
+  n: u8,
+) {
+  var words = List<Text>(), shown = List<Text>()
+  for at, is_listed in are_listed {
+    town = ["Camden", "Kew", "Hackney", "Bath", "Seven Sisters"][at]
+    words.push(if is_listed { town } else { ["Ely", "Much Wenlock"][(n + at) % 2] })
+    if is_listed { shown.push("{preposition.shown}:{town.replace(" ", "")}") }
+  }
+
+  is_ruled_out = is_refused or preposition.is_away
+  lead = if is_refused and not preposition.is_away { noes[n % noes.size] } else { "" }
+  ending = if ends_in_and and is_ruled_out { " and " } else { ors[n % ors.size] }
+  offered = meanings("{lead} {preposition.words} {listed(words, ending)}")
+    .map(meaning => meaning.cut('?').0.trim())
+
+  meant = if is_ruled_out {
+    none_of(shown)
+  } else if shown.size >= 2 {
+    one_of(shown)
+  } else {
+    shown.join("")
+  }
+
+  // Before a comma, the words may be no place, as in "near work, Camden or Kew".
+  if are_listed[0] or are_listed.size == 2 {
+    expect offered[0] == meant
+  } else {
+    expect offered.has(meant)
+  }
+}
