@@ -81,6 +81,9 @@ No and or
 - "Outside", "far from" and "not near" rule out each place of a list that ends in "or" or "and", at
   the same distance. After any other comma a place is an address, so "outside Kew, London" is in
   London.
+- A place that isn't listed changes nothing for the rest of a list that ends in "or" or "and", so
+  "outside Ely or Kew" rules out Kew. If it comes first and a comma follows, that's a later reading, since
+  "outside space, Camden or Kew" looks the same.
 - A "no" or an "or" with nothing known to act on is unrecognized, and so is "don't need a garden".
 - Parentheses only tie conditions that go together. Any others are reported, and the rest is read.
 

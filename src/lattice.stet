@@ -72,7 +72,11 @@ pub fn Lattice.walk(self, edit choices: Choices) -> List<Piece> {
 }
 
 fn unexplained(step: Step, start: Size) -> Int {
-  if step.meaning is :unknown | :bare_count(_, _) { step.end - start } else { 0 }
+  if step.meaning is :unknown | :unlisted_place(_, _) | :bare_count(_, _) {
+    step.end - start
+  } else {
+    0
+  }
 }
 
 // Says whether a floor begins at `at`, or a choice or list that ends in one, as "ground or first

@@ -73,7 +73,7 @@ pub fn steps_after_preposition(
   if distance is :inside and leads_to_wish {
     [Step { meaning: :keyword(:filler), end: start }]
   } else {
-    [Step { meaning: :unknown, end }]
+    [Step { meaning: if end > start { :unlisted_place(distance, false) } else { :unknown }, end }]
   }
 }
 
@@ -91,7 +91,7 @@ pub fn steps_after_inside(
   start = after_article(tokens, at)
   follows_floor = key_at(tokens, at - 3) == "floor" and key_at(tokens, at - 2) == "or"
   is_floor = starts_floors[start] or (follows_floor and is_lone_ordinal(vocabulary, tokens, start))
-  if is_floor and steps[0].meaning is :unknown {
+  if is_floor and steps[0].meaning is :unlisted_place(_, _) | :unknown {
     [Step { meaning: :keyword(:filler), end: start }]
   } else {
     steps
@@ -108,9 +108,13 @@ pub fn steps_away_from(
   claim follow_preposition(vocabulary, tokens, at, result)
   claim every step in result { step.meaning is not :keyword(_) }
 
-  steps_after_preposition(vocabulary, tokens, at, distance).map(step => {
-    :condition(condition) = step.meaning else return Step { ..step, meaning: :unknown }
-    Step { ..step, meaning: :condition(Condition { ..condition, is_negated: true }) }
+  steps_after_preposition(vocabulary, tokens, at, distance).map(step => Step {
+    ..step,
+    meaning: match step.meaning {
+      :condition(condition) => :condition(Condition { ..condition, is_negated: true })
+      :unlisted_place(_, _) => :unlisted_place(distance, true)
+      else => :unknown
+    },
   })
 }
 

@@ -1,6 +1,6 @@
 // What a run of tokens can mean by itself, before the words around it have had their say.
 
-import ./filters { Condition, Range }
+import ./filters { Condition, Distance, Range }
 import ./keywords { Keyword }
 import ./spans { Span }
 
@@ -11,13 +11,15 @@ pub type Meaning =
   // A small number with no unit, as in "2 or 3 bed".
   | bare_count(range: Range, is_ordinal: Bool)
   | keyword(Keyword)
+  // Words such as "near" or "outside", and after them some that aren't a listed place.
+  | unlisted_place(Distance, is_away: Bool)
   | unknown
 
 pub fn Meaning.as_condition(self) -> Condition? {
   match self {
     :condition(condition) => condition
     :bare_place(id) => Condition { quality: :place(id, :inside) }
-    :bare_count(_, _) | :keyword(_) | :unknown => none
+    :bare_count(_, _) | :keyword(_) | :unlisted_place(_, _) | :unknown => none
   }
 }
 

@@ -8,6 +8,7 @@ import ./groups { tie_groups }
 import ./items { Item, are_true_to, items_in }
 import ./negation { extend_negations }
 import ./pieces { Piece }
+import ./place_lists { without_unlisted_places }
 import ./readings { Join, Role, Ruling, Term }
 import ./refusals { join_refusals, share_refused_floors }
 import ./refused_lists { refuse_lists }
@@ -24,6 +25,7 @@ pub fn rulings_for(vocabulary: Vocabulary, pieces: [Piece], edit choices: Choice
   share_quantities(pieces, edit items)
   refuse_lists(vocabulary, pieces, edit items, edit choices)
   share_refused_floors(vocabulary, pieces, edit items)
+  items = without_unlisted_places(pieces, items, edit choices)
   items = without_bystanders(vocabulary, items, edit choices)
   share_distances(vocabulary, edit items)
   join_refusals(vocabulary, pieces, edit items, edit choices)
