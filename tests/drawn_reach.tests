@@ -206,3 +206,26 @@ test "places that aren't listed change nothing for the rest of their list" (
     expect offered.has(meant)
   }
 }
+
+test "a list means the same however it's joined" (preposition: Preposition, count: Count, n: u8) {
+  (places, no) = (towns[..count], noes[n % noes.size])
+  plain = "{preposition.words} {listed(places, " or ")}"
+  with_either = "{preposition.words} either {listed(places, " or ")}"
+  expect meanings(with_either)[0] == meanings(plain)[0]
+  expect meanings("{no} {with_either}")[0] == meanings("{no} {plain}")[0]
+
+  lead = if preposition.is_away { preposition.words } else { "{no} {preposition.words}" }
+  expect meanings("{lead} {towns.join(", ")}")[0] == meanings("{lead} {listed(towns, " or ")}")[0]
+
+  if not preposition.is_away {
+    for joined in [listed(places, " nor "), places.join(" nor ")] {
+      expect meanings("neither {preposition.words} {joined}")[0] == meanings("not {plain}")[0]
+    }
+  }
+
+  for (numbers, unit) in [("1|3|5", "bath"), ("ground|2nd|fourth", "floor")] {
+    counts = numbers.split('|').map(number => "{number}")[..count]
+    expect meanings("neither {listed(counts, " nor ")} {unit}")[0]
+      == meanings("not {listed(counts, " or ")} {unit}")[0]
+  }
+}
