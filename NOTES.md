@@ -79,8 +79,9 @@ No and or
 - "Or" first reaches as far as makes its two sides match. From comma to comma is a competing reading.
 - "In Camden and Hackney" and "in Camden, Hackney" first mean either. With "in" twice they mean both.
 - "Outside", "far from" and "not near" rule out each place of a list that ends in "or" or "and", at
-  the same distance. After any other comma a place is an address, so "outside Kew, London" is in
-  London.
+  the same distance, and first do so for three or more places with just commas. After any other comma a
+  place is an address, so "outside Kew, London" is in London.
+- "Either" may follow "in", "near" and the like. "Nor" shares a unit or a distance as "or" does.
 - A place that isn't listed changes nothing for the rest of a list that ends in "or" or "and", so
   "outside Ely or Kew" rules out Kew. If it comes first and a comma follows, that's a later reading, since
   "outside space, Camden or Kew" looks the same.

@@ -7,7 +7,7 @@ import ./likeness { list_commas }
 import ./pieces { Piece }
 import ./vocabulary { Vocabulary }
 
-// Gives each number that has no unit the quantity of the one across an "or" from it.
+// Gives each number that has no unit the quantity of the one across an "or" or a "nor" from it.
 pub fn share_quantities(pieces: [Piece], edit items: [Item]) {
   claim if are_true_to(old items, pieces) { are_true_to(items, pieces) }
   claim if leave_no_gaps(old items, pieces) { leave_no_gaps(items, pieces) }
@@ -15,13 +15,13 @@ pub fn share_quantities(pieces: [Piece], edit items: [Item]) {
   for at in reverse 1..items.size {
     // A comma only counts in a list that ends in "or", as in "1, 2 or 3 bed".
     is_listed = items[at].link is :comma and items[at].is_elliptic
-    if items[at].link is :disjunction or is_listed {
+    if items[at].link is :disjunction or items[at].follows_nor(pieces) or is_listed {
       lend_quantity(pieces, items[at].condition, edit items[at - 1])
     }
   }
 
   for at in 1..items.size {
-    if items[at].link is :disjunction {
+    if items[at].link is :disjunction or items[at].follows_nor(pieces) {
       lend_quantity(pieces, items[at - 1].condition, edit items[at])
     }
   }
@@ -39,13 +39,11 @@ pub fn share_along_list(pieces: [Piece], edit items: [Item]) {
 }
 
 // Puts a bare place at the same distance as the place that it's listed after.
-pub fn share_distances(vocabulary: Vocabulary, edit items: [Item]) {
-  claim every pieces: List<Piece> {
-    if are_true_to(old items, pieces) { are_true_to(items, pieces) }
-  }
+pub fn share_distances(vocabulary: Vocabulary, pieces: [Piece], edit items: [Item]) {
+  claim if are_true_to(old items, pieces) { are_true_to(items, pieces) }
 
   is_listed = list_commas(vocabulary, items)
-  leads_to_and = commas_before_and(items)
+  leads_to_and = commas_before_and(pieces, items)
   var last_to_share_no: Size? = none
   for at in 1..items.size {
     some(Condition { quality: :place(_, distance), is_negated }) =
@@ -57,7 +55,9 @@ pub fn share_distances(vocabulary: Vocabulary, edit items: [Item]) {
       or is_listed[at]
       or (is_ruled_out and leads_to_and[at])
 
-    if shares and bare_place(items[at]) is some(id) {
+    // A "nor" is a "no" of its own, so it only goes on from another.
+    may_share = not items[at].has_no or (is_ruled_out and not is_negated)
+    if shares and may_share and bare_place(pieces, items[at]) is some(id) {
       items[at].condition = Condition { quality: :place(id, distance), is_negated }
       if is_ruled_out { last_to_share_no = at }
 
@@ -69,21 +69,21 @@ pub fn share_distances(vocabulary: Vocabulary, edit items: [Item]) {
 
 // Says for each item whether the comma before it leads on to "and" through bare places, as Bow's
 // does in "outside Kew, Bow and Camden".
-fn commas_before_and(items: [Item]) -> List<Bool> {
+fn commas_before_and(pieces: [Piece], items: [Item]) -> List<Bool> {
   var leads_to_and = List.filled(items.size, false)
   for at in reverse 1..items.size - 1 {
     leads_to_and[at] = items[at].link is :comma
       and (items[at + 1].link is :conjunction or leads_to_and[at + 1])
-      and bare_place(items[at + 1]) is not none
+      and bare_place(pieces, items[at + 1]) is not none
   }
 
   leads_to_and
 }
 
-// Returns the id of a place that has no "in", "near" or "no" of its own.
-fn bare_place(item: Item) -> Text? {
+// Returns the id of a place that has no "in", "near" or "no" of its own, other than a "nor".
+fn bare_place(pieces: [Piece], item: Item) -> Text? {
   some(:place(id, _)) = item.condition?.quality else return none
-  if item.is_elliptic and not item.has_no { id } else { none }
+  if item.is_elliptic and (not item.has_no or item.follows_nor(pieces)) { id } else { none }
 }
 
 // "In Camden and Hackney" most likely means either one, though "in Camden, London" means both.

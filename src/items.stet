@@ -128,6 +128,12 @@ pub fn items_in(pieces: [Piece]) -> List<Item> {
   items
 }
 
+pub fn Item.follows_nor(self, pieces: [Piece]) -> Bool {
+  @no_pieces is [only] and pieces[only].meaning is :keyword(:nor)
+}
+
+pub fn Item.is_ruled_out(self) -> Bool { @has_no or @condition?.is_negated == true }
+
 pub fn Item.is_floor(self) -> Bool { @condition?.quality is some(:limit(:floor, _)) }
 
 // Makes it hold along with the item before, because they share a "no". An "or" between them then

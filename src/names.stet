@@ -58,22 +58,28 @@ pub fn steps_after_preposition(
   claim distance is :inside or every step in result { step.meaning is not :keyword(_) }
 
   start = after_article(tokens, at)
-  var places = place_steps(vocabulary, tokens, at, distance)
-  if start > at {
-    places.append(place_steps(vocabulary, tokens, start, distance))
+  name_start = if key_at(tokens, at) == "either" { after_article(tokens, at + 1) } else { start }
+  var places = List<Step>()
+  for from in at..=name_start {
+    places.append(place_steps(vocabulary, tokens, from, distance))
   }
 
   if not places.is_empty() { return places }
 
-  end = end_of_unlisted_place(vocabulary, tokens, start)
-  leads_to_wish = starts_limit(vocabulary, tokens, start)
-    or feature_steps(vocabulary, tokens, start).any(step => step.end >= end)
+  end = end_of_unlisted_place(vocabulary, tokens, name_start)
+  leads_to_wish = starts_limit(vocabulary, tokens, name_start)
+    or feature_steps(vocabulary, tokens, name_start).any(step => step.end >= end)
 
   // "In good condition" asks for a feature, but "near parking" doesn't ask for parking.
   if distance is :inside and leads_to_wish {
     [Step { meaning: :keyword(:filler), end: start }]
   } else {
-    [Step { meaning: if end > start { :unlisted_place(distance, false) } else { :unknown }, end }]
+    [
+      Step {
+        meaning: if end > name_start { :unlisted_place(distance, false) } else { :unknown },
+        end,
+      },
+    ]
   }
 }
 

@@ -22,9 +22,7 @@ pub fn without_unlisted_places(
   while at < items.size {
     entries = entries_from(pieces, items, at)
 
-    // The list ends with its last "or" or "and".
-    last =
-      entries.find_last_where(entry => entry.separator is some(:disjunction | :conjunction)) else 0
+    last = last_of_list(items, entries, edit choices)
     kept.append(listed_items(pieces, items, entries[..last + 1], edit choices))
     at = entries[entries.size - 1].end
     kept.extend(items[entries[last].end..at])
@@ -49,6 +47,25 @@ fn entries_from(pieces: [Piece], items: [Item], first: Size) -> List<Entry> {
   }
 
   entries
+}
+
+// A list ends with its last "or" or "and". One that's ruled out needs neither if it has three
+// places, as "outside Camden, Hackney, Kew" does, though that may be an address.
+fn last_of_list(items: [Item], entries: [Entry], edit choices: Choices) -> Size {
+  if entries.find_last_where(entry => entry.separator is some(:disjunction | :conjunction))
+      is some(last) {
+    return last
+  }
+
+  has_three = entries.count(entry => is_place(items[entry.first])) >= 3
+  if has_three
+      and items[entries[0].first].is_ruled_out()
+      and is_place(items[entries[0].first])
+      and choices.decide(likely: true) {
+    entries.size - 1
+  } else {
+    0
+  }
 }
 
 fn end_of_entry(pieces: [Piece], items: [Item], first: Size) -> Size? {
@@ -95,10 +112,12 @@ fn listed_items(
 
   // The last listed place takes the word that ends the list. An "and" only ends one that's ruled
   // out, since "near Kew, London and cosy" has an address.
-  is_ruled_out = listed[0].has_no or listed[0].condition?.is_negated == true
-  if listed.size > 1 and listed[listed.size - 1].link is :comma {
-    if final.separator == :disjunction or is_ruled_out {
-      listed[listed.size - 1].link = items[final.first].link
+  last: Size = listed.size - 1
+  if last > 0 and listed[last].link is :comma {
+    if final.separator == :disjunction {
+      listed[last].link = :disjunction
+    } else if listed[0].is_ruled_out() {
+      listed[last].link = :conjunction
     }
   }
 

@@ -27,7 +27,7 @@ pub fn rulings_for(vocabulary: Vocabulary, pieces: [Piece], edit choices: Choice
   share_refused_floors(vocabulary, pieces, edit items)
   items = without_unlisted_places(pieces, items, edit choices)
   items = without_bystanders(vocabulary, items, edit choices)
-  share_distances(vocabulary, edit items)
+  share_distances(vocabulary, pieces, edit items)
   join_refusals(vocabulary, pieces, edit items, edit choices)
   extend_negations(vocabulary, edit items, edit choices)
   choose_among_places(edit items, edit choices)
