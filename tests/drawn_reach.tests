@@ -229,3 +229,12 @@ test "a list means the same however it's joined" (preposition: Preposition, coun
       == meanings("not {listed(counts, " or ")} {unit}")[0]
   }
 }
+
+type Unneeded = List<Thing> where 1 <= it.size <= 3
+
+test "nothing that isn't needed is asked for or refused" (things: Unneeded, wanted: Thing, n: u8) {
+  opening = each("don't need", "do not need", "no need for", "don't mind", "with or without")
+  words = "{opening} {things.map(thing => thing.words).join(ors[n % ors.size])}"
+  expect meanings("{words}; {wanted.words}") == ["{wanted.shown} ?<{words}>"]
+  expect meanings("{wanted.words}, {words}") == ["{wanted.shown} ?<{words}>"]
+}
