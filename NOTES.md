@@ -66,7 +66,6 @@ Names
   for no garden. "In" may also lead to a feature or a limit, as in "in good condition".
 - Punctuation and a fixed list of small words, such as "a", "home" and "looking for", are passed over
   without being reported. A sign, as in "-garden", "!leasehold" or "+450k", is reported and not read.
-- If the feature after "don't need" begins a place's name, the whole name is unrecognized with it.
 - Text in square brackets is always unrecognized. A rewrite puts unrecognized words there if they
   would otherwise change their meaning.
 
@@ -85,7 +84,10 @@ No and or
 - A place that isn't listed changes nothing for the rest of a list that ends in "or" or "and", so
   "outside Ely or Kew" rules out Kew. If it comes first and a comma follows, that's a later reading, since
   "outside space, Camden or Kew" looks the same.
-- A "no" or an "or" with nothing known to act on is unrecognized, and so is "don't need a garden".
+- A "no" or an "or" with nothing known to act on is unrecognized.
+- "Don't need", "don't mind" and the like make no filter, and are unrecognized along with the wish after
+  them and any that "or" joins to it. They first take in a list of like things that ends in "or", unless
+  its last two entries are in one group that the first isn't in. The other way is a competing reading.
 - Parentheses only tie conditions that go together. Any others are reported, and the rest is read.
 
 Refusing some homes of a kind (README.md has the main rule)

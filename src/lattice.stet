@@ -2,6 +2,7 @@
 
 import ./choices { Choices }
 import ./grammar { keywords_are_grammar }
+import ./indifference { steps_after_indifference }
 import ./keywords { keywords }
 import ./limits { labelling_at, read_radius }
 import ./names
@@ -22,7 +23,7 @@ pub fn Lattice.new(vocabulary: Vocabulary, take tokens: List<Token>) -> Lattice 
   var unexplained_from = List.filled(tokens.size + 1, 0)
   var starts_floors = List.filled(tokens.size + 1, false)
   for at in reverse 0..tokens.size {
-    possible = steps_at(vocabulary, tokens, at, starts_floors)
+    possible = steps_at(vocabulary, tokens, at, steps, starts_floors)
     costs = possible.map(step => unexplained(step, at) + unexplained_from[step.end])
     least = costs.min() else panic("every token has a step")
     unexplained_from[at] = least
@@ -72,10 +73,11 @@ pub fn Lattice.walk(self, edit choices: Choices) -> List<Piece> {
 }
 
 fn unexplained(step: Step, start: Size) -> Int {
-  if step.meaning is :unknown | :unlisted_place(_, _) | :bare_count(_, _) {
-    step.end - start
-  } else {
-    0
+  match step.meaning {
+    :unknown | :unlisted_place(_, _) | :bare_count(_, _) => step.end - start
+    // It's the same however far it reaches, so that each reach has a reading.
+    :unneeded => 1
+    else => 0
   }
 }
 
@@ -107,6 +109,7 @@ fn steps_at(
   vocabulary: Vocabulary,
   tokens: [Token],
   at: Size,
+  later: [List<Step>],
   starts_floors: [Bool],
 ) -> List<Step> {
   claim are_spelled(vocabulary, tokens, at, result)
@@ -131,7 +134,7 @@ fn steps_at(
     }
   }
 
-  grammar = grammar_steps(vocabulary, tokens, at, starts_floors)
+  grammar = grammar_steps(vocabulary, tokens, at, later, starts_floors)
   match grammar {
     [] => named + [skip]
     [Step { meaning: :keyword(:filler | :wanting), .. }] =>
@@ -149,6 +152,7 @@ fn grammar_steps(
   vocabulary: Vocabulary,
   tokens: [Token],
   at: Size,
+  later: [List<Step>],
   starts_floors: [Bool],
 ) -> List<Step> {
   claim are_spelled(vocabulary, tokens, at, result)
@@ -164,7 +168,7 @@ fn grammar_steps(
     :near => names.steps_after_preposition(vocabulary, tokens, found.end, :near)
     :outside => names.steps_away_from(vocabulary, tokens, found.end, :inside)
     :far => names.steps_away_from(vocabulary, tokens, found.end, :near)
-    :indifference => [names.step_after_indifference(vocabulary, tokens, found.end)]
+    :indifference => steps_after_indifference(vocabulary, later, found.end)
     else => [Step { meaning: :keyword(found.meaning), end: found.end }]
   }
 }

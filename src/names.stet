@@ -141,20 +141,6 @@ pub fn steps_after_radius(vocabulary: Vocabulary, tokens: [Token], radius: Radiu
   }
 }
 
-// Takes "don't need", which ends at `at`, along with its feature. That's neither wanted nor
-// refused.
-pub fn step_after_indifference(vocabulary: Vocabulary, tokens: [Token], at: Size) -> Step {
-  start = after_article(tokens, at)
-  feature_end = feature_steps(vocabulary, tokens, start).first()?.end
-    else return Step { meaning: :unknown, end: at }
-
-  // The rest of a place's name mustn't be left to ask for a feature. So this takes a place that
-  // begins with the feature, unless that would cut into one that follows the feature.
-  place_end = vocabulary.places.matches(tokens, start).first()?.end else at
-  is_cut = vocabulary.places.matches(tokens, feature_end).any(next => next.end > place_end)
-  Step { meaning: :unknown, end: if is_cut { feature_end } else { max(feature_end, place_end) } }
-}
-
 fn after_article(tokens: [Token], at: Size) -> Size {
   if key_at(tokens, at) is "the" | "a" | "an" { at + 1 } else { at }
 }

@@ -13,13 +13,15 @@ pub type Meaning =
   | keyword(Keyword)
   // Words such as "near" or "outside", and after them some that aren't a listed place.
   | unlisted_place(Distance, is_away: Bool)
+  // "Don't need", along with what it's about.
+  | unneeded
   | unknown
 
 pub fn Meaning.as_condition(self) -> Condition? {
   match self {
     :condition(condition) => condition
     :bare_place(id) => Condition { quality: :place(id, :inside) }
-    :bare_count(_, _) | :keyword(_) | :unlisted_place(_, _) | :unknown => none
+    :bare_count(_, _) | :keyword(_) | :unlisted_place(_, _) | :unneeded | :unknown => none
   }
 }
 
