@@ -120,3 +120,17 @@ test signs {
   "flat! garden!lift !"   => "flat garden lift"
   "flat +2 bed"           => "flat bedrooms=2"
 }
+
+fn exceptions(phrase: Str) -> Text { readings(phrase) }
+
+test exceptions {
+  "any home but a flat"               => "-flat / flat"
+  "any flat but ground floor"         => "flat -floor=0 / flat floor=0"
+  "anywhere in Camden but Kew"        => "in:Camden -in:Kew ?<anywhere> / in:Camden in:Kew ?<anywhere>"
+
+  // These only go on to another wish.
+  "any flat but under 400k"           => "flat price<=399999"
+  "any flat but with a lift"          => "flat lift"
+  "any flat but not leasehold"        => "flat -leasehold"
+  "any flat, no garden but a balcony" => "flat -garden balcony"
+}
