@@ -238,3 +238,20 @@ test "nothing that isn't needed is asked for or refused" (things: Unneeded, want
   expect meanings("{words}; {wanted.words}") == ["{wanted.shown} ?<{words}>"]
   expect meanings("{wanted.words}, {words}") == ["{wanted.shown} ?<{words}>"]
 }
+
+test "but after any first refuses what follows, and keeps what came before" {
+  opening = each(
+    "any",
+    "any home",
+    "any property",
+    "any flat",
+    "any 2 bed house",
+    "anything in Camden",
+    "anywhere near Camden",
+    "all flats",
+    "everything",
+  )
+  refused =
+    each("a garden", "leasehold", "the ground floor", "Kew", "Kew or Bath", "a lift or a view")
+  expect meanings("{opening} but {refused}")[0] == meanings("{opening}; no {refused}")[0]
+}
