@@ -72,6 +72,9 @@ Names
 No and or
 - "Must not", "mustn't", "should not", "shouldn't", "cannot" and "can't", followed by "be" or "have",
   mean just what "not" means.
+- In a clause with "any", "all" or the like and no "no", a "but" before a feature, a floor or a bare place
+  first means "no", as in "any home but a flat". If "any" leads a feature that is no kind, as in
+  "any garden", that is the later reading.
 - "No" first reaches across "or", and across the commas of a list of like things that ends in "or".
   It first stops at "and", except before a bare place. The other way is a competing reading. The rule
   for ruling out a list goes ahead of this one.

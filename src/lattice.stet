@@ -1,6 +1,7 @@
 // Finds the ways to cut a phrase into pieces that leave the fewest tokens unexplained.
 
 import ./choices { Choices }
+import ./exceptions { meanings_of_but }
 import ./grammar { keywords_are_grammar }
 import ./indifference { steps_after_indifference }
 import ./keywords { keywords }
@@ -169,6 +170,8 @@ fn grammar_steps(
     :outside => names.steps_away_from(vocabulary, tokens, found.end, :inside)
     :far => names.steps_away_from(vocabulary, tokens, found.end, :near)
     :indifference => steps_after_indifference(vocabulary, later, found.end)
+    :stop if key_at(tokens, at) == "but" => meanings_of_but(vocabulary, tokens, at, later)
+      .map(keyword => Step { meaning: :keyword(keyword), end: found.end })
     else => [Step { meaning: :keyword(found.meaning), end: found.end }]
   }
 }

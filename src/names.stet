@@ -141,7 +141,7 @@ pub fn steps_after_radius(vocabulary: Vocabulary, tokens: [Token], radius: Radiu
   }
 }
 
-fn after_article(tokens: [Token], at: Size) -> Size {
+pub fn after_article(tokens: [Token], at: Size) -> Size {
   if key_at(tokens, at) is "the" | "a" | "an" { at + 1 } else { at }
 }
 

@@ -127,9 +127,11 @@ test exceptions {
   "any home but a flat"               => "-flat / flat"
   "any flat but ground floor"         => "flat -floor=0 / flat floor=0"
   "anywhere in Camden but Kew"        => "in:Camden -in:Kew ?<anywhere> / in:Camden in:Kew ?<anywhere>"
+  "any garden but a lift"             => "garden lift / garden -lift"
 
   // These only go on to another wish.
   "any flat but under 400k"           => "flat price<=399999"
+  "don't want any flats but a garden" => "-flat garden"
   "any flat but with a lift"          => "flat lift"
   "any flat but not leasehold"        => "flat -leasehold"
   "any flat, no garden but a balcony" => "flat -garden balcony"
