@@ -136,3 +136,8 @@ test exceptions {
   "any flat but not leasehold"        => "flat -leasehold"
   "any flat, no garden but a balcony" => "flat -garden balcony"
 }
+
+test "a choice isn't matched with what was refused before it" {
+  expect readings("no garden with lift or balcony")
+    == "-garden (lift|balcony) / -garden -lift -balcony / (-garden lift|balcony)"
+}
