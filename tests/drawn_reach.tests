@@ -255,3 +255,11 @@ test "but after any first refuses what follows, and keeps what came before" {
     each("a garden", "leasehold", "the ground floor", "Kew", "Kew or Bath", "a lift or a view")
   expect meanings("{opening} but {refused}")[0] == meanings("{opening}; no {refused}")[0]
 }
+
+test "a refusal and then a choice has the reading that keeps them apart" {
+  (refused, one, other) = (each(Thing.all), each(Thing.all), each(Thing.all))
+  for link in [" with ", " and ", " "] {
+    phrase = "no {refused.words}{link}{one.words} or {other.words}"
+    expect meanings(phrase).has("-{refused.shown} ({one.shown}|{other.shown})")
+  }
+}
