@@ -79,6 +79,8 @@ No and or
   It first stops at "and", except before a bare place. The other way is a competing reading. The rule
   for ruling out a list goes ahead of this one.
 - "Or" first reaches as far as makes its two sides match. From comma to comma is a competing reading.
+  If the match is with something that's refused, just the two wishes beside the "or" are a reading too,
+  and the first if they may be alike.
 - "In Camden and Hackney" and "in Camden, Hackney" first mean either. With "in" twice they mean both.
 - "Outside", "far from" and "not near" rule out each place of a list that ends in "or" or "and", at
   the same distance, and first do so for three or more places with just commas. After any other comma a

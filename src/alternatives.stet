@@ -66,6 +66,19 @@ fn stretches_around(vocabulary: Vocabulary, items: [Item], at: Size) -> List<Str
     [widest.first, at, widest.last + 1].any(index => shares_words(vocabulary, items, index))
 
   var stretches: List<Stretch> = [likeliest]
+
+  // What's refused is a poor match for what's wanted, as in "no garden with lift or balcony".
+  narrowest = Stretch { first: at - 1, last: at }
+  if items[likeliest.first].has_no
+      and not items[at].has_no
+      and whole_units(items, narrowest) != whole_units(items, likeliest) {
+    stretches = if likeness(vocabulary, items[at - 1], items[at]) is :unlike {
+      [likeliest, narrowest]
+    } else {
+      [narrowest, likeliest]
+    }
+  }
+
   if whole_units(items, matching) != whole_units(items, likeliest) { stretches.push(matching) }
   if not is_pinned and whole_units(items, matching) != widest { stretches.push(widest) }
   stretches
