@@ -85,7 +85,8 @@ No and or
 - "Outside", "far from" and "not near" rule out each place of a list that ends in "or" or "and", at
   the same distance, and first do so for three or more places with just commas. After any other comma a
   place is an address, so "outside Kew, London" is in London.
-- "Either" may follow "in", "near" and the like. "Nor" shares a unit or a distance as "or" does.
+- "Either" may follow "in", "near" and the like. "Nor" shares a unit or a distance as "or" does,
+  unless it begins a refusal of some homes of a kind.
 - A place that isn't listed changes nothing for the rest of a list that ends in "or" or "and", so
   "outside Ely or Kew" rules out Kew. If it comes first and a comma follows, that's a later reading, since
   "outside space, Camden or Kew" looks the same.

@@ -8,14 +8,24 @@ import ./pieces { Piece }
 import ./vocabulary { Vocabulary }
 
 // Gives each number that has no unit the quantity of the one across an "or" or a "nor" from it.
-pub fn share_quantities(pieces: [Piece], edit items: [Item]) {
+pub fn share_quantities(vocabulary: Vocabulary, pieces: [Piece], edit items: [Item]) {
   claim if are_true_to(old items, pieces) { are_true_to(items, pieces) }
   claim if leave_no_gaps(old items, pieces) { leave_no_gaps(items, pieces) }
 
   for at in reverse 1..items.size {
     // A comma only counts in a list that ends in "or", as in "1, 2 or 3 bed".
     is_listed = items[at].link is :comma and items[at].is_elliptic
-    if items[at].link is :disjunction or items[at].follows_nor(pieces) or is_listed {
+
+    // The "nor" in "neither ground nor first floor flats" begins a refusal of its own. Lending from
+    // there would refuse every home on the ground floor.
+    describes_kind = items.get(at + 1) is some(next)
+      and next.link is :adjacent
+      and next.condition is some(condition)
+      and vocabulary.is_kind(condition.quality)
+
+    if items[at].link is :disjunction
+        or is_listed
+        or (items[at].follows_nor(pieces) and not describes_kind) {
       lend_quantity(pieces, items[at].condition, edit items[at - 1])
     }
   }

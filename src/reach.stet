@@ -22,7 +22,7 @@ pub fn rulings_for(vocabulary: Vocabulary, pieces: [Piece], edit choices: Choice
 
   var items = items_in(pieces)
   tie_groups(pieces, edit items)
-  share_quantities(pieces, edit items)
+  share_quantities(vocabulary, pieces, edit items)
   refuse_lists(vocabulary, pieces, edit items, edit choices)
   share_refused_floors(vocabulary, pieces, edit items)
   items = without_unlisted_places(pieces, items, edit choices)

@@ -20,10 +20,11 @@ test "words that may be no place don't first lead a list across a comma" {
 fn other_joints(phrase: Str) -> Text { best(phrase) }
 
 test other_joints {
-  "not in either Camden or Kew"  => "-in:Camden -in:Kew"
-  "near either Camden or Kew"    => "(near:Camden|near:Kew)"
-  "outside either Ely or Kew"    => "-in:Kew ?<outside either Ely or>"
-  "neither near Camden nor Kew"  => "-near:Camden -near:Kew"
-  "neither 2 nor 3 bed"          => "-bedrooms=2 -bedrooms=3"
-  "outside Camden, Hackney, Kew" => "-in:Camden -in:Hackney -in:Kew"
+  "not in either Camden or Kew"          => "-in:Camden -in:Kew"
+  "near either Camden or Kew"            => "(near:Camden|near:Kew)"
+  "outside either Ely or Kew"            => "-in:Kew ?<outside either Ely or>"
+  "neither near Camden nor Kew"          => "-near:Camden -near:Kew"
+  "neither 2 nor 3 bed"                  => "-bedrooms=2 -bedrooms=3"
+  "neither ground nor first floor flats" => "(-floor=1|-flat) ?<neither ground>"
+  "outside Camden, Hackney, Kew"         => "-in:Camden -in:Hackney -in:Kew"
 }
