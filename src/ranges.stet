@@ -103,7 +103,12 @@ fn last_of_choice(tokens: [Token], first: Figure) -> Figure? {
   var number = first, last: Figure? = none
   while number.could_be_count() and key_at(tokens, number.end) is "," | "or" | "/" {
     is_last = key_at(tokens, number.end) != ","
-    number = read_number(tokens, number.end + 1) else break
+    next = read_number(tokens, number.end + 1) else break
+
+    // A list goes up, so the 3 in "beds: 2 - 3, 1 or 2 bath" isn't in one.
+    if not is_last and next.is_below(number.whole() else 0) { break }
+
+    number = next
     if is_last { last = number }
   }
 

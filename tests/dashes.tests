@@ -20,6 +20,7 @@ test dashes {
   "1st floor - 3rd with a lift"   => "floor=1..3 lift"
   "beds: 2 - 3 - 450k"            => "bedrooms=2..3 price<=450000"
   "beds: 2 - 3, 2 bath"           => "bedrooms=2..3 bathrooms=2"
+  "beds: 2 - 3, 1 or 2 bath"      => "bedrooms=2..3 (bathrooms=1|bathrooms=2)"
   "beds: 2 - 3 baths: 1"          => "bedrooms=2..3 bathrooms=1"
   "beds 2 - 3 baths 1"            => "bedrooms=2..3 bathrooms=1"
   "£400 - 450k or 3 bed"          => "(price=400000..450000|bedrooms=3)"
