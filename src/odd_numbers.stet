@@ -4,6 +4,10 @@
 import ./figures { currency_at, scale_at, unit_at }
 import ./tokens { Token, key_at }
 
+// The largest Int has this many groups of digits. Going on from each of a longer run would take
+// quadratic time.
+const max_parts = 7
+
 // Returns where such a number ends, if the numeral at `at` is part of one.
 pub fn end_of_odd_number(tokens: [Token], at: Size) -> Size? {
   if tokens[at].kind is :word {
@@ -16,7 +20,7 @@ pub fn end_of_odd_number(tokens: [Token], at: Size) -> Size? {
 
   has_currency = at > 0 and currency_at(tokens, at - 1) is not none
   var last = at
-  while next_part(tokens, last, has_currency) is some(next) { last = next }
+  for _ in 1..max_parts { last = next_part(tokens, last, has_currency) else break }
   if last > at { last + 1 } else { none }
 }
 

@@ -71,12 +71,19 @@ fn long_phrases() {
         "avoid garden flat and lift; no lift, flat and garden; ",
         "no flat on ground, 1st and 2nd floor ",
         "no flat without lift, garden or flat ",
+        "000 ",
+        "2 bed plus ",
+        "any flat but ",
+        "don't need lift or ",
+        "outside cosy or High Street, ",
     ];
     let lists = [
         ("no ", "garden flat, ", "or lift"),
         ("no ", "1st, ", "and 2nd floor"),
         ("no ", "1st floor, ", "or 2nd floor flat"),
         ("no lift, ", "1st or 2nd floor flat, ", ""),
+        ("1 bath - ", "1, ", "or 2 bed"),
+        ("outside ", "High Street, cosy or ", "High Street"),
     ];
     let repeats = shapes.map(|shape| ("", shape, ""));
     for (opening, shape, ending) in repeats.into_iter().chain(lists) {
