@@ -1,6 +1,27 @@
 # Notes
 
 ## Open questions
+Each of the first six can give the wrong homes with no problem shown.
+- **Should more wordings refuse just some homes of a kind?** Here they're read a word at a time, as
+  README.md says. "No flats with no lift" and "no flats except with a garden" refuse every flat, and
+  every lift or garden. "No 1, 2 or 3 bed flats" and "no 2 bed basement flats" ask for a flat. "Neither
+  leasehold nor basement flats" refuses leasehold houses. The alternative is a wider rule.
+- **Is "no auctions, leasehold, basement" a list?** Here it isn't, so it asks for a leasehold basement,
+  and no reading refuses all three. "Avoid auctions, leasehold" and "neither auctions, leasehold nor
+  basement" ask for leasehold too. The alternative is to offer that reading, or to put it first.
+- **May the rest of a place that isn't listed be a feature?** Here it may, unless it directly follows
+  "in" or "near". If only Kew is listed, "near Kew Gardens" asks for a garden, and "near Kew or Garden
+  Lane" offers one as a choice. Reporting those words would also report the flat in "in Kew flat".
+- **Is a home in a place also near it?** Here the server decides, so "in Kew, far from Kew" shows no
+  contradiction. The alternative is to tell servers that "near" has to include "in".
+- **Must every contradiction be found?** One is missed if it takes two choices and two things to see,
+  as in "(2 bed and under 300k) or (3 bed and over 500k); (3 bed and under 300k) or (2 bed and over
+  500k)". Finding them all can take time that doubles with each choice.
+- **Does a line break part two wishes?** Here it's a space, so "no flats" above "ground floor" only
+  refuses ground floor flats. The alternative is to take it for a comma.
+- **Should a filter be kept when the words that qualify it weren't understood?** Here it is, and they're
+  reported. It can be the opposite of what was meant, as in "no further than 2 miles from Kew", "min:
+  300k" and "isn't leasehold", or narrower, as in "two-three bed". The alternative is to drop it.
 - **Is "no auctions, ground or first floor flats" a list?** Here it is, though its floors are one
   description and that leaves two entries. It refuses auctions, and the flats on those two floors.
 - **Does "with" end the last entry of "no auctions, leasehold or flats with a garden"?** Here it ends
