@@ -30,7 +30,7 @@ pub const features: List<Feature> = [
     group: "type",
     is_kind: true,
   },
-  Feature { id: "house", name: "house", group: "type", is_kind: true },
+  Feature { id: "house", name: "house", aliases: ["houses"], group: "type", is_kind: true },
   Feature { id: "bungalow", name: "bungalow", group: "type", is_kind: true },
   Feature { id: "garden", name: "garden", group: "outside" },
   Feature { id: "balcony", name: "balcony", group: "outside" },
