@@ -1,6 +1,7 @@
 // "Isn't", "doesn't have" and the like, which mean what "not" does.
 
-import ./portal { best }
+import ./generated { Jumble, phrase_for }
+import ./portal { best, filters_offered, readings }
 
 fn isnt(phrase: Str) -> Text { best(phrase) }
 
@@ -10,4 +11,29 @@ test isnt {
   "house that does not have a basement" => "house -basement"
   "isnt leasehold or basement"          => "-leasehold -basement"
   "don't need a garden"                 => "?<don't need a garden>"
+}
+
+// Each is also spelled out, and typed with each apostrophe or with none.
+pub const denials: List<Text> = [
+  "isn't", "aren't", "doesn't have", "don't have", "hasn't got", "haven't got",
+].flat_map(
+  words => Set.of(["n't", "n’t", "nt", " not"].map(not_word => words.replace("n't", not_word)))
+    .keys()
+)
+
+test "each wording of isn't reads just as not does, wherever it stands" (
+  before: Jumble,
+  after: Jumble,
+  seed: u64,
+) {
+  (left, right) = (phrase_for(before, seed), phrase_for(after, seed))
+  with_not = readings("{left} NOT {right}")
+  for words in denials {
+    expect filters_offered("{left} {words} {right}") == filters_offered("{left} not {right}")
+
+    // "Is" is a small word, so it isn't reported even with a "not" that is.
+    if words != "is not" {
+      expect readings("{left} {words} {right}") == with_not.replace("NOT", words)
+    }
+  }
 }

@@ -58,6 +58,11 @@ pub fn best(phrase: Str) -> Text { show(reading_of(phrase)) }
 // Shows every reading, with / between them.
 pub fn readings(phrase: Str) -> Text { book().parse(phrase).readings.map(show).join(" / ") }
 
+// Returns the filters of every reading.
+pub fn filters_offered(phrase: Str) -> List<List<Filter>> {
+  book().parse(phrase).readings.map(reading => reading.filters())
+}
+
 // Shows the filters and then the problems, with spaces between them.
 pub fn show(reading: Reading) -> Text {
   (reading.filters().map(show_filter) + reading.problems.map(show_problem)).join(" ")
