@@ -20,8 +20,8 @@ Each of the first six can give the wrong homes with no problem shown.
 - **Does a line break part two wishes?** Here it's a space, so "no flats" above "ground floor" only
   refuses ground floor flats. The alternative is to take it for a comma.
 - **Should a filter be kept when the words that qualify it weren't understood?** Here it is, and they're
-  reported. It can be the opposite of what was meant, as in "no further than 2 miles from Kew", "min:
-  300k" and "isn't leasehold", or narrower, as in "two-three bed". The alternative is to drop it.
+  reported. It can be the opposite of what was meant, as in "no further than 2 miles from Kew" and
+  "min: 300k", or narrower, as in "two-three bed". The alternative is to drop it.
 - **Is "no auctions, ground or first floor flats" a list?** Here it is, though its floors are one
   description and that leaves two entries. It refuses auctions, and the flats on those two floors.
 - **Does "with" end the last entry of "no auctions, leasehold or flats with a garden"?** Here it ends
@@ -92,7 +92,8 @@ Names
 
 No and or
 - "Must not", "mustn't", "should not", "shouldn't", "cannot" and "can't", followed by "be" or "have",
-  mean just what "not" means.
+  mean just what "not" means. So do "isn't", "aren't", "doesn't have", "don't have", "hasn't got" and
+  "haven't got", spelled out or with no apostrophe.
 - In a clause with "any", "all" or the like and no "no", a "but" before a feature, a floor or a bare place
   first means "no", as in "any home but a flat". If "any" leads a feature that is no kind, as in
   "any garden", that is the later reading.

@@ -35,7 +35,7 @@ fn any_before(tokens: [Token], end: Size) -> Size? {
   for at in reverse 0..end {
     match keywords.longest(tokens[..end], at)?.meaning {
       some(:comma | :stop) => break
-      some(:negation | :exclusion | :lacking | :nor | :indifference) => return none
+      some(:negation | :denial | :exclusion | :lacking | :nor | :indifference) => return none
       _
         if key_at(tokens, at) is "any" | "anything" | "anywhere" | "all" | "everything"
           | "everywhere" => found = at

@@ -15,6 +15,8 @@ const expressions: Set<Text> = Set.of(
     anywhere but|except|excluding|avoid|without|w / o
     must not be|mustnt be|should not be|shouldnt be|cannot be|cant be
     must not have|mustnt have|should not have|shouldnt have|cannot have|cant have
+    isnt|arent|are not|doesnt have|does not have|dont have|do not have
+    hasnt got|has not got|havent got|have not got
     """.replace("\n", "|")
     .split('|')
     .map(words => "{words} ")

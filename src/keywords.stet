@@ -19,6 +19,7 @@ pub table Keyword | needs_a_wish: Bool {
   outside         | true
   far             | true
   negation        | true
+  denial          | true
   exclusion       | true
   lacking         | true
   nor             | true
@@ -49,6 +50,9 @@ pub const keywords: OnlyGrammar = Lexicon<Keyword>.of([
   (:negation, "don't want|do not want|anything but|anywhere but"),
   (:negation, "must not be|mustn't be|should not be|shouldn't be|cannot be|can't be"),
   (:negation, "must not have|mustn't have|should not have|shouldn't have|cannot have|can't have"),
+  // "Is not" needs no row, since "is" is a small word.
+  (:denial, "isn't|aren't|are not|doesn't have|does not have|don't have|do not have"),
+  (:denial, "hasn't got|has not got|haven't got|have not got"),
   (:exclusion, "except|excluding|avoid"),
   (:lacking, "without|w/o"),
   (:either, "either"),

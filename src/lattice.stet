@@ -170,6 +170,9 @@ fn grammar_steps(
     :outside => names.steps_away_from(vocabulary, tokens, found.end, :inside)
     :far => names.steps_away_from(vocabulary, tokens, found.end, :near)
     :indifference => steps_after_indifference(vocabulary, later, found.end)
+    // The "not" in "are not overlooked" may begin a name.
+    :denial if key_at(tokens, at + 1) == "not" and later[at + 1][0].end > found.end => []
+    :denial => [Step { meaning: :keyword(:negation), end: found.end }]
     :stop if key_at(tokens, at) == "but" => meanings_of_but(vocabulary, tokens, at, later)
       .map(keyword => Step { meaning: :keyword(keyword), end: found.end })
     else => [Step { meaning: :keyword(found.meaning), end: found.end }]

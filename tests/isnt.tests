@@ -1,7 +1,10 @@
 // "Isn't", "doesn't have" and the like, which mean what "not" does.
 
+import /homesearch { Phrasebook }
+import /src/settings { Settings }
+import /src/vocabulary { Feature }
 import ./generated { Jumble, phrase_for }
-import ./portal { best, filters_offered, readings }
+import ./portal { best, filters_offered, readings, show }
 
 fn isnt(phrase: Str) -> Text { best(phrase) }
 
@@ -36,4 +39,10 @@ test "each wording of isn't reads just as not does, wherever it stands" (
       expect readings("{left} {words} {right}") == with_not.replace("NOT", words)
     }
   }
+}
+
+test "a name keeps its not" {
+  listed = Phrasebook.new([], [Feature { id: "private", name: "not overlooked" }], Settings {})
+  expect listed.parse("is not overlooked").readings.map(show) == ["private"]
+  expect listed.parse("are not overlooked").readings.map(show) == ["private ?<are>"]
 }
