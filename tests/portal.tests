@@ -40,6 +40,7 @@ pub const features: List<Feature> = [
   Feature { id: "lift", name: "lift" },
   Feature { id: "basement", name: "basement" },
   Feature { id: "leasehold", name: "leasehold" },
+  Feature { id: "freehold", name: "freehold" },
   Feature { id: "view", name: "view" },
   Feature { id: "parkview", name: "park view" },
   Feature { id: "chainfree", name: "no chain" },
