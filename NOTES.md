@@ -3,8 +3,8 @@
 ## Open questions
 Each of the first six can give the wrong homes with no problem shown.
 - **Should more wordings refuse just some homes of a kind?** Here they're read a word at a time, as
-  README.md says. "No flats with no lift" and "no flats except with a garden" refuse every flat, and
-  every lift or garden. "No 1, 2 or 3 bed flats" and "no 2 bed basement flats" ask for a flat. "Neither
+  README.md says. "No flats except with a garden" refuses every flat, and every
+  garden. "No 1, 2 or 3 bed flats" and "no 2 bed basement flats" ask for a flat. "Neither
   leasehold nor basement flats" refuses leasehold houses. The alternative is a wider rule.
 - **Is "no auctions, leasehold, basement" a list?** Here it isn't, so it asks for a leasehold basement,
   and no reading refuses all three. "Avoid auctions, leasehold" and "neither auctions, leasehold nor
@@ -120,8 +120,11 @@ No and or
 
 Refusing some homes of a kind (README.md has the main rule)
 - Any word that means "no" begins a refusal, including "non", "nor" and "must not be".
-- "/", "w/" and "w/o" count as "or", "with" and "without". "That have" and "with no" lead to no
-  description.
+- "/", "w/" and "w/o" count as "or", "with" and "without". "That have" leads to no description
+  unless "no" follows it.
+- "With no" and the like only mean "without" directly after the kind, so not in "no flats with a garden
+  or with no lift".
+- Whether a kind is refused before "that isn't" and no feature goes by the first reading.
 - A description can't hold an unrecognized word, so "no cosy basement flats" is no refusal. One before
   a kind that's described after it, as in "no big flats without a lift", is only reported.
 - "No flats without a lift or garden" refuses those with neither. If the description has more parts

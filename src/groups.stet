@@ -37,7 +37,7 @@ fn closing_of(pieces: [Piece], open: Size) -> Size? {
     match pieces[at].meaning {
       :keyword(:close) => return at
       :condition(_) | :bare_place(_) | :keyword(:filler | :wanting | :conjunction | :addition) => {}
-      :keyword(:having | :including | :negation | :exclusion | :lacking) => {}
+      :keyword(:having | :including | :negation | :absence | :exclusion | :lacking) => {}
       else => return none
     }
   }

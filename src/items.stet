@@ -187,7 +187,7 @@ fn Lead.add(edit self, keyword: Keyword, at: Size, span: Span) {
       @link = stronger(@link, :barrier)
       if @start is none { @start = span.start }
     }
-    :negation | :denial | :exclusion | :lacking => @negate(at, span)
+    :negation | :denial | :absence | :exclusion | :lacking => @negate(at, span)
     :nor => {
       @separate(:conjunction)
       @negate(at, span)

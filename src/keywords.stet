@@ -3,7 +3,8 @@
 import ./grammar { OnlyGrammar }
 import ./lexicon { Lexicon }
 
-// A keyword that `needs_a_wish` is reported if there's none for it to act on.
+// A keyword that `needs_a_wish` is reported if there's none for it to act on. The lattice makes
+// a `denial` a `negation`, and either one an `absence` where it may mean "without".
 pub table Keyword | needs_a_wish: Bool {
   filler          | false
   wanting         | false
@@ -20,6 +21,7 @@ pub table Keyword | needs_a_wish: Bool {
   far             | true
   negation        | true
   denial          | true
+  absence         | true
   exclusion       | true
   lacking         | true
   nor             | true

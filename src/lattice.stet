@@ -1,10 +1,11 @@
 // Finds the ways to cut a phrase into pieces that leave the fewest tokens unexplained.
 
+import ./absences { denials_to_leave, is_absence }
 import ./choices { Choices }
 import ./exceptions { meanings_of_but }
 import ./grammar { keywords_are_grammar }
 import ./indifference { steps_after_indifference }
-import ./keywords { keywords }
+import ./keywords { Keyword, keywords }
 import ./limits { labelling_at, read_radius }
 import ./names
 import ./pieces { Piece, Step }
@@ -38,6 +39,35 @@ pub fn Lattice.new(vocabulary: Vocabulary, take tokens: List<Token>) -> Lattice 
   }
 
   Lattice { tokens, steps }
+}
+
+// Has some of the wordings of "isn't" read a word at a time. Which they are depends on the reach of
+// "no", so it takes a reading to find them.
+pub fn Lattice.leave_denials(edit self, vocabulary: Vocabulary) {
+  proved require are_apart(@tokens.map(token => token.span))
+  claim @tokens == old @tokens
+  claim if (old self).is_spelled_by(vocabulary) { @is_spelled_by(vocabulary) }
+
+  if not @steps.any(steps => steps[0].meaning is :keyword(:absence)) { return }
+
+  var choices = Choices.likeliest()
+  for span in denials_to_leave(vocabulary, @walk(edit choices)) {
+    at = @tokens.partition_point(token => token.span.start < span.start)
+    @steps[at] = [word_alone(@tokens, at)]
+  }
+}
+
+// Reads just the first word of such a wording, as in "have not got" or "don't have".
+fn word_alone(tokens: [Token], at: Size) -> Step {
+  claim every vocabulary: Vocabulary { are_spelled(vocabulary, tokens, at, [result]) }
+
+  if keywords.longest(tokens[..at + 1], at) is some(found)
+      and found.meaning is :having | :negation {
+    proof keywords_are_grammar(tokens[at..found.end], found.meaning)
+    return Step { meaning: :keyword(found.meaning), end: found.end }
+  }
+
+  Step { meaning: :unknown, end: at + 1 }
 }
 
 pub spec fn Lattice.is_spelled_by(self, vocabulary: Vocabulary) -> Bool {
@@ -172,7 +202,10 @@ fn grammar_steps(
     :indifference => steps_after_indifference(vocabulary, later, found.end)
     // The "not" in "are not overlooked" may begin a name.
     :denial if key_at(tokens, at + 1) == "not" and later[at + 1][0].end > found.end => []
-    :denial => [Step { meaning: :keyword(:negation), end: found.end }]
+    :negation | :denial => {
+      keyword: Keyword = if is_absence(tokens, at, found.meaning) { :absence } else { :negation }
+      [Step { meaning: :keyword(keyword), end: found.end }]
+    }
     :stop if key_at(tokens, at) == "but" => meanings_of_but(vocabulary, tokens, at, later)
       .map(keyword => Step { meaning: :keyword(keyword), end: found.end })
     else => [Step { meaning: :keyword(found.meaning), end: found.end }]

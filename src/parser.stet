@@ -22,7 +22,9 @@ pub fn parse(vocabulary: Vocabulary, phrase: Str) -> Parsed {
   claim every reading in result.readings { is_sound(reading, vocabulary, tokenize(phrase)) }
 
   max_readings = vocabulary.settings.max_readings
-  lattice = Lattice.new(vocabulary, tokenize(phrase))
+  var lattice = Lattice.new(vocabulary, tokenize(phrase))
+  lattice.leave_denials(vocabulary)
+
   var readings = List<Reading>(), waiting = Deque<Choices>()
   waiting.push_back(Choices.likeliest())
   for attempt in 0..max_readings {

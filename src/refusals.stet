@@ -131,7 +131,13 @@ fn last_of_description(
   first: Size = kind + 1
   if first == items.size { return none }
 
-  var last = try last_of_part(vocabulary, pieces, items, first, words_before(pieces, items, first))
+  // "With no" and the like only mean "without" here, and not before a later part.
+  var lead = words_before(pieces, items, first)
+  if lead is [:keyword(:absence)] | [:keyword(:including | :having), :keyword(:absence)] {
+    lead = [:keyword(:lacking)]
+  }
+
+  var last = try last_of_part(vocabulary, pieces, items, first, lead)
   while items.get(last + 1) is some(next) {
     words = words_before(pieces, items, last + 1)
     if words is [:keyword(:disjunction), ..]
@@ -238,7 +244,7 @@ fn join_items(vocabulary: Vocabulary, pieces: [Piece], edit items: [Item], refus
 
   // An "or" or a comma that only passes a "no" on isn't one of the refusal's own words.
   no = pieces[items[first].no_pieces[0]]
-  if no.meaning is :keyword(:negation | :exclusion | :lacking | :nor) {
+  if no.meaning is :keyword(:negation | :absence | :exclusion | :lacking | :nor) {
     items[first].extent.start = no.span.start
   }
 

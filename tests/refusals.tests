@@ -91,7 +91,6 @@ test "any other wording is read as if there were no kinds" {
     "no flats (ground floor)",
     "no flats garden",
     "no flats no lift",
-    "no flats with no lift",
     "no flats must have lift",
     "no flats with 2 beds",
     "no flats and ground floor",
