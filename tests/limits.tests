@@ -73,6 +73,13 @@ test distances {
   "within 500m of Garden Lane"              => "?<within 500m of Garden Lane>"
   "1-2 miles from Kew"                      => "?<1-2 miles from Kew>"
   "under 500m"                              => "?<under 500m>"
+
+  // Comparisons that are only for distances
+  "no further than 2 miles from Kew"        => "3219m:Kew"
+  "farther than 1km from Kew"               => "-1000m:Kew"
+  "no closer than 1km to Kew"               => "-1000m:Kew"
+  "nearer than 1km to Kew or Bow"           => "(1000m:Kew|1000m:Bow)"
+  "further than 450k"                       => "price<=450000 ?<further than>"
 }
 
 test "the settings give the units" {

@@ -10,6 +10,7 @@ pub const places: List<Place> = [
   Place { id: "Camden", name: "Camden" },
   Place { id: "Hackney", name: "Hackney" },
   Place { id: "Kew", name: "Kew" },
+  Place { id: "Bow", name: "Bow" },
   Place { id: "Bath", name: "Bath" },
   Place { id: "Pool", name: "Pool" },
   Place { id: "GardenSquare", name: "Garden Square" },
