@@ -5,7 +5,8 @@ import /homesearch { Phrasebook }
 import /src/filters { Condition, Filter, Quantity }
 import /src/settings { Settings }
 import /src/vocabulary { Place }
-import ./portal { book }
+import ./generated { Jumble, phrase_for }
+import ./portal { book, readings }
 
 table Comparison | prefixes: Str | suffixes: Str {
   under          | "under|below|less than|fewer than|lower than|cheaper than|smaller than|<" | ""
@@ -223,6 +224,27 @@ test "a distance is the nearest whole number of metres" (tenths: u16, length: Le
 
   for phrase in ["over {figure} from Kew", "at least {figure} from Kew"] {
     expect filters_of(phrase) == [:one(Condition { ..within, is_negated: true })]
+  }
+}
+
+test "further and closer read as more and less do before a distance" (
+  before: Jumble,
+  after: Jumble,
+  picks: (u8, u8, u8),
+  length: Length,
+  seed: u64,
+) {
+  left = "{phrase_for(before, seed)} {one_of("|no|not|within|near work|2 bed or", picks.0)}"
+  distance = "{100 + Int(picks.1)} {one_of(length.units, picks.1)}"
+  right = "{distance} {one_of("from Kew|to Kew or Bow|away from Ely|", picks.2)} {phrase_for(after, seed)}"
+  for (word, plain) in [
+    ("further", "more"),
+    ("farther", "more"),
+    ("closer", "less"),
+    ("nearer", "less"),
+  ] {
+    expect readings("{left} {word} than {right}")
+      == readings("{left} {plain} than {right}").replace("{plain} than", "{word} than")
   }
 }
 
