@@ -20,8 +20,7 @@ Each of the first six can give the wrong homes with no problem shown.
 - **Does a line break part two wishes?** Here it's a space, so "no flats" above "ground floor" only
   refuses ground floor flats. The alternative is to take it for a comma.
 - **Should a filter be kept when the words that qualify it weren't understood?** Here it is, and they're
-  reported. It can be the opposite of what was meant, as in "no further than 2 miles from Kew" and
-  "min: 300k", or narrower, as in "two-three bed". The alternative is to drop it.
+  reported. It can be the opposite of what was meant, as in "min: 300k", or narrower, as in "two-three bed". The alternative is to drop it.
 - **Is "no auctions, ground or first floor flats" a list?** Here it is, though its floors are one
   description and that leaves two entries. It refuses auctions, and the flats on those two floors.
 - **Does "with" end the last entry of "no auctions, leasehold or flats with a garden"?** Here it ends
@@ -63,6 +62,8 @@ Numbers
 - A choice or list of floors means the same after "on", "at" or "in", with or without "the", as it
   does alone. Those words aren't reported.
 - Distances are rounded to whole metres, and "under 1km from" is the same as "within 1km of".
+- Before a distance, "further than" and "farther than" mean "more than", and "closer than" and "nearer
+  than" mean "less than". Anywhere else they're unrecognized.
 - A backwards range, such as "500-400k", is kept and reported. It isn't swapped.
 - A hyphen between a word or number and a letter counts as a space, so "two-three bed" is no range, and
   "two" is reported. One before a digit is a dash, so "Zone-2" isn't Zone 2.

@@ -3,7 +3,7 @@
 import ./figures { Figure, Unit, read_number }
 import ./filters { Amount, Condition, Quantity, Range }
 import ./keywords { keywords }
-import ./lexicon { Lexicon }
+import ./lexicon { Lexicon, Match }
 import ./settings { AreaUnit, Settings }
 import ./pieces { Meaning, Step }
 import ./ranges { are_two_wishes, make_a_range, scaled_like }
@@ -25,6 +25,14 @@ const prefixes: Lexicon<Comparison> = Lexicon<Comparison>.of([
   (:at_least, "from|min|minimum|at least|>=|≥"),
   (:at_least, "no less than|no fewer than|no lower than|no smaller than"),
   (:over, "over|above|more than|greater than|higher than|bigger than|larger than|>"),
+])
+
+// These are only comparisons before a distance.
+const distance_prefixes: Lexicon<Comparison> = Lexicon<Comparison>.of([
+  (:under, "closer than|nearer than"),
+  (:at_most, "no further than|no farther than"),
+  (:at_least, "no closer than|no nearer than"),
+  (:over, "further than|farther than"),
 ])
 
 const suffixes: Lexicon<Comparison> = Lexicon<Comparison>.of([
@@ -134,9 +142,15 @@ fn read_limit(tokens: [Token], start: Size) -> Limit? {
 }
 
 fn take_prefix(tokens: [Token], edit at: Size) -> Comparison? {
-  found = try prefixes.longest(tokens, at)
+  found = try (prefixes.longest(tokens, at) else distance_prefix_at(tokens, at))
   at = if key_at(tokens, found.end) == "of" { found.end + 1 } else { found.end }
   found.meaning
+}
+
+fn distance_prefix_at(tokens: [Token], at: Size) -> Match<Comparison>? {
+  found = try distance_prefixes.longest(tokens, at)
+  figure = try read_figure(tokens, found.end, label: none, has_colon: false)
+  if figure.unit is some(:length(_)) { found } else { none }
 }
 
 fn take_label(tokens: [Token], edit at: Size) -> Quantity? {
