@@ -1,7 +1,7 @@
 import /homesearch { Phrasebook }
 import /src/settings { Settings }
 import /src/vocabulary { Feature }
-import ./portal { book, readings, show }
+import ./portal { book, reading_of, readings, show }
 
 fn limits(phrase: Str) -> Text { readings(phrase) }
 
@@ -110,6 +110,22 @@ test trailing_comparisons {
   "1st floor or above the 3rd"  => "(floor=1|floor>=4)"
   "450k or under Seven Sisters" => "price<=450000 in:SevenSisters"
   "300k or over 500k"           => "(price<=300000|price>=500001)"
+}
+
+fn colons(phrase: Str) -> Text { show(reading_of(phrase)) }
+
+test colons {
+  "max: 450k min: 300k"           => "price<=450000 price>=300000"
+  "minimum: 3 beds, under: 400k"  => "bedrooms>=3 price<=399999"
+  "from: 300k to: 450k"           => "price=300000..450000"
+  "from: 1m to: 2m"               => "price=1000000..2000000"
+  "2 bed min: 300k"               => "bedrooms=2 price>=300000"
+  "no further than: 1km from Kew" => "1000m:Kew"
+
+  // These colons part two wishes.
+  "3 bed min: price 450k"         => "bedrooms>=3 price<=450000"
+  "2 bed plus: 450k"              => "bedrooms>=2 price<=450000"
+  "450k or under: Seven Sisters"  => "price<=450000 in:SevenSisters"
 }
 
 fn odd_numbers(phrase: Str) -> Text { readings(phrase) }
