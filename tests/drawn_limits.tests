@@ -6,7 +6,7 @@ import /src/filters { Condition, Filter, Quantity }
 import /src/settings { Settings }
 import /src/vocabulary { Place }
 import ./generated { Jumble, phrase_for }
-import ./portal { book, readings }
+import ./portal { book, filters_offered, reading_of, readings }
 
 table Comparison | prefixes: Str | suffixes: Str {
   under          | "under|below|less than|fewer than|lower than|cheaper than|smaller than|<" | ""
@@ -392,4 +392,44 @@ test "no filter is made of part of a number" (number: OddNumber) {
       expect reading.wishes.size == 2 and not reading.unrecognized_words().is_empty()
     }
   }
+}
+
+// A wish whose words have a # after each comparison, "from" or "to", where a colon may go.
+type Colons = prefixed(Number, Comparison, spelling: u8) | range(Number, last_size: Multiple)
+
+fn Colons.words(self, n: u8) -> Text {
+  match self {
+    :prefixed(number, comparison, spelling) => {
+      shape = one_of("P# N|P# the N|P of# N|L P# N|L: P# N", n)
+      shape
+        .replace("L", one_of(labels(number.quantity), n))
+        .replace("N", number.with_unit(number.digits(), n).lower_ascii())
+        .replace("P", one_of(comparison.prefixes, spelling))
+    }
+    :range(first, size) => {
+      last = Number { ..first, size }
+      "{one_of("from# |", n)}{first.digits()} to# {last.with_unit(last.digits(), n / 2)}"
+    }
+  }
+}
+
+type ColonWishes = List<(Colons, u8, u8)> where 1 <= it.size <= 3
+
+test "a colon before a number changes no filter and gets no word reported" (
+  wishes: ColonWishes,
+  before: Jumble,
+  seed: u64,
+) {
+  var phrase = phrase_for(before, seed)
+  for (wish, n, joint) in wishes {
+    phrase.add(one_of(" |, | or | and | - | 2 bed | 450k | 450k or | no ", joint) + wish.words(n))
+  }
+
+  (plain, with_colons) = (phrase.replace("#", ""), phrase.replace("#", each(":", " :")))
+  expect filters_offered(with_colons) == filters_offered(plain)
+  expect reported_words(with_colons) == reported_words(plain)
+}
+
+fn reported_words(phrase: Str) -> Text {
+  reading_of(phrase).unrecognized_words().join("").replace(":", "").replace(" ", "")
 }
