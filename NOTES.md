@@ -20,7 +20,7 @@ Each of the first six can give the wrong homes with no problem shown.
 - **Does a line break part two wishes?** Here it's a space, so "no flats" above "ground floor" only
   refuses ground floor flats. The alternative is to take it for a comma.
 - **Should a filter be kept when the words that qualify it weren't understood?** Here it is, and they're
-  reported. It can be the opposite of what was meant, as in "min: 300k", or narrower, as in "two-three bed". The alternative is to drop it.
+  reported. It can be the opposite of what was meant, as in "never leasehold", or narrower, as in "two-three bed". The alternative is to drop it.
 - **Is "no auctions, ground or first floor flats" a list?** Here it is, though its floors are one
   description and that leaves two entries. It refuses auctions, and the flats on those two floors.
 - **Does "with" end the last entry of "no auctions, leasehold or flats with a garden"?** Here it ends
@@ -49,6 +49,9 @@ Each of the first six can give the wrong homes with no problem shown.
 Numbers
 - "Under" and "over" are strict, so "under 450k" leaves out 450,000. "Up to", "max" and "at least"
   aren't.
+- A colon between a comparison, "from" or "to" and the number after it changes nothing. So "2 bed max:
+  450k" is first a budget, as "2 bed max 450k" is. One after "between", or after a comparison that only
+  follows its number, as in "2 bed plus: 450k", still parts two wishes.
 - With no comparison, a price is the most, an area is the least, and rooms and floors are exact.
 - A number with no unit is a price if it has a "k" or an "m", or is at least `least_bare_price`.
 - Prices, rooms and floors are whole numbers. "1.5 bath", "under 0 beds" and a price in another

@@ -185,9 +185,11 @@ fn scale_after(tokens: [Token], figure: Figure) -> Scale? {
 // An "m" is metres in "500m" and "50m from Kew", and millions in "1.2m".
 fn means_metres(tokens: [Token], figure: Figure) -> Bool {
   after = figure.end + 1
+  has_colon = key_at(tokens, after) is "from" | "to" and key_at(tokens, after + 1) == ":"
+  next = if has_colon { after + 2 } else { after + 1 }
   leads_to_place = key_at(tokens, after) is "of" | "from" | "to" | "away"
-    and currency_at(tokens, after + 1) is none
-    and tokens.get(after + 1)?.kind != :number
+    and currency_at(tokens, next) is none
+    and tokens.get(next)?.kind != :number
 
   leads_to_place or not figure.is_below(100)
 }

@@ -6,7 +6,7 @@ import ./exceptions { meanings_of_but }
 import ./grammar { keywords_are_grammar }
 import ./indifference { steps_after_indifference }
 import ./keywords { Keyword, keywords }
-import ./limits { labelling_at, read_radius }
+import ./limits { is_idle_colon, labelling_at, read_radius }
 import ./names
 import ./pieces { Piece, Step }
 import ./spans { are_apart }
@@ -206,6 +206,7 @@ fn grammar_steps(
       keyword: Keyword = if is_absence(tokens, at, found.meaning) { :absence } else { :negation }
       [Step { meaning: :keyword(keyword), end: found.end }]
     }
+    :dash if is_idle_colon(tokens, at) => [Step { meaning: :keyword(:filler), end: found.end }]
     :stop if key_at(tokens, at) == "but" => meanings_of_but(vocabulary, tokens, at, later)
       .map(keyword => Step { meaning: :keyword(keyword), end: found.end })
     else => [Step { meaning: :keyword(found.meaning), end: found.end }]

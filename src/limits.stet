@@ -105,18 +105,24 @@ fn read_limit(tokens: [Token], start: Size) -> Limit? {
   if comparison is none { comparison = take_prefix(tokens, edit at) }
 
   is_between = comparison is none and key_at(tokens, at) == "between"
-  may_be_range = comparison is none or key_at(tokens, at - 1) == "from"
+  may_be_range = comparison is none
+    or key_at(tokens, if key_at(tokens, at - 1) == ":" { at - 2 } else { at - 1 }) == "from"
+
   if is_between { at += 1 }
   if at > start and key_at(tokens, at) == "the" { at += 1 }
 
   has_colon = labelling_at(tokens, start) is :with_colon
   var first = try read_figure(tokens, at, label, has_colon)
-  is_joined =
-    key_at(tokens, first.end) is "-" | "to" or (is_between and key_at(tokens, first.end) == "and")
+  last_start: Size? = match key_at(tokens, first.end) {
+    "to" => after_colon(tokens, first.end + 1)
+    "-" => first.end + 1
+    "and" if is_between => first.end + 1
+    else => none
+  }
 
   if may_be_range
-      and is_joined
-      and read_figure(tokens, first.end + 1, label, has_colon) is some(last)
+      and last_start is some(from)
+      and read_figure(tokens, from, label, has_colon) is some(last)
       and make_a_range(first, last)
       and not are_two_wishes(tokens, label, first, last) {
     return Limit {
@@ -143,13 +149,16 @@ fn read_limit(tokens: [Token], start: Size) -> Limit? {
 
 fn take_prefix(tokens: [Token], edit at: Size) -> Comparison? {
   found = try (prefixes.longest(tokens, at) else distance_prefix_at(tokens, at))
-  at = if key_at(tokens, found.end) == "of" { found.end + 1 } else { found.end }
+  at = after_colon(
+    tokens,
+    if key_at(tokens, found.end) == "of" { found.end + 1 } else { found.end },
+  )
   found.meaning
 }
 
 fn distance_prefix_at(tokens: [Token], at: Size) -> Match<Comparison>? {
   found = try distance_prefixes.longest(tokens, at)
-  figure = try read_figure(tokens, found.end, label: none, has_colon: false)
+  figure = try read_figure(tokens, after_colon(tokens, found.end), label: none, has_colon: false)
   if figure.unit is some(:length(_)) { found } else { none }
 }
 
@@ -186,7 +195,25 @@ pub fn with_later_unit(tokens: [Token], number: Figure) -> Figure? {
 }
 
 // Passes over any words at `at` such as "max" or "or more".
-pub fn after_suffix(tokens: [Token], at: Size) -> Size { suffixes.longest(tokens, at)?.end else at }
+pub fn after_suffix(tokens: [Token], at: Size) -> Size {
+  if suffixes.longest(tokens, at) is some(found) { after_colon(tokens, found.end) } else { at }
+}
+
+// Passes over a colon at `at`, if a number follows it.
+pub fn after_colon(tokens: [Token], at: Size) -> Size {
+  if key_at(tokens, at) != ":" { return at }
+
+  start = if key_at(tokens, at + 1) == "the" { at + 2 } else { at + 1 }
+  if read_number(tokens, start) is none { at } else { at + 1 }
+}
+
+// Says whether the colon at `at` is between a comparison or a "to" and a number. It then parts
+// nothing, even if it's in no limit, as in "450k max: 2 bed".
+pub fn is_idle_colon(tokens: [Token], at: Size) -> Bool {
+  after_colon(tokens, at) > at
+    and (key_at(tokens, at - 1) == "to"
+      or [1, 2, 3].any(size => size <= at and prefixes.longest(tokens, at - size)?.end == at))
+}
 
 // Says whether the comparison after a limit is its own. It may begin the next limit, as in "2 bed
 // and under 450k", or just join two wishes, as in "2 bed + garden".

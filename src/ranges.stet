@@ -2,7 +2,7 @@
 
 import ./figures { Figure, Scale, Unit, read_number }
 import ./filters { Quantity }
-import ./limits { measured_by, with_later_unit }
+import ./limits { after_colon, measured_by, with_later_unit }
 import ./tokens { Token, key_at }
 
 // In either unit. A larger number after a dash is a price, whatever came before.
@@ -89,8 +89,9 @@ fn leads_to_other_unit(tokens: [Token], start: Size, quantity: Quantity) -> Bool
   }
 
   joint = key_at(tokens, number.end)
+  last_start = if joint == "to" { after_colon(tokens, number.end + 1) } else { number.end + 1 }
   if (joint == "to" or (joint == "-" and is_tight(tokens, number.end)))
-      and read_number(tokens, number.end + 1) is some(last) {
+      and read_number(tokens, last_start) is some(last) {
     if own_unit(tokens, last) is some(unit) { return measured_by(unit) != quantity }
     return last.scale is not :ones and quantity is not :price
   }
