@@ -33,7 +33,7 @@ pub const features: List<Feature> = [
   },
   Feature { id: "house", name: "house", aliases: ["houses"], group: "type", is_kind: true },
   Feature { id: "bungalow", name: "bungalow", group: "type", is_kind: true },
-  Feature { id: "garden", name: "garden", group: "outside" },
+  Feature { id: "garden", name: "garden", aliases: ["gardens"], group: "outside" },
   Feature { id: "balcony", name: "balcony", group: "outside" },
   Feature { id: "terrace", name: "terrace", group: "outside" },
   Feature { id: "parking", name: "parking" },
