@@ -1,7 +1,7 @@
 # Notes
 
 ## Open questions
-Each of the first six can give the wrong homes with no problem shown.
+Each of the first five can give the wrong homes with no problem shown.
 - **Should more wordings refuse just some homes of a kind?** Here they're read a word at a time, as
   README.md says. "No flats except with a garden" refuses every flat, and every
   garden. "No 1, 2 or 3 bed flats" and "no 2 bed basement flats" ask for a flat. "Neither
@@ -9,9 +9,6 @@ Each of the first six can give the wrong homes with no problem shown.
 - **Is "no auctions, leasehold, basement" a list?** Here it isn't, so it asks for a leasehold basement,
   and no reading refuses all three. "Avoid auctions, leasehold" and "neither auctions, leasehold nor
   basement" ask for leasehold too. The alternative is to offer that reading, or to put it first.
-- **May the rest of a place that isn't listed be a feature?** Here it may, unless it directly follows
-  "in" or "near". If only Kew is listed, "near Kew Gardens" asks for a garden, and "near Kew or Garden
-  Lane" offers one as a choice. Reporting those words would also report the flat in "in Kew flat".
 - **Is a home in a place also near it?** Here the server decides, so "in Kew, far from Kew" shows no
   contradiction. The alternative is to tell servers that "near" has to include "in".
 - **Must every contradiction be found?** One is missed if it takes two choices and two things to see,
@@ -89,6 +86,9 @@ Names
 - A listed feature, such as "ground floor", takes the place of a limit with the same words.
 - Words after "in" or "near" that aren't a listed place are unrecognized, so "near Garden Lane" asks
   for no garden. "In" may also lead to a feature or a limit, as in "in good condition".
+- The rule for "near Kew Gardens" in README.md holds after a place that makes no filter too, as in
+  "don't mind Kew Gardens". The reading that keeps the feature does so for the whole phrase, and comes
+  directly after the other readings of its lists and refusals.
 - Punctuation and a fixed list of small words, such as "a", "home" and "looking for", are passed over
   without being reported. A sign, as in "-garden", "!leasehold" or "+450k", is reported and not read.
 - Text in square brackets is always unrecognized. A rewrite puts unrecognized words there if they

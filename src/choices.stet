@@ -9,6 +9,7 @@ pub type Choices {
   answers: List<Answer> = [],
   option_counts: List<Size> = [],
   foremost: List<Int> = [],
+  early: List<Int> = [],
 }
 
 pub fn Choices.likeliest() -> Choices { Choices {} }
@@ -39,13 +40,19 @@ pub fn Choices.decide_foremost(edit self, likely: Bool) -> Bool {
   @decide(likely)
 }
 
+// Does the same for a question whose run comes directly after those.
+pub fn Choices.decide_early(edit self, likely: Bool) -> Bool {
+  @early.push(@option_counts.size)
+  @decide(likely)
+}
+
 // After a run, returns up to `limit` runs that differ from it in one more answer. That answer comes
 // after the others, so no run can be reached in two ways.
 pub fn Choices.variations(self, limit: Int) -> List<Choices> {
   first = if @answers.last() is some(answer) { answer.question + 1 } else { 0 }
   questions = List.filled_by(@option_counts.size - first, n => first + n)
   var runs = List<Choices>()
-  for question in questions.sorted_by(each => not @foremost.has(each)) {
+  for question in questions.sorted_by(each => (not @foremost.has(each), not @early.has(each))) {
     for option in 1..@option_counts[question] {
       if runs.size >= limit { return runs }
       runs.push(Choices { answers: @answers + [Answer { question, option }] })

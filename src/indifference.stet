@@ -14,7 +14,7 @@ pub fn steps_after_indifference(
   claim every step in result { step.meaning is :unneeded }
 
   first = wish_from(later, at) else return [Step { meaning: :unneeded, end: at }]
-  short = Step { meaning: :unneeded, end: end_of_choice(later, first.end) }
+  short = Step { ..last_of_choice(later, first), meaning: :unneeded }
 
   var last = first
   while past(later, last.end, :comma) is some(start)
@@ -27,7 +27,7 @@ pub fn steps_after_indifference(
   if last == first { return [short] }
 
   // As after "no", "a lift, garden or balcony" may go on to ask for outside space.
-  long = Step { meaning: :unneeded, end: end_of_choice(later, final.end) }
+  long = Step { ..last_of_choice(later, final), meaning: :unneeded }
   if are_in_one_group(vocabulary, last, final) and not are_in_one_group(vocabulary, first, final) {
     [short, long]
   } else {
@@ -35,10 +35,10 @@ pub fn steps_after_indifference(
   }
 }
 
-fn end_of_choice(later: [List<Step>], first_end: Size) -> Size {
-  var end = first_end
-  while next_option(later, end) is some(option) { end = option.end }
-  end
+fn last_of_choice(later: [List<Step>], first: Step) -> Step {
+  var last = first
+  while next_option(later, last.end) is some(option) { last = option }
+  last
 }
 
 fn next_option(later: [List<Step>], at: Size) -> Step? {

@@ -11,7 +11,7 @@ import ./names
 import ./pieces { Piece, Step }
 import ./spans { are_apart }
 import ./spellings { are_spelled, is_piece_spelled }
-import ./tokens { Token, key_at }
+import ./tokens { Token, key_at, position_of }
 import ./vocabulary { Vocabulary }
 
 // For each token, the best steps that begin there, with the likeliest first.
@@ -52,7 +52,7 @@ pub fn Lattice.leave_denials(edit self, vocabulary: Vocabulary) {
 
   var choices = Choices.likeliest()
   for span in denials_to_leave(vocabulary, @walk(edit choices)) {
-    at = @tokens.partition_point(token => token.span.start < span.start)
+    at = position_of(@tokens, span)
     @steps[at] = [word_alone(@tokens, at)]
   }
 }
@@ -96,7 +96,7 @@ pub fn Lattice.walk(self, edit choices: Choices) -> List<Piece> {
     if step.end <= at { panic("a step takes at least one token") }
 
     span = @tokens[at].span.through(@tokens[step.end - 1].span)
-    pieces.push(Piece { meaning: step.meaning, span })
+    pieces.push(Piece { meaning: step.meaning, span, ends_in_place: step.ends_in_place })
     at = step.end
   }
 

@@ -24,7 +24,7 @@ pub fn bare_place_steps(vocabulary: Vocabulary, tokens: [Token], at: Size) -> Li
 
   if vocabulary.features.quoted_by(tokens[at]) is not none { return [] }
   vocabulary.places.matches(tokens, at)
-    .map(found => Step { meaning: :bare_place(found.meaning), end: found.end })
+    .map(found => Step { meaning: :bare_place(found.meaning), end: found.end, ends_in_place: true })
 }
 
 // Reads the limit at `at`, and reads it again as if the phrase ended before each name that's in or
@@ -153,7 +153,7 @@ fn place_steps(
 ) -> List<Step> {
   vocabulary.places.matches(tokens, at).map(found => {
     quality = Condition { quality: :place(found.meaning, distance) }
-    Step { meaning: :condition(quality), end: found.end }
+    Step { meaning: :condition(quality), end: found.end, ends_in_place: true }
   })
 }
 

@@ -1,5 +1,6 @@
 // Turns a phrase into its competing readings.
 
+import ./addresses { read_addresses }
 import ./choices { Choices }
 import ./lattice { Lattice }
 import ./reach { rulings_for }
@@ -50,6 +51,7 @@ fn one_reading(
   proved require lattice.is_spelled_by(vocabulary)
   claim is_sound(result, vocabulary, lattice.tokens)
 
-  pieces = lattice.walk(edit choices)
+  var pieces = lattice.walk(edit choices)
+  read_addresses(vocabulary, lattice.tokens, edit pieces, edit choices)
   Reading.of(vocabulary, phrase, rulings_for(vocabulary, pieces, edit choices))
 }

@@ -25,7 +25,8 @@ pub fn Meaning.as_condition(self) -> Condition? {
   }
 }
 
-// One way to read the tokens from some position up to `end`.
-pub data Step { meaning: Meaning, end: Size }
+// One way to read the tokens from some position up to `end`. Its last words may be a listed place
+// even if it makes no filter, as in "don't mind Kew".
+pub data Step { meaning: Meaning, end: Size, ends_in_place: Bool = false }
 
-pub data Piece { meaning: Meaning, span: Span }
+pub data Piece { meaning: Meaning, span: Span, ends_in_place: Bool }

@@ -15,7 +15,15 @@ pub type Kind =
 
 // `key` is what the token is looked up by. A word's has no capitals, accents or apostrophes, a
 // number's has no commas, and that of a quotation or an aside is exactly the text inside it.
-pub data Token { kind: Kind, key: Text, span: Span }
+pub data Token {
+  kind: Kind,
+  key: Text,
+  span: Span,
+  // Whether it's a word that begins with a capital.
+  has_capital: Bool = false,
+  // Whether a hyphen that isn't a token joins it to the word or number before.
+  follows_hyphen: Bool = false,
+}
 
 // Returns tokens that cover all of the phrase but its spaces and the hyphens that join words.
 pub fn tokenize(phrase: Str) -> List<Token> {
@@ -61,6 +69,11 @@ spec fn is_in_gap(phrase: Str, start: Int, at: Int) -> Bool {
 // Returns the key of the token at `at`, or "" if there's none there that could be grammar.
 pub fn key_at(tokens: [Token], at: Int) -> Str {
   if tokens.get(at) is some(token) and token.kind is not :quoted | :aside { token.key } else { "" }
+}
+
+// Returns the position of the token that `span` begins with.
+pub fn position_of(tokens: [Token], span: Span) -> Size {
+  tokens.partition_point(token => token.span.start < span.start)
 }
 
 pub fn Token.touches(self, next: Token) -> Bool { @span.end == next.span.start }
@@ -126,7 +139,15 @@ fn read_word(phrase: Str, start: Size) -> Token {
 
   // The point in "St. Ives" doesn't end a sentence.
   if phrase.get(end) == '.' and key is "st" | "mt" | "sq" | "min" | "max" { end += 1 }
-  Token { kind: :word, key, span: Span { start, end } }
+
+  var before = phrase[..start]
+  Token {
+    kind: :word,
+    key,
+    span: Span { start, end },
+    has_capital: char_at(phrase, start) is some(first) and unicode.is_upper(first),
+    follows_hyphen: before.next_back() is not none and is_joining_hyphen(phrase, before.size),
+  }
 }
 
 // Reads up to the closing mark, which stands for itself if it's doubled. Returns none if there's no
