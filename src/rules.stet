@@ -95,6 +95,24 @@ pub proof fn crossed_limits_are_shown(
   prove is_impossible(reading.wishes, :quantity(quantity))
 }
 
+// If I ask to be in a place and not near it, those wishes are shown together.
+pub proof fn in_but_not_near_is_shown(
+  reading: Reading,
+  vocabulary: Vocabulary,
+  tokens: [Token],
+  place: Text,
+  inside: Wish,
+  far: Wish,
+) {
+  require is_sound(reading, vocabulary, tokens), reading.wishes.has(inside), reading.wishes.has(far)
+  require inside.filter == :one(Condition { quality: :place(place, :inside) }),
+    far.filter == :one(Condition { quality: :place(place, :near), is_negated: true })
+
+  claim any problem in reading.problems {
+    problem is :contradiction(spans) and spans.has(inside.span) and spans.has(far.span)
+  }
+}
+
 spec fn limit_on(quantity: Quantity, wish: Wish) -> Range? {
   :one(Condition { quality: :limit(limited, range), is_negated: false }) =
     wish.filter else return none

@@ -56,12 +56,15 @@ test "contradictory limits are both kept" {
 
 // A world that's small enough to try every home in.
 type Beds = Int where 0 <= it <= 3
-type Ask = beds(Beds, Beds?) | garden | lift
+type Ask = beds(Beds, Beds?) | garden | lift | in_kew | near_kew | close_to_kew
 data Want { ask: Ask, is_negated: Bool }
 type Wants = List<Want> where 1 <= it.size <= 2
 type Demand = just(Want) | either(Wants, Wants)
 type Demands = List<Demand> where it.size <= 4
-data Home { beds: Int, has_garden: Bool, has_lift: Bool }
+
+// "Near" may reach more or less than 1km, so a home outside Kew can be either without the other.
+type Position = inside | close_and_near | only_close | only_near | far
+data Home { beds: Int, has_garden: Bool, has_lift: Bool, position: Position }
 
 fn Home.has(self, want: Want) -> Bool {
   want.is_negated != match want.ask {
@@ -69,6 +72,9 @@ fn Home.has(self, want: Want) -> Bool {
     :beds(low, some(high)) => low <= @beds <= high
     :garden => @has_garden
     :lift => @has_lift
+    :in_kew => @position is :inside
+    :near_kew => @position is :inside | :close_and_near | :only_near
+    :close_to_kew => @position is :inside | :close_and_near | :only_close
   }
 }
 
@@ -80,8 +86,13 @@ fn Home.meets(self, demand: Demand) -> Bool {
 }
 
 fn some_home_meets(demands: [Demand]) -> Bool {
-  homes =
-    List.filled_by(20, n => Home { beds: n / 4, has_garden: n % 2 == 1, has_lift: n % 4 >= 2 })
+  homes = List.filled_by(100, n => Home {
+    beds: n / 4 % 5,
+    has_garden: n % 2 == 1,
+    has_lift: n % 4 >= 2,
+    position: Position.all[n / 20],
+  })
+
   homes.any(home => demands.all(demand => home.meets(demand)))
 }
 
@@ -91,6 +102,9 @@ fn want_words(want: Want) -> Text {
     :beds(low, some(high)) => "{low}-{high} bed"
     :garden => "garden"
     :lift => "lift"
+    :in_kew => "in Kew"
+    :near_kew => "near Kew"
+    :close_to_kew => "within 1km of Kew"
   }
 
   if want.is_negated { "not {words}" } else { words }
@@ -113,5 +127,23 @@ test "contradictions agree with trying every home" (demands: Demands) {
     expect is_reported == not some_home_meets(demands)
   } else if is_reported {
     expect not some_home_meets(demands)
+  }
+}
+
+// Each of these may be ruled out, and `n` picks among them.
+fn place_words(n: u8) -> Text {
+  "{if n % 2 == 0 { "" } else { "not " }}{["in Kew", "near Kew", "in Kew", "near Kew", "lift"][n / 2 % 5]}"
+}
+
+type PlaceOptions = List<u8> where 1 <= it.size <= 3
+type PlaceWishes = List<PlaceOptions> where 2 <= it.size <= 4
+
+test "a clash with near is shown just as one with a distance is" (wishes: PlaceWishes) {
+  phrase = wishes.map(options => options.map(n => "({place_words(n)})").join(" or ")).join("; ")
+  if not phrase.contains("(in Kew") or not phrase.contains("not near") { return }
+
+  shown = conflicts(phrase)
+  for problem in conflicts(phrase.replace("near", "within 1km of")).split_text("; ") {
+    expect shown.contains(problem.replace("within 1km of", "near"))
   }
 }
