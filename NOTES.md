@@ -1,7 +1,7 @@
 # Notes
 
 ## Open questions
-Each of the first five can give the wrong homes with no problem shown.
+Each of the first four can give the wrong homes with no problem shown.
 - **Should more wordings refuse just some homes of a kind?** Here they're read a word at a time, as
   README.md says. "No flats except with a garden" refuses every flat, and every
   garden. "No 1, 2 or 3 bed flats" and "no 2 bed basement flats" ask for a flat. "Neither
@@ -9,8 +9,6 @@ Each of the first five can give the wrong homes with no problem shown.
 - **Is "no auctions, leasehold, basement" a list?** Here it isn't, so it asks for a leasehold basement,
   and no reading refuses all three. "Avoid auctions, leasehold" and "neither auctions, leasehold nor
   basement" ask for leasehold too. The alternative is to offer that reading, or to put it first.
-- **Is a home in a place also near it?** Here the server decides, so "in Kew, far from Kew" shows no
-  contradiction. The alternative is to tell servers that "near" has to include "in".
 - **Must every contradiction be found?** One is missed if it takes two choices and two things to see,
   as in "(2 bed and under 300k) or (3 bed and over 500k); (3 bed and under 300k) or (2 bed and over
   500k)". Finding them all can take time that doubles with each choice.
@@ -41,6 +39,7 @@ Each of the first five can give the wrong homes with no problem shown.
 7. When I list things after "no", I'm offered a reading that turns away every home that fits any of
    them, and no others.
 8. When I remove or replace one thing in such a list, the rest are still refused.
+9. If I ask to be in a place and not near it, I'm told, and neither wish is dropped.
 
 ## Other rules
 Numbers
@@ -162,6 +161,8 @@ Contradictions
 - Asking for flats and refusing some of them is no problem, and nor is asking for the ground floor and
   refusing the flats there. Asking for just the homes that are refused is a contradiction. Both hold
   too for a refusal that's spelled out, as in "(no ground floor) or (no flat)".
+- "Within 0 metres of" a place is in it. No other distance says whether a home is near, so "within 1km
+  of Kew, not near Kew" isn't a contradiction.
 - The library knows no geography, so "in Camden, in Hackney" isn't a contradiction.
 - One that takes two or more choices, and more than one thing, to see may be missed or be reported
   only as impossible parts.

@@ -5,12 +5,12 @@ import ./meanings { Home, meets_all, value_of }
 import ./readings { Problem, Wish }
 import ./refusals { is_refusal }
 import ./rules {
-  is_impossible, names_each_limit, reports_contradictions, reports_no_false_contradiction,
-  reports_subject, suits,
+  conditions_of, is_at_stake, is_impossible, names_each_limit, reports_contradictions,
+  reports_no_false_contradiction, reports_subject, suits,
 }
 import ./spans { Span }
 import ./subjects {
-  Subject, all_allow, all_pass, allowed_values, allows, is_about, options_of, range_of, subject_of,
+  Subject, all_allow, all_pass, allowed_values, allows, is_about, options_of, range_of, subjects_of,
 }
 import ./vocabulary { Vocabulary }
 
@@ -31,11 +31,20 @@ pub fn conflicts_in(vocabulary: Vocabulary, wishes: [Wish]) -> List<Problem> {
     invariant problems.is_empty() or every home: Home { not suits(home, wishes) }
 
     leeway = leeway_for(wishes, subject)
-    if leeway.values.is_empty() { problems.push(:contradiction(leeway.spans)) }
+    if leeway.values.is_empty() {
+      // A place's closeness may have pointed to the same wishes.
+      may_repeat = subject is :nearness(id) | :distance(id) and leeways.has(:closeness(id))
+      if not may_repeat or not shows_together(problems, leeway.spans) {
+        problems.push(:contradiction(leeway.spans))
+      }
+    }
+
     leeways[subject] = leeway
   }
 
-  prove every subject: Subject { subjects.has(subject) or not is_impossible(wishes, subject) }
+  prove every subject: Subject {
+    if is_at_stake(wishes, subject) { subjects.has(subject) or not is_impossible(wishes, subject) }
+  }
 
   found = problems + wishes.filter_map(wish => problem_within(vocabulary, wish, leeways))
   prove every home: Home {
@@ -56,12 +65,50 @@ pub fn conflicts_in(vocabulary: Vocabulary, wishes: [Wish]) -> List<Problem> {
 fn subjects_in(wishes: [Wish]) -> List<Subject> {
   claim every wish in wishes {
     every subject: Subject {
-      if mentions(wish.filter, subject) { result.has(subject) }
+      if mentions(wish.filter, subject) and is_at_stake(wishes, subject) { result.has(subject) }
     }
   }
 
   conditions = wishes.flat_map(wish => wish.filter.conditions())
-  Set.of(conditions.map(condition => subject_of(condition.quality))).keys()
+  prove every wish in wishes {
+    every condition in conditions_of(wish.filter) { conditions.has(condition) }
+  }
+
+  prove every id: Text {
+    if is_at_stake(wishes, :closeness(id)) { may_clash(conditions, id) }
+  }
+
+  prove every wish in wishes {
+    every subject: Subject {
+      if mentions(wish.filter, subject) {
+        any condition in conditions { is_about(condition, subject) }
+      }
+    }
+  }
+
+  subjects_among(conditions)
+    .filter(subject => subject is not :closeness(id) or may_clash(conditions, id))
+}
+
+// Says whether there's both an "in" and a "not near" for the place.
+fn may_clash(conditions: [Condition], place: Text) -> Bool {
+  conditions.has(Condition { quality: :place(place, :near), is_negated: true })
+    and (conditions.has(Condition { quality: :place(place, :inside) })
+      or conditions.has(Condition { quality: :place(place, :within_metres(0)) }))
+}
+
+fn subjects_among(conditions: [Condition]) -> List<Subject> {
+  claim every condition in conditions {
+    every subject: Subject {
+      if is_about(condition, subject) { result.has(subject) }
+    }
+  }
+
+  Set.of(conditions.flat_map(condition => subjects_of(condition.quality))).keys()
+}
+
+fn shows_together(problems: [Problem], spans: [Span]) -> Bool {
+  problems.any(problem => problem is :contradiction(shown) and spans.all(span => shown.has(span)))
 }
 
 fn leeway_for(wishes: [Wish], subject: Subject) -> Leeway {
@@ -229,7 +276,9 @@ fn contradictions_through_refusals(
 fn subject_that_rules_out(option: [Condition], leeways: Map<Subject, Leeway>) -> Subject? {
   claim if result is not none { is_ruled_out(option, leeways) }
 
-  for subject in Set.of(option.map(condition => subject_of(condition.quality))) {
+  for subject in subjects_among(option) {
+    if subject is :closeness(_) and not leeways.has(subject) { continue }
+
     values = leeways[subject].values
     if not values.is_empty() and not values.any(value => all_allow(option, subject, value)) {
       return subject

@@ -18,7 +18,8 @@ pub fn Range.has(self, value: Int) -> Bool { @low <= value and value <= (@high e
 
 pub fn Range.is_empty(self) -> Bool { not @has(@low) }
 
-// How close to a place a home has to be. The server decides how far "near" is.
+// How close to a place a home has to be. The server decides how far "near" is, and has to count
+// a home that's inside as near too.
 pub type Distance = inside | near | within_metres(Amount)
 
 // Something that's true or false of a home. The ids are those of the supplied lists.

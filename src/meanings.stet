@@ -4,7 +4,8 @@
 import ./filters { Amount, Condition, Filter, Range }
 import ./subjects { Subject }
 
-// All that a filter can ask about a home. It's 0 metres from a place that it's in.
+// All that a filter can ask about a home. It's 0 metres from a place that it's in, and near that
+// place as well as those in `places_near`.
 pub data Home {
   price: Amount,
   bedrooms: Amount,
@@ -39,10 +40,13 @@ pub spec fn value_of(home: Home, subject: Subject) -> Amount {
     :quantity(:area) => home.area
     :quantity(:floor) => home.floor
     :feature(id) => if home.features.has(id) { 1 } else { 0 }
-    :nearness(id) => if home.places_near.has(id) { 1 } else { 0 }
+    :nearness(id) => if is_in(home, id) or home.places_near.has(id) { 1 } else { 0 }
     :distance(id) => home.metres_to.get(id) else Int.max_value()
+    :closeness(id) => if is_in(home, id) { 0 } else if home.places_near.has(id) { 1 } else { 2 }
   }
 }
+
+spec fn is_in(home: Home, id: Text) -> Bool { home.metres_to.get(id) == 0 }
 
 // Says whether a home with this value could pass the filter, if all else about it suited.
 pub spec fn could_pass(filter: Filter, subject: Subject, value: Amount) -> Bool {
@@ -60,7 +64,8 @@ pub spec fn could_meet(condition: Condition, subject: Subject, value: Amount) ->
   not concerns(condition, subject)
     or condition.is_negated != match condition.quality {
       :limit(_, range) => is_within(value, range)
-      :feature(_) | :place(_, :near) => value != 0
+      :feature(_) => value != 0
+      :place(_, :near) => if subject is :closeness(_) { value <= 1 } else { value != 0 }
       :place(_, :inside) => value == 0
       :place(_, :within_metres(metres)) => value <= metres
     }
@@ -73,6 +78,9 @@ pub spec fn concerns(condition: Condition, subject: Subject) -> Bool {
     :nearness(id) => condition.quality is :place(named, :near) and named == id
     :distance(id) =>
       condition.quality is :place(named, distance) and distance != :near and named == id
+    :closeness(id) => condition.quality is :place(named, distance)
+      and named == id
+      and (distance is not :within_metres(_) or distance == :within_metres(0))
   }
 }
 

@@ -41,8 +41,21 @@ pub spec fn shows_unrecognized(problems: [Problem], terms: [Term]) -> Bool {
 // If no value of some subject passes all of the wishes, a contradiction points to them.
 pub spec fn reports_contradictions(problems: [Problem], wishes: [Wish]) -> Bool {
   every subject: Subject {
-    if is_impossible(wishes, subject) { reports_subject(problems, wishes, subject) }
+    if is_at_stake(wishes, subject) and is_impossible(wishes, subject) {
+      reports_subject(problems, wishes, subject)
+    }
   }
+}
+
+// Closeness adds nothing to nearness and distance, unless some wishes say "in" and "not near".
+pub spec fn is_at_stake(wishes: [Wish], subject: Subject) -> Bool {
+  :closeness(id) = subject else return true
+  says(wishes, Condition { quality: :place(id, :inside) })
+    and says(wishes, Condition { quality: :place(id, :near), is_negated: true })
+}
+
+spec fn says(wishes: [Wish], condition: Condition) -> Bool {
+  any wish in wishes { conditions_of(wish.filter).has(condition) }
 }
 
 // A contradiction is only reported if no home could pass all of the wishes.
@@ -111,6 +124,8 @@ pub proof fn in_but_not_near_is_shown(
   claim any problem in reading.problems {
     problem is :contradiction(spans) and spans.has(inside.span) and spans.has(far.span)
   }
+
+  prove is_impossible(reading.wishes, :closeness(place))
 }
 
 spec fn limit_on(quantity: Quantity, wish: Wish) -> Range? {

@@ -5,10 +5,21 @@ import ./filters { Alternative, Amount, Condition, Filter, Quality, Quantity, Ra
 import ./meanings { concerns, could_meet_all, could_pass }
 
 // A feature and nearness are 0 for a home that lacks them. A distance is in metres, and is 0 inside
-// the place.
-pub type Subject = quantity(Quantity) | feature(Text) | nearness(Text) | distance(Text)
+// the place. Closeness is what those two have in common: 0 inside, 1 if just near, and more if not.
+pub type Subject =
+  | quantity(Quantity)
+  | feature(Text)
+  | nearness(Text)
+  | distance(Text)
+  | closeness(Text)
 
-pub fn subject_of(quality: Quality) -> Subject {
+// Returns each subject that a quality may be about, with the widest first.
+pub fn subjects_of(quality: Quality) -> List<Subject> {
+  own = subject_of(quality)
+  if quality is :place(id, _) { [:closeness(id), own] } else { [own] }
+}
+
+fn subject_of(quality: Quality) -> Subject {
   match quality {
     :limit(quantity, _) => :quantity(quantity)
     :feature(id) => :feature(id)
@@ -26,10 +37,19 @@ pub fn range_of(quality: Quality) -> Range {
   }
 }
 
+fn range_on(subject: Subject, quality: Quality) -> Range {
+  if subject is :closeness(_) and quality is :place(_, :near) {
+    Range { high: 1 }
+  } else {
+    range_of(quality)
+  }
+}
+
 pub fn is_about(condition: Condition, subject: Subject) -> Bool {
   claim result == concerns(condition, subject)
 
-  subject_of(condition.quality) == subject
+  :closeness(id) = subject else return subject_of(condition.quality) == subject
+  condition.quality is :place(named, :inside | :within_metres(0) | :near) and named == id
 }
 
 // Says whether a home with this value could meet the conditions, if all else about it suited.
@@ -38,7 +58,7 @@ pub fn all_allow(conditions: [Condition], subject: Subject, value: Amount) -> Bo
 
   conditions.all(condition => {
     not is_about(condition, subject)
-      or range_of(condition.quality).has(value) != condition.is_negated
+      or range_on(subject, condition.quality).has(value) != condition.is_negated
   })
 }
 
@@ -131,7 +151,7 @@ fn add_ends(edit points: List<Amount>, conditions: [Condition], subject: Subject
   for condition in conditions {
     if not is_about(condition, subject) { continue }
 
-    range = range_of(condition.quality)
+    range = range_on(subject, condition.quality)
     points.push_unique(range.low)
     if range.high is some(high) and high < Int.max_value() { points.push_unique(high + 1) }
   }
@@ -140,8 +160,8 @@ fn add_ends(edit points: List<Amount>, conditions: [Condition], subject: Subject
 spec fn has_ends(points: [Amount], conditions: [Condition], subject: Subject) -> Bool {
   every condition in conditions {
     if is_about(condition, subject) {
-      points.has(range_of(condition.quality).low)
-        and if range_of(condition.quality).high is some(high) and high < Int.max_value() {
+      points.has(range_on(subject, condition.quality).low)
+        and if range_on(subject, condition.quality).high is some(high) and high < Int.max_value() {
           points.has(high + 1)
         } else {
           true
