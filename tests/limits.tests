@@ -57,8 +57,24 @@ test limits {
   "under 0 beds"                          => "?<under 0 beds>"
   "over £9223372036854775807"             => "?<over £9223372036854775807>"
   "£99999999999999999999"                 => "?<£99999999999999999999>"
-  "two-three bed"                         => "bedrooms=3 ?<two>"
   "-1 bed"                                => "bedrooms=1 ?<->"
+}
+
+fn hyphens(phrase: Str) -> Text { readings(phrase) }
+
+test hyphens {
+  "two-three bed"        => "bedrooms=2..3"
+  "two–three bed"        => "bedrooms=2..3"
+  "one bath-two bath"    => "bathrooms=1..2"
+  "beds: 2-three"        => "bedrooms=2..3"
+  "one-two or four bed"  => "(bedrooms=1..2|bedrooms=4)"
+
+  // These aren't two counts of rooms.
+  "two-bed-two-bath"     => "bedrooms=2 bathrooms=2"
+  "two-bed-three-storey" => "bedrooms=2 ?<three-storey>"
+  "twenty-one bed"       => "?<twenty-one bed>"
+  "first-third floor"    => "floor=3 ?<first>"
+  "zone 3-Seven Sisters" => "in:SevenSisters ?<zone 3>"
 }
 
 fn distances(phrase: Str) -> Text { readings(phrase) }
