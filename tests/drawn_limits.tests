@@ -181,8 +181,8 @@ test "a range passes its ends and the values between, and isn't swapped" (
 ) {
   last = Number { ..first, size }
 
-  // A hyphen that touches a word counts as a space.
-  dashed = if last.digits()[0].is_letter() { "< - >" } else { "<->" }
+  // A hyphen that touches a word counts as a space, unless it's between counts of rooms.
+  dashed = if last.digits()[0].is_letter() and first.quantity is :floor { "< - >" } else { "<->" }
   for shape in [dashed, "< to >", "from < to >", "between < and >"] {
     for opening in [first.digits(), first.with_unit(first.digits(), unit)] {
       phrase = shape.replace("<", opening).replace(">", last.with_unit(last.digits(), unit))
@@ -191,6 +191,28 @@ test "a range passes its ends and the values between, and isn't swapped" (
         expect passes(only, first.quantity, value) == (first.amount() <= value <= last.amount())
       }
     }
+  }
+}
+
+type Rooms = Int where 0 <= it <= 10
+
+test "a range of rooms means the same in words as in digits" (
+  low: Rooms,
+  high: Rooms,
+  picks: (u8, u8, u8),
+) {
+  before =
+    one_of("|no|from|top floor|Kew area|near work|baths: 1 -|area: 800 -|£450k -|4 bed or", picks.0)
+  shape =
+    one_of("<-> bed|<–> baths|<-bed->-bed|< bed-> bed|beds: <->|<-> or 5 bed|<->-bedroom", picks.1)
+  after = one_of("|flats|, garden|in Kew|or more|under 450k", picks.2)
+  phrase = "{before} {shape} {after}"
+
+  words = "zero|one|two|three|four|five|six|seven|eight|nine|ten"
+  in_digits = filters_offered(phrase.replace("<", "{low}").replace(">", "{high}"))
+  for first in ["{low}", one_of(words, low)] {
+    expect filters_offered(phrase.replace("<", first).replace(">", one_of(words, high)))
+      == in_digits
   }
 }
 
