@@ -15,7 +15,7 @@ Each of the first four can give the wrong homes with no problem shown.
 - **Does a line break part two wishes?** Here it's a space, so "no flats" above "ground floor" only
   refuses ground floor flats. The alternative is to take it for a comma.
 - **Should a filter be kept when the words that qualify it weren't understood?** Here it is, and they're
-  reported. It can be the opposite of what was meant, as in "never leasehold", or narrower, as in "two-three bed". The alternative is to drop it.
+  reported. It can be the opposite of what was meant, as in "never leasehold", or narrower, as in "first-third floor". The alternative is to drop it.
 - **Is "no auctions, ground or first floor flats" a list?** Here it is, though its floors are one
   description and that leaves two entries. It refuses auctions, and the flats on those two floors.
 - **Does "with" end the last entry of "no auctions, leasehold or flats with a garden"?** Here it ends
@@ -64,8 +64,9 @@ Numbers
 - Before a distance, "further than" and "farther than" mean "more than", and "closer than" and "nearer
   than" mean "less than". Anywhere else they're unrecognized.
 - A backwards range, such as "500-400k", is kept and reported. It isn't swapped.
-- A hyphen between a word or number and a letter counts as a space, so "two-three bed" is no range, and
-  "two" is reported. One before a digit is a dash, so "Zone-2" isn't Zone 2.
+- A hyphen between a word or number and a letter counts as a space, so "first-third floor" is no range.
+  One between two counts of rooms is a dash, as in "two-three bed". So is one before a digit, and
+  "Zone-2" isn't Zone 2.
 - A dash makes no range if the number after it is of something else, as in "2 bed - 80-100 sqm" and
   "£450k - 10 minutes away". After a labelled area, only 100,000 or more is taken for a price.
 - "Plus" between a limit and another wish first means "and", and so does a "+" with a space before it.

@@ -6,7 +6,7 @@ import ./keywords { keywords }
 import ./lexicon { Lexicon, Match }
 import ./settings { AreaUnit, Settings }
 import ./pieces { Meaning, Step }
-import ./ranges { are_two_wishes, make_a_range, scaled_like }
+import ./ranges { after_joint, are_two_wishes, make_a_range, scaled_like }
 import ./spellings { name_meant }
 import ./tokens { Token, key_at }
 
@@ -113,18 +113,12 @@ fn read_limit(tokens: [Token], start: Size) -> Limit? {
 
   has_colon = labelling_at(tokens, start) is :with_colon
   var first = try read_figure(tokens, at, label, has_colon)
-  last_start: Size? = match key_at(tokens, first.end) {
-    "to" => after_colon(tokens, first.end + 1)
-    "-" => first.end + 1
-    "and" if is_between => first.end + 1
-    else => none
-  }
-
+  has_and = is_between and key_at(tokens, first.end) == "and"
   if may_be_range
-      and last_start is some(from)
+      and (if has_and { first.end + 1 } else { after_joint(tokens, label, first) }) is some(from)
       and read_figure(tokens, from, label, has_colon) is some(last)
       and make_a_range(first, last)
-      and not are_two_wishes(tokens, label, first, last) {
+      and not are_two_wishes(tokens, label, first, from, last) {
     return Limit {
       label,
       comparison: none,
@@ -164,6 +158,14 @@ fn distance_prefix_at(tokens: [Token], at: Size) -> Match<Comparison>? {
 
 fn take_label(tokens: [Token], edit at: Size) -> Quantity? {
   found = try labels.longest(tokens, at)
+
+  // A dash comes between this word and the number in "two bed-three bed".
+  if at > 0
+      and read_figure(tokens, at - 1, label: none, has_colon: false) is some(count)
+      and after_joint(tokens, none, count) == found.end {
+    return none
+  }
+
   at = if key_at(tokens, found.end) is ":" | "of" | "is" { found.end + 1 } else { found.end }
   found.meaning
 }

@@ -1,5 +1,6 @@
 // Reads the names of features, and those of places along with the words that lead up to them.
 
+import ./figures { read_number }
 import ./filters { Condition, Distance }
 import ./keywords { keywords }
 import ./limits { Radius, after_suffix, limit_steps, read_radius }
@@ -38,8 +39,10 @@ pub fn limit_steps_among_names(vocabulary: Vocabulary, tokens: [Token], at: Size
     named = feature_steps(vocabulary, tokens, cut) + bare_place_steps(vocabulary, tokens, cut)
     if named.all(name => name.end < end) { continue }
 
+    // The hyphen in "zone 3-Seven Sisters" makes no range, even with no unit before it.
+    ends_range = tokens[cut].follows_hyphen and read_number(tokens, cut) is not none
     for step in limit_steps(vocabulary.settings, tokens[..cut], at) {
-      if step.meaning is :condition(_) { steps.push_unique(step) }
+      if step.meaning is :condition(_) or ends_range { steps.push_unique(step) }
     }
   }
 

@@ -8,6 +8,32 @@ import ./tokens { Token, key_at }
 // In either unit. A larger number after a dash is a price, whatever came before.
 const max_likely_area = 99_999
 
+// Returns where the last figure of a range would begin, if a dash or a "to" follows the first.
+pub fn after_joint(tokens: [Token], label: Quantity?, first: Figure) -> Size? {
+  match key_at(tokens, first.end) {
+    "to" => after_colon(tokens, first.end + 1)
+    "-" => first.end + 1
+    _ if has_hyphen_between_rooms(tokens, label, first) => first.end
+    else => none
+  }
+}
+
+// A hyphen before a word is no token. It's only a dash between counts of rooms, as in "two-three
+// bed". Those may get their unit later, as in "one-two or four bed".
+fn has_hyphen_between_rooms(tokens: [Token], label: Quantity?, first: Figure) -> Bool {
+  if tokens.get(first.end)?.follows_hyphen != true { return false }
+
+  last = read_number(tokens, first.end) else return false
+  if [first, last].any(figure => figure.is_ordinal or not figure.could_be_count()) { return false }
+
+  unit = first.unit else with_later_unit(tokens, last)?.unit
+  if unit is none {
+    label is none | some(:bedrooms | :bathrooms)
+  } else {
+    unit is some(:bedrooms | :bathrooms)
+  }
+}
+
 // Says whether two figures measure the same thing, as those in "2 bed - 450k" don't.
 pub fn make_a_range(first: Figure, last: Figure) -> Bool {
   match (first.unit, last.unit) {
@@ -37,16 +63,23 @@ pub fn scaled_like(first: Figure, last: Figure, label: Quantity?) -> Figure {
 
 // Says whether a dash stands between two wishes, as in "2 bed - 80-100 sqm". It can if the first
 // figure is a limit by itself, and the last isn't plainly more of the same.
-pub fn are_two_wishes(tokens: [Token], label: Quantity?, first: Figure, last: Figure) -> Bool {
-  if key_at(tokens, first.end) != "-" or (first.unit is not none and last.unit is not none) {
+pub fn are_two_wishes(
+  tokens: [Token],
+  label: Quantity?,
+  first: Figure,
+  last_start: Size,
+  last: Figure,
+) -> Bool {
+  if key_at(tokens, first.end) is "to" | "and"
+      or (first.unit is not none and last.unit is not none) {
     return false
   }
 
   has_count_unit = first.unit is some(:bedrooms | :bathrooms | :floor)
-  if is_tight(tokens, first.end) and not has_count_unit { return false }
+  if not is_spaced_dash(tokens, first.end) and not has_count_unit { return false }
 
   quantity = quantity_alone(label, first, last) else return false
-  if leads_to_other_unit(tokens, first.end + 1, quantity) { return true }
+  if leads_to_other_unit(tokens, last_start, quantity) { return true }
 
   match quantity {
     :price => is_small(last) and last.is_below((first.whole() else 0) / 10)
@@ -72,10 +105,11 @@ fn is_small(figure: Figure) -> Bool { figure.scale is :ones and figure.is_below(
 
 fn is_large(figure: Figure) -> Bool { figure.whole() is some(amount) and amount > max_likely_area }
 
-fn is_tight(tokens: [Token], dash: Size) -> Bool {
-  tokens[dash - 1].touches(tokens[dash])
-    and tokens.get(dash + 1) is some(next)
-    and tokens[dash].touches(next)
+fn is_spaced_dash(tokens: [Token], at: Size) -> Bool {
+  key_at(tokens, at) == "-"
+    and not (tokens[at - 1].touches(tokens[at])
+      and tokens.get(at + 1) is some(next)
+      and tokens[at].touches(next))
 }
 
 // Says whether the number at `start` is of another quantity. Its unit may be some way off, as in
@@ -88,9 +122,8 @@ fn leads_to_other_unit(tokens: [Token], start: Size, quantity: Quantity) -> Bool
       and measured_by(unit) != quantity
   }
 
-  joint = key_at(tokens, number.end)
-  last_start = if joint == "to" { after_colon(tokens, number.end + 1) } else { number.end + 1 }
-  if (joint == "to" or (joint == "-" and is_tight(tokens, number.end)))
+  if not is_spaced_dash(tokens, number.end)
+      and after_joint(tokens, none, number) is some(last_start)
       and read_number(tokens, last_start) is some(last) {
     if own_unit(tokens, last) is some(unit) { return measured_by(unit) != quantity }
     return last.scale is not :ones and quantity is not :price
@@ -121,6 +154,7 @@ fn own_unit(tokens: [Token], number: Figure) -> Unit? {
   figure = with_later_unit(tokens, number) else return number.unit
   labels_next = key_at(tokens, figure.end) == ":"
     or (read_number(tokens, figure.end) is some(next)
+      and not has_hyphen_between_rooms(tokens, none, figure)
       and next.could_be_count()
       and next.unit is none
       and with_later_unit(tokens, next) is none)

@@ -208,6 +208,9 @@ test "a range of rooms means the same in words as in digits" (
   after = one_of("|flats|, garden|in Kew|or more|under 450k", picks.2)
   phrase = "{before} {shape} {after}"
 
+  // Far from its unit, a number counts no rooms after a label, or in the name of an unlisted place.
+  if before is "top floor" | "Kew area" | "near work" and shape.contains(" or ") { return }
+
   words = "zero|one|two|three|four|five|six|seven|eight|nine|ten"
   in_digits = filters_offered(phrase.replace("<", "{low}").replace(">", "{high}"))
   for first in ["{low}", one_of(words, low)] {

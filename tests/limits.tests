@@ -63,18 +63,20 @@ test limits {
 fn hyphens(phrase: Str) -> Text { readings(phrase) }
 
 test hyphens {
-  "two-three bed"        => "bedrooms=2..3"
-  "two–three bed"        => "bedrooms=2..3"
-  "one bath-two bath"    => "bathrooms=1..2"
-  "beds: 2-three"        => "bedrooms=2..3"
-  "one-two or four bed"  => "(bedrooms=1..2|bedrooms=4)"
+  "two-three bed"               => "bedrooms=2..3"
+  "two–three bed"               => "bedrooms=2..3"
+  "one bath-two baths"          => "bathrooms=1..2"
+  "top floor two bed-three bed" => "bedrooms=2..3 ?<top floor> / floor=2 bedrooms=3 ?<top> ?<bed>"
+  "baths: 1 - two bed-three"    => "bathrooms=1 bedrooms=2..3"
+  "beds: 2-three"               => "bedrooms=2..3"
+  "one-two or four bed"         => "(bedrooms=1..2|bedrooms=4)"
 
   // These aren't two counts of rooms.
-  "two-bed-two-bath"     => "bedrooms=2 bathrooms=2"
-  "two-bed-three-storey" => "bedrooms=2 ?<three-storey>"
-  "twenty-one bed"       => "?<twenty-one bed>"
-  "first-third floor"    => "floor=3 ?<first>"
-  "zone 3-Seven Sisters" => "in:SevenSisters ?<zone 3>"
+  "two-bed-two-bath"            => "bedrooms=2 bathrooms=2"
+  "two-bed-three-storey"        => "bedrooms=2 ?<three-storey>"
+  "twenty-one bed"              => "?<twenty-one bed>"
+  "first-third floor"           => "floor=3 ?<first>"
+  "zone 3-Seven Sisters"        => "in:SevenSisters ?<zone 3>"
 }
 
 fn distances(phrase: Str) -> Text { readings(phrase) }
