@@ -272,12 +272,18 @@ fn contradictions_through_refusals(
   })
 }
 
-// A subject that has no values left has been reported already.
+// A subject that has no values left has been reported already, and so has a place whose closeness
+// has none.
 fn subject_that_rules_out(option: [Condition], leeways: Map<Subject, Leeway>) -> Subject? {
   claim if result is not none { is_ruled_out(option, leeways) }
 
   for subject in subjects_among(option) {
     if subject is :closeness(_) and not leeways.has(subject) { continue }
+    if subject is :nearness(id) | :distance(id)
+        and leeways.get(:closeness(id)) is some(wider)
+        and wider.values.is_empty() {
+      continue
+    }
 
     values = leeways[subject].values
     if not values.is_empty() and not values.any(value => all_allow(option, subject, value)) {

@@ -17,35 +17,36 @@ pub fn words_at(spans: [Span], phrase: Str) -> Text {
 }
 
 test conflicts {
-  "over 500k, 2 bed, under 400k"       => "none: over 500k + under 400k"
-  "at least 400k, up to 400k"          => ""
-  "over 400k, up to 400k"              => "none: over 400k + up to 400k"
-  "over 2 bed, under 3 bed"            => "none: over 2 bed + under 3 bed"
-  "500-400k"                           => "none: 500-400k"
-  "2 bed 3 bed 1 bath 2 bath"          => "none: 2 bed + 3 bed; none: 1 bath + 2 bath"
-  "2-3 bed, not 2 bed, not 3 bed"      => "none: 2-3 bed + not 2 bed + not 3 bed"
-  "over 100 sqm, under 1000 sq ft"     => "none: over 100 sqm + under 1000 sq ft"
-  "garden, no garden"                  => "none: garden + no garden"
-  "in Kew, over 1km from Kew"          => "none: in Kew + over 1km from Kew"
-  "near Kew, not in Kew"               => ""
-  "2 or 4 bed, 3 bed"                  => "none: 2 or 4 bed + 3 bed"
-  "2 bed or lift, 3 bed, no lift"      => "none: 2 bed or lift + 3 bed + no lift"
-  "garden or lift; no garden"          => "part: garden or lift + no garden"
-  "5-3 bed or lift"                    => "part: 5-3 bed or lift"
-  "not 5-3 bed"                        => "part: not 5-3 bed"
-  "2 bed or lift; 3 bed or view"       => ""
-  "not up to £9223372036854775807"     => "none: not up to £9223372036854775807"
+  "over 500k, 2 bed, under 400k"             => "none: over 500k + under 400k"
+  "at least 400k, up to 400k"                => ""
+  "over 400k, up to 400k"                    => "none: over 400k + up to 400k"
+  "over 2 bed, under 3 bed"                  => "none: over 2 bed + under 3 bed"
+  "500-400k"                                 => "none: 500-400k"
+  "2 bed 3 bed 1 bath 2 bath"                => "none: 2 bed + 3 bed; none: 1 bath + 2 bath"
+  "2-3 bed, not 2 bed, not 3 bed"            => "none: 2-3 bed + not 2 bed + not 3 bed"
+  "over 100 sqm, under 1000 sq ft"           => "none: over 100 sqm + under 1000 sq ft"
+  "garden, no garden"                        => "none: garden + no garden"
+  "in Kew, over 1km from Kew"                => "none: in Kew + over 1km from Kew"
+  "near Kew, not in Kew"                     => ""
+  "2 or 4 bed, 3 bed"                        => "none: 2 or 4 bed + 3 bed"
+  "2 bed or lift, 3 bed, no lift"            => "none: 2 bed or lift + 3 bed + no lift"
+  "garden or lift; no garden"                => "part: garden or lift + no garden"
+  "5-3 bed or lift"                          => "part: 5-3 bed or lift"
+  "not 5-3 bed"                              => "part: not 5-3 bed"
+  "2 bed or lift; 3 bed or view"             => ""
+  "not up to £9223372036854775807"           => "none: not up to £9223372036854775807"
 
   // A home in a place is near it, but the server decides how far "near" reaches.
-  "in Kew, far from Kew"               => "none: in Kew + far from Kew"
-  "in Kew or Bow, far from Kew"        => "part: in Kew or Bow + far from Kew"
-  "in Kew, near Kew, far from Kew"     => "none: in Kew + near Kew + far from Kew"
-  "within 0km of Kew, not near Kew"    => "none: within 0km of Kew + not near Kew"
-  "in Kew, far from Bow"               => ""
-  "within 1km of Kew, not near Kew"    => ""
-  "near Kew, over 1km from Kew"        => ""
-  "near Kew, in Kew, not in Kew"       => "none: in Kew + not in Kew"
-  "near Kew, far from Kew, not in Kew" => "none: near Kew + far from Kew"
+  "in Kew, far from Kew"                     => "none: in Kew + far from Kew"
+  "in Kew or Bow, far from Kew"              => "part: in Kew or Bow + far from Kew"
+  "in Kew, near Kew, far from Kew"           => "none: in Kew + near Kew + far from Kew"
+  "within 0km of Kew, not near Kew"          => "none: within 0km of Kew + not near Kew"
+  "in Kew, far from Kew; lift or not in Kew" => "none: in Kew + far from Kew"
+  "in Kew, far from Bow"                     => ""
+  "within 1km of Kew, not near Kew"          => ""
+  "near Kew, over 1km from Kew"              => ""
+  "near Kew, in Kew, not in Kew"             => "none: in Kew + not in Kew"
+  "near Kew, far from Kew, not in Kew"       => "none: near Kew + far from Kew"
 }
 
 test "contradictory limits are both kept" {
@@ -142,8 +143,6 @@ test "a clash with near is shown just as one with a distance is" (wishes: PlaceW
   phrase = wishes.map(options => options.map(n => "({place_words(n)})").join(" or ")).join("; ")
   if not phrase.contains("(in Kew") or not phrase.contains("not near") { return }
 
-  shown = conflicts(phrase)
-  for problem in conflicts(phrase.replace("near", "within 1km of")).split_text("; ") {
-    expect shown.contains(problem.replace("within 1km of", "near"))
-  }
+  with_distance = conflicts(phrase.replace("near", "within 1km of"))
+  expect conflicts(phrase) == with_distance.replace("within 1km of", "near")
 }
