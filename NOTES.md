@@ -128,7 +128,8 @@ Refusing some homes of a kind (README.md has the main rule)
   unless "no" follows it.
 - "With no" and the like only mean "without" directly after the kind, so not in "no flats with a garden
   or with no lift".
-- Whether a kind is refused before "that isn't" and no feature goes by the first reading.
+- The first reading settles, for them all, whether a "that isn't" is between a refused kind and
+  something that's no feature.
 - A description can't hold an unrecognized word, so "no cosy basement flats" is no refusal. One before
   a kind that's described after it, as in "no big flats without a lift", is only reported.
 - "No flats without a lift or garden" refuses those with neither. If the description has more parts

@@ -26,6 +26,7 @@ test absences {
   "no flats that aren't on the ground floor"  => "-flat floor=0 ?<aren't>"
   "no flats that are not on the ground floor" => "-flat -floor=0 ?<are>"
   "no flats that don't have a big garden"     => "-flat garden ?<don't> ?<big>"
+  "no flats that aren't Garden Park view"     => "-flat in:GardenPark view ?<aren't>"
   "no garden, flats that aren't in Kew"       => "-garden flat -in:Kew"
 }
 
@@ -56,7 +57,7 @@ test "each wording reads as without does, between a refused kind and a feature" 
   // Only a later reading refuses the last one's flats.
   kinds = refused_kinds + ["no lift, leasehold and flats"]
   features: List<Text> = [
-    "lift", "a garden", "any pool", "house", "lift or garden", "lift, view or pool",
+    "lift", "a balcony", "any pool", "house", "lift or garden", "lift, view or pool",
   ]
   left = "{phrase_for(before, seed)} {kinds[picks.0 % kinds.size]}"
   right = "{features[picks.1 % features.size]} {phrase_for(after, seed)}"
