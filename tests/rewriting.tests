@@ -100,3 +100,41 @@ test "a change leaves the other filters and the unrecognized words" (
     expect after.unrecognized_words() == before.unrecognized_words()
   }
 }
+
+// Each is read by what stands beside it, which a change may take away or put there.
+const touchy: List<Text> = [
+  "no flats with no lift",
+  "no flats that aren't",
+  "flat that doesn't have",
+  "near Kew Gardens",
+  "Kew 2 bed Garden",
+  "no further than 1km",
+  "max: 450k min:",
+  "two-three",
+  "in Kew, far from Kew",
+]
+
+test "a wording that depends on its neighbours reads back after any change" (
+  before: Jumble,
+  after: Jumble,
+  picks: (u8, u8),
+  seed: u64,
+) {
+  phrasebook = book()
+  phrase = "{phrase_for(before, seed)} {touchy[picks.0 % touchy.size]} {phrase_for(after, seed)}"
+  readings = phrasebook.parse(phrase).readings
+  position = picks.1 % readings.size
+  filters = readings[position].filters()
+  expect reading_of(phrasebook.write(filters)).filters() == filters
+
+  var changes: List<(Change, List<Filter>)> = [(:confirm, filters)]
+  for at in 0..filters.size {
+    changes.push((:remove(at), filters[..at] + filters[at + 1..]))
+  }
+
+  for (change, wanted) in changes {
+    changed = phrasebook.parse(phrasebook.rewrite(phrase, position, change)).readings[0]
+    expect changed.filters() == wanted
+    expect changed.unrecognized_words() == readings[position].unrecognized_words()
+  }
+}

@@ -76,6 +76,16 @@ fn long_phrases() {
         "any flat but ",
         "don't need lift or ",
         "outside cosy or High Street, ",
+        "no flat with no lift or ",
+        "no flat that aren't £#, ",
+        "no further than ",
+        "1m to: ",
+        "max: ",
+        "two-",
+        "two bed-",
+        "High Street Garden ",
+        "in Garden Square Town#, far from Garden Square Town#, ",
+        "in High Street or lift; far from High Street; ",
     ];
     let lists = [
         ("no ", "garden flat, ", "or lift"),
