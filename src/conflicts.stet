@@ -10,7 +10,7 @@ import ./rules {
 }
 import ./spans { Span }
 import ./subjects {
-  Subject, all_allow, all_pass, allowed_values, allows, is_about, options_of, range_of, subjects_of,
+  Subject, all_allow, all_pass, allowed_values, allows, is_about, options_of, range_of, subject_of,
 }
 import ./vocabulary { Vocabulary }
 
@@ -97,6 +97,7 @@ fn may_clash(conditions: [Condition], place: Text) -> Bool {
       or conditions.has(Condition { quality: :place(place, :within_metres(0)) }))
 }
 
+// A place's closeness comes before its other subjects.
 fn subjects_among(conditions: [Condition]) -> List<Subject> {
   claim every condition in conditions {
     every subject: Subject {
@@ -104,7 +105,19 @@ fn subjects_among(conditions: [Condition]) -> List<Subject> {
     }
   }
 
-  Set.of(conditions.flat_map(condition => subjects_of(condition.quality))).keys()
+  var subjects = Set<Subject>()
+  for at, condition in conditions {
+    invariant every done in conditions[..at] {
+      every subject: Subject {
+        if is_about(done, subject) { subjects.has(subject) }
+      }
+    }
+
+    if condition.quality is :place(id, _) { subjects.add(:closeness(id)) }
+    subjects.add(subject_of(condition.quality))
+  }
+
+  subjects.keys()
 }
 
 fn shows_together(problems: [Problem], spans: [Span]) -> Bool {

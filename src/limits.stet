@@ -151,6 +151,9 @@ fn take_prefix(tokens: [Token], edit at: Size) -> Comparison? {
 }
 
 fn distance_prefix_at(tokens: [Token], at: Size) -> Match<Comparison>? {
+  // This runs at nearly every word, and is quicker than looking one up.
+  if key_at(tokens, at + 1) != "than" and key_at(tokens, at + 2) != "than" { return none }
+
   found = try distance_prefixes.longest(tokens, at)
   figure = try read_figure(tokens, after_colon(tokens, found.end), label: none, has_colon: false)
   if figure.unit is some(:length(_)) { found } else { none }

@@ -13,13 +13,7 @@ pub type Subject =
   | distance(Text)
   | closeness(Text)
 
-// Returns each subject that a quality may be about, with the widest first.
-pub fn subjects_of(quality: Quality) -> List<Subject> {
-  own = subject_of(quality)
-  if quality is :place(id, _) { [:closeness(id), own] } else { [own] }
-}
-
-fn subject_of(quality: Quality) -> Subject {
+pub fn subject_of(quality: Quality) -> Subject {
   match quality {
     :limit(quantity, _) => :quantity(quantity)
     :feature(id) => :feature(id)
