@@ -1,53 +1,39 @@
 # Notes
 
 ## Open questions
-Each of the first four can give the wrong homes with no problem shown.
-- **Should more wordings refuse just some homes of a kind?** Here they're read a word at a time, as
-  README.md says. "No flats except with a garden" refuses every flat, and every
-  garden. "No 1, 2 or 3 bed flats" and "no 2 bed basement flats" ask for a flat. "Neither
-  leasehold nor basement flats" refuses leasehold houses. The alternative is a wider rule.
-- **Is "no auctions, leasehold, basement" a list?** Here it isn't, so it asks for a leasehold basement,
-  and no reading refuses all three. "Avoid auctions, leasehold" and "neither auctions, leasehold nor
-  basement" ask for leasehold too. The alternative is to offer that reading, or to put it first.
-- **Must every contradiction be found?** One is missed if it takes two choices and two things to see,
-  as in "(2 bed and under 300k) or (3 bed and over 500k); (3 bed and under 300k) or (2 bed and over
-  500k)". Finding them all can take time that doubles with each choice.
-- **Does a line break part two wishes?** Here it's a space, so "no flats" above "ground floor" only
-  refuses ground floor flats. The alternative is to take it for a comma.
-- **Should a filter be kept when the words that qualify it weren't understood?** Here it is, and they're
-  reported. It can be the opposite of what was meant, as in "never leasehold", or narrower, as in "first-third floor". The alternative is to drop it.
-- **Is "no auctions, ground or first floor flats" a list?** Here it is, though its floors are one
-  description and that leaves two entries. It refuses auctions, and the flats on those two floors.
-- **Does "with" end the last entry of "no auctions, leasehold or flats with a garden"?** Here it ends
-  the list, but still describes the flats, as it would after a "no" of their own (rule 6).
-- **Are "want", "need" and "looking for" small words in a list?** They are elsewhere, but here any
-  word that asks for something ends it. Otherwise "no auctions, need a lift or parking" would refuse
-  lifts.
-- **Does rule 7 hold for a list that's directly beside an "or"?** Not always, since the user has
-  offered a choice. "Garden or no auctions, leasehold or basement" first means a garden or no auction,
-  and refuses the other two. A later reading is a garden or none of the three. No reading drops the
-  "or", so none turns away an auction that has a garden.
+- **Should "with no" and "that isn't" describe a kind from further away?** Here they only do directly
+  after it. So "no flats in Kew that aren't freehold" refuses every flat and every freehold, and shows
+  no problem. The alternative is to report "aren't" there, as it is before a floor.
+- **Is "doesn't have to" a "not"?** Here "doesn't have" always is, so "doesn't have to be a flat" first
+  refuses flats, and reports "to be". The alternative is to read it as "don't need".
+- **Is "between" a comparison, for the rule on colons?** Here it isn't, so "between: 300k and 450k" is
+  two budgets, and "between" is reported. The alternative is to make it a range.
 
 ## Rules that must always hold
 1. A phrase that the library writes for me reads back as the same filters.
 2. A word that's part of a place's name isn't also taken as a feature in the same reading.
 3. A word that wasn't understood is shown to me, and is still there after I change a filter.
-4. If my limits contradict each other, I'm told which, and none of them is dropped.
+4. If my limits contradict each other, none of them is dropped, and I'm told which, unless it takes two
+   choices and two things to see.
 5. Changing one filter changes no other.
 6. When I refuse a kind of home with a description, that filter turns away the homes that are both,
    and no others.
 7. When I list things after "no", I'm offered a reading that turns away every home that fits any of
-   them, and no others.
+   them, and no others. The exception is a list with an "or" directly beside it, which may stay one
+   side of that choice in every reading.
 8. When I remove or replace one thing in such a list, the rest are still refused.
 9. If I ask to be in a place and not near it, I'm told, and neither wish is dropped.
+10. Saying "not" as "isn't", "doesn't have" or the like gives me the same filters as "not" does. After
+    a refused kind of home, "that isn't", "with no" and the like give those of "without" if a feature
+    follows, and are read a word at a time if none does.
 
 ## Other rules
 Numbers
 - "Under" and "over" are strict, so "under 450k" leaves out 450,000. "Up to", "max" and "at least"
   aren't.
 - A colon between a comparison, "from" or "to" and the number after it changes nothing. So "2 bed max:
-  450k" is first a budget, as "2 bed max 450k" is. One after "between", or after a comparison that only
-  follows its number, as in "2 bed plus: 450k", still parts two wishes.
+  450k" is first a budget, as "2 bed max 450k" is. One after a comparison that only follows its
+  number, as in "2 bed plus: 450k", still parts two wishes.
 - With no comparison, a price is the most, an area is the least, and rooms and floors are exact.
 - A number with no unit is a price if it has a "k" or an "m", or is at least `least_bare_price`.
 - Prices, rooms and floors are whole numbers. "1.5 bath", "under 0 beds" and a price in another
@@ -76,7 +62,8 @@ Numbers
   "over" between a count and a price or an area, as in "2 bed or under 450k", only goes with the second.
 
 Names
-- Case, accents, apostrophes and hyphens don't matter. A name's other punctuation may all be left out.
+- Case, accents, apostrophes and hyphens don't matter in a name. Its other punctuation may all be left
+  out.
 - Two places, or two features, can't have exactly the same name. They can share an alias.
 - Only the readings that explain the most words are offered. Among them a longer name comes first,
   and a feature comes before a place that has no "in" or "near".
@@ -166,5 +153,3 @@ Contradictions
 - "Within 0 metres of" a place is in it. No other distance says whether a home is near, so "within 1km
   of Kew, not near Kew" isn't a contradiction.
 - The library knows no geography, so "in Camden, in Hackney" isn't a contradiction.
-- One that takes two or more choices, and more than one thing, to see may be missed or be reported
-  only as impossible parts.
