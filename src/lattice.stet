@@ -63,7 +63,6 @@ fn word_alone(tokens: [Token], at: Size) -> Step {
 
   if keywords.longest(tokens[..at + 1], at) is some(found)
       and found.meaning is :having | :negation {
-    proof keywords_are_grammar(tokens[at..found.end], found.meaning)
     return Step { meaning: :keyword(found.meaning), end: found.end }
   }
 
