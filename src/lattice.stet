@@ -200,7 +200,7 @@ fn grammar_steps(
     :far => names.steps_away_from(vocabulary, tokens, found.end, :near)
     :indifference => steps_after_indifference(vocabulary, later, found.end)
     // The "not" in "are not overlooked" may begin a name.
-    :denial if key_at(tokens, at + 1) == "not" and later[at + 1][0].end > found.end => []
+    :denial if key_at(tokens, at) == "are" and later[at + 1][0].end > found.end => []
     :negation | :denial => {
       keyword: Keyword = if is_absence(tokens, at, found.meaning) { :absence } else { :negation }
       [Step { meaning: :keyword(keyword), end: found.end }]

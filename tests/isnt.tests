@@ -13,6 +13,7 @@ test isnt {
   "houses that don’t have a basement"   => "house -basement"
   "house that does not have a basement" => "house -basement"
   "isnt leasehold or basement"          => "-leasehold -basement"
+  "isn't not leasehold"                 => "leasehold"
   "don't need a garden"                 => "?<don't need a garden>"
 }
 
