@@ -1,21 +1,24 @@
 # Notes
 
 ## Open questions
-- **Should "with no" and "that isn't" describe a kind from further away?** Here they only do directly
-  after it. So "no flats in Kew that aren't freehold" refuses every flat and every freehold, and shows
-  no problem. The alternative is to report "aren't" there, as it is before a floor.
-- **Is "doesn't have to" a "not"?** Here "doesn't have" always is, so "doesn't have to be a flat" first
-  refuses flats, and reports "to be". The alternative is to read it as "don't need".
-- **Is "between" a comparison, for the rule on colons?** Here it isn't, so "between: 300k and 450k" is
-  two budgets, and "between" is reported. The alternative is to make it a range.
+- **Does a softener that's alone in the last clause look back past anything but a comma?** Here it
+  doesn't, so "garden but not essential" requires a garden and reports "not essential". The alternative
+  is to look back past "but", a semicolon and a full stop too.
+- **Is a softener inside a refusal, or does it stop the "no"?** Here it's inside if the words would be
+  a refusal without it. So "no flats ideally with a garden" reads as it did, and reports "ideally". The
+  alternative is to refuse flats and prefer a garden, as it does with a comma after "flats".
+- **Is a softener after a comma inside a list that ends in "or"?** Here it is wherever that list is one
+  choice. So "in Camden, ideally Kew or Bow" is first any of the three, and reports "ideally". The
+  alternative is to put first the reading that prefers Kew or Bow.
 
 ## Rules that must always hold
-1. A phrase that the library writes for me reads back as the same filters.
+1. A phrase that the library writes or rewrites for me reads back as the same wishes, each required or
+   preferred as it should be.
 2. A word that's part of a place's name isn't also taken as a feature in the same reading.
 3. A word that wasn't understood is shown to me, and is still there after I change a filter.
 4. If my limits contradict each other, none of them is dropped, and I'm told which, unless it takes two
-   choices and two things to see.
-5. Changing one filter changes no other.
+   choices and two things to see. It's only called a contradiction if the required ones clash.
+5. Changing one wish changes no other.
 6. When I refuse a kind of home with a description, that filter turns away the homes that are both,
    and no others.
 7. When I list things after "no", I'm offered a reading that turns away every home that fits any of
@@ -25,7 +28,11 @@
 9. If I ask to be in a place and not near it, I'm told, and neither wish is dropped.
 10. Saying "not" as "isn't", "doesn't have" or the like gives me the same filters as "not" does. After
     a refused kind of home, "that isn't", "with no" and the like give those of "without" if a feature
-    follows, and are read a word at a time if none does.
+    follows, and are read a word at a time if none does. "Doesn't have to be" and "doesn't have to
+    have" aren't ways to say "not".
+11. A preference never hides a home. Adding, removing or replacing one leaves my required wishes just as
+    they were.
+12. A wish is only preferred if my phrase has a softener that takes it.
 
 ## Other rules
 Numbers
@@ -33,7 +40,8 @@ Numbers
   aren't.
 - A colon between a comparison, "from" or "to" and the number after it changes nothing. So "2 bed max:
   450k" is first a budget, as "2 bed max 450k" is. One after a comparison that only follows its
-  number, as in "2 bed plus: 450k", still parts two wishes.
+  number, as in "2 bed plus: 450k", still parts two wishes. "Between:" makes a range, as
+  "between" does.
 - With no comparison, a price is the most, an area is the least, and rooms and floors are exact.
 - A number with no unit is a price if it has a "k" or an "m", or is at least `least_bare_price`.
 - Prices, rooms and floors are whole numbers. "1.5 bath", "under 0 beds" and a price in another
@@ -107,7 +115,12 @@ No and or
 - "Don't need", "don't mind" and the like make no filter, and are unrecognized along with the wish after
   them and any that "or" joins to it. They first take in a list of like things that ends in "or", unless
   its last two entries are in one group that the first isn't in. The other way is a competing reading.
-- Parentheses only tie conditions that go together. Any others are reported, and the rest is read.
+- "Doesn't have to be" and "doesn't have to have" mean "don't need", also with "don't", spelled out or
+  with no apostrophe.
+- "Not required" or "not needed" directly after a wish takes that wish away, and is reported along with
+  it. A choice goes whole, but "garden and parking not required" keeps the garden.
+- Parentheses only tie conditions that go together, or hold a softener. Any others are reported, and
+  the rest is read.
 
 Refusing some homes of a kind (README.md has the main rule)
 - Any word that means "no" begins a refusal, including "non", "nor" and "must not be".
@@ -146,7 +159,28 @@ Ruling out a list (README.md has the main rule)
   that takes none as a list, but not one for each mixture. It takes a `max_readings` of 2 to offer
   both, or 3 if only some of the lists are refused first.
 
+Preferences (README.md has the main rules)
+- "!" and "?" end a clause, as a full stop does. A dash, a colon and a "but" that means "no" don't.
+- Small words such as "a" and "is" don't count for "directly after" or "alone".
+- The "not" in "not essential", "not required" and "not needed" may be "isn't" or another of rule 10's
+  wordings, but not "must not be" or the like.
+- A softener that takes nothing in the first reading is an unknown word in them all, unless it's at a
+  comma inside a choice. So is an "essential" or a "not required" that follows no wish there.
+- A listed name, such as "bonus room", takes the place of a softener that has no colon after it.
+- A softener ends a place that isn't listed, and a list of features. So "garden and ideally parking"
+  requires the garden.
+- A list of features goes on past unknown words that follow a comma or an "and", as in "garden,
+  fireplace and parking". Any word that ends a list to rule out, such as "with" or "need", ends it.
+- "Nor" goes on from the same "no", and "outside" and "far from" count as a "no".
+- A bare place after a leading softener doesn't join the places before it, unless an "or" follows. So
+  "in Kew or Bow, ideally Kew" prefers Kew.
+- A softener in parentheses with other words finds its wish inside them, as in "flat (optional garden)".
+- Only an "or" reaches across "essential", "required" or "not required".
+- The two other readings of the softeners come after those of lists, refusals and "near Kew Gardens",
+  and before the rest.
+
 Contradictions
+- A clash among required wishes is shown even if a preference would have hidden it.
 - Asking for flats and refusing some of them is no problem, and nor is asking for the ground floor and
   refusing the flats there. Asking for just the homes that are refused is a contradiction. Both hold
   too for a refusal that's spelled out, as in "(no ground floor) or (no flat)".
