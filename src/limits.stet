@@ -108,7 +108,7 @@ fn read_limit(tokens: [Token], start: Size) -> Limit? {
   may_be_range = comparison is none
     or key_at(tokens, if key_at(tokens, at - 1) == ":" { at - 2 } else { at - 1 }) == "from"
 
-  if is_between { at += 1 }
+  if is_between { at = after_colon(tokens, at + 1) }
   if at > start and key_at(tokens, at) == "the" { at += 1 }
 
   has_colon = labelling_at(tokens, start) is :with_colon

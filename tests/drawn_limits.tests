@@ -183,7 +183,7 @@ test "a range passes its ends and the values between, and isn't swapped" (
 
   // A hyphen that touches a word counts as a space, unless it's between counts of rooms.
   dashed = if last.digits()[0].is_letter() and first.quantity is :floor { "< - >" } else { "<->" }
-  for shape in [dashed, "< to >", "from < to >", "between < and >"] {
+  for shape in [dashed, "< to >", "from < to >", "between < and >", "between: < and >"] {
     for opening in [first.digits(), first.with_unit(first.digits(), unit)] {
       phrase = shape.replace("<", opening).replace(">", last.with_unit(last.digits(), unit))
       [only] = filters_of(phrase) else panic("'{phrase}' isn't one filter")

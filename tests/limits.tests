@@ -28,6 +28,9 @@ test limits {
   "450k max 2 bed"                        => "price<=450000 bedrooms=2 / price<=450000 bedrooms<=2"
 
   // Ranges
+  "between: 300k and 450k"                => "price=300000..450000"
+  "between: the 1st and 3rd floor"        => "floor=1..3"
+  "between: 300k"                         => "price<=300000 ?<between>"
   "between 2 and 4 bedrooms"              => "bedrooms=2..4"
   "from £400 to 450k"                     => "price=400000..450000"
   "900-1.2m"                              => "price=900000..1200000"
