@@ -63,4 +63,7 @@ pub const keywords: OnlyGrammar = Lexicon<Keyword>.of([
   (:nor, "nor"),
   (:disjunction, "or|/|and/or"),
   (:indifference, "with or without|don't need|do not need|no need for|don't mind"),
+  (:indifference, "doesn't have to be|does not have to be|don't have to be|do not have to be"),
+  (:indifference, "doesn't have to have|does not have to have"),
+  (:indifference, "don't have to have|do not have to have"),
 ])
