@@ -27,7 +27,7 @@ pub type OnlyGrammar = Lexicon<Keyword> where it.is_within(expressions, is_never
 
 // These are always part of a place, or else reported.
 pub fn is_never_grammar(keyword: Keyword) -> Bool {
-  keyword is :near | :outside | :far | :indifference
+  keyword is :near | :outside | :far | :indifference | :dismissal
 }
 
 // Says that the tokens from `start` up to `end` are one of the expressions. An article may follow

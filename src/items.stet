@@ -122,7 +122,7 @@ pub fn items_in(pieces: [Piece]) -> List<Item> {
 
     items.push(item)
 
-    lead = Lead {}
+    lead = Lead { link: if piece.meaning is :dismissal { :barrier } else { :adjacent } }
   }
 
   items
@@ -173,7 +173,8 @@ pub fn stronger(link: Link, other: Link) -> Link {
 
 fn Lead.add(edit self, keyword: Keyword, at: Size, span: Span) {
   match keyword {
-    :filler | :wanting | :inside | :near | :outside | :far | :indifference | :open => {}
+    :filler | :wanting | :inside | :near | :outside | :far | :indifference | :dismissal
+      | :open => {}
     :close => @separate(:adjacent)
     :having | :including => @link = stronger(@link, :conjunction)
     :conjunction | :addition => @separate(:conjunction)

@@ -30,7 +30,11 @@ pub table Keyword | needs_a_wish: Bool {
   open            | true
   close           | true
   indifference    | true
+  dismissal       | true
 }
+
+const denials = "isn't|aren't|are not|doesn't have|does not have|don't have|do not have"
+const denials_with_got = "hasn't got|has not got|haven't got|have not got"
 
 // A word that may be passed over has to be listed in grammar.stet too.
 pub const keywords: OnlyGrammar = Lexicon<Keyword>.of([
@@ -53,8 +57,8 @@ pub const keywords: OnlyGrammar = Lexicon<Keyword>.of([
   (:negation, "must not be|mustn't be|should not be|shouldn't be|cannot be|can't be"),
   (:negation, "must not have|mustn't have|should not have|shouldn't have|cannot have|can't have"),
   // "Is not" needs no row, since "is" is a small word.
-  (:denial, "isn't|aren't|are not|doesn't have|does not have|don't have|do not have"),
-  (:denial, "hasn't got|has not got|haven't got|have not got"),
+  (:denial, denials),
+  (:denial, denials_with_got),
   (:exclusion, "except|excluding|avoid"),
   (:lacking, "without|w/o"),
   (:either, "either"),
@@ -67,3 +71,13 @@ pub const keywords: OnlyGrammar = Lexicon<Keyword>.of([
   (:indifference, "doesn't have to have|does not have to have"),
   (:indifference, "don't have to have|do not have to have"),
 ])
+
+// A marker says how much a wish is wanted. These are apart from the other keywords, since one that
+// has no wish to act on is read as if it weren't listed.
+pub const markers: OnlyGrammar =
+  Lexicon<Keyword>.of([(:dismissal, after_not("required")), (:dismissal, after_not("needed"))])
+
+// Returns the spellings of "not" and a word, such as "not needed" and "isn't needed".
+fn after_not(word: Str) -> Text {
+  "not|{denials}|{denials_with_got}".split('|').map(denial => "{denial} {word}").join("|")
+}

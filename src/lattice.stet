@@ -7,6 +7,7 @@ import ./grammar { keywords_are_grammar }
 import ./indifference { steps_after_indifference }
 import ./keywords { Keyword, keywords }
 import ./limits { is_idle_colon, labelling_at, read_radius }
+import ./markers { marker_starts, with_marker, working_markers }
 import ./names
 import ./pieces { Piece, Step }
 import ./spans { are_apart }
@@ -17,7 +18,34 @@ import ./vocabulary { Vocabulary }
 // For each token, the best steps that begin there, with the likeliest first.
 pub type Lattice { pub readonly tokens: List<Token>, steps: List<List<Step>> }
 
+// Only a reading can tell which markers have a wish to act on. If some have none, this starts again
+// without them.
 pub fn Lattice.new(vocabulary: Vocabulary, take tokens: List<Token>) -> Lattice {
+  proved require are_apart(tokens.map(token => token.span))
+  claim result.tokens == old tokens
+  claim result.is_spelled_by(vocabulary)
+
+  possible = marker_starts(tokens)
+  lattice = Lattice.with_markers(vocabulary, tokens, possible)
+  if possible.is_empty() { return lattice }
+
+  var choices = Choices.likeliest()
+  working = working_markers(vocabulary, lattice.walk(edit choices))
+  starts = Set.of(working.map(span => position_of(lattice.tokens, span)))
+  if starts == possible {
+    lattice
+  } else {
+    Lattice.with_markers(vocabulary, lattice.tokens, starts)
+  }
+}
+
+// Reads a marker only at the tokens in `markers`.
+fn Lattice.with_markers(
+  vocabulary: Vocabulary,
+  take tokens: List<Token>,
+  markers: Set<Size>,
+) -> Lattice {
+  proved require are_apart(tokens.map(token => token.span))
   claim result.tokens == old tokens
   claim result.is_spelled_by(vocabulary)
 
@@ -25,7 +53,9 @@ pub fn Lattice.new(vocabulary: Vocabulary, take tokens: List<Token>) -> Lattice 
   var unexplained_from = List.filled(tokens.size + 1, 0)
   var starts_floors = List.filled(tokens.size + 1, false)
   for at in reverse 0..tokens.size {
-    possible = steps_at(vocabulary, tokens, at, steps, starts_floors)
+    var possible = steps_at(vocabulary, tokens, at, steps, starts_floors)
+    if markers.has(at) { possible = with_marker(tokens, at, possible) }
+
     costs = possible.map(step => unexplained(step, at) + unexplained_from[step.end])
     least = costs.min() else panic("every token has a step")
     unexplained_from[at] = least
@@ -38,12 +68,14 @@ pub fn Lattice.new(vocabulary: Vocabulary, take tokens: List<Token>) -> Lattice 
     starts_floors[at] = is_start_of_floors(steps, at, starts_floors)
   }
 
-  Lattice { tokens, steps }
+  var lattice = Lattice { tokens, steps }
+  lattice.leave_denials(vocabulary)
+  lattice
 }
 
 // Has some of the wordings of "isn't" read a word at a time. Which they are depends on the reach of
 // "no", so it takes a reading to find them.
-pub fn Lattice.leave_denials(edit self, vocabulary: Vocabulary) {
+fn Lattice.leave_denials(edit self, vocabulary: Vocabulary) {
   proved require are_apart(@tokens.map(token => token.span))
   claim @tokens == old @tokens
   claim if (old self).is_spelled_by(vocabulary) { @is_spelled_by(vocabulary) }

@@ -3,6 +3,7 @@
 import ./addresses { read_addresses }
 import ./choices { Choices }
 import ./lattice { Lattice }
+import ./markers { apply_markers }
 import ./reach { rulings_for }
 import ./readings { Reading }
 import ./rules { is_sound }
@@ -23,8 +24,7 @@ pub fn parse(vocabulary: Vocabulary, phrase: Str) -> Parsed {
   claim every reading in result.readings { is_sound(reading, vocabulary, tokenize(phrase)) }
 
   max_readings = vocabulary.settings.max_readings
-  var lattice = Lattice.new(vocabulary, tokenize(phrase))
-  lattice.leave_denials(vocabulary)
+  lattice = Lattice.new(vocabulary, tokenize(phrase))
 
   var readings = List<Reading>(), waiting = Deque<Choices>()
   waiting.push_back(Choices.likeliest())
@@ -53,5 +53,7 @@ fn one_reading(
 
   var pieces = lattice.walk(edit choices)
   read_addresses(vocabulary, lattice.tokens, edit pieces, edit choices)
-  Reading.of(vocabulary, phrase, rulings_for(vocabulary, pieces, edit choices))
+  var rulings = rulings_for(vocabulary, pieces, edit choices)
+  _ = apply_markers(pieces, edit rulings)
+  Reading.of(vocabulary, phrase, rulings)
 }

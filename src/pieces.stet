@@ -15,13 +15,16 @@ pub type Meaning =
   | unlisted_place(Distance, is_away: Bool)
   // "Don't need", along with what it's about.
   | unneeded
+  // "Not required", which is about the wish before it.
+  | dismissal
   | unknown
 
 pub fn Meaning.as_condition(self) -> Condition? {
   match self {
     :condition(condition) => condition
     :bare_place(id) => Condition { quality: :place(id, :inside) }
-    :bare_count(_, _) | :keyword(_) | :unlisted_place(_, _) | :unneeded | :unknown => none
+    :bare_count(_, _) | :keyword(_) | :unlisted_place(_, _) | :unneeded | :dismissal | :unknown =>
+      none
   }
 }
 

@@ -74,7 +74,7 @@ pub fn Reading.unrecognized_words(self) -> List<Text> {
 // The conditions since the last new filter, which make one filter if there are several options.
 data Group { options: List<Alternative> = [], extents: List<Span> = [] }
 
-fn wishes_in(rulings: [Ruling]) -> List<Wish> {
+pub fn wishes_in(rulings: [Ruling]) -> List<Wish> {
   claim keeps_each_condition(result, rulings.map(ruling => ruling.term))
 
   var wishes = List<Wish>(), group = Group {}

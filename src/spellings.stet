@@ -68,7 +68,8 @@ pub spec fn name_meant(meaning: Meaning) -> Name? {
   match meaning {
     :condition(condition) => name_in(condition)
     :bare_place(id) => :place(id)
-    :bare_count(_, _) | :keyword(_) | :unlisted_place(_, _) | :unneeded | :unknown => none
+    :bare_count(_, _) | :keyword(_) | :unlisted_place(_, _) | :unneeded | :dismissal | :unknown =>
+      none
   }
 }
 
@@ -107,7 +108,7 @@ pub spec fn follow_preposition(
       :condition(condition) => condition.quality is :place(id, _)
         and holds_name(vocabulary, tokens, at, step.end, Name.place(id))
       :unlisted_place(_, _) | :unknown => true
-      :bare_place(_) | :bare_count(_, _) | :unneeded => false
+      :bare_place(_) | :bare_count(_, _) | :unneeded | :dismissal => false
     }
   }
 }
