@@ -1,6 +1,6 @@
 // The words that may be neither part of a condition nor reported, in terms that only claims use.
 
-import ./keywords { Keyword, keywords }
+import ./keywords { Keyword }
 import ./lexicon { Lexicon, spelling_of }
 import ./tokens { Token }
 
@@ -17,6 +17,7 @@ const expressions: Set<Text> = Set.of(
     must not have|mustnt have|should not have|shouldnt have|cannot have|cant have
     isnt|arent|are not|doesnt have|does not have|dont have|do not have
     hasnt got|has not got|havent got|have not got
+    essential|required
     """.replace("\n", "|")
     .split('|')
     .map(words => "{words} ")
@@ -47,6 +48,6 @@ pub spec fn is_article(token: Token) -> Bool {
   token.kind is not :quoted | :aside and token.key is "the" | "a" | "an"
 }
 
-pub proof fn keywords_are_grammar(words: [Token], keyword: Keyword) {
-  claim if keywords.means(words, keyword) and not is_never_grammar(keyword) { is_expression(words) }
+pub proof fn keywords_are_grammar(listed: OnlyGrammar, words: [Token], keyword: Keyword) {
+  claim if listed.means(words, keyword) and not is_never_grammar(keyword) { is_expression(words) }
 }

@@ -176,6 +176,7 @@ fn Lead.add(edit self, keyword: Keyword, at: Size, span: Span) {
     :filler | :wanting | :inside | :near | :outside | :far | :indifference | :dismissal
       | :open => {}
     :close => @separate(:adjacent)
+    :insistence => @separate(:barrier)
     :having | :including => @link = stronger(@link, :conjunction)
     :conjunction | :addition => @separate(:conjunction)
     :comma | :dash => @separate(:comma)

@@ -31,6 +31,7 @@ pub table Keyword | needs_a_wish: Bool {
   close           | true
   indifference    | true
   dismissal       | true
+  insistence      | true
 }
 
 const denials = "isn't|aren't|are not|doesn't have|does not have|don't have|do not have"
@@ -74,8 +75,11 @@ pub const keywords: OnlyGrammar = Lexicon<Keyword>.of([
 
 // A marker says how much a wish is wanted. These are apart from the other keywords, since one that
 // has no wish to act on is read as if it weren't listed.
-pub const markers: OnlyGrammar =
-  Lexicon<Keyword>.of([(:dismissal, after_not("required")), (:dismissal, after_not("needed"))])
+pub const markers: OnlyGrammar = Lexicon<Keyword>.of([
+  (:insistence, "essential|required"),
+  (:dismissal, after_not("required")),
+  (:dismissal, after_not("needed")),
+])
 
 // Returns the spellings of "not" and a word, such as "not needed" and "isn't needed".
 fn after_not(word: Str) -> Text {

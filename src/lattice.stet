@@ -53,7 +53,7 @@ fn Lattice.with_markers(
   var unexplained_from = List.filled(tokens.size + 1, 0)
   var starts_floors = List.filled(tokens.size + 1, false)
   for at in reverse 0..tokens.size {
-    var possible = steps_at(vocabulary, tokens, at, steps, starts_floors)
+    var possible = steps_at(vocabulary, tokens, at, steps, starts_floors, markers)
     if markers.has(at) { possible = with_marker(tokens, at, possible) }
 
     costs = possible.map(step => unexplained(step, at) + unexplained_from[step.end])
@@ -173,6 +173,7 @@ fn steps_at(
   at: Size,
   later: [List<Step>],
   starts_floors: [Bool],
+  markers: Set<Size>,
 ) -> List<Step> {
   claim are_spelled(vocabulary, tokens, at, result)
 
@@ -184,7 +185,7 @@ fn steps_at(
   limits = names.limit_steps_among_names(vocabulary, tokens, at)
   if read_radius(tokens, at) is some(radius) {
     usable = limits.filter(step => step.meaning is :condition(_))
-    return names.steps_after_radius(vocabulary, tokens, radius) + usable + named
+    return names.steps_after_radius(vocabulary, tokens, radius, markers) + usable + named
   }
 
   if not limits.is_empty() {
@@ -196,7 +197,7 @@ fn steps_at(
     }
   }
 
-  grammar = grammar_steps(vocabulary, tokens, at, later, starts_floors)
+  grammar = grammar_steps(vocabulary, tokens, at, later, starts_floors, markers)
   match grammar {
     [] => named + [skip]
     [Step { meaning: :keyword(:filler | :wanting), .. }] =>
@@ -216,20 +217,21 @@ fn grammar_steps(
   at: Size,
   later: [List<Step>],
   starts_floors: [Bool],
+  markers: Set<Size>,
 ) -> List<Step> {
   claim are_spelled(vocabulary, tokens, at, result)
 
   found = keywords.longest(tokens, at) else return []
 
   // The build has checked the keywords against the list that the claims keep.
-  proof keywords_are_grammar(tokens[at..found.end], found.meaning)
+  proof keywords_are_grammar(keywords, tokens[at..found.end], found.meaning)
   if is_sign(tokens, at) { return [] }
 
   match found.meaning {
-    :inside => names.steps_after_inside(vocabulary, tokens, found.end, starts_floors)
-    :near => names.steps_after_preposition(vocabulary, tokens, found.end, :near)
-    :outside => names.steps_away_from(vocabulary, tokens, found.end, :inside)
-    :far => names.steps_away_from(vocabulary, tokens, found.end, :near)
+    :inside => names.steps_after_inside(vocabulary, tokens, found.end, starts_floors, markers)
+    :near => names.steps_after_preposition(vocabulary, tokens, found.end, :near, markers)
+    :outside => names.steps_away_from(vocabulary, tokens, found.end, :inside, markers)
+    :far => names.steps_away_from(vocabulary, tokens, found.end, :near, markers)
     :indifference => steps_after_indifference(vocabulary, later, found.end)
     // The "not" in "are not overlooked" may begin a name.
     :denial if key_at(tokens, at) == "are" and later[at + 1][0].end > found.end => []

@@ -2,19 +2,24 @@
 
 import ./choices { Choices }
 import ./dismissals { dismiss_wishes }
+import ./grammar { keywords_are_grammar }
 import ./keywords { markers }
-import ./pieces { Piece, Step }
+import ./pieces { Meaning, Piece, Step }
+import ./priorities { set_priorities }
 import ./reach { rulings_for }
 import ./readings { Ruling }
 import ./spans { Span }
+import ./spellings { are_spelled }
 import ./tokens { Token }
 import ./vocabulary { Vocabulary }
 
-// Returns each token at which a marker may begin.
+// Returns each token at which a marker may begin. The "required" in "not required" is none.
 pub fn marker_starts(tokens: [Token]) -> Set<Size> {
-  var starts = Set<Size>()
-  for at in 0..tokens.size {
-    if markers.longest(tokens, at) is not none { starts.add(at) }
+  var starts = Set<Size>(), at: Size = 0
+  while at < tokens.size {
+    found = markers.longest(tokens, at)
+    if found is not none { starts.add(at) }
+    at = found?.end else (at + 1)
   }
 
   starts
@@ -23,8 +28,15 @@ pub fn marker_starts(tokens: [Token]) -> Set<Size> {
 // Adds the marker at `at` to the other steps that begin there. It comes last, so that a listed name
 // takes its place.
 pub fn with_marker(tokens: [Token], at: Size, others: [Step]) -> List<Step> {
+  claim every vocabulary: Vocabulary {
+    if are_spelled(vocabulary, tokens, at, others) { are_spelled(vocabulary, tokens, at, result) }
+  }
+
   found = markers.longest(tokens, at) else return others
-  others + [Step { meaning: :dismissal, end: found.end }]
+  proof keywords_are_grammar(markers, tokens[at..found.end], found.meaning)
+
+  meaning: Meaning = if found.meaning is :dismissal { :dismissal } else { :keyword(found.meaning) }
+  others + [Step { meaning, end: found.end }]
 }
 
 // Returns the markers that have a wish to act on in the likeliest reading.
@@ -36,5 +48,6 @@ pub fn working_markers(vocabulary: Vocabulary, pieces: [Piece]) -> List<Span> {
 
 // Returns the positions of the markers that had a wish to act on.
 pub fn apply_markers(pieces: [Piece], edit rulings: [Ruling]) -> List<Size> {
-  dismiss_wishes(pieces, edit rulings)
+  dismissals = dismiss_wishes(pieces, edit rulings)
+  dismissals + set_priorities(pieces, edit rulings)
 }

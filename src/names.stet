@@ -50,12 +50,14 @@ pub fn limit_steps_among_names(vocabulary: Vocabulary, tokens: [Token], at: Size
 }
 
 // Reads what follows a word such as "in" or "near", which ends at `at`. If it isn't a listed place,
-// it's taken for an unlisted one, so that "near Garden Lane" doesn't ask for a garden.
+// it's taken for an unlisted one, so that "near Garden Lane" doesn't ask for a garden. That ends
+// before any token in `markers`.
 pub fn steps_after_preposition(
   vocabulary: Vocabulary,
   tokens: [Token],
   at: Size,
   distance: Distance,
+  markers: Set<Size>,
 ) -> List<Step> {
   claim follow_preposition(vocabulary, tokens, at, result)
   claim distance is :inside or every step in result { step.meaning is not :keyword(_) }
@@ -69,7 +71,7 @@ pub fn steps_after_preposition(
 
   if not places.is_empty() { return places }
 
-  end = end_of_unlisted_place(vocabulary, tokens, name_start)
+  end = end_of_unlisted_place(vocabulary, tokens, name_start, markers)
   leads_to_wish = starts_limit(vocabulary, tokens, name_start)
     or feature_steps(vocabulary, tokens, name_start).any(step => step.end >= end)
 
@@ -93,13 +95,15 @@ pub fn steps_after_inside(
   tokens: [Token],
   at: Size,
   starts_floors: [Bool],
+  markers: Set<Size>,
 ) -> List<Step> {
   claim follow_preposition(vocabulary, tokens, at, result)
 
-  steps = steps_after_preposition(vocabulary, tokens, at, :inside)
+  steps = steps_after_preposition(vocabulary, tokens, at, :inside, markers)
   start = after_article(tokens, at)
   follows_floor = key_at(tokens, at - 3) == "floor" and key_at(tokens, at - 2) == "or"
-  is_floor = starts_floors[start] or (follows_floor and is_lone_ordinal(vocabulary, tokens, start))
+  is_floor =
+    starts_floors[start] or (follows_floor and is_lone_ordinal(vocabulary, tokens, start, markers))
   if is_floor and steps[0].meaning is :unlisted_place(_, _) | :unknown {
     [Step { meaning: :keyword(:filler), end: start }]
   } else {
@@ -113,11 +117,12 @@ pub fn steps_away_from(
   tokens: [Token],
   at: Size,
   distance: Distance,
+  markers: Set<Size>,
 ) -> List<Step> {
   claim follow_preposition(vocabulary, tokens, at, result)
   claim every step in result { step.meaning is not :keyword(_) }
 
-  steps_after_preposition(vocabulary, tokens, at, distance).map(step => Step {
+  steps_after_preposition(vocabulary, tokens, at, distance, markers).map(step => Step {
     ..step,
     meaning: match step.meaning {
       :condition(condition) => :condition(Condition { ..condition, is_negated: true })
@@ -128,19 +133,24 @@ pub fn steps_away_from(
 }
 
 // Reads the place that follows a distance, as in "within 2 miles of Kew".
-pub fn steps_after_radius(vocabulary: Vocabulary, tokens: [Token], radius: Radius) -> List<Step> {
+pub fn steps_after_radius(
+  vocabulary: Vocabulary,
+  tokens: [Token],
+  radius: Radius,
+  markers: Set<Size>,
+) -> List<Step> {
   claim follow_preposition(vocabulary, tokens, radius.end, result)
   claim every step in result { step.meaning is not :keyword(_) }
 
   metres = radius.metres else {
-    steps = steps_after_preposition(vocabulary, tokens, radius.end, :near)
+    steps = steps_after_preposition(vocabulary, tokens, radius.end, :near, markers)
     return steps.map(step => Step { ..step, meaning: :unknown })
   }
 
   if radius.is_outside {
-    steps_away_from(vocabulary, tokens, radius.end, :within_metres(metres))
+    steps_away_from(vocabulary, tokens, radius.end, :within_metres(metres), markers)
   } else {
-    steps_after_preposition(vocabulary, tokens, radius.end, :within_metres(metres))
+    steps_after_preposition(vocabulary, tokens, radius.end, :within_metres(metres), markers)
   }
 }
 
@@ -160,11 +170,17 @@ fn place_steps(
   })
 }
 
-fn end_of_unlisted_place(vocabulary: Vocabulary, tokens: [Token], start: Size) -> Size {
+fn end_of_unlisted_place(
+  vocabulary: Vocabulary,
+  tokens: [Token],
+  start: Size,
+  markers: Set<Size>,
+) -> Size {
   var end = start
   while tokens.get(end) is some(token)
       and token.kind is :word
       and keywords.longest(tokens, end) is none
+      and not markers.has(end)
       and not starts_limit(vocabulary, tokens, end)
       and vocabulary.places.matches(tokens, end).is_empty() {
     end += 1
@@ -179,10 +195,10 @@ fn starts_limit(vocabulary: Vocabulary, tokens: [Token], at: Size) -> Bool {
 }
 
 // It is in "1st floor or on the 2nd", but not in "1st floor or on Second Avenue".
-fn is_lone_ordinal(vocabulary: Vocabulary, tokens: [Token], at: Size) -> Bool {
+fn is_lone_ordinal(vocabulary: Vocabulary, tokens: [Token], at: Size, markers: Set<Size>) -> Bool {
   limit_steps(vocabulary.settings, tokens, at).any(step => {
     step.meaning is :bare_count(_, true)
-      and end_of_unlisted_place(vocabulary, tokens, step.end) == step.end
+      and end_of_unlisted_place(vocabulary, tokens, step.end, markers) == step.end
   })
 }
 
