@@ -3,6 +3,7 @@
 
 import ./choices { Choices }
 import ./keywords { Keyword }
+import ./lists { word_after }
 import ./pieces { Piece }
 import ./reach { rulings_for }
 import ./spans { Span }
@@ -29,8 +30,8 @@ pub fn denials_to_leave(vocabulary: Vocabulary, pieces: [Piece]) -> List<Span> {
     :condition(condition) = term.role else continue
     if not condition.is_negated or not vocabulary.is_kind(condition.quality) { continue }
 
-    denial = next_word(pieces, at) else continue
-    leads_to_feature = next_word(pieces, denial) is some(next)
+    denial = word_after(pieces, at) else continue
+    leads_to_feature = word_after(pieces, denial) is some(next)
       and pieces[next].meaning.as_condition()?.quality is some(:feature(_))
 
     if pieces[denial].meaning is :keyword(:absence) and not leads_to_feature {
@@ -39,11 +40,4 @@ pub fn denials_to_leave(vocabulary: Vocabulary, pieces: [Piece]) -> List<Span> {
   }
 
   spans
-}
-
-// Returns the first piece after `at` that isn't a small word such as "a".
-fn next_word(pieces: [Piece], at: Size) -> Size? {
-  skipped =
-    try pieces[at + 1..].find_where(piece => piece.meaning is not :keyword(:filler | :wanting))
-  at + 1 + skipped
 }

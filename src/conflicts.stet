@@ -267,7 +267,7 @@ fn contradictions_through_refusals(
         some_option_is_left(home, wishes, wish, leeways)
       }
 
-      plainer.append(only.map(condition => Wish { filter: :one(condition), span: wish.span }))
+      plainer.append(only.map(condition => Wish { ..wish, filter: :one(condition) }))
       obstacles_by_refusal[wish.span] =
         options.filter_map(option => subject_that_rules_out(option, leeways))
     } else {

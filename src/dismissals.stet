@@ -1,6 +1,7 @@
 // Has "garden not required" mean what "don't need a garden" does.
 
-import ./layout { Layout, word_before }
+import ./layout { Layout }
+import ./lists { word_before }
 import ./pieces { Piece }
 import ./readings { Ruling }
 
@@ -10,7 +11,7 @@ pub fn dismiss_wishes(pieces: [Piece], edit rulings: [Ruling]) -> List<Size> {
   var working = List<Size>()
   if not pieces.any(piece => piece.meaning is :dismissal) { return working }
 
-  layout = Layout.of(rulings)
+  layout = Layout.of(pieces, rulings)
   for at, piece in pieces {
     if piece.meaning is not :dismissal { continue }
 

@@ -1,4 +1,4 @@
-// What a search asks for. A home has to pass every filter.
+// What a search asks for. A home has to pass every filter that's required.
 
 pub type Amount = Int where it >= 0
 
@@ -46,3 +46,9 @@ pub fn Filter.conditions(self) -> List<Condition> {
     :any_of(options) => options.flat_map(option => option)
   }
 }
+
+// A home that fails a preferred filter is still shown.
+pub type Priority = required | preferred
+
+// A filter, and how much it's wanted.
+pub data Request { filter: Filter, priority: Priority = :required }

@@ -6,22 +6,29 @@ import ./tokens { Token }
 
 // They're written as they're looked up, with no apostrophes and a space after each token. This is
 // apart from the parser's own list so that a word can't be added there by a slip.
-const expressions: Set<Text> = Set.of(
-  """
-    a|an|the|any|i|im|id|we|were|wed|please|for|home|homes|property|properties|somewhere|something
-    that|is|want|need|like|would like|looking for|show me|find|find me|has|have|having|must have
-    ,|-|:|.|;|!|?|(|)|but|and|plus|+|with|w /|in|inside|within|at|on|either|or|/|and / or
-    no|not|non|nothing|nowhere|neither|nor|other than|dont want|do not want|anything but
-    anywhere but|except|excluding|avoid|without|w / o
-    must not be|mustnt be|should not be|shouldnt be|cannot be|cant be
-    must not have|mustnt have|should not have|shouldnt have|cannot have|cant have
-    isnt|arent|are not|doesnt have|does not have|dont have|do not have
-    hasnt got|has not got|havent got|have not got
-    essential|required
-    """.replace("\n", "|")
-    .split('|')
-    .map(words => "{words} ")
-)
+const expressions: Set<Text> = softeners.union(spellings_in("""
+  a|an|the|any|i|im|id|we|were|wed|please|for|home|homes|property|properties|somewhere|something
+  that|is|want|need|like|would like|looking for|show me|find|find me|has|have|having|must have
+  ,|-|:|.|;|!|?|(|)|but|and|plus|+|with|w /|in|inside|within|at|on|either|or|/|and / or
+  no|not|non|nothing|nowhere|neither|nor|other than|dont want|do not want|anything but
+  anywhere but|except|excluding|avoid|without|w / o
+  must not be|mustnt be|should not be|shouldnt be|cannot be|cant be
+  must not have|mustnt have|should not have|shouldnt have|cannot have|cant have
+  isnt|arent|are not|doesnt have|does not have|dont have|do not have
+  hasnt got|has not got|havent got|have not got
+  essential|required
+  """))
+
+const softeners: Set<Text> = spellings_in("""
+  ideally|preferably|prefer|would prefer|preferred|optional|if possible|would be nice
+  nice to have|bonus|not essential|isnt essential|arent essential|are not essential
+  doesnt have essential|does not have essential|dont have essential|do not have essential
+  hasnt got essential|has not got essential|havent got essential|have not got essential
+  """)
+
+fn spellings_in(lines: Str) -> Set<Text> {
+  Set.of(lines.replace("\n", "|").split('|').map(words => "{words} "))
+}
 
 // The build checks this of the parser's list.
 pub type OnlyGrammar = Lexicon<Keyword> where it.is_within(expressions, is_never_grammar)

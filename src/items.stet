@@ -175,7 +175,7 @@ fn Lead.add(edit self, keyword: Keyword, at: Size, span: Span) {
   match keyword {
     :filler | :wanting | :inside | :near | :outside | :far | :indifference | :dismissal
       | :open => {}
-    :close => @separate(:adjacent)
+    :close | :leading | :trailing => @separate(:adjacent)
     :insistence => @separate(:barrier)
     :having | :including => @link = stronger(@link, :conjunction)
     :conjunction | :addition => @separate(:conjunction)

@@ -32,6 +32,8 @@ pub table Keyword | needs_a_wish: Bool {
   indifference    | true
   dismissal       | true
   insistence      | true
+  leading         | true
+  trailing        | true
 }
 
 const denials = "isn't|aren't|are not|doesn't have|does not have|don't have|do not have"
@@ -73,9 +75,13 @@ pub const keywords: OnlyGrammar = Lexicon<Keyword>.of([
   (:indifference, "don't have to have|do not have to have"),
 ])
 
-// A marker says how much a wish is wanted. These are apart from the other keywords, since one that
-// has no wish to act on is read as if it weren't listed.
+// A marker says how much a wish is wanted, and a leading or trailing one is a softener. These are
+// apart from the other keywords, since one that has no wish to act on is read as if it weren't
+// listed.
 pub const markers: OnlyGrammar = Lexicon<Keyword>.of([
+  (:leading, "ideally|preferably|prefer|would prefer"),
+  (:trailing, "preferred|optional|if possible|would be nice|nice to have|bonus"),
+  (:trailing, after_not("essential")),
   (:insistence, "essential|required"),
   (:dismissal, after_not("required")),
   (:dismissal, after_not("needed")),

@@ -7,11 +7,27 @@ import ./readings { Ruling, wishes_in }
 // A wish, whose span takes in the pieces from `first` to `last`.
 pub data Placed { filter: Filter, first: Size, last: Size }
 
-// `owners` has the position of the wish that each piece is in.
-pub data Layout { wishes: List<Placed>, owners: List<Size?> }
+pub data Layout {
+  wishes: List<Placed>,
+  // For each piece, the position of the wish that it's in.
+  owners: List<Size?>,
+  // Whether each piece is an unknown word, as a "no" or an "or" with nothing to act on is too.
+  is_unknown: List<Bool>,
+  // The pieces from here on have no wish and no unknown word.
+  end_of_words: Size,
+}
 
-pub fn Layout.of(rulings: [Ruling]) -> Layout {
-  var layout = Layout { wishes: [], owners: List.filled(rulings.size, none) }
+pub fn Layout.of(pieces: [Piece], rulings: [Ruling]) -> Layout {
+  var layout = Layout {
+    wishes: [],
+    owners: List.filled(pieces.size, none),
+    is_unknown: List.filled_by(pieces.size, at => {
+      rulings[at].term.role is :unrecognized
+        and pieces[at].meaning is not :keyword(:leading | :trailing | :insistence | :open | :close)
+    }),
+    end_of_words: 0,
+  }
+
   for index, wish in wishes_in(rulings) {
     first = rulings.partition_point(ruling => ruling.term.span.start < wish.span.start)
     last = rulings.partition_point(ruling => ruling.term.span.end < wish.span.end)
@@ -19,10 +35,9 @@ pub fn Layout.of(rulings: [Ruling]) -> Layout {
     for at in first..=last { layout.owners[at] = index }
   }
 
-  layout
-}
+  for at in 0..pieces.size {
+    if layout.owners[at] is not none or layout.is_unknown[at] { layout.end_of_words = at + 1 }
+  }
 
-// Returns the last piece before `at` that isn't a small word such as "is".
-pub fn word_before(pieces: [Piece], at: Size) -> Size? {
-  pieces[..at].find_last_where(piece => piece.meaning is not :keyword(:filler | :wanting))
+  layout
 }

@@ -9,9 +9,12 @@ pub type Separator = comma | disjunction | conjunction
 pub fn separator_before(pieces: [Piece], items: [Item], at: Size) -> Separator? {
   if at == 0 or at == items.size { return none }
 
-  // "No auctions, need a lift or parking" has turned from refusing to asking.
+  // "No auctions, need a lift or parking" has turned from refusing to asking. So has
+  // "no auctions, ideally a lift or parking".
   between = pieces[items[at - 1].piece + 1..items[at].piece]
-  if between.any(piece => piece.meaning is :keyword(:wanting)) { return none }
+  if between.any(piece => piece.meaning is :keyword(:wanting) or piece.meaning.is_softener()) {
+    return none
+  }
 
   match words_before(pieces, items, at) {
     [:keyword(:comma)] => :comma
@@ -66,8 +69,21 @@ pub fn words_before(pieces: [Piece], items: [Item], at: Size) -> List<Meaning> {
 }
 
 // Returns what stands between two pieces, apart from small words such as "a" and "on the".
+// Softeners are left out too, so that one can be found to be inside a refusal.
 pub fn words_between(pieces: [Piece], left: Size, right: Size) -> List<Meaning> {
   pieces[left + 1..right]
     .map(piece => piece.meaning)
-    .filter(word => word is not :keyword(:filler | :wanting))
+    .filter(word => word is not :keyword(:filler | :wanting | :leading | :trailing))
+}
+
+// Returns the last piece before `at` that isn't a small word such as "is".
+pub fn word_before(pieces: [Piece], at: Size) -> Size? {
+  pieces[..at].find_last_where(piece => piece.meaning is not :keyword(:filler | :wanting))
+}
+
+// Returns the first such piece after `at`.
+pub fn word_after(pieces: [Piece], at: Size) -> Size? {
+  skipped =
+    try pieces[at + 1..].find_where(piece => piece.meaning is not :keyword(:filler | :wanting))
+  at + 1 + skipped
 }

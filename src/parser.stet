@@ -12,7 +12,7 @@ import ./tokens { tokenize }
 import ./vocabulary { Vocabulary }
 
 pub data Parsed {
-  // At least one reading, with the likeliest first. No two have the same filters.
+  // At least one reading, with the likeliest first. No two have the same filters and priorities.
   readings: List<Reading>,
   // Whether `max_readings` cut the search for readings short.
   may_have_more: Bool,
@@ -33,8 +33,8 @@ pub fn parse(vocabulary: Vocabulary, phrase: Str) -> Parsed {
 
     var choices = waiting.pop_front() else break
     reading = one_reading(vocabulary, phrase, lattice, edit choices)
-    filters = reading.filters()
-    if readings.all(earlier => earlier.filters() != filters) { readings.push(reading) }
+    requests = reading.requests()
+    if readings.all(earlier => earlier.requests() != requests) { readings.push(reading) }
     for run in choices.variations(max_readings - waiting.size) { waiting.push_back(run) }
   }
 

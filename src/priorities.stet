@@ -1,20 +1,41 @@
 // Works out which wishes are required, and which are only preferred.
 
-import ./layout { Layout, word_before }
+import ./layout { Layout }
+import ./lists { word_before }
 import ./pieces { Piece }
 import ./readings { Ruling }
+import ./softeners { is_at_inner_comma, target_of }
 
-// Puts each "essential" to use, and returns the positions of those that had a wish.
+// Puts each softener and "essential" to use. Returns the positions of those that had a wish, or may
+// have in another reading.
 pub fn set_priorities(pieces: [Piece], edit rulings: [Ruling]) -> List<Size> {
-  var working = List<Size>()
-  if not pieces.any(piece => piece.meaning is :keyword(:insistence)) { return working }
-
-  layout = Layout.of(rulings)
-  for at in 0..pieces.size {
-    if essential_wish(pieces, layout, at) is not none { working.push(at) }
+  if not pieces.any(piece => piece.meaning is :keyword(:leading | :trailing | :insistence)) {
+    return []
   }
 
-  for at in working { rulings[at].term.role = :grammar }
+  layout = Layout.of(pieces, rulings)
+  var working = List<Size>(), is_essential = List.filled(layout.wishes.size, false)
+  for at in 0..pieces.size {
+    wish = essential_wish(pieces, layout, at) else continue
+    is_essential[wish] = true
+    rulings[at].term.role = :grammar
+    working.push(at)
+  }
+
+  for at, piece in pieces {
+    if not piece.meaning.is_softener() { continue }
+
+    if target_of(pieces, layout, at) is some(target) and not is_essential[target.wish] {
+      wish = layout.wishes[target.wish]
+      for inner in wish.first..=wish.last { rulings[inner].priority = :preferred }
+      rulings[at].term.role = :grammar
+      working.push(at)
+    } else if is_at_inner_comma(pieces, layout, at) {
+      working.push(at)
+    }
+  }
+
+  pass_over_brackets(pieces, layout, edit rulings)
   working
 }
 
@@ -25,4 +46,24 @@ fn essential_wish(pieces: [Piece], layout: Layout, at: Size) -> Size? {
   before = try word_before(pieces, at)
   wish = try layout.owners[before]
   if layout.wishes[wish].last == before { wish } else { none }
+}
+
+// Parentheses aren't reported if they hold a marker that was used, unless they cut into a wish.
+fn pass_over_brackets(pieces: [Piece], layout: Layout, edit rulings: [Ruling]) {
+  var opens = List<Size>(), last_used = -1
+  for at, piece in pieces {
+    match piece.meaning {
+      :keyword(:open) => opens.push(at)
+      :keyword(:leading | :trailing | :insistence) if rulings[at].term.role is :grammar =>
+        last_used = at
+      :keyword(:close) => {
+        open = opens.pop() else continue
+        if open < last_used and layout.owners[open] is none and layout.owners[at] is none {
+          rulings[open].term.role = :grammar
+          rulings[at].term.role = :grammar
+        }
+      }
+      else => {}
+    }
+  }
 }

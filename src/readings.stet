@@ -1,7 +1,7 @@
 // What the parser makes of a phrase.
 
 import ./conflicts { conflicts_in }
-import ./filters { Alternative, Condition, Filter }
+import ./filters { Alternative, Condition, Filter, Priority, Request }
 import ./rules {
   conditions_of_terms, conditions_of_wishes, keeps_each_condition, reports_contradictions,
   reports_no_false_contradiction, shows_unrecognized,
@@ -20,8 +20,8 @@ pub data Reading {
   terms: List<Term>,
 }
 
-// A filter, and the words that asked for it.
-pub data Wish { filter: Filter, span: Span }
+// A filter, how much it's wanted, and the words that asked for it.
+pub data Wish { filter: Filter, priority: Priority, span: Span }
 
 pub data Term { role: Role, span: Span }
 
@@ -46,7 +46,12 @@ pub type Problem =
 pub type Join = new_filter | new_option | same_option
 
 // What was decided about one term. If it's a condition, `extent` takes in its "no" too.
-pub data Ruling { term: Term, extent: Span, join: Join = :new_filter }
+pub data Ruling {
+  term: Term,
+  extent: Span,
+  join: Join = :new_filter,
+  priority: Priority = :required,
+}
 
 pub fn Reading.of(vocabulary: Vocabulary, phrase: Str, rulings: [Ruling]) -> Reading {
   proved require are_apart(rulings.map(ruling => ruling.term.span))
@@ -67,12 +72,17 @@ pub fn Reading.of(vocabulary: Vocabulary, phrase: Str, rulings: [Ruling]) -> Rea
 
 pub fn Reading.filters(self) -> List<Filter> { @wishes.map(wish => wish.filter) }
 
+pub fn Reading.requests(self) -> List<Request> {
+  @wishes.map(wish => Request { filter: wish.filter, priority: wish.priority })
+}
+
 pub fn Reading.unrecognized_words(self) -> List<Text> {
   @problems.filter_map(problem => if problem is :unrecognized(words, _) { words } else { none })
 }
 
 // The conditions since the last new filter, which make one filter if there are several options.
-data Group { options: List<Alternative> = [], extents: List<Span> = [] }
+// `members` has their positions among the rulings.
+data Group { options: List<Alternative> = [], members: List<Size> = [] }
 
 pub fn wishes_in(rulings: [Ruling]) -> List<Wish> {
   claim keeps_each_condition(result, rulings.map(ruling => ruling.term))
@@ -84,41 +94,46 @@ pub fn wishes_in(rulings: [Ruling]) -> List<Wish> {
 
     :condition(condition) = ruling.term.role else continue
     if ruling.join is :new_filter {
-      wishes.append(group.wishes())
+      wishes.append(group.wishes(rulings))
       group = Group {}
     }
 
-    group.add(condition, ruling)
+    group.add(condition, ruling.join, at)
   }
 
-  wishes + group.wishes()
+  wishes + group.wishes(rulings)
 }
 
 spec fn Group.conditions(self) -> [Condition] { @options.flat_map(option => option) }
 
-fn Group.add(edit self, condition: Condition, ruling: Ruling) {
+fn Group.add(edit self, condition: Condition, join: Join, at: Size) {
   claim @conditions() == (old self).conditions() + [condition]
 
-  if ruling.join is not :new_option and @options.pop() is some(option) {
+  if join is not :new_option and @options.pop() is some(option) {
     @options.push(option + [condition])
   } else {
     @options.push([condition])
   }
 
-  @extents.push(ruling.extent)
+  @members.push(at)
 }
 
-fn Group.wishes(self) -> List<Wish> {
+fn Group.wishes(self, rulings: [Ruling]) -> List<Wish> {
   claim conditions_of_wishes(result) == @conditions()
 
   if @options.size >= 2 {
-    return [
-      Wish { filter: :any_of(@options), span: @extents[0].through(@extents[@extents.size - 1]) },
-    ]
+    return [wish_for(:any_of(@options), rulings[@members[0]], rulings[@members[@members.size - 1]])]
   }
 
   conditions = @options.flat_map(option => option)
-  List.filled_by(conditions.size, at => Wish { filter: :one(conditions[at]), span: @extents[at] })
+  List.filled_by(
+    conditions.size,
+    at => wish_for(:one(conditions[at]), rulings[@members[at]], rulings[@members[at]]),
+  )
+}
+
+fn wish_for(take filter: Filter, first: Ruling, last: Ruling) -> Wish {
+  Wish { filter, priority: first.priority, span: first.extent.through(last.extent) }
 }
 
 // Unrecognized terms that stand side by side make one problem.

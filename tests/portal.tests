@@ -3,7 +3,7 @@
 import /homesearch { Phrasebook }
 import /src/filters { Condition, Filter }
 import /src/settings { Settings }
-import /src/readings { Problem, Reading }
+import /src/readings { Problem, Reading, Wish }
 import /src/vocabulary { Feature, Place }
 
 pub const places: List<Place> = [
@@ -39,6 +39,7 @@ pub const features: List<Feature> = [
   Feature { id: "parking", name: "parking" },
   Feature { id: "pool", name: "pool" },
   Feature { id: "lift", name: "lift" },
+  Feature { id: "auction", name: "auction", aliases: ["auctions"] },
   Feature { id: "basement", name: "basement" },
   Feature { id: "leasehold", name: "leasehold" },
   Feature { id: "freehold", name: "freehold" },
@@ -67,7 +68,12 @@ pub fn filters_offered(phrase: Str) -> List<List<Filter>> {
 
 // Shows the filters and then the problems, with spaces between them.
 pub fn show(reading: Reading) -> Text {
-  (reading.filters().map(show_filter) + reading.problems.map(show_problem)).join(" ")
+  (reading.wishes.map(show_wish) + reading.problems.map(show_problem)).join(" ")
+}
+
+// One that's only preferred has a ~ before it.
+fn show_wish(wish: Wish) -> Text {
+  (if wish.priority is :preferred { "~" } else { "" }) + show_filter(wish.filter)
 }
 
 fn show_filter(filter: Filter) -> Text {

@@ -62,7 +62,7 @@ test "every reading shows a drawn word, and so does the phrase after a change" (
 // People use these to mean something, so they mustn't be passed over. Some are part of a longer
 // expression that the library knows.
 const meaningful = """
-  only never unless maybe ideally prefer must should can't don't do would be if it my very new too
+  only never unless maybe must should can't don't do would be if it my very new too
   also all both none rather instead away next close far other looking show me mind more less than
   least up of to per pcm % * # ~ _ @ ^ | ' 🏠
   """
