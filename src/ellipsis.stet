@@ -59,6 +59,7 @@ pub fn share_distances(vocabulary: Vocabulary, pieces: [Piece], edit items: [Ite
     some(Condition { quality: :place(_, distance), is_negated }) =
       items[at - 1].condition else continue
     is_ruled_out = is_negated or items[at - 1].has_no or last_to_share_no == at - 1
+    if is_ruled_out and items[at].softener is not none { continue }
 
     // After any other comma it may be an address, as in "near Garden Square, Camden".
     shares = items[at].link is :conjunction | :disjunction
@@ -96,7 +97,8 @@ fn bare_place(pieces: [Piece], item: Item) -> Text? {
   if item.is_elliptic and (not item.has_no or item.follows_nor(pieces)) { id } else { none }
 }
 
-// "In Camden and Hackney" most likely means either one, though "in Camden, London" means both.
+// "In Camden and Hackney" most likely means either one, though "in Camden, London" means both. So
+// does "in London, ideally Camden".
 pub fn choose_among_places(edit items: [Item], edit choices: Choices) {
   claim respects_barriers(old items, items)
   claim every pieces: List<Piece> {
@@ -108,6 +110,7 @@ pub fn choose_among_places(edit items: [Item], edit choices: Choices) {
     is_next_place = items[at].link is :conjunction | :comma
       and items[at].is_elliptic
       and not items[at].is_enclosed
+      and items[at].softener != :leading
       and is_inside_place(items[at])
       and is_inside_place(items[at - 1])
 

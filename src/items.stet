@@ -23,6 +23,10 @@ pub data Item {
   has_no: Bool,
   // Whether the latest "no" before it was "excluding", "except" or "avoid".
   follows_exclusion: Bool,
+  // Whether it has the "no" of the item before.
+  shares_no: Bool = false,
+  // The last softener since the item before. No "no" reaches across one.
+  softener: Keyword?,
   // Whether it's an entry of a list that's refused, or shares the "no" of one.
   is_in_list: Bool = false,
   // Whether it has its "no" from the first entry of a list.
@@ -82,6 +86,7 @@ data Lead {
   no_pieces: List<Size> = [],
   or_pieces: List<Size> = [],
   start: Size? = none,
+  softener: Keyword? = none,
 }
 
 pub fn items_in(pieces: [Piece]) -> List<Item> {
@@ -108,6 +113,7 @@ pub fn items_in(pieces: [Piece]) -> List<Item> {
       link: lead.link,
       has_no: lead.no_pieces.size % 2 == 1,
       follows_exclusion,
+      softener: lead.softener,
       is_elliptic: piece.meaning is :bare_place(_),
       no_pieces: lead.no_pieces,
       or_pieces: lead.or_pieces,
@@ -141,6 +147,7 @@ pub fn Item.is_floor(self) -> Bool { @condition?.quality is some(:limit(:floor, 
 pub fn Item.tie_to_previous(edit self) {
   @link = :conjunction
   @join = :same_option
+  @shares_no = true
   @no_pieces.append(replace(edit @or_pieces, []))
 }
 
@@ -148,6 +155,7 @@ pub fn Item.tie_to_previous(edit self) {
 pub fn Item.join_list(edit self, start: Size) {
   @is_later_entry = true
   @has_no = true
+  @shares_no = true
   @no_pieces = List.filled_by(@piece - start, n => start + n)
   if @link is :disjunction { @link = :comma }
 }
@@ -157,6 +165,7 @@ pub fn Item.leave_list(edit self) {
   @is_in_list = false
   @is_later_entry = false
   @has_no = false
+  @shares_no = false
   @no_pieces.clear()
   if not @or_pieces.is_empty() { @link = :disjunction }
 }
@@ -175,12 +184,16 @@ fn Lead.add(edit self, keyword: Keyword, at: Size, span: Span) {
   match keyword {
     :filler | :wanting | :inside | :near | :outside | :far | :indifference | :dismissal
       | :open => {}
-    :close | :leading | :trailing => @separate(:adjacent)
+    :close => @separate(:adjacent)
+    :leading | :trailing => {
+      @separate(:adjacent)
+      @softener = keyword
+    }
     :insistence => @separate(:barrier)
     :having | :including => @link = stronger(@link, :conjunction)
     :conjunction | :addition => @separate(:conjunction)
     :comma | :dash => @separate(:comma)
-    :stop => self = Lead { link: :barrier }
+    :stop => self = Lead { link: :barrier, softener: @softener }
     :disjunction => {
       @separate(:disjunction)
       @or_pieces.push(at)

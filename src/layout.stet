@@ -5,7 +5,7 @@ import ./pieces { Piece }
 import ./readings { Ruling, wishes_in }
 
 // A wish, whose span takes in the pieces from `first` to `last`.
-pub data Placed { filter: Filter, first: Size, last: Size }
+pub data Placed { filter: Filter, first: Size, last: Size, shares_no: Bool }
 
 pub data Layout {
   wishes: List<Placed>,
@@ -31,7 +31,14 @@ pub fn Layout.of(pieces: [Piece], rulings: [Ruling]) -> Layout {
   for index, wish in wishes_in(rulings) {
     first = rulings.partition_point(ruling => ruling.term.span.start < wish.span.start)
     last = rulings.partition_point(ruling => ruling.term.span.end < wish.span.end)
-    layout.wishes.push(Placed { filter: wish.filter, first, last })
+    head = rulings[first..last + 1].first_where(ruling => ruling.term.role is :condition(_))
+    layout.wishes.push(Placed {
+      filter: wish.filter,
+      first,
+      last,
+      shares_no: head?.shares_no == true,
+    })
+
     for at in first..=last { layout.owners[at] = index }
   }
 

@@ -43,11 +43,15 @@ pub fn with_marker(tokens: [Token], at: Size, others: [Step]) -> List<Step> {
 pub fn working_markers(vocabulary: Vocabulary, pieces: [Piece]) -> List<Span> {
   var choices = Choices.likeliest()
   var rulings = rulings_for(vocabulary, pieces, edit choices)
-  apply_markers(pieces, edit rulings).map(at => pieces[at].span)
+  apply_markers(vocabulary, pieces, edit rulings).map(at => pieces[at].span)
 }
 
 // Returns the positions of the markers that had a wish to act on.
-pub fn apply_markers(pieces: [Piece], edit rulings: [Ruling]) -> List<Size> {
+pub fn apply_markers(
+  vocabulary: Vocabulary,
+  pieces: [Piece],
+  edit rulings: [Ruling],
+) -> List<Size> {
   dismissals = dismiss_wishes(pieces, edit rulings)
-  dismissals + set_priorities(pieces, edit rulings)
+  dismissals + set_priorities(vocabulary, pieces, edit rulings)
 }

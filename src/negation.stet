@@ -43,6 +43,8 @@ fn reach_to(vocabulary: Vocabulary, previous: Item, item: Item, is_listed: Bool)
     return :stops
   }
 
+  if item.softener is not none { return :stops }
+
   similarity = likeness(vocabulary, previous, item)
   shares_words = item.is_elliptic and similarity is :alike
   match item.link {

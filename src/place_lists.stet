@@ -107,6 +107,7 @@ fn listed_items(
 
     listed[0].is_elliptic = false
     listed[0].link = head.link
+    listed[0].softener = head.softener
     listed[0].or_pieces = head.or_pieces
   }
 

@@ -4,11 +4,17 @@ import ./layout { Layout }
 import ./lists { word_before }
 import ./pieces { Piece }
 import ./readings { Ruling }
-import ./softeners { is_at_inner_comma, target_of }
+import ./softeners { Target, is_at_inner_comma, target_of }
+import ./spreads { wishes_taken }
+import ./vocabulary { Vocabulary }
 
 // Puts each softener and "essential" to use. Returns the positions of those that had a wish, or may
 // have in another reading.
-pub fn set_priorities(pieces: [Piece], edit rulings: [Ruling]) -> List<Size> {
+pub fn set_priorities(
+  vocabulary: Vocabulary,
+  pieces: [Piece],
+  edit rulings: [Ruling],
+) -> List<Size> {
   if not pieces.any(piece => piece.meaning is :keyword(:leading | :trailing | :insistence)) {
     return []
   }
@@ -22,16 +28,23 @@ pub fn set_priorities(pieces: [Piece], edit rulings: [Ruling]) -> List<Size> {
     working.push(at)
   }
 
+  var targets = List<Target>()
   for at, piece in pieces {
     if not piece.meaning.is_softener() { continue }
 
     if target_of(pieces, layout, at) is some(target) and not is_essential[target.wish] {
-      wish = layout.wishes[target.wish]
-      for inner in wish.first..=wish.last { rulings[inner].priority = :preferred }
+      targets.push(target)
       rulings[at].term.role = :grammar
       working.push(at)
     } else if is_at_inner_comma(pieces, layout, at) {
       working.push(at)
+    }
+  }
+
+  is_taken = wishes_taken(vocabulary, pieces, layout, targets)
+  for index, wish in layout.wishes {
+    if is_taken[index] and not is_essential[index] {
+      for at in wish.first..=wish.last { rulings[at].priority = :preferred }
     }
   }
 

@@ -39,22 +39,25 @@ pub fn rulings_for(vocabulary: Vocabulary, pieces: [Piece], edit choices: Choice
   })
 
   // An unrecognized item hands its join on, so "gazebo or garden" has just one option.
-  var join = Join.new_filter
+  var join = Join.new_filter, shares_no = true
   for item in items {
     invariant every at, ruling in rulings { may_become(pieces[at].meaning, ruling.term.role) }
 
     if Int(item.join) < Int(join) { join = item.join }
+    shares_no = shares_no and (item.shares_no or item.follows_nor(pieces))
     condition = item.condition else continue
     is_negated = condition.is_negated != item.has_no
     rulings[item.piece].term.role = :condition(Condition { ..condition, is_negated })
     rulings[item.piece].extent = item.extent
     rulings[item.piece].join = join
+    rulings[item.piece].shares_no = shares_no
     for at in item.no_pieces + item.bracket_pieces { rulings[at].term.role = :grammar }
     if join is :new_option {
       for at in item.or_pieces { rulings[at].term.role = :grammar }
     }
 
     join = :same_option
+    shares_no = true
   }
 
   rulings

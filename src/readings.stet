@@ -50,6 +50,8 @@ pub data Ruling {
   term: Term,
   extent: Span,
   join: Join = :new_filter,
+  // Whether it goes on from the "no" of the condition before.
+  shares_no: Bool = false,
   priority: Priority = :required,
 }
 

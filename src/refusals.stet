@@ -293,6 +293,7 @@ fn set_apart_next(
   next = items[at]
   if next.link is :disjunction {
     if not next.no_pieces.is_empty() or next.is_enclosed or items[at - 1].is_enclosed { return }
+    if next.softener is not none { return }
 
     is_likely = next.condition is none
       or reads_well_after_no(next)

@@ -27,6 +27,7 @@ pub fn without_bystanders(
       previous = copy kept.last()
       if not has_operator(unknown) and not is_an_option(vocabulary, previous, unknown, item) {
         item.link = stronger(item.link, unknown.link)
+        item.softener = item.softener else unknown.softener
       } else if has_operator(unknown)
           and follows_directly(item)
           and choices.decide(likely: seems_to_describe(vocabulary, previous, unknown, item)) {
@@ -43,7 +44,10 @@ pub fn without_bystanders(
 }
 
 fn follows_directly(item: Item) -> Bool {
-  item.link is :adjacent and item.no_pieces.is_empty() and not item.is_enclosed
+  item.link is :adjacent
+    and item.no_pieces.is_empty()
+    and not item.is_enclosed
+    and item.softener is none
 }
 
 fn has_operator(item: Item) -> Bool { item.has_no or item.link is :disjunction }
