@@ -41,9 +41,12 @@ pub fn Choices.decide_foremost(edit self, likely: Bool) -> Bool {
 }
 
 // Does the same for a question whose run comes directly after those.
-pub fn Choices.decide_early(edit self, likely: Bool) -> Bool {
-  @early.push(@option_counts.size)
-  @decide(likely)
+pub fn Choices.decide_early(edit self, likely: Bool) -> Bool { likely == (@pick_early(2) == 0) }
+
+// Returns which of `count` options to take, for such a question.
+pub fn Choices.pick_early(edit self, count: Size) -> Size {
+  if count > 1 { @early.push(@option_counts.size) }
+  @pick(count)
 }
 
 // After a run, returns up to `limit` runs that differ from it in one more answer. That answer comes

@@ -43,7 +43,7 @@ pub fn with_marker(tokens: [Token], at: Size, others: [Step]) -> List<Step> {
 pub fn working_markers(vocabulary: Vocabulary, pieces: [Piece]) -> List<Span> {
   var choices = Choices.likeliest()
   var rulings = rulings_for(vocabulary, pieces, edit choices)
-  apply_markers(vocabulary, pieces, edit rulings).map(at => pieces[at].span)
+  apply_markers(vocabulary, pieces, edit rulings, edit choices).map(at => pieces[at].span)
 }
 
 // Returns the positions of the markers that had a wish to act on.
@@ -51,7 +51,8 @@ pub fn apply_markers(
   vocabulary: Vocabulary,
   pieces: [Piece],
   edit rulings: [Ruling],
+  edit choices: Choices,
 ) -> List<Size> {
   dismissals = dismiss_wishes(pieces, edit rulings)
-  dismissals + set_priorities(vocabulary, pieces, edit rulings)
+  dismissals + set_priorities(vocabulary, pieces, edit rulings, edit choices)
 }

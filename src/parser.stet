@@ -54,6 +54,6 @@ fn one_reading(
   var pieces = lattice.walk(edit choices)
   read_addresses(vocabulary, lattice.tokens, edit pieces, edit choices)
   var rulings = rulings_for(vocabulary, pieces, edit choices)
-  _ = apply_markers(vocabulary, pieces, edit rulings)
+  _ = apply_markers(vocabulary, pieces, edit rulings, edit choices)
   Reading.of(vocabulary, phrase, rulings)
 }

@@ -30,6 +30,8 @@ pub fn Meaning.as_condition(self) -> Condition? {
 
 pub fn Meaning.is_softener(self) -> Bool { self is :keyword(:leading | :trailing) }
 
+pub fn Meaning.ends_clause(self) -> Bool { self is :keyword(:comma | :stop) }
+
 // One way to read the tokens from some position up to `end`. Its last words may be a listed place
 // even if it makes no filter, as in "don't mind Kew".
 pub data Step { meaning: Meaning, end: Size, ends_in_place: Bool = false }

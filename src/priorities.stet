@@ -1,11 +1,12 @@
 // Works out which wishes are required, and which are only preferred.
 
+import ./choices { Choices }
 import ./layout { Layout }
 import ./lists { word_before }
 import ./pieces { Piece }
 import ./readings { Ruling }
 import ./softeners { Target, is_at_inner_comma, target_of }
-import ./spreads { wishes_taken }
+import ./spreads { spreads }
 import ./vocabulary { Vocabulary }
 
 // Puts each softener and "essential" to use. Returns the positions of those that had a wish, or may
@@ -14,6 +15,7 @@ pub fn set_priorities(
   vocabulary: Vocabulary,
   pieces: [Piece],
   edit rulings: [Ruling],
+  edit choices: Choices,
 ) -> List<Size> {
   if not pieces.any(piece => piece.meaning is :keyword(:leading | :trailing | :insistence)) {
     return []
@@ -41,9 +43,15 @@ pub fn set_priorities(
     }
   }
 
-  is_taken = wishes_taken(vocabulary, pieces, layout, targets)
+  // One answer does for the whole phrase, and it's only asked where the answers differ.
+  var outcomes = List<List<Bool>>()
+  for is_taken in spreads(vocabulary, pieces, layout, targets) {
+    outcomes.push_unique(List.filled_by(is_taken.size, at => is_taken[at] and not is_essential[at]))
+  }
+
+  is_preferred = outcomes[choices.pick_early(outcomes.size)]
   for index, wish in layout.wishes {
-    if is_taken[index] and not is_essential[index] {
+    if is_preferred[index] {
       for at in wish.first..=wish.last { rulings[at].priority = :preferred }
     }
   }

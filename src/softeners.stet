@@ -79,8 +79,8 @@ fn look(pieces: [Piece], layout: Layout, from: Size, direction: Direction) -> Si
     if layout.owners[at] is some(wish) { return :wish(wish) }
 
     match (piece.meaning, direction) {
-      (:keyword(:comma | :stop), _) | (:keyword(:close), :forward) | (:keyword(:open), :back) =>
-        break
+      _ if piece.meaning.ends_clause() => break
+      (:keyword(:close), :forward) | (:keyword(:open), :back) => break
       _ if not layout.is_unknown[at] => at += direction.step
       (_, :forward) if described_feature(pieces, layout, at) is some(wish) => return :wish(wish)
       else => return :unknown

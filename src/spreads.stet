@@ -5,14 +5,20 @@ import ./pieces { Piece }
 import ./softeners { Target }
 import ./vocabulary { Vocabulary }
 
-// Says for each wish whether a softener takes it.
-pub fn wishes_taken(
+// Returns the ways to spread all of the softeners, with the likeliest first. Each says for each
+// wish whether it's taken. In the later two, a softener takes only its nearest wish, or else the
+// rest of its clause.
+pub fn spreads(
   vocabulary: Vocabulary,
   pieces: [Piece],
   layout: Layout,
   targets: [Target],
-) -> List<Bool> {
-  spread(targets, ties_in_lists(vocabulary, pieces, layout))
+) -> List<List<Bool>> {
+  [
+    spread(targets, ties_in_lists(vocabulary, pieces, layout)),
+    spread(targets, List.filled(layout.wishes.size, false)),
+    spread(targets, ties_in_clauses(pieces, layout)),
+  ]
 }
 
 // Goes on from each target while the wishes are tied. `is_tied` says whether each is to the next.
@@ -28,6 +34,15 @@ fn spread(targets: [Target], is_tied: [Bool]) -> List<Bool> {
   }
 
   is_taken
+}
+
+fn ties_in_clauses(pieces: [Piece], layout: Layout) -> List<Bool> {
+  List.filled_by(layout.wishes.size, at => {
+    layout.wishes.get(at + 1) is some(next)
+      and not pieces[layout.wishes[at].last + 1..next.first].any(
+        piece => piece.meaning.ends_clause()
+      )
+  })
 }
 
 // How a list of features goes on after one of them. It may end in unknown words, as "garden, lift

@@ -1,6 +1,7 @@
 // Which other wishes a softener takes along with its nearest.
 
-import ./portal { best, readings }
+import /src/settings { Settings }
+import ./portal { best, book, readings, show }
 
 fn listed(phrase: Str) -> Text { best(phrase) }
 
@@ -58,4 +59,33 @@ test parted {
 
   // It would be inside a choice, so it's an unknown word.
   "no garden if possible or lift"              => "-garden -lift ?<if possible> / (-garden|lift) ?<if possible>"
+}
+
+fn later(phrase: Str) -> Text { readings(phrase) }
+
+test later {
+  "flat ideally with a garden under 400k"       => "flat ~garden price<=399999 / flat ~garden ~price<=399999"
+  "house, garden and parking would be nice"     => "house ~garden ~parking / house garden ~parking"
+  "flat with garden and lift if possible"       => "flat ~garden ~lift / flat garden ~lift / ~flat ~garden ~lift"
+  "in Kew; flat with a garden, if possible"     => "in:Kew flat ~garden / in:Kew ~flat ~garden"
+  "ideally no auctions and no leasehold"        => "~-auction -leasehold / ~-auction ~-leasehold"
+  "ideally a lift quiet 2 bed essential in Kew" => "~lift bedrooms=2 in:Kew ?<quiet> / ~lift bedrooms=2 ~in:Kew ?<quiet>"
+
+  // The softeners are taken together.
+  "ideally lift and view; 2 bed flat optional"  => "~lift ~view bedrooms=2 ~flat / ~lift view bedrooms=2 ~flat / ~lift ~view ~bedrooms=2 ~flat"
+
+  // Where they don't differ
+  "2 bed flat, garden would be nice"            => "bedrooms=2 flat ~garden"
+  "flat with fireplace preferred"               => "flat ?<fireplace preferred>"
+}
+
+test "both are offered however many other readings there are" {
+  offered =
+    book().parse("no cosy lift, ".repeat(20) + "flat with garden and pool if possible").readings
+  expect show(offered[1]).contains("flat garden ~pool")
+    and show(offered[2]).contains("~flat ~garden ~pool")
+}
+
+test "a softener uses up no readings where they don't differ" {
+  expect not book(Settings { max_readings: 1 }).parse("flat, ideally a garden").may_have_more
 }
