@@ -120,7 +120,7 @@ fn subjects_among(conditions: [Condition]) -> List<Subject> {
   subjects.keys()
 }
 
-fn shows_together(problems: [Problem], spans: [Span]) -> Bool {
+pub fn shows_together(problems: [Problem], spans: [Span]) -> Bool {
   problems.any(problem => problem is :contradiction(shown) and spans.all(span => shown.has(span)))
 }
 

@@ -1,10 +1,10 @@
 // What the parser makes of a phrase.
 
-import ./conflicts { conflicts_in }
+import ./clashes { clashes_in }
 import ./filters { Alternative, Condition, Filter, Priority, Request }
 import ./rules {
-  conditions_of_terms, conditions_of_wishes, keeps_each_condition, reports_contradictions,
-  reports_no_false_contradiction, shows_unrecognized,
+  conditions_of_terms, conditions_of_wishes, keeps_each_condition, reports_clashes,
+  reports_contradictions, reports_no_false_contradiction, required_of, shows_unrecognized,
 }
 import ./spans { Span, are_apart }
 import ./tokens { without_brackets }
@@ -36,10 +36,10 @@ pub type Problem =
   // These words had no part in any filter. If they were set aside in square brackets, `words` is
   // what was inside.
   | unrecognized(words: Text, span: Span)
-  // No home can satisfy all of the wishes at these spans.
+  // No home can satisfy all of the required wishes at these spans.
   | contradiction(spans: List<Span>)
-  // Part of a wish describes no home, as "garden" does in "garden or lift, no garden". The search
-  // may still find some.
+  // Part of a wish describes no home, as "garden" does in "garden or lift, no garden", or
+  // the wishes only clash with a preferred one among them. The search may still find some.
   | impossible_part(spans: List<Span>)
 
 // How a condition joins the one before it.
@@ -60,14 +60,15 @@ pub fn Reading.of(vocabulary: Vocabulary, phrase: Str, rulings: [Ruling]) -> Rea
   claim result.terms == rulings.map(ruling => ruling.term)
   claim keeps_each_condition(result.wishes, result.terms)
   claim shows_unrecognized(result.problems, result.terms)
-  claim reports_contradictions(result.problems, result.wishes)
-  claim reports_no_false_contradiction(result.problems, result.wishes)
+  claim reports_clashes(result.problems, result.wishes)
+  claim reports_contradictions(result.problems, required_of(result.wishes))
+  claim reports_no_false_contradiction(result.problems, required_of(result.wishes))
 
   terms = rulings.map(ruling => ruling.term)
   wishes = wishes_in(rulings)
   Reading {
     wishes,
-    problems: unrecognized_in(phrase, terms) + conflicts_in(vocabulary, wishes),
+    problems: unrecognized_in(phrase, terms) + clashes_in(vocabulary, wishes),
     terms,
   }
 }

@@ -14,8 +14,13 @@ pub spec fn is_sound(reading: Reading, vocabulary: Vocabulary, tokens: [Token]) 
     and (every term in reading.terms { is_term_spelled(vocabulary, tokens, term) })
     and keeps_each_condition(reading.wishes, reading.terms)
     and shows_unrecognized(reading.problems, reading.terms)
-    and reports_contradictions(reading.problems, reading.wishes)
-    and reports_no_false_contradiction(reading.problems, reading.wishes)
+    and reports_clashes(reading.problems, reading.wishes)
+    and reports_contradictions(reading.problems, required_of(reading.wishes))
+    and reports_no_false_contradiction(reading.problems, required_of(reading.wishes))
+}
+
+pub spec fn required_of(wishes: [Wish]) -> [Wish] {
+  wishes.filter(wish => wish.priority is :required)
 }
 
 // Each token is in a term, and no two terms share any text.
@@ -43,6 +48,31 @@ pub spec fn reports_contradictions(problems: [Problem], wishes: [Wish]) -> Bool 
   every subject: Subject {
     if is_at_stake(wishes, subject) and is_impossible(wishes, subject) {
       reports_subject(problems, wishes, subject)
+    }
+  }
+}
+
+// The same, where an impossible part will do.
+pub spec fn reports_clashes(problems: [Problem], wishes: [Wish]) -> Bool {
+  every subject: Subject {
+    if is_at_stake(wishes, subject) and is_impossible(wishes, subject) {
+      any problem in problems {
+        problem is :contradiction(spans) | :impossible_part(spans)
+          and names_each_limit(spans, wishes, subject)
+      }
+    }
+  }
+}
+
+// Says that some problem points to both wishes, and that it's a contradiction if both are required.
+spec fn shows_both(problems: [Problem], wish: Wish, other: Wish) -> Bool {
+  any problem in problems {
+    match problem {
+      :contradiction(spans) => spans.has(wish.span) and spans.has(other.span)
+      :impossible_part(spans) => spans.has(wish.span)
+        and spans.has(other.span)
+        and (wish.priority is :preferred or other.priority is :preferred)
+      :unrecognized(_, _) => false
     }
   }
 }
@@ -101,11 +131,12 @@ pub proof fn crossed_limits_are_shown(
     and below.high is some(high)
     and high < above.low
 
-  claim any problem in reading.problems {
-    problem is :contradiction(spans) and spans.has(upper.span) and spans.has(lower.span)
-  }
+  claim shows_both(reading.problems, upper, lower)
 
   prove is_impossible(reading.wishes, :quantity(quantity))
+  prove if upper.priority is :required and lower.priority is :required {
+    is_impossible(required_of(reading.wishes), :quantity(quantity))
+  }
 }
 
 // If I ask to be in a place and not near it, those wishes are shown together.
@@ -121,11 +152,12 @@ pub proof fn in_but_not_near_is_shown(
   require inside.filter == :one(Condition { quality: :place(place, :inside) }),
     far.filter == :one(Condition { quality: :place(place, :near), is_negated: true })
 
-  claim any problem in reading.problems {
-    problem is :contradiction(spans) and spans.has(inside.span) and spans.has(far.span)
-  }
+  claim shows_both(reading.problems, inside, far)
 
   prove is_impossible(reading.wishes, :closeness(place))
+  prove if inside.priority is :required and far.priority is :required {
+    is_impossible(required_of(reading.wishes), :closeness(place))
+  }
 }
 
 spec fn limit_on(quantity: Quantity, wish: Wish) -> Range? {

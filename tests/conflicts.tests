@@ -49,7 +49,27 @@ test conflicts {
   "near Kew, far from Kew, not in Kew"       => "none: near Kew + far from Kew"
 }
 
+fn clashes(phrase: Str) -> Text { conflicts(phrase) }
+
+test clashes {
+  "under 450k, ideally under 400k"                => ""
+  "under 400k, ideally over 500k"                 => "part: under 400k + over 500k"
+  "ideally 2 bed, ideally 3 bed"                  => "part: 2 bed + 3 bed"
+  "ideally 500-400k"                              => "part: 500-400k"
+  "in Kew, ideally far from Kew"                  => "part: in Kew + far from Kew"
+  "under 400k, over 500k, ideally a garden"       => "none: under 400k + over 500k"
+  "under 400k, over 500k, ideally under 300k"     => "none: under 400k + over 500k + under 300k"
+  "2 bed, 3 bed, lift, ideally no lift"           => "none: 2 bed + 3 bed; part: lift + no lift"
+
+  // A preference hides no contradiction.
+  "2 bed or lift; 3 bed; no lift; ideally a lift" => "part: no lift + lift; part: 2 bed or lift + 3 bed; none: 2 bed or lift + 3 bed + no lift"
+}
+
 test "contradictory limits are both kept" {
+  expect best("under 450k, ideally under 400k") == "price<=449999 ~price<=399999"
+  expect best("under 400k, ideally over 500k") == "price<=399999 ~price>=500001 !impossible"
+  expect best("under 400k, over 500k, ideally a garden")
+    == "price<=399999 price>=500001 ~garden !contradiction"
   expect best("over 500k under 400k") == "price>=500001 price<=399999 !contradiction"
   expect best("in Kew, far from Kew") == "in:Kew -near:Kew !contradiction"
   expect best("in Kew or Bow, far from Kew") == "(in:Kew|in:Bow) -near:Kew !impossible"
@@ -129,6 +149,46 @@ test "contradictions agree with trying every home" (demands: Demands) {
   } else if is_reported {
     expect not some_home_meets(demands)
   }
+}
+
+// Returns the positions of the wishes that each clash points to, and whether it's a contradiction.
+fn clashes_among(wishes: [Text]) -> List<(List<Int>, Bool)> {
+  reading = reading_of(wishes.join("; "))
+  reading.problems.filter_map(problem => match problem {
+    :contradiction(spans) | :impossible_part(spans) => {
+      positions = spans.filter_map(span => reading.wishes.find_where(wish => wish.span == span))
+      (positions, problem is :contradiction(_))
+    }
+    :unrecognized(words, _) => panic("{words} wasn't understood")
+  })
+}
+
+// Each says whether it's only preferred.
+type Demanded = List<(Demand, Bool)> where it.size <= 5
+
+test "a preference changes what a clash is called, and not whether it's shown" (drawn: Demanded) {
+  plain = drawn.map(((demand, _)) => demand_words(demand))
+  shown = clashes_among(List.filled_by(drawn.size, at => if drawn[at].1 {
+    "ideally {plain[at]}"
+  } else {
+    plain[at]
+  }))
+
+  before = clashes_among(plain)
+  expect shown.first_items(before.size).map(clash => clash.0) == before.map(clash => clash.0)
+
+  for at, (positions, is_contradiction) in shown {
+    required =
+      positions.filter(position => not drawn[position].1).map(position => drawn[position].0)
+    if is_contradiction {
+      expect not some_home_meets(required)
+    } else if before[at].1 and required.count(demand => demand is :either(_, _)) <= 1 {
+      expect some_home_meets(required)
+    }
+  }
+
+  alone = clashes_among(drawn.filter(wish => not wish.1).map(wish => demand_words(wish.0)))
+  expect shown.any(clash => clash.1) == alone.any(clash => clash.1)
 }
 
 // Each of these may be ruled out, and `n` picks among them.
