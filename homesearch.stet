@@ -1,6 +1,6 @@
 // Parses a home seeker's typed wishes into search filters, and writes filters back as a phrase.
 
-import ./src/filters { Filter }
+import ./src/filters { Filter, Request }
 import ./src/rewriter { Change, NotFound, is_changed, is_there }
 import ./src/rules { has_unknown_id, is_sound, says_just }
 import ./src/settings { Settings }
@@ -27,13 +27,27 @@ export fn Phrasebook.parse(self, phrase: Str) -> Parsed {
   parser.parse(@vocabulary, phrase)
 }
 
-// Returns a phrase whose first reading has exactly these filters, in this order, and no
-// unrecognized words.
+// Returns a phrase whose first reading has exactly these filters, in this order and all required,
+// and no unrecognized words.
 export fn Phrasebook.write(self, filters: [Filter]) -> Text fails UnknownId {
-  claim if succeeds { says_just(@parse(result).readings[0], filters) }
+  claim if succeeds {
+    says_just(@parse(result).readings[0], filters.map(filter => Request {
+      filter,
+      priority: :required,
+    }))
+  }
+
   claim fails == any filter in filters { has_unknown_id(@vocabulary, filter) }
 
-  writer.write(@vocabulary, filters)
+  writer.write(@vocabulary, filters.map(filter => Request { filter }))
+}
+
+// Does the same for filters that are each required or preferred.
+export fn Phrasebook.write_requests(self, requests: [Request]) -> Text fails UnknownId {
+  claim if succeeds { says_just(@parse(result).readings[0], requests) }
+  claim fails == any request in requests { has_unknown_id(@vocabulary, request.filter) }
+
+  writer.write(@vocabulary, requests)
 }
 
 // Makes a change to the reading at `position` among those that `parse` gives. The first reading of

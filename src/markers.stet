@@ -10,7 +10,7 @@ import ./reach { rulings_for }
 import ./readings { Ruling }
 import ./spans { Span }
 import ./spellings { are_spelled }
-import ./tokens { Token }
+import ./tokens { Token, key_at }
 import ./vocabulary { Vocabulary }
 
 // Returns each token at which a marker may begin. The "required" in "not required" is none.
@@ -26,7 +26,7 @@ pub fn marker_starts(tokens: [Token]) -> Set<Size> {
 }
 
 // Adds the marker at `at` to the other steps that begin there. It comes last, so that a listed name
-// takes its place.
+// takes its place. The writer relies on a colon after it to put it first.
 pub fn with_marker(tokens: [Token], at: Size, others: [Step]) -> List<Step> {
   claim every vocabulary: Vocabulary {
     if are_spelled(vocabulary, tokens, at, others) { are_spelled(vocabulary, tokens, at, result) }
@@ -36,7 +36,8 @@ pub fn with_marker(tokens: [Token], at: Size, others: [Step]) -> List<Step> {
   proof keywords_are_grammar(markers, tokens[at..found.end], found.meaning)
 
   meaning: Meaning = if found.meaning is :dismissal { :dismissal } else { :keyword(found.meaning) }
-  others + [Step { meaning, end: found.end }]
+  marker: List<Step> = [Step { meaning, end: found.end }]
+  if key_at(tokens, found.end) == ":" { marker + copy others } else { others + marker }
 }
 
 // Returns the markers that have a wish to act on in the likeliest reading.

@@ -1,6 +1,6 @@
 // Changes one filter of a phrase, and keeps as many of the user's own words as it can.
 
-import ./filters { Filter }
+import ./filters { Filter, Request }
 import ./parser { Parsed, parse }
 import ./readings { Reading }
 import ./rules { filters_of, unrecognized_of }
@@ -60,7 +60,8 @@ pub fn rewrite(vocabulary: Vocabulary, phrase: Str, position: Size, change: Chan
 
   asides = reading.unrecognized_words().map(words => set_aside(words))
   for style in Style.all {
-    whole = (clauses(vocabulary, wanted, style, is_first: true) + copy asides).join(", ")
+    whole =
+      (clauses(vocabulary, all_required(wanted), style, is_first: true) + copy asides).join(", ")
     if is_faithful(parse(vocabulary, whole), wanted, reading) { return whole }
   }
 
@@ -98,6 +99,8 @@ fn edit_for(change: Change, count: Size) -> Edit fails NotFound {
   }
 }
 
+fn all_required(filters: [Filter]) -> List<Request> { filters.map(filter => Request { filter }) }
+
 fn is_faithful(parsed: Parsed, wanted: [Filter], original: Reading) -> Bool {
   parsed.readings[0].filters() == wanted
     and parsed.readings[0].unrecognized_words() == original.unrecognized_words()
@@ -129,7 +132,7 @@ fn drafts(vocabulary: Vocabulary, phrase: Str, reading: Reading, smallest: Edit)
 fn in_place(vocabulary: Vocabulary, phrase: Str, reading: Reading, change: Edit) -> Text
     fails UnknownId {
   gap = span_of(reading, change, phrase)
-  written = clauses(vocabulary, change.filters, :natural, is_first: true).join(", ")
+  written = clauses(vocabulary, all_required(change.filters), :natural, is_first: true).join(", ")
   if change.first == change.end {
     return if written.is_empty() {
       phrase
@@ -148,7 +151,7 @@ fn in_place(vocabulary: Vocabulary, phrase: Str, reading: Reading, change: Edit)
 fn between_commas(vocabulary: Vocabulary, phrase: Str, reading: Reading, change: Edit) -> Text
     fails UnknownId {
   gap = with_small_words(reading, span_of(reading, change, phrase), phrase)
-  written = clauses(vocabulary, change.filters, :natural, is_first: gap.start == 0)
+  written = clauses(vocabulary, all_required(change.filters), :natural, is_first: gap.start == 0)
   stranded = unrecognized_spans(reading).filter(span => gap.covers(span))
 
   var parts: List<Text> = [phrase[..gap.start]]

@@ -1,6 +1,6 @@
 // What's proved of every reading, in terms that only claims use.
 
-import ./filters { Amount, Condition, Filter, Quantity, Range }
+import ./filters { Amount, Condition, Filter, Quantity, Range, Request }
 import ./meanings { Home, concerns, could_pass, passes }
 import ./readings { Problem, Reading, Term, Wish }
 import ./spans { Span, are_apart }
@@ -172,13 +172,17 @@ pub spec fn is_impossible(wishes: [Wish], subject: Subject) -> Bool {
   }
 }
 
-// The reading has just these filters, and nothing in it is reported as unrecognized.
-pub spec fn says_just(reading: Reading, filters: [Filter]) -> Bool {
-  filters_of(reading) == filters
+// The reading has just these filters and priorities, and nothing in it is reported as unrecognized.
+pub spec fn says_just(reading: Reading, requests: [Request]) -> Bool {
+  requests_of(reading) == requests
     and every problem in reading.problems { problem is not :unrecognized(_, _) }
 }
 
 pub spec fn filters_of(reading: Reading) -> [Filter] { reading.wishes.map(wish => wish.filter) }
+
+pub spec fn requests_of(reading: Reading) -> [Request] {
+  reading.wishes.map(wish => Request { filter: wish.filter, priority: wish.priority })
+}
 
 pub spec fn unrecognized_of(reading: Reading) -> [Text] {
   reading.problems.filter_map(problem => if problem is :unrecognized(words, _) {

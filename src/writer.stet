@@ -1,7 +1,7 @@
 // Writes filters as a phrase. It reads back what it writes, and falls back on a stiffer style if a
 // name in the lists gets in the way.
 
-import ./filters { Condition, Filter }
+import ./filters { Condition, Filter, Priority, Request }
 import ./parser { Parsed, parse }
 import ./rules { has_unknown_id, is_unlisted, says_just }
 import ./vocabulary { Vocabulary }
@@ -12,15 +12,15 @@ pub type Style =
   | natural
   | exact
 
-pub fn write(vocabulary: Vocabulary, filters: [Filter]) -> Text fails UnknownId {
-  claim if succeeds { says_just(parse(vocabulary, result).readings[0], filters) }
-  claim fails == any filter in filters { has_unknown_id(vocabulary, filter) }
+pub fn write(vocabulary: Vocabulary, requests: [Request]) -> Text fails UnknownId {
+  claim if succeeds { says_just(parse(vocabulary, result).readings[0], requests) }
+  claim fails == any request in requests { has_unknown_id(vocabulary, request.filter) }
 
-  natural = clauses(vocabulary, filters, :natural, is_first: true).join(", ")
-  if means_only(parse(vocabulary, natural), filters) { return natural }
+  natural = clauses(vocabulary, requests, :natural, is_first: true).join(", ")
+  if means_only(parse(vocabulary, natural), requests) { return natural }
 
-  exact = clauses(vocabulary, filters, :exact, is_first: true).join(", ")
-  if not means(parse(vocabulary, exact), filters) {
+  exact = clauses(vocabulary, requests, :exact, is_first: true).join(", ")
+  if not means(parse(vocabulary, exact), requests) {
     panic("a phrase in the exact style didn't read back")
   }
 
@@ -30,22 +30,30 @@ pub fn write(vocabulary: Vocabulary, filters: [Filter]) -> Text fails UnknownId 
 // Words each filter, for a list with commas between. `is_first` says that nothing will come before.
 pub fn clauses(
   vocabulary: Vocabulary,
-  filters: [Filter],
+  requests: [Request],
   style: Style,
   is_first: Bool,
 ) -> List<Text> fails UnknownId {
-  claim fails == any filter in filters { has_unknown_id(vocabulary, filter) }
+  claim fails == any request in requests { has_unknown_id(vocabulary, request.filter) }
 
   var written = List<Text>()
-  for at, filter in filters {
-    words = filter_words(vocabulary, filter, style)
+  for at, request in requests {
+    words = filter_words(vocabulary, request.filter, style)
 
     // Without "either", the filter before it could be taken for one more option.
-    needs_either = filter is :any_of(_) and (at > 0 or not is_first)
-    written.push(if needs_either { "either {words}" } else { words })
+    needs_either = request.filter is :any_of(_) and (at > 0 or not is_first)
+    lead = softener_for(request.priority, style)
+    written.push(if needs_either { "{lead}either {words}" } else { "{lead}{words}" })
   }
 
   written
+}
+
+// No listed name takes the place of a softener that has a colon.
+table softener_for(priority: Priority, style: Style) -> Str {
+  :required  | _        => ""
+  :preferred | :natural => "ideally "
+  :preferred | :exact   => "ideally: "
 }
 
 fn filter_words(vocabulary: Vocabulary, filter: Filter, style: Style) -> Text fails UnknownId {
@@ -70,16 +78,16 @@ fn condition_words(vocabulary: Vocabulary, condition: Condition, style: Style) -
 
   if style is :natural {
     plain = plain_words(vocabulary, condition)
-    if means_only(parse(vocabulary, plain), [:one(condition)]) { return plain }
+    if means_only(parse(vocabulary, plain), [Request { filter: :one(condition) }]) { return plain }
   }
 
   exact_words(vocabulary, condition)
 }
 
-fn means(parsed: Parsed, filters: [Filter]) -> Bool {
-  parsed.readings[0].filters() == filters and parsed.readings[0].unrecognized_words().is_empty()
+fn means(parsed: Parsed, requests: [Request]) -> Bool {
+  parsed.readings[0].requests() == requests and parsed.readings[0].unrecognized_words().is_empty()
 }
 
-fn means_only(parsed: Parsed, filters: [Filter]) -> Bool {
-  parsed.readings.size == 1 and not parsed.may_have_more and means(parsed, filters)
+fn means_only(parsed: Parsed, requests: [Request]) -> Bool {
+  parsed.readings.size == 1 and not parsed.may_have_more and means(parsed, requests)
 }

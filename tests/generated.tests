@@ -2,7 +2,7 @@
 
 import random
 import /homesearch { Phrasebook }
-import /src/filters { Amount, Condition, Distance, Filter, Quantity, Range }
+import /src/filters { Amount, Condition, Distance, Filter, Priority, Quantity, Range, Request }
 import /src/settings { Settings }
 import /src/vocabulary { Feature, Place }
 
@@ -18,6 +18,7 @@ pub type FilterSketch = one(Sketch) | any_of(OptionSketches)
 pub type OptionSketch = List<Sketch> where 1 <= it.size <= 3
 pub type OptionSketches = List<OptionSketch> where 2 <= it.size <= 3
 pub type FilterSketches = List<FilterSketch> where it.size <= 5
+pub type RequestSketches = List<(FilterSketch, Priority)> where it.size <= 5
 
 pub data Lists { places: List<Place>, features: List<Feature> }
 
@@ -32,6 +33,10 @@ pub fn Lists.filter_for(self, sketch: FilterSketch) -> Filter {
     :one(only) => :one(@condition_for(only))
     :any_of(options) => :any_of(options.map(option => option.map(each => @condition_for(each))))
   }
+}
+
+pub fn Lists.requests_for(self, sketches: RequestSketches) -> List<Request> {
+  sketches.map(((sketch, priority)) => Request { filter: @filter_for(sketch), priority })
 }
 
 fn Lists.condition_for(self, sketch: Sketch) -> Condition {
@@ -63,6 +68,7 @@ pub fn hostile_lists(more_names: [Text] = []) -> Lists {
       '|'
     ).map(name => "{name}")
   )
+  names.extend(["ideally", "ideally:", "ideally no", ", ideally", "if possible", "essential"])
   names.extend(more_names.map(name => name + "x"))
   Lists {
     places: names.map(name => Place { id: "place {name}", name, aliases: ["a"] }),

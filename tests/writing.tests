@@ -1,6 +1,6 @@
 import /src/filters { Condition, Filter }
 import /src/settings { Settings }
-import ./generated { FilterSketches, Lists, hostile_lists }
+import ./generated { FilterSketches, Lists, RequestSketches, hostile_lists }
 import ./portal { book, features, places, reading_of }
 
 fn tidied(phrase: Str) -> Text { book().write(reading_of(phrase).filters()) }
@@ -22,6 +22,18 @@ test tidied {
   // Only a name that would be misread is quoted.
   "pool in Pool"                          => `"pool", in Pool`
   `no "no chain", lift`                   => "no no chain, lift"
+}
+
+fn with_priorities(phrase: Str) -> Text { book().write_requests(reading_of(phrase).requests()) }
+
+test with_priorities {
+  "2 bed flat, garden and lift would be nice"  => "2 bed, flat, ideally garden, ideally lift"
+  "ideally in Kew or Bow; no lift if possible" => "ideally in Kew or in Bow, ideally no lift"
+  "garden; balcony or terrace preferred"       => "garden, ideally either balcony or terrace"
+}
+
+test "filters alone are written as required" {
+  expect tidied("flat, ideally a garden") == "flat, garden"
 }
 
 test "an id that isn't listed is refused" {
@@ -50,4 +62,28 @@ test "what's written reads back whatever the lists hold" (
   phrasebook = lists.book(settings)
   reading = phrasebook.parse(phrasebook.write(filters)).readings[0]
   expect reading.filters() == filters and reading.unrecognized_words().is_empty()
+}
+
+test "what's written has one reading, with the same priorities" (
+  sketches: RequestSketches,
+  settings: Settings,
+) {
+  lists = Lists { places, features }
+  requests = lists.requests_for(sketches)
+  phrasebook = lists.book(settings)
+  expect phrasebook.parse(phrasebook.write_requests(requests)).readings
+      .map(reading => reading.requests())
+    == [requests]
+}
+
+test "priorities read back whatever the lists hold" (
+  sketches: RequestSketches,
+  names: [Text],
+  settings: Settings,
+) {
+  lists = hostile_lists(names)
+  requests = lists.requests_for(sketches)
+  phrasebook = lists.book(settings)
+  reading = phrasebook.parse(phrasebook.write_requests(requests)).readings[0]
+  expect reading.requests() == requests and reading.unrecognized_words().is_empty()
 }
