@@ -51,7 +51,7 @@ export fn Phrasebook.write_requests(self, requests: [Request]) -> Text fails Unk
 }
 
 // Makes a change to the reading at `position` among those that `parse` gives. The first reading of
-// the new phrase has the changed filters, and the same unrecognized words as before.
+// the new phrase has the changed wishes, and the same unrecognized words as before.
 export fn Phrasebook.rewrite(self, phrase: Str, position: Size, change: Change) -> Text
     fails NotFound | UnknownId {
   claim if succeeds {

@@ -1,11 +1,11 @@
 // Works out which wishes are required, and which are only preferred.
 
 import ./choices { Choices }
-import ./layout { Layout }
+import ./layout { Layout, Placed }
 import ./lists { word_before }
 import ./pieces { Piece }
 import ./readings { Ruling }
-import ./softeners { Target, is_at_inner_comma, target_of }
+import ./softeners { Target, is_at_inner_comma, target_of, with_brackets }
 import ./spreads { spreads }
 import ./vocabulary { Vocabulary }
 
@@ -26,7 +26,7 @@ pub fn set_priorities(
   for at in 0..pieces.size {
     wish = essential_wish(pieces, layout, at) else continue
     is_essential[wish] = true
-    rulings[at].term.role = :grammar
+    attach(pieces, edit rulings, at, layout.wishes[wish])
     working.push(at)
   }
 
@@ -36,7 +36,7 @@ pub fn set_priorities(
 
     if target_of(pieces, layout, at) is some(target) and not is_essential[target.wish] {
       targets.push(target)
-      rulings[at].term.role = :grammar
+      attach(pieces, edit rulings, at, layout.wishes[target.wish])
       working.push(at)
     } else if is_at_inner_comma(pieces, layout, at) {
       working.push(at)
@@ -67,6 +67,16 @@ fn essential_wish(pieces: [Piece], layout: Layout, at: Size) -> Size? {
   before = try word_before(pieces, at)
   wish = try layout.owners[before]
   if layout.wishes[wish].last == before { wish } else { none }
+}
+
+// Puts the marker at `at` to use, for the wish that it's nearest to.
+fn attach(pieces: [Piece], edit rulings: [Ruling], at: Size, wish: Placed) {
+  own = with_brackets(pieces, at)
+  span = pieces[own.first].span.through(pieces[own.last].span)
+  rulings[at].term.role = :grammar
+  for inner in wish.first..=wish.last {
+    rulings[inner].marked_span = span.joined_with(rulings[inner].marked_span)
+  }
 }
 
 // Parentheses aren't reported if they hold a marker that was used, unless they cut into a wish.

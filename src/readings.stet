@@ -21,7 +21,13 @@ pub data Reading {
 }
 
 // A filter, how much it's wanted, and the words that asked for it.
-pub data Wish { filter: Filter, priority: Priority, span: Span }
+pub data Wish {
+  filter: Filter,
+  priority: Priority,
+  span: Span,
+  // The span, widened to any softener or "essential" whose nearest wish this is.
+  full_span: Span,
+}
 
 pub data Term { role: Role, span: Span }
 
@@ -53,6 +59,8 @@ pub data Ruling {
   // Whether it goes on from the "no" of the condition before.
   shares_no: Bool = false,
   priority: Priority = :required,
+  // Where its wish's markers are, if it has any.
+  marked_span: Span? = none,
 }
 
 pub fn Reading.of(vocabulary: Vocabulary, phrase: Str, rulings: [Ruling]) -> Reading {
@@ -136,7 +144,8 @@ fn Group.wishes(self, rulings: [Ruling]) -> List<Wish> {
 }
 
 fn wish_for(take filter: Filter, first: Ruling, last: Ruling) -> Wish {
-  Wish { filter, priority: first.priority, span: first.extent.through(last.extent) }
+  span = first.extent.through(last.extent)
+  Wish { filter, priority: first.priority, span, full_span: span.joined_with(first.marked_span) }
 }
 
 // Unrecognized terms that stand side by side make one problem.

@@ -1,9 +1,9 @@
 // Changes one filter of a phrase, and keeps as many of the user's own words as it can.
 
-import ./filters { Filter, Request }
+import ./filters { Filter, Priority, Request }
 import ./parser { Parsed, parse }
-import ./readings { Reading }
-import ./rules { filters_of, unrecognized_of }
+import ./readings { Reading, Wish }
+import ./rules { requests_of, unrecognized_of }
 import ./spans { Span }
 import ./tokens { set_aside }
 import ./vocabulary { Vocabulary }
@@ -12,11 +12,17 @@ import ./writer { Style, clauses }
 
 // A position is that of a wish in the reading.
 pub type Change =
+  // Adds a wish that's required.
   | add(Filter)
+  // The wish stays required or preferred, as it was.
   | replace(Size, Filter)
   | remove(Size)
   // Changes no filter, but makes the reading the phrase's first, as when the user picks it.
   | confirm
+  // Adds a wish that's required or preferred.
+  | add_as(Filter, Priority)
+  // Makes a wish required or preferred.
+  | set_priority(Size, Priority)
 
 // A position is past the end of its list.
 pub type NotFound = reading(Size) | wish(Size)
@@ -30,8 +36,8 @@ NotFound is Shown {
   }
 }
 
-// The wishes from `first` up to `end` make way for `filters`.
-data Edit { first: Size, end: Size, filters: List<Filter> }
+// The wishes from `first` up to `end` make way for `requests`.
+data Edit { first: Size, end: Size, requests: List<Request> }
 
 pub fn rewrite(vocabulary: Vocabulary, phrase: Str, position: Size, change: Change) -> Text
     fails NotFound | UnknownId {
@@ -48,11 +54,11 @@ pub fn rewrite(vocabulary: Vocabulary, phrase: Str, position: Size, change: Chan
 
   original = parse(vocabulary, phrase)
   reading = original.readings.get(position) else fail NotFound.reading(position)
-  filters = reading.filters()
-  smallest = edit_for(change, filters.size)
-  wanted = filters[..smallest.first] + smallest.filters + filters[smallest.end..]
+  requests = reading.requests()
+  smallest = edit_for(change, requests)
+  wanted = requests[..smallest.first] + smallest.requests + requests[smallest.end..]
 
-  for draft in drafts(vocabulary, phrase, reading, smallest) {
+  for draft in drafts(vocabulary, phrase, reading, change, smallest) {
     parsed = parse(vocabulary, draft)
     adds_doubt = parsed.readings.size > original.readings.size
     if is_faithful(parsed, wanted, reading) and not adds_doubt { return draft }
@@ -60,8 +66,7 @@ pub fn rewrite(vocabulary: Vocabulary, phrase: Str, position: Size, change: Chan
 
   asides = reading.unrecognized_words().map(words => set_aside(words))
   for style in Style.all {
-    whole =
-      (clauses(vocabulary, all_required(wanted), style, is_first: true) + copy asides).join(", ")
+    whole = (clauses(vocabulary, wanted, style, is_first: true) + copy asides).join(", ")
     if is_faithful(parse(vocabulary, whole), wanted, reading) { return whole }
   }
 
@@ -70,11 +75,15 @@ pub fn rewrite(vocabulary: Vocabulary, phrase: Str, position: Size, change: Chan
 
 // Says that `after` differs from `before` by just the change, and has the same unrecognized words.
 pub spec fn is_changed(before: Reading, change: Change, after: Reading) -> Bool {
-  was = filters_of(before)
-  now = filters_of(after)
+  was = requests_of(before)
+  now = requests_of(after)
   unrecognized_of(after) == unrecognized_of(before) and match change {
-    :add(filter) => now == was + [filter]
-    :replace(at, filter) => at < was.size and now == was[..at] + [filter] + was[at + 1..]
+    :add(filter) => now == was + [Request { filter, priority: :required }]
+    :add_as(filter, priority) => now == was + [Request { filter, priority }]
+    :replace(at, filter) =>
+      at < was.size and now == was[..at] + [Request { ..was[at], filter }] + was[at + 1..]
+    :set_priority(at, priority) =>
+      at < was.size and now == was[..at] + [Request { ..was[at], priority }] + was[at + 1..]
     :remove(at) => at < was.size and now == was[..at] + was[at + 1..]
     :confirm => now == was
   }
@@ -84,42 +93,68 @@ pub spec fn is_changed(before: Reading, change: Change, after: Reading) -> Bool 
 pub spec fn is_there(parsed: Parsed, position: Size, change: Change) -> Bool {
   reading = parsed.readings.get(position) else return false
   match change {
-    :replace(at, _) | :remove(at) => at < reading.wishes.size
-    :add(_) | :confirm => true
+    :replace(at, _) | :remove(at) | :set_priority(at, _) => at < reading.wishes.size
+    :add(_) | :add_as(_, _) | :confirm => true
   }
 }
 
-fn edit_for(change: Change, count: Size) -> Edit fails NotFound {
+fn edit_for(change: Change, requests: [Request]) -> Edit fails NotFound {
+  count = requests.size
   match change {
-    :replace(at, _) | :remove(at) if at >= count => fail :wish(at)
-    :replace(at, filter) => Edit { first: at, end: at + 1, filters: [filter] }
-    :remove(at) => Edit { first: at, end: at + 1, filters: [] }
-    :add(filter) => Edit { first: count, end: count, filters: [filter] }
-    :confirm => Edit { first: count, end: count, filters: [] }
+    :replace(at, _) | :remove(at) | :set_priority(at, _) if at >= count => fail :wish(at)
+    :replace(at, filter) => Edit {
+      first: at,
+      end: at + 1,
+      requests: [Request { ..requests[at], filter }],
+    }
+    :set_priority(at, priority) => Edit {
+      first: at,
+      end: at + 1,
+      requests: [Request { ..requests[at], priority }],
+    }
+    :remove(at) => Edit { first: at, end: at + 1, requests: [] }
+    :add(filter) => Edit { first: count, end: count, requests: [Request { filter }] }
+    :add_as(filter, priority) => Edit {
+      first: count,
+      end: count,
+      requests: [Request { filter, priority }],
+    }
+    :confirm => Edit { first: count, end: count, requests: [] }
   }
 }
 
-fn all_required(filters: [Filter]) -> List<Request> { filters.map(filter => Request { filter }) }
-
-fn is_faithful(parsed: Parsed, wanted: [Filter], original: Reading) -> Bool {
-  parsed.readings[0].filters() == wanted
+fn is_faithful(parsed: Parsed, wanted: [Request], original: Reading) -> Bool {
+  parsed.readings[0].requests() == wanted
     and parsed.readings[0].unrecognized_words() == original.unrecognized_words()
 }
 
 // Returns phrases that may make the edit, with those that disturb the least first.
-fn drafts(vocabulary: Vocabulary, phrase: Str, reading: Reading, smallest: Edit) -> List<Text>
-    fails UnknownId {
-  var found: List<Text> = [in_place(vocabulary, phrase, reading, smallest)]
-  filters = reading.filters()
+fn drafts(
+  vocabulary: Vocabulary,
+  phrase: Str,
+  reading: Reading,
+  change: Change,
+  smallest: Edit,
+) -> List<Text> fails UnknownId {
+  closest = if change is :set_priority(at, priority) {
+    with_priority(phrase, reading, reading.wishes[at], priority)
+  } else {
+    in_place(vocabulary, phrase, reading, smallest)
+  }
+
+  var found: List<Text> = [closest]
+  requests = reading.requests()
 
   // Neighbours may need rewording too, as "lift" does when "no garden or lift" loses its garden.
-  for neighbours in [0, 1, 2, filters.size] {
+  for neighbours in [0, 1, 2, requests.size] {
     first: Size = max(smallest.first - neighbours, 0)
-    end = min(smallest.end + neighbours, filters.size)
+    end = min(smallest.end + neighbours, requests.size)
     wider = Edit {
       first,
       end,
-      filters: filters[first..smallest.first] + copy smallest.filters + filters[smallest.end..end],
+      requests: requests[first..smallest.first]
+        + copy smallest.requests
+        + requests[smallest.end..end],
     }
 
     found.push_unique(between_commas(vocabulary, phrase, reading, wider))
@@ -128,11 +163,25 @@ fn drafts(vocabulary: Vocabulary, phrase: Str, reading: Reading, smallest: Edit)
   found
 }
 
-// Swaps just the wish's own words. A wish that's removed takes the word or comma before it along.
+// Adds or takes away a softener, and keeps the wish's own words.
+fn with_priority(phrase: Str, reading: Reading, wish: Wish, priority: Priority) -> Text {
+  if wish.priority == priority { return phrase }
+
+  rest = phrase[wish.full_span.end..]
+  if priority is :preferred { return "{phrase[..wish.span.end]} if possible{rest}" }
+
+  // The softener may have passed over unknown words, as in "ideally a big garden".
+  passed = unrecognized_spans(reading).first_where(span => wish.full_span.covers(span))
+  "{phrase[..wish.full_span.start]}{wish.span.joined_with(copy passed).text_in(phrase)}{rest}"
+}
+
+// Swaps just the wish's own words. A wish that's removed takes along its softeners, and the word or
+// comma before it.
 fn in_place(vocabulary: Vocabulary, phrase: Str, reading: Reading, change: Edit) -> Text
     fails UnknownId {
-  gap = span_of(reading, change, phrase)
-  written = clauses(vocabulary, all_required(change.filters), :natural, is_first: true).join(", ")
+  // Any softener stays where it is, so it needs no new one.
+  plain = change.requests.map(request => Request { filter: request.filter })
+  written = clauses(vocabulary, plain, :natural, is_first: true).join(", ")
   if change.first == change.end {
     return if written.is_empty() {
       phrase
@@ -141,8 +190,10 @@ fn in_place(vocabulary: Vocabulary, phrase: Str, reading: Reading, change: Edit)
     }
   }
 
-  if not written.is_empty() { return "{phrase[..gap.start]}{written}{phrase[gap.end..]}" }
+  own = reading.wishes[change.first].span
+  if not written.is_empty() { return "{phrase[..own.start]}{written}{phrase[own.end..]}" }
 
+  gap = span_of(reading, change, phrase)
   kept = with_small_words(reading, gap, phrase)
   if kept.start == 0 { phrase[kept.end..] } else { "{phrase[..kept.start]}{phrase[gap.end..]}" }
 }
@@ -151,7 +202,7 @@ fn in_place(vocabulary: Vocabulary, phrase: Str, reading: Reading, change: Edit)
 fn between_commas(vocabulary: Vocabulary, phrase: Str, reading: Reading, change: Edit) -> Text
     fails UnknownId {
   gap = with_small_words(reading, span_of(reading, change, phrase), phrase)
-  written = clauses(vocabulary, all_required(change.filters), :natural, is_first: gap.start == 0)
+  written = clauses(vocabulary, change.requests, :natural, is_first: gap.start == 0)
   stranded = unrecognized_spans(reading).filter(span => gap.covers(span))
 
   var parts: List<Text> = [phrase[..gap.start]]
@@ -164,13 +215,14 @@ fn between_commas(vocabulary: Vocabulary, phrase: Str, reading: Reading, change:
 // Something that's added goes at the end.
 fn span_of(reading: Reading, change: Edit, phrase: Str) -> Span {
   if change.first == change.end { return Span { start: phrase.size, end: phrase.size } }
-  reading.wishes[change.first].span.through(reading.wishes[change.end - 1].span)
+  reading.wishes[change.first].full_span.through(reading.wishes[change.end - 1].full_span)
 }
 
-// Widens a span up to the wishes or unrecognized words on each side of it.
+// Widens a span up to the wishes or unrecognized words on each side of it. It stops short of their
+// softeners.
 fn with_small_words(reading: Reading, span: Span, phrase: Str) -> Span {
   var wider = Span { start: 0, end: phrase.size }
-  for other in reading.wishes.map(wish => wish.span) + unrecognized_spans(reading) {
+  for other in reading.wishes.map(wish => wish.full_span) + unrecognized_spans(reading) {
     if other.end <= span.start { wider.start = max(wider.start, other.end) }
     if other.start >= span.end { wider.end = min(wider.end, other.start) }
   }

@@ -178,8 +178,6 @@ pub spec fn says_just(reading: Reading, requests: [Request]) -> Bool {
     and every problem in reading.problems { problem is not :unrecognized(_, _) }
 }
 
-pub spec fn filters_of(reading: Reading) -> [Filter] { reading.wishes.map(wish => wish.filter) }
-
 pub spec fn requests_of(reading: Reading) -> [Request] {
   reading.wishes.map(wish => Request { filter: wish.filter, priority: wish.priority })
 }

@@ -18,3 +18,9 @@ pub spec fn are_apart(spans: [Span]) -> Bool {
 }
 
 pub fn Span.covers(self, other: Span) -> Bool { @start <= other.start and other.end <= @end }
+
+// Returns the shortest span that covers this one and any other.
+pub fn Span.joined_with(self, other: Span?) -> Span {
+  more = other else return self
+  Span { start: min(@start, more.start), end: max(@end, more.end) }
+}

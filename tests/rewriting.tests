@@ -1,4 +1,4 @@
-import /src/filters { Condition, Filter }
+import /src/filters { Condition, Filter, Priority, Request }
 import /src/rewriter { Change, NotFound }
 import /src/settings { Settings }
 import ./generated { FilterSketch, Jumble, Lists, hostile_lists, phrase_for }
@@ -18,38 +18,82 @@ test replaced {
   "Flats, no garden or lift", 1, "garden"                                   => "flat, garden, no lift"
   "garden in Kew", 1, "Garden Square"                                       => "garden in Garden Square"
   "no shared garden, 2 beds", 0, "lift"                                     => "lift, shared, 2 beds"
+
+  // It stays preferred.
+  "flat ideally with a garden under 400k", 1, "lift"                        => "flat ideally with a lift under 400k"
+  "2 bed, garden (optional)", 1, "near Kew"                                 => "2 bed, near Kew (optional)"
+  "ideally a garden and parking", 0, "2 bed"                                => "ideally 2 bed, ideally parking"
 }
 
 fn removed(phrase: Str, at: Size) -> Text { book().rewrite(phrase, 0, :remove(at)) }
 
 test removed {
-  "2-3 bed near Garden Square under 450k", 1 => "2-3 bed under 450k"
-  "a flat with a garden", 0                  => "garden"
-  "a flat with a garden", 1                  => "a flat"
-  "flat", 0                                  => ""
-  "no garden or lift", 0                     => "no lift"
-  "cosy flat please", 0                      => "cosy please"
+  "2-3 bed near Garden Square under 450k", 1    => "2-3 bed under 450k"
+  "a flat with a garden", 0                     => "garden"
+  "a flat with a garden", 1                     => "a flat"
+  "flat", 0                                     => ""
+  "no garden or lift", 0                        => "no lift"
+  "cosy flat please", 0                         => "cosy please"
 
   // The words on each side mustn't close up into a place.
-  "garden 2 bed square", 1                   => "garden, square"
+  "garden 2 bed square", 1                      => "garden, square"
+
+  // Its softeners go with it, and those of other wishes stay.
+  "2 bed, ideally a garden and parking", 1      => "2 bed, ideally parking"
+  "flat ideally with a garden under 400k", 1    => "flat under 400k"
+  "ideally a flat, garden would be nice", 1     => "ideally a flat"
+  "ideally a big garden lift optional", 0       => "big, lift optional"
+  "flat with a garden, if possible", 1          => "flat"
+  "flat (ideally with a garden)", 1             => "flat"
+  "flat, garden essential", 1                   => "flat"
+  "garden (optional), 2 bed, ideally a lift", 1 => "garden (optional), ideally a lift"
 }
 
 fn added(phrase: Str, wish: Str) -> Text { book().rewrite(phrase, 0, :add(filter(wish))) }
 
 test added {
-  "", "2 bed"                    => "2 bed"
-  "Cosy flat.", "no lift"        => "Cosy flat, no lift"
-  "garden", "balcony or terrace" => "garden, either balcony or terrace"
-  "garden or", "lift"            => "garden, lift, or"
+  "", "2 bed"                      => "2 bed"
+  "Cosy flat.", "no lift"          => "Cosy flat, no lift"
+  "garden", "balcony or terrace"   => "garden, either balcony or terrace"
+  "garden or", "lift"              => "garden, lift, or"
+  "ideally a garden", "lift"       => "ideally a garden, lift"
+  "a garden would be nice", "lift" => "a garden would be nice, lift"
+  "a garden, if possible", "lift"  => "ideally garden, lift"
+}
+
+fn added_as(phrase: Str, wish: Str, priority: Priority) -> Text {
+  book().rewrite(phrase, 0, :add_as(filter(wish), priority))
+}
+
+test added_as {
+  "Cosy flat.", "no lift", :preferred        => "Cosy flat, ideally no lift"
+  "garden", "balcony or terrace", :preferred => "garden, ideally either balcony or terrace"
+  "ideally a garden", "lift", :required      => "ideally a garden, lift"
+}
+
+fn switched(phrase: Str, at: Size, priority: Priority) -> Text {
+  book().rewrite(phrase, 0, :set_priority(at, priority))
+}
+
+test switched {
+  "2 bed, ideally a garden and parking", 1, :required => "2 bed, garden, ideally parking"
+  "2 bed, ideally a big Garden", 1, :required         => "2 bed, big Garden"
+  "an Apartment (optional), 2 bed", 0, :required      => "an Apartment, 2 bed"
+  "2 bed, a big Garden", 1, :preferred                => "2 bed, a big Garden if possible"
+  "2 bed, a lift is essential", 1, :preferred         => "2 bed, a lift if possible"
+  "flat with a garden in Kew", 1, :preferred          => "flat, ideally garden, in Kew"
+  "no garden or lift", 1, :preferred                  => "no garden, ideally no lift"
+  "A lift would be nice", 0, :preferred               => "A lift would be nice"
 }
 
 fn confirmed(phrase: Str, position: Size) -> Text { book().rewrite(phrase, position, :confirm) }
 
 test confirmed {
-  "Flats in Richmond", 0 => "Flats in Richmond"
-  "Flats in Richmond", 1 => "Flats, in Richmond, Yorkshire"
-  "no garden or lift", 1 => "(no garden) or lift"
-  "no shared garden", 1  => "no shared, garden"
+  "Flats in Richmond", 0                                  => "Flats in Richmond"
+  "Flats in Richmond", 1                                  => "Flats, in Richmond, Yorkshire"
+  "no garden or lift", 1                                  => "(no garden) or lift"
+  "no shared garden", 1                                   => "no shared, garden"
+  "2 bed flat in Kew ideally with a garden under 400k", 1 => "2 bed flat in Kew ideally with a garden, ideally under £400k"
 }
 
 test "words are set aside if they would otherwise change their meaning" {
@@ -62,6 +106,7 @@ test "a change to something that isn't there is refused" {
   expect book().rewrite("flat", 1, :confirm) fails NotFound.reading(1)
   expect book().rewrite("flat", 0, :remove(1)) fails NotFound.wish(1)
   expect book().rewrite("flat", 0, :replace(1, filter("lift"))) fails NotFound.wish(1)
+  expect book().rewrite("flat", 0, :set_priority(1, :preferred)) fails NotFound.wish(1)
   expect book().rewrite("flat", 0, :add(:one(Condition { quality: :feature("moat") }))) fails
 }
 
@@ -69,6 +114,7 @@ test "a change leaves the other filters and the unrecognized words" (
   jumble: Jumble,
   seed: u64,
   sketch: FilterSketch,
+  priority: Priority,
   at: u8,
   position: u8,
   is_hostile: Bool,
@@ -80,23 +126,26 @@ test "a change leaves the other filters and the unrecognized words" (
   before = readings[position % readings.size]
   new = lists.filter_for(sketch)
 
-  var changes: List<Change> = [:confirm, :add(new)]
+  var changes: List<Change> = [:confirm, :add(new), :add_as(new, priority)]
   if before.wishes.size > 0 {
-    changes.append([:remove(at % before.wishes.size), :replace(at % before.wishes.size, new)])
+    chosen = at % before.wishes.size
+    changes.append([:remove(chosen), :replace(chosen, new), :set_priority(chosen, priority)])
   }
 
   for change in changes {
-    var wanted = before.filters()
+    var wanted = before.requests()
     match change {
       :confirm => {}
-      :add(filter) => wanted.push(filter)
+      :add(filter) => wanted.push(Request { filter, priority: :required })
+      :add_as(filter, _) => wanted.push(Request { filter, priority })
+      :set_priority(index, _) => wanted[index].priority = priority
       :remove(index) => _ = wanted.remove(index)
-      :replace(index, filter) => wanted[index] = filter
+      :replace(index, filter) => wanted[index].filter = filter
     }
 
     after =
       phrasebook.parse(phrasebook.rewrite(phrase, position % readings.size, change)).readings[0]
-    expect after.filters() == wanted
+    expect after.requests() == wanted
     expect after.unrecognized_words() == before.unrecognized_words()
   }
 }
@@ -112,6 +161,13 @@ const touchy: List<Text> = [
   "max: 450k min:",
   "two-three",
   "in Kew, far from Kew",
+  "ideally a big garden, lift and parking",
+  "no lift or parking (optional)",
+  "flat (ideally with a garden), if possible",
+  "garden essential lift optional",
+  "garden ideally optional lift",
+  "lift not required",
+  "ideally",
 ]
 
 test "a wording that depends on its neighbours reads back after any change" (
@@ -124,17 +180,21 @@ test "a wording that depends on its neighbours reads back after any change" (
   phrase = "{phrase_for(before, seed)} {touchy[picks.0 % touchy.size]} {phrase_for(after, seed)}"
   readings = phrasebook.parse(phrase).readings
   position = picks.1 % readings.size
-  filters = readings[position].filters()
-  expect reading_of(phrasebook.write(filters)).filters() == filters
+  requests = readings[position].requests()
+  expect reading_of(phrasebook.write_requests(requests)).requests() == requests
 
-  var changes: List<(Change, List<Filter>)> = [(:confirm, filters)]
-  for at in 0..filters.size {
-    changes.push((:remove(at), filters[..at] + filters[at + 1..]))
+  var changes: List<(Change, List<Request>)> = [(:confirm, requests)]
+  for at in 0..requests.size {
+    changes.push((:remove(at), requests[..at] + requests[at + 1..]))
+
+    var other = copy requests
+    other[at].priority = if other[at].priority is :required { :preferred } else { :required }
+    changes.push((:set_priority(at, other[at].priority), other))
   }
 
   for (change, wanted) in changes {
     changed = phrasebook.parse(phrasebook.rewrite(phrase, position, change)).readings[0]
-    expect changed.filters() == wanted
+    expect changed.requests() == wanted
     expect changed.unrecognized_words() == readings[position].unrecognized_words()
   }
 }
