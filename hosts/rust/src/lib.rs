@@ -1,9 +1,11 @@
 //! A toy property portal. It keeps the listings and does the search, and leaves phrases to the
 //! library.
 
+use std::cmp::Reverse;
+
 use stet_homesearch::{
-    stet, BadList, Condition, Distance, Feature, Filter, Phrasebook, Place, Quality, Quantity,
-    Settings,
+    stet, BadList, Condition, Distance, Feature, Filter, Phrasebook, Place, Priority, Quality,
+    Quantity, Settings, Wish,
 };
 
 /// How far this portal takes "near" to be.
@@ -99,6 +101,23 @@ pub fn search(filters: &[Filter]) -> Vec<&'static str> {
         .filter(|listing| filters.iter().all(|filter| listing.passes(filter)))
         .map(|listing| listing.address)
         .collect()
+}
+
+/// Returns the addresses of the listings that pass every required wish. Those that meet the most
+/// preferences come first, and ties stay in the order that they're listed.
+pub fn ranked(wishes: &[Wish]) -> Vec<&'static str> {
+    let mut required = Vec::new();
+    let mut liked = Vec::new();
+    for wish in wishes {
+        match wish.priority {
+            Priority::Required => required.push(wish.filter.clone()),
+            Priority::Preferred => liked.extend(search(&[wish.filter.clone()])),
+        }
+    }
+
+    let mut found = search(&required);
+    found.sort_by_key(|address| Reverse(liked.iter().filter(|other| *other == address).count()));
+    found
 }
 
 impl Listing {

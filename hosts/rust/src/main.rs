@@ -3,9 +3,10 @@
 use std::error::Error;
 use std::process::ExitCode;
 
-use stet_homesearch::{Change, Filter, Phrasebook, Problem, Reading, Span};
+use stet_homesearch::{Change, Phrasebook, Priority, Problem, Reading, Request, Span, Wish};
 
-const USAGE: &str = "usage: portal PHRASE [add WISH | remove POSITION | replace POSITION WISH]";
+const USAGE: &str = "usage: portal PHRASE [add WISH | remove POSITION | replace POSITION WISH \
+                     | require POSITION | prefer POSITION]";
 
 fn main() -> ExitCode {
     let args: Vec<String> = std::env::args().skip(1).collect();
@@ -22,9 +23,14 @@ fn run(args: &[&str]) -> Result<(), Box<dyn Error>> {
     let book = portal::phrasebook()?;
     let change = match args {
         [phrase] => return show(&book, phrase),
-        [_, "add", wish] => Change::Add(one_filter(&book, wish)?),
+        [_, "add", wish] => {
+            let wish = one_wish(&book, wish)?;
+            Change::AddAs(wish.filter, wish.priority)
+        }
         [_, "remove", at] => Change::Remove(at.parse()?),
-        [_, "replace", at, wish] => Change::Replace(at.parse()?, one_filter(&book, wish)?),
+        [_, "replace", at, wish] => Change::Replace(at.parse()?, one_wish(&book, wish)?.filter),
+        [_, "require", at] => Change::SetPriority(at.parse()?, Priority::Required),
+        [_, "prefer", at] => Change::SetPriority(at.parse()?, Priority::Preferred),
         _ => return Err(USAGE.into()),
     };
     let rewritten = book.rewrite(args[0], 0, &change)?;
@@ -33,10 +39,10 @@ fn run(args: &[&str]) -> Result<(), Box<dyn Error>> {
 }
 
 /// Stands in for the slider or checkbox that a real portal would get a filter from.
-fn one_filter(book: &Phrasebook, wish: &str) -> Result<Filter, Box<dyn Error>> {
+fn one_wish(book: &Phrasebook, wish: &str) -> Result<Wish, Box<dyn Error>> {
     let reading = book.parse(wish)?.readings.remove(0);
     match &reading.wishes[..] {
-        [only] if reading.problems.is_empty() => Ok(only.filter.clone()),
+        [only] if reading.problems.is_empty() => Ok(only.clone()),
         _ => Err(format!("{wish:?} isn't one filter").into()),
     }
 }
@@ -44,9 +50,12 @@ fn one_filter(book: &Phrasebook, wish: &str) -> Result<Filter, Box<dyn Error>> {
 fn show(book: &Phrasebook, phrase: &str) -> Result<(), Box<dyn Error>> {
     let parsed = book.parse(phrase)?;
     let best = &parsed.readings[0];
-    println!("Searching for: {}", book.write(&filters(best))?);
+    println!("Searching for: {}", book.write_requests(&requests(best))?);
     for other in &parsed.readings[1..] {
-        println!("Or did you mean: {}", book.write(&filters(other))?);
+        println!(
+            "Or did you mean: {}",
+            book.write_requests(&requests(other))?
+        );
     }
     if parsed.may_have_more {
         println!("It may have other meanings too.");
@@ -66,16 +75,19 @@ fn show(book: &Phrasebook, phrase: &str) -> Result<(), Box<dyn Error>> {
         }
     }
 
-    for address in portal::search(&filters(best)) {
+    for address in portal::ranked(&best.wishes) {
         println!("  {address}");
     }
     Ok(())
 }
 
-fn filters(reading: &Reading) -> Vec<Filter> {
+fn requests(reading: &Reading) -> Vec<Request> {
     reading
         .wishes
         .iter()
-        .map(|wish| wish.filter.clone())
+        .map(|wish| Request {
+            filter: wish.filter.clone(),
+            priority: wish.priority,
+        })
         .collect()
 }

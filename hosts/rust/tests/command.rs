@@ -41,3 +41,20 @@ fn it_refuses_a_change_to_a_wish_that_is_not_there() {
         "the reading has no wish at position 1\n"
     );
 }
+
+#[test]
+fn it_adds_and_switches_preferences() {
+    let both = "Searching for: flat, ideally balcony\n  18 Canal Court\n  4 Mill Row\n";
+    assert_eq!(
+        portal(&["flat", "add", "balcony preferred"]).unwrap(),
+        format!("Now: flat, ideally balcony\n{both}")
+    );
+    assert_eq!(
+        portal(&["flat, balcony", "prefer", "1"]).unwrap(),
+        format!("Now: flat, balcony if possible\n{both}")
+    );
+    assert_eq!(
+        portal(&["flat, ideally a balcony", "require", "1"]).unwrap(),
+        "Now: flat, balcony\nSearching for: flat, balcony\n  18 Canal Court\n"
+    );
+}

@@ -1,4 +1,4 @@
-use portal::{phrasebook, search};
+use portal::{phrasebook, ranked};
 use stet_homesearch::{
     stet, BadList, Change, Filter, Phrasebook, Place, Problem, Reading, Settings,
 };
@@ -21,7 +21,7 @@ fn filters(phrase: &str) -> Vec<Filter> {
 }
 
 fn homes(phrase: &str) -> Vec<&'static str> {
-    search(&filters(phrase))
+    ranked(&reading(phrase).wishes)
 }
 
 #[test]
@@ -75,6 +75,18 @@ fn a_list_rules_out_each_thing_in_it() {
     assert_eq!(
         homes("no flats on the ground, first or second floor"),
         ["18 Canal Court", "7 Elm Road", "2 Chapel Lane"]
+    );
+}
+
+#[test]
+fn a_preference_orders_the_homes_and_hides_none() {
+    let (mill, canal) = ("4 Mill Row", "18 Canal Court");
+    assert_eq!(homes("flat, ideally with a balcony"), [canal, mill]);
+    assert_eq!(homes("flat, ideally with a pool"), [mill, canal]);
+    assert_eq!(homes("flat with a balcony"), [canal]);
+    assert_eq!(
+        homes("garden and parking would be nice"),
+        ["7 Elm Road", mill, "2 Chapel Lane", canal]
     );
 }
 

@@ -86,6 +86,15 @@ fn long_phrases() {
         "High Street Garden ",
         "in Garden Square Town#, far from Garden Square Town#, ",
         "in High Street or lift; far from High Street; ",
+        "ideally ",
+        "lift bonus ",
+        "(optional) lift ",
+        "ideally cosy ",
+        "garden or ideally ",
+        "lift essential ",
+        "lift not needed or ",
+        "ideally not £#, ",
+        "no garden and lift, if possible; ",
     ];
     let lists = [
         ("no ", "garden flat, ", "or lift"),
@@ -93,6 +102,18 @@ fn long_phrases() {
         ("no ", "1st floor, ", "or 2nd floor flat"),
         ("no lift, ", "1st or 2nd floor flat, ", ""),
         ("1 bath - ", "1, ", "or 2 bed"),
+        ("ideally ", "garden, ", "and lift"),
+        ("ideally lift; ", "cosy ", "garden if possible"),
+        (
+            "lift; no lift; ideally 1 bed; ",
+            "over £# or under £#; ",
+            "",
+        ),
+        (
+            "3 bed; ideally under £1; ",
+            "not £#; over £9# or over £8#; ",
+            "",
+        ),
         ("outside ", "High Street, cosy or ", "High Street"),
     ];
     let repeats = shapes.map(|shape| ("", shape, ""));
