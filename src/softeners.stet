@@ -37,15 +37,17 @@ pub fn target_of(pieces: [Piece], layout: Layout, at: Size) -> Target? {
   }
 }
 
-// Says whether the softener at `at` is at a comma inside a choice. Another reading may end the
-// choice there, as that of "in Camden, ideally Kew or Bow" does.
+// Says whether the softener at `at` is at a comma inside a choice, with no "or" there. Another
+// reading may end the choice there, as that of "in Camden, ideally Kew or Bow" does.
 pub fn is_at_inner_comma(pieces: [Piece], layout: Layout, at: Size) -> Bool {
-  own = with_brackets(pieces, at)
-  layout.owners[at] is not none
-    and not follows_no_or_or(pieces, at)
-    and [own.first - 1, own.last + 1].any(
-      beside => pieces.get(beside)?.meaning is some(:keyword(:comma))
-    )
+  if layout.owners[at] is none or follows_no_or_or(pieces, at) { return false }
+
+  var first = at, end = at + 1
+  while pieces.get(first - 1)?.meaning is some(:keyword(_)) { first -= 1 }
+  while pieces.get(end)?.meaning is some(:keyword(_)) { end += 1 }
+  gap = pieces[first..end]
+  gap.any(piece => piece.meaning is :keyword(:comma))
+    and not gap.any(piece => piece.meaning is :keyword(:disjunction))
 }
 
 // Returns the piece at `at`, along with any parentheses round just that and small words, as in "(a

@@ -93,6 +93,7 @@ test idle {
   "garden or preferably a balcony"  => "(garden|balcony) ?<preferably>"
   "garden (preferred) or balcony"   => "(garden|balcony) ?<(preferred)>"
   "no flats ideally without a lift" => "-flat -lift ?<ideally>"
+  "no lift, if possible or parking" => "-lift parking ?<if possible or>"
   "gazebo or ideally a garden"      => "garden ?<gazebo or ideally>"
   "parking not optional"            => "parking ?<not optional>"
   "no optional parking"             => "-parking ?<optional>"
