@@ -28,10 +28,30 @@ pub fn clashes_in(vocabulary: Vocabulary, wishes: [Wish]) -> List<Problem> {
   })
 
   // The search doesn't look past a thing that's contradictory, so a preference can hide these.
-  hidden = contradictions.filter(
-    problem => problem is :contradiction(spans) and not shows_together(problems, spans)
-  )
-  problems + hidden
+  problems + not_yet_shown(contradictions, problems, Set.of(required.map(wish => wish.span)))
+}
+
+fn not_yet_shown(
+  contradictions: [Problem],
+  shown: [Problem],
+  required: Set<Span>,
+) -> List<Problem> {
+  claim every problem in result { contradictions.has(problem) }
+  claim every problem in contradictions {
+    if problem is :contradiction(spans) { result.has(problem) or shows_together(shown, spans) }
+  }
+
+  // Most are just the required part of one that's shown, which is much quicker to look up.
+  var parts = Set<List<Span>>()
+  for problem in shown {
+    invariant every part in parts { shows_together(shown, part) }
+
+    if problem is :contradiction(spans) { parts.add(spans.filter(span => required.has(span))) }
+  }
+
+  contradictions.filter(problem => {
+    problem is :contradiction(spans) and not parts.has(spans) and not shows_together(shown, spans)
+  })
 }
 
 fn contradictions_in(vocabulary: Vocabulary, wishes: [Wish]) -> List<Problem> {

@@ -105,8 +105,8 @@ fn long_phrases() {
         ("ideally ", "garden, ", "and lift"),
         ("ideally lift; ", "cosy ", "garden if possible"),
         (
-            "lift; no lift; ideally 1 bed; ",
-            "over £# or under £#; ",
+            "no lift; under £900; ideally not £1; ",
+            "not £#; £9##-£99## or lift; ",
             "",
         ),
         (
