@@ -1,11 +1,14 @@
 // Tells a contradiction from a clash that takes a preference, which hides no home.
 
 import ./conflicts { conflicts_in, shows_together }
+import ./meanings { Home }
 import ./readings { Problem, Wish }
 import ./rules {
-  reports_clashes, reports_contradictions, reports_no_false_contradiction, required_of,
+  reports_clashes, reports_contradictions, reports_no_false_contradiction, reports_subject,
+  required_of, suits,
 }
 import ./spans { Span }
+import ./subjects { Subject }
 import ./vocabulary { Vocabulary }
 
 // Returns the conflicts among all of the wishes. One is only a contradiction if its required wishes
@@ -28,7 +31,14 @@ pub fn clashes_in(vocabulary: Vocabulary, wishes: [Wish]) -> List<Problem> {
   })
 
   // The search doesn't look past a thing that's contradictory, so a preference can hide these.
-  problems + not_yet_shown(contradictions, problems, Set.of(required.map(wish => wish.span)))
+  hidden = not_yet_shown(contradictions, problems, Set.of(required.map(wish => wish.span)))
+  prove every subject: Subject {
+    if reports_subject(contradictions, required, subject) {
+      reports_subject(hidden, required, subject) or reports_subject(problems, required, subject)
+    }
+  }
+
+  problems + hidden
 }
 
 fn not_yet_shown(
@@ -55,6 +65,9 @@ fn not_yet_shown(
 }
 
 fn contradictions_in(vocabulary: Vocabulary, wishes: [Wish]) -> List<Problem> {
+  claim reports_contradictions(result, wishes)
+  claim result.is_empty() or every home: Home { not suits(home, wishes) }
+
   conflicts_in(vocabulary, wishes).filter(problem => problem is :contradiction(_))
 }
 

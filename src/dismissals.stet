@@ -4,10 +4,14 @@ import ./layout { Layout }
 import ./lists { word_before }
 import ./pieces { Piece }
 import ./readings { Ruling }
+import ./spellings { may_replace, needs_softener }
 
 // Reports each wish that "not required" follows, in place of its filter. Returns the position of
 // each "not required" that followed one.
 pub fn dismiss_wishes(pieces: [Piece], edit rulings: [Ruling]) -> List<Size> {
+  claim may_replace(old rulings, rulings, pieces)
+  claim if needs_softener(old rulings, pieces) { needs_softener(rulings, pieces) }
+
   var working = List<Size>()
   if not pieces.any(piece => piece.meaning is :dismissal) { return working }
 
@@ -32,6 +36,9 @@ pub fn dismiss_wishes(pieces: [Piece], edit rulings: [Ruling]) -> List<Size> {
 
 // Reports the pieces from `first` up to `end`, and any "or" that joined them to their neighbours.
 fn dismiss(pieces: [Piece], edit rulings: [Ruling], first: Size, end: Size) {
+  claim may_replace(old rulings, rulings, pieces)
+  claim if needs_softener(old rulings, pieces) { needs_softener(rulings, pieces) }
+
   start = if word_before(pieces, first) is some(joint) and is_or(pieces[joint]) {
     joint
   } else {

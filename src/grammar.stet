@@ -1,6 +1,6 @@
 // The words that may be neither part of a condition nor reported, in terms that only claims use.
 
-import ./keywords { Keyword }
+import ./keywords { Keyword, keywords, markers }
 import ./lexicon { Lexicon, spelling_of }
 import ./tokens { Token }
 
@@ -30,8 +30,11 @@ fn spellings_in(lines: Str) -> Set<Text> {
   Set.of(lines.replace("\n", "|").split('|').map(words => "{words} "))
 }
 
-// The build checks this of the parser's list.
-pub type OnlyGrammar = Lexicon<Keyword> where it.is_within(expressions, is_never_grammar)
+// The build checks this of the parser's lists.
+pub type OnlyGrammar = Lexicon<Keyword>
+  where it.is_within(expressions, is_never_grammar) and it.is_within(softeners, is_no_softener)
+
+pub fn is_no_softener(keyword: Keyword) -> Bool { keyword is not :leading | :trailing }
 
 // These are always part of a place, or else reported.
 pub fn is_never_grammar(keyword: Keyword) -> Bool {
@@ -55,6 +58,17 @@ pub spec fn is_article(token: Token) -> Bool {
   token.kind is not :quoted | :aside and token.key is "the" | "a" | "an"
 }
 
-pub proof fn keywords_are_grammar(listed: OnlyGrammar, words: [Token], keyword: Keyword) {
-  claim if listed.means(words, keyword) and not is_never_grammar(keyword) { is_expression(words) }
+pub spec fn is_softener(words: [Token]) -> Bool {
+  (every word in words { word.kind is not :quoted | :aside })
+    and any softener in softeners { softener.bytes == spelling_of(words) }
+}
+
+pub proof fn keywords_are_grammar(words: [Token], keyword: Keyword) {
+  claim if keywords.means(words, keyword) and not is_never_grammar(keyword) { is_expression(words) }
+  claim if keywords.means(words, keyword) and not is_no_softener(keyword) { is_softener(words) }
+}
+
+pub proof fn markers_are_grammar(words: [Token], keyword: Keyword) {
+  claim if markers.means(words, keyword) and not is_never_grammar(keyword) { is_expression(words) }
+  claim if markers.means(words, keyword) and not is_no_softener(keyword) { is_softener(words) }
 }

@@ -224,7 +224,7 @@ fn grammar_steps(
   found = keywords.longest(tokens, at) else return []
 
   // The build has checked the keywords against the list that the claims keep.
-  proof keywords_are_grammar(keywords, tokens[at..found.end], found.meaning)
+  proof keywords_are_grammar(tokens[at..found.end], found.meaning)
   if is_sign(tokens, at) { return [] }
 
   match found.meaning {
@@ -233,6 +233,7 @@ fn grammar_steps(
     :outside => names.steps_away_from(vocabulary, tokens, found.end, :inside, markers)
     :far => names.steps_away_from(vocabulary, tokens, found.end, :near, markers)
     :indifference => steps_after_indifference(vocabulary, later, found.end)
+    :dismissal => panic("it's only listed among the markers")
     // The "not" in "are not overlooked" may begin a name.
     :denial if key_at(tokens, at) == "are" and later[at + 1][0].end > found.end => []
     :negation | :denial => {

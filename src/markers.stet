@@ -2,14 +2,14 @@
 
 import ./choices { Choices }
 import ./dismissals { dismiss_wishes }
-import ./grammar { keywords_are_grammar }
+import ./grammar { markers_are_grammar }
 import ./keywords { markers }
 import ./pieces { Meaning, Piece, Step }
 import ./priorities { set_priorities }
 import ./reach { rulings_for }
 import ./readings { Ruling }
 import ./spans { Span }
-import ./spellings { are_spelled }
+import ./spellings { are_spelled, may_replace, needs_softener }
 import ./tokens { Token, key_at }
 import ./vocabulary { Vocabulary }
 
@@ -33,9 +33,14 @@ pub fn with_marker(tokens: [Token], at: Size, others: [Step]) -> List<Step> {
   }
 
   found = markers.longest(tokens, at) else return others
-  proof keywords_are_grammar(markers, tokens[at..found.end], found.meaning)
+  proof markers_are_grammar(tokens[at..found.end], found.meaning)
 
-  meaning: Meaning = if found.meaning is :dismissal { :dismissal } else { :keyword(found.meaning) }
+  meaning: Meaning = match found.meaning {
+    :leading | :trailing | :insistence => :keyword(found.meaning)
+    :dismissal => :dismissal
+    else => panic("no other keyword is listed as a marker")
+  }
+
   marker: List<Step> = [Step { meaning, end: found.end }]
   if key_at(tokens, found.end) == ":" { marker + copy others } else { others + marker }
 }
@@ -54,6 +59,9 @@ pub fn apply_markers(
   edit rulings: [Ruling],
   edit choices: Choices,
 ) -> List<Size> {
+  claim may_replace(old rulings, rulings, pieces)
+  claim if needs_softener(old rulings, pieces) { needs_softener(rulings, pieces) }
+
   dismissals = dismiss_wishes(pieces, edit rulings)
   dismissals + set_priorities(vocabulary, pieces, edit rulings, edit choices)
 }

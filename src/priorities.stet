@@ -1,11 +1,13 @@
 // Works out which wishes are required, and which are only preferred.
 
 import ./choices { Choices }
+import ./items { are_keywords }
 import ./layout { Layout, Placed }
 import ./lists { word_before }
 import ./pieces { Piece }
 import ./readings { Ruling }
 import ./softeners { Target, is_at_inner_comma, target_of, with_brackets }
+import ./spellings { may_replace, needs_softener }
 import ./spreads { spreads }
 import ./vocabulary { Vocabulary }
 
@@ -17,6 +19,9 @@ pub fn set_priorities(
   edit rulings: [Ruling],
   edit choices: Choices,
 ) -> List<Size> {
+  claim may_replace(old rulings, rulings, pieces)
+  claim if needs_softener(old rulings, pieces) { needs_softener(rulings, pieces) }
+
   if not pieces.any(piece => piece.meaning is :keyword(:leading | :trailing | :insistence)) {
     return []
   }
@@ -32,6 +37,8 @@ pub fn set_priorities(
 
   var targets = List<Target>()
   for at, piece in pieces {
+    invariant targets.is_empty() or any other in pieces { other.meaning.is_softener() }
+
     if not piece.meaning.is_softener() { continue }
 
     if target_of(pieces, layout, at) is some(target) and not is_essential[target.wish] {
@@ -46,6 +53,8 @@ pub fn set_priorities(
   // One answer does for the whole phrase, and it's only asked where the answers differ.
   var outcomes = List<List<Bool>>()
   for is_taken in spreads(vocabulary, pieces, layout, targets) {
+    invariant not targets.is_empty() or every outcome in outcomes { not outcome.has(true) }
+
     outcomes.push_unique(List.filled_by(is_taken.size, at => is_taken[at] and not is_essential[at]))
   }
 
@@ -71,6 +80,10 @@ fn essential_wish(pieces: [Piece], layout: Layout, at: Size) -> Size? {
 
 // Puts the marker at `at` to use, for the wish that it's nearest to.
 fn attach(pieces: [Piece], edit rulings: [Ruling], at: Size, wish: Placed) {
+  proved require at < pieces.size and pieces[at].meaning is :keyword(_)
+  claim may_replace(old rulings, rulings, pieces)
+  claim if needs_softener(old rulings, pieces) { needs_softener(rulings, pieces) }
+
   own = with_brackets(pieces, at)
   span = pieces[own.first].span.through(pieces[own.last].span)
   rulings[at].term.role = :grammar
@@ -81,8 +94,13 @@ fn attach(pieces: [Piece], edit rulings: [Ruling], at: Size, wish: Placed) {
 
 // Parentheses aren't reported if they hold a marker that was used, unless they cut into a wish.
 fn pass_over_brackets(pieces: [Piece], layout: Layout, edit rulings: [Ruling]) {
+  claim may_replace(old rulings, rulings, pieces)
+  claim if needs_softener(old rulings, pieces) { needs_softener(rulings, pieces) }
+
   var opens = List<Size>(), last_used = -1
   for at, piece in pieces {
+    invariant are_keywords(pieces, opens)
+
     match piece.meaning {
       :keyword(:open) => opens.push(at)
       :keyword(:leading | :trailing | :insistence) if rulings[at].term.role is :grammar =>

@@ -19,6 +19,7 @@ import ./vocabulary { Vocabulary }
 pub fn rulings_for(vocabulary: Vocabulary, pieces: [Piece], edit choices: Choices) -> List<Ruling> {
   claim result.map(ruling => ruling.term.span) == pieces.map(piece => piece.span)
   claim every at, ruling in result { may_become(pieces[at].meaning, ruling.term.role) }
+  claim every ruling in result { ruling.priority is :required }
 
   var items = items_in(pieces)
   tie_groups(pieces, edit items)

@@ -67,6 +67,7 @@ pub fn Reading.of(vocabulary: Vocabulary, phrase: Str, rulings: [Ruling]) -> Rea
   proved require are_apart(rulings.map(ruling => ruling.term.span))
   claim result.terms == rulings.map(ruling => ruling.term)
   claim keeps_each_condition(result.wishes, result.terms)
+  claim follow_priorities(result.wishes, rulings)
   claim shows_unrecognized(result.problems, result.terms)
   claim reports_clashes(result.problems, result.wishes)
   claim reports_contradictions(result.problems, required_of(result.wishes))
@@ -91,12 +92,19 @@ pub fn Reading.unrecognized_words(self) -> List<Text> {
   @problems.filter_map(problem => if problem is :unrecognized(words, _) { words } else { none })
 }
 
+spec fn follow_priorities(wishes: [Wish], rulings: [Ruling]) -> Bool {
+  if every ruling in rulings { ruling.priority is :required } {
+    every wish in wishes { wish.priority is :required }
+  }
+}
+
 // The conditions since the last new filter, which make one filter if there are several options.
 // `members` has their positions among the rulings.
 data Group { options: List<Alternative> = [], members: List<Size> = [] }
 
 pub fn wishes_in(rulings: [Ruling]) -> List<Wish> {
   claim keeps_each_condition(result, rulings.map(ruling => ruling.term))
+  claim follow_priorities(result, rulings)
 
   var wishes = List<Wish>(), group = Group {}
   for at, ruling in rulings {
@@ -131,6 +139,7 @@ fn Group.add(edit self, condition: Condition, join: Join, at: Size) {
 
 fn Group.wishes(self, rulings: [Ruling]) -> List<Wish> {
   claim conditions_of_wishes(result) == @conditions()
+  claim follow_priorities(result, rulings)
 
   if @options.size >= 2 {
     return [wish_for(:any_of(@options), rulings[@members[0]], rulings[@members[@members.size - 1]])]

@@ -89,6 +89,22 @@ pub spec fn is_changed(before: Reading, change: Change, after: Reading) -> Bool 
   }
 }
 
+// From the user's side: a change to a preference leaves alone what decides which homes I see.
+pub proof fn a_preference_hides_no_home(before: Reading, change: Change, after: Reading) {
+  require is_changed(before, change, after)
+  require match change {
+    :add_as(_, priority) => priority is :preferred
+    :replace(at, _) | :remove(at) => before.wishes.get(at)?.priority == :preferred
+    :add(_) | :set_priority(_, _) | :confirm => false
+  }
+
+  claim required_in(requests_of(after)) == required_in(requests_of(before))
+}
+
+spec fn required_in(requests: [Request]) -> [Request] {
+  requests.filter(request => request.priority is :required)
+}
+
 // Says that there's a reading at `position`, and that it has the wish that's to be changed.
 pub spec fn is_there(parsed: Parsed, position: Size, change: Change) -> Bool {
   reading = parsed.readings.get(position) else return false

@@ -1,6 +1,7 @@
 // What's proved of every reading, in terms that only claims use.
 
 import ./filters { Amount, Condition, Filter, Quantity, Range, Request }
+import ./grammar { is_softener }
 import ./meanings { Home, concerns, could_pass, passes }
 import ./readings { Problem, Reading, Term, Wish }
 import ./spans { Span, are_apart }
@@ -14,6 +15,7 @@ pub spec fn is_sound(reading: Reading, vocabulary: Vocabulary, tokens: [Token]) 
     and (every term in reading.terms { is_term_spelled(vocabulary, tokens, term) })
     and keeps_each_condition(reading.wishes, reading.terms)
     and shows_unrecognized(reading.problems, reading.terms)
+    and prefers_only_if_softened(reading.wishes, tokens)
     and reports_clashes(reading.problems, reading.wishes)
     and reports_contradictions(reading.problems, required_of(reading.wishes))
     and reports_no_false_contradiction(reading.problems, required_of(reading.wishes))
@@ -21,6 +23,13 @@ pub spec fn is_sound(reading: Reading, vocabulary: Vocabulary, tokens: [Token]) 
 
 pub spec fn required_of(wishes: [Wish]) -> [Wish] {
   wishes.filter(wish => wish.priority is :required)
+}
+
+// In a phrase that has none of the listed softeners, every wish is required.
+pub spec fn prefers_only_if_softened(wishes: [Wish], tokens: [Token]) -> Bool {
+  (every wish in wishes { wish.priority is :required }) or any first in 0..tokens.size {
+    any last in first..tokens.size { is_softener(tokens[first..last + 1]) }
+  }
 }
 
 // Each token is in a term, and no two terms share any text.

@@ -1,9 +1,9 @@
 // Which words each term of a reading may have, in terms that only claims use.
 
 import ./filters { Condition }
-import ./grammar { is_article, is_grammar }
+import ./grammar { is_article, is_grammar, is_softener }
 import ./pieces { Meaning, Piece, Step }
-import ./readings { Role, Term }
+import ./readings { Role, Ruling, Term }
 import ./spans { Span }
 import ./tokens { Token }
 import ./vocabulary { Vocabulary }
@@ -80,7 +80,11 @@ spec fn may_mean(
   end: Int,
   meaning: Meaning,
 ) -> Bool {
-  if meaning is :keyword(_) { return is_grammar(tokens, start, end) }
+  if meaning is :keyword(_) {
+    return is_grammar(tokens, start, end)
+      and (meaning is not :keyword(:leading | :trailing) or is_softener(tokens[start..end]))
+  }
+
   holds_name(vocabulary, tokens, start, end, name_meant(meaning))
 }
 
@@ -103,8 +107,8 @@ pub spec fn follow_preposition(
 ) -> Bool {
   every step in steps {
     match step.meaning {
-      :keyword(_) =>
-        step.end == at or (step.end == at + 1 and at < tokens.size and is_article(tokens[at]))
+      :keyword(keyword) => keyword is :filler
+        and (step.end == at or (step.end == at + 1 and at < tokens.size and is_article(tokens[at])))
       :condition(condition) => condition.quality is :place(id, _)
         and holds_name(vocabulary, tokens, at, step.end, Name.place(id))
       :unlisted_place(_, _) | :unknown => true
@@ -129,4 +133,21 @@ pub spec fn may_become(meaning: Meaning, role: Role) -> Bool {
     :condition(condition) => name_in(condition) == name_meant(meaning)
     :unrecognized => true
   }
+}
+
+// A marker moves no term, and only makes one reported or makes a keyword grammar.
+pub spec fn may_replace(before: [Ruling], after: [Ruling], pieces: [Piece]) -> Bool {
+  after.size == before.size and every at, ruling in after {
+    ruling.term.span == before[at].term.span and match ruling.term.role {
+      :unrecognized => true
+      :grammar =>
+        before[at].term.role is :grammar or (at < pieces.size and pieces[at].meaning is :keyword(_))
+      :condition(_) => ruling.term.role == before[at].term.role
+    }
+  }
+}
+
+pub spec fn needs_softener(rulings: [Ruling], pieces: [Piece]) -> Bool {
+  (every ruling in rulings { ruling.priority is :required })
+    or any piece in pieces { piece.meaning is :keyword(:leading | :trailing) }
 }

@@ -14,6 +14,8 @@ pub fn spreads(
   layout: Layout,
   targets: [Target],
 ) -> List<List<Bool>> {
+  claim not targets.is_empty() or every is_taken in result { not is_taken.has(true) }
+
   [
     spread(targets, ties_in_lists(vocabulary, pieces, layout)),
     spread(targets, List.filled(layout.wishes.size, false)),
@@ -23,6 +25,8 @@ pub fn spreads(
 
 // Goes on from each target while the wishes are tied. `is_tied` says whether each is to the next.
 fn spread(targets: [Target], is_tied: [Bool]) -> List<Bool> {
+  claim not targets.is_empty() or not result.has(true)
+
   var is_taken = List.filled(is_tied.size, false)
   for target in targets {
     var at: Int = target.wish
