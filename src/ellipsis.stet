@@ -14,7 +14,7 @@ pub fn share_quantities(vocabulary: Vocabulary, pieces: [Piece], edit items: [It
 
   for at in reverse 1..items.size {
     // A comma only counts in a list that ends in "or", as in "1, 2 or 3 bed".
-    is_listed = items[at].link is :comma and items[at].is_elliptic
+    is_listed = items[at].link is :comma and items[at].is_elliptic and items[at].softener is none
 
     // The "nor" in "neither ground nor first floor flats" begins a refusal of its own. Lending from
     // there would refuse every home on the ground floor.

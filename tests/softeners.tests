@@ -65,6 +65,7 @@ test softened {
 
   // Unknown words
   "ideally a big garden"                               => "~garden ?<big>"
+  "1, ideally 2 or 3 bed"                              => "~(bedrooms=2|bedrooms=3) ?<1>"
   "ideally no big garden"                              => "~-garden ?<big>"
   "ideally in good condition"                          => "~sound"
   "in good condition preferred"                        => "~sound"
