@@ -119,8 +119,8 @@ No and or
   with no apostrophe.
 - "Not required" or "not needed" directly after a wish takes that wish away, and is reported along with
   it. A choice goes whole, but "garden and parking not required" keeps the garden.
-- Parentheses only tie conditions that go together, or hold a softener. Any others are reported, and
-  the rest is read.
+- Parentheses only tie conditions that go together, or hold a softener or an "essential". Any others
+  are reported, and the rest is read.
 
 Refusing some homes of a kind (README.md has the main rule)
 - Any word that means "no" begins a refusal, including "non", "nor" and "must not be".
@@ -165,10 +165,11 @@ Preferences (README.md has the main rules)
 - The "not" in "not essential", "not required" and "not needed" may be "isn't" or another of rule 10's
   wordings, but not "must not be" or the like.
 - A softener that takes nothing in the first reading is an unknown word in them all, unless it's at a
-  comma inside a choice. So is an "essential" or a "not required" that follows no wish there.
+  comma inside a choice, or follows the "Gardens" of "near Kew Gardens". So is an "essential" or a
+  "not required" that follows no wish there.
 - A listed name, such as "bonus room", takes the place of a softener that has no colon after it.
-- A softener ends a place that isn't listed, and a list of features. So "garden and ideally parking"
-  requires the garden.
+- A softener ends a place that isn't listed, and a list of features or of numbers with no unit. So "garden
+  and ideally parking" requires the garden, and "1, ideally 2 or 3 bed" reports "1".
 - A list of features goes on past unknown words that follow a comma or an "and", as in "garden,
   fireplace and parking". Any word that ends a list to rule out, such as "with" or "need", ends it.
 - "Nor" goes on from the same "no", and "outside" and "far from" count as a "no".
