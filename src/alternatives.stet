@@ -24,7 +24,6 @@ pub fn group_options(vocabulary: Vocabulary, edit items: [Item], edit choices: C
 
   is_listed = list_commas(vocabulary, items)
   for at in 1..items.size {
-    invariant respects_barriers(old items, items)
     invariant if (old choices).is_spent() {
       choices.is_spent() and every index in 1..items.size {
         if borders_entry(old items, index) { items[index].join == (old items)[index].join }

@@ -142,6 +142,7 @@ pub proof fn crossed_limits_are_shown(
 
   claim shows_both(reading.problems, upper, lower)
 
+  // No value passes both limits, whatever their priorities.
   prove is_impossible(reading.wishes, :quantity(quantity))
   prove if upper.priority is :required and lower.priority is :required {
     is_impossible(required_of(reading.wishes), :quantity(quantity))

@@ -112,6 +112,7 @@ pub fn allowed_values(filters: [Filter], subject: Subject) -> List<Amount> {
       }
     }
   } by {
+    // It's the same argument as above.
     some_point_passes(filters, option, subject, points, value)
   }
 
