@@ -1,15 +1,14 @@
 # Notes
 
 ## Open questions
-- **Does a softener that's alone in the last clause look back past anything but a comma?** Here it
-  doesn't, so "garden but not essential" requires a garden and reports "not essential". The alternative
-  is to look back past "but", a semicolon and a full stop too.
-- **Is a softener inside a refusal, or does it stop the "no"?** Here it's inside if the words would be
-  a refusal without it. So "no flats ideally with a garden" reads as it did, and reports "ideally". The
-  alternative is to refuse flats and prefer a garden, as it does with a comma after "flats".
-- **Is a softener after a comma inside a list that ends in "or"?** Here it is wherever that list is one
-  choice. So "in Camden, ideally Kew or Bow" is first any of the three, and reports "ideally". The
-  alternative is to put first the reading that prefers Kew or Bow.
+- **Are kinds joined where an "or" between them would have them refused or not needed?** Here they are,
+  if I ask for them as the phrase stands. So "no flats, houses and bungalows" first asks for a house or a
+  bungalow, and "flats and houses not required" asks for a flat. The alternative is to read just as with
+  "or", which refuses all three in one and asks for nothing in the other.
+- **Which goes first where an "or" between the kinds would break rule 13 or 14?** Here the rules do. So
+  "house with a garden and a studio and a flat" has a choice of just the last two, and "flats, houses,
+  cottages or bungalows" stays one choice if cottages are unknown. The alternative is to read just as with
+  "or", which puts the garden in the choice in one and requires a bungalow in the other.
 
 ## Rules that must always hold
 1. A phrase that the library writes or rewrites for me reads back as the same wishes, each required or
@@ -33,6 +32,8 @@
 11. A preference never hides a home. Adding, removing or replacing one leaves my required wishes just as
     they were.
 12. A wish is only preferred if my phrase has a softener that takes it.
+13. When I list the kinds of home that I'd take, a home of any one of them passes that wish.
+14. Features that aren't kinds of home are never made a choice by "and".
 
 ## Other rules
 Numbers
@@ -159,6 +160,14 @@ Ruling out a list (README.md has the main rule)
   that takes none as a list, but not one for each mixture. It takes a `max_readings` of 2 to offer
   both, or 3 if only some of the lists are refused first.
 
+Listing kinds of home (README.md has the main rule)
+- Each reading settles for itself which kinds I ask for. So the reading of "non-leasehold flats and houses"
+  that's no refusal has the choice.
+- Parentheses round listed kinds are reported, as they are round an "or".
+- The reading that joins no kinds comes after those of lists, refusals and "near Kew Gardens".
+- A written phrase keeps two kinds that both have to hold apart, as in "studio; flat" and "(house with
+  studio) or flat".
+
 Preferences (README.md has the main rules)
 - "!" and "?" end a clause, as a full stop does. A dash, a colon and a "but" that means "no" don't.
 - Small words such as "a" and "is" don't count for "directly after" or "alone".
@@ -177,8 +186,8 @@ Preferences (README.md has the main rules)
   "in Kew or Bow, ideally Kew" prefers Kew.
 - A softener in parentheses with other words finds its wish inside them, as in "flat (optional garden)".
 - Only an "or" reaches across "essential", "required" or "not required".
-- The two other readings of the softeners come after those of lists, refusals and "near Kew Gardens",
-  and before the rest.
+- The two other readings of the softeners come after those of lists, refusals, "near Kew Gardens" and
+  listed kinds, and before the rest.
 
 Contradictions
 - A clash among required wishes is shown even if a preference would have hidden it.
