@@ -1,6 +1,6 @@
 // The places and features that the portal supplies, and how their names are found in a phrase.
 
-import ./filters { Quality }
+import ./filters { Condition, Quality }
 import ./lexicon { Lexicon, Match }
 import ./settings { Settings }
 import ./tokens { Token, tokenize }
@@ -90,6 +90,10 @@ pub fn Vocabulary.are_in_one_group(self, feature: Str, other: Str) -> Bool {
 
 pub fn Vocabulary.is_kind(self, quality: Quality) -> Bool {
   quality is :feature(id) and @kinds.has(id)
+}
+
+pub fn Vocabulary.asks_for_kind(self, condition: Condition) -> Bool {
+  not condition.is_negated and @is_kind(condition.quality)
 }
 
 pub fn Names.name_of(self, id: Str) -> Text? { copy @name_by_id.get(id) }

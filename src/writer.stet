@@ -27,7 +27,7 @@ pub fn write(vocabulary: Vocabulary, requests: [Request]) -> Text fails UnknownI
   exact
 }
 
-// Words each filter, for a list with commas between. `is_first` says that nothing will come before.
+// Words the filters, for a list with commas between. `is_first` says that nothing will come before.
 pub fn clauses(
   vocabulary: Vocabulary,
   requests: [Request],
@@ -43,10 +43,27 @@ pub fn clauses(
     // Without "either", the filter before it could be taken for one more option.
     needs_either = request.filter is :any_of(_) and (at > 0 or not is_first)
     lead = softener_for(request.priority, style)
-    written.push(if needs_either { "{lead}either {words}" } else { "{lead}{words}" })
+    if at > 0 and would_list_kinds(vocabulary, requests[at - 1].filter, request) {
+      written[written.size - 1].add("; {words}")
+    } else {
+      written.push(if needs_either { "{lead}either {words}" } else { "{lead}{words}" })
+    }
   }
 
   written
+}
+
+// Says whether a comma between the two would have a kind of home on each side, and so mean "or".
+fn would_list_kinds(vocabulary: Vocabulary, filter: Filter, next: Request) -> Bool {
+  ends_in_kind = match filter {
+    :one(condition) => vocabulary.asks_for_kind(condition)
+    :any_of(options) => options[options.size - 1] is [only] and vocabulary.asks_for_kind(only)
+  }
+
+  ends_in_kind
+    and next.priority is :required
+    and next.filter is :one(first)
+    and vocabulary.asks_for_kind(first)
 }
 
 // No listed name takes the place of a softener that has a colon.
@@ -68,7 +85,17 @@ fn filter_words(vocabulary: Vocabulary, filter: Filter, style: Style) -> Text fa
 fn option_words(vocabulary: Vocabulary, option: [Condition], style: Style) -> Text fails UnknownId {
   claim fails == any condition in option { is_unlisted(vocabulary, condition) }
 
-  words = option.map(condition => condition_words(vocabulary, condition, style)).join(" and ")
+  var words = ""
+  for at, condition in option {
+    if at > 0 {
+      // Between two kinds of home, "and" would mean "or".
+      are_kinds = vocabulary.asks_for_kind(option[at - 1]) and vocabulary.asks_for_kind(condition)
+      words.add(if are_kinds { " with " } else { " and " })
+    }
+
+    words.add(condition_words(vocabulary, condition, style))
+  }
+
   if option is [only] and not only.is_negated { words } else { "({words})" }
 }
 

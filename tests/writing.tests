@@ -19,6 +19,14 @@ test tidied {
   "in Richmond"                           => "in Richmond, London"
   "baths: 100"                            => "bathrooms: 100"
 
+  // Two kinds of home that both have to hold aren't listed together.
+  "2 bed house flat bungalow in Kew"      => "2 bed, house; flat; bungalow, in Kew"
+  "flat or house; bungalow"               => "flat or house; bungalow"
+  "(2 bed house flat) or bungalow"        => "(2 bed and house with flat) or bungalow"
+  "flat; house or bungalow"               => "flat, either house or bungalow"
+  "no flat, house, no bungalow"           => "no flat, house, no bungalow"
+  "flat or (2 bed house); bungalow"       => "flat or (2 bed and house), bungalow"
+
   // Only a name that would be misread is quoted.
   "pool in Pool"                          => `"pool", in Pool`
   `no "no chain", lift`                   => "no no chain, lift"
@@ -30,6 +38,7 @@ test with_priorities {
   "2 bed flat, garden and lift would be nice"  => "2 bed, flat, ideally garden, ideally lift"
   "ideally in Kew or Bow; no lift if possible" => "ideally in Kew or in Bow, ideally no lift"
   "garden; balcony or terrace preferred"       => "garden, ideally either balcony or terrace"
+  "ideally a flat; house; ideally a bungalow"  => "ideally flat; house, ideally bungalow"
 }
 
 test "filters alone are written as required" {
