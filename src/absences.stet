@@ -24,7 +24,7 @@ pub fn is_absence(tokens: [Token], at: Size, keyword: Keyword) -> Bool {
 // Taking it for "not" would make "no flats that aren't in Kew" rule out Kew, with no problem shown.
 pub fn denials_to_leave(vocabulary: Vocabulary, pieces: [Piece]) -> List<Span> {
   var choices = Choices.likeliest()
-  terms = rulings_for(vocabulary, pieces, edit choices).map(ruling => ruling.term)
+  terms = rulings_for(vocabulary, pieces, Set(), edit choices).map(ruling => ruling.term)
   var spans = List<Span>()
   for at, term in terms {
     :condition(condition) = term.role else continue

@@ -1,7 +1,7 @@
 // Works out how far "or" reaches on each side.
 
 import ./choices { Choices }
-import ./items { Item, are_true_to, respects_barriers }
+import ./items { Item, are_true_to, is_kind, respects_barriers }
 import ./likeness { likeness, list_commas }
 import ./pieces { Piece }
 import ./vocabulary { Vocabulary }
@@ -32,7 +32,13 @@ pub fn group_options(vocabulary: Vocabulary, edit items: [Item], edit choices: C
 
     if items[at].link is not :disjunction { continue }
 
-    stretches = stretches_around(vocabulary, items, at)
+    // Listed kinds are a choice among just themselves, so "and" makes no option of anything else.
+    stretches: List<Stretch> = if items[at].is_listed_kind {
+      [Stretch { first: at - 1, last: at }]
+    } else {
+      stretches_around(vocabulary, items, at)
+    }
+
     stretch = stretches[choices.pick(stretches.size)]
     for inner in stretch.first + 1..=stretch.last { items[inner].join = :same_option }
     items[at].join = :new_option
@@ -164,6 +170,8 @@ fn take_list(
 
   var first = at - 1, is_likely = true
   while is_listed[first] and items[first].join is :new_filter and may_lead_list(items[first - 1]) {
+    if items[at].is_listed_kind and not is_kind(vocabulary, items[first - 1]) { break }
+
     is_alike = likeness(vocabulary, items[first - 1], items[at]) is :alike
     if first == at - 1 { is_likely = is_alike } else if is_likely and not is_alike { break }
     first -= 1

@@ -7,6 +7,7 @@ import ./pieces { Piece }
 import ./readings { Join }
 import ./spans { Span }
 import ./spellings { name_in, name_meant }
+import ./vocabulary { Vocabulary }
 
 // What stands between an item and the one before it. Where there are several, the later case
 // counts.
@@ -31,6 +32,8 @@ pub data Item {
   is_in_list: Bool = false,
   // Whether it has its "no" from the first entry of a list.
   is_later_entry: Bool = false,
+  // Whether it's a kind of home that has its "or" from being listed with the one before.
+  is_listed_kind: Bool = false,
   // Whether it leaves words to a neighbour, as Kew does in "near Bow or Kew".
   is_elliptic: Bool,
   // Whether it's in parentheses or in a refusal, so that no "no" reaches in or out.
@@ -139,6 +142,10 @@ pub fn Item.follows_nor(self, pieces: [Piece]) -> Bool {
 }
 
 pub fn Item.is_ruled_out(self) -> Bool { @has_no or @condition?.is_negated == true }
+
+pub fn is_kind(vocabulary: Vocabulary, item: Item) -> Bool {
+  item.condition is some(condition) and vocabulary.is_kind(condition.quality)
+}
 
 pub fn Item.is_floor(self) -> Bool { @condition?.quality is some(:limit(:floor, _)) }
 

@@ -48,7 +48,7 @@ pub fn with_marker(tokens: [Token], at: Size, others: [Step]) -> List<Step> {
 // Returns the markers that have a wish to act on in the likeliest reading.
 pub fn working_markers(vocabulary: Vocabulary, pieces: [Piece]) -> List<Span> {
   var choices = Choices.likeliest()
-  var rulings = rulings_for(vocabulary, pieces, edit choices)
+  var rulings = rulings_for(vocabulary, pieces, Set(), edit choices)
   apply_markers(vocabulary, pieces, edit rulings, edit choices).map(at => pieces[at].span)
 }
 

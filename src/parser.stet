@@ -2,6 +2,7 @@
 
 import ./addresses { read_addresses }
 import ./choices { Choices }
+import ./kind_lists { listed_kinds }
 import ./lattice { Lattice }
 import ./markers { apply_markers }
 import ./reach { rulings_for }
@@ -53,7 +54,8 @@ fn one_reading(
 
   var pieces = lattice.walk(edit choices)
   read_addresses(vocabulary, lattice.tokens, edit pieces, edit choices)
-  var rulings = rulings_for(vocabulary, pieces, edit choices)
+  listed = listed_kinds(vocabulary, lattice.tokens, pieces)
+  var rulings = rulings_for(vocabulary, pieces, listed, edit choices)
   _ = apply_markers(vocabulary, pieces, edit rulings, edit choices)
   Reading.of(vocabulary, phrase, rulings)
 }

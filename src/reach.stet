@@ -2,10 +2,12 @@
 
 import ./alternatives { group_options }
 import ./choices { Choices }
+import ./dismissals { dismiss_wishes }
 import ./ellipsis { choose_among_places, share_distances, share_quantities }
 import ./filters { Condition }
 import ./groups { tie_groups }
 import ./items { Item, are_true_to, items_in }
+import ./kind_lists { join_kinds }
 import ./negation { extend_negations }
 import ./pieces { Piece }
 import ./place_lists { without_unlisted_places }
@@ -16,7 +18,13 @@ import ./spellings { may_become }
 import ./unknowns { without_bystanders }
 import ./vocabulary { Vocabulary }
 
-pub fn rulings_for(vocabulary: Vocabulary, pieces: [Piece], edit choices: Choices) -> List<Ruling> {
+// `listed_kinds` has the position of each kind of home that may be joined to the one before.
+pub fn rulings_for(
+  vocabulary: Vocabulary,
+  pieces: [Piece],
+  listed_kinds: Set<Size>,
+  edit choices: Choices,
+) -> List<Ruling> {
   claim result.map(ruling => ruling.term.span) == pieces.map(piece => piece.span)
   claim every at, ruling in result { may_become(pieces[at].meaning, ruling.term.role) }
   claim every ruling in result { ruling.priority is :required }
@@ -32,7 +40,30 @@ pub fn rulings_for(vocabulary: Vocabulary, pieces: [Piece], edit choices: Choice
   join_refusals(vocabulary, pieces, edit items, edit choices)
   extend_negations(vocabulary, edit items, edit choices)
   choose_among_places(edit items, edit choices)
+  if not listed_kinds.is_empty() {
+    join_kinds(listed_kinds, rulings_apart(vocabulary, pieces, items), edit items, edit choices)
+  }
+
   group_options(vocabulary, edit items, edit choices)
+  rulings_of(pieces, items)
+}
+
+// Finishes the reading with no kinds joined, to see which of them it asks for.
+fn rulings_apart(vocabulary: Vocabulary, pieces: [Piece], take items: List<Item>) -> List<Ruling> {
+  proved require are_true_to(items, pieces)
+
+  var choices = Choices.likeliest()
+  group_options(vocabulary, edit items, edit choices)
+  var rulings = rulings_of(pieces, items)
+  _ = dismiss_wishes(pieces, edit rulings)
+  rulings
+}
+
+fn rulings_of(pieces: [Piece], items: [Item]) -> List<Ruling> {
+  proved require are_true_to(items, pieces)
+  claim result.map(ruling => ruling.term.span) == pieces.map(piece => piece.span)
+  claim every at, ruling in result { may_become(pieces[at].meaning, ruling.term.role) }
+  claim every ruling in result { ruling.priority is :required }
 
   var rulings = pieces.map(piece => Ruling {
     term: Term { role: role_alone(piece), span: piece.span },

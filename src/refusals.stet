@@ -5,7 +5,7 @@ import ./alternatives { Stretch, whole_units }
 import ./choices { Choices }
 import ./ellipsis { share_along_list }
 import ./filters { Condition, Filter }
-import ./items { Item, are_true_to }
+import ./items { Item, are_true_to, is_kind }
 import ./lists { last_of_floors, words_before, words_between }
 import ./meanings { Home }
 import ./negation { reads_well_after_no }
@@ -305,10 +305,6 @@ fn set_apart_next(
   }
 
   items[at].start_filter()
-}
-
-fn is_kind(vocabulary: Vocabulary, item: Item) -> Bool {
-  item.condition is some(condition) and vocabulary.is_kind(condition.quality)
 }
 
 fn is_other_feature(vocabulary: Vocabulary, item: Item) -> Bool {

@@ -109,7 +109,15 @@ test "a softener takes what the rules say, in each reading" (picks: Picks, place
   at = if place >= 200 { words.size } else { place % (words.size + 1) }
   words.insert(at, :softener)
   softener = (leading + trailing)[pick % (leading.size + trailing.size)]
-  phrase = words.map(word => if word is :softener { softener[..] } else { word.text }).join(" ")
+
+  // Kinds that are listed together would be one wish, so "the" keeps them apart.
+  phrase = List
+    .filled_by(words.size, index => match words[index] {
+      :softener => softener[..]
+      :kind if words[..index] is [.., :kind, :comma | :conjunction] => "the flat"
+      else => words[index].text
+    })
+    .join(" ")
 
   readings = book().parse(phrase).readings
   for reading in readings {

@@ -245,7 +245,23 @@ fn Listing.is_refused_by(self, reading: Reading, span: Span) -> Bool {
 // Returns the filters that a phrase would have first if there were no lists. Two commas read as one
 // does and "avoid" reads as "no" does, but they make no list.
 fn filters_without_lists(phrase: Str) -> List<Filter> {
-  var plain = phrase.replace(",", ",,")
+  filters_without_exclusions(phrase.replace(",", ",,"))
+}
+
+// Does the same for just these lists. It doubles only the first comma of each, since a later one
+// may join two kinds of home that are asked for.
+fn filters_without(phrase: Str, lists: [Listing]) -> List<Filter> {
+  var plain: Text = phrase
+  for list in lists {
+    words = list.words()
+    if words.cut(',') is (first, some(rest)) { plain = plain.replace(words, "{first},,{rest}") }
+  }
+
+  filters_without_exclusions(plain)
+}
+
+fn filters_without_exclusions(phrase: Str) -> List<Filter> {
+  var plain: Text = phrase
   for word in ["excluding", "except", "avoid", "Avoid"] { plain = plain.replace(word, "no") }
   book().parse(plain).readings[0].filters()
 }
@@ -274,7 +290,7 @@ test "a list has a reading that turns away the homes that fit any entry, and no 
 
   // The two are one reading where the "no" would have reached every entry anyway.
   refusing = readings.find_where(reading => list.is_refused_by(reading, span))
-  other = readings.find_where(reading => reading.filters() == filters_without_lists(phrase))
+  other = readings.find_where(reading => reading.filters() == filters_without(phrase, [list]))
   expect refusing is not none and other is not none
   expect (if list.is_refused_first() { refusing } else { other }) == 0
 }
@@ -343,7 +359,7 @@ test "both readings are offered, however many lists and other doubts there are" 
 
   readings = book(Settings { max_readings: 3 }).parse(phrase).readings
   expect readings.any(reading => spans.all(((one, span)) => one.is_refused_by(reading, span)))
-  expect readings.any(reading => reading.filters() == filters_without_lists(phrase))
+  expect readings.any(reading => reading.filters() == filters_without(phrase, [list, other]))
 }
 
 test "removing or replacing one entry leaves the rest refused" (list: DrawnList, at: u8) {
