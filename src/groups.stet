@@ -31,6 +31,33 @@ pub fn tie_groups(pieces: [Piece], edit items: [Item]) {
   }
 }
 
+// Undoes that for each pair that holds listed kinds, since it has turned out to hold an "or".
+pub fn untie_listed_kinds(pieces: [Piece], edit items: [Item]) {
+  claim if are_true_to(old items, pieces) { are_true_to(items, pieces) }
+
+  for first in 0..items.size {
+    [open, close] = copy items[first].bracket_pieces else continue
+    end = items.partition_point(item => item.piece < close)
+    if not items[first..end].any(item => item.is_listed_kind) { continue }
+
+    for at in first..end {
+      // A refusal stays joined, as does whatever shares a "no".
+      if items[at].link is :barrier or items[at].shares_no { continue }
+
+      items[at].is_enclosed = false
+      items[at].join = :new_filter
+    }
+
+    items[first].bracket_pieces = []
+    if items[first].extent.start == pieces[open].span.start {
+      items[first].extent.start =
+        pieces[items[first].no_pieces.first() else items[first].piece].span.start
+    }
+
+    items[end - 1].extent.end = pieces[items[end - 1].piece].span.end
+  }
+}
+
 // Returns where a parenthesis closes, if all that it holds are conditions that go together.
 fn closing_of(pieces: [Piece], open: Size) -> Size? {
   for at in open + 1..pieces.size {

@@ -5,7 +5,7 @@ import ./choices { Choices }
 import ./dismissals { dismiss_wishes }
 import ./ellipsis { choose_among_places, share_distances, share_quantities }
 import ./filters { Condition }
-import ./groups { tie_groups }
+import ./groups { tie_groups, untie_listed_kinds }
 import ./items { Item, are_true_to, items_in }
 import ./kind_lists { join_kinds }
 import ./negation { extend_negations }
@@ -39,11 +39,12 @@ pub fn rulings_for(
   share_distances(vocabulary, pieces, edit items)
   join_refusals(vocabulary, pieces, edit items, edit choices)
   extend_negations(vocabulary, edit items, edit choices)
-  choose_among_places(edit items, edit choices)
   if not listed_kinds.is_empty() {
     join_kinds(listed_kinds, rulings_apart(vocabulary, pieces, items), edit items, edit choices)
+    untie_listed_kinds(pieces, edit items)
   }
 
+  choose_among_places(edit items, edit choices)
   group_options(vocabulary, edit items, edit choices)
   rulings_of(pieces, items)
 }
@@ -53,6 +54,7 @@ fn rulings_apart(vocabulary: Vocabulary, pieces: [Piece], take items: List<Item>
   proved require are_true_to(items, pieces)
 
   var choices = Choices.likeliest()
+  choose_among_places(edit items, edit choices)
   group_options(vocabulary, edit items, edit choices)
   var rulings = rulings_of(pieces, items)
   _ = dismiss_wishes(pieces, edit rulings)

@@ -96,6 +96,18 @@ test not_asked_for {
   "non-garden flats and houses"            => "(-garden|-flat) house / -garden (flat|house) / -garden flat house"
 }
 
+fn in_parentheses(phrase: Str) -> Text { offered(phrase) }
+
+test in_parentheses {
+  "(2 bed flats and houses) in Kew"      => "bedrooms=2 (flat|house) in:Kew ?<(> ?<)> / bedrooms=2 flat house in:Kew"
+  "(flat and house) or studio"           => "(flat|house|studio) ?<(> ?<)> / (flat house|studio)"
+  "(flats and houses no garden studios)" => "(flat|house) (-garden|-studio) ?<(> ?<)> / (flat|house) -garden studio ?<(> ?<)> / flat house (-garden|-studio) / flat house -garden studio"
+
+  // These hold no listed kinds.
+  "(no flat and house) or studio"        => "(-flat house|studio)"
+  "flats and houses or (2 bed studio)"   => "(flat|house|bedrooms=2 studio) / flat (house|bedrooms=2 studio) / (flat house|bedrooms=2 studio)"
+}
+
 fn choice_span(phrase: Str) -> Text {
   choice =
     kinds_book().parse(phrase).readings[0].wishes.first_where(wish => wish.filter is :any_of(_))
@@ -105,6 +117,7 @@ fn choice_span(phrase: Str) -> Text {
 test choice_span {
   "2 bed flats and houses in Kew under 450k"       => "flats and houses"
   "ideally a flat, a house, and a bungalow please" => "flat, a house, and a bungalow"
+  "2 bed (a flat and a house)"                     => "flat and a house"
 }
 
 test "the reading that joins none is offered however many others there are" {
