@@ -174,8 +174,8 @@ Preferences (README.md has the main rules)
 - The "not" in "not essential", "not required" and "not needed" may be "isn't" or another of rule 10's
   wordings, but not "must not be" or the like.
 - A softener that takes nothing in the first reading is an unknown word in them all, unless it's at a
-  comma inside a choice, or follows the "Gardens" of "near Kew Gardens". So is an "essential" or a
-  "not required" that follows no wish there.
+  comma inside a choice, follows the "Gardens" of "near Kew Gardens", or takes something when no listed
+  kinds are joined. So is an "essential" or a "not required" that follows no wish there.
 - A listed name, such as "bonus room", takes the place of a softener that has no colon after it.
 - A softener ends a place that isn't listed, and a list of features or of numbers with no unit. So "garden
   and ideally parking" requires the garden, and "1, ideally 2 or 3 bed" reports "1".

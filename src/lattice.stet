@@ -30,7 +30,7 @@ pub fn Lattice.new(vocabulary: Vocabulary, take tokens: List<Token>) -> Lattice 
   if possible.is_empty() { return lattice }
 
   var choices = Choices.likeliest()
-  working = working_markers(vocabulary, lattice.walk(edit choices))
+  working = working_markers(vocabulary, lattice.tokens, lattice.walk(edit choices))
   starts = Set.of(working.map(span => position_of(lattice.tokens, span)))
   if starts == possible {
     lattice

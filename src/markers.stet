@@ -4,6 +4,7 @@ import ./choices { Choices }
 import ./dismissals { dismiss_wishes }
 import ./grammar { markers_are_grammar }
 import ./keywords { markers }
+import ./kind_lists { listed_kinds }
 import ./pieces { Meaning, Piece, Step }
 import ./priorities { set_priorities }
 import ./reach { rulings_for }
@@ -45,10 +46,17 @@ pub fn with_marker(tokens: [Token], at: Size, others: [Step]) -> List<Step> {
   if key_at(tokens, found.end) == ":" { marker + copy others } else { others + marker }
 }
 
-// Returns the markers that have a wish to act on in the likeliest reading.
-pub fn working_markers(vocabulary: Vocabulary, pieces: [Piece]) -> List<Span> {
+// Returns the markers that have a wish to act on in the likeliest reading, or in the one that joins
+// no listed kinds.
+pub fn working_markers(vocabulary: Vocabulary, tokens: [Token], pieces: [Piece]) -> List<Span> {
+  listed = listed_kinds(vocabulary, tokens, pieces)
+  working = working_with(vocabulary, pieces, listed)
+  if listed.is_empty() { working } else { working + working_with(vocabulary, pieces, Set()) }
+}
+
+fn working_with(vocabulary: Vocabulary, pieces: [Piece], listed: Set<Size>) -> List<Span> {
   var choices = Choices.likeliest()
-  var rulings = rulings_for(vocabulary, pieces, Set(), edit choices)
+  var rulings = rulings_for(vocabulary, pieces, listed, edit choices)
   apply_markers(vocabulary, pieces, edit rulings, edit choices).map(at => pieces[at].span)
 }
 

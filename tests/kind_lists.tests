@@ -108,6 +108,14 @@ test in_parentheses {
   "flats and houses or (2 bed studio)"   => "(flat|house|bedrooms=2 studio) / flat (house|bedrooms=2 studio) / (flat house|bedrooms=2 studio)"
 }
 
+test "a softener works in each reading in which it has a wish" {
+  // With no kinds joined, it's inside a choice.
+  expect first("house and bungalow ideally studio or flat") == "(house|bungalow) ~(studio|flat)"
+
+  // With them joined, its wish is essential.
+  expect offered("ideally flats and houses essential") == "(flat|house) ?<ideally> / ~flat house"
+}
+
 fn choice_span(phrase: Str) -> Text {
   choice =
     kinds_book().parse(phrase).readings[0].wishes.first_where(wish => wish.filter is :any_of(_))
