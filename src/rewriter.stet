@@ -5,7 +5,7 @@ import ./parser { Parsed, parse }
 import ./readings { Reading, Wish }
 import ./rules { requests_of, unrecognized_of }
 import ./spans { Span }
-import ./tokens { set_aside }
+import ./tokens { Token, set_aside, tokenize }
 import ./vocabulary { Vocabulary }
 import ./wording { UnknownId }
 import ./writer { Style, clauses }
@@ -173,10 +173,39 @@ fn drafts(
         + requests[smallest.end..end],
     }
 
-    found.push_unique(between_commas(vocabulary, phrase, reading, wider))
+    parts = parts_around(vocabulary, phrase, reading, wider)
+    found.push_unique(parts.join(", "))
+    found.push_unique(with_kinds_apart(vocabulary, parts))
   }
 
   found
+}
+
+// Joins the parts with commas, but with a semicolon where a comma would list two kinds of home.
+fn with_kinds_apart(vocabulary: Vocabulary, parts: [Text]) -> Text {
+  var joined = "", follows_kind = false
+  for at, part in parts {
+    tokens = tokenize(part)
+    if at > 0 {
+      are_listed = follows_kind and not ends_of_kinds(vocabulary, tokens, 0).is_empty()
+      joined.add(if are_listed { "; " } else { ", " })
+    }
+
+    joined.add(part)
+    follows_kind = false
+    for start in 0..tokens.size {
+      if ends_of_kinds(vocabulary, tokens, start).has(tokens.size) { follows_kind = true }
+    }
+  }
+
+  joined
+}
+
+// Returns where each name of a kind ends that begins at `start`.
+fn ends_of_kinds(vocabulary: Vocabulary, tokens: [Token], start: Size) -> List<Size> {
+  vocabulary.features.matches(tokens, start)
+    .filter(name => vocabulary.is_kind(:feature(name.meaning)))
+    .map(name => name.end)
 }
 
 // Adds or takes away a softener, and keeps the wish's own words.
@@ -202,7 +231,7 @@ fn in_place(vocabulary: Vocabulary, phrase: Str, reading: Reading, change: Edit)
     return if written.is_empty() {
       phrase
     } else {
-      between_commas(vocabulary, phrase, reading, change)
+      parts_around(vocabulary, phrase, reading, change).join(", ")
     }
   }
 
@@ -214,8 +243,9 @@ fn in_place(vocabulary: Vocabulary, phrase: Str, reading: Reading, change: Edit)
   if kept.start == 0 { phrase[kept.end..] } else { "{phrase[..kept.start]}{phrase[gap.end..]}" }
 }
 
-// Replaces the wishes, and the small words on each side of them, with clauses of their own.
-fn between_commas(vocabulary: Vocabulary, phrase: Str, reading: Reading, change: Edit) -> Text
+// Replaces the wishes, and the small words on each side of them, with clauses of their own. Returns
+// the parts of the new phrase, which need commas or the like between them.
+fn parts_around(vocabulary: Vocabulary, phrase: Str, reading: Reading, change: Edit) -> List<Text>
     fails UnknownId {
   gap = with_small_words(reading, span_of(reading, change, phrase), phrase)
   written = clauses(vocabulary, change.requests, :natural, is_first: gap.start == 0)
@@ -225,7 +255,7 @@ fn between_commas(vocabulary: Vocabulary, phrase: Str, reading: Reading, change:
   parts.append(written)
   for span in stranded { parts.push(span.text_in(phrase)) }
   parts.push(phrase[gap.end..])
-  parts.filter(part => not part.is_empty()).join(", ")
+  parts.filter(part => not part.is_empty())
 }
 
 // Something that's added goes at the end.

@@ -38,6 +38,9 @@ test removed {
   // The words on each side mustn't close up into a place.
   "garden 2 bed square", 1                      => "garden, square"
 
+  // Nor into a list of kinds.
+  "Flats, garden, Houses", 1                    => "Flats; Houses"
+
   // Its softeners go with it, and those of other wishes stay.
   "2 bed, ideally a garden and parking", 1      => "2 bed, ideally parking"
   "flat ideally with a garden under 400k", 1    => "flat under 400k"
@@ -52,13 +55,15 @@ test removed {
 fn added(phrase: Str, wish: Str) -> Text { book().rewrite(phrase, 0, :add(filter(wish))) }
 
 test added {
-  "", "2 bed"                      => "2 bed"
-  "Cosy flat.", "no lift"          => "Cosy flat, no lift"
-  "garden", "balcony or terrace"   => "garden, either balcony or terrace"
-  "garden or", "lift"              => "garden, lift, or"
-  "ideally a garden", "lift"       => "ideally a garden, lift"
-  "a garden would be nice", "lift" => "a garden would be nice, lift"
-  "a garden, if possible", "lift"  => "ideally garden, lift"
+  "", "2 bed"                         => "2 bed"
+  "Cosy flat.", "no lift"             => "Cosy flat, no lift"
+  "garden", "balcony or terrace"      => "garden, either balcony or terrace"
+  "garden or", "lift"                 => "garden, lift, or"
+  "ideally a garden", "lift"          => "ideally a garden, lift"
+  "a garden would be nice", "lift"    => "a garden would be nice, lift"
+  "a garden, if possible", "lift"     => "ideally garden, lift"
+  "Cosy flats and houses", "bungalow" => "Cosy flats and houses; bungalow"
+  "no flats", "house"                 => "no flats, house"
 }
 
 fn added_as(phrase: Str, wish: Str, priority: Priority) -> Text {
@@ -83,6 +88,8 @@ test switched {
   "2 bed, a lift is essential", 1, :preferred         => "2 bed, a lift if possible"
   "flat with a garden in Kew", 1, :preferred          => "flat, ideally garden, in Kew"
   "no garden or lift", 1, :preferred                  => "no garden, ideally no lift"
+  "Houses, ideally a bungalow", 1, :required          => "Houses; bungalow"
+  "Flats and houses", 0, :preferred                   => "ideally flat or house"
   "A lift would be nice", 0, :preferred               => "A lift would be nice"
 }
 
@@ -92,6 +99,7 @@ test confirmed {
   "Flats in Richmond", 0                                  => "Flats in Richmond"
   "Flats in Richmond", 1                                  => "Flats, in Richmond, Yorkshire"
   "no garden or lift", 1                                  => "(no garden) or lift"
+  "Flats and houses", 1                                   => "Flats; house"
   "no shared garden", 1                                   => "no shared, garden"
   "2 bed flat in Kew ideally with a garden under 400k", 1 => "2 bed flat in Kew ideally with a garden, ideally under £400k"
 }
