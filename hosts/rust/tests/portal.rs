@@ -57,6 +57,14 @@ fn no_and_or_reach_as_far_as_they_should() {
 }
 
 #[test]
+fn any_of_the_kinds_that_are_listed_will_do() {
+    assert_eq!(
+        homes("flats and houses under 450k"),
+        ["4 Mill Row", "18 Canal Court", "2 Chapel Lane"]
+    );
+}
+
+#[test]
 fn refusing_some_flats_keeps_the_houses_and_the_other_flats() {
     let all_but_mill_row = ["18 Canal Court", "7 Elm Road", "2 Chapel Lane"];
     assert_eq!(homes("no ground floor flats"), all_but_mill_row);

@@ -95,6 +95,11 @@ fn long_phrases() {
         "lift not needed or ",
         "ideally not £#, ",
         "no garden and lift, if possible; ",
+        "flat and ",
+        "flat, flat; ",
+        "(flat and flat) ",
+        "ideally flat, flat not needed, ",
+        "no flat, flat and flat or ",
     ];
     let lists = [
         ("no ", "garden flat, ", "or lift"),
@@ -103,6 +108,7 @@ fn long_phrases() {
         ("no lift, ", "1st or 2nd floor flat, ", ""),
         ("1 bath - ", "1, ", "or 2 bed"),
         ("ideally ", "garden, ", "and lift"),
+        ("", "flat, ", "or flat"),
         ("ideally lift; ", "cosy ", "garden if possible"),
         (
             "no lift; under £900; ideally not £1; ",
