@@ -17,6 +17,19 @@ pub fn group_options(vocabulary: Vocabulary, edit items: [Item], edit choices: C
     }
   }
 
+  // What follows an "or" is an option of its own, as each listed kind but the first is.
+  claim every at in 1..items.size {
+    if (old items)[at].link is :disjunction { items[at].join is :new_option }
+  }
+
+  // Listed kinds make an option of nothing else.
+  claim if has_only_listed_ors(vocabulary, old items) {
+    every at in 1..items.size {
+      items[at].join == (old items)[at].join
+        or (items[at].join is :new_option and is_kind_after_kind(vocabulary, old items, at))
+    }
+  }
+
   claim respects_barriers(old items, items)
   claim every pieces: List<Piece> {
     if are_true_to(old items, pieces) { are_true_to(items, pieces) }
@@ -46,6 +59,18 @@ pub fn group_options(vocabulary: Vocabulary, edit items: [Item], edit choices: C
       take_list(vocabulary, edit items, is_listed, at, edit choices)
     }
   }
+}
+
+spec fn has_only_listed_ors(vocabulary: Vocabulary, items: [Item]) -> Bool {
+  every at in 1..items.size {
+    if items[at].link is :disjunction {
+      items[at].is_listed_kind and is_kind_after_kind(vocabulary, items, at)
+    }
+  }
+}
+
+spec fn is_kind_after_kind(vocabulary: Vocabulary, items: [Item], at: Int) -> Bool {
+  0 < at < items.size and is_kind(vocabulary, items[at - 1]) and is_kind(vocabulary, items[at])
 }
 
 // Says that a refused entry of a list is at `at` or just before it, with no "or" between the two.
@@ -164,6 +189,16 @@ fn take_list(
         and index < is_listed.size
         and is_listed[index]
         and not (old items)[index - 1].has_no)
+  }
+
+  claim every index, item in items {
+    item == (old items)[index] or item == Item { ..(old items)[index], join: :new_option }
+  }
+
+  claim if is_kind_after_kind(vocabulary, old items, at) and (old items)[at].is_listed_kind {
+    every index, item in old items {
+      items[index].join == item.join or is_kind_after_kind(vocabulary, old items, index)
+    }
   }
 
   claim if (old choices).is_spent() { choices.is_spent() }

@@ -33,6 +33,14 @@ pub fn tie_groups(pieces: [Piece], edit items: [Item]) {
 
 // Undoes that for each pair that holds listed kinds, since it has turned out to hold an "or".
 pub fn untie_listed_kinds(pieces: [Piece], edit items: [Item]) {
+  claim every at, item in items {
+    was = (old items)[at]
+    item.condition == was.condition
+      and item.has_no == was.has_no
+      and item.link == was.link
+      and (item.link is not :barrier or item.join == was.join)
+  }
+
   claim if are_true_to(old items, pieces) { are_true_to(items, pieces) }
 
   for first in 0..items.size {

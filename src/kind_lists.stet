@@ -2,7 +2,8 @@
 
 import ./alternatives { Stretch }
 import ./choices { Choices }
-import ./items { Item, are_true_to }
+import ./filters { Condition }
+import ./items { Item, are_true_to, respects_barriers }
 import ./pieces { Piece }
 import ./readings { Ruling }
 import ./tokens { Token, key_at, position_of }
@@ -37,6 +38,13 @@ fn is_a_or_an(tokens: [Token], piece: Piece) -> Bool {
 // Puts an "or" between the `listed` kinds that are asked for, in the readings that do. `apart` has
 // the rulings that the pieces would get without that.
 pub fn join_kinds(listed: Set<Size>, apart: [Ruling], edit items: [Item], edit choices: Choices) {
+  claim every at, item in items {
+    item == (old items)[at]
+      or (may_join(listed, apart, old items, at)
+        and item == Item { ..(old items)[at], link: :disjunction, is_listed_kind: true })
+  }
+
+  claim respects_barriers(old items, items)
   claim every pieces: List<Piece> {
     if are_true_to(old items, pieces) { are_true_to(items, pieces) }
   }
@@ -55,9 +63,13 @@ pub fn join_kinds(listed: Set<Size>, apart: [Ruling], edit items: [Item], edit c
 }
 
 fn lists_to_join(listed: Set<Size>, apart: [Ruling], items: [Item]) -> List<Stretch> {
+  claim every list in result {
+    every at in list.first + 1..=list.last { may_join(listed, apart, items, at) }
+  }
+
   var lists = List<Stretch>()
   for at in 1..items.size {
-    if not listed.has(items[at].piece) { continue }
+    if not listed.has(items[at].piece) or items[at].link is not :comma | :conjunction { continue }
     if not is_asked_for(apart, items[at - 1]) or not is_asked_for(apart, items[at]) { continue }
 
     if lists.last()?.last == at - 1 {
@@ -76,4 +88,18 @@ fn lists_to_join(listed: Set<Size>, apart: [Ruling], items: [Item]) -> List<Stre
 
 fn is_asked_for(apart: [Ruling], item: Item) -> Bool {
   apart[item.piece].term.role is :condition(condition) and not condition.is_negated
+}
+
+// Says that the item at `at` is listed with the one before, and that neither would be refused or
+// reported if they were left apart.
+spec fn may_join(listed: Set<Size>, apart: [Ruling], items: [Item], at: Int) -> Bool {
+  0 < at < items.size
+    and listed.has(items[at].piece)
+    and items[at].link is :comma | :conjunction
+    and is_wanted(apart, items[at - 1].piece)
+    and is_wanted(apart, items[at].piece)
+}
+
+spec fn is_wanted(apart: [Ruling], piece: Size) -> Bool {
+  piece < apart.size and apart[piece].term.role is :condition(Condition { is_negated: false, .. })
 }
