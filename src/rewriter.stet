@@ -160,6 +160,7 @@ fn drafts(
 
   var found: List<Text> = [closest]
   requests = reading.requests()
+  kind_count = count_kinds(vocabulary, requests) + count_kinds(vocabulary, smallest.requests)
 
   // Neighbours may need rewording too, as "lift" does when "no garden or lift" loses its garden.
   for neighbours in [0, 1, 2, requests.size] {
@@ -175,10 +176,17 @@ fn drafts(
 
     parts = parts_around(vocabulary, phrase, reading, wider)
     found.push_unique(parts.join(", "))
-    found.push_unique(with_kinds_apart(vocabulary, parts))
+    if kind_count >= 2 { found.push_unique(with_kinds_apart(vocabulary, parts)) }
   }
 
   found
+}
+
+// Counts the wishes that ask for a kind of home.
+fn count_kinds(vocabulary: Vocabulary, requests: [Request]) -> Int {
+  requests.count(
+    request => request.filter.conditions().any(condition => vocabulary.asks_for_kind(condition))
+  )
 }
 
 // Joins the parts with commas, but with a semicolon where a comma would list two kinds of home.
