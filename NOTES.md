@@ -7,8 +7,9 @@
   "or", which refuses all three in one and asks for nothing in the other.
 - **Which goes first where an "or" between the kinds would break rule 13 or 14?** Here the rules do. So
   "house with a garden and a studio and a flat" has a choice of just the last two, and "flats, houses,
-  cottages or bungalows" stays one choice if cottages are unknown. The alternative is to read just as with
-  "or", which puts the garden in the choice in one and requires a bungalow in the other.
+  cottages or bungalows" stays one choice if cottages are unknown and the others share a group. The
+  alternative is to read just as with "or", which puts the garden in the choice in one and requires a
+  bungalow in the other.
 
 ## Rules that must always hold
 1. A phrase that the library writes or rewrites for me reads back as the same wishes, each required or

@@ -28,7 +28,7 @@ pub data Feature {
   // space.
   group: Text? = none,
   // Whether it's a kind of home, as flat and house are. People can then refuse just some of them,
-  // as in "no ground floor flats".
+  // as in "no ground floor flats", and list those that they'd take, as in "flats and houses".
   is_kind: Bool = false,
 }
 
