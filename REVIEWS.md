@@ -95,3 +95,95 @@ Named there already, and with no right reading:
 - "Flats with a balcony and houses with a garden" asks for a home that's both a flat and a house.
 - "Near kew gardens" requires a garden, and "near Kew House" a house, if only Kew is listed.
 - The contradiction of two choices that README.md gives is still missed.
+
+## 2027-01-09, of be35058
+
+The code is the same as in the review above, so its findings stand and aren't repeated.
+
+### What I tried
+I called the built crate from Rust, through the example portal and a caller with real British names.
+- 15,300 pairs of ordinary wishes, each compared with the two wishes read alone. A semicolon, a full stop
+  or a "but" always kept them apart. A comma didn't, which gave bugs 1 and 2.
+- Over 600 phrases by hand: rents, euros and square metres, postcodes and accents, names that are also
+  everyday words, text laid out as a form, and choices whose sides differ in shape.
+- 600,000 rewrites in chains of 20, from any reading, under five `Settings`, with four threads sharing a
+  `Phrasebook`. None failed, and no phrase grew past 300 bytes.
+- 200,000 phrases with any number of choices, refusals and preferences, against every home of a small
+  world. Each contradiction pointed to required wishes that do clash. The 12 that were missed each took
+  two or more choices to see, which is the gap that README.md gives.
+- Lists of 500 places out of 200,000, with the default 16 readings. The slowest call took 0.2 s, or 1.1 s
+  if each was an alias of 5,000 places.
+
+### Bugs, worst first
+These use the example portal's lists, and show no problem, unless it says otherwise.
+
+1. **After "no X or Y", the "no" runs past the comma and refuses the next choice.**
+   - Input: "no ground floor or parking, flat or house".
+   - Right: not on the ground floor, no parking, and a flat or a house, which is 18 Canal Court. The
+     refusal has ended, and "no pool, flat or house" does ask for either kind.
+   - Got: no flat and no house, so it finds nothing. The only other reading has "not on the ground floor,
+     or else parking", so none is right. "No ground floor or parking, garden or balcony" does the same,
+     as does "no auctions or shared ownership, flat or house" where those are listed.
+
+2. **A place that's ruled out is joined to the choice of places after it.**
+   - Input: "outside Camden, near Hackney or Garden Square".
+   - Right: not in Camden, and near either of the others, which is 7 Elm Road. "Outside Camden, near
+     Hackney" keeps both wishes, and offering a second place can't let Camden back in.
+   - Got: that's the second reading. The first is one choice of three, and shows all four homes, two of
+     them in Camden. "Far from" does the same.
+   - "Not in Hackney, near Camden or Garden Square" first refuses all three, and shows only the home
+     that's near neither. NOTES.md's rule for "no" and commas may allow that, but the second part has a
+     "near" of its own, and no one means it that way.
+
+3. **"300k up to 450k" makes the bottom of the range the budget.**
+   - Input: "300k up to 450k", or "£300,000 up to £450,000".
+   - Right: 300,000 to 450,000, as "from 300k up to 450k" gives.
+   - Got: at most 300,000 and at most 450,000, in its only reading. It hides both homes in the range, and
+     shows the one at £240,000. "1st floor up to 3rd floor" likewise allows just the first floor.
+
+4. **An "or" first asks for both kinds of home if only its second side begins with a count.**
+   - Input: "flat under 430k or 3 bed house under 800k".
+   - Right: either of the two, which is 4 Mill Row and 7 Elm Road. NOTES.md has "or" first reach as far as
+     makes its sides match, and each has a kind and a price. With "2 bed" in front it's read rightly.
+   - Got: that's the second reading. The first is a flat, and a house, and "under 430k or 3 bed", so it
+     finds nothing. So do "flat in Camden or 3 bed house in Hackney" and "flat with garden or 3 bed house
+     with parking".
+
+5. **A range of rents from hundreds to "k" starts a thousand times too high.**
+   - Input: "£900-1.2k", "800-1k" or "£950 to £1.2k", with `least_bare_price` at 300 as for a portal of
+     rents. The example portal does the same with the first.
+   - Right: £900 to £1,200, and so on. "800-1.2k sq ft" is read that way.
+   - Got: £900,000 to £1,200, in its only reading, and a contradiction that the user didn't type.
+
+6. **The "no" in a feature's name doesn't reach across "or", so what's refused is asked for.**
+   - Input: "no chain or auctions", where "no chain" is an alias of the feature "chain free", and auctions
+     are listed.
+   - Right: chain free and no auction, in some reading. Failing that, the user should be told.
+   - Got: chain free or an auction, in its only reading. "No chain, auctions or leasehold" first requires
+     an auction or a leasehold, and no reading refuses them.
+
+7. **Part of a number with points for thousands is taken for the number.**
+   - Input: "under 1.200.000 €" or "1.250.500 €", with the currency set to euros.
+   - Right: that price, or else unrecognized as a whole, as "450.000 €" and "450 000 €" are.
+   - Got: a budget of €0 with "under 1.200" reported, and one of €500 with "1.250" reported. In the
+     example portal "1.200 sqm" asks for at least 13 sq ft, and reports nothing.
+
+### For the owner to decide
+I saw each of these. They follow a written rule or are a known gap, but could hurt a user.
+
+No problem is shown:
+- If the town of Sale is listed, "2 bed flat for sale in Camden" has to be in both Sale and Camden, in its
+  only reading. Any place that's also an everyday word can do this.
+- "Flat, not ground floor, or a house" first refuses houses, and "flat, under 430k, or house, under 800k"
+  requires a flat. Neither has a right reading, since "or" never reaches past those commas.
+- "House with no balcony or flat with a garden" first refuses flats. The second reading is right.
+- "Near Hackney, Pool or Camden" first takes Pool for the feature, and so loses the "near" for Camden too.
+  The second reading is right.
+- "Camden Hackney", or the two on separate lines, has to be in both.
+
+Some words are reported, but the filter that's kept is the opposite of what was meant, or narrower:
+- "No chain in Camden" and "nothing fancy in Camden" first rule out Camden, and report only "chain" or
+  "fancy". The second reading is right.
+- "Outside central Camden", "avoid: flats" and "garden: no" ask for the thing, in their only reading.
+- "No lower ground floor" first requires the ground floor.
+- "At or under 445k" hides the home at £445,000, and "at least 2-3 bed" asks for exactly 3.
