@@ -35,6 +35,8 @@
 12. A wish is only preferred if my phrase has a softener that takes it.
 13. When I list the kinds of home that I'd take, a home of any one of them passes that wish.
 14. Features that aren't kinds of home are never made a choice by "and".
+15. A limit of 10,000 or more is only a floor area if I give a unit of area, say "floor area", or put a
+    colon after its label.
 
 ## Other rules
 Numbers
@@ -46,6 +48,8 @@ Numbers
   "between" does.
 - With no comparison, a price is the most, an area is the least, and rooms and floors are exact.
 - A number with no unit is a price if it has a "k" or an "m", or is at least `least_bare_price`.
+- The rule for "area" and "size" in README.md goes by the number that I typed, so "area over 9,999" is a
+  floor area. The "floor" in "2nd floor area under 430k" goes with "2nd", and makes no "floor area".
 - Prices, rooms and floors are whole numbers. "1.5 bath", "under 0 beds" and a price in another
   currency are unrecognized.
 - A number such as "450 000", "1,5", "1/2", "2½" or "twenty-one" is unrecognized as a whole. "1/2 bed"

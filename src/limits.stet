@@ -15,7 +15,18 @@ type Chance = nil | unlikely | likely | certain
 
 // A limit as it was typed. It's a range if it has a `last` figure, and a comparison then opens its
 // top, as in "2-3 bed+".
-data Limit { label: Quantity?, comparison: Comparison?, first: Figure, last: Figure?, end: Size }
+data Limit {
+  label: Quantity?,
+  // Whether that's "area" or "size" with no colon, which may be no label at all.
+  has_loose_label: Bool,
+  comparison: Comparison?,
+  first: Figure,
+  last: Figure?,
+  end: Size,
+}
+
+// From here up, a number with no unit is too large to be made an area by a loose label.
+const least_unlikely_area = 10_000
 
 const prefixes: Lexicon<Comparison> = Lexicon<Comparison>.of([
   (:under, "under|below|less than|fewer than|lower than|cheaper than|smaller than|<"),
@@ -98,9 +109,28 @@ pub fn labelling_at(tokens: [Token], start: Size) -> Labelling {
   if key_at(tokens, label.end) == ":" { :with_colon } else { :without_colon }
 }
 
+// Returns where the words at `start` end if they have the shape of a limit, even if they aren't
+// one.
+pub fn end_of_limit_shape(tokens: [Token], start: Size) -> Size? {
+  read_limit_shape(tokens, start)?.end
+}
+
 fn read_limit(tokens: [Token], start: Size) -> Limit? {
+  limit = try read_limit_shape(tokens, start)
+  if limit.is_mislabelled() { none } else { limit }
+}
+
+// The "area" in "the Camden area under 430k" labels nothing.
+fn Limit.is_mislabelled(self) -> Bool {
+  @has_loose_label and @unit() is none and [@first, @last else @first].any(figure => {
+    figure.whole() is some(amount) and amount >= least_unlikely_area
+  })
+}
+
+fn read_limit_shape(tokens: [Token], start: Size) -> Limit? {
   var at = start
   var comparison = take_prefix(tokens, edit at)
+  has_loose_label = key_at(tokens, at) is "area" | "size" and key_at(tokens, at + 1) != ":"
   label = take_label(tokens, edit at)
   if comparison is none { comparison = take_prefix(tokens, edit at) }
 
@@ -121,6 +151,7 @@ fn read_limit(tokens: [Token], start: Size) -> Limit? {
       and not are_two_wishes(tokens, label, first, from, last) {
     return Limit {
       label,
+      has_loose_label,
       comparison: none,
       first: scaled_like(first, last, label),
       last,
@@ -138,7 +169,7 @@ fn read_limit(tokens: [Token], start: Size) -> Limit? {
     (comparison, first) = (infix.meaning, whole)
   }
 
-  Limit { label, comparison, first, last: none, end: first.end }
+  Limit { label, has_loose_label, comparison, first, last: none, end: first.end }
 }
 
 fn take_prefix(tokens: [Token], edit at: Size) -> Comparison? {

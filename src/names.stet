@@ -3,7 +3,7 @@
 import ./figures { read_number }
 import ./filters { Condition, Distance }
 import ./keywords { keywords }
-import ./limits { Radius, after_suffix, limit_steps, read_radius }
+import ./limits { Radius, after_suffix, end_of_limit_shape, limit_steps, read_radius }
 import ./pieces { Step }
 import ./spellings { are_spelled, follow_preposition }
 import ./tokens { Token, key_at }
@@ -33,8 +33,10 @@ pub fn bare_place_steps(vocabulary: Vocabulary, tokens: [Token], at: Size) -> Li
 pub fn limit_steps_among_names(vocabulary: Vocabulary, tokens: [Token], at: Size) -> List<Step> {
   claim are_spelled(vocabulary, tokens, at, result)
 
+  // "Area 500 Grand Avenue" only has a limit once the name is cut off.
+  end_of_shape = end_of_limit_shape(tokens, at) else return []
   var steps = limit_steps(vocabulary.settings, tokens, at)
-  end = steps.map(step => step.end).max() else return []
+  end = steps.map(step => step.end).max() else end_of_shape
   for cut in reverse at + 1..min(after_suffix(tokens, end) + 1, tokens.size) {
     named = feature_steps(vocabulary, tokens, cut) + bare_place_steps(vocabulary, tokens, cut)
     if named.all(name => name.end < end) { continue }

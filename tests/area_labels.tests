@@ -23,13 +23,14 @@ test everyday {
 fn labelled(phrase: Str) -> Text { show(book().parse(phrase).readings[0]) }
 
 test labelled {
-  "area 9,999"       => "area>=9999"
-  "area over 9,999"  => "area>=10000"
-  "area: 12000"      => "area>=12000"
-  "max size: 12000"  => "area<=12000"
-  "floor area 12000" => "area>=12000"
-  "size 12000 sq ft" => "area>=12000"
-  "area 800 - 450k"  => "area>=800 price<=450000"
+  "area 9,999"          => "area>=9999"
+  "area over 9,999"     => "area>=10000"
+  "area: 12000"         => "area>=12000"
+  "max size: 12000"     => "area<=12000"
+  "floor area 12000"    => "area>=12000"
+  "size 12000 sq ft"    => "area>=12000"
+  "from area 400-10000" => "area>=400 price<=10000"
+  "area 800 - 450k"     => "area>=800 price<=450000"
 }
 
 test "a small rent after area needs its currency sign" {
@@ -92,8 +93,11 @@ test "before a large number with no unit, area and size read as any unknown word
   seed: u64,
 ) {
   label = each("area", "Size")
-  left = phrase_for(before, seed)
   words = limit_words("_", typed(amount, picks.0), picks.1)
+
+  // A comparison would cut a range short, so the label in "max area 400-450k" only has the 400.
+  is_range = words.contains("-") or words.contains(" to ")
+  left = phrase_for(before, seed) + if is_range { " the" } else { "" }
   phrase = "{left} {words} in Kew {phrase_for(after, seed)}"
   if phrase.replace(" ", "").contains("floor_") and label == "area" { return }
 
