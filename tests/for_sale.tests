@@ -3,7 +3,8 @@
 import /homesearch { Phrasebook }
 import /src/settings { Settings }
 import /src/vocabulary { Feature, Place }
-import ./portal { features, places, show }
+import ./generated { Jumble, phrase_for }
+import ./portal { book, features, places, show }
 
 const sale = Place { id: "Sale", name: "Sale" }
 const sale_moor = Place { id: "SaleMoor", name: "Sale Moor" }
@@ -36,13 +37,38 @@ test "a listed feature is read after for" {
 }
 
 test "a change that would put Sale after for keeps the place" {
-  book = sale_book()
-  expect book.rewrite("looking for flat Sale", 0, :remove(0)) == "Sale"
-  expect book.rewrite("2 bed for Kew Sale", 0, :remove(1)) == "2 bed Sale"
+  phrasebook = sale_book()
+  expect phrasebook.rewrite("looking for flat Sale", 0, :remove(0)) == "Sale"
+  expect phrasebook.rewrite("2 bed for Kew Sale", 0, :remove(1)) == "2 bed Sale"
 }
 
 test "a change that takes for away leaves sale unknown" {
-  book = sale_book()
-  expect book.rewrite("2 bed flat for sale in Camden", 0, :remove(1)) == "2 bed for sale in Camden"
-  expect offered(book.rewrite("flat for sale in Camden", 0, :remove(0))) == "in:Camden ?<sale>"
+  phrasebook = sale_book()
+  expect phrasebook.rewrite("2 bed flat for sale in Camden", 0, :remove(1))
+    == "2 bed for sale in Camden"
+  expect offered(phrasebook.rewrite("flat for sale in Camden", 0, :remove(0)))
+    == "in:Camden ?<sale>"
+}
+
+const leads: List<Text> = ["for ", "FOR ", "for-", "looking for ", "no need for ", "flat for\n"]
+
+test "listing Sale changes nothing in a phrase that only has it after for" (
+  before: Jumble,
+  after: Jumble,
+  pick: u8,
+  is_alias: Bool,
+  seed: u64,
+) {
+  town = if is_alias { Place { ..sale, name: "Sale, Trafford", aliases: ["Sale"] } } else { sale }
+  words = leads[pick % leads.size] + each("sale", "Sale", "SALE")
+  phrase = "{phrase_for(before, seed)} {words} {phrase_for(after, seed)}"
+  listed = Phrasebook.new(places + [town], features, Settings {})
+  expect listed.parse(phrase) == book().parse(phrase)
+}
+
+test "anywhere else, Sale is a place like any other" (before: Jumble, after: Jumble, seed: u64) {
+  words = each("_", "for the _", `for "_"`, "for, _", "for a home in _")
+  phrase = "{phrase_for(before, seed)} {words} {phrase_for(after, seed)}"
+  expect offered(phrase.replace("_", "Sale"))
+    == offered(phrase.replace("_", "Bow")).replace("Bow", "Sale")
 }
