@@ -24,7 +24,11 @@ pub fn bare_place_steps(vocabulary: Vocabulary, tokens: [Token], at: Size) -> Li
   claim are_spelled(vocabulary, tokens, at, result)
 
   if vocabulary.features.quoted_by(tokens[at]) is not none { return [] }
+
+  // "For sale" isn't about the town of Sale, though "for Sale Moor" is about that place.
+  is_for_sale = key_at(tokens, at) == "sale" and key_at(tokens, at - 1) == "for"
   vocabulary.places.matches(tokens, at)
+    .filter(found => not is_for_sale or found.end > at + 1)
     .map(found => Step { meaning: :bare_place(found.meaning), end: found.end, ends_in_place: true })
 }
 
