@@ -102,6 +102,10 @@ No and or
 - In a clause with "any", "all" or the like and no "no", a "but" before a feature, a floor or a bare place
   first means "no", as in "any home but a flat". If "any" leads a feature that is no kind, as in
   "any garden", that is the later reading.
+- In the rule for "anywhere but" in README.md, "w/" counts as "with", and "far away from" as "far from".
+  A "no" counts where it begins a limit or a feature, as in "anything but no more than 400k" and "anything
+  but no chain". No other word counts where it begins a longer listed name, and nor does a place's "no".
+  So "anything but outside space" and "anywhere but No Man's Land" refuse those.
 - "No" first reaches across "or", and across the commas of a list of like things that ends in "or".
   It first stops at "and", except before a bare place. The other way is a competing reading. The rule
   for ruling out a list goes ahead of this one.

@@ -1,7 +1,7 @@
 // Finds where "but" means "except", as it does in "any home but a flat".
 
-import ./keywords { Keyword, keywords }
-import ./names { after_article }
+import ./keywords { Keyword, keywords, markers }
+import ./names { after_article, limit_steps_among_names }
 import ./pieces { Step }
 import ./tokens { Token, key_at }
 import ./vocabulary { Vocabulary }
@@ -14,6 +14,8 @@ pub fn meanings_of_but(
   at: Size,
   later: [List<Step>],
 ) -> List<Keyword> {
+  if at > 0 and excepts_nothing(vocabulary, tokens, at - 1) { return [:stop] }
+
   next = later.get(after_article(tokens, at + 1)) else return [:stop]
   can_be_refused = next[0].meaning is :bare_place(_)
     or next[0].meaning.as_condition()?.quality is some(:feature(_) | :limit(:floor, _))
@@ -27,6 +29,53 @@ pub fn meanings_of_but(
     and not vocabulary.is_kind(:feature(found.meaning))
 
   if is_about_feature { [:stop, :negation] } else { [:negation, :stop] }
+}
+
+// Says whether "anywhere but" or "anything but" is at `at`, and is followed by a wish of its own,
+// as in "anywhere but not in Camden". It's then an unknown word and the end of a clause.
+pub fn excepts_nothing(vocabulary: Vocabulary, tokens: [Token], at: Size) -> Bool {
+  opening = key_at(tokens, at)
+  if opening is not "anywhere" | "anything" or key_at(tokens, at + 1) != "but" { return false }
+
+  next: Size = at + 2
+
+  // The "no" in "no chain" means what it says, and the one in No Man's Land doesn't.
+  if end_of_no(tokens, next) is some(end) {
+    return vocabulary.places.matches(tokens, next).all(name => name.end <= end)
+  }
+
+  names = vocabulary.places.matches(tokens, next) + vocabulary.features.matches(tokens, next)
+  if markers.longest(tokens, next) is some(marker) and marker.meaning is :leading {
+    has_colon = key_at(tokens, marker.end) == ":"
+    return names.all(name => name.end < marker.end or (has_colon and name.end == marker.end))
+  }
+
+  if end_of_lead(tokens, next) is some(end) { return names.all(name => name.end <= end) }
+
+  opening == "anywhere" and starts_price(vocabulary, tokens, next)
+}
+
+// Returns where "no" or a word that means the same ends, if one is at `at`.
+fn end_of_no(tokens: [Token], at: Size) -> Size? {
+  if key_at(tokens, at) == "no" { return at + 1 }
+  if key_at(tokens, at) == "is" and key_at(tokens, at + 1) == "not" { return at + 2 }
+
+  found = try keywords.longest(tokens, at)
+  if found.meaning is :negation | :denial | :exclusion | :lacking | :nor { found.end } else { none }
+}
+
+// Does the same for the other words that begin a wish of its own.
+fn end_of_lead(tokens: [Token], at: Size) -> Size? {
+  found = try keywords.longest(tokens, at)
+  is_lead = found.meaning is :outside | :far | :including
+    or key_at(tokens, at) is "with" | "has" | "have" | "must" | "need" | "want"
+
+  if is_lead { found.end } else { none }
+}
+
+fn starts_price(vocabulary: Vocabulary, tokens: [Token], at: Size) -> Bool {
+  limit_steps_among_names(vocabulary, tokens, at)
+    .any(step => step.meaning.as_condition()?.quality is some(:limit(:price, _)))
 }
 
 // Finds a word such as "any" in the clause that ends at `end`, unless the clause has a "no".

@@ -2,7 +2,7 @@
 
 import ./absences { denials_to_leave, is_absence }
 import ./choices { Choices }
-import ./exceptions { meanings_of_but }
+import ./exceptions { excepts_nothing, meanings_of_but }
 import ./grammar { keywords_are_grammar }
 import ./indifference { steps_after_indifference }
 import ./keywords { Keyword, keywords }
@@ -236,6 +236,7 @@ fn grammar_steps(
     :dismissal => panic("it's only listed among the markers")
     // The "not" in "are not overlooked" may begin a name.
     :denial if key_at(tokens, at) == "are" and later[at + 1][0].end > found.end => []
+    :negation if excepts_nothing(vocabulary, tokens, at) => []
     :negation | :denial => {
       keyword: Keyword = if is_absence(tokens, at, found.meaning) { :absence } else { :negation }
       [Step { meaning: :keyword(keyword), end: found.end }]

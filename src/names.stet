@@ -1,5 +1,6 @@
 // Reads the names of features, and those of places along with the words that lead up to them.
 
+import ./exceptions { excepts_nothing }
 import ./figures { read_number }
 import ./filters { Condition, Distance }
 import ./keywords { keywords }
@@ -185,7 +186,7 @@ fn end_of_unlisted_place(
   var end = start
   while tokens.get(end) is some(token)
       and token.kind is :word
-      and keywords.longest(tokens, end) is none
+      and (keywords.longest(tokens, end) is none or excepts_nothing(vocabulary, tokens, end))
       and not markers.has(end)
       and not starts_limit(vocabulary, tokens, end)
       and vocabulary.places.matches(tokens, end).is_empty() {

@@ -27,6 +27,11 @@ fn Thing.may_pair_with(self, other: Thing) -> Bool {
   @family == other.family or (@is_feature() and other.is_feature())
 }
 
+// "Anywhere but" doesn't mean "no" before a price, though "anything but" does.
+fn Thing.after(self, no: Str) -> Text {
+  "{if @family == "price" { no.replace("anywhere", "anything") } else { no }} {@words}"
+}
+
 table Preposition | words: Str      | shown: Str | is_away: Bool {
   inside          | "in"            | "in"       | false
   near            | "close to"      | "near"     | false
@@ -78,8 +83,8 @@ fn listed(words: [Text], ending: Str) -> Text {
 fn example(clause: Clause, no: Str, or_word: Str) -> Example {
   match clause {
     :just(a) => Example { words: a.words, first: a.shown }
-    :no(a) => Example { words: "{no} {a.words}", first: "-{a.shown}" }
-    :no_no(a) => Example { words: "not {no} {a.words}", first: a.shown }
+    :no(a) => Example { words: a.after(no), first: "-{a.shown}" }
+    :no_no(a) => Example { words: "not {a.after(no)}", first: a.shown }
     :neither(things) => Example {
       words: "neither {things.map(thing => thing.words).join(" nor ")}",
       first: none_of(things.map(thing => "{thing.shown}")),
@@ -89,11 +94,11 @@ fn example(clause: Clause, no: Str, or_word: Str) -> Example {
       first: one_of(things.map(thing => "{thing.shown}")),
     }
     :choice_of_noes(a, b) => Example {
-      words: "{no} {a.words}{or_word}{no} {b.words}",
+      words: "{a.after(no)}{or_word}{b.after(no)}",
       first: "(-{a.shown}|-{b.shown})",
     }
     :no_or(a, b) => {
-      words = "{no} {a.words}{or_word}{b.words}"
+      words = "{a.after(no)}{or_word}{b.words}"
       (both, choice) = ("-{a.shown} -{b.shown}", "(-{a.shown}|{b.shown})")
       if a.family == b.family or b.is_feature() or b.family == "floor" {
         Example { words, first: both, later: choice }
@@ -106,14 +111,14 @@ fn example(clause: Clause, no: Str, or_word: Str) -> Example {
       first: "-{a.shown} {b.shown}",
       later: if a.may_pair_with(b) { "-{a.shown} -{b.shown}" } else { none },
     }
-    :no_comma(a, b) => Example { words: "{no} {a.words}, {b.words}", first: "-{a.shown} {b.shown}" }
+    :no_comma(a, b) => Example { words: "{a.after(no)}, {b.words}", first: "-{a.shown} {b.shown}" }
     :matching_sides(a, b) => Example {
       words: "{a.words}, 1 bath flat{or_word}2 bath house with {b.words}",
       first: "{a.shown} (bathrooms=1 flat|bathrooms=2 house) {b.shown}",
       later: "{a.shown} (bathrooms=1 flat|bathrooms=2 house {b.shown})",
     }
     :parentheses(a, b, c) => Example {
-      words: "({a.words} and {no} {b.words}){or_word}{c.words}",
+      words: "({a.words} and {b.after(no)}){or_word}{c.words}",
       first: "({a.shown} -{b.shown}|{c.shown})",
     }
     :counts(count, is_refused) => {
