@@ -6,7 +6,7 @@ import /src/filters { Condition, Filter, Quantity }
 import /src/settings { Settings }
 import /src/vocabulary { Place }
 import ./generated { Jumble, phrase_for }
-import ./portal { book, filters_offered, reading_of, readings }
+import ./portal { book, features, filters_offered, places, reading_of, readings, show }
 
 table Comparison | prefixes: Str | suffixes: Str {
   under          | "under|below|less than|fewer than|lower than|cheaper than|smaller than|<" | ""
@@ -464,4 +464,58 @@ fn reported_words(phrase: Str) -> Text {
     .replace(":", "")
     .replace(" ", "")
     .replace("the", "")
+}
+
+// Returns a limit that's a single number, with its unit or its label.
+fn Number.alone(self, n: u8) -> Text {
+  figure = @with_unit(@digits(), n / 3)
+  if n % 3 == 0 { "{one_of(labels(@quantity), n / 3)}: {figure}" } else { figure }
+}
+
+test "up to between two limits passes its ends and the values between" (
+  first: Number,
+  size: Multiple,
+  style: u8,
+  picks: (u8, u8),
+) {
+  last = Number { ..first, size, style }
+  phrase = "{first.alone(picks.0)} {each("up to", "upto")} {last.with_unit(last.digits(), picks.1)}"
+  [only] = filters_of(phrase) else panic("'{phrase}' isn't one filter")
+  for value in values_around(first.amount()) + values_around(last.amount()) {
+    expect passes(only, first.quantity, value) == (first.amount() <= value <= last.amount())
+  }
+}
+
+test "a range reads the same with up to as with to, whatever is round it" (
+  first: Number,
+  size: Multiple,
+  picks: (u8, u8, u8, u8),
+  before: Jumble,
+  after: Jumble,
+  seed: u64,
+) {
+  last = Number { ..first, size }
+  lead = one_of(",|flat|no|or|between|near work|on the|don't need|ideally|1 bath -", picks.2)
+  sequel = one_of(",|flat|or more,|max,|or|in Kew|if possible|Mile End", picks.3)
+  phrase = "{phrase_for(before, seed)}; {lead} {first.alone(picks.0)} _ "
+    + "{last.with_unit(last.digits(), picks.1)} {sequel} {phrase_for(after, seed)}"
+
+  phrasebook =
+    Phrasebook.new(places + [Place { id: "End", name: "Mile End" }], features, Settings {})
+  with_to = phrasebook.parse(phrase.replace("_", "to")).readings.map(show)
+  expect phrasebook.parse(phrase.replace("_", "up to")).readings
+      .map(reading => show(reading).replace("up to", "to"))
+    == with_to.map(shown => shown.replace("up to", "to"))
+}
+
+test "up to parts limits on two things just as a semicolon does" (
+  first: Number,
+  last: Number,
+  picks: (u8, u8),
+) {
+  if first.quantity == last.quantity { return }
+
+  (left, right) = (first.with_likely_price(), last.with_likely_price())
+  (low, high) = (left.alone(picks.0), right.with_unit(right.digits(), picks.1))
+  expect filters_of("{low} up to {high}") == filters_of("{low}; up to {high}")
 }
