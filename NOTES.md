@@ -1,6 +1,11 @@
 # Notes
 
 ## Open questions
+- **Does "up to" make a range of two limits that are on different things when each is read alone?** Rule
+  16 says so wherever "to" does, but the rule in README.md is for limits on the same thing. Here it only
+  does if one is a floor area, the other has no unit, and they go up and stay under 100,000. So "area:
+  12000 up to 15000" is a range, while "area: 800 up to 450k" and "beds: 2 up to 450k" keep their budget,
+  which they lose with "to".
 - **Are kinds joined where an "or" between them would have them refused or not needed?** Here they are,
   if I ask for them as the phrase stands. So "no flats, houses and bungalows" first asks for a house or a
   bungalow, and "flats and houses not required" asks for a flat. The alternative is to read just as with
@@ -37,6 +42,8 @@
 14. Features that aren't kinds of home are never made a choice by "and".
 15. A limit of 10,000 or more is only a floor area if I give a unit of area, say "floor area", or put a
     colon after its label.
+16. A range means the same with "up to" as with "to", when each end is a limit on its own and has no
+    comparison.
 
 ## Other rules
 Numbers
@@ -64,6 +71,8 @@ Numbers
 - Before a distance, "further than" and "farther than" mean "more than", and "closer than" and "nearer
   than" mean "less than". Anywhere else they're unrecognized.
 - A backwards range, such as "500-400k", is kept and reported. It isn't swapped.
+- "Up to" makes no range that would cost "area" or "size" its place as a label, so "size 800 up to 95,000"
+  is a floor area and a budget.
 - A hyphen between a word or number and a letter counts as a space, so "first-third floor" is no range.
   One between two counts of rooms is a dash, as in "two-three bed". So is one before a digit, and
   "Zone-2" isn't Zone 2.

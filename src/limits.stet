@@ -6,7 +6,9 @@ import ./keywords { keywords }
 import ./lexicon { Lexicon, Match }
 import ./settings { AreaUnit, Settings }
 import ./pieces { Meaning, Step }
-import ./ranges { after_joint, are_two_wishes, make_a_range, scaled_like }
+import ./ranges {
+  after_joint, after_up_to, are_two_wishes, could_be_areas, make_a_range, scaled_like,
+}
 import ./spellings { name_meant }
 import ./tokens { Token, key_at }
 
@@ -61,13 +63,19 @@ const labels: Lexicon<Quantity> = Lexicon<Quantity>.of([
   (:floor, "floor|floors"),
 ])
 
-// Returns the ways to read a limit that begins at `start`, with the likeliest first.
-pub fn limit_steps(settings: Settings, tokens: [Token], start: Size) -> List<Step> {
+// Returns the ways to read a limit that begins at `start`, with the likeliest first. `is_range`
+// says that any "up to" after its first figure is already known to mean "to".
+pub fn limit_steps(
+  settings: Settings,
+  tokens: [Token],
+  start: Size,
+  is_range: Bool = false,
+) -> List<Step> {
   claim every step in result {
     step.meaning is not :keyword(_) and name_meant(step.meaning) is none
   }
 
-  limit = read_limit(tokens, start) else return []
+  limit = read_limit(settings, tokens, start, is_range) else return []
   plain = step_for(settings, limit)
   suffix = suffixes.longest(tokens, limit.end) else return [plain]
   if limit.comparison is not none or (limit.last is not none and suffix.meaning is not :at_least) {
@@ -90,7 +98,8 @@ pub data Radius { metres: Amount?, is_outside: Bool, end: Size }
 pub fn read_radius(tokens: [Token], start: Size) -> Radius? {
   claim if result is some(radius) { start <= radius.end }
 
-  limit = try read_limit(tokens, if key_at(tokens, start) == "within" { start + 1 } else { start })
+  from = if key_at(tokens, start) == "within" { start + 1 } else { start }
+  limit = try read_limit_shape(tokens, from, takes_up_to: (_, _) => false)
   some(:length(millimetres)) = limit.unit() else return none
 
   link = if key_at(tokens, limit.end) == "away" { limit.end + 1 } else { limit.end }
@@ -112,11 +121,14 @@ pub fn labelling_at(tokens: [Token], start: Size) -> Labelling {
 // Returns where the words at `start` end if they have the shape of a limit, even if they aren't
 // one.
 pub fn end_of_limit_shape(tokens: [Token], start: Size) -> Size? {
-  read_limit_shape(tokens, start)?.end
+  read_limit_shape(tokens, start, takes_up_to: (_, _) => true)?.end
 }
 
-fn read_limit(tokens: [Token], start: Size) -> Limit? {
-  limit = try read_limit_shape(tokens, start)
+fn read_limit(settings: Settings, tokens: [Token], start: Size, is_range: Bool = false) -> Limit? {
+  limit = try read_limit_shape(tokens, start, takes_up_to: (low, range) => {
+    is_range or joins_two_limits(settings, tokens, low, range)
+  })
+
   if limit.is_mislabelled() { none } else { limit }
 }
 
@@ -127,7 +139,23 @@ fn Limit.is_mislabelled(self) -> Bool {
   })
 }
 
-fn read_limit_shape(tokens: [Token], start: Size) -> Limit? {
+// Says whether each end of a range with "up to" is a limit on its own, and on the same thing. `low`
+// is the limit that the first would be.
+fn joins_two_limits(settings: Settings, tokens: [Token], low: Limit, range: Limit) -> Bool {
+  from = after_up_to(tokens, low.end) else return false
+  last = read_figure(tokens, from, label: none, has_colon: false) else return false
+  if last != range.last or low.is_mislabelled() or range.is_mislabelled() { return false }
+
+  high = Limit { ..range, label: none, first: last, last: none }
+  if [low, high].any(end => meaning_of(settings, end) is not some(:condition(_))) { return false }
+
+  // On its own, the 15000 in "area: 12000 up to 15000" would be a price.
+  quantity_of(settings, low) == quantity_of(settings, high)
+    or (quantity_of(settings, range) == :area and could_be_areas(low.first, last))
+}
+
+// "Up to" only makes a range if `takes_up_to` says so, given the limit before it and that range.
+fn read_limit_shape(tokens: [Token], start: Size, takes_up_to: fn(Limit, Limit) -> Bool) -> Limit? {
   var at = start
   var comparison = take_prefix(tokens, edit at)
   has_loose_label = key_at(tokens, at) is "area" | "size" and key_at(tokens, at + 1) != ":"
@@ -142,21 +170,19 @@ fn read_limit_shape(tokens: [Token], start: Size) -> Limit? {
   if at > start and key_at(tokens, at) == "the" { at += 1 }
 
   has_colon = labelling_at(tokens, start) is :with_colon
-  var first = try read_figure(tokens, at, label, has_colon)
+  first = try read_figure(tokens, at, label, has_colon)
+  single = Limit { label, has_loose_label, comparison, first, last: none, end: first.end }
   has_and = is_between and key_at(tokens, first.end) == "and"
+  joint_end = if has_and { first.end + 1 } else { after_joint(tokens, label, first) }
+  up_to_end = if comparison is none { after_up_to(tokens, first.end) } else { none }
   if may_be_range
-      and (if has_and { first.end + 1 } else { after_joint(tokens, label, first) }) is some(from)
+      and (joint_end else up_to_end) is some(from)
       and read_figure(tokens, from, label, has_colon) is some(last)
       and make_a_range(first, last)
       and not are_two_wishes(tokens, label, first, from, last) {
-    return Limit {
-      label,
-      has_loose_label,
-      comparison: none,
-      first: scaled_like(first, last, label),
-      last,
-      end: last.end,
-    }
+    scaled = scaled_like(first, last, label)
+    range = Limit { ..single, comparison: none, first: scaled, last, end: last.end }
+    if up_to_end is none or takes_up_to(single, range) { return range }
   }
 
   if is_between { return none }
@@ -166,10 +192,10 @@ fn read_limit_shape(tokens: [Token], start: Size) -> Limit? {
       and label is none
       and suffixes.longest(tokens, first.end) is some(infix)
       and first.with_unit_at(tokens, infix.end) is some(whole) {
-    (comparison, first) = (infix.meaning, whole)
+    return Limit { ..single, comparison: infix.meaning, first: whole, end: whole.end }
   }
 
-  Limit { label, has_loose_label, comparison, first, last: none, end: first.end }
+  single
 }
 
 fn take_prefix(tokens: [Token], edit at: Size) -> Comparison? {
@@ -262,7 +288,7 @@ fn chance_of_suffix(
   match key_at(tokens, limit.end) {
     "+" | "plus" => chance_of_plus(tokens, limit.end)
     "or" | "and" => chance_after_joint(settings, tokens, limit, suffix)
-    _ if read_limit(tokens, limit.end) is none => :certain
+    _ if read_limit(settings, tokens, limit.end) is none => :certain
     // The "max" in "450k max 2 bed" could go either way, and is likelier to go with the price.
     _ if quantity_of(settings, limit) == :price and limit.last is none => :likely
     else => :unlikely
@@ -275,10 +301,10 @@ fn chance_after_joint(
   limit: Limit,
   suffix: Comparison,
 ) -> Chance {
-  with_comparison = read_limit(tokens, limit.end + 1) else return :certain
+  with_comparison = read_limit(settings, tokens, limit.end + 1) else return :certain
 
   // The next limit may be longer without the comparison, as in "450k or under 2-3 bed".
-  rest = read_limit(tokens, after_suffix(tokens, limit.end))
+  rest = read_limit(settings, tokens, after_suffix(tokens, limit.end))
   next = if rest is some(range) and range.end > with_comparison.end {
     range
   } else {

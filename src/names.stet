@@ -38,17 +38,45 @@ pub fn bare_place_steps(vocabulary: Vocabulary, tokens: [Token], at: Size) -> Li
 pub fn limit_steps_among_names(vocabulary: Vocabulary, tokens: [Token], at: Size) -> List<Step> {
   claim are_spelled(vocabulary, tokens, at, result)
 
-  // "Area 500 Grand Avenue" only has a limit once the name is cut off.
   end_of_shape = end_of_limit_shape(tokens, at) else return []
   var steps = limit_steps(vocabulary.settings, tokens, at)
-  end = steps.map(step => step.end).max() else end_of_shape
+  end = steps.map(step => step.end).max() else at
+
+  // The name has to be cut off to make a limit of "area 500 Grand Avenue", or a range of "300k up
+  // to 450k Mile End".
+  if end < end_of_shape {
+    longer = limit_steps_before_names(vocabulary, tokens, at, end_of_shape, is_range: false)
+      .filter(step => step.end > end)
+
+    if not longer.is_empty() or steps.is_empty() { return longer }
+  }
+
+  is_range = end >= end_of_shape
+  for step in limit_steps_before_names(vocabulary, tokens, at, end, is_range) {
+    steps.push_unique(step)
+  }
+
+  steps
+}
+
+// Reads the limit at `at` as if the phrase ended before each name that reaches `end`.
+fn limit_steps_before_names(
+  vocabulary: Vocabulary,
+  tokens: [Token],
+  at: Size,
+  end: Size,
+  is_range: Bool,
+) -> List<Step> {
+  claim are_spelled(vocabulary, tokens, at, result)
+
+  var steps = List<Step>()
   for cut in reverse at + 1..min(after_suffix(tokens, end) + 1, tokens.size) {
     named = feature_steps(vocabulary, tokens, cut) + bare_place_steps(vocabulary, tokens, cut)
     if named.all(name => name.end < end) { continue }
 
     // The hyphen in "zone 3-Seven Sisters" makes no range, even with no unit before it.
     ends_range = tokens[cut].follows_hyphen and read_number(tokens, cut) is not none
-    for step in limit_steps(vocabulary.settings, tokens[..cut], at) {
+    for step in limit_steps(vocabulary.settings, tokens[..cut], at, is_range) {
       if step.meaning is :condition(_) or ends_range { steps.push_unique(step) }
     }
   }

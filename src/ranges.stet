@@ -18,6 +18,20 @@ pub fn after_joint(tokens: [Token], label: Quantity?, first: Figure) -> Size? {
   }
 }
 
+// Does the same if "up to" is at `at`. That makes fewer ranges, since it may begin a limit instead.
+pub fn after_up_to(tokens: [Token], at: Size) -> Size? {
+  match (key_at(tokens, at), key_at(tokens, at + 1)) {
+    ("upto", _) => after_colon(tokens, at + 1)
+    ("up", "to") => after_colon(tokens, at + 2)
+    else => none
+  }
+}
+
+// Says whether two figures go up, and neither is too large to be a floor area.
+pub fn could_be_areas(first: Figure, last: Figure) -> Bool {
+  first.whole() is some(low) and last.whole() is some(high) and low <= high <= max_likely_area
+}
+
 // A hyphen before a word is no token. It's only a dash between counts of rooms, as in "two-three
 // bed". Those may get their unit later, as in "one-two or four bed".
 fn has_hyphen_between_rooms(tokens: [Token], label: Quantity?, first: Figure) -> Bool {

@@ -495,17 +495,23 @@ test "a range reads the same with up to as with to, whatever is round it" (
   seed: u64,
 ) {
   last = Number { ..first, size }
-  lead = one_of(",|flat|no|or|between|near work|on the|don't need|ideally|1 bath -", picks.2)
+  other = if first.quantity is :bathrooms { "1 bed" } else { "1 bath" }
+  lead = one_of(",|flat|no|or|between|near work|on the|don't need|ideally|{other} -", picks.2)
   sequel = one_of(",|flat|or more,|max,|or|in Kew|if possible|Mile End", picks.3)
   phrase = "{phrase_for(before, seed)}; {lead} {first.alone(picks.0)} _ "
     + "{last.with_unit(last.digits(), picks.1)} {sequel} {phrase_for(after, seed)}"
 
   phrasebook =
     Phrasebook.new(places + [Place { id: "End", name: "Mile End" }], features, Settings {})
-  with_to = phrasebook.parse(phrase.replace("_", "to")).readings.map(show)
-  expect phrasebook.parse(phrase.replace("_", "up to")).readings
-      .map(reading => show(reading).replace("up to", "to"))
-    == with_to.map(shown => shown.replace("up to", "to"))
+  with_to = phrasebook.parse(phrase.replace("_", "to")).readings
+  with_up_to = phrasebook.parse(phrase.replace("_", "up to")).readings
+  expect with_up_to.map(reading => reading.requests()) == with_to.map(reading => reading.requests())
+
+  // Neither makes a range of "£300k to 450k Mile End", where just "to" is then reported.
+  if sequel == "Mile End" and first.quantity is :price { return }
+
+  expect with_up_to.map(reading => show(reading).replace("up to", "to"))
+    == with_to.map(reading => show(reading).replace("up to", "to"))
 }
 
 test "up to parts limits on two things just as a semicolon does" (

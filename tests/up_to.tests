@@ -14,6 +14,7 @@ test ranges {
   "450k up to 300k"             => "price=450000..300000 !contradiction"
   "300k up to: 450k"            => "price=300000..450000"
   "beds: 2 up to 4 beds"        => "bedrooms=2..4"
+  "1 bath up to 2 bath"         => "bathrooms=1..2 / bathrooms=1..2 in:Bath"
   "Camden area 300k up to 450k" => "in:Camden price=300000..450000 ?<area>"
 
   // A number with no unit may be the other end of a floor area.
@@ -54,6 +55,10 @@ test "a range leaves a place the first word of its name" {
   london = Phrasebook.new([Place { id: "MileEnd", name: "Mile End" }], [], Settings {})
   expect london.parse("300k up to 450k Mile End").readings.map(show)
     == ["price=300000..450000 in:MileEnd"]
+
+  // "To" makes no range here.
+  expect london.parse("£300k up to 450k Mile End").readings.map(show)
+    == ["price<=300000 price<=450000 in:MileEnd"]
 }
 
 test "a change that would make a range of two limits keeps them apart" {
