@@ -124,7 +124,8 @@ test "a softener takes what the rules say, in each reading" (picks: Picks, place
     expect reading.wishes.size == words.count(word => word.is_wish())
   }
 
-  beside = wishes_beside(words, at, is_leading: leading.has(softener))
+  is_leading = leading.has(softener) or words.get(at - 1) == :conjunction
+  beside = wishes_beside(words, at, is_leading)
   offered = readings.map(reading => preferred_in(reading, words))
   is_reported = readings[0].unrecognized_words()
     .any(shown => shown.contains(softener.trim_prefix("not ").first_bytes(4)))
