@@ -188,7 +188,9 @@ Listing kinds of home (README.md has the main rule)
 
 Preferences (README.md has the main rules)
 - "!" and "?" end a clause, as a full stop does. A dash, a colon and a "but" that means "no" don't.
-- Small words such as "a" and "is" don't count for "directly after" or "alone".
+- Small words such as "a" and "is" don't count for "directly after" or "alone". But only "a" or "an" may
+  come between "with" or "and" and a trailing softener that's to count as a leading one. That softener may
+  have parentheses round it, as in "flat with (optional) parking".
 - The "not" in "not essential", "not required" and "not needed" may be "isn't" or another of rule 10's
   wordings, but not "must not be" or the like.
 - A softener that takes nothing in the first reading is an unknown word in them all, unless it's at a

@@ -37,6 +37,7 @@ pub fn with_marker(tokens: [Token], at: Size, others: [Step]) -> List<Step> {
   proof markers_are_grammar(tokens[at..found.end], found.meaning)
 
   meaning: Meaning = match found.meaning {
+    :trailing if follows_with_or_and(tokens, at, found.end) => :keyword(:leading)
     :leading | :trailing | :insistence => :keyword(found.meaning)
     :dismissal => :dismissal
     else => panic("no other keyword is listed as a marker")
@@ -44,6 +45,15 @@ pub fn with_marker(tokens: [Token], at: Size, others: [Step]) -> List<Step> {
 
   marker: List<Step> = [Step { meaning, end: found.end }]
   if key_at(tokens, found.end) == ":" { marker + copy others } else { others + marker }
+}
+
+// Says whether "with" or "and" leads up to the softener from `start` to `end`, as in "with an
+// optional garden". It may have parentheses round it.
+fn follows_with_or_and(tokens: [Token], start: Size, end: Size) -> Bool {
+  var before = start - 1
+  if key_at(tokens, before) == "(" and key_at(tokens, end) == ")" { before -= 1 }
+  if key_at(tokens, before) is "a" | "an" { before -= 1 }
+  (key_at(tokens, before - 1), key_at(tokens, before)) is (_, "with" | "and") | ("w", "/")
 }
 
 // Returns the markers that have a wish to act on in the likeliest reading, or in the one that joins
