@@ -27,6 +27,12 @@ data Limit {
   end: Size,
 }
 
+// Words in the shape of a limit, which may turn out to hold a shorter one or none. If they're a
+// range with "up to", `low` is the limit before that.
+pub type Shape { whole: Limit, low: Limit? = none, is_between: Bool = false }
+
+pub fn Shape.end(self) -> Size { @whole.end }
+
 // From here up, a number with no unit is too large to be made an area by a loose label.
 const least_unlikely_area = 10_000
 
@@ -63,19 +69,19 @@ const labels: Lexicon<Quantity> = Lexicon<Quantity>.of([
   (:floor, "floor|floors"),
 ])
 
-// Returns the ways to read a limit that begins at `start`, with the likeliest first. `is_range`
-// says that any "up to" after its first figure is already known to mean "to".
-pub fn limit_steps(
-  settings: Settings,
-  tokens: [Token],
-  start: Size,
-  is_range: Bool = false,
-) -> List<Step> {
+// Returns the ways to read a limit that begins at `start`, with the likeliest first.
+pub fn limit_steps(settings: Settings, tokens: [Token], start: Size) -> List<Step> {
+  shape = read_shape(tokens, start) else return []
+  shape.steps(settings, tokens, is_range: false)
+}
+
+// Does the same for a shape. `is_range` says that any "up to" in it is known to mean "to".
+pub fn Shape.steps(self, settings: Settings, tokens: [Token], is_range: Bool) -> List<Step> {
   claim every step in result {
     step.meaning is not :keyword(_) and name_meant(step.meaning) is none
   }
 
-  limit = read_limit(settings, tokens, start, is_range) else return []
+  limit = @limit(settings, tokens, is_range) else return []
   plain = step_for(settings, limit)
   suffix = suffixes.longest(tokens, limit.end) else return [plain]
   if limit.comparison is not none or (limit.last is not none and suffix.meaning is not :at_least) {
@@ -98,8 +104,8 @@ pub data Radius { metres: Amount?, is_outside: Bool, end: Size }
 pub fn read_radius(tokens: [Token], start: Size) -> Radius? {
   claim if result is some(radius) { start <= radius.end }
 
-  from = if key_at(tokens, start) == "within" { start + 1 } else { start }
-  limit = try read_limit_shape(tokens, from, takes_up_to: (_, _) => false)
+  shape = try read_shape(tokens, if key_at(tokens, start) == "within" { start + 1 } else { start })
+  limit = shape.low else shape.whole
   some(:length(millimetres)) = limit.unit() else return none
 
   link = if key_at(tokens, limit.end) == "away" { limit.end + 1 } else { limit.end }
@@ -118,16 +124,16 @@ pub fn labelling_at(tokens: [Token], start: Size) -> Labelling {
   if key_at(tokens, label.end) == ":" { :with_colon } else { :without_colon }
 }
 
-// Returns where the words at `start` end if they have the shape of a limit, even if they aren't
-// one.
-pub fn end_of_limit_shape(tokens: [Token], start: Size) -> Size? {
-  read_limit_shape(tokens, start, takes_up_to: (_, _) => true)?.end
+fn read_limit(settings: Settings, tokens: [Token], start: Size) -> Limit? {
+  (try read_shape(tokens, start)).limit(settings, tokens, is_range: false)
 }
 
-fn read_limit(settings: Settings, tokens: [Token], start: Size, is_range: Bool = false) -> Limit? {
-  limit = try read_limit_shape(tokens, start, takes_up_to: (low, range) => {
-    is_range or joins_two_limits(settings, tokens, low, range)
-  })
+fn Shape.limit(self, settings: Settings, tokens: [Token], is_range: Bool) -> Limit? {
+  var limit = @whole
+  if @low is some(low) and not is_range and not joins_two_limits(settings, tokens, low, @whole) {
+    if @is_between { return none }
+    limit = low
+  }
 
   if limit.is_mislabelled() { none } else { limit }
 }
@@ -154,8 +160,7 @@ fn joins_two_limits(settings: Settings, tokens: [Token], low: Limit, range: Limi
     or (quantity_of(settings, range) == :area and could_be_areas(low.first, last))
 }
 
-// "Up to" only makes a range if `takes_up_to` says so, given the limit before it and that range.
-fn read_limit_shape(tokens: [Token], start: Size, takes_up_to: fn(Limit, Limit) -> Bool) -> Limit? {
+pub fn read_shape(tokens: [Token], start: Size) -> Shape? {
   var at = start
   var comparison = take_prefix(tokens, edit at)
   has_loose_label = key_at(tokens, at) is "area" | "size" and key_at(tokens, at + 1) != ":"
@@ -182,7 +187,7 @@ fn read_limit_shape(tokens: [Token], start: Size, takes_up_to: fn(Limit, Limit) 
       and not are_two_wishes(tokens, label, first, from, last) {
     scaled = scaled_like(first, last, label)
     range = Limit { ..single, comparison: none, first: scaled, last, end: last.end }
-    if up_to_end is none or takes_up_to(single, range) { return range }
+    return Shape { whole: range, low: if up_to_end is none { none } else { single }, is_between }
   }
 
   if is_between { return none }
@@ -191,11 +196,13 @@ fn read_limit_shape(tokens: [Token], start: Size, takes_up_to: fn(Limit, Limit) 
   if comparison is none
       and label is none
       and suffixes.longest(tokens, first.end) is some(infix)
-      and first.with_unit_at(tokens, infix.end) is some(whole) {
-    return Limit { ..single, comparison: infix.meaning, first: whole, end: whole.end }
+      and first.with_unit_at(tokens, infix.end) is some(figure) {
+    return Shape {
+      whole: Limit { ..single, comparison: infix.meaning, first: figure, end: figure.end },
+    }
   }
 
-  single
+  Shape { whole: single }
 }
 
 fn take_prefix(tokens: [Token], edit at: Size) -> Comparison? {

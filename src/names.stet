@@ -4,7 +4,7 @@ import ./exceptions { excepts_nothing }
 import ./figures { read_number }
 import ./filters { Condition, Distance }
 import ./keywords { keywords }
-import ./limits { Radius, after_suffix, end_of_limit_shape, limit_steps, read_radius }
+import ./limits { Radius, after_suffix, limit_steps, read_radius, read_shape }
 import ./pieces { Step }
 import ./spellings { are_spelled, follow_preposition }
 import ./tokens { Token, key_at }
@@ -38,20 +38,20 @@ pub fn bare_place_steps(vocabulary: Vocabulary, tokens: [Token], at: Size) -> Li
 pub fn limit_steps_among_names(vocabulary: Vocabulary, tokens: [Token], at: Size) -> List<Step> {
   claim are_spelled(vocabulary, tokens, at, result)
 
-  end_of_shape = end_of_limit_shape(tokens, at) else return []
-  var steps = limit_steps(vocabulary.settings, tokens, at)
+  shape = read_shape(tokens, at) else return []
+  var steps = shape.steps(vocabulary.settings, tokens, is_range: false)
   end = steps.map(step => step.end).max() else at
 
   // The name has to be cut off to make a limit of "area 500 Grand Avenue", or a range of "300k up
   // to 450k Mile End".
-  if end < end_of_shape {
-    longer = limit_steps_before_names(vocabulary, tokens, at, end_of_shape, is_range: false)
+  if end < shape.end() {
+    longer = limit_steps_before_names(vocabulary, tokens, at, shape.end(), is_range: false)
       .filter(step => step.end > end)
 
     if not longer.is_empty() or steps.is_empty() { return longer }
   }
 
-  is_range = end >= end_of_shape
+  is_range = end >= shape.end()
   for step in limit_steps_before_names(vocabulary, tokens, at, end, is_range) {
     steps.push_unique(step)
   }
@@ -76,7 +76,8 @@ fn limit_steps_before_names(
 
     // The hyphen in "zone 3-Seven Sisters" makes no range, even with no unit before it.
     ends_range = tokens[cut].follows_hyphen and read_number(tokens, cut) is not none
-    for step in limit_steps(vocabulary.settings, tokens[..cut], at, is_range) {
+    shape = read_shape(tokens[..cut], at) else continue
+    for step in shape.steps(vocabulary.settings, tokens[..cut], is_range) {
       if step.meaning is :condition(_) or ends_range { steps.push_unique(step) }
     }
   }
