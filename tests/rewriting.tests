@@ -1,6 +1,7 @@
 import /src/filters { Condition, Filter, Priority, Request }
 import /src/rewriter { Change, NotFound }
 import /src/settings { Settings }
+import ./for_sale { sale_book }
 import ./generated { FilterSketch, Jumble, Lists, hostile_lists, phrase_for }
 import ./portal { book, features, places, reading_of }
 
@@ -16,6 +17,8 @@ test replaced {
   "over 500k under 400k", 0, "over 300k"                                    => "over £300k under 400k"
   "flat with garden in Kew", 1, "garden or balcony"                         => "flat, either garden or balcony, in Kew"
   "Flats, no garden or lift", 1, "garden"                                   => "flat, garden, no lift"
+  "2 bed up to 450k", 1, "up to 4 bed"                                      => "2 bed, up to 4 bed"
+  "anywhere but no flats", 0, "garden"                                      => "anywhere, garden"
   "garden in Kew", 1, "Garden Square"                                       => "garden in Garden Square"
   "no shared garden, 2 beds", 0, "lift"                                     => "lift, shared, 2 beds"
 
@@ -176,6 +179,19 @@ const touchy: List<Text> = [
   "garden ideally optional lift",
   "lift not required",
   "ideally",
+  "area flat under 430k",
+  "size: 12000 area 430k",
+  "floor lift area 12000",
+  "looking for flat Sale",
+  "flat for sale",
+  "anywhere but Kew not in Camden",
+  "anything but no flats lift",
+  "anywhere but ideally Kew under 400k",
+  "2 bed garden up to 4 bed",
+  "300k up to 450k",
+  "300k (optional) up to 450k",
+  "flat with lift optional parking",
+  "flat with an optional garden and parking",
 ]
 
 test "a wording that depends on its neighbours reads back after any change" (
@@ -184,12 +200,12 @@ test "a wording that depends on its neighbours reads back after any change" (
   picks: (u8, u8),
   seed: u64,
 ) {
-  phrasebook = book()
+  phrasebook = sale_book()
   phrase = "{phrase_for(before, seed)} {touchy[picks.0 % touchy.size]} {phrase_for(after, seed)}"
   readings = phrasebook.parse(phrase).readings
   position = picks.1 % readings.size
   requests = readings[position].requests()
-  expect reading_of(phrasebook.write_requests(requests)).requests() == requests
+  expect phrasebook.parse(phrasebook.write_requests(requests)).readings[0].requests() == requests
 
   var changes: List<(Change, List<Request>)> = [(:confirm, requests)]
   for at in 0..requests.size {

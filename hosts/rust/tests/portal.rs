@@ -146,3 +146,17 @@ fn threads_can_share_a_phrasebook() {
         }
     });
 }
+
+#[test]
+fn everyday_wordings_show_the_homes_that_were_meant() {
+    assert_eq!(homes("in the Camden area under 430k"), ["4 Mill Row"]);
+    assert_eq!(
+        homes("anywhere but not in Camden"),
+        ["7 Elm Road", "2 Chapel Lane"]
+    );
+    assert_eq!(homes("300k up to 450k"), ["4 Mill Row", "18 Canal Court"]);
+    assert_eq!(
+        homes("flat with optional balcony"),
+        ["18 Canal Court", "4 Mill Row"]
+    );
+}

@@ -100,6 +100,14 @@ fn long_phrases() {
         "(flat and flat) ",
         "ideally flat, flat not needed, ",
         "no flat, flat and flat or ",
+        "area #0k ",
+        "for sale ",
+        "anywhere but ",
+        "anywhere but no lift ",
+        "near anywhere but £# ",
+        "£# up to ",
+        "£# up to # High Street ",
+        "flat with optional lift ",
     ];
     let lists = [
         ("no ", "garden flat, ", "or lift"),
