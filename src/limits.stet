@@ -71,6 +71,10 @@ const labels: Lexicon<Quantity> = Lexicon<Quantity>.of([
 
 // Returns the ways to read a limit that begins at `start`, with the likeliest first.
 pub fn limit_steps(settings: Settings, tokens: [Token], start: Size) -> List<Step> {
+  claim every step in result {
+    step.meaning is not :keyword(_) and name_meant(step.meaning) is none
+  }
+
   shape = read_shape(tokens, start) else return []
   shape.steps(settings, tokens, is_range: false)
 }
