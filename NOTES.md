@@ -6,15 +6,6 @@
   does if one is a floor area, the other has no unit, and they go up and stay under 100,000. So "area:
   12000 up to 15000" is a range, while "area: 800 up to 450k" and "beds: 2 up to 450k" keep their budget,
   which they lose with "to".
-- **Are kinds joined where an "or" between them would have them refused or not needed?** Here they are,
-  if I ask for them as the phrase stands. So "no flats, houses and bungalows" first asks for a house or a
-  bungalow, and "flats and houses not required" asks for a flat. The alternative is to read just as with
-  "or", which refuses all three in one and asks for nothing in the other.
-- **Which goes first where an "or" between the kinds would break rule 13 or 14?** Here the rules do. So
-  "house with a garden and a studio and a flat" has a choice of just the last two, and "flats, houses,
-  cottages or bungalows" stays one choice if cottages are unknown and the others share a group. The
-  alternative is to read just as with "or", which puts the garden in the choice in one and requires a
-  bungalow in the other.
 
 ## Rules that must always hold
 1. A phrase that the library writes or rewrites for me reads back as the same wishes, each required or
@@ -181,6 +172,11 @@ Ruling out a list (README.md has the main rule)
 Listing kinds of home (README.md has the main rule)
 - Each reading settles for itself which kinds I ask for. So the reading of "non-leasehold flats and houses"
   that's no refusal has the choice.
+- Kinds that I ask for are joined even where an "or" would have them refused or not needed. So "flats and
+  houses not required" asks for a flat.
+- Rules 13 and 14 go ahead of reading as with "or". So "house with a garden and a studio and a flat" has a
+  choice of just the last two, and "flats, houses, cottages or bungalows" stays one choice if cottages are
+  unknown and the others share a group.
 - Parentheses round listed kinds are reported, as they are round an "or".
 - The reading that joins no kinds comes after those of lists, refusals and "near Kew Gardens".
 - A written phrase keeps two kinds that both have to hold apart, as in "studio; flat" and "(house with
