@@ -1,5 +1,8 @@
 # Reviews
 
+These have been fixed since: the first review's bugs 1 and 2, the second's bug 3, "flat with optional
+garden" and "for sale". README.md gives each new rule and its limits, under "Everyday wordings".
+
 ## 2027-01-09, of b27158d
 
 ### What I tried
