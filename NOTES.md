@@ -1,12 +1,5 @@
 # Notes
 
-## Open questions
-- **Does "up to" make a range of two limits that are on different things when each is read alone?** Rule
-  16 says so wherever "to" does, but the rule in README.md is for limits on the same thing. Here it only
-  does if one is a floor area, the other has no unit, and they go up and stay under 100,000. So "area:
-  12000 up to 15000" is a range, while "area: 800 up to 450k" and "beds: 2 up to 450k" keep their budget,
-  which they lose with "to".
-
 ## Rules that must always hold
 1. A phrase that the library writes or rewrites for me reads back as the same wishes, each required or
    preferred as it should be.
@@ -33,8 +26,10 @@
 14. Features that aren't kinds of home are never made a choice by "and".
 15. A limit of 10,000 or more is only a floor area if I give a unit of area, say "floor area", or put a
     colon after its label.
-16. A range means the same with "up to" as with "to", when each end is a limit on its own and has no
-    comparison.
+16. A range means the same with "up to" as with "to", when its ends are each a limit on their own, are
+    on the same thing and have no comparison. A number with no unit may be the other end of a floor
+    area, if the two go up and stay under 100,000. So "area: 12000 up to 15000" is a range, while
+    "area: 800 up to 450k" and "beds: 2 up to 450k" keep their budget.
 
 ## Other rules
 Numbers
