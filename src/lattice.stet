@@ -183,7 +183,7 @@ fn steps_at(
   skip = Step { meaning: :unknown, end: at + 1 }
 
   limits = names.limit_steps_among_names(vocabulary, tokens, at)
-  if read_radius(tokens, at) is some(radius) {
+  if read_radius(vocabulary.settings, tokens, at) is some(radius) {
     usable = limits.filter(step => step.meaning is :condition(_))
     return names.steps_after_radius(vocabulary, tokens, radius, markers) + usable + named
   }

@@ -6,32 +6,26 @@ import ./keywords { keywords }
 import ./lexicon { Lexicon, Match }
 import ./settings { AreaUnit, Settings }
 import ./pieces { Meaning, Step }
-import ./ranges {
-  after_joint, after_up_to, are_two_wishes, could_be_areas, make_a_range, scaled_like,
-}
+import ./ranges { after_joint, are_two_wishes, make_a_range, scaled_like }
 import ./spellings { name_meant }
 import ./tokens { Token, key_at }
+import ./up_to { after_up_to, settle_up_to }
 
-type Comparison = under | at_most | exactly | at_least | over
+pub type Comparison = under | at_most | exactly | at_least | over
 type Chance = nil | unlikely | likely | certain
 
-// A limit as it was typed. It's a range if it has a `last` figure, and a comparison then opens its
-// top, as in "2-3 bed+".
-data Limit {
+// A limit as it was typed, in the tokens from `start` up to `end`. It's a range if it has a `last`
+// figure, and a comparison then opens its top, as in "2-3 bed+".
+pub data Limit {
   label: Quantity?,
   // Whether that's "area" or "size" with no colon, which may be no label at all.
   has_loose_label: Bool,
   comparison: Comparison?,
   first: Figure,
   last: Figure?,
+  start: Size,
   end: Size,
 }
-
-// Words in the shape of a limit, which may turn out to hold a shorter one or none. If they're a
-// range with "up to", `low` is the limit before that.
-pub type Shape { whole: Limit, low: Limit? = none, is_between: Bool = false }
-
-pub fn Shape.end(self) -> Size { @whole.end }
 
 // From here up, a number with no unit is too large to be made an area by a loose label.
 const least_unlikely_area = 10_000
@@ -75,25 +69,25 @@ pub fn limit_steps(settings: Settings, tokens: [Token], start: Size) -> List<Ste
     step.meaning is not :keyword(_) and name_meant(step.meaning) is none
   }
 
-  shape = read_shape(tokens, start) else return []
-  shape.steps(settings, tokens, is_range: false)
+  typed = read_limit(tokens, start) else return []
+  typed.steps(settings, tokens, cut: tokens.size)
 }
 
-// Does the same for a shape. `is_range` says that any "up to" in it is known to mean "to".
-pub fn Shape.steps(self, settings: Settings, tokens: [Token], is_range: Bool) -> List<Step> {
+// Does the same for a limit that was read as if the phrase ended at `cut`.
+pub fn Limit.steps(self, settings: Settings, tokens: [Token], cut: Size) -> List<Step> {
   claim every step in result {
     step.meaning is not :keyword(_) and name_meant(step.meaning) is none
   }
 
-  limit = @limit(settings, tokens, is_range) else return []
+  limit = @settled(settings, tokens, cut) else return []
   plain = step_for(settings, limit)
-  suffix = suffixes.longest(tokens, limit.end) else return [plain]
+  suffix = suffixes.longest(tokens[..cut], limit.end) else return [plain]
   if limit.comparison is not none or (limit.last is not none and suffix.meaning is not :at_least) {
     return [plain]
   }
 
   suffixed = step_for(settings, Limit { ..limit, comparison: suffix.meaning, end: suffix.end })
-  match chance_of_suffix(settings, tokens, limit, suffix.meaning) {
+  match chance_of_suffix(settings, tokens[..cut], limit, suffix.meaning) {
     :certain => [suffixed]
     :likely => [suffixed, plain]
     :unlikely => [plain, suffixed]
@@ -105,12 +99,12 @@ pub fn Shape.steps(self, settings: Settings, tokens: [Token], is_range: Bool) ->
 // can't be used, as a range can't.
 pub data Radius { metres: Amount?, is_outside: Bool, end: Size }
 
-pub fn read_radius(tokens: [Token], start: Size) -> Radius? {
+pub fn read_radius(settings: Settings, tokens: [Token], start: Size) -> Radius? {
   claim if result is some(radius) { start <= radius.end }
 
-  shape = try read_shape(tokens, if key_at(tokens, start) == "within" { start + 1 } else { start })
-  limit = shape.low else shape.whole
-  some(:length(millimetres)) = limit.unit() else return none
+  typed = try read_limit(tokens, if key_at(tokens, start) == "within" { start + 1 } else { start })
+  some(:length(millimetres)) = typed.unit() else return none
+  limit = try typed.settled(settings, tokens, cut: tokens.size)
 
   link = if key_at(tokens, limit.end) == "away" { limit.end + 1 } else { limit.end }
   if key_at(tokens, link) is not "of" | "from" | "to" { return none }
@@ -128,43 +122,25 @@ pub fn labelling_at(tokens: [Token], start: Size) -> Labelling {
   if key_at(tokens, label.end) == ":" { :with_colon } else { :without_colon }
 }
 
-fn read_limit(settings: Settings, tokens: [Token], start: Size) -> Limit? {
-  (try read_shape(tokens, start)).limit(settings, tokens, is_range: false)
+fn settled_limit_at(settings: Settings, tokens: [Token], start: Size) -> Limit? {
+  (try read_limit(tokens, start)).settled(settings, tokens, cut: tokens.size)
 }
 
-fn Shape.limit(self, settings: Settings, tokens: [Token], is_range: Bool) -> Limit? {
-  var limit = @whole
-  if @low is some(low) and not is_range and not joins_two_limits(settings, tokens, low, @whole) {
-    if @is_between { return none }
-    limit = low
-  }
-
+// Returns what the words come to, which may be a shorter limit or none.
+fn Limit.settled(self, settings: Settings, tokens: [Token], cut: Size) -> Limit? {
+  limit = try settle_up_to(settings, tokens, self, cut)
   if limit.is_mislabelled() { none } else { limit }
 }
 
 // The "area" in "the Camden area under 430k" labels nothing.
-fn Limit.is_mislabelled(self) -> Bool {
-  @has_loose_label and @unit() is none and [@first, @last else @first].any(figure => {
+pub fn Limit.is_mislabelled(self) -> Bool {
+  @has_loose_label and @unit() is none and [@scaled_first(), @last else @first].any(figure => {
     figure.whole() is some(amount) and amount >= least_unlikely_area
   })
 }
 
-// Says whether each end of a range with "up to" is a limit on its own, and on the same thing. `low`
-// is the limit that the first would be.
-fn joins_two_limits(settings: Settings, tokens: [Token], low: Limit, range: Limit) -> Bool {
-  from = after_up_to(tokens, low.end) else return false
-  last = read_figure(tokens, from, label: none, has_colon: false) else return false
-  if last != range.last or low.is_mislabelled() or range.is_mislabelled() { return false }
-
-  high = Limit { ..range, label: none, first: last, last: none }
-  if [low, high].any(end => meaning_of(settings, end) is not some(:condition(_))) { return false }
-
-  // On its own, the 15000 in "area: 12000 up to 15000" would be a price.
-  quantity_of(settings, low) == quantity_of(settings, high)
-    or (quantity_of(settings, range) == :area and could_be_areas(low.first, last))
-}
-
-pub fn read_shape(tokens: [Token], start: Size) -> Shape? {
+// Goes by the form of the words alone, so what it returns has yet to be settled.
+pub fn read_limit(tokens: [Token], start: Size) -> Limit? {
   var at = start
   var comparison = take_prefix(tokens, edit at)
   has_loose_label = key_at(tokens, at) is "area" | "size" and key_at(tokens, at + 1) != ":"
@@ -180,7 +156,7 @@ pub fn read_shape(tokens: [Token], start: Size) -> Shape? {
 
   has_colon = labelling_at(tokens, start) is :with_colon
   first = try read_figure(tokens, at, label, has_colon)
-  single = Limit { label, has_loose_label, comparison, first, last: none, end: first.end }
+  single = Limit { label, has_loose_label, comparison, first, last: none, start, end: first.end }
   has_and = is_between and key_at(tokens, first.end) == "and"
   joint_end = if has_and { first.end + 1 } else { after_joint(tokens, label, first) }
   up_to_end = if comparison is none { after_up_to(tokens, first.end) } else { none }
@@ -189,9 +165,7 @@ pub fn read_shape(tokens: [Token], start: Size) -> Shape? {
       and read_figure(tokens, from, label, has_colon) is some(last)
       and make_a_range(first, last)
       and not are_two_wishes(tokens, label, first, from, last) {
-    scaled = scaled_like(first, last, label)
-    range = Limit { ..single, comparison: none, first: scaled, last, end: last.end }
-    return Shape { whole: range, low: if up_to_end is none { none } else { single }, is_between }
+    return Limit { ..single, comparison: none, last, end: last.end }
   }
 
   if is_between { return none }
@@ -201,12 +175,10 @@ pub fn read_shape(tokens: [Token], start: Size) -> Shape? {
       and label is none
       and suffixes.longest(tokens, first.end) is some(infix)
       and first.with_unit_at(tokens, infix.end) is some(figure) {
-    return Shape {
-      whole: Limit { ..single, comparison: infix.meaning, first: figure, end: figure.end },
-    }
+    return Limit { ..single, comparison: infix.meaning, first: figure, end: figure.end }
   }
 
-  Shape { whole: single }
+  single
 }
 
 fn take_prefix(tokens: [Token], edit at: Size) -> Comparison? {
@@ -242,7 +214,7 @@ fn take_label(tokens: [Token], edit at: Size) -> Quantity? {
 }
 
 // After a label, another quantity's unit is left for the next limit, as in "beds 2 baths 1".
-fn read_figure(tokens: [Token], at: Size, label: Quantity?, has_colon: Bool) -> Figure? {
+pub fn read_figure(tokens: [Token], at: Size, label: Quantity?, has_colon: Bool) -> Figure? {
   number = try read_number(tokens, at)
   with_unit = number.with_unit_at(tokens, number.end)
   quantity = label else return (with_unit else number)
@@ -299,7 +271,7 @@ fn chance_of_suffix(
   match key_at(tokens, limit.end) {
     "+" | "plus" => chance_of_plus(tokens, limit.end)
     "or" | "and" => chance_after_joint(settings, tokens, limit, suffix)
-    _ if read_limit(settings, tokens, limit.end) is none => :certain
+    _ if settled_limit_at(settings, tokens, limit.end) is none => :certain
     // The "max" in "450k max 2 bed" could go either way, and is likelier to go with the price.
     _ if quantity_of(settings, limit) == :price and limit.last is none => :likely
     else => :unlikely
@@ -312,10 +284,10 @@ fn chance_after_joint(
   limit: Limit,
   suffix: Comparison,
 ) -> Chance {
-  with_comparison = read_limit(settings, tokens, limit.end + 1) else return :certain
+  with_comparison = settled_limit_at(settings, tokens, limit.end + 1) else return :certain
 
   // The next limit may be longer without the comparison, as in "450k or under 2-3 bed".
-  rest = read_limit(settings, tokens, after_suffix(tokens, limit.end))
+  rest = settled_limit_at(settings, tokens, after_suffix(tokens, limit.end))
   next = if rest is some(range) and range.end > with_comparison.end {
     range
   } else {
@@ -361,7 +333,7 @@ fn step_for(settings: Settings, limit: Limit) -> Step {
   Step { meaning: meaning_of(settings, limit) else :unknown, end: limit.end }
 }
 
-fn meaning_of(settings: Settings, limit: Limit) -> Meaning? {
+pub fn meaning_of(settings: Settings, limit: Limit) -> Meaning? {
   quantity = quantity_of(settings, limit) else return as_bare_count(settings, limit)
   range = try range_of(settings, limit, usually: usual_comparison(quantity))
   :condition(Condition { quality: :limit(quantity, range) })
@@ -374,7 +346,12 @@ fn as_bare_count(settings: Settings, limit: Limit) -> Meaning? {
 
 fn Limit.unit(self) -> Unit? { @first.unit else @last?.unit }
 
-fn quantity_of(settings: Settings, limit: Limit) -> Quantity? {
+// The first figure of a range may take its scale from the last, as in "400-450k".
+fn Limit.scaled_first(self) -> Figure {
+  if @last is some(last) { scaled_like(@first, last, @label) } else { @first }
+}
+
+pub fn quantity_of(settings: Settings, limit: Limit) -> Quantity? {
   if limit.unit() is some(unit) {
     is_foreign = unit is :money(currency) and currency != settings.currency
     return if is_foreign { none } else { measured_by(unit) }
@@ -405,7 +382,7 @@ table usual_comparison(quantity: Quantity) -> Comparison {
 }
 
 fn range_of(settings: Settings, limit: Limit, usually: Comparison) -> Range? {
-  amount = try amount_of(settings, limit.first, limit.unit())
+  amount = try amount_of(settings, limit.scaled_first(), limit.unit())
   if limit.last is some(last) and limit.comparison is none {
     return Range { low: amount, high: try amount_of(settings, last, limit.unit()) }
   }

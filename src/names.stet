@@ -4,7 +4,7 @@ import ./exceptions { excepts_nothing }
 import ./figures { read_number }
 import ./filters { Condition, Distance }
 import ./keywords { keywords }
-import ./limits { Radius, after_suffix, limit_steps, read_radius, read_shape }
+import ./limits { Radius, after_suffix, limit_steps, read_limit, read_radius }
 import ./pieces { Step }
 import ./spellings { are_spelled, follow_preposition }
 import ./tokens { Token, key_at }
@@ -38,24 +38,19 @@ pub fn bare_place_steps(vocabulary: Vocabulary, tokens: [Token], at: Size) -> Li
 pub fn limit_steps_among_names(vocabulary: Vocabulary, tokens: [Token], at: Size) -> List<Step> {
   claim are_spelled(vocabulary, tokens, at, result)
 
-  shape = read_shape(tokens, at) else return []
-  var steps = shape.steps(vocabulary.settings, tokens, is_range: false)
+  limit = read_limit(tokens, at) else return []
+  var steps = limit.steps(vocabulary.settings, tokens, cut: tokens.size)
   end = steps.map(step => step.end).max() else at
 
-  // The name has to be cut off to make a limit of "area 500 Grand Avenue", or a range of "300k up
-  // to 450k Mile End".
-  if end < shape.end() {
-    longer = limit_steps_before_names(vocabulary, tokens, at, shape.end(), is_range: false)
-      .filter(step => step.end > end)
+  // Some words only make a limit once a name is cut off, as those of "area 500 Grand Avenue" do.
+  if end < limit.end {
+    longer =
+      limit_steps_before_names(vocabulary, tokens, at, limit.end).filter(step => step.end > end)
 
     if not longer.is_empty() or steps.is_empty() { return longer }
   }
 
-  is_range = end >= shape.end()
-  for step in limit_steps_before_names(vocabulary, tokens, at, end, is_range) {
-    steps.push_unique(step)
-  }
-
+  for step in limit_steps_before_names(vocabulary, tokens, at, end) { steps.push_unique(step) }
   steps
 }
 
@@ -65,7 +60,6 @@ fn limit_steps_before_names(
   tokens: [Token],
   at: Size,
   end: Size,
-  is_range: Bool,
 ) -> List<Step> {
   claim are_spelled(vocabulary, tokens, at, result)
 
@@ -76,8 +70,8 @@ fn limit_steps_before_names(
 
     // The hyphen in "zone 3-Seven Sisters" makes no range, even with no unit before it.
     ends_range = tokens[cut].follows_hyphen and read_number(tokens, cut) is not none
-    shape = read_shape(tokens[..cut], at) else continue
-    for step in shape.steps(vocabulary.settings, tokens[..cut], is_range) {
+    limit = read_limit(tokens[..cut], at) else continue
+    for step in limit.steps(vocabulary.settings, tokens, cut) {
       if step.meaning is :condition(_) or ends_range { steps.push_unique(step) }
     }
   }
@@ -226,7 +220,7 @@ fn end_of_unlisted_place(
 }
 
 fn starts_limit(vocabulary: Vocabulary, tokens: [Token], at: Size) -> Bool {
-  read_radius(tokens, at) is not none
+  read_radius(vocabulary.settings, tokens, at) is not none
     or limit_steps(vocabulary.settings, tokens, at).any(step => step.meaning is :condition(_))
 }
 

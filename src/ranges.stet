@@ -1,4 +1,5 @@
-// Decides whether two figures with a dash or a "to" between them make a range.
+// Decides whether two figures with a dash, a "to" or an "up to" between them can make a range. One
+// with "up to" has to pass the rule in up_to.stet as well.
 
 import ./figures { Figure, Scale, Unit, read_number }
 import ./filters { Quantity }
@@ -6,7 +7,11 @@ import ./limits { after_colon, measured_by, with_later_unit }
 import ./tokens { Token, key_at }
 
 // In either unit. A larger number after a dash is a price, whatever came before.
-const max_likely_area = 99_999
+pub const max_likely_area = 99_999
+
+// A smaller number beside a dash is too small to be the price of a home. This only tells the two
+// sides of a dash apart, so it doesn't follow `least_bare_price` or `least_unlikely_area`.
+const least_likely_price = 10_000
 
 // Returns where the last figure of a range would begin, if a dash or a "to" follows the first.
 pub fn after_joint(tokens: [Token], label: Quantity?, first: Figure) -> Size? {
@@ -16,20 +21,6 @@ pub fn after_joint(tokens: [Token], label: Quantity?, first: Figure) -> Size? {
     _ if has_hyphen_between_rooms(tokens, label, first) => first.end
     else => none
   }
-}
-
-// Does the same if "up to" is at `at`. That makes fewer ranges, since it may begin a limit instead.
-pub fn after_up_to(tokens: [Token], at: Size) -> Size? {
-  match (key_at(tokens, at), key_at(tokens, at + 1)) {
-    ("upto", _) => after_colon(tokens, at + 1)
-    ("up", "to") => after_colon(tokens, at + 2)
-    else => none
-  }
-}
-
-// Says whether two figures go up, and neither is too large to be a floor area.
-pub fn could_be_areas(first: Figure, last: Figure) -> Bool {
-  first.whole() is some(low) and last.whole() is some(high) and low <= high <= max_likely_area
 }
 
 // A hyphen before a word is no token. It's only a dash between counts of rooms, as in "two-three
@@ -114,8 +105,9 @@ fn quantity_alone(label: Quantity?, first: Figure, last: Figure) -> Quantity? {
   if label is none and is_price { :price } else { label }
 }
 
-// Says whether it's too small to be the price of a home.
-fn is_small(figure: Figure) -> Bool { figure.scale is :ones and figure.is_below(10_000) }
+fn is_small(figure: Figure) -> Bool {
+  figure.scale is :ones and figure.is_below(least_likely_price)
+}
 
 fn is_large(figure: Figure) -> Bool { figure.whole() is some(amount) and amount > max_likely_area }
 
