@@ -27,6 +27,20 @@ pub data Limit {
   end: Size,
 }
 
+// The words before a limit's first figure, which begins at `end`.
+data Opening {
+  label: Quantity?,
+  has_loose_label: Bool,
+  // Whether they begin with a label and a colon, after which a count may be of any size.
+  has_colon: Bool,
+  comparison: Comparison?,
+  range_word: RangeWord?,
+  end: Size,
+}
+
+// "From" is a comparison unless a range follows it, and "between" has to have one.
+type RangeWord = from | between
+
 // From here up, a number with no unit is too large to be made an area by a loose label.
 const least_unlikely_area = 10_000
 
@@ -141,44 +155,73 @@ pub fn Limit.is_mislabelled(self) -> Bool {
 
 // Goes by the form of the words alone, so what it returns has yet to be settled.
 pub fn read_limit(tokens: [Token], start: Size) -> Limit? {
+  opening = read_opening(tokens, start)
+  first = try read_figure(tokens, opening.end, opening.label, opening.has_colon)
+  single = Limit {
+    label: opening.label,
+    has_loose_label: opening.has_loose_label,
+    comparison: opening.comparison,
+    first,
+    last: none,
+    start,
+    end: first.end,
+  }
+
+  if last_of_range(tokens, opening, first) is some(last) {
+    return Limit { ..single, comparison: none, last, end: last.end }
+  }
+
+  if opening.range_word == :between { none } else { with_infix(tokens, single) else single }
+}
+
+fn read_opening(tokens: [Token], start: Size) -> Opening {
   var at = start
   var comparison = take_prefix(tokens, edit at)
   has_loose_label = key_at(tokens, at) is "area" | "size" and key_at(tokens, at + 1) != ":"
   label = take_label(tokens, edit at)
   if comparison is none { comparison = take_prefix(tokens, edit at) }
 
-  is_between = comparison is none and key_at(tokens, at) == "between"
-  may_be_range = comparison is none
-    or key_at(tokens, if key_at(tokens, at - 1) == ":" { at - 2 } else { at - 1 }) == "from"
-
-  if is_between { at = after_colon(tokens, at + 1) }
+  range_word = range_word_at(tokens, at, comparison)
+  if range_word == :between { at = after_colon(tokens, at + 1) }
   if at > start and key_at(tokens, at) == "the" { at += 1 }
 
-  has_colon = labelling_at(tokens, start) is :with_colon
-  first = try read_figure(tokens, at, label, has_colon)
-  single = Limit { label, has_loose_label, comparison, first, last: none, start, end: first.end }
-  has_and = is_between and key_at(tokens, first.end) == "and"
-  joint_end = if has_and { first.end + 1 } else { after_joint(tokens, label, first) }
-  up_to_end = if comparison is none { after_up_to(tokens, first.end) } else { none }
-  if may_be_range
-      and (joint_end else up_to_end) is some(from)
-      and read_figure(tokens, from, label, has_colon) is some(last)
-      and make_a_range(first, last)
-      and not are_two_wishes(tokens, label, first, from, last) {
-    return Limit { ..single, comparison: none, last, end: last.end }
+  has_colon = label is not none and labelling_at(tokens, start) is :with_colon
+  Opening { label, has_loose_label, has_colon, comparison, range_word, end: at }
+}
+
+// Finds a "between" at `at`, or a "from" that has just been taken for the comparison.
+fn range_word_at(tokens: [Token], at: Size, comparison: Comparison?) -> RangeWord? {
+  if comparison is none {
+    return if key_at(tokens, at) == "between" { :between } else { none }
   }
 
-  if is_between { return none }
+  last_word = if key_at(tokens, at - 1) == ":" { at - 2 } else { at - 1 }
+  if key_at(tokens, last_word) == "from" { :from } else { none }
+}
 
-  // The comparison can come before the unit, as in "2+ bed" and "2 or more beds".
-  if comparison is none
-      and label is none
-      and suffixes.longest(tokens, first.end) is some(infix)
-      and first.with_unit_at(tokens, infix.end) is some(figure) {
-    return Limit { ..single, comparison: infix.meaning, first: figure, end: figure.end }
+// Returns the last figure of the range that begins with `first`, if there is one.
+fn last_of_range(tokens: [Token], opening: Opening, first: Figure) -> Figure? {
+  joint_end = match (opening.comparison, opening.range_word) {
+    (_, some(:between)) if key_at(tokens, first.end) == "and" => first.end + 1
+    (none, _) => try (after_joint(tokens, opening.label, first) else after_up_to(tokens, first.end))
+    (_, some(:from)) => try after_joint(tokens, opening.label, first)
+    else => return none
   }
 
-  single
+  last = try read_figure(tokens, joint_end, opening.label, opening.has_colon)
+  is_range =
+    make_a_range(first, last) and not are_two_wishes(tokens, opening.label, first, joint_end, last)
+
+  if is_range { last } else { none }
+}
+
+// The comparison can come before the unit, as in "2+ bed" and "2 or more beds".
+fn with_infix(tokens: [Token], single: Limit) -> Limit? {
+  if single.comparison is not none or single.label is not none { return none }
+
+  infix = try suffixes.longest(tokens, single.end)
+  figure = try single.first.with_unit_at(tokens, infix.end)
+  Limit { ..single, comparison: infix.meaning, first: figure, end: figure.end }
 }
 
 fn take_prefix(tokens: [Token], edit at: Size) -> Comparison? {
