@@ -61,7 +61,7 @@ fn end_of_no(tokens: [Token], at: Size) -> Size? {
   if key_at(tokens, at) == "is" and key_at(tokens, at + 1) == "not" { return at + 2 }
 
   found = try keywords.longest(tokens, at)
-  if found.meaning is :negation | :denial | :exclusion | :lacking | :nor { found.end } else { none }
+  if found.meaning.means_no { found.end } else { none }
 }
 
 // Does the same for the other words that begin a wish of its own.
@@ -84,7 +84,9 @@ fn any_before(tokens: [Token], end: Size) -> Size? {
   for at in reverse 0..end {
     match keywords.longest(tokens[..end], at)?.meaning {
       some(:comma | :stop) => break
-      some(:negation | :denial | :exclusion | :lacking | :nor | :indifference) => return none
+      some(keyword) if keyword.means_no => return none
+      // "Don't need" is no "no", but "don't need any parking but a garden" asks for the garden.
+      some(:indifference) => return none
       _
         if key_at(tokens, at) is "any" | "anything" | "anywhere" | "all" | "everything"
           | "everywhere" => found = at

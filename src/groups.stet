@@ -71,8 +71,11 @@ fn closing_of(pieces: [Piece], open: Size) -> Size? {
   for at in open + 1..pieces.size {
     match pieces[at].meaning {
       :keyword(:close) => return at
-      :condition(_) | :bare_place(_) | :keyword(:filler | :wanting | :conjunction | :addition) => {}
-      :keyword(:having | :including | :negation | :absence | :exclusion | :lacking) => {}
+      // It means "no", but it also offers an alternative, as "or" does.
+      :keyword(:nor) => return none
+      :keyword(keyword) if keyword.means_no or keyword.is_small => {}
+      :keyword(:conjunction | :addition | :having | :including) => {}
+      :condition(_) | :bare_place(_) => {}
       else => return none
     }
   }

@@ -189,8 +189,6 @@ pub fn stronger(link: Link, other: Link) -> Link {
 
 fn Lead.add(edit self, keyword: Keyword, at: Size, span: Span) {
   match keyword {
-    :filler | :wanting | :inside | :near | :outside | :far | :indifference | :dismissal
-      | :open => {}
     :close => @separate(:adjacent)
     :leading | :trailing => {
       @separate(:adjacent)
@@ -198,7 +196,8 @@ fn Lead.add(edit self, keyword: Keyword, at: Size, span: Span) {
     }
     :insistence => @separate(:barrier)
     :having | :including => @link = stronger(@link, :conjunction)
-    :conjunction | :addition => @separate(:conjunction)
+    // "Nor" is an "and" as well as a "no".
+    :conjunction | :addition | :nor => @separate(:conjunction)
     :comma | :dash => @separate(:comma)
     :stop => self = Lead { link: :barrier, softener: @softener }
     :disjunction => {
@@ -209,12 +208,10 @@ fn Lead.add(edit self, keyword: Keyword, at: Size, span: Span) {
       @link = stronger(@link, :barrier)
       if @start is none { @start = span.start }
     }
-    :negation | :denial | :absence | :exclusion | :lacking => @negate(at, span)
-    :nor => {
-      @separate(:conjunction)
-      @negate(at, span)
-    }
+    else => {}
   }
+
+  if keyword.means_no { @negate(at, span) }
 }
 
 // A "no" that's cut off from what follows, as in "garden: no, lift", is left without an item.

@@ -3,37 +3,42 @@
 import ./grammar { OnlyGrammar }
 import ./lexicon { Lexicon }
 
-// A keyword that `needs_a_wish` is reported if there's none for it to act on. The lattice makes
-// a `denial` a `negation`, and either one an `absence` where it may mean "without".
-pub table Keyword | needs_a_wish: Bool {
-  filler          | false
-  wanting         | false
-  comma           | false
-  dash            | false
-  stop            | false
-  conjunction     | false
-  addition        | false
-  having          | false
-  including       | false
-  inside          | true
-  near            | true
-  outside         | true
-  far             | true
-  negation        | true
-  denial          | true
-  absence         | true
-  exclusion       | true
-  lacking         | true
-  nor             | true
-  disjunction     | true
-  either          | false
-  open            | true
-  close           | true
-  indifference    | true
-  dismissal       | true
-  insistence      | true
-  leading         | true
-  trailing        | true
+// A keyword that `needs_a_wish` is reported if there's none for it to act on. One that `means_no`
+// refuses what follows it. One that `is_small`, such as "a" or "looking for", doesn't part the
+// words on each side of it. `wanting` differs from `filler` in that it ends a list, and
+// whatever "don't need" is about.
+//
+// The lattice makes a `denial` a `negation`, and either one an `absence` where it may mean
+// "without".
+pub table Keyword | needs_a_wish: Bool | means_no: Bool | is_small: Bool {
+  filler          | false              | false          | true
+  wanting         | false              | false          | true
+  comma           | false              | false          | false
+  dash            | false              | false          | false
+  stop            | false              | false          | false
+  conjunction     | false              | false          | false
+  addition        | false              | false          | false
+  having          | false              | false          | false
+  including       | false              | false          | false
+  inside          | true               | false          | false
+  near            | true               | false          | false
+  outside         | true               | false          | false
+  far             | true               | false          | false
+  negation        | true               | true           | false
+  denial          | true               | true           | false
+  absence         | true               | true           | false
+  exclusion       | true               | true           | false
+  lacking         | true               | true           | false
+  nor             | true               | true           | false
+  disjunction     | true               | false          | false
+  either          | false              | false          | false
+  open            | true               | false          | false
+  close           | true               | false          | false
+  indifference    | true               | false          | false
+  dismissal       | true               | false          | false
+  insistence      | true               | false          | false
+  leading         | true               | false          | false
+  trailing        | true               | false          | false
 }
 
 const denials = "isn't|aren't|are not|doesn't have|does not have|don't have|do not have"

@@ -155,7 +155,7 @@ fn is_start_of_floors(steps: [List<Step>], at: Size, starts_floors: [Bool]) -> B
   while next < steps.size {
     match steps[next][0].meaning {
       :keyword(:comma | :dash | :conjunction | :addition | :disjunction | :nor) => is_joined = true
-      :keyword(:filler | :wanting) => {}
+      :keyword(keyword) if keyword.is_small => {}
       else => break
     }
 
@@ -200,7 +200,7 @@ fn steps_at(
   grammar = grammar_steps(vocabulary, tokens, at, later, starts_floors, markers)
   match grammar {
     [] => named + [skip]
-    [Step { meaning: :keyword(:filler | :wanting), .. }] =>
+    [only] if only.meaning.is_small_word() =>
       longest_first(features + unless_listed(grammar, features) + places)
     else => grammar + named
   }

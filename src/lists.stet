@@ -73,17 +73,16 @@ pub fn words_before(pieces: [Piece], items: [Item], at: Size) -> List<Meaning> {
 pub fn words_between(pieces: [Piece], left: Size, right: Size) -> List<Meaning> {
   pieces[left + 1..right]
     .map(piece => piece.meaning)
-    .filter(word => word is not :keyword(:filler | :wanting | :leading | :trailing))
+    .filter(word => not word.is_small_word() and not word.is_softener())
 }
 
 // Returns the last piece before `at` that isn't a small word such as "is".
 pub fn word_before(pieces: [Piece], at: Size) -> Size? {
-  pieces[..at].find_last_where(piece => piece.meaning is not :keyword(:filler | :wanting))
+  pieces[..at].find_last_where(piece => not piece.meaning.is_small_word())
 }
 
 // Returns the first such piece after `at`.
 pub fn word_after(pieces: [Piece], at: Size) -> Size? {
-  skipped =
-    try pieces[at + 1..].find_where(piece => piece.meaning is not :keyword(:filler | :wanting))
+  skipped = try pieces[at + 1..].find_where(piece => not piece.meaning.is_small_word())
   at + 1 + skipped
 }

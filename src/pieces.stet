@@ -28,6 +28,10 @@ pub fn Meaning.as_condition(self) -> Condition? {
   }
 }
 
+pub fn Meaning.means_no(self) -> Bool { self is :keyword(keyword) and keyword.means_no }
+
+pub fn Meaning.is_small_word(self) -> Bool { self is :keyword(keyword) and keyword.is_small }
+
 pub fn Meaning.is_softener(self) -> Bool { self is :keyword(:leading | :trailing) }
 
 pub fn Meaning.ends_clause(self) -> Bool { self is :keyword(:comma | :stop) }

@@ -244,9 +244,7 @@ fn join_items(vocabulary: Vocabulary, pieces: [Piece], edit items: [Item], refus
 
   // An "or" or a comma that only passes a "no" on isn't one of the refusal's own words.
   no = pieces[items[first].no_pieces[0]]
-  if no.meaning is :keyword(:negation | :absence | :exclusion | :lacking | :nor) {
-    items[first].extent.start = no.span.start
-  }
+  if no.meaning.means_no() { items[first].extent.start = no.span.start }
 
   items[last].extent.end = pieces[items[last].piece].span.end
   prove if is_well_formed(vocabulary, old items, refusal) and not has_neither {

@@ -64,10 +64,11 @@ pub fn with_brackets(pieces: [Piece], at: Size) -> Stretch {
 }
 
 fn follows_no_or_or(pieces: [Piece], at: Size) -> Bool {
-  before =
-    pieces[..at].last_where(piece => piece.meaning is not :keyword(:filler | :wanting | :open))
-  before?.meaning
-    is some(:keyword(:disjunction | :negation | :absence | :exclusion | :lacking | :nor))
+  before = pieces[..at].last_where(piece => {
+    not piece.meaning.is_small_word() and piece.meaning is not :keyword(:open)
+  })
+
+  before is some(word) and (word.meaning.means_no() or word.meaning is :keyword(:disjunction))
 }
 
 fn target_in(sight: Sight, direction: Direction) -> Target? {
