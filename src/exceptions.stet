@@ -1,10 +1,24 @@
-// Finds where "but" means "except", as it does in "any home but a flat".
+// Finds where "but" means "except", as it does in "any home but a flat" and "anywhere but Kew".
 
-import ./keywords { Keyword, keywords, markers }
+import ./keywords { Keyword, anywhere_but, keywords, markers }
+import ./lexicon { Match }
 import ./names { after_article, limit_steps_among_names }
 import ./pieces { Step }
 import ./tokens { Token, key_at }
 import ./vocabulary { Vocabulary }
+
+// Returns the keyword that begins at `at`. "Anywhere but" is one that means "no", unless a wish of
+// its own follows. Those words are then an unknown one and the end of a clause.
+pub fn keyword_at(vocabulary: Vocabulary, tokens: [Token], at: Size) -> Match<Keyword>? {
+  claim if result is some(found) {
+    at < found.end <= tokens.size
+      and (keywords.means(tokens[at..found.end], found.meaning)
+        or anywhere_but.means(tokens[at..found.end], found.meaning))
+  }
+
+  found = anywhere_but_at(tokens, at) else return keywords.longest(tokens, at)
+  if leads_to_own_wish(vocabulary, tokens, at) { none } else { found }
+}
 
 // Returns what the "but" at `at` may mean, with the likeliest first. `later` has the lattice's
 // steps for the tokens that follow.
@@ -14,7 +28,11 @@ pub fn meanings_of_but(
   at: Size,
   later: [List<Step>],
 ) -> List<Keyword> {
-  if at > 0 and excepts_nothing(vocabulary, tokens, at - 1) { return [:stop] }
+  if at > 0
+      and anywhere_but_at(tokens, at - 1) is not none
+      and leads_to_own_wish(vocabulary, tokens, at - 1) {
+    return [:stop]
+  }
 
   next = later.get(after_article(tokens, at + 1)) else return [:stop]
   can_be_refused = next[0].meaning is :bare_place(_)
@@ -31,12 +49,14 @@ pub fn meanings_of_but(
   if is_about_feature { [:stop, :negation] } else { [:negation, :stop] }
 }
 
-// Says whether "anywhere but" or "anything but" is at `at`, and is followed by a wish of its own,
-// as in "anywhere but not in Camden". It's then an unknown word and the end of a clause.
-pub fn excepts_nothing(vocabulary: Vocabulary, tokens: [Token], at: Size) -> Bool {
-  opening = key_at(tokens, at)
-  if opening is not "anywhere" | "anything" or key_at(tokens, at + 1) != "but" { return false }
+fn anywhere_but_at(tokens: [Token], at: Size) -> Match<Keyword>? {
+  // This runs at nearly every word, and is quicker than looking one up.
+  if key_at(tokens, at + 1) == "but" { anywhere_but.longest(tokens, at) } else { none }
+}
 
+// Says whether the "anywhere but" or "anything but" at `at` is followed by a wish of its own, as in
+// "anywhere but not in Camden".
+fn leads_to_own_wish(vocabulary: Vocabulary, tokens: [Token], at: Size) -> Bool {
   next: Size = at + 2
 
   // The "no" in "no chain" means what it says, and the one in No Man's Land doesn't.
@@ -52,7 +72,7 @@ pub fn excepts_nothing(vocabulary: Vocabulary, tokens: [Token], at: Size) -> Boo
 
   if end_of_lead(tokens, next) is some(end) { return names.all(name => name.end <= end) }
 
-  opening == "anywhere" and starts_price(vocabulary, tokens, next)
+  key_at(tokens, at) == "anywhere" and starts_price(vocabulary, tokens, next)
 }
 
 // Returns where "no" or a word that means the same ends, if one is at `at`.
@@ -60,7 +80,7 @@ fn end_of_no(tokens: [Token], at: Size) -> Size? {
   if key_at(tokens, at) == "no" { return at + 1 }
   if key_at(tokens, at) == "is" and key_at(tokens, at + 1) == "not" { return at + 2 }
 
-  found = try keywords.longest(tokens, at)
+  found = try (anywhere_but_at(tokens, at) else keywords.longest(tokens, at))
   if found.meaning.means_no { found.end } else { none }
 }
 

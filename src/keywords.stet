@@ -61,7 +61,7 @@ pub const keywords: OnlyGrammar = Lexicon<Keyword>.of([
   (:outside, "outside|outside of"),
   (:far, "far from|far away from"),
   (:negation, "no|not|non|nothing|nowhere|neither|other than"),
-  (:negation, "don't want|do not want|anything but|anywhere but"),
+  (:negation, "don't want|do not want"),
   (:negation, "must not be|mustn't be|should not be|shouldn't be|cannot be|can't be"),
   (:negation, "must not have|mustn't have|should not have|shouldn't have|cannot have|can't have"),
   // "Is not" needs no row, since "is" is a small word.
@@ -79,6 +79,10 @@ pub const keywords: OnlyGrammar = Lexicon<Keyword>.of([
   (:indifference, "doesn't have to have|does not have to have"),
   (:indifference, "don't have to have|do not have to have"),
 ])
+
+// These are only a keyword before some things, which `keyword_at` in exceptions.stet decides.
+pub const anywhere_but: OnlyGrammar =
+  Lexicon<Keyword>.of([(:negation, "anywhere but|anything but")])
 
 // A marker says how much a wish is wanted, and a leading or trailing one is a softener. These are
 // apart from the other keywords, since one that has no wish to act on is read as if it weren't

@@ -2,8 +2,8 @@
 
 import ./absences { denials_to_leave, is_absence }
 import ./choices { Choices }
-import ./exceptions { excepts_nothing, meanings_of_but }
-import ./grammar { keywords_are_grammar }
+import ./exceptions { keyword_at, meanings_of_but }
+import ./grammar { anywhere_but_is_grammar, keywords_are_grammar }
 import ./indifference { steps_after_indifference }
 import ./keywords { Keyword, keywords }
 import ./limits { is_idle_colon, labelling_at, read_radius }
@@ -221,10 +221,11 @@ fn grammar_steps(
 ) -> List<Step> {
   claim are_spelled(vocabulary, tokens, at, result)
 
-  found = keywords.longest(tokens, at) else return []
+  found = keyword_at(vocabulary, tokens, at) else return []
 
   // The build has checked the keywords against the list that the claims keep.
   proof keywords_are_grammar(tokens[at..found.end], found.meaning)
+  proof anywhere_but_is_grammar(tokens[at..found.end], found.meaning)
   if is_sign(tokens, at) { return [] }
 
   match found.meaning {
@@ -236,7 +237,6 @@ fn grammar_steps(
     :dismissal => panic("it's only listed among the markers")
     // The "not" in "are not overlooked" may begin a name.
     :denial if key_at(tokens, at) == "are" and later[at + 1][0].end > found.end => []
-    :negation if excepts_nothing(vocabulary, tokens, at) => []
     :negation | :denial => {
       keyword: Keyword = if is_absence(tokens, at, found.meaning) { :absence } else { :negation }
       [Step { meaning: :keyword(keyword), end: found.end }]

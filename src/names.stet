@@ -1,9 +1,8 @@
 // Reads the names of features, and those of places along with the words that lead up to them.
 
-import ./exceptions { excepts_nothing }
+import ./exceptions { keyword_at }
 import ./figures { read_number }
 import ./filters { Condition, Distance }
-import ./keywords { keywords }
 import ./limits { Radius, after_suffix, limit_steps, read_limit, read_radius }
 import ./pieces { Step }
 import ./spellings { are_spelled, follow_preposition }
@@ -209,7 +208,7 @@ fn end_of_unlisted_place(
   var end = start
   while tokens.get(end) is some(token)
       and token.kind is :word
-      and (keywords.longest(tokens, end) is none or excepts_nothing(vocabulary, tokens, end))
+      and keyword_at(vocabulary, tokens, end) is none
       and not markers.has(end)
       and not starts_limit(vocabulary, tokens, end)
       and vocabulary.places.matches(tokens, end).is_empty() {
