@@ -22,9 +22,8 @@ pub fn read_addresses(
   for at in 1..pieces.size {
     if not ends_address(vocabulary, tokens, pieces[at - 1], pieces[at]) { continue }
 
-    // One answer does for the whole phrase, so the reading that keeps every feature is an early
-    // one.
-    if is_first and not choices.decide_early(likely: true) { return }
+    // One answer does for the whole phrase, so there's one reading that keeps every feature.
+    if is_first and not choices.decide(likely: true, topic: :addresses) { return }
 
     is_first = false
     pieces[at].meaning = :unknown

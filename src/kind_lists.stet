@@ -51,8 +51,8 @@ pub fn join_kinds(listed: Set<Size>, apart: [Ruling], edit items: [Item], edit c
 
   lists = lists_to_join(listed, apart, items)
 
-  // One answer does for the whole phrase, so the reading that joins none is an early one.
-  if lists.is_empty() or not choices.decide_early(likely: true) { return }
+  // One answer does for the whole phrase, so there's one reading that joins none.
+  if lists.is_empty() or not choices.decide(likely: true, topic: :kind_lists) { return }
 
   for list in lists {
     for at in list.first + 1..=list.last {

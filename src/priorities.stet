@@ -58,7 +58,7 @@ pub fn set_priorities(
     outcomes.push_unique(List.filled_by(is_taken.size, at => is_taken[at] and not is_essential[at]))
   }
 
-  is_preferred = outcomes[choices.pick_early(outcomes.size)]
+  is_preferred = outcomes[choices.pick(outcomes.size, topic: :softeners)]
   for index, wish in layout.wishes {
     if is_preferred[index] {
       for at in wish.first..=wish.last { rulings[at].priority = :preferred }

@@ -43,8 +43,8 @@ pub fn join_refusals(
       continue
     }
 
-    // One answer does for the whole phrase, so the reading with no refusals is an early one.
-    if is_first and not choices.decide_foremost(likely: true) { return }
+    // One answer does for the whole phrase, so there's one reading with no refusals.
+    if is_first and not choices.decide(likely: true, topic: :refusals) { return }
 
     is_first = false
     at = refusal.last + 1

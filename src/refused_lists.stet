@@ -34,7 +34,7 @@ pub fn refuse_lists(
   // none and the one that refuses all are both among the first three, however many there are.
   for is_likely in [true, false] {
     asked = lists.filter(list => is_likely_refused(vocabulary, pieces, items, list) == is_likely)
-    if not asked.is_empty() and choices.decide_foremost(likely: is_likely) {
+    if not asked.is_empty() and choices.decide(likely: is_likely, topic: :refused_lists) {
       for list in asked { refuse_entries(pieces, edit items, list.entries) }
     }
   }
