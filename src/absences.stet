@@ -1,11 +1,10 @@
 // Finds "with no", "that isn't" and the like, which mean "without" between a refused kind of home
 // and a feature.
 
-import ./choices { Choices }
 import ./keywords { Keyword }
 import ./lists { word_after }
+import ./passes { trial }
 import ./pieces { Piece }
-import ./reach { rulings_for }
 import ./spans { Span }
 import ./tokens { Token, key_at }
 import ./vocabulary { Vocabulary }
@@ -22,12 +21,13 @@ pub fn is_absence(tokens: [Token], at: Size, keyword: Keyword) -> Bool {
 
 // Returns each "isn't" or the like that follows a refused kind and "that", but leads to no feature.
 // Taking it for "not" would make "no flats that aren't in Kew" rule out Kew, with no problem shown.
-pub fn denials_to_leave(vocabulary: Vocabulary, pieces: [Piece]) -> List<Span> {
-  var choices = Choices.likeliest()
-  terms = rulings_for(vocabulary, pieces, Set(), edit choices).map(ruling => ruling.term)
+pub fn denials_to_leave(vocabulary: Vocabulary, tokens: [Token], pieces: [Piece]) -> List<Span> {
+  // This only needs to know which kinds are refused. Joining kinds never changes that, and a "not
+  // required" could hide a refusal that a later reading keeps.
+  rulings = trial(vocabulary, tokens, pieces, skipping: [:kind_lists, :markers]).rulings
   var spans = List<Span>()
-  for at, term in terms {
-    :condition(condition) = term.role else continue
+  for at, ruling in rulings {
+    :condition(condition) = ruling.term.role else continue
     if not condition.is_negated or not vocabulary.is_kind(condition.quality) { continue }
 
     denial = word_after(pieces, at) else continue

@@ -83,7 +83,7 @@ fn Lattice.leave_denials(edit self, vocabulary: Vocabulary) {
   if not @steps.any(steps => steps[0].meaning is :keyword(:absence)) { return }
 
   var choices = Choices.likeliest()
-  for span in denials_to_leave(vocabulary, @walk(edit choices)) {
+  for span in denials_to_leave(vocabulary, @tokens, @walk(edit choices)) {
     at = position_of(@tokens, span)
     @steps[at] = [word_alone(@tokens, at)]
   }

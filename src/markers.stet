@@ -4,10 +4,9 @@ import ./choices { Choices }
 import ./dismissals { dismiss_wishes }
 import ./grammar { markers_are_grammar }
 import ./keywords { markers }
-import ./kind_lists { listed_kinds }
+import ./passes { trial }
 import ./pieces { Meaning, Piece, Step }
 import ./priorities { set_priorities }
-import ./reach { rulings_for }
 import ./readings { Ruling }
 import ./spans { Span }
 import ./spellings { are_spelled, may_replace, needs_softener }
@@ -57,17 +56,15 @@ fn follows_with_or_and(tokens: [Token], start: Size, end: Size) -> Bool {
 }
 
 // Returns the markers that have a wish to act on in the likeliest reading, or in the one that joins
-// no listed kinds.
+// no kinds. "Ideally" only has one in that reading of "ideally flats and houses essential".
 pub fn working_markers(vocabulary: Vocabulary, tokens: [Token], pieces: [Piece]) -> List<Span> {
-  listed = listed_kinds(vocabulary, tokens, pieces)
-  working = working_with(vocabulary, pieces, listed)
-  if listed.is_empty() { working } else { working + working_with(vocabulary, pieces, Set()) }
-}
+  likeliest = trial(vocabulary, tokens, pieces, skipping: [])
+  var working = likeliest.working_markers
+  if likeliest.has_kind_list {
+    working.append(trial(vocabulary, tokens, pieces, skipping: [:kind_lists]).working_markers)
+  }
 
-fn working_with(vocabulary: Vocabulary, pieces: [Piece], listed: Set<Size>) -> List<Span> {
-  var choices = Choices.likeliest()
-  var rulings = rulings_for(vocabulary, pieces, listed, edit choices)
-  apply_markers(vocabulary, pieces, edit rulings, edit choices).map(at => pieces[at].span)
+  working.map(at => pieces[at].span)
 }
 
 // Returns the positions of the markers that had a wish to act on.

@@ -2,10 +2,8 @@
 
 import ./addresses { read_addresses }
 import ./choices { Choices }
-import ./kind_lists { listed_kinds }
 import ./lattice { Lattice }
-import ./markers { apply_markers }
-import ./reach { rulings_for }
+import ./passes { run_passes }
 import ./readings { Reading }
 import ./rules { is_sound }
 import ./spans { are_apart }
@@ -54,8 +52,6 @@ fn one_reading(
 
   var pieces = lattice.walk(edit choices)
   read_addresses(vocabulary, lattice.tokens, edit pieces, edit choices)
-  listed = listed_kinds(vocabulary, lattice.tokens, pieces)
-  var rulings = rulings_for(vocabulary, pieces, listed, edit choices)
-  _ = apply_markers(vocabulary, pieces, edit rulings, edit choices)
-  Reading.of(vocabulary, phrase, rulings)
+  outcome = run_passes(vocabulary, lattice.tokens, pieces, edit choices, skipping: [])
+  Reading.of(vocabulary, phrase, outcome.rulings)
 }

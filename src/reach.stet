@@ -44,21 +44,35 @@ pub fn rulings_for(
     untie_listed_kinds(pieces, edit items)
   }
 
-  choose_among_places(edit items, edit choices)
-  group_options(vocabulary, edit items, edit choices)
-  rulings_of(pieces, items)
+  finish(vocabulary, pieces, items, edit choices)
 }
 
-// Finishes the reading with no kinds joined, to see which of them it asks for.
+// Finishes the reading with no kinds joined, to see which of them it asks for. Of the markers, only
+// "not required" can change that.
 fn rulings_apart(vocabulary: Vocabulary, pieces: [Piece], take items: List<Item>) -> List<Ruling> {
   proved require are_true_to(items, pieces)
 
   var choices = Choices.likeliest()
-  choose_among_places(edit items, edit choices)
-  group_options(vocabulary, edit items, edit choices)
-  var rulings = rulings_of(pieces, items)
+  var rulings = finish(vocabulary, pieces, items, edit choices)
   _ = dismiss_wishes(pieces, edit rulings)
   rulings
+}
+
+// Works out the reach of "or", once it's known what's refused and which kinds are joined.
+fn finish(
+  vocabulary: Vocabulary,
+  pieces: [Piece],
+  take items: List<Item>,
+  edit choices: Choices,
+) -> List<Ruling> {
+  proved require are_true_to(items, pieces)
+  claim result.map(ruling => ruling.term.span) == pieces.map(piece => piece.span)
+  claim every at, ruling in result { may_become(pieces[at].meaning, ruling.term.role) }
+  claim every ruling in result { ruling.priority is :required }
+
+  choose_among_places(edit items, edit choices)
+  group_options(vocabulary, edit items, edit choices)
+  rulings_of(pieces, items)
 }
 
 fn rulings_of(pieces: [Piece], items: [Item]) -> List<Ruling> {
