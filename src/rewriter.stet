@@ -1,14 +1,15 @@
 // Changes one filter of a phrase, and keeps as many of the user's own words as it can.
 
+import ./clauses { Clause, join_clauses, semicolons_to_try }
 import ./filters { Filter, Priority, Request }
 import ./parser { Parsed, parse }
 import ./readings { Reading, Wish }
 import ./rules { requests_of, unrecognized_of }
 import ./spans { Span }
-import ./tokens { Token, set_aside, tokenize }
+import ./tokens { set_aside }
 import ./vocabulary { Vocabulary }
 import ./wording { UnknownId }
-import ./writer { Style, clauses }
+import ./writer { Style, clauses_for }
 
 // A position is that of a wish in the reading.
 pub type Change =
@@ -64,9 +65,10 @@ pub fn rewrite(vocabulary: Vocabulary, phrase: Str, position: Size, change: Chan
     if is_faithful(parsed, wanted, reading) and not adds_doubt { return draft }
   }
 
-  asides = reading.unrecognized_words().map(words => set_aside(words))
+  asides = reading.unrecognized_words().map(words => Clause { words: set_aside(words) })
   for style in Style.all {
-    whole = (clauses(vocabulary, wanted, style, is_first: true) + copy asides).join(", ")
+    whole =
+      join_clauses(vocabulary, clauses_for(vocabulary, wanted, style, is_first: true) + copy asides)
     if is_faithful(parse(vocabulary, whole), wanted, reading) { return whole }
   }
 
@@ -160,7 +162,7 @@ fn drafts(
 
   var found: List<Text> = [closest]
   requests = reading.requests()
-  kind_count = count_kinds(vocabulary, requests) + count_kinds(vocabulary, smallest.requests)
+  ways = semicolons_to_try(vocabulary, requests, smallest.requests)
 
   // Neighbours may need rewording too, as "lift" does when "no garden or lift" loses its garden.
   for neighbours in [0, 1, 2, requests.size] {
@@ -174,46 +176,13 @@ fn drafts(
         + requests[smallest.end..end],
     }
 
-    parts = parts_around(vocabulary, phrase, reading, wider)
-    found.push_unique(parts.join(", "))
-    if kind_count >= 2 { found.push_unique(with_kinds_apart(vocabulary, parts)) }
+    clauses = clauses_around(vocabulary, phrase, reading, wider)
+    for semicolons in ways {
+      found.push_unique(join_clauses(vocabulary, clauses, semicolons))
+    }
   }
 
   found
-}
-
-// Counts the wishes that ask for a kind of home.
-fn count_kinds(vocabulary: Vocabulary, requests: [Request]) -> Int {
-  requests.count(
-    request => request.filter.conditions().any(condition => vocabulary.asks_for_kind(condition))
-  )
-}
-
-// Joins the parts with commas, but with a semicolon where a comma would list two kinds of home.
-fn with_kinds_apart(vocabulary: Vocabulary, parts: [Text]) -> Text {
-  var joined = "", follows_kind = false
-  for at, part in parts {
-    tokens = tokenize(part)
-    if at > 0 {
-      are_listed = follows_kind and not ends_of_kinds(vocabulary, tokens, 0).is_empty()
-      joined.add(if are_listed { "; " } else { ", " })
-    }
-
-    joined.add(part)
-    follows_kind = false
-    for start in 0..tokens.size {
-      if ends_of_kinds(vocabulary, tokens, start).has(tokens.size) { follows_kind = true }
-    }
-  }
-
-  joined
-}
-
-// Returns where each name of a kind ends that begins at `start`.
-fn ends_of_kinds(vocabulary: Vocabulary, tokens: [Token], start: Size) -> List<Size> {
-  vocabulary.features.matches(tokens, start)
-    .filter(name => vocabulary.is_kind(:feature(name.meaning)))
-    .map(name => name.end)
 }
 
 // Adds or takes away a softener, and keeps the wish's own words.
@@ -234,12 +203,12 @@ fn in_place(vocabulary: Vocabulary, phrase: Str, reading: Reading, change: Edit)
     fails UnknownId {
   // Any softener stays where it is, so it needs no new one.
   plain = change.requests.map(request => Request { filter: request.filter })
-  written = clauses(vocabulary, plain, :natural, is_first: true).join(", ")
+  written = join_clauses(vocabulary, clauses_for(vocabulary, plain, :natural, is_first: true))
   if change.first == change.end {
     return if written.is_empty() {
       phrase
     } else {
-      parts_around(vocabulary, phrase, reading, change).join(", ")
+      join_clauses(vocabulary, clauses_around(vocabulary, phrase, reading, change))
     }
   }
 
@@ -252,18 +221,22 @@ fn in_place(vocabulary: Vocabulary, phrase: Str, reading: Reading, change: Edit)
 }
 
 // Replaces the wishes, and the small words on each side of them, with clauses of their own. Returns
-// the parts of the new phrase, which need commas or the like between them.
-fn parts_around(vocabulary: Vocabulary, phrase: Str, reading: Reading, change: Edit) -> List<Text>
-    fails UnknownId {
+// those, along with what's left of the user's words.
+fn clauses_around(
+  vocabulary: Vocabulary,
+  phrase: Str,
+  reading: Reading,
+  change: Edit,
+) -> List<Clause> fails UnknownId {
   gap = with_small_words(reading, span_of(reading, change, phrase), phrase)
-  written = clauses(vocabulary, change.requests, :natural, is_first: gap.start == 0)
   stranded = unrecognized_spans(reading).filter(span => gap.covers(span))
 
-  var parts: List<Text> = [phrase[..gap.start]]
-  parts.append(written)
-  for span in stranded { parts.push(span.text_in(phrase)) }
-  parts.push(phrase[gap.end..])
-  parts.filter(part => not part.is_empty())
+  var clauses: List<Clause> = [Clause { words: phrase[..gap.start] }]
+  clauses.append(clauses_for(vocabulary, change.requests, :natural, is_first: gap.start == 0))
+  for span in stranded { clauses.push(Clause { words: span.text_in(phrase) }) }
+  clauses.push(Clause { words: phrase[gap.end..] })
+  clauses.retain(clause => not clause.words.is_empty())
+  clauses
 }
 
 // Something that's added goes at the end.

@@ -1,6 +1,7 @@
 // Writes filters as a phrase. It reads back what it writes, and falls back on a stiffer style if a
 // name in the lists gets in the way.
 
+import ./clauses { Clause, join_clauses }
 import ./filters { Condition, Filter, Priority, Request }
 import ./parser { Parsed, parse }
 import ./rules { has_unknown_id, is_unlisted, says_just }
@@ -16,10 +17,10 @@ pub fn write(vocabulary: Vocabulary, requests: [Request]) -> Text fails UnknownI
   claim if succeeds { says_just(parse(vocabulary, result).readings[0], requests) }
   claim fails == any request in requests { has_unknown_id(vocabulary, request.filter) }
 
-  natural = clauses(vocabulary, requests, :natural, is_first: true).join(", ")
+  natural = join_clauses(vocabulary, clauses_for(vocabulary, requests, :natural, is_first: true))
   if means_only(parse(vocabulary, natural), requests) { return natural }
 
-  exact = clauses(vocabulary, requests, :exact, is_first: true).join(", ")
+  exact = join_clauses(vocabulary, clauses_for(vocabulary, requests, :exact, is_first: true))
   if not means(parse(vocabulary, exact), requests) {
     panic("a phrase in the exact style didn't read back")
   }
@@ -27,43 +28,26 @@ pub fn write(vocabulary: Vocabulary, requests: [Request]) -> Text fails UnknownI
   exact
 }
 
-// Words the filters, for a list with commas between. `is_first` says that nothing will come before.
-pub fn clauses(
+// Returns a clause for each request. `is_first` says that nothing will come before them.
+pub fn clauses_for(
   vocabulary: Vocabulary,
   requests: [Request],
   style: Style,
   is_first: Bool,
-) -> List<Text> fails UnknownId {
+) -> List<Clause> fails UnknownId {
   claim fails == any request in requests { has_unknown_id(vocabulary, request.filter) }
 
-  var written = List<Text>()
+  var written = List<Clause>()
   for at, request in requests {
     words = filter_words(vocabulary, request.filter, style)
 
     // Without "either", the filter before it could be taken for one more option.
     needs_either = request.filter is :any_of(_) and (at > 0 or not is_first)
-    lead = softener_for(request.priority, style)
-    if at > 0 and would_list_kinds(vocabulary, requests[at - 1].filter, request) {
-      written[written.size - 1].add("; {words}")
-    } else {
-      written.push(if needs_either { "{lead}either {words}" } else { "{lead}{words}" })
-    }
+    lead = softener_for(request.priority, style) + if needs_either { "either " } else { "" }
+    written.push(Clause { words: lead + words, request })
   }
 
   written
-}
-
-// Says whether a comma between the two would have a kind of home on each side, and so mean "or".
-fn would_list_kinds(vocabulary: Vocabulary, filter: Filter, next: Request) -> Bool {
-  ends_in_kind = match filter {
-    :one(condition) => vocabulary.asks_for_kind(condition)
-    :any_of(options) => options[options.size - 1] is [only] and vocabulary.asks_for_kind(only)
-  }
-
-  ends_in_kind
-    and next.priority is :required
-    and next.filter is :one(first)
-    and vocabulary.asks_for_kind(first)
 }
 
 // No listed name takes the place of a softener that has a colon.

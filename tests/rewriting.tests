@@ -161,6 +161,13 @@ test "a change leaves the other filters and the unrecognized words" (
   }
 }
 
+test "kinds only get more semicolons than a written phrase has where commas won't do" {
+  expect replaced("no flat, garden, lift", 1, "house") == "no flat, house, lift"
+  expect replaced("no flat, garden, bungalow", 1, "house") == "no flat; house; bungalow"
+  expect book().write(reading_of("no flat; house; bungalow").filters())
+    == "no flat, house; bungalow"
+}
+
 // Each is read by what stands beside it, which a change may take away or put there.
 const touchy: List<Text> = [
   "no flats with no lift",
