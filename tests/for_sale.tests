@@ -4,7 +4,7 @@ import /homesearch { Phrasebook }
 import /src/settings { Settings }
 import /src/vocabulary { Feature, Place }
 import ./generated { Jumble, phrase_for }
-import ./portal { book, features, places, show }
+import ./portal { book, features, places, readings_in, show }
 
 const sale = Place { id: "Sale", name: "Sale" }
 const sale_moor = Place { id: "SaleMoor", name: "Sale Moor" }
@@ -15,7 +15,7 @@ pub fn sale_book(more_features: [Feature] = []) -> Phrasebook {
   }
 }
 
-fn offered(phrase: Str) -> Text { sale_book().parse(phrase).readings.map(show).join(" / ") }
+fn offered(phrase: Str) -> Text { readings_in(sale_book(), phrase) }
 
 test offered {
   "2 bed flat for sale in Camden" => "bedrooms=2 flat in:Camden ?<sale>"

@@ -3,7 +3,7 @@
 import /homesearch { Phrasebook }
 import /src/settings { Settings }
 import /src/vocabulary { Feature }
-import ./portal { places, show }
+import ./portal { best_in, places, readings_in, show }
 
 const features: List<Feature> = [
   Feature {
@@ -26,7 +26,7 @@ pub fn kinds_book(settings: Settings = Settings {}) -> Phrasebook {
   Phrasebook.new(places, features, settings) catch e { panic("{e}") }
 }
 
-fn first(phrase: Str) -> Text { show(kinds_book().parse(phrase).readings[0]) }
+fn first(phrase: Str) -> Text { best_in(kinds_book(), phrase) }
 
 test first {
   "flats, houses, bungalows"                      => "(flat|house|bungalow)"
@@ -41,7 +41,7 @@ test first {
   "3 bed house or 2 bed flat, studio"             => "(bedrooms=3 house|bedrooms=2 flat|studio)"
 }
 
-fn offered(phrase: Str) -> Text { kinds_book().parse(phrase).readings.map(show).join(" / ") }
+fn offered(phrase: Str) -> Text { readings_in(kinds_book(), phrase) }
 
 test offered {
   "2 bed flats and houses in Kew under 450k" => "bedrooms=2 (flat|house) in:Kew price<=449999 / bedrooms=2 flat house in:Kew price<=449999"

@@ -6,13 +6,13 @@ import /src/readings { Reading }
 import /src/settings { Settings }
 import /src/spans { Span }
 import /src/vocabulary { Feature, Place }
-import ./portal { show }
+import ./portal { best_in, show, show_all }
 
 fn feature(name: Text, group: Text? = none) -> Feature {
   Feature { id: name.replace(" ", ""), name, aliases: ["{name}s"], group, is_kind: group == "type" }
 }
 
-fn book(settings: Settings = Settings {}) -> Phrasebook {
+fn lists_book(settings: Settings = Settings {}) -> Phrasebook {
   places = ["Leeds", "Kew"].map(name => Place { id: name, name })
   features = ["flat", "house"].map(name => feature(name, "type"))
     + ["garden", "balcony"].map(name => feature(name, "outside"))
@@ -22,9 +22,9 @@ fn book(settings: Settings = Settings {}) -> Phrasebook {
   Phrasebook.new(places, features, settings) catch e { panic("{e}") }
 }
 
-fn best(phrase: Str) -> Text { show(book().parse(phrase).readings[0]) }
+fn likeliest(phrase: Str) -> Text { best_in(lists_book(), phrase) }
 
-test best {
+test likeliest {
   "no ground floor, basement or leasehold"                          => "-floor=0 -basement -leasehold"
   "no auctions, new builds, leasehold, or ground floor, under 400k" => "-auction -newbuild -leasehold -floor=0 price<=399999"
   "excluding new builds, retirement and shared ownership"           => "-newbuild -retirement -sharedownership"
@@ -35,43 +35,43 @@ test best {
 
 test "floors that describe a kind are one entry" {
   low_flats = "(-floor=0 -floor=1|-flat)"
-  expect best("no ground or first floor flats, auctions or leasehold")
+  expect likeliest("no ground or first floor flats, auctions or leasehold")
     == "{low_flats} -auction -leasehold"
-  expect best("no auctions, leasehold or ground or first floor flats")
+  expect likeliest("no auctions, leasehold or ground or first floor flats")
     == "-auction -leasehold {low_flats}"
-  expect best("no auctions, ground or first floor flats, garden") == "-auction {low_flats} garden"
-  expect best("excluding auctions, ground and first floor flats") == "-auction {low_flats}"
-  expect best("no auctions, ground, first or second floor flats or leasehold")
+  expect likeliest("no auctions, ground or first floor flats, garden")
+    == "-auction {low_flats} garden"
+  expect likeliest("excluding auctions, ground and first floor flats") == "-auction {low_flats}"
+  expect likeliest("no auctions, ground, first or second floor flats or leasehold")
     == "-auction (-floor=0 -floor=1 -floor=2|-flat) -leasehold"
 
   // With no comma before them, they end no list.
-  expect best("no garden or ground or first floor flats") == "(-garden -floor=0 -floor=1|-flat)"
+  expect likeliest("no garden or ground or first floor flats")
+    == "(-garden -floor=0 -floor=1|-flat)"
 
   // Two floors that don't share their unit are two entries.
-  expect best("no auctions, ground floor or first floor flats")
+  expect likeliest("no auctions, ground floor or first floor flats")
     == "-auction -floor=0 (-floor=1|-flat)"
 }
 
 test "each entry is read as if it had a no of its own" {
-  expect best("avoid ground and first floor") == "-floor=0 -floor=1"
-  expect best("no auctions, leasehold or flats without a lift")
+  expect likeliest("avoid ground and first floor") == "-floor=0 -floor=1"
+  expect likeliest("no auctions, leasehold or flats without a lift")
     == "-auction -leasehold (-flat|lift)"
-  expect best("no auctions, leasehold or basement or retirement villages")
+  expect likeliest("no auctions, leasehold or basement or retirement villages")
     == "-auction -leasehold -basement -retirement ?<villages>"
-  expect best("(avoid auctions and leasehold) or garden") == "(-auction -leasehold|garden)"
-  expect best("auction, no leasehold, auctions or basement")
+  expect likeliest("(avoid auctions and leasehold) or garden") == "(-auction -leasehold|garden)"
+  expect likeliest("auction, no leasehold, auctions or basement")
     == "auction -leasehold -auction -basement !contradiction"
 }
 
 test "an entry's span has just its own words" {
   phrase = "no auctions, a basement flat, or leasehold homes"
-  expect book().parse(phrase).readings[0].wishes.map(wish => "{wish.span.text_in(phrase)}")
+  expect lists_book().parse(phrase).readings[0].wishes.map(wish => "{wish.span.text_in(phrase)}")
     == ["no auctions", "basement flat", "leasehold"]
 }
 
-fn first_two(phrase: Str) -> Text {
-  book().parse(phrase).readings.first_items(2).map(show).join(" / ")
-}
+fn first_two(phrase: Str) -> Text { show_all(lists_book().parse(phrase).readings.first_items(2)) }
 
 test first_two {
   "3 bed in Leeds, no new builds, retirement homes or shared ownership" => "bedrooms=3 in:Leeds -newbuild -retirement -sharedownership / bedrooms=3 in:Leeds -newbuild (retirement|sharedownership)"
@@ -82,10 +82,10 @@ test first_two {
 }
 
 test "other wordings are no list" {
-  expect best("no new builds, 2 or 3 bed") == "-newbuild (bedrooms=2|bedrooms=3)"
-  expect best("no new builds, with lift or parking") == "-newbuild (lift|parking)"
-  expect best("no new builds; lift or parking") == "-newbuild (lift|parking)"
-  expect best("no basement flats or houses") == "(-basement|-flat) -house"
+  expect likeliest("no new builds, 2 or 3 bed") == "-newbuild (bedrooms=2|bedrooms=3)"
+  expect likeliest("no new builds, with lift or parking") == "-newbuild (lift|parking)"
+  expect likeliest("no new builds; lift or parking") == "-newbuild (lift|parking)"
+  expect likeliest("no basement flats or houses") == "(-basement|-flat) -house"
 
   for phrase in [
     "no auctions, either lift or parking",
@@ -106,46 +106,46 @@ test "other wordings are no list" {
     "avoid auctions, lift",
     "avoid auctions plus lift",
   ] {
-    expect book().parse(phrase).readings[0].filters() == filters_without_lists(phrase)
+    expect lists_book().parse(phrase).readings[0].filters() == filters_without_lists(phrase)
   }
 }
 
 test "a word that asks for something ends a list" {
   asks = each("need", "I want", "we'd like", "would like", "looking for", "show me", "find")
-  expect best("no auctions, {asks} a lift or parking") == "-auction (lift|parking)"
-  expect best("avoid auctions and {asks} a lift") == "-auction lift"
-  expect best("no flats on the ground floor, {asks} first or second floor")
+  expect likeliest("no auctions, {asks} a lift or parking") == "-auction (lift|parking)"
+  expect likeliest("avoid auctions and {asks} a lift") == "-auction lift"
+  expect likeliest("no flats on the ground floor, {asks} first or second floor")
     == "(-flat|-floor=0) (floor=1|floor=2)"
 }
 
 test "a choice beside a list takes none of its entries" {
-  expect best("No auctions, leasehold or garden with lift or balcony")
+  expect likeliest("No auctions, leasehold or garden with lift or balcony")
     == "-auction -leasehold -garden (lift|balcony)"
-  expect best("avoid garden and leasehold with lift or balcony")
+  expect likeliest("avoid garden and leasehold with lift or balcony")
     == "-garden -leasehold (lift|balcony)"
-  expect best("no auctions, leasehold or garden or basement with lift or balcony")
+  expect likeliest("no auctions, leasehold or garden or basement with lift or balcony")
     == "-auction -leasehold -garden -basement (lift|balcony)"
-  expect best("flat with garden or house with no balcony, leasehold or auctions")
+  expect likeliest("flat with garden or house with no balcony, leasehold or auctions")
     == "(flat garden|house) -balcony -leasehold -auction"
 }
 
 test "a list may still be part of an option" {
-  expect book()
+  expect lists_book()
     .parse("flat or house excluding auctions and leasehold").readings
     .map(show)
     .has("(flat|house -auction -leasehold)")
-  expect best("garden or no auctions, leasehold or basement")
+  expect likeliest("garden or no auctions, leasehold or basement")
     == "(garden|-auction) -leasehold -basement"
-  expect best("no auctions, leasehold or garden or no lift")
+  expect likeliest("no auctions, leasehold or garden or no lift")
     == "-auction -leasehold (-garden|-lift)"
 }
 
 test "a change to one entry leaves the others refused" {
   phrase = "3 bed in Leeds, no new builds, retirement homes or shared ownership"
-  garden = book().parse("garden").readings[0].wishes[0].filter
-  expect best(book().rewrite(phrase, 0, :remove(2)))
+  garden = lists_book().parse("garden").readings[0].wishes[0].filter
+  expect likeliest(lists_book().rewrite(phrase, 0, :remove(2)))
     == "bedrooms=3 in:Leeds -retirement -sharedownership"
-  expect best(book().rewrite(phrase, 0, :replace(3, garden)))
+  expect likeliest(lists_book().rewrite(phrase, 0, :replace(3, garden)))
     == "bedrooms=3 in:Leeds -newbuild garden -sharedownership"
 }
 
@@ -263,7 +263,7 @@ fn filters_without(phrase: Str, lists: [Listing]) -> List<Filter> {
 fn filters_without_exclusions(phrase: Str) -> List<Filter> {
   var plain: Text = phrase
   for word in ["excluding", "except", "avoid", "Avoid"] { plain = plain.replace(word, "no") }
-  book().parse(plain).readings[0].filters()
+  lists_book().parse(plain).readings[0].filters()
 }
 
 const openings: List<Text> = ["", "3 bed in Leeds, ", "lift or parking and ", "cosy ", "no lift, "]
@@ -286,7 +286,7 @@ test "a list has a reading that turns away the homes that fit any entry, and no 
   before = openings[opening % openings.size]
   phrase = before + list.words() + endings[ending % endings.size]
   span = Span { start: before.size, end: before.size + list.words().size }
-  readings = book(Settings { max_readings: 2 }).parse(phrase).readings
+  readings = lists_book(Settings { max_readings: 2 }).parse(phrase).readings
 
   // The two are one reading where the "no" would have reached every entry anyway.
   refusing = readings.find_where(reading => list.is_refused_by(reading, span))
@@ -315,7 +315,7 @@ test "a list is refused whole when a choice follows it" (
   first: Wanted,
   second: Wanted,
 ) {
-  phrasebook = book()
+  phrasebook = lists_book()
   ends_in_kind = list.entries.last()?.group == "type"
   for link in [" with ", " and ", " plus ", " must have ", ", with ", " but ", " "] {
     // These make the choice a part of the last entry, as its kind or its description.
@@ -333,7 +333,7 @@ test "a list is refused whole when a choice comes before it" (
   first: Wanted,
   second: Wanted,
 ) {
-  phrasebook = book()
+  phrasebook = lists_book()
   for link in [" with ", " and ", ", ", " but ", " "] {
     expect phrasebook.parse("{first.words} or {second.words}{link}{list.words()}").readings
       .any(reading => list.is_read_with_choice(reading, [[first], [second]]))
@@ -357,13 +357,13 @@ test "both readings are offered, however many lists and other doubts there are" 
     phrase.add("{one.words()}; ")
   }
 
-  readings = book(Settings { max_readings: 3 }).parse(phrase).readings
+  readings = lists_book(Settings { max_readings: 3 }).parse(phrase).readings
   expect readings.any(reading => spans.all(((one, span)) => one.is_refused_by(reading, span)))
   expect readings.any(reading => reading.filters() == filters_without(phrase, [list, other]))
 }
 
 test "removing or replacing one entry leaves the rest refused" (list: DrawnList, at: u8) {
-  phrasebook = book()
+  phrasebook = lists_book()
   whole = Span { start: 0, end: list.words().size }
   position = phrasebook.parse(list.words()).readings
       .find_where(reading => list.is_refused_by(reading, whole))

@@ -55,16 +55,26 @@ pub fn book(settings: Settings = Settings {}) -> Phrasebook {
 
 pub fn reading_of(phrase: Str) -> Reading { book().parse(phrase).readings[0] }
 
+pub fn best(phrase: Str) -> Text { best_in(book(), phrase) }
+
+pub fn readings(phrase: Str) -> Text { readings_in(book(), phrase) }
+
 // Shows the likeliest reading.
-pub fn best(phrase: Str) -> Text { show(reading_of(phrase)) }
+pub fn best_in(phrasebook: Phrasebook, phrase: Str) -> Text {
+  show(phrasebook.parse(phrase).readings[0])
+}
 
 // Shows every reading, with / between them.
-pub fn readings(phrase: Str) -> Text { book().parse(phrase).readings.map(show).join(" / ") }
+pub fn readings_in(phrasebook: Phrasebook, phrase: Str) -> Text {
+  show_all(phrasebook.parse(phrase).readings)
+}
 
 // Returns the filters of every reading.
 pub fn filters_offered(phrase: Str) -> List<List<Filter>> {
   book().parse(phrase).readings.map(reading => reading.filters())
 }
+
+pub fn show_all(all_readings: [Reading]) -> Text { all_readings.map(show).join(" / ") }
 
 // Shows the filters and then the problems, with spaces between them.
 pub fn show(reading: Reading) -> Text {

@@ -7,9 +7,9 @@ import /src/settings { Settings }
 import /src/spans { Span }
 import /src/vocabulary { Feature, Place }
 import ./conflicts { words_at }
-import ./portal { show }
+import ./portal { best_in, readings_in, show }
 
-fn book(names_kinds: Bool = true) -> Phrasebook {
+fn refusals_book(names_kinds: Bool = true) -> Phrasebook {
   places = ["Camden", "Kew"].map(name => Place { id: name, name })
   kinds = ["flat", "house"].map(name => Feature {
     id: name,
@@ -22,7 +22,7 @@ fn book(names_kinds: Bool = true) -> Phrasebook {
   Phrasebook.new(places, kinds + others, Settings {}) catch e { panic("{e}") }
 }
 
-fn refusals(phrase: Str) -> Text { book().parse(phrase).readings.map(show).join(" / ") }
+fn refusals(phrase: Str) -> Text { readings_in(refusals_book(), phrase) }
 
 test refusals {
   "3 bed in Camden, no ground floor flats" => "bedrooms=3 in:Camden (-floor=0|-flat) / bedrooms=3 in:Camden -floor=0 flat"
@@ -30,9 +30,9 @@ test refusals {
   "no flats without a lift"                => "(-flat|lift) / -flat -lift"
 }
 
-fn best(phrase: Str) -> Text { show(book().parse(phrase).readings[0]) }
+fn likeliest(phrase: Str) -> Text { best_in(refusals_book(), phrase) }
 
-test best {
+test likeliest {
   "no ground floor or basement flats in Kew"                 => "(-floor=0 -basement|-flat) in:Kew"
   "no flats on the ground or first floor"                    => "(-flat|-floor=0 -floor=1)"
   "no 2/3 bed houses"                                        => "(-bedrooms=2 -bedrooms=3|-house)"
@@ -51,23 +51,25 @@ test "a list of floors is one description" {
     .starts_with("(-flat|-floor=0 -floor=1 -floor=2) / -flat (floor=0|floor=1|floor=2)")
   expect refusals("no ground, first or second floor flats")
     .starts_with("(-floor=0 -floor=1 -floor=2|-flat) / -floor=0 -floor=1 -floor=2 flat")
-  expect best("no ground, first and second floor flats") == "(-floor=0 -floor=1 -floor=2|-flat)"
-  expect best("avoid flats on the ground and first floor") == "(-flat|-floor=0 -floor=1)"
+  expect likeliest("no ground, first and second floor flats")
+    == "(-floor=0 -floor=1 -floor=2|-flat)"
+  expect likeliest("avoid flats on the ground and first floor") == "(-flat|-floor=0 -floor=1)"
 }
 
 test "a refusal and an or" {
-  expect best("no basement flats or houses") == "(-basement|-flat) -house"
-  expect best("no basement flats or 2 bed houses") == "(-basement|-flat) (-bedrooms=2|-house)"
-  expect best("no basement flats or flats without a lift") == "(-basement|-flat) (-flat|lift)"
-  expect best("no basement flats or maisonettes") == "(-basement|-flat) ?<or maisonettes>"
-  expect best("no basement flats or under 300k") == "(-basement|-flat|price<=299999)"
-  expect best("garden or no basement flats in Kew") == "(garden|-basement|-flat) in:Kew"
-  expect best("(no basement flats) or garden") == "(-basement|-flat|garden)"
+  expect likeliest("no basement flats or houses") == "(-basement|-flat) -house"
+  expect likeliest("no basement flats or 2 bed houses") == "(-basement|-flat) (-bedrooms=2|-house)"
+  expect likeliest("no basement flats or flats without a lift") == "(-basement|-flat) (-flat|lift)"
+  expect likeliest("no basement flats or maisonettes") == "(-basement|-flat) ?<or maisonettes>"
+  expect likeliest("no basement flats or under 300k") == "(-basement|-flat|price<=299999)"
+  expect likeliest("garden or no basement flats in Kew") == "(garden|-basement|-flat) in:Kew"
+  expect likeliest("(no basement flats) or garden") == "(-basement|-flat|garden)"
 }
 
 test "the reading with no refusals is second, however many others there are" {
   phrase = "no cosy garden, ".repeat(20) + "no basement flats, no houses with a lift"
-  expect book().parse(phrase).readings[1] == book(names_kinds: false).parse(phrase).readings[0]
+  expect refusals_book().parse(phrase).readings[1]
+    == refusals_book(names_kinds: false).parse(phrase).readings[0]
 }
 
 test "any other wording is read as if there were no kinds" {
@@ -105,21 +107,22 @@ test "any other wording is read as if there were no kinds" {
     "(2 bed and no basement flats) or house",
     "no garden without a lift",
   ] {
-    expect book().parse(phrase) == book(names_kinds: false).parse(phrase)
+    expect refusals_book().parse(phrase) == refusals_book(names_kinds: false).parse(phrase)
   }
 }
 
 test "a portal that names no kinds has no refusals" {
-  parsed = book(names_kinds: false).parse("3 bed in Camden, no ground floor flats")
+  parsed = refusals_book(names_kinds: false).parse("3 bed in Camden, no ground floor flats")
   expect parsed.readings.map(show) == ["bedrooms=3 in:Camden -floor=0 flat"]
 }
 
 test "a refusal is one filter to change" {
   phrase = "3 bed in Camden, no ground floor flats"
-  two_beds = book().parse("2 bed").readings[0].wishes[0].filter
-  expect book().parse(phrase).readings[0].wishes[2].span.text_in(phrase) == "no ground floor flats"
-  expect book().rewrite(phrase, 0, :remove(2)) == "3 bed in Camden"
-  expect book().rewrite(phrase, 0, :replace(0, two_beds))
+  two_beds = refusals_book().parse("2 bed").readings[0].wishes[0].filter
+  expect refusals_book().parse(phrase).readings[0].wishes[2].span.text_in(phrase)
+    == "no ground floor flats"
+  expect refusals_book().rewrite(phrase, 0, :remove(2)) == "3 bed in Camden"
+  expect refusals_book().rewrite(phrase, 0, :replace(0, two_beds))
     == "2 bed in Camden, no ground floor flats"
 }
 
@@ -236,18 +239,18 @@ test "a refusal turns away the homes that are both, and no others" (
 ) {
   before = openings[opening % openings.size]
   phrase = before + refusal.words() + endings[ending % endings.size]
-  readings = book().parse(phrase).readings
+  readings = refusals_book().parse(phrase).readings
 
   span = Span { start: before.size, end: before.size + refusal.words().size }
   expect readings[0].wishes.any(wish => {
     wish.span == span and homes.all(home => home.passes(wish.filter) != refusal.is_of(home))
   })
 
-  word_at_a_time = book(names_kinds: false).parse(phrase).readings[0]
+  word_at_a_time = refusals_book(names_kinds: false).parse(phrase).readings[0]
   if refusal.begins_list(endings[ending % endings.size]) {
     // The list's other reading comes second. Two commas make no list, and nor does "no" with "and".
     no_list = phrase.replace(",", ",,").replace("avoid", "no")
-    expect readings[1].filters() == book().parse(no_list).readings[0].filters()
+    expect readings[1].filters() == refusals_book().parse(no_list).readings[0].filters()
     expect readings[2..].has(word_at_a_time)
   } else {
     expect readings[1] == word_at_a_time
@@ -279,7 +282,7 @@ test "refusing flats on a list of floors turns away those flats, and no others" 
 
   before = openings[opening % openings.size]
   words = "{noes[no % noes.size]} {each("flat on {floors}", "{floors} flat")}"
-  reading = book().parse(before + words + endings[ending % endings.size]).readings[0]
+  reading = refusals_book().parse(before + words + endings[ending % endings.size]).readings[0]
 
   span = Span { start: before.size, end: before.size + words.size }
   wish = reading.wishes.first_where(wish => wish.span == span) else panic("no filter has the span")
@@ -297,7 +300,7 @@ test "a phrase with a refusal reads back after any change" (
   ending: u8,
   position: u8,
 ) {
-  phrasebook = book()
+  phrasebook = refusals_book()
   phrase = openings[opening % openings.size] + refusal.words() + endings[ending % endings.size]
   readings = phrasebook.parse(phrase).readings
   before = readings[position % readings.size]
@@ -321,7 +324,7 @@ test "a phrase with a refusal reads back after any change" (
 
 // Shows each problem with the words that it points to.
 fn problems(phrase: Str) -> Text {
-  shown = book().parse(phrase).readings[0].problems.map(problem => match problem {
+  shown = refusals_book().parse(phrase).readings[0].problems.map(problem => match problem {
     :contradiction(spans) => "none: {words_at(spans, phrase)}"
     :impossible_part(spans) => "part: {words_at(spans, phrase)}"
     :unrecognized(words, _) => "unknown: {words}"
@@ -347,8 +350,8 @@ test problems {
 }
 
 test "asking for flats and refusing some of them keeps each filter" {
-  expect best("flat, no ground floor flats") == "flat (-floor=0|-flat)"
-  expect best("ground floor flat, no ground floor flats")
+  expect likeliest("flat, no ground floor flats") == "flat (-floor=0|-flat)"
+  expect likeliest("ground floor flat, no ground floor flats")
     == "floor=0 flat (-floor=0|-flat) !contradiction"
 }
 
@@ -358,7 +361,7 @@ test "a contradiction is shown just if every home that's asked for is refused" (
 ) {
   wishes = wanted.map(detail => detail.after else detail.before else "").join(" or ")
   for asked in ["flat", "flat; {wishes}"] {
-    reading = book().parse("{asked}; {refusal.words()}").readings[0]
+    reading = refusals_book().parse("{asked}; {refusal.words()}").readings[0]
     is_possible = homes.any(home => reading.wishes.all(wish => home.passes(wish.filter)))
     expect reading.problems.any(problem => problem is :contradiction(_)) == not is_possible
     if is_possible and asked == "flat" { expect reading.problems.is_empty() }
