@@ -1,11 +1,12 @@
 // Lists of things to rule out, as in "no new builds, retirement homes or shared ownership".
 
 import /homesearch { Phrasebook }
-import /src/filters { Condition, Filter }
+import /src/filters { Filter }
 import /src/readings { Reading }
 import /src/settings { Settings }
 import /src/spans { Span }
 import /src/vocabulary { Feature, Place }
+import ./home_model { Home }
 import ./portal { best_in, show, show_all }
 
 fn feature(name: Text, group: Text? = none) -> Feature {
@@ -149,9 +150,7 @@ test "a change to one entry leaves the others refused" {
     == "bedrooms=3 in:Leeds -newbuild garden -sharedownership"
 }
 
-// A world that's small enough to try every home in. `features` includes the kind.
-data Home { floor: Int, features: List<Text> }
-
+// Each floor and kind, with each mixture of four features.
 const homes: List<Home> = List.filled_by(144, n => Home {
   floor: n % 3,
   features: [["flat", "house", "boat"][n / 3 % 3]]
@@ -159,21 +158,6 @@ const homes: List<Home> = List.filled_by(144, n => Home {
       if (n / 9) & bit != 0 { "{id}" } else { none }
     }),
 })
-
-fn Home.meets(self, condition: Condition) -> Bool {
-  condition.is_negated != match condition.quality {
-    :feature(id) => @features.has(id)
-    :limit(:floor, range) => range.has(@floor)
-    else => panic("no list here is about that")
-  }
-}
-
-fn Home.passes(self, filter: Filter) -> Bool {
-  match filter {
-    :one(condition) => @meets(condition)
-    :any_of(options) => options.any(option => option.all(condition => @meets(condition)))
-  }
-}
 
 table Entry         | words: Str            | group: Str? {
   garden            | "a garden"            | "outside"
@@ -188,13 +172,13 @@ table Entry         | words: Str            | group: Str? {
   first_floor_house | "1st floor houses"    | none
 }
 
-fn Home.fits(self, entry: Entry) -> Bool {
-  match entry {
-    :garden | :balcony | :flat | :house | :auction | :leasehold => @features.has(entry.name)
-    :ground => @floor == 0
-    :high => @floor > 1
-    :garden_flat => @features.has("garden") and @features.has("flat")
-    :first_floor_house => @floor == 1 and @features.has("house")
+fn Entry.describes(self, home: Home) -> Bool {
+  match self {
+    :garden | :balcony | :flat | :house | :auction | :leasehold => home.features.has(@name)
+    :ground => home.floor == 0
+    :high => home.floor > 1
+    :garden_flat => home.features.has("garden") and home.features.has("flat")
+    :first_floor_house => home.floor == 1 and home.features.has("house")
   }
 }
 
@@ -238,7 +222,7 @@ fn Listing.is_refused_by(self, reading: Reading, span: Span) -> Bool {
   wishes = reading.wishes.filter(wish => span.covers(wish.span))
   reading.terms.all(term => term.role is not :unrecognized or not span.covers(term.span))
     and homes.all(home => {
-      wishes.all(wish => home.passes(wish.filter)) != @entries.any(entry => home.fits(entry))
+      wishes.all(wish => home.passes(wish.filter)) != @entries.any(entry => entry.describes(home))
     })
 }
 
@@ -300,8 +284,8 @@ test "a list has a reading that turns away the homes that fit any entry, and no 
 fn Listing.is_read_with_choice(self, reading: Reading, options: [List<Entry>]) -> Bool {
   filters = reading.filters()
   reading.unrecognized_words().is_empty() and homes.all(home => {
-    is_wanted = options.any(option => option.all(entry => home.fits(entry)))
-      and not @entries.any(entry => home.fits(entry))
+    is_wanted = options.any(option => option.all(entry => entry.describes(home)))
+      and not @entries.any(entry => entry.describes(home))
 
     filters.all(filter => home.passes(filter)) == is_wanted
   })
@@ -376,7 +360,7 @@ test "removing or replacing one entry leaves the rest refused" (list: DrawnList,
   removed = phrasebook.parse(phrasebook.rewrite(list.words(), position, :remove(changed)))
   replaced = phrasebook.parse(phrasebook.rewrite(list.words(), position, :replace(changed, garden)))
   for home in homes {
-    fits_none = not rest.any(entry => home.fits(entry))
+    fits_none = not rest.any(entry => entry.describes(home))
     expect removed.readings[0].filters().all(filter => home.passes(filter)) == fits_none
     expect replaced.readings[0].filters().all(filter => home.passes(filter))
       == (fits_none and home.features.has("garden"))

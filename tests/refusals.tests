@@ -1,12 +1,13 @@
 // Refusing some homes of a kind, as in "no ground floor flats".
 
 import /homesearch { Phrasebook }
-import /src/filters { Condition, Filter }
+import /src/filters { Filter }
 import /src/rewriter { Change }
 import /src/settings { Settings }
 import /src/spans { Span }
 import /src/vocabulary { Feature, Place }
 import ./conflicts { words_at }
+import ./home_model { Home }
 import ./portal { best_in, readings_in, show }
 
 fn refusals_book(names_kinds: Bool = true) -> Phrasebook {
@@ -126,32 +127,13 @@ test "a refusal is one filter to change" {
     == "2 bed in Camden, no ground floor flats"
 }
 
-// A world that's small enough to try every home in.
-data Home { kind: Text, floor: Int, beds: Int, has_garden: Bool, has_lift: Bool }
-
-const homes: List<Home> = List.filled_by(96, n => Home {
-  kind: ["flat", "house", "boat"][n % 3],
-  floor: n / 3 % 4,
-  beds: 1 + n / 12 % 2,
-  has_garden: n / 24 % 2 == 1,
-  has_lift: n / 48 == 1,
+// Each floor, count of bedrooms and kind, with and without a garden and a lift.
+const homes: List<Home> = List.filled_by(96, n => {
+  var features: List<Text> = [["flat", "house", "boat"][n % 3]]
+  if n / 24 % 2 == 1 { features.push("garden") }
+  if n / 48 == 1 { features.push("lift") }
+  Home { floor: n / 3 % 4, beds: 1 + n / 12 % 2, features }
 })
-
-fn Home.meets(self, condition: Condition) -> Bool {
-  condition.is_negated != match condition.quality {
-    :feature(id) => id == @kind or (id == "garden" and @has_garden) or (id == "lift" and @has_lift)
-    :limit(:floor, range) => range.has(@floor)
-    :limit(:bedrooms, range) => range.has(@beds)
-    else => panic("no refusal here is about that")
-  }
-}
-
-fn Home.passes(self, filter: Filter) -> Bool {
-  match filter {
-    :one(condition) => @meets(condition)
-    :any_of(options) => options.any(option => option.all(condition => @meets(condition)))
-  }
-}
 
 // How each part of a description is typed before a kind and after one, if it can be.
 table Detail     | before: Str?          | after: Str? {
@@ -165,16 +147,16 @@ table Detail     | before: Str?          | after: Str? {
   no_lift        | none                  | "without a lift"
 }
 
-fn Home.fits(self, detail: Detail) -> Bool {
-  match detail {
-    :ground => @floor == 0
-    :low => @floor <= 1
-    :high => @floor > 2
-    :two_beds => @beds == 2
-    :garden => @has_garden
-    :garden_or_lift => @has_garden or @has_lift
-    :no_garden => not @has_garden
-    :no_lift => not @has_lift
+fn Detail.describes(self, home: Home) -> Bool {
+  match self {
+    :ground => home.floor == 0
+    :low => home.floor <= 1
+    :high => home.floor > 2
+    :two_beds => home.beds == 2
+    :garden => home.features.has("garden")
+    :garden_or_lift => home.features.has("garden") or home.features.has("lift")
+    :no_garden => not home.features.has("garden")
+    :no_lift => not home.features.has("lift")
   }
 }
 
@@ -203,7 +185,7 @@ fn Refusal.words(self) -> Text {
 }
 
 fn Refusal.is_of(self, home: Home) -> Bool {
-  home.kind == @kind() and @details.any(detail => home.fits(detail))
+  home.features.has(@kind()) and @details.any(detail => detail.describes(home))
 }
 
 fn Refusal.begins_list(self, ending: Str) -> Bool {
@@ -288,7 +270,7 @@ test "refusing flats on a list of floors turns away those flats, and no others" 
   wish = reading.wishes.first_where(wish => wish.span == span) else panic("no filter has the span")
   expect reading.terms.all(term => term.role is not :unrecognized or not span.covers(term.span))
   for home in homes {
-    is_refused = home.kind == "flat" and listed.any(one => one.floor % 4 == home.floor)
+    is_refused = home.features.has("flat") and listed.any(one => one.floor % 4 == home.floor)
     expect home.passes(wish.filter) != is_refused
   }
 }
