@@ -1,8 +1,8 @@
 // "With no", "that isn't" and the like, after a refused kind of home.
 
 import ./generated { Jumble, phrase_for }
-import ./isnt { denials }
 import ./portal { best, filters_offered, reading_of, readings }
+import ./word_lists { denials }
 
 fn absences(phrase: Str) -> Text { best(phrase) }
 

@@ -4,9 +4,8 @@ import /homesearch { Phrasebook }
 import /src/settings { Settings }
 import /src/vocabulary { Feature }
 import ./generated { Jumble, phrase_for }
-import ./isnt { denials }
 import ./portal { best, book, features, filters_offered, places, readings, show }
-import ./softeners { leading }
+import ./word_lists { denials, leading }
 
 fn goes_on(phrase: Str) -> Text { best(phrase) }
 

@@ -1,5 +1,4 @@
-import /src/spans { Span }
-import ./portal { best, reading_of }
+import ./portal { best, reading_of, words_at }
 
 // Shows each conflict with the words that it points to.
 fn conflicts(phrase: Str) -> Text {
@@ -10,10 +9,6 @@ fn conflicts(phrase: Str) -> Text {
   })
 
   shown.join("; ")
-}
-
-pub fn words_at(spans: [Span], phrase: Str) -> Text {
-  spans.map(span => span.text_in(phrase)).join(" + ")
 }
 
 test conflicts {

@@ -4,8 +4,8 @@ import /homesearch { Phrasebook }
 import /src/settings { Settings }
 import /src/vocabulary { Feature }
 import ./generated { Jumble, phrase_for }
-import ./isnt { denials }
 import ./portal { best, features, reading_of, show }
+import ./word_lists { denials }
 
 fn dismissed(phrase: Str) -> Text { best(phrase) }
 

@@ -3,7 +3,7 @@
 import /src/readings { Reading }
 import ./generated { Jumble, phrase_for }
 import ./portal { best, book, reading_of }
-import ./softeners { leading, trailing }
+import ./word_lists { leading, trailing }
 
 table Word    | text: Str {
   feature     | "lift"

@@ -4,16 +4,7 @@ import /homesearch { Phrasebook }
 import /src/settings { Settings }
 import /src/vocabulary { Feature, Place }
 import ./generated { Jumble, phrase_for }
-import ./portal { book, features, places, readings_in, show }
-
-const sale = Place { id: "Sale", name: "Sale" }
-const sale_moor = Place { id: "SaleMoor", name: "Sale Moor" }
-
-pub fn sale_book(more_features: [Feature] = []) -> Phrasebook {
-  Phrasebook.new(places + [sale, sale_moor], features + more_features, Settings {}) catch e {
-    panic("{e}")
-  }
-}
+import ./portal { book, features, places, readings_in, sale, sale_book, show }
 
 fn offered(phrase: Str) -> Text { readings_in(sale_book(), phrase) }
 

@@ -5,6 +5,7 @@ import /src/settings { Settings }
 import /src/vocabulary { Feature }
 import ./generated { Jumble, phrase_for }
 import ./portal { best, filters_offered, readings, show }
+import ./word_lists { denials }
 
 fn isnt(phrase: Str) -> Text { best(phrase) }
 
@@ -16,14 +17,6 @@ test isnt {
   "isn't not leasehold"                 => "leasehold"
   "don't need a garden"                 => "?<don't need a garden>"
 }
-
-// Each is also spelled out, and typed with each apostrophe or with none.
-pub const denials: List<Text> = [
-  "isn't", "aren't", "doesn't have", "don't have", "hasn't got", "haven't got",
-].flat_map(
-  words => Set.of(["n't", "n’t", "nt", " not"].map(not_word => words.replace("n't", not_word)))
-    .keys()
-)
 
 test "each wording of isn't reads just as not does, wherever it stands" (
   before: Jumble,

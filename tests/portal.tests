@@ -4,6 +4,7 @@ import /homesearch { Phrasebook }
 import /src/filters { Condition, Filter }
 import /src/settings { Settings }
 import /src/readings { Problem, Reading, Wish }
+import /src/spans { Span }
 import /src/vocabulary { Feature, Place }
 
 pub const places: List<Place> = [
@@ -53,6 +54,16 @@ pub fn book(settings: Settings = Settings {}) -> Phrasebook {
   Phrasebook.new(places, features, settings) catch e { panic("{e}") }
 }
 
+pub const sale = Place { id: "Sale", name: "Sale" }
+const sale_moor = Place { id: "SaleMoor", name: "Sale Moor" }
+
+// The same portal, with two places whose names begin with an everyday word.
+pub fn sale_book(more_features: [Feature] = []) -> Phrasebook {
+  Phrasebook.new(places + [sale, sale_moor], features + more_features, Settings {}) catch e {
+    panic("{e}")
+  }
+}
+
 pub fn reading_of(phrase: Str) -> Reading { book().parse(phrase).readings[0] }
 
 pub fn best(phrase: Str) -> Text { best_in(book(), phrase) }
@@ -79,6 +90,11 @@ pub fn show_all(all_readings: [Reading]) -> Text { all_readings.map(show).join("
 // Shows the filters and then the problems, with spaces between them.
 pub fn show(reading: Reading) -> Text {
   (reading.wishes.map(show_wish) + reading.problems.map(show_problem)).join(" ")
+}
+
+// Shows the words that a problem points to.
+pub fn words_at(spans: [Span], phrase: Str) -> Text {
+  spans.map(span => span.text_in(phrase)).join(" + ")
 }
 
 // One that's only preferred has a ~ before it.

@@ -6,9 +6,8 @@ import /src/rewriter { Change }
 import /src/settings { Settings }
 import /src/spans { Span }
 import /src/vocabulary { Feature, Place }
-import ./conflicts { words_at }
 import ./home_model { Home }
-import ./portal { best_in, readings_in, show }
+import ./portal { best_in, readings_in, show, words_at }
 
 fn refusals_book(names_kinds: Bool = true) -> Phrasebook {
   places = ["Camden", "Kew"].map(name => Place { id: name, name })

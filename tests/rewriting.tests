@@ -1,9 +1,8 @@
 import /src/filters { Condition, Filter, Priority, Request }
 import /src/rewriter { Change, NotFound }
 import /src/settings { Settings }
-import ./for_sale { sale_book }
 import ./generated { FilterSketch, Jumble, Lists, hostile_lists, phrase_for }
-import ./portal { book, features, places, reading_of }
+import ./portal { book, features, places, reading_of, sale_book }
 
 fn filter(phrase: Str) -> Filter { reading_of(phrase).wishes[0].filter }
 

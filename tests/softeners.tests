@@ -3,14 +3,8 @@
 import /homesearch { Phrasebook }
 import /src/settings { Settings }
 import /src/vocabulary { Feature, Place }
-import ./isnt { denials }
 import ./portal { best, features, reading_of, readings, show }
-
-pub const leading: List<Text> = ["ideally", "preferably", "prefer", "would prefer"]
-
-pub const trailing: List<Text> = [
-  "preferred", "optional", "not essential", "if possible", "would be nice", "nice to have", "bonus",
-]
+import ./word_lists { denials, leading, trailing }
 
 test "each softener looks to its own side first, with or without its marks" {
   for shape in ["_", "_:", "(_)"] {

@@ -2,7 +2,7 @@
 
 import ./generated { Jumble, phrase_for }
 import ./portal { best, book, reading_of }
-import ./softeners { trailing }
+import ./word_lists { trailing }
 
 fn looks_ahead(phrase: Str) -> Text { best(phrase) }
 
