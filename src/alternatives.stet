@@ -4,10 +4,8 @@ import ./choices { Choices }
 import ./items { Item, are_true_to, is_kind, respects_barriers }
 import ./likeness { likeness, list_commas }
 import ./pieces { Piece }
+import ./stretches { Stretch }
 import ./vocabulary { Vocabulary }
-
-// The items from `first` to `last`, including both, such as those that one "or" chooses among.
-pub data Stretch { first: Size, last: Size }
 
 // Sets how each item joins the one before it.
 pub fn group_options(vocabulary: Vocabulary, edit items: [Item], edit choices: Choices) {

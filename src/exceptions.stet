@@ -1,6 +1,6 @@
 // Finds where "but" means "except", as it does in "any home but a flat" and "anywhere but Kew".
 
-import ./keywords { Keyword, anywhere_but, keywords, markers }
+import ./keywords { Keyword, anywhere_but, keywords, marker_words }
 import ./lexicon { Match }
 import ./names { after_article, limit_steps_among_names }
 import ./pieces { Step }
@@ -65,7 +65,7 @@ fn leads_to_own_wish(vocabulary: Vocabulary, tokens: [Token], at: Size) -> Bool 
   }
 
   names = vocabulary.places.matches(tokens, next) + vocabulary.features.matches(tokens, next)
-  if markers.longest(tokens, next) is some(marker) and marker.meaning is :leading {
+  if marker_words.longest(tokens, next) is some(marker) and marker.meaning is :leading {
     has_colon = key_at(tokens, marker.end) == ":"
     return names.all(name => name.end < marker.end or (has_colon and name.end == marker.end))
   }

@@ -1,6 +1,6 @@
 // The words that may be neither part of a condition nor reported, in terms that only claims use.
 
-import ./keywords { Keyword, anywhere_but, keywords, markers }
+import ./keywords { Keyword, anywhere_but, keywords, marker_words }
 import ./lexicon { Lexicon, spelling_of }
 import ./tokens { Token }
 
@@ -77,6 +77,9 @@ pub proof fn anywhere_but_is_grammar(words: [Token], keyword: Keyword) {
 }
 
 pub proof fn markers_are_grammar(words: [Token], keyword: Keyword) {
-  claim if markers.means(words, keyword) and not is_never_grammar(keyword) { is_expression(words) }
-  claim if markers.means(words, keyword) and not is_no_softener(keyword) { is_softener(words) }
+  claim if marker_words.means(words, keyword) and not is_never_grammar(keyword) {
+    is_expression(words)
+  }
+
+  claim if marker_words.means(words, keyword) and not is_no_softener(keyword) { is_softener(words) }
 }

@@ -44,7 +44,7 @@ pub table Keyword | needs_a_wish: Bool | means_no: Bool | is_small: Bool {
 const denials = "isn't|aren't|are not|doesn't have|does not have|don't have|do not have"
 const denials_with_got = "hasn't got|has not got|haven't got|have not got"
 
-// A word that may be passed over has to be listed in grammar.stet too.
+// A word that may be passed over has to be in grammar.stet too.
 pub const keywords: OnlyGrammar = Lexicon<Keyword>.of([
   (:filler, "a|an|the|any|i|i'm|i'd|we|we're|we'd|please"),
   (:filler, "for|home|homes|property|properties|somewhere|something|that|is"),
@@ -85,9 +85,9 @@ pub const anywhere_but: OnlyGrammar =
   Lexicon<Keyword>.of([(:negation, "anywhere but|anything but")])
 
 // A marker says how much a wish is wanted, and a leading or trailing one is a softener. These are
-// apart from the other keywords, since one that has no wish to act on is read as if it weren't
-// listed.
-pub const markers: OnlyGrammar = Lexicon<Keyword>.of([
+// apart from the other keywords, since one that has no wish to act on is read as if it were no
+// keyword.
+pub const marker_words: OnlyGrammar = Lexicon<Keyword>.of([
   (:leading, "ideally|preferably|prefer|would prefer"),
   (:trailing, "preferred|optional|if possible|would be nice|nice to have|bonus"),
   (:trailing, after_not("essential")),

@@ -1,11 +1,11 @@
 // Makes one choice of the kinds of home that are listed together, as in "flats and houses".
 
-import ./alternatives { Stretch }
 import ./choices { Choices }
 import ./filters { Condition }
 import ./items { Item, are_true_to, respects_barriers }
 import ./pieces { Piece }
 import ./readings { Ruling }
+import ./stretches { Stretch }
 import ./tokens { Token, key_at, position_of }
 import ./vocabulary { Vocabulary }
 

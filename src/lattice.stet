@@ -7,7 +7,7 @@ import ./grammar { anywhere_but_is_grammar, keywords_are_grammar }
 import ./indifference { steps_after_indifference }
 import ./keywords { Keyword, keywords }
 import ./limits { is_idle_colon, labelling_at, read_radius }
-import ./markers { marker_starts, with_marker, working_markers }
+import ./markers { possible_marker_starts, with_marker, working_markers }
 import ./names
 import ./pieces { Piece, Step }
 import ./spans { are_apart }
@@ -25,7 +25,7 @@ pub fn Lattice.new(vocabulary: Vocabulary, take tokens: List<Token>) -> Lattice 
   claim result.tokens == old tokens
   claim result.is_spelled_by(vocabulary)
 
-  possible = marker_starts(tokens)
+  possible = possible_marker_starts(tokens)
   lattice = Lattice.with_markers(vocabulary, tokens, possible)
   if possible.is_empty() { return lattice }
 
@@ -39,11 +39,11 @@ pub fn Lattice.new(vocabulary: Vocabulary, take tokens: List<Token>) -> Lattice 
   }
 }
 
-// Reads a marker only at the tokens in `markers`.
+// Reads a marker only at the tokens in `marker_starts`.
 fn Lattice.with_markers(
   vocabulary: Vocabulary,
   take tokens: List<Token>,
-  markers: Set<Size>,
+  marker_starts: Set<Size>,
 ) -> Lattice {
   proved require are_apart(tokens.map(token => token.span))
   claim result.tokens == old tokens
@@ -53,8 +53,8 @@ fn Lattice.with_markers(
   var unexplained_from = List.filled(tokens.size + 1, 0)
   var starts_floors = List.filled(tokens.size + 1, false)
   for at in reverse 0..tokens.size {
-    var possible = steps_at(vocabulary, tokens, at, steps, starts_floors, markers)
-    if markers.has(at) { possible = with_marker(tokens, at, possible) }
+    var possible = steps_at(vocabulary, tokens, at, steps, starts_floors, marker_starts)
+    if marker_starts.has(at) { possible = with_marker(tokens, at, possible) }
 
     costs = possible.map(step => unexplained(step, at) + unexplained_from[step.end])
     least = costs.min() else panic("every token has a step")
@@ -173,7 +173,7 @@ fn steps_at(
   at: Size,
   later: [List<Step>],
   starts_floors: [Bool],
-  markers: Set<Size>,
+  marker_starts: Set<Size>,
 ) -> List<Step> {
   claim are_spelled(vocabulary, tokens, at, result)
 
@@ -185,7 +185,7 @@ fn steps_at(
   limits = names.limit_steps_among_names(vocabulary, tokens, at)
   if read_radius(vocabulary.settings, tokens, at) is some(radius) {
     usable = limits.filter(step => step.meaning is :condition(_))
-    return names.steps_after_radius(vocabulary, tokens, radius, markers) + usable + named
+    return names.steps_after_radius(vocabulary, tokens, radius, marker_starts) + usable + named
   }
 
   if not limits.is_empty() {
@@ -197,7 +197,7 @@ fn steps_at(
     }
   }
 
-  grammar = grammar_steps(vocabulary, tokens, at, later, starts_floors, markers)
+  grammar = grammar_steps(vocabulary, tokens, at, later, starts_floors, marker_starts)
   match grammar {
     [] => named + [skip]
     [only] if only.meaning.is_small_word() =>
@@ -217,7 +217,7 @@ fn grammar_steps(
   at: Size,
   later: [List<Step>],
   starts_floors: [Bool],
-  markers: Set<Size>,
+  marker_starts: Set<Size>,
 ) -> List<Step> {
   claim are_spelled(vocabulary, tokens, at, result)
 
@@ -229,12 +229,12 @@ fn grammar_steps(
   if is_sign(tokens, at) { return [] }
 
   match found.meaning {
-    :inside => names.steps_after_inside(vocabulary, tokens, found.end, starts_floors, markers)
-    :near => names.steps_after_preposition(vocabulary, tokens, found.end, :near, markers)
-    :outside => names.steps_away_from(vocabulary, tokens, found.end, :inside, markers)
-    :far => names.steps_away_from(vocabulary, tokens, found.end, :near, markers)
+    :inside => names.steps_after_inside(vocabulary, tokens, found.end, starts_floors, marker_starts)
+    :near => names.steps_after_preposition(vocabulary, tokens, found.end, :near, marker_starts)
+    :outside => names.steps_away_from(vocabulary, tokens, found.end, :inside, marker_starts)
+    :far => names.steps_away_from(vocabulary, tokens, found.end, :near, marker_starts)
     :indifference => steps_after_indifference(vocabulary, later, found.end)
-    :dismissal => panic("it's only listed among the markers")
+    :dismissal => panic("it's only among the marker words")
     // The "not" in "are not overlooked" may begin a name.
     :denial if key_at(tokens, at) == "are" and later[at + 1][0].end > found.end => []
     :negation | :denial => {

@@ -3,7 +3,7 @@
 import ./choices { Choices }
 import ./dismissals { dismiss_wishes }
 import ./grammar { markers_are_grammar }
-import ./keywords { markers }
+import ./keywords { marker_words }
 import ./passes { trial }
 import ./pieces { Meaning, Piece, Step }
 import ./priorities { set_priorities }
@@ -14,10 +14,10 @@ import ./tokens { Token, key_at }
 import ./vocabulary { Vocabulary }
 
 // Returns each token at which a marker may begin. The "required" in "not required" is none.
-pub fn marker_starts(tokens: [Token]) -> Set<Size> {
+pub fn possible_marker_starts(tokens: [Token]) -> Set<Size> {
   var starts = Set<Size>(), at: Size = 0
   while at < tokens.size {
-    found = markers.longest(tokens, at)
+    found = marker_words.longest(tokens, at)
     if found is not none { starts.add(at) }
     at = found?.end else (at + 1)
   }
@@ -32,14 +32,14 @@ pub fn with_marker(tokens: [Token], at: Size, others: [Step]) -> List<Step> {
     if are_spelled(vocabulary, tokens, at, others) { are_spelled(vocabulary, tokens, at, result) }
   }
 
-  found = markers.longest(tokens, at) else return others
+  found = marker_words.longest(tokens, at) else return others
   proof markers_are_grammar(tokens[at..found.end], found.meaning)
 
   meaning: Meaning = match found.meaning {
     :trailing if follows_with_or_and(tokens, at, found.end) => :keyword(:leading)
     :leading | :trailing | :insistence => :keyword(found.meaning)
     :dismissal => :dismissal
-    else => panic("no other keyword is listed as a marker")
+    else => panic("no other keyword is a marker")
   }
 
   marker: List<Step> = [Step { meaning, end: found.end }]

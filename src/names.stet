@@ -80,13 +80,13 @@ fn limit_steps_before_names(
 
 // Reads what follows a word such as "in" or "near", which ends at `at`. If it isn't a listed place,
 // it's taken for an unlisted one, so that "near Garden Lane" doesn't ask for a garden. That ends
-// before any token in `markers`.
+// before any token in `marker_starts`.
 pub fn steps_after_preposition(
   vocabulary: Vocabulary,
   tokens: [Token],
   at: Size,
   distance: Distance,
-  markers: Set<Size>,
+  marker_starts: Set<Size>,
 ) -> List<Step> {
   claim follow_preposition(vocabulary, tokens, at, result)
   claim distance is :inside or every step in result { step.meaning is not :keyword(_) }
@@ -100,7 +100,7 @@ pub fn steps_after_preposition(
 
   if not places.is_empty() { return places }
 
-  end = end_of_unlisted_place(vocabulary, tokens, name_start, markers)
+  end = end_of_unlisted_place(vocabulary, tokens, name_start, marker_starts)
   leads_to_wish = starts_limit(vocabulary, tokens, name_start)
     or feature_steps(vocabulary, tokens, name_start).any(step => step.end >= end)
 
@@ -124,15 +124,15 @@ pub fn steps_after_inside(
   tokens: [Token],
   at: Size,
   starts_floors: [Bool],
-  markers: Set<Size>,
+  marker_starts: Set<Size>,
 ) -> List<Step> {
   claim follow_preposition(vocabulary, tokens, at, result)
 
-  steps = steps_after_preposition(vocabulary, tokens, at, :inside, markers)
+  steps = steps_after_preposition(vocabulary, tokens, at, :inside, marker_starts)
   start = after_article(tokens, at)
   follows_floor = key_at(tokens, at - 3) == "floor" and key_at(tokens, at - 2) == "or"
-  is_floor =
-    starts_floors[start] or (follows_floor and is_lone_ordinal(vocabulary, tokens, start, markers))
+  is_floor = starts_floors[start]
+    or (follows_floor and is_lone_ordinal(vocabulary, tokens, start, marker_starts))
   if is_floor and steps[0].meaning is :unlisted_place(_, _) | :unknown {
     [Step { meaning: :keyword(:filler), end: start }]
   } else {
@@ -146,12 +146,12 @@ pub fn steps_away_from(
   tokens: [Token],
   at: Size,
   distance: Distance,
-  markers: Set<Size>,
+  marker_starts: Set<Size>,
 ) -> List<Step> {
   claim follow_preposition(vocabulary, tokens, at, result)
   claim every step in result { step.meaning is not :keyword(_) }
 
-  steps_after_preposition(vocabulary, tokens, at, distance, markers).map(step => Step {
+  steps_after_preposition(vocabulary, tokens, at, distance, marker_starts).map(step => Step {
     ..step,
     meaning: match step.meaning {
       :condition(condition) => :condition(Condition { ..condition, is_negated: true })
@@ -166,20 +166,20 @@ pub fn steps_after_radius(
   vocabulary: Vocabulary,
   tokens: [Token],
   radius: Radius,
-  markers: Set<Size>,
+  marker_starts: Set<Size>,
 ) -> List<Step> {
   claim follow_preposition(vocabulary, tokens, radius.end, result)
   claim every step in result { step.meaning is not :keyword(_) }
 
   metres = radius.metres else {
-    steps = steps_after_preposition(vocabulary, tokens, radius.end, :near, markers)
+    steps = steps_after_preposition(vocabulary, tokens, radius.end, :near, marker_starts)
     return steps.map(step => Step { ..step, meaning: :unknown })
   }
 
   if radius.is_outside {
-    steps_away_from(vocabulary, tokens, radius.end, :within_metres(metres), markers)
+    steps_away_from(vocabulary, tokens, radius.end, :within_metres(metres), marker_starts)
   } else {
-    steps_after_preposition(vocabulary, tokens, radius.end, :within_metres(metres), markers)
+    steps_after_preposition(vocabulary, tokens, radius.end, :within_metres(metres), marker_starts)
   }
 }
 
@@ -203,13 +203,13 @@ fn end_of_unlisted_place(
   vocabulary: Vocabulary,
   tokens: [Token],
   start: Size,
-  markers: Set<Size>,
+  marker_starts: Set<Size>,
 ) -> Size {
   var end = start
   while tokens.get(end) is some(token)
       and token.kind is :word
       and keyword_at(vocabulary, tokens, end) is none
-      and not markers.has(end)
+      and not marker_starts.has(end)
       and not starts_limit(vocabulary, tokens, end)
       and vocabulary.places.matches(tokens, end).is_empty() {
     end += 1
@@ -224,10 +224,15 @@ fn starts_limit(vocabulary: Vocabulary, tokens: [Token], at: Size) -> Bool {
 }
 
 // It is in "1st floor or on the 2nd", but not in "1st floor or on Second Avenue".
-fn is_lone_ordinal(vocabulary: Vocabulary, tokens: [Token], at: Size, markers: Set<Size>) -> Bool {
+fn is_lone_ordinal(
+  vocabulary: Vocabulary,
+  tokens: [Token],
+  at: Size,
+  marker_starts: Set<Size>,
+) -> Bool {
   limit_steps(vocabulary.settings, tokens, at).any(step => {
     step.meaning is :bare_count(_, true)
-      and end_of_unlisted_place(vocabulary, tokens, step.end, markers) == step.end
+      and end_of_unlisted_place(vocabulary, tokens, step.end, marker_starts) == step.end
   })
 }
 

@@ -1,9 +1,9 @@
 // Which homes a refusal's items turn away, in terms that only claims use.
 
-import ./alternatives { Stretch }
 import ./items { Item }
 import ./meanings { Home, meets }
 import ./readings { Join }
+import ./stretches { Stretch }
 import ./vocabulary { Vocabulary }
 
 // It has a "no", and at least two items, which are all understood. There's only a "without" in a

@@ -1,7 +1,7 @@
 // Finds where a "no" refuses just some homes of a kind, as in "no ground floor flats". That's a
 // choice between not fitting the description and not being of the kind.
 
-import ./alternatives { Stretch, whole_units }
+import ./alternatives { whole_units }
 import ./choices { Choices }
 import ./ellipsis { share_along_list }
 import ./filters { Condition, Filter }
@@ -14,6 +14,7 @@ import ./readings { Join }
 import ./refusal_rule {
   all_hold, has, has_no_without, is_well_formed, meets_an_option, refuses_rightly, two_options,
 }
+import ./stretches { Stretch }
 import ./vocabulary { Vocabulary }
 
 // Makes a floor of each ordinal in a refusal's list of floors, before it's taken for an

@@ -1,6 +1,5 @@
 // Finds where one "no" may refuse a whole list, as in "no auctions, leasehold or basement flats".
 
-import ./alternatives { Stretch }
 import ./choices { Choices }
 import ./ellipsis { share_along_list }
 import ./items { Item, are_true_to, leave_no_gaps }
@@ -10,6 +9,7 @@ import ./lists {
 }
 import ./pieces { Piece }
 import ./refusals { described_kind }
+import ./stretches { Stretch }
 import ./vocabulary { Vocabulary }
 
 // An entry has several items if it's a kind with a description.

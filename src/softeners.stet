@@ -1,9 +1,9 @@
 // Finds the wish that a softener such as "ideally" or "would be nice" is nearest to.
 
-import ./alternatives { Stretch }
 import ./layout { Layout }
 import ./lists { word_after, word_before }
 import ./pieces { Piece }
+import ./stretches { Stretch }
 
 pub table Direction | step: Int {
   forward           | 1
