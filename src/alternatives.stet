@@ -15,13 +15,13 @@ pub fn group_options(vocabulary: Vocabulary, edit items: [Item], edit choices: C
     }
   }
 
-  // What follows an "or" is an option of its own, as each listed kind but the first is.
+  // What follows an "or" is an option of its own, as each joined kind but the first is.
   claim every at in 1..items.size {
     if (old items)[at].link is :disjunction { items[at].join is :new_option }
   }
 
-  // Listed kinds make an option of nothing else.
-  claim if has_only_listed_ors(vocabulary, old items) {
+  // Joined kinds make an option of nothing else.
+  claim if has_only_kind_ors(vocabulary, old items) {
     every at in 1..items.size {
       items[at].join == (old items)[at].join
         or (items[at].join is :new_option and is_kind_after_kind(vocabulary, old items, at))
@@ -33,7 +33,7 @@ pub fn group_options(vocabulary: Vocabulary, edit items: [Item], edit choices: C
     if are_true_to(old items, pieces) { are_true_to(items, pieces) }
   }
 
-  is_listed = list_commas(vocabulary, items)
+  has_list_comma = list_commas(vocabulary, items)
   for at in 1..items.size {
     invariant if (old choices).is_spent() {
       choices.is_spent() and every index in 1..items.size {
@@ -43,8 +43,8 @@ pub fn group_options(vocabulary: Vocabulary, edit items: [Item], edit choices: C
 
     if items[at].link is not :disjunction { continue }
 
-    // Listed kinds are a choice among just themselves, so "and" makes no option of anything else.
-    stretches: List<Stretch> = if items[at].is_listed_kind {
+    // Joined kinds are a choice among just themselves, so "and" makes no option of anything else.
+    stretches: List<Stretch> = if items[at].is_joined_kind {
       [Stretch { first: at - 1, last: at }]
     } else {
       stretches_around(vocabulary, items, at)
@@ -54,15 +54,15 @@ pub fn group_options(vocabulary: Vocabulary, edit items: [Item], edit choices: C
     for inner in stretch.first + 1..=stretch.last { items[inner].join = :same_option }
     items[at].join = :new_option
     if stretch.first == at - 1 {
-      take_list(vocabulary, edit items, is_listed, at, edit choices)
+      take_list(vocabulary, edit items, has_list_comma, at, edit choices)
     }
   }
 }
 
-spec fn has_only_listed_ors(vocabulary: Vocabulary, items: [Item]) -> Bool {
+spec fn has_only_kind_ors(vocabulary: Vocabulary, items: [Item]) -> Bool {
   every at in 1..items.size {
     if items[at].link is :disjunction {
-      items[at].is_listed_kind and is_kind_after_kind(vocabulary, items, at)
+      items[at].is_joined_kind and is_kind_after_kind(vocabulary, items, at)
     }
   }
 }
@@ -177,15 +177,15 @@ pub fn whole_units(items: [Item], stretch: Stretch) -> Stretch {
 fn take_list(
   vocabulary: Vocabulary,
   edit items: [Item],
-  is_listed: [Bool],
+  has_list_comma: [Bool],
   at: Size,
   edit choices: Choices,
 ) {
   claim every index, item in old items {
     items[index].join == item.join
       or (index > 0
-        and index < is_listed.size
-        and is_listed[index]
+        and index < has_list_comma.size
+        and has_list_comma[index]
         and not (old items)[index - 1].has_no)
   }
 
@@ -193,7 +193,7 @@ fn take_list(
     item == (old items)[index] or item == Item { ..(old items)[index], join: :new_option }
   }
 
-  claim if is_kind_after_kind(vocabulary, old items, at) and (old items)[at].is_listed_kind {
+  claim if is_kind_after_kind(vocabulary, old items, at) and (old items)[at].is_joined_kind {
     every index, item in old items {
       items[index].join == item.join or is_kind_after_kind(vocabulary, old items, index)
     }
@@ -202,8 +202,10 @@ fn take_list(
   claim if (old choices).is_spent() { choices.is_spent() }
 
   var first = at - 1, is_likely = true
-  while is_listed[first] and items[first].join is :new_filter and may_lead_list(items[first - 1]) {
-    if items[at].is_listed_kind and not is_kind(vocabulary, items[first - 1]) { break }
+  while has_list_comma[first]
+      and items[first].join is :new_filter
+      and may_lead_list(items[first - 1]) {
+    if items[at].is_joined_kind and not is_kind(vocabulary, items[first - 1]) { break }
 
     is_alike = likeness(vocabulary, items[first - 1], items[at]) is :alike
     if first == at - 1 { is_likely = is_alike } else if is_likely and not is_alike { break }
@@ -211,7 +213,7 @@ fn take_list(
   }
 
   if first < at - 1 and choices.decide(likely: is_likely) {
-    for listed in first + 1..at { items[listed].join = :new_option }
+    for entry in first + 1..at { items[entry].join = :new_option }
   }
 }
 

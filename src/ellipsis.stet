@@ -14,7 +14,8 @@ pub fn share_quantities(vocabulary: Vocabulary, pieces: [Piece], edit items: [It
 
   for at in reverse 1..items.size {
     // A comma only counts in a list that ends in "or", as in "1, 2 or 3 bed".
-    is_listed = items[at].link is :comma and items[at].is_elliptic and items[at].softener is none
+    has_list_comma =
+      items[at].link is :comma and items[at].is_elliptic and items[at].softener is none
 
     // The "nor" in "neither ground nor first floor flats" begins a refusal of its own. Lending from
     // there would refuse every home on the ground floor.
@@ -24,7 +25,7 @@ pub fn share_quantities(vocabulary: Vocabulary, pieces: [Piece], edit items: [It
       and vocabulary.is_kind(condition.quality)
 
     if items[at].link is :disjunction
-        or is_listed
+        or has_list_comma
         or (items[at].follows_nor(pieces) and not describes_kind) {
       lend_quantity(pieces, items[at].condition, edit items[at - 1])
     }
@@ -48,11 +49,11 @@ pub fn share_along_list(pieces: [Piece], edit items: [Item]) {
   }
 }
 
-// Puts a bare place at the same distance as the place that it's listed after.
+// Puts a bare place at the same distance as the place before it in a list.
 pub fn share_distances(vocabulary: Vocabulary, pieces: [Piece], edit items: [Item]) {
   claim if are_true_to(old items, pieces) { are_true_to(items, pieces) }
 
-  is_listed = list_commas(vocabulary, items)
+  has_list_comma = list_commas(vocabulary, items)
   leads_to_and = commas_before_and(pieces, items)
   var last_to_share_no: Size? = none
   for at in 1..items.size {
@@ -63,7 +64,7 @@ pub fn share_distances(vocabulary: Vocabulary, pieces: [Piece], edit items: [Ite
 
     // After any other comma it may be an address, as in "near Garden Square, Camden".
     shares = items[at].link is :conjunction | :disjunction
-      or is_listed[at]
+      or has_list_comma[at]
       or (is_ruled_out and leads_to_and[at])
 
     // A "nor" is a "no" of its own, so it only goes on from another.

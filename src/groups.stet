@@ -31,8 +31,8 @@ pub fn tie_groups(pieces: [Piece], edit items: [Item]) {
   }
 }
 
-// Undoes that for each pair that holds listed kinds, since it has turned out to hold an "or".
-pub fn untie_listed_kinds(pieces: [Piece], edit items: [Item]) {
+// Undoes that for each pair that holds joined kinds, since it has turned out to hold an "or".
+pub fn untie_joined_kinds(pieces: [Piece], edit items: [Item]) {
   claim every at, item in items {
     was = (old items)[at]
     item.condition == was.condition
@@ -46,7 +46,7 @@ pub fn untie_listed_kinds(pieces: [Piece], edit items: [Item]) {
   for first in 0..items.size {
     [open, close] = copy items[first].bracket_pieces else continue
     end = items.partition_point(item => item.piece < close)
-    if not items[first..end].any(item => item.is_listed_kind) { continue }
+    if not items[first..end].any(item => item.is_joined_kind) { continue }
 
     for at in first..end {
       // A refusal stays joined, as does whatever shares a "no".

@@ -32,8 +32,8 @@ pub data Item {
   is_in_list: Bool = false,
   // Whether it has its "no" from the first entry of a list.
   is_later_entry: Bool = false,
-  // Whether it's a kind of home that has its "or" from being listed with the one before.
-  is_listed_kind: Bool = false,
+  // Whether it's a kind of home that has its "or" from being joined to the one before.
+  is_joined_kind: Bool = false,
   // Whether it leaves words to a neighbour, as Kew does in "near Bow or Kew".
   is_elliptic: Bool,
   // Whether it's in parentheses or in a refusal, so that no "no" reaches in or out.

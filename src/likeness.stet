@@ -23,20 +23,20 @@ pub fn likeness(vocabulary: Vocabulary, item: Item, other: Item) -> Likeness {
 // Says for each item whether the comma before it may be part of a list that ends in "or", as
 // balcony's is in "garden, balcony or terrace".
 pub fn list_commas(vocabulary: Vocabulary, items: [Item]) -> List<Bool> {
-  claim every at, is_listed in result {
-    if is_listed {
+  claim every at, has_list_comma in result {
+    if has_list_comma {
       at < items.size and items[at].link is :comma and not items[at].has_no
     }
   }
 
-  var is_listed = List.filled(items.size, false)
+  var has_list_comma = List.filled(items.size, false)
   for at in reverse 1..items.size - 1 {
-    is_listed[at] = items[at].link is :comma
+    has_list_comma[at] = items[at].link is :comma
       and not items[at].has_no
-      and (items[at + 1].link is :disjunction or is_listed[at + 1])
+      and (items[at + 1].link is :disjunction or has_list_comma[at + 1])
       and likeness(vocabulary, items[at - 1], items[at]) is not :unlike
       and likeness(vocabulary, items[at], items[at + 1]) is not :unlike
   }
 
-  is_listed
+  has_list_comma
 }

@@ -16,16 +16,17 @@ pub fn extend_negations(vocabulary: Vocabulary, edit items: [Item], edit choices
     if are_true_to(old items, pieces) { are_true_to(items, pieces) }
   }
 
-  is_listed = list_commas(vocabulary, items)
+  has_list_comma = list_commas(vocabulary, items)
   var is_continuing = false
   for at in 1..items.size {
-    is_continuing = match reach_to(vocabulary, items[at - 1], items[at], is_listed[at]) {
+    is_continuing = match reach_to(vocabulary, items[at - 1], items[at], has_list_comma[at]) {
       :stops => false
       // One answer does for a whole list.
       _
         if is_continuing
           and likeness(vocabulary, items[at - 1], items[at]) is not :unlike
-          and (is_listed[at] or items[at].link is :disjunction or items[at].is_elliptic) => true
+          and (has_list_comma[at] or items[at].link is :disjunction or items[at].is_elliptic) =>
+            true
       :probably_stops => choices.decide(likely: false)
       :probably_continues => choices.decide(likely: true)
     }
@@ -38,7 +39,7 @@ pub fn extend_negations(vocabulary: Vocabulary, edit items: [Item], edit choices
   }
 }
 
-fn reach_to(vocabulary: Vocabulary, previous: Item, item: Item, is_listed: Bool) -> Reach {
+fn reach_to(vocabulary: Vocabulary, previous: Item, item: Item, has_list_comma: Bool) -> Reach {
   if not previous.has_no or item.has_no or previous.is_enclosed or item.is_enclosed {
     return :stops
   }
@@ -51,7 +52,7 @@ fn reach_to(vocabulary: Vocabulary, previous: Item, item: Item, is_listed: Bool)
     :adjacent | :barrier => :stops
     _ if shares_words => :probably_continues
     :conjunction => if similarity is :unlike { :stops } else { :probably_stops }
-    :comma if not is_listed => :stops
+    :comma if not has_list_comma => :stops
     :comma => if similarity is :alike { :probably_continues } else { :probably_stops }
     // "No ground floor or basement" rules out both, and "no lift or under 300k" is a choice.
     :disjunction => if similarity is not :unlike or reads_well_after_no(item) {

@@ -2,7 +2,7 @@
 // also makes trial readings to settle some of its steps, and each of those says which it skips.
 
 import ./choices { Choices }
-import ./kind_lists { listed_kinds }
+import ./kind_lists { neighbouring_kinds }
 import ./markers { apply_markers }
 import ./pieces { Piece }
 import ./reach { rulings_for }
@@ -33,15 +33,15 @@ pub fn run_passes(
   claim every at, ruling in result.rulings { may_become(pieces[at].meaning, ruling.term.role) }
   claim needs_softener(result.rulings, pieces)
 
-  var listed = Set<Size>(), working_markers = List<Size>()
-  if not skipping.has(:kind_lists) { listed = listed_kinds(vocabulary, tokens, pieces) }
+  var neighbours = Set<Size>(), working_markers = List<Size>()
+  if not skipping.has(:kind_lists) { neighbours = neighbouring_kinds(vocabulary, tokens, pieces) }
 
-  var rulings = rulings_for(vocabulary, pieces, listed, edit choices)
+  var rulings = rulings_for(vocabulary, pieces, neighbours, edit choices)
   if not skipping.has(:markers) {
     working_markers = apply_markers(vocabulary, pieces, edit rulings, edit choices)
   }
 
-  Outcome { rulings, working_markers, has_kind_list: not listed.is_empty() }
+  Outcome { rulings, working_markers, has_kind_list: not neighbours.is_empty() }
 }
 
 // Returns what the passes make of the pieces if every question gets its likeliest answer.

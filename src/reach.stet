@@ -5,7 +5,7 @@ import ./choices { Choices }
 import ./dismissals { dismiss_wishes }
 import ./ellipsis { choose_among_places, share_distances, share_quantities }
 import ./filters { Condition }
-import ./groups { tie_groups, untie_listed_kinds }
+import ./groups { tie_groups, untie_joined_kinds }
 import ./items { Item, are_true_to, items_in }
 import ./kind_lists { join_kinds }
 import ./negation { extend_negations }
@@ -18,11 +18,11 @@ import ./spellings { may_become }
 import ./unknowns { without_bystanders }
 import ./vocabulary { Vocabulary }
 
-// `listed_kinds` has the position of each kind of home that may be joined to the one before.
+// `neighbouring_kinds` has the position of each kind of home that may be joined to the one before.
 pub fn rulings_for(
   vocabulary: Vocabulary,
   pieces: [Piece],
-  listed_kinds: Set<Size>,
+  neighbouring_kinds: Set<Size>,
   edit choices: Choices,
 ) -> List<Ruling> {
   claim result.map(ruling => ruling.term.span) == pieces.map(piece => piece.span)
@@ -39,9 +39,14 @@ pub fn rulings_for(
   share_distances(vocabulary, pieces, edit items)
   join_refusals(vocabulary, pieces, edit items, edit choices)
   extend_negations(vocabulary, edit items, edit choices)
-  if not listed_kinds.is_empty() {
-    join_kinds(listed_kinds, rulings_apart(vocabulary, pieces, items), edit items, edit choices)
-    untie_listed_kinds(pieces, edit items)
+  if not neighbouring_kinds.is_empty() {
+    join_kinds(
+      neighbouring_kinds,
+      rulings_apart(vocabulary, pieces, items),
+      edit items,
+      edit choices,
+    )
+    untie_joined_kinds(pieces, edit items)
   }
 
   finish(vocabulary, pieces, items, edit choices)

@@ -25,7 +25,7 @@ pub spec fn required_of(wishes: [Wish]) -> [Wish] {
   wishes.filter(wish => wish.priority is :required)
 }
 
-// In a phrase that has none of the listed softeners, every wish is required.
+// In a phrase that has none of the softeners in grammar.stet, every wish is required.
 pub spec fn prefers_only_if_softened(wishes: [Wish], tokens: [Token]) -> Bool {
   (every wish in wishes { wish.priority is :required }) or any first in 0..tokens.size {
     any last in first..tokens.size { is_softener(tokens[first..last + 1]) }

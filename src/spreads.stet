@@ -76,12 +76,12 @@ fn ties_in_lists(vocabulary: Vocabulary, pieces: [Piece], layout: Layout) -> Lis
 }
 
 fn sequel_of(vocabulary: Vocabulary, pieces: [Piece], layout: Layout, wish: Size) -> Sequel {
-  if not is_listable(vocabulary, layout.wishes[wish]) { return :nothing }
+  if not is_plain_feature(vocabulary, layout.wishes[wish]) { return :nothing }
 
   var separator = Sequel.nothing, otherwise = Sequel.nothing
   for at in layout.wishes[wish].last + 1..pieces.size {
     if layout.owners[at] is some(next) {
-      return if is_listable(vocabulary, layout.wishes[next]) { separator } else { otherwise }
+      return if is_plain_feature(vocabulary, layout.wishes[next]) { separator } else { otherwise }
     }
 
     match (separator, pieces[at].meaning) {
@@ -97,7 +97,7 @@ fn sequel_of(vocabulary: Vocabulary, pieces: [Piece], layout: Layout, wish: Size
 }
 
 // Says whether it asks for a feature that's no kind of home.
-fn is_listable(vocabulary: Vocabulary, wish: Placed) -> Bool {
+fn is_plain_feature(vocabulary: Vocabulary, wish: Placed) -> Bool {
   wish.filter is :one(condition)
     and condition.quality is :feature(_)
     and not condition.is_negated

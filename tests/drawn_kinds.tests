@@ -48,7 +48,7 @@ const settings: List<Text> = [
   "don't need a flat; _, no parking",
 ]
 
-test "listed kinds are first one choice, and later a wish each" (list: Listing) {
+test "neighbouring kinds are first one choice, and later a wish each" (list: Listing) {
   setting = each(settings)
   start = setting.find('_') else panic("it has a place for the list")
   readings = kinds_book().parse(setting.replace("_", list.as_typed())).readings
@@ -62,12 +62,12 @@ test "listed kinds are first one choice, and later a wish each" (list: Listing) 
   expect readings[0].requests() == with_or.requests()
   expect readings[0].unrecognized_words() == with_or.unrecognized_words()
 
-  // "The" keeps them from being listed together.
+  // "The" keeps them from being neighbours.
   apart = first_reading(setting.replace("_", list.words((joint, _) => "{joint.words}the ")))
   expect readings[1..].any(reading => reading.requests() == apart.requests())
 }
 
-test "listed kinds join a choice beside them as they would with or" (list: Listing) {
+test "neighbouring kinds join a choice beside them as they would with or" (list: Listing) {
   setting = each(
     "garden or _",
     "_ or studios",

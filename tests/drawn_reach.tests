@@ -76,7 +76,7 @@ fn one_of(options: [Text]) -> Text { "({options.join("|")})" }
 
 fn none_of(conditions: [Text]) -> Text { conditions.map(condition => "-{condition}").join(" ") }
 
-fn listed(words: [Text], ending: Str) -> Text {
+fn as_list(words: [Text], ending: Str) -> Text {
   "{words[..words.size - 1].join(", ")}{ending}{words[words.size - 1]}"
 }
 
@@ -123,7 +123,7 @@ fn example(clause: Clause, no: Str, or_word: Str) -> Example {
     }
     :counts(count, is_refused) => {
       numbers = ["1", "3", "5"][..count]
-      words = "{listed(numbers.map(number => "{number}"), or_word)} bath"
+      words = "{as_list(numbers.map(number => "{number}"), or_word)} bath"
       shown = numbers.map(number => "bathrooms={number}")
       if is_refused {
         Example { words: "{no} {words}", first: none_of(shown) }
@@ -132,7 +132,7 @@ fn example(clause: Clause, no: Str, or_word: Str) -> Example {
       }
     }
     :places(preposition, count) => {
-      words = "{preposition.words} {listed(towns[..count], or_word)}"
+      words = "{preposition.words} {as_list(towns[..count], or_word)}"
       shown = towns[..count].map(town => "{preposition.shown}:{town}")
       Example { words, first: if preposition.is_away { none_of(shown) } else { one_of(shown) } }
     }
@@ -140,7 +140,7 @@ fn example(clause: Clause, no: Str, or_word: Str) -> Example {
       lead = if preposition.is_away { "" } else { "{no} " }
       ending = if ends_in_and { " and " } else { or_word }
       Example {
-        words: "{lead}{preposition.words} {listed(towns[..count], ending)}",
+        words: "{lead}{preposition.words} {as_list(towns[..count], ending)}",
         first: none_of(towns[..count].map(town => "{preposition.shown}:{town}")),
       }
     }
@@ -193,7 +193,7 @@ test "places that aren't listed change nothing for the rest of their list" (
   is_ruled_out = is_refused or preposition.is_away
   lead = if is_refused and not preposition.is_away { noes[n % noes.size] } else { "" }
   ending = if ends_in_and and is_ruled_out { " and " } else { ors[n % ors.size] }
-  offered = meanings("{lead} {preposition.words} {listed(words, ending)}")
+  offered = meanings("{lead} {preposition.words} {as_list(words, ending)}")
     .map(meaning => meaning.cut('?').0.trim())
 
   meant = if is_ruled_out {
@@ -214,24 +214,24 @@ test "places that aren't listed change nothing for the rest of their list" (
 
 test "a list means the same however it's joined" (preposition: Preposition, count: Count, n: u8) {
   (places, no) = (towns[..count], noes[n % noes.size])
-  plain = "{preposition.words} {listed(places, " or ")}"
-  with_either = "{preposition.words} either {listed(places, " or ")}"
+  plain = "{preposition.words} {as_list(places, " or ")}"
+  with_either = "{preposition.words} either {as_list(places, " or ")}"
   expect meanings(with_either)[0] == meanings(plain)[0]
   expect meanings("{no} {with_either}")[0] == meanings("{no} {plain}")[0]
 
   lead = if preposition.is_away { preposition.words } else { "{no} {preposition.words}" }
-  expect meanings("{lead} {towns.join(", ")}")[0] == meanings("{lead} {listed(towns, " or ")}")[0]
+  expect meanings("{lead} {towns.join(", ")}")[0] == meanings("{lead} {as_list(towns, " or ")}")[0]
 
   if not preposition.is_away {
-    for joined in [listed(places, " nor "), places.join(" nor ")] {
+    for joined in [as_list(places, " nor "), places.join(" nor ")] {
       expect meanings("neither {preposition.words} {joined}")[0] == meanings("not {plain}")[0]
     }
   }
 
   for (numbers, unit) in [("1|3|5", "bath"), ("ground|2nd|fourth", "floor")] {
     counts = numbers.split('|').map(number => "{number}")[..count]
-    expect meanings("neither {listed(counts, " nor ")} {unit}")[0]
-      == meanings("not {listed(counts, " or ")} {unit}")[0]
+    expect meanings("neither {as_list(counts, " nor ")} {unit}")[0]
+      == meanings("not {as_list(counts, " or ")} {unit}")[0]
   }
 }
 

@@ -65,8 +65,9 @@ fn wishes_beside(words: [Word], softener: Int, is_leading: Bool) -> List<Int> {
   looked.filter(at => words[at].is_wish())
 }
 
-// Returns the features that are listed with the one at `nearest`, in a phrase with no unknown word.
-fn listed_with(words: [Word], nearest: Int) -> List<Int> {
+// Returns the features that are in a list with the one at `nearest`, in a phrase with no unknown
+// word.
+fn in_list_with(words: [Word], nearest: Int) -> List<Int> {
   var start = 0
   while start <= nearest {
     var end = start
@@ -110,7 +111,7 @@ test "a softener takes what the rules say, in each reading" (picks: Picks, place
   words.insert(at, :softener)
   softener = (leading + trailing)[pick % (leading.size + trailing.size)]
 
-  // Kinds that are listed together would be one wish, so "the" keeps them apart.
+  // Kinds that are neighbours would be one wish, so "the" keeps them apart.
   phrase = List
     .filled_by(words.size, index => match words[index] {
       :softener => softener[..]
@@ -138,7 +139,7 @@ test "a softener takes what the rules say, in each reading" (picks: Picks, place
     return
   }
 
-  first = if words.has(:unknown) { offered[0] } else { listed_with(words, nearest) }
+  first = if words.has(:unknown) { offered[0] } else { in_list_with(words, nearest) }
   expect first.has(nearest) and offered == Set.of([first, [nearest], beside.sorted()]).keys()
 }
 

@@ -22,8 +22,8 @@ test floors {
 
 type Floor = Int where 0 <= it <= 3
 type Joiner = disjunction | slash | comma | comma_or | conjunction | nor
-data Listed { floor: Floor, is_in_digits: Bool, has_unit: Bool, joiner: Joiner }
-type FloorList = List<Listed> where 1 <= it.size <= 4
+data Entry { floor: Floor, is_in_digits: Bool, has_unit: Bool, joiner: Joiner }
+type FloorList = List<Entry> where 1 <= it.size <= 4
 
 table joiner_words(joiner: Joiner) -> Str {
   :disjunction => " or "
@@ -36,16 +36,16 @@ table joiner_words(joiner: Joiner) -> Str {
 
 fn list_words(list: FloorList) -> Text {
   var words = ""
-  for at, listed in list {
-    if at > 0 { words.add(joiner_words(listed.joiner)) }
-    ordinals = if listed.is_in_digits {
+  for at, entry in list {
+    if at > 0 { words.add(joiner_words(entry.joiner)) }
+    ordinals = if entry.is_in_digits {
       ["0th", "1st", "2nd", "3rd"]
     } else {
       ["ground", "first", "second", "third"]
     }
 
-    words.add(ordinals[listed.floor])
-    if listed.has_unit or at == list.size - 1 { words.add(" floor") }
+    words.add(ordinals[entry.floor])
+    if entry.has_unit or at == list.size - 1 { words.add(" floor") }
   }
 
   words

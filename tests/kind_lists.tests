@@ -1,4 +1,4 @@
-// Kinds of home that are listed together. Only flat and house share a group.
+// Kinds of home that are neighbours, as in "flats and houses". Only flat and house share a group.
 
 import /homesearch { Phrasebook }
 import /src/settings { Settings }
@@ -58,9 +58,9 @@ test offered {
   "flats, houses, cottages or flats"         => "(flat|house|flat) ?<cottages> / flat house flat ?<cottages or>"
 }
 
-fn not_listed(phrase: Str) -> Text { offered(phrase) }
+fn not_neighbours(phrase: Str) -> Text { offered(phrase) }
 
-test not_listed {
+test not_neighbours {
   "studio flat"                  => "studio flat"
   "house with a studio"          => "house studio"
   "house, garden and parking"    => "house garden parking"
@@ -103,7 +103,7 @@ test in_parentheses {
   "(flat and house) or studio"           => "(flat|house|studio) ?<(> ?<)> / (flat house|studio)"
   "(flats and houses no garden studios)" => "(flat|house) (-garden|-studio) ?<(> ?<)> / (flat|house) -garden studio ?<(> ?<)> / flat house (-garden|-studio) / flat house -garden studio"
 
-  // These hold no listed kinds.
+  // These hold no joined kinds.
   "(no flat and house) or studio"        => "(-flat house|studio)"
   "flats and houses or (2 bed studio)"   => "(flat|house|bedrooms=2 studio) / flat (house|bedrooms=2 studio) / (flat house|bedrooms=2 studio)"
 }

@@ -238,20 +238,20 @@ test "a refusal turns away the homes that are both, and no others" (
   }
 }
 
-data ListedFloor { floor: u8, has_unit: Bool, has_article: Bool }
-type ListedFloors = List<ListedFloor> where 3 <= it.size <= 5
+data FloorEntry { floor: u8, has_unit: Bool, has_article: Bool }
+type FloorList = List<FloorEntry> where 3 <= it.size <= 5
 
 const ordinals: List<Text> = ["ground", "first", "2nd", "third"]
 
 test "refusing flats on a list of floors turns away those flats, and no others" (
-  listed: ListedFloors,
+  list: FloorList,
   no: u8,
   opening: u8,
   ending: u8,
 ) {
   var floors = ""
-  for at, one in listed {
-    is_last = at == listed.size - 1
+  for at, one in list {
+    is_last = at == list.size - 1
     if at > 0 {
       floors.add(if is_last { each(" or ", ", or ", " and ", ", and ") } else { ", " })
     }
@@ -269,7 +269,7 @@ test "refusing flats on a list of floors turns away those flats, and no others" 
   wish = reading.wishes.first_where(wish => wish.span == span) else panic("no filter has the span")
   expect reading.terms.all(term => term.role is not :unrecognized or not span.covers(term.span))
   for home in homes {
-    is_refused = home.features.has("flat") and listed.any(one => one.floor % 4 == home.floor)
+    is_refused = home.features.has("flat") and list.any(one => one.floor % 4 == home.floor)
     expect home.passes(wish.filter) != is_refused
   }
 }

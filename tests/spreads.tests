@@ -3,9 +3,9 @@
 import /src/settings { Settings }
 import ./portal { best, book, readings, show }
 
-fn listed(phrase: Str) -> Text { best(phrase) }
+fn in_lists(phrase: Str) -> Text { best(phrase) }
 
-test listed {
+test in_lists {
   "nice to have: garden, parking and lift"   => "~garden ~parking ~lift"
   "house, garden and parking would be nice"  => "house ~garden ~parking"
   "a garden, a pool, and a lift if possible" => "~garden ~pool ~lift"

@@ -19,7 +19,7 @@ test tidied {
   "in Richmond"                           => "in Richmond, London"
   "baths: 100"                            => "bathrooms: 100"
 
-  // Two kinds of home that both have to hold aren't listed together.
+  // Two kinds of home that both have to hold aren't written as neighbours.
   "2 bed house flat bungalow in Kew"      => "2 bed, house; flat; bungalow, in Kew"
   "flat or house; bungalow"               => "flat or house; bungalow"
   "(2 bed house flat) or bungalow"        => "(2 bed and house with flat) or bungalow"
