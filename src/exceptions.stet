@@ -1,6 +1,6 @@
 // Finds where "but" means "except", as it does in "any home but a flat" and "anywhere but Kew".
 
-import ./keywords { Keyword, anywhere_but, keywords, marker_words }
+import ./keywords { Keyword, keywords, marker_words }
 import ./lexicon { Match }
 import ./names { after_article, limit_steps_among_names }
 import ./pieces { Step }
@@ -13,11 +13,16 @@ pub fn keyword_at(vocabulary: Vocabulary, tokens: [Token], at: Size) -> Match<Ke
   claim if result is some(found) {
     at < found.end <= tokens.size
       and (keywords.means(tokens[at..found.end], found.meaning)
-        or anywhere_but.means(tokens[at..found.end], found.meaning))
+        or (found.meaning is :negation and keywords.means(tokens[at..found.end], :anywhere_but)))
   }
 
-  found = anywhere_but_at(tokens, at) else return keywords.longest(tokens, at)
-  if leads_to_own_wish(vocabulary, tokens, at) { none } else { found }
+  found = try keywords.longest(tokens, at)
+  if found.meaning is not :anywhere_but { return found }
+  if leads_to_own_wish(vocabulary, tokens, at) {
+    none
+  } else {
+    Match { ..found, meaning: :negation }
+  }
 }
 
 // Returns what the "but" at `at` may mean, with the likeliest first. `later` has the lattice's
@@ -29,7 +34,7 @@ pub fn meanings_of_but(
   later: [List<Step>],
 ) -> List<Keyword> {
   if at > 0
-      and anywhere_but_at(tokens, at - 1) is not none
+      and keywords.longest(tokens, at - 1)?.meaning == :anywhere_but
       and leads_to_own_wish(vocabulary, tokens, at - 1) {
     return [:stop]
   }
@@ -47,11 +52,6 @@ pub fn meanings_of_but(
     and not vocabulary.is_kind(:feature(found.meaning))
 
   if is_about_feature { [:stop, :negation] } else { [:negation, :stop] }
-}
-
-fn anywhere_but_at(tokens: [Token], at: Size) -> Match<Keyword>? {
-  // This runs at nearly every word, and is quicker than looking one up.
-  if key_at(tokens, at + 1) == "but" { anywhere_but.longest(tokens, at) } else { none }
 }
 
 // Says whether the "anywhere but" or "anything but" at `at` is followed by a wish of its own, as in
@@ -75,13 +75,14 @@ fn leads_to_own_wish(vocabulary: Vocabulary, tokens: [Token], at: Size) -> Bool 
   key_at(tokens, at) == "anywhere" and starts_price(vocabulary, tokens, next)
 }
 
-// Returns where "no" or a word that means the same ends, if one is at `at`.
+// Returns where "no" or a word that means the same ends, if one is at `at`. A second "anywhere but"
+// counts whatever follows it.
 fn end_of_no(tokens: [Token], at: Size) -> Size? {
   if key_at(tokens, at) == "no" { return at + 1 }
   if key_at(tokens, at) == "is" and key_at(tokens, at + 1) == "not" { return at + 2 }
 
-  found = try (anywhere_but_at(tokens, at) else keywords.longest(tokens, at))
-  if found.meaning.means_no { found.end } else { none }
+  found = try keywords.longest(tokens, at)
+  if found.meaning.means_no or found.meaning is :anywhere_but { found.end } else { none }
 }
 
 // Does the same for the other words that begin a wish of its own.

@@ -1,6 +1,6 @@
 // The words that may be neither part of a condition nor reported, in terms that only claims use.
 
-import ./keywords { Keyword, anywhere_but, keywords, marker_words }
+import ./keywords { Keyword, keywords, marker_words }
 import ./lexicon { Lexicon, spelling_of }
 import ./tokens { Token }
 
@@ -66,14 +66,6 @@ pub spec fn is_softener(words: [Token]) -> Bool {
 pub proof fn keywords_are_grammar(words: [Token], keyword: Keyword) {
   claim if keywords.means(words, keyword) and not is_never_grammar(keyword) { is_expression(words) }
   claim if keywords.means(words, keyword) and not is_no_softener(keyword) { is_softener(words) }
-}
-
-pub proof fn anywhere_but_is_grammar(words: [Token], keyword: Keyword) {
-  claim if anywhere_but.means(words, keyword) and not is_never_grammar(keyword) {
-    is_expression(words)
-  }
-
-  claim if anywhere_but.means(words, keyword) and not is_no_softener(keyword) { is_softener(words) }
 }
 
 pub proof fn markers_are_grammar(words: [Token], keyword: Keyword) {

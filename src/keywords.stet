@@ -9,7 +9,8 @@ import ./lexicon { Lexicon }
 // whatever "don't need" is about.
 //
 // The lattice makes a `denial` a `negation`, and either one an `absence` where it may mean
-// "without".
+// "without". `keyword_at` in exceptions.stet makes `anywhere_but` a `negation` or no keyword at
+// all.
 pub table Keyword | needs_a_wish: Bool | means_no: Bool | is_small: Bool {
   filler          | false              | false          | true
   wanting         | false              | false          | true
@@ -30,6 +31,7 @@ pub table Keyword | needs_a_wish: Bool | means_no: Bool | is_small: Bool {
   exclusion       | true               | true           | false
   lacking         | true               | true           | false
   nor             | true               | true           | false
+  anywhere_but    | true               | false          | false
   disjunction     | true               | false          | false
   either          | false              | false          | false
   open            | true               | false          | false
@@ -67,6 +69,7 @@ pub const keywords: OnlyGrammar = Lexicon<Keyword>.of([
   // "Is not" needs no row, since "is" is a small word.
   (:denial, denials),
   (:denial, denials_with_got),
+  (:anywhere_but, "anywhere but|anything but"),
   (:exclusion, "except|excluding|avoid"),
   (:lacking, "without|w/o"),
   (:either, "either"),
@@ -79,10 +82,6 @@ pub const keywords: OnlyGrammar = Lexicon<Keyword>.of([
   (:indifference, "doesn't have to have|does not have to have"),
   (:indifference, "don't have to have|do not have to have"),
 ])
-
-// These are only a keyword before some things, which `keyword_at` in exceptions.stet decides.
-pub const anywhere_but: OnlyGrammar =
-  Lexicon<Keyword>.of([(:negation, "anywhere but|anything but")])
 
 // A marker says how much a wish is wanted, and a leading or trailing one is a softener. These are
 // apart from the other keywords, since one that has no wish to act on is read as if it were no

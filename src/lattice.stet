@@ -3,7 +3,7 @@
 import ./absences { denials_to_leave, is_absence }
 import ./choices { Choices }
 import ./exceptions { keyword_at, meanings_of_but }
-import ./grammar { anywhere_but_is_grammar, keywords_are_grammar }
+import ./grammar { keywords_are_grammar }
 import ./indifference { steps_after_indifference }
 import ./keywords { Keyword, keywords }
 import ./limits { is_idle_colon, labelling_at, read_radius }
@@ -225,7 +225,7 @@ fn grammar_steps(
 
   // The build has checked the keywords against the list that the claims keep.
   proof keywords_are_grammar(tokens[at..found.end], found.meaning)
-  proof anywhere_but_is_grammar(tokens[at..found.end], found.meaning)
+  proof keywords_are_grammar(tokens[at..found.end], :anywhere_but)
   if is_sign(tokens, at) { return [] }
 
   match found.meaning {
