@@ -179,7 +179,7 @@ fn read_opening(tokens: [Token], start: Size) -> Opening {
   var comparison = take_prefix(tokens, edit at)
   has_loose_label = key_at(tokens, at) is "area" | "size" and key_at(tokens, at + 1) != ":"
   label = take_label(tokens, edit at)
-  if comparison is none { comparison = take_prefix(tokens, edit at) }
+  if comparison is none and label is not none { comparison = take_prefix(tokens, edit at) }
 
   range_word = range_word_at(tokens, at, comparison)
   if range_word == :between { at = after_colon(tokens, at + 1) }
