@@ -223,7 +223,8 @@ fn grammar_steps(
 
   found = keyword_at(vocabulary, tokens, at) else return []
 
-  // The build has checked the keywords against the list that the claims keep.
+  // The build has checked the keywords against the list that the claims keep. A negation may be
+  // there as an "anywhere but".
   proof keywords_are_grammar(tokens[at..found.end], found.meaning)
   proof keywords_are_grammar(tokens[at..found.end], :anywhere_but)
   if is_sign(tokens, at) { return [] }
